@@ -1,0 +1,12 @@
+// A case as it's saved.
+import server/store
+import ../share/setup { Setup }
+
+pub data Case { clerk_id: Text, setup: Setup, created_at: Moment }
+  where not setup.panel.has(clerk_id)
+
+pub data CaseIndexes { person: store.Index<Text> }
+
+pub CaseIndexes is store.Indexes<Text, Case> {
+  fn add_keys(edit self, _id: Text, case: Case) { @person.add(case.clerk_id) }
+}
