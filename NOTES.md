@@ -19,8 +19,8 @@ The brief is silent on these, so each has the answer that the app gives today.
 - A visitor can read how the count works, and can join. Everyone joins as a judge.
 - A judge sees only the cases that they've been seated on, and only once voting has opened.
 - A clerk sets out cases, and runs only their own. They can sit as a judge on another clerk's.
-- An admin is a clerk who also gives out roles and disables accounts. That shows them no more cases,
-  and no more votes.
+- A clerk can invite judges. An admin is a clerk who also gives out roles and disables accounts.
+  That shows them no more cases, and no more votes.
 
 ### The case
 - Only a clerk can set out a case, and only its own clerk can change it.

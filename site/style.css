@@ -20,3 +20,6 @@
 .sign-in-again > .row { order: -1 }
 .sign-in-again::backdrop { background: var(--background) }
 fieldset[name=code] { display: contents }
+
+.with-aside { display: grid; gap: 2rem; grid-template-columns: minmax(0, 1fr); align-items: start }
+@media (min-width: 60rem) { .with-aside { grid-template-columns: minmax(0, 1fr) 20rem } }

@@ -24,7 +24,7 @@ pub view Layout(children: view()) {
 // Goes around the screens that need an account.
 pub view Shell(children: view()) in Layout {
   live name = await Server.account.my_name()
-  live is_staff = await Server.account.is_staff()
+  live is_clerk = await Server.account.is_clerk()
   live section = router.segments().first() else "cases"
 
   task live { await Server.follow_changes() }
@@ -37,7 +37,7 @@ pub view Shell(children: view()) in Layout {
           <Icon name={icons.gavel}/>
           "Docket"
         </a>
-        if @is_staff {
+        if @is_clerk {
           <a href="/people" aria-current={if @section == "people" { "page" }}>
             <Icon name={icons.users}/>
             "People"
