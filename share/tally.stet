@@ -1,0 +1,128 @@
+// The two counts. The server runs them at closing, and the page runs them to explain the rules.
+import ./award { award }
+import ./setup { Needs }
+import ./vote { Amount, Answer, Vote, allows }
+
+pub type Outcome = allowed | dismissed | undecided
+
+// How the judges divided on a question, or on whether to allow the appeal. `majority` is none if
+// neither answer has more than half of the sitting judges.
+pub data Division { yes: Size, no: Size, majority: Answer? }
+
+pub data Tally {
+  sitting: Size,
+  questions: List<Division>,
+  conclusions: Division,
+  by_question: Outcome,
+  by_judge: Outcome,
+  has_clash: Bool,
+  award: Amount,
+}
+
+// `bench` has an item for each sitting judge, which is none if they didn't vote.
+pub fn tally(needs: Needs, question_count: Size, bench: [Vote?]) -> Tally {
+  claim result.sitting == bench.size and result.questions.size == question_count
+
+  // An answer is the majority's exactly when more than half of the sitting judges gave it.
+  claim every at in 0..question_count {
+    every answer: Answer {
+      (result.questions[at].majority == answer)
+        == (2 * bench.count(vote => answer_to(at, vote) == answer) > bench.size)
+    }
+  }
+
+  // An outcome is the judges' exactly when more than half of them reached it by their own answers.
+  claim (result.by_judge is :allowed)
+    == (2 * bench.count(vote => conclusion(needs, vote) == :yes) > bench.size)
+  claim (result.by_judge is :dismissed)
+    == (2 * bench.count(vote => conclusion(needs, vote) == :no) > bench.size)
+
+  claim result.by_question == outcome_of(needs, result.questions)
+  claim result.has_clash == (result.by_question != result.by_judge)
+  claim result.award == award(bench.map(vote => owed(needs, vote)))
+
+  // Nobody is ordered to pay unless most of the judges would allow the appeal.
+  claim if result.award > 0 { result.by_judge is :allowed }
+
+  questions = List.filled_by(question_count, at => divide(bench.map(vote => answer_to(at, vote))))
+  conclusions = divide(bench.map(vote => conclusion(needs, vote)))
+  by_question = outcome_of(needs, questions)
+  by_judge = as_outcome(conclusions.majority)
+  Tally {
+    sitting: bench.size,
+    questions,
+    conclusions,
+    by_question,
+    by_judge,
+    has_clash: by_question != by_judge,
+    award: award(bench.map(vote => owed(needs, vote))),
+  }
+}
+
+fn divide(answers: [Answer?]) -> Division {
+  yes = answers.count(answer => answer == :yes)
+  no = answers.count(answer => answer == :no)
+  half = answers.size / 2
+  Division { yes, no, majority: if yes > half { :yes } else if no > half { :no } else { none } }
+}
+
+// Puts the majority's answers through the case's rule. A question that has no majority leaves the
+// appeal undecided, unless the others settle it.
+fn outcome_of(needs: Needs, questions: [Division]) -> Outcome {
+  claim if needs is :all_of {
+    (result is :allowed) == (every question in questions { question.majority == :yes })
+      and (result is :dismissed) == (any question in questions { question.majority == :no })
+  }
+
+  claim if needs is :any_of {
+    (result is :allowed) == (any question in questions { question.majority == :yes })
+      and (result is :dismissed) == (every question in questions { question.majority == :no })
+  }
+
+  decisive = decisive_answer(needs)
+  if questions.any(question => question.majority == decisive) { return as_outcome(decisive) }
+  if questions.any(question => question.majority is none) { return :undecided }
+  if decisive is :yes { :dismissed } else { :allowed }
+}
+
+// The answer that settles an appeal by itself, whatever the other questions get.
+pub table decisive_answer(needs: Needs) -> Answer {
+  :all_of => :no
+  :any_of => :yes
+}
+
+pub table as_outcome(should_allow: Answer?) -> Outcome {
+  some(:yes) => :allowed
+  some(:no)  => :dismissed
+  none       => :undecided
+}
+
+pub fn answer_to(at: Size, vote: Vote?) -> Answer? {
+  claim if vote is some(cast) and at < cast.answers.size {
+    result == cast.answers[at]
+  } else {
+    result is none
+  }
+
+  (try vote).answers.get(at)
+}
+
+// Whether this judge would allow the appeal.
+pub fn conclusion(needs: Needs, vote: Vote?) -> Answer? {
+  claim (result == :yes) == (vote is some(cast) and allows(needs, cast.answers))
+  claim (result is none) == (vote is none)
+
+  if allows(needs, (try vote).answers) { :yes } else { :no }
+}
+
+// A judge who would dismiss the appeal, or who didn't vote, finds nothing owed.
+pub fn owed(needs: Needs, vote: Vote?) -> Amount {
+  claim if vote is some(cast) and allows(needs, cast.answers) {
+    result == cast.amount
+  } else {
+    result == 0
+  }
+
+  cast = vote else return 0
+  if allows(needs, cast.answers) { cast.amount } else { 0 }
+}

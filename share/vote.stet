@@ -1,0 +1,22 @@
+// One judge's vote, and the conclusion that follows from it.
+import ./setup { Needs }
+
+pub type Answer = yes | no
+
+pub type Money = Decimal(2)
+
+pub type Amount = Money
+  where 0 <= it <= 1_000_000_000_000, "Enter an amount from 0 to 1,000,000,000,000."
+
+// There's an answer for each of the case's questions, in their order.
+pub data Vote { answers: List<Answer>, amount: Amount = 0 }
+
+pub fn allows(needs: Needs, answers: [Answer]) -> Bool {
+  claim if needs is :all_of { result == (every answer in answers { answer is :yes }) }
+  claim if needs is :any_of { result == (any answer in answers { answer is :yes }) }
+
+  match needs {
+    :all_of => not answers.has(:no)
+    :any_of => answers.has(:yes)
+  }
+}
