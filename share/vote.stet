@@ -12,8 +12,13 @@ pub type Amount = Money
 pub data Vote { answers: List<Answer>, amount: Amount = 0 }
 
 pub fn allows(needs: Needs, answers: [Answer]) -> Bool {
-  claim if needs is :all_of { result == (every answer in answers { answer is :yes }) }
-  claim if needs is :any_of { result == (any answer in answers { answer is :yes }) }
+  claim if needs is :all_of {
+    result == (every answer in answers { answer is :yes })
+  }
+
+  claim if needs is :any_of {
+    result == (any answer in answers { answer is :yes })
+  }
 
   match needs {
     :all_of => not answers.has(:no)

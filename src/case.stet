@@ -5,6 +5,8 @@ import ../share/setup { Setup }
 pub data Case { clerk_id: Text, setup: Setup, created_at: Moment }
   where not setup.panel.has(clerk_id)
 
+pub fn Case.is_shown_to(self, user_id: Str) -> Bool { @clerk_id == user_id }
+
 pub data CaseIndexes { person: store.Index<Text> }
 
 pub CaseIndexes is store.Indexes<Text, Case> {

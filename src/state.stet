@@ -46,10 +46,14 @@ pub State is saved_state.Stored {
       only_own_name or tx.role >= Role.clerk.rank(),
     )
 
+    is_clerk = tx.role >= Role.clerk.rank()
     by_own_clerk = cases.all_changes(before.cases, (_, was, now) => {
-      (was is none or was?.clerk_id == tx.user_id) and (now is none or now?.clerk_id == tx.user_id)
+      is_clerk
+        and (was is none or was?.clerk_id == tx.user_id)
+        and (now is none or now?.clerk_id == tx.user_id)
     })
 
-    tx.guard_rule("only its own clerk sets out or changes a case", by_own_clerk)
+    kept_by_own_clerk = tx.keeps_rule("only its own clerk sets out or changes a case", by_own_clerk)
+    proved require kept_by_own_clerk
   }
 }

@@ -21,9 +21,11 @@ test "only a clerk can set someone else's name" {
 }
 
 test "only its own clerk sets out or changes a case" {
-  expect is_allowed("ann", current => current.cases.put("2", draft_by("ann")))
-  expect is_allowed("ann", current => current.cases.remove("1"))
-  expect not is_allowed("bo", current => current.cases.put("2", draft_by("ann")))
-  expect not is_allowed("bo", current => current.cases.put("1", draft_by("bo")))
-  expect not is_allowed("bo", current => current.cases.remove("1"))
+  clerk = Role.clerk.rank()
+  expect is_allowed("ann", clerk, current => current.cases.put("2", draft_by("ann")))
+  expect is_allowed("ann", clerk, current => current.cases.remove("1"))
+  expect not is_allowed("bo", current => current.cases.put("2", draft_by("bo")))
+  expect not is_allowed("bo", clerk, current => current.cases.put("2", draft_by("ann")))
+  expect not is_allowed("bo", clerk, current => current.cases.put("1", draft_by("bo")))
+  expect not is_allowed("bo", clerk, current => current.cases.remove("1"))
 }

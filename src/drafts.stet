@@ -1,0 +1,51 @@
+// A clerk's work on a case before its voting opens.
+import calls { Edit, Seen }
+import server/backend { Tx, User }
+import ../share/setup { Setup }
+import ./access
+import ./case { Case }
+import ./state { State }
+
+export query setup_of(user: User, db: State, id: Text) -> Setup { own_draft(db, user, id).setup }
+
+// Returns the new case's id.
+export mutation create(user: User, edit db: State, edit tx: Tx, setup: Setup) -> Text {
+  access.check_is_clerk(user)
+  check_panel(db, tx, setup)
+  id = tx.new_id()
+  db.cases.insert(id, Case { clerk_id: tx.user_id, setup, created_at: tx.now })
+  id
+}
+
+export mutation update(
+  user: User,
+  edit db: State,
+  edit tx: Tx,
+  id: Text,
+  change: Edit<Setup>,
+) -> Setup {
+  saved = own_draft(db, user, id)
+  setup = change.over(saved.setup)
+  check_panel(db, tx, setup)
+  db.cases.put(id, Case { ..saved, setup })
+  setup
+}
+
+export mutation delete(user: User, edit db: State, id: Text, seen: Seen<Setup>) {
+  seen.check_unchanged(own_draft(db, user, id).setup)
+  db.cases.remove(id)
+}
+
+fn own_draft(db: State, user: User, id: Str) -> Case { access.case_to_run(db, user, id) }
+
+fn check_panel(db: State, tx: Tx, setup: Setup) {
+  if setup.panel.has(tx.user_id) {
+    fail calls.invalid("You can't sit on a case that you clerk.", field: "panel")
+  }
+
+  for judge_id in setup.panel {
+    if tx.members.get(judge_id)?.disabled == false { continue }
+    name = db.names.get(judge_id) else "One of the judges"
+    fail calls.invalid("{name} can't sign in any more. Take them off the panel.", field: "panel")
+  }
+}

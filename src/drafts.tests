@@ -1,0 +1,64 @@
+import server/scenarios { kill, start }
+import ./account { signed_in }
+import ./court { court, ferry_case }
+import ./main { play }
+import ./people { id_of, invited }
+import ./docket
+
+with scenarios
+
+test "a case is set out once, even if it's sent again after the server is killed" {
+  play(() => {
+    (ann, _) = invited("Ann", :clerk)
+    same_call = ann.with_header("idempotency-key", "k1")
+    id = same_call.send(Server.drafts.create(ferry_case([])))
+    kill()
+    start([])
+    expect same_call.send(Server.drafts.create(ferry_case([]))) == id
+    expect ann.send(Server.docket.list()).size == 1
+  })
+}
+
+test "a judge can't set out a case, and nobody but its clerk can tell that a draft exists" {
+  play(() => {
+    here = court()
+    (id, setup) = (here.draft(), ferry_case(here.judge_ids))
+    expect here.judges[0].send(Server.drafts.create(ferry_case([]))) fails e
+      and e.message == "Only a clerk can set out a case."
+    for other in [copy here.judges[0], signed_in("admin")] {
+      expect other.send(Server.docket.list()).is_empty()
+      expect other.send(Server.drafts.setup_of(id)) fails e and e.kind is :not_found
+      expect other.send(Server.drafts.update(id, Edit.of(setup, ferry_case([])))) fails e
+        and e.kind is :not_found
+      expect other.send(Server.drafts.delete(id, Seen.of(setup))) fails e and e.kind is :not_found
+    }
+  })
+}
+
+test "a seat can't go to the clerk, to a made-up account or to a disabled one" {
+  play(() => {
+    here = court(["Bo"])
+    expect here.clerk.send(Server.drafts.create(ferry_case([id_of(here.clerk, "Ann")]))) fails e
+      and e.message == "You can't sit on a case that you clerk."
+    expect here.clerk.send(Server.drafts.create(ferry_case(["nobody"]))) fails e
+      and e.message.starts_with("One of the judges can't sign in")
+    signed_in("admin").send(Server.people.set_disabled(here.judge_ids[0], true))
+    expect here.draft() fails e
+      and e.message == "Bo can't sign in any more. Take them off the panel."
+  })
+}
+
+test "a screen that's behind can't overwrite or delete a draft" {
+  play(() => {
+    here = court([])
+    (id, first) = (here.draft(), ferry_case([]))
+    second = here.clerk.send(Server.drafts.update(id, Edit.of(first, ferry_case([], :any_of))))
+    late = Edit.of(first, Setup { ..first, title: "Late" })
+    expect here.clerk.send(Server.drafts.update(id, late)) fails e and e.code == "changed_elsewhere"
+    expect here.clerk.send(Server.drafts.delete(id, Seen.of(first))) fails e
+      and e.code == "changed_elsewhere"
+    expect here.clerk.send(Server.drafts.setup_of(id)).needs is :any_of
+    here.clerk.send(Server.drafts.delete(id, Seen.of(second)))
+    expect here.clerk.send(Server.docket.list()).is_empty()
+  })
+}
