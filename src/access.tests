@@ -1,12 +1,14 @@
+import calls { Edit, Seen }
 import server/access_test { Customer }
-import server/scenarios { anonymous }
+import server/scenarios { TestClient, anonymous }
 import server/two_worlds
 import ../share/setup { Setup }
 import ./account { joined, signed_in }
 import ./court { ferry_case }
 import ./main { play }
-import ./people { invited }
+import ./people { id_of, invited }
 import ./drafts
+import ./voting
 
 // This fails if a user can see or change what's another's, or use what's only for staff. It finds
 // each export by itself.
@@ -25,6 +27,7 @@ test "each route keeps clerks apart" with scenarios {
     :shared("/_calls/account/join"),
     :shared("/_calls/reset/*"),
     :shared("/_calls/people/*"),
+    :shared_input("/_calls/drafts/*", "panel"),  // Any clerk may seat any judge.
   ])
 }
 
@@ -40,6 +43,7 @@ test "only clerks can tell what a judge's email address is" with scenarios {
       () => admin.post_call(Server.people.invite("Ann", "ann@example.com", :judge)),
       () => admin.post_call(Server.people.invite("Ann", "amy@example.com", :judge)),
     )
+    try_to_open("none", [bo, anonymous()])
   })
 }
 
@@ -53,12 +57,11 @@ fn set_up_users(name: Str) -> Customer {
   expect signed_out.post("/_calls/sign_out", "").status() == 204
   ((clerk, _), (leaver, leaver_id)) =
     (invited("clerk-{name}", :clerk), invited("left-{name}", :clerk))
-  _ = clerk.send(Server.drafts.create(Setup { ..ferry_case([]), title: "{name} v. Tern" }))
-  _ = leaver.send(Server.drafts.create(ferry_case([])))
+  set_out_cases(clerk, name, [id_of(admin, name), leaver_id])
   Customer {
     people: [user],
     staff: [copy admin, copy clerk],
-    staff_only: ["/_calls/people/*", "/_calls/drafts/*"],
+    staff_only: ["/_calls/people/*", "/_calls/drafts/*", "/_calls/voting/*"],
     refused: [(signed_out, "/_calls/account/my_name"), (clerk, only_for_admins)],
     leavers: [(leaver, admin.new_call(Server.people.set_disabled(leaver_id, true)))],
   }
@@ -66,6 +69,24 @@ fn set_up_users(name: Str) -> Customer {
 
 fn set_up_clerks(name: Str) -> Customer {
   (clerk, _) = invited(name, :clerk)
-  _ = clerk.send(Server.drafts.create(Setup { ..ferry_case([]), title: "{name} v. Tern" }))
+
+  // Judges don't belong to a clerk, so they don't get the name by which a leak is recognized.
+  set_out_cases(clerk, name, ["x", "y"].map(letter => invited("{letter}{name.first_bytes(1)}").1))
   Customer { people: [clerk] }
+}
+
+// Leaves the clerk with a draft and an open case.
+fn set_out_cases(clerk: TestClient, name: Str, panel: List<Text>) {
+  setup = Setup { ..ferry_case(panel), title: "{name} v. Tern" }
+  _ = clerk.send(Server.drafts.create(setup))
+  id = clerk.send(Server.drafts.create(setup))
+  closes_at = Clock.now() + 24h
+  clerk.send(Server.drafts.open(id, Seen.of(setup), closes_at))
+  _ = clerk.send(Server.voting.move_closing(id, Edit.of(closes_at, closes_at + 24h)))
+}
+
+// two_worlds can't make up this call by itself.
+fn try_to_open(id: Str, outsiders: [TestClient]) {
+  opening = Server.drafts.open(id, Seen.of(ferry_case([])), Clock.now() + 24h)
+  for outsider in outsiders { expect outsider.send(opening) fails _ }
 }

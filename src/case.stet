@@ -1,14 +1,33 @@
-// A case as it's saved.
+// A case as it's saved, and the stages that it goes through.
 import server/store
-import ../share/setup { Setup }
+import ../share/setup { Setup, min_judges }
 
-pub data Case { clerk_id: Text, setup: Setup, created_at: Moment }
-  where not setup.panel.has(clerk_id)
+pub type Stage = draft | open(closes_at: Moment) | closed(at: Moment) | withdrawn(at: Moment)
 
-pub fn Case.is_shown_to(self, user_id: Str) -> Bool { @clerk_id == user_id }
+pub data Case { clerk_id: Text, setup: Setup, created_at: Moment, stage: Stage = :draft }
+  where not setup.panel.has(clerk_id) and (stage is :draft or setup.panel.size >= min_judges)
 
-pub data CaseIndexes { person: store.Index<Text> }
+pub fn Case.is_shown_to(self, user_id: Str) -> Bool {
+  @clerk_id == user_id or (@stage is not :draft and @setup.panel.has(user_id))
+}
+
+// The job that closes a case may run late, so this goes by the clock as well as by the stage.
+pub fn Case.takes_votes(self, now: Moment) -> Bool {
+  claim result == (@stage is :open(closes_at) and now < closes_at)
+
+  match @stage {
+    :open(closes_at) => now < closes_at
+    else => false
+  }
+}
+
+pub data CaseIndexes { person: store.Index<Text>, closing: store.Due }
 
 pub CaseIndexes is store.Indexes<Text, Case> {
-  fn add_keys(edit self, _id: Text, case: Case) { @person.add(case.clerk_id) }
+  fn add_keys(edit self, _id: Text, case: Case) {
+    @person.add(case.clerk_id)
+    if case.stage is :draft { return }
+    for judge_id in case.setup.panel { @person.add(judge_id) }
+    if case.stage is :open(closes_at) { @closing.add(closes_at) }
+  }
 }

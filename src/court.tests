@@ -1,7 +1,9 @@
 // The people and the case that most scenes start from.
+import calls { Seen }
 import server/scenarios { TestClient }
 import ../share/setup { Needs, Question, Setup }
 import ./people { invited }
+import ./cases { CaseFile }
 import ./drafts
 
 pub type Court { pub clerk: TestClient, pub judges: List<TestClient>, pub judge_ids: List<Text> }
@@ -30,3 +32,13 @@ pub fn ferry_case(panel: List<Text>, needs: Needs = :all_of) -> Setup {
 pub fn Court.draft(self, needs: Needs = :all_of) -> Text {
   @clerk.send(Server.drafts.create(ferry_case(@judge_ids, needs)))
 }
+
+// Returns the id of a case that takes votes for a day.
+pub fn Court.open(self, needs: Needs = :all_of) -> Text {
+  id = @draft(needs)
+  @clerk.send(Server.drafts.open(id, Seen.of(@file(id).setup), Clock.now() + 24h))
+  id
+}
+
+// The case as its clerk sees it.
+pub fn Court.file(self, id: Str) -> CaseFile { @clerk.send(Server.cases.file(id)) }

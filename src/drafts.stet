@@ -1,10 +1,11 @@
 // A clerk's work on a case before its voting opens.
 import calls { Edit, Seen }
 import server/backend { Tx, User }
-import ../share/setup { Setup }
+import ../share/setup { Setup, min_judges }
 import ./access
 import ./case { Case }
 import ./state { State }
+import ./voting
 
 export query setup_of(user: User, db: State, id: Text) -> Setup { own_draft(db, user, id).setup }
 
@@ -36,7 +37,34 @@ export mutation delete(user: User, edit db: State, id: Text, seen: Seen<Setup>) 
   db.cases.remove(id)
 }
 
-fn own_draft(db: State, user: User, id: Str) -> Case { access.case_to_run(db, user, id) }
+// From here on the case can't be edited, so the clerk has to have seen it as it stands.
+export mutation open(
+  user: User,
+  edit db: State,
+  edit tx: Tx,
+  id: Text,
+  seen: Seen<Setup>,
+  closes_at: Moment,
+) {
+  saved = own_draft(db, user, id)
+  seen.check_unchanged(saved.setup)
+  if saved.setup.panel.size < min_judges {
+    fail calls.invalid("Seat at least two judges before you open the voting.")
+  }
+
+  check_panel(db, tx, saved.setup)
+  voting.check_closing_time(closes_at, tx.now)
+  db.cases.put(id, Case { ..saved, stage: :open(closes_at) })
+}
+
+fn own_draft(db: State, user: User, id: Str) -> Case {
+  saved = access.case_to_run(db, user, id)
+  if saved.stage is not :draft {
+    fail calls.invalid("This case has already gone to its panel, so it can't be changed.")
+  }
+
+  saved
+}
 
 fn check_panel(db: State, tx: Tx, setup: Setup) {
   if setup.panel.has(tx.user_id) {

@@ -3,11 +3,13 @@ import server/backend
 import server/http
 import ./account
 import ./account_mail
+import ./cases
 import ./docket
 import ./drafts
 import ./people
 import ./reset
 import ./state { database }
+import ./voting
 
 // To keep one user from filling the server, add `calls_per_tenant` (`stet doc OVERLOAD`).
 pub fn config() -> http.Config {
@@ -19,11 +21,14 @@ pub fn config() -> http.Config {
 // A file's add_routes serves its queries and mutations.
 pub fn add(edit router: backend.Router) {
   account.add_routes(edit router)
+  cases.add_routes(edit router)
   docket.add_routes(edit router)
   drafts.add_routes(edit router)
   people.add_routes(edit router)
   reset.add_routes(edit router)
+  voting.add_routes(edit router)
   backend.add_sign_out(edit router, database)
+  router.background(() => voting.close_when_due())
   router.background(() => account_mail.send_codes(database))
   router.background(() => account_mail.send_links(database))
 }

@@ -48,12 +48,43 @@ pub State is saved_state.Stored {
 
     is_clerk = tx.role >= Role.clerk.rank()
     by_own_clerk = cases.all_changes(before.cases, (_, was, now) => {
-      is_clerk
-        and (was is none or was?.clerk_id == tx.user_id)
-        and (now is none or now?.clerk_id == tx.user_id)
+      closes_on_time(was, now, tx.now)
+        or (is_clerk
+          and (was is none or was?.clerk_id == tx.user_id)
+          and (now is none or now?.clerk_id == tx.user_id))
     })
 
     kept_by_own_clerk = tx.keeps_rule("only its own clerk sets out or changes a case", by_own_clerk)
     proved require kept_by_own_clerk
+
+    is_fixed = cases.all_changes(before.cases, (_, was, now) => {
+      was is none
+        or was?.stage == :draft
+        or (was?.setup == now?.setup and was?.clerk_id == now?.clerk_id)
+    })
+
+    kept_fixed =
+      tx.keeps_rule("once voting opens, a case's questions and panel are fixed", is_fixed)
+    proved require kept_fixed
+
+    in_order = cases.all_changes(before.cases, (_, was, now) => is_in_order(was, now, tx.now))
+    kept_in_order = tx.keeps_rule("a case only goes forward, and its end is final", in_order)
+    proved require kept_in_order
+  }
+}
+
+// In these two, `was` is none for a case that's being added, and `now` for one that's being
+// removed.
+
+fn closes_on_time(was: Case?, now: Case?, time: Moment) -> Bool {
+  was?.stage is some(:open(closes_at)) and closes_at <= time and now?.stage is some(:closed(_))
+}
+
+fn is_in_order(was: Case?, now: Case?, time: Moment) -> Bool {
+  match (was?.stage, now?.stage) {
+    (none, some(:draft)) | (some(:draft), none | some(:draft | :open(_))) => true
+    (some(:open(_)), some(:closed(_))) => true
+    (some(:open(closes_at)), some(:open(_) | :withdrawn(_))) => time < closes_at
+    else => was == now
   }
 }

@@ -1,17 +1,38 @@
 // These tests break each rule in `State.rules` on purpose. The mutations never do, so nothing else
 // would notice if a rule were weakened or removed.
 
-import ./case { draft_by }
+import ./case { Stage, draft_by }
 
-// Returns whether the rules let `user_id` make this edit, starting from a State in which Ann has
-// one draft.
+const start = Moment.epoch()
+const tomorrow = start + 24h
+
+// Ann clerks a case at each stage. Each has Bo, Cy and Di on its panel.
+fn sample_state() -> State {
+  var sample = State {}
+  stages: List<(Text, Stage)> = [
+    ("draft", :draft),
+    ("open", :open(tomorrow)),
+    ("due", :open(start)),
+    ("closed", :closed(start)),
+    ("withdrawn", :withdrawn(start)),
+  ]
+
+  for (id, stage) in stages { sample.cases.insert(id, Case { ..draft_by("ann"), stage }) }
+  sample
+}
+
+// Returns whether the rules let `user_id` make this edit to the sample.
 fn is_allowed(user_id: Str, role: Int = 0, make_edit: fn(edit State)) -> Bool {
-  var before = State {}
-  before.cases.insert("1", draft_by("ann"))
-  var after = copy before, tx = saved_state.fake_tx(user_id, Moment.epoch(), role)
+  before = sample_state()
+  var after = copy before, tx = saved_state.fake_tx(user_id, start, role)
   make_edit(edit after)
   saved_state.run_rules(before, after, edit tx)
-  tx.broken_rule is none  // It's an Error, whose text() is the rule's message, or else its name.
+  tx.broken_rule is none
+}
+
+// The same for an edit to one case, by someone who is a clerk.
+fn may_edit(user_id: Str, id: Str, make_edit: fn(edit Case)) -> Bool {
+  is_allowed(user_id, Role.clerk.rank(), current => { _ = current.cases.update(id, make_edit) })
 }
 
 test "only a clerk can set someone else's name" {
@@ -22,10 +43,34 @@ test "only a clerk can set someone else's name" {
 
 test "only its own clerk sets out or changes a case" {
   clerk = Role.clerk.rank()
-  expect is_allowed("ann", clerk, current => current.cases.put("2", draft_by("ann")))
-  expect is_allowed("ann", clerk, current => current.cases.remove("1"))
-  expect not is_allowed("bo", current => current.cases.put("2", draft_by("bo")))
-  expect not is_allowed("bo", clerk, current => current.cases.put("2", draft_by("ann")))
-  expect not is_allowed("bo", clerk, current => current.cases.put("1", draft_by("bo")))
-  expect not is_allowed("bo", clerk, current => current.cases.remove("1"))
+  expect is_allowed("ann", clerk, current => current.cases.put("new", draft_by("ann")))
+  expect is_allowed("ann", clerk, current => current.cases.remove("draft"))
+  expect not is_allowed("bo", current => current.cases.put("new", draft_by("bo")))
+  expect not is_allowed("bo", clerk, current => current.cases.put("new", draft_by("ann")))
+  expect not is_allowed("bo", clerk, current => current.cases.put("draft", draft_by("bo")))
+  expect not is_allowed("bo", clerk, current => current.cases.remove("draft"))
+}
+
+test "only its clerk ends the voting before the closing time" {
+  expect may_edit("ann", "open", case => case.stage = :closed(start))
+  expect not may_edit(each("bo", ""), "open", case => case.stage = :closed(start))
+  expect may_edit("", "due", case => case.stage = :closed(start))
+}
+
+test "once voting opens, a case's questions and panel are fixed" {
+  expect may_edit("ann", "draft", case => case.setup.needs = :any_of)
+  id = each("open", "due", "closed", "withdrawn")
+  expect not may_edit("ann", id, case => case.setup.needs = :any_of)
+  expect not may_edit("ann", id, case => case.setup.panel = ["bo", "cy"])
+  expect not is_allowed("ann", Role.clerk.rank(), current => current.cases.remove(id))
+}
+
+test "a case only goes forward, and its end is final" {
+  expect may_edit("ann", each("draft", "open"), case => case.stage = :open(tomorrow + 1h))
+  expect not may_edit("ann", "draft", case => case.stage = :closed(start))
+  expect not may_edit("ann", "open", case => case.stage = :draft)
+  expect not may_edit("ann", "withdrawn", case => case.stage = :closed(start))
+  id = each("due", "closed", "withdrawn")
+  expect not may_edit("ann", id, case => case.stage = :open(tomorrow))
+  expect not may_edit("ann", id, case => case.stage = :withdrawn(tomorrow))
 }

@@ -1,0 +1,72 @@
+// Opening a case's voting, and bringing it to an end.
+import calls { Edit }
+import server/backend { Tx, User }
+import server/jobs
+import ./access
+import ./case { Case }
+import ./state { State, database }
+
+export mutation move_closing(
+  user: User,
+  edit db: State,
+  edit tx: Tx,
+  id: Text,
+  change: Edit<Moment>,
+) -> Moment {
+  saved = own_open_case(db, user, id, tx.now)
+  :open(current) = saved.stage else panic("only an open case takes votes")
+  closes_at = change.over(current)
+  check_closing_time(closes_at, tx.now)
+  db.cases.put(id, Case { ..saved, stage: :open(closes_at) })
+  closes_at
+}
+
+export mutation close(user: User, edit db: State, edit tx: Tx, id: Text) {
+  saved = own_open_case(db, user, id, tx.now)
+  db.cases.put(id, Case { ..saved, stage: :closed(tx.now) })
+}
+
+// Ends a case without counting it.
+export mutation withdraw(user: User, edit db: State, edit tx: Tx, id: Text) {
+  saved = own_open_case(db, user, id, tx.now)
+  db.cases.put(id, Case { ..saved, stage: :withdrawn(tx.now) })
+}
+
+// Closes each case at its closing time, until the server stops.
+pub fn close_when_due() {
+  jobs.when_due(database, db => db.cases.times(it => it.closing), close_due_case)
+}
+
+fn close_due_case(edit db: State, edit tx: Tx, id: Str) {
+  saved = db.cases.get(id) else panic("a case that's due is there")
+  if saved.stage is :open(closes_at) and closes_at <= tx.now {
+    db.cases.put(id, Case { ..saved, stage: :closed(closes_at) })
+  }
+}
+
+fn own_open_case(db: State, user: User, id: Str, now: Moment) -> Case {
+  saved = access.case_to_run(db, user, id)
+  check_takes_votes(saved, now)
+  saved
+}
+
+pub fn check_takes_votes(saved: Case, now: Moment) {
+  if saved.takes_votes(now) { return }
+  fail calls.invalid(match saved.stage {
+    :draft => "Voting hasn't opened on this case yet."
+    :open(_) | :closed(_) => "Voting on this case has closed."
+    :withdrawn(_) => "The clerk has withdrawn this case."
+  })
+}
+
+const longest_wait = 24h * 366
+
+pub fn check_closing_time(closes_at: Moment, now: Moment) {
+  if closes_at <= now {
+    fail calls.invalid("That time has already passed.", field: "closes_at")
+  }
+
+  if closes_at > now + longest_wait {
+    fail calls.invalid("Choose a time within a year.", field: "closes_at")
+  }
+}
