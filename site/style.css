@@ -9,6 +9,8 @@
   --radius: 6px;
 }
 
+h2 { font: 600 1.3rem/1.25 var(--serif) }
+
 .brand { display: flex; align-items: center; gap: .5rem; font: 600 1.15rem var(--serif); text-decoration: none }
 .account { display: flex; align-items: center; gap: .5rem; color: inherit; text-decoration: none }
 .short-form { max-width: 30rem }
@@ -23,3 +25,22 @@ fieldset[name=code] { display: contents }
 
 .with-aside { display: grid; gap: 2rem; grid-template-columns: minmax(0, 1fr); align-items: start }
 @media (min-width: 60rem) { .with-aside { grid-template-columns: minmax(0, 1fr) 20rem } }
+
+.editor { width: 100%; max-width: 46rem; margin-inline: auto }
+
+.question-number {
+  display: inline-grid; place-items: center; flex: none; width: 1.75rem; height: 1.75rem;
+  border-radius: 50%; background: var(--muted); font: 600 .9rem var(--serif);
+}
+
+/* A radio button whose whole box can be pressed. */
+.choices { display: grid; width: 100%; gap: .75rem; grid-template-columns: repeat(auto-fit, minmax(14rem, 1fr)) }
+.choice {
+  display: flex; align-items: center; gap: .6rem; padding: .6rem .9rem; cursor: pointer;
+  border: 1px solid var(--input); border-radius: var(--radius);
+}
+.choice small { display: block; color: var(--muted-foreground); font-weight: 400 }
+.choice:has(:checked) {
+  border-color: var(--tone, var(--primary-text));
+  background: color-mix(in srgb, var(--tone, var(--primary-text)) 9%, transparent);
+}

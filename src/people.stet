@@ -51,6 +51,20 @@ export query list(staff: Staff) -> List<Person> {
   })
 }
 
+pub data Candidate { id: Text, name: Text, email: Text }
+
+// The people whom this clerk could seat on a panel, including any who have only been invited.
+export query candidates(staff: Staff) -> List<Candidate> {
+  others = database.members().list().items.filter(it => it.id != staff.id and not it.disabled)
+  found = others.map(member => Candidate {
+    id: member.id,
+    name: account.name_of(database.state(), member.id),
+    email: member.name,
+  })
+
+  found.sorted_by(candidate => candidate.name[..])
+}
+
 // Adds a member, and mails them a link. Until they've used it, inviting them again sends a new one.
 // Checking the mail settings needs a port, which a transaction can't use. So this returns `After`,
 // and Invitation's `save` is the transaction.

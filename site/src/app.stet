@@ -4,7 +4,9 @@ import calls { CallError }
 import site
 import ./layout { Lobby }
 import ./account_screen
+import ./case_screen
 import ./docket_screen
+import ./editor_screens
 import ./people_screen
 import ./reset_screens
 import ./sign_in { SignInForm }

@@ -1,14 +1,22 @@
 // The first screen, which lists the cases that someone clerks or sits on.
+import icons { Icon }
 import locale
 import extra/data_table { DataTable }
+import ../../src/account
 import ../../src/docket { Entry }
 import ./layout { Shell }
 
 view DocketScreen() at "/" in Shell {
   live entries = await Server.docket.list()
+  live is_clerk = await Server.account.is_clerk()
 
   <title>"Docket"</title>
-  <header><h1>"Docket"</h1></header>
+  <header>
+    <h1>"Docket"</h1>
+    if @is_clerk {
+      <a class="button primary" href="/new"><Icon name={icons.plus}/>"Set out a case"</a>
+    }
+  </header>
   if @entries.is_empty() {
     <div class="empty"><h2>"No cases yet"</h2></div>
   } else {
@@ -27,6 +35,7 @@ view CaseTable(entries: List<Entry>) {
   <DataTable table={@table} label="Cases">
     view cell(entry, field) {
       match field {
+        "title" => <a class="row-link" href="/cases/{entry.id}">{entry.title}</a>
         "date" => "{locale.date_time(entry.date)}"
         else => "{@table.cell_text(entry, field)}"
       }

@@ -33,7 +33,7 @@ pub view Shell(children: view()) in Layout {
     <header>
       <Brand/>
       <nav>
-        <a href="/" aria-current={if @section == "cases" { "page" }}>
+        <a href="/" aria-current={if @section is "cases" | "new" { "page" }}>
           <Icon name={icons.gavel}/>
           "Docket"
         </a>

@@ -1,0 +1,139 @@
+// The fields in which a clerk sets out a case.
+import editing { Draft }
+import icons { Icon }
+import text_search
+import extra/sortable { Sortable }
+import widgets/combobox { MultiSelect, Option }
+import ../../share/setup { Currency, Needs, Question, Setup, max_questions }
+import ../../src/people { Candidate }
+import ./layout { Field }
+
+pub view SetupFields(edit setup: Draft<Setup>, candidates: List<Candidate>) {
+  <section class="card stack">
+    <h2>"The case"</h2>
+    <Field label="Title" placeholder="Appellant v. Respondent" value={edit @setup.title}/>
+    <div>
+      <label>"Facts" <textarea rows="4" value={edit @setup.facts}></textarea></label>
+    </div>
+    <label class="currency">
+      "Currency of any award"
+      <select value={edit @setup.currency}>
+        for currency in Currency.all { <option value={currency.name}>{currency.label}</option> }
+      </select>
+    </label>
+  </section>
+  <section class="card stack">
+    <hgroup>
+      <h2>"The questions"</h2>
+      <p>"Word each so that “yes” favors the appeal."</p>
+    </hgroup>
+    <QuestionFields setup={edit @setup}/>
+    <NeedsField needs={edit @setup.needs}/>
+  </section>
+  <section class="card stack">
+    <hgroup>
+      <h2>"The panel"</h2>
+      <p>"Seat two judges or more. An odd number avoids ties."</p>
+    </hgroup>
+    <PanelField setup={edit @setup} candidates={candidates}/>
+  </section>
+}
+
+fn id_of(question: Draft<Question>) -> Int { question.id.value() else 0 }
+
+view QuestionFields(edit setup: Draft<Setup>) {
+  live ids = @setup.questions.map(id_of)
+
+  fn move_question(move: sortable.Move<Int>) {
+    question = @setup.questions.remove(move.from.index)
+    @setup.questions.insert(move.to.index, question)
+  }
+
+  <Sortable
+    items={@ids}
+    id={id => id}
+    name={id => "question {(@ids.find(id) else 0) + 1}"}
+    label="Questions"
+    by_handle_only={true}
+    on.move={move_question(value)}
+  >
+    view row(id) {
+      at = @ids.find(id) else return
+      <div class="question-row">
+        <span class="question-number">{at + 1}</span>
+        <div><input aria-label="Question {at + 1}" value={edit @setup.questions[at].text}/></div>
+        <button
+          type="button"
+          class="ghost icon"
+          aria-label="Remove question {at + 1}"
+          disabled={@ids.size == 1}
+          on.click={@setup.questions.retain(question => id_of(question) != id)}
+        >
+          <Icon name={icons.x}/>
+        </button>
+      </div>
+    }
+  </Sortable>
+  <div>
+    <button
+      type="button"
+      disabled={@ids.size >= max_questions}
+      on.click={@setup.questions.add().id.set(Random.below(1 << 50))}
+    >
+      <Icon name={icons.plus}/>
+      "Add a question"
+    </button>
+  </div>
+}
+
+view NeedsField(edit needs: Draft<Needs>) {
+  <fieldset>
+    <legend>"To be allowed, the appeal needs"</legend>
+    <div class="choices">
+      <label class="choice">
+        <input type="radio" aria-label="All of them" value="all_of" checked={edit @needs}/>
+        <span>
+          "All of them" <small>"Like the elements of a claim. One “no” defeats it."</small>
+        </span>
+      </label>
+      <label class="choice">
+        <input type="radio" aria-label="Any one" value="any_of" checked={edit @needs}/>
+        <span>"Any one" <small>"Like separate grounds. One “yes” is enough."</small></span>
+      </label>
+    </div>
+  </fieldset>
+}
+
+view PanelField(edit setup: Draft<Setup>, candidates: List<Candidate>) {
+  var typed = ""
+  live options = candidates.map(person => Option { value: person.id, label: person.name })
+  live chosen = (@setup.panel.value() else []).map(id => {
+    @options.first_where(option => option.value == id)
+      else Option { value: id, label: "No longer here" }
+  })
+
+  live matches = @options.filter(option => {
+    text_search.contains("{option.label} {email_of(option)}", @typed)
+  })
+
+  // Anyone can join under any name, so the clerk is shown each address too.
+  fn email_of(option: Option) -> Text {
+    candidates.first_where(person => person.id == option.value)?.email else ""
+  }
+
+  <div form-part={edit @setup.panel}>
+    <MultiSelect
+      aria-label="Judges"
+      placeholder="Find by name or email"
+      chosen={@chosen}
+      options={@matches}
+      no_options="Nobody found. You can invite judges from People."
+      on.search={@typed = value}
+      on.change={@setup.panel.set(value.map(option => option.value))}
+    >
+      view row(option) {
+        <span>"{option.label} " <small class="muted">{email_of(option)}</small></span>
+      }
+    </MultiSelect>
+  </div>
+}
