@@ -8,6 +8,8 @@ pub type Money = Decimal(2)
 pub type Amount = Money
   where 0 <= it <= 1_000_000_000_000, "Enter an amount from 0 to 1,000,000,000,000."
 
+pub type Note = Text where it.char_count() <= 2_000, "Keep your note to 2,000 characters."
+
 // There's an answer for each of the case's questions, in their order.
 pub data Vote { answers: List<Answer>, amount: Amount = 0 }
 

@@ -2,7 +2,8 @@
 // test the user themselves.
 import calls
 import server/backend { User }
-import ./case { Case }
+import server/private_rows
+import ./case { Ballot, Case }
 import ./roles { Role }
 import ./state { State }
 
@@ -29,4 +30,29 @@ pub fn case_to_run(db: State, user: User, id: Str) -> Case {
   found = case(db, user, id)
   if not may_run(user, found) { fail calls.forbidden("Only this case's clerk can do that.") }
   found
+}
+
+pub fn case_to_judge(db: State, user: User, id: Str) -> Case {
+  found = case(db, user, id)
+  if not found.setup.panel.has(user.id) {
+    fail calls.forbidden("Only a judge on this panel can vote.")
+  }
+
+  found
+}
+
+// This is the only way into a ballot. It returns none if there's no such vote, or if it's sealed.
+pub fn ballot(db: State, user: User, id: Str, judge_id: Str) -> Ballot? {
+  // Someone else's vote is only ever shown once the case has closed, and to those who are on it.
+  claim if result is not none and judge_id != user.id {
+    db.cases.row(id) is some(saved)
+      and saved.stage is :closed(_)
+      and (saved.clerk_id == user.id or saved.setup.panel.has(user.id))
+  }
+
+  is_unsealed =
+    db.cases.get(id) is some(found) and found.stage is :closed(_) and found.is_shown_to(user.id)
+  if judge_id != user.id and not is_unsealed { return none }
+  stored = try db.ballots.get((id, judge_id))
+  stored.read(private_rows.read_as(judge_id))
 }

@@ -4,11 +4,13 @@ import server/scenarios { TestClient, anonymous }
 import server/two_worlds
 import ../share/setup { Setup }
 import ./account { joined, signed_in }
-import ./court { ferry_case }
+import ./court { casting, ferry_case, sheet }
 import ./main { play }
 import ./people { id_of, invited }
 import ./drafts
 import ./voting
+import ./ballots
+import ./cases
 
 // This fails if a user can see or change what's another's, or use what's only for staff. It finds
 // each export by itself.
@@ -59,7 +61,7 @@ fn set_up_users(name: Str) -> Customer {
   expect signed_out.post("/_calls/sign_out", "").status() == 204
   ((clerk, _), (leaver, leaver_id)) =
     (invited("clerk-{name}", :clerk), invited("left-{name}", :clerk))
-  set_out_cases(clerk, name, [id_of(admin, name), leaver_id])
+  set_out_cases(clerk, user, name, [id_of(admin, name), leaver_id])
   Customer {
     people: [user],
     staff: [copy admin, copy clerk],
@@ -73,18 +75,27 @@ fn set_up_clerks(name: Str) -> Customer {
   (clerk, _) = invited(name, :clerk)
 
   // Judges don't belong to a clerk, so they don't get the name by which a leak is recognized.
-  set_out_cases(clerk, name, ["x", "y"].map(letter => invited("{letter}{name.first_bytes(1)}").1))
-  Customer { people: [clerk] }
+  initial = name.first_bytes(1)
+  ((judge, judge_id), (_, other_id)) = (invited("x{initial}"), invited("y{initial}"))
+  set_out_cases(clerk, judge, name, [judge_id, other_id])
+  Customer { people: [clerk, judge] }
 }
 
-// Leaves the clerk with a draft and an open case.
-fn set_out_cases(clerk: TestClient, name: Str, panel: List<Text>) {
-  setup = Setup { ..ferry_case(panel), title: "{name} v. Tern" }
+// Leaves the clerk with a draft, a closed case and an open one, and the judge with a vote on each
+// of the last two.
+fn set_out_cases(clerk: TestClient, judge: TestClient, name: Str, panel: List<Text>) {
+  (setup, vote) = (Setup { ..ferry_case(panel), title: "{name} v. Tern" }, sheet("yy", 5, name))
   _ = clerk.send(Server.drafts.create(setup))
-  id = clerk.send(Server.drafts.create(setup))
-  closes_at = Clock.now() + 24h
-  clerk.send(Server.drafts.open(id, Seen.of(setup), closes_at))
-  _ = clerk.send(Server.voting.move_closing(id, Edit.of(closes_at, closes_at + 24h)))
+  for is_closed in [true, false] {
+    (id, closes_at) = (clerk.send(Server.drafts.create(setup)), Clock.now() + 24h)
+    clerk.send(Server.drafts.open(id, Seen.of(setup), closes_at))
+    _ = clerk.send(Server.voting.move_closing(id, Edit.of(closes_at, closes_at + 24h)))
+    judge.send(Server.ballots.take_back(id, Seen.of(judge.send(casting(id, vote)))))
+    _ = judge.send(casting(id, vote))
+    if is_closed {
+      clerk.send(Server.voting.close(id, Seen.of(clerk.send(Server.cases.file(id)).seats)))
+    }
+  }
 }
 
 // two_worlds can't make up this call by itself.

@@ -1,6 +1,7 @@
-// A case as it's saved, and the stages that it goes through.
+// A case and its ballots, as they're saved.
 import server/store
 import ../share/setup { Setup, min_judges }
+import ../share/vote { Note, Vote, allows }
 
 pub type Stage = draft | open(closes_at: Moment) | closed(at: Moment) | withdrawn(at: Moment)
 
@@ -19,6 +20,13 @@ pub fn Case.takes_votes(self, now: Moment) -> Bool {
     :open(closes_at) => now < closes_at
     else => false
   }
+}
+
+pub data Ballot { vote: Vote, note: Note }
+
+pub fn Case.accepts(self, vote: Vote) -> Bool {
+  vote.answers.size == @setup.questions.size
+    and (vote.amount == 0 or allows(@setup.needs, vote.answers))
 }
 
 pub data CaseIndexes { person: store.Index<Text>, closing: store.Due }

@@ -3,11 +3,15 @@ import server/backend { User }
 import ../share/setup { Setup }
 import ./access
 import ./account
-import ./case { Stage }
+import ./ballots { Sheet }
+import ./case { Case, Stage }
 import ./state { State }
 
-pub data Seat { key id: Text, name: Text }
+pub type Standing = awaited | voted
 
+pub data Seat { key id: Text, name: Text, standing: Standing, is_mine: Bool }
+
+// `sheet` is the user's own vote, which is there while they may cast or change it.
 pub data CaseFile {
   id: Text,
   setup: Setup,
@@ -15,19 +19,29 @@ pub data CaseFile {
   clerk: Text,
   seats: List<Seat>,
   may_run: Bool,
+  sheet: Sheet?,
 }
 
 export query file(user: User, db: State, id: Text) -> CaseFile {
   saved = access.case(db, user, id)
+  panel = seats(db, user, id, saved)
+  may_vote = saved.stage is :open(_) and panel.any(seat => seat.is_mine)
   CaseFile {
     id,
     setup: saved.setup,
     stage: saved.stage,
     clerk: account.name_of(db, saved.clerk_id),
-    seats: saved.setup.panel.map(judge_id => Seat {
-      id: judge_id,
-      name: account.name_of(db, judge_id),
-    }),
+    seats: panel,
     may_run: access.may_run(user, saved),
+    sheet: if may_vote { ballots.own_sheet(db, user, id, saved.setup) } else { none },
   }
+}
+
+pub fn seats(db: State, user: User, id: Str, saved: Case) -> List<Seat> {
+  saved.setup.panel.map(judge_id => Seat {
+    id: judge_id,
+    name: account.name_of(db, judge_id),
+    standing: if db.ballots.has((id, judge_id)) { :voted } else { :awaited },
+    is_mine: judge_id == user.id,
+  })
 }

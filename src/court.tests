@@ -1,10 +1,13 @@
 // The people and the case that most scenes start from.
-import calls { Seen }
+import calls { Edit, ExportCall, Seen }
 import server/scenarios { TestClient }
 import ../share/setup { Needs, Question, Setup }
 import ./people { invited }
+import ../share/vote { Amount, Answer }
+import ./ballots { Sheet }
 import ./cases { CaseFile }
 import ./drafts
+import ./voting
 
 pub type Court { pub clerk: TestClient, pub judges: List<TestClient>, pub judge_ids: List<Text> }
 
@@ -42,3 +45,31 @@ pub fn Court.open(self, needs: Needs = :all_of) -> Text {
 
 // The case as its clerk sees it.
 pub fn Court.file(self, id: Str) -> CaseFile { @clerk.send(Server.cases.file(id)) }
+
+pub fn Court.closing(self, id: Str) -> ExportCall<()> {
+  Server.voting.close(id, Seen.of(@file(id).seats))
+}
+
+pub fn Court.close(self, id: Str) { @clerk.send(@closing(id)) }
+
+// Reads a vote such as "yn", which is yes to the first question and no to the second. Any other
+// letter leaves its question blank.
+pub fn sheet(letters: Str, amount: Amount? = none, note: Str = "") -> Sheet {
+  answers: List<Answer?> = letters.bytes.map(letter => match letter {
+    'y' => some(Answer.yes)
+    'n' => some(Answer.no)
+    else => none
+  })
+
+  Sheet { answers, amount, note }
+}
+
+// A judge's first vote on a case.
+pub fn casting(id: Str, vote: Sheet) -> ExportCall<Sheet> {
+  Server.ballots.cast(id, Edit.of(sheet("--"), vote))
+}
+
+// Each of the first judges casts one of these votes.
+pub fn Court.vote(self, id: Str, votes: [Sheet]) {
+  for at, vote in votes { _ = @judges[at].send(casting(id, vote)) }
+}

@@ -1,9 +1,10 @@
 // What the server saves, and the rules that it follows. Rows are held in memory, and each change is
 // synced to a log on disk before the reply is sent.
 import server/members
+import server/private_rows { Private }
 import server/saved_state
 import server/store
-import ./case { Case, CaseIndexes }
+import ./case { Ballot, Case, CaseIndexes }
 import ./roles { Role }
 
 // A form shows the message that follows each `where`.
@@ -14,6 +15,10 @@ pub type State {
   // By user id. Show these to others, and not email addresses.
   pub names: store.Table<Text, UserName> = store.Table(),
   pub cases: store.Table<Text, Case, store.InMemory, CaseIndexes> = store.Table(),  // by id
+
+  // By case and judge. Anyone on a case may know that a ballot is there, and access.ballot says who
+  // may look inside.
+  pub ballots: store.Table<(Text, Text), Private<Ballot>> = store.Table(),
 }
 
 pub State is store.Tables
@@ -38,7 +43,7 @@ pub State is saved_state.Stored {
   // This runs after every change, whichever mutation, job or sign-up made it. If a rule is broken,
   // nothing is saved. state.tests breaks each one on purpose.
   fn rules(before: State, after: State, edit tx: saved_state.Tx) {
-    State { names, cases } = after
+    State { names, cases, ballots } = after
 
     only_own_name = names.all_changes(before.names, (member_id, _, _) => member_id == tx.user_id)
     tx.guard_rule(
@@ -70,7 +75,29 @@ pub State is saved_state.Stored {
     in_order = cases.all_changes(before.cases, (_, was, now) => is_in_order(was, now, tx.now))
     kept_in_order = tx.keeps_rule("a case only goes forward, and its end is final", in_order)
     proved require kept_in_order
+
+    by_own_judge = ballots.all_changes(before.ballots, ((id, judge_id), _, _) => {
+      judge_id == tx.user_id and before.may_vote(id, judge_id, tx.now)
+    })
+
+    kept_by_own_judge =
+      tx.keeps_rule("only a sitting judge touches their vote, and only in time", by_own_judge)
+    proved require kept_by_own_judge
+
+    is_whole = ballots.all_changes(before.ballots, ((id, judge_id), _, now) => {
+      stored = now else return true
+      ballot = stored.read(private_rows.read_as(judge_id)) else return false
+      cases.get(id) is some(case) and case.accepts(ballot.vote)
+    })
+
+    kept_whole =
+      tx.keeps_rule("a vote answers every question, and a dismissal names no amount", is_whole)
+    proved require kept_whole
   }
+}
+
+fn State.may_vote(self, id: Str, judge_id: Str, time: Moment) -> Bool {
+  @cases.get(id) is some(case) and case.takes_votes(time) and case.setup.panel.has(judge_id)
 }
 
 // In these two, `was` is none for a case that's being added, and `now` for one that's being

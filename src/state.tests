@@ -1,12 +1,13 @@
 // These tests break each rule in `State.rules` on purpose. The mutations never do, so nothing else
 // would notice if a rule were weakened or removed.
 
+import ../share/vote { Amount, Answer, Vote }
 import ./case { Stage, draft_by }
 
 const start = Moment.epoch()
 const tomorrow = start + 24h
 
-// Ann clerks a case at each stage. Each has Bo, Cy and Di on its panel.
+// Ann clerks a case at each stage. Each has Bo, Cy and Di on its panel, and Bo has voted.
 fn sample_state() -> State {
   var sample = State {}
   stages: List<(Text, Stage)> = [
@@ -17,8 +18,23 @@ fn sample_state() -> State {
     ("withdrawn", :withdrawn(start)),
   ]
 
-  for (id, stage) in stages { sample.cases.insert(id, Case { ..draft_by("ann"), stage }) }
+  for (id, stage) in stages {
+    sample.cases.insert(id, Case { ..draft_by("ann"), stage })
+    if stage is not :draft { put_vote(edit sample, id, "bo", [:no, :no]) }
+  }
+
   sample
+}
+
+fn put_vote(
+  edit current: State,
+  id: Str,
+  judge_id: Str,
+  answers: List<Answer>,
+  amount: Amount = 0,
+) {
+  ballot = Ballot { vote: Vote { answers, amount }, note: "" }
+  current.ballots.put((id, judge_id), Private(judge_id, ballot))
 }
 
 // Returns whether the rules let `user_id` make this edit to the sample.
@@ -73,4 +89,25 @@ test "a case only goes forward, and its end is final" {
   id = each("due", "closed", "withdrawn")
   expect not may_edit("ann", id, case => case.stage = :open(tomorrow))
   expect not may_edit("ann", id, case => case.stage = :withdrawn(tomorrow))
+}
+
+test "only a sitting judge touches their vote, and only in time" {
+  expect is_allowed("cy", current => put_vote(edit current, "open", "cy", [:yes, :no]))
+  expect is_allowed("bo", current => current.ballots.remove(("open", "bo")))
+
+  other = each("ann", "ed")
+  expect not is_allowed(other, current => put_vote(edit current, "open", other, [:yes, :no]))
+  expect not is_allowed(other, current => put_vote(edit current, "open", "cy", [:yes, :no]))
+  expect not is_allowed("cy", current => current.ballots.remove(("open", "bo")))
+
+  expect not is_allowed("bo", current => put_vote(edit current, "draft", "bo", [:yes, :no]))
+  id = each("due", "closed", "withdrawn")
+  expect not is_allowed("bo", current => put_vote(edit current, id, "bo", [:yes, :no]))
+  expect not is_allowed("bo", current => current.ballots.remove((id, "bo")))
+}
+
+test "a vote answers every question, and a dismissal names no amount" {
+  expect is_allowed("bo", current => put_vote(edit current, "open", "bo", [:yes, :yes], 5))
+  expect not is_allowed("bo", current => put_vote(edit current, "open", "bo", [:yes]))
+  expect not is_allowed("bo", current => put_vote(edit current, "open", "bo", [:yes, :no], 5))
 }

@@ -1,9 +1,10 @@
 // Opening a case's voting, and bringing it to an end.
-import calls { Edit }
+import calls { Edit, Seen }
 import server/backend { Tx, User }
 import server/jobs
 import ./access
 import ./case { Case }
+import ./cases { Seat }
 import ./state { State, database }
 
 export mutation move_closing(
@@ -21,8 +22,13 @@ export mutation move_closing(
   closes_at
 }
 
-export mutation close(user: User, edit db: State, edit tx: Tx, id: Text) {
+// A clerk who saw every vote in mustn't close on a judge who has just taken theirs back.
+export mutation close(user: User, edit db: State, edit tx: Tx, id: Text, seen: Seen<List<Seat>>) {
   saved = own_open_case(db, user, id, tx.now)
+  seen.check_unchanged(
+    cases.seats(db, user, id, saved),
+    message: "The votes that are in have just changed. Check them before you close.",
+  )
   db.cases.put(id, Case { ..saved, stage: :closed(tx.now) })
 }
 

@@ -1,4 +1,3 @@
-import calls { Seen }
 import server/scenarios { becomes_true, kill, start, wait }
 import ./account { signed_in }
 import ./court { court, ferry_case }
@@ -72,7 +71,7 @@ test "neither a judge nor a demoted clerk can end the voting" {
     admin.send(Server.people.set_role(here.judge_ids[0], :clerk))
     for other in [copy here.clerk, copy here.judges[0], copy here.judges[1]] {
       expect not other.send(Server.cases.file(id)).may_run
-      expect other.send(Server.voting.close(id)) fails e and e.kind is :forbidden
+      expect other.send(here.closing(id)) fails e and e.kind is :forbidden
       expect other.send(Server.voting.withdraw(id)) fails e and e.kind is :forbidden
     }
   })
@@ -83,8 +82,7 @@ test "a withdrawn case is never closed" {
     here = court()
     id = here.open()
     here.clerk.send(Server.voting.withdraw(id))
-    expect here.clerk.send(Server.voting.close(id)) fails e
-      and e.message == "The clerk has withdrawn this case."
+    expect here.close(id) fails e and e.message == "The clerk has withdrawn this case."
     wait(25h)
     expect here.file(id).stage is :withdrawn(_)
   })

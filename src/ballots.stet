@@ -1,0 +1,81 @@
+// A judge's own vote.
+import calls { Edit, Seen }
+import server/backend { Tx, User }
+import server/private_rows { Private }
+import ../share/setup { Setup }
+import ../share/vote { Amount, Answer, Note, Vote, allows }
+import ./access
+import ./case { Ballot, Case }
+import ./state { State }
+import ./voting
+
+// A ballot as its form holds it, where anything may still be blank.
+pub data Sheet { answers: List<Answer?>, amount: Amount? = none, note: Note = "" }
+
+pub fn own_sheet(db: State, user: User, id: Str, setup: Setup) -> Sheet {
+  ballot = access.ballot(db, user, id, user.id)
+    else return Sheet { answers: setup.questions.map(_ => none) }
+  as_sheet(ballot)
+}
+
+// Casts a vote, or changes one.
+export mutation cast(
+  user: User,
+  edit db: State,
+  edit tx: Tx,
+  id: Text,
+  change: Edit<Sheet>,
+) -> Sheet {
+  setup = case_to_vote_on(db, user, id, tx.now).setup
+  ballot = read_sheet(change.over(own_sheet(db, user, id, setup)), setup)
+  db.ballots.put((id, tx.user_id), Private(tx.user_id, ballot))
+  as_sheet(ballot)
+}
+
+export mutation take_back(user: User, edit db: State, edit tx: Tx, id: Text, seen: Seen<Sheet>) {
+  setup = case_to_vote_on(db, user, id, tx.now).setup
+  seen.check_unchanged(own_sheet(db, user, id, setup))
+  db.ballots.remove((id, tx.user_id))
+}
+
+fn case_to_vote_on(db: State, user: User, id: Str, now: Moment) -> Case {
+  saved = access.case_to_judge(db, user, id)
+  voting.check_takes_votes(saved, now)
+  saved
+}
+
+fn read_sheet(sheet: Sheet, setup: Setup) -> Ballot {
+  // A vote is saved just as the judge gave it.
+  claim if succeeds {
+    result.vote.answers.size == sheet.answers.size
+      and (every at in 0..sheet.answers.size { sheet.answers[at] == result.vote.answers[at] })
+      and result.vote.amount == (sheet.amount else 0)
+  }
+
+  if sheet.answers.size != setup.questions.size {
+    fail calls.invalid("Give one answer to each of the case's questions.")
+  }
+
+  var answers = List<Answer>()
+  for at, answer in sheet.answers {
+    answers.push(
+      answer else fail calls.invalid("Answer question {at + 1} before you seal your vote.")
+    )
+  }
+
+  amount = sheet.amount else 0
+  if amount > 0 and not allows(setup.needs, answers) {
+    fail calls.invalid("Your answers dismiss the appeal, so nothing can be owed.")
+  }
+
+  Ballot { vote: Vote { answers, amount }, note: sheet.note }
+}
+
+fn as_sheet(ballot: Ballot) -> Sheet {
+  Vote { answers, amount } = ballot.vote
+  Sheet {
+    answers: answers.map(answer => some(answer)),
+    amount: if amount > 0 { amount } else { none },
+    note: ballot.note,
+  }
+}
