@@ -38,6 +38,7 @@ pub fn case_to_judge(db: State, user: User, id: Str) -> Case {
     fail calls.forbidden("Only a judge on this panel can vote.")
   }
 
+  if db.recusals.has((id, user.id)) { fail calls.forbidden("You've stepped aside from this case.") }
   found
 }
 

@@ -38,6 +38,13 @@ export mutation take_back(user: User, edit db: State, edit tx: Tx, id: Text, see
   db.ballots.remove((id, tx.user_id))
 }
 
+// The judge no longer sits, so a majority is then more than half of the rest.
+export mutation step_aside(user: User, edit db: State, edit tx: Tx, id: Text) {
+  _ = case_to_vote_on(db, user, id, tx.now)
+  db.ballots.remove((id, tx.user_id))
+  db.recusals.insert((id, tx.user_id), tx.now)
+}
+
 fn case_to_vote_on(db: State, user: User, id: Str, now: Moment) -> Case {
   saved = access.case_to_judge(db, user, id)
   voting.check_takes_votes(saved, now)

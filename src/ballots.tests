@@ -68,6 +68,23 @@ test "no vote is cast or taken back after closing, whoever closed the case" {
   })
 }
 
+test "a judge who steps aside loses their vote, and can't cast another" {
+  play(() => {
+    here = court()
+    (id, bo) = (here.open(), copy here.judges[0])
+    here.vote(id, [sheet("yy")])
+    bo.send(Server.ballots.step_aside(id))
+    expect here.file(id).seats.map(seat => seat.standing) == [:aside, :awaited, :awaited]
+    expect bo.send(Server.cases.file(id)).sheet is none
+    expect here.vote(id, [sheet("yy")]) fails e
+      and e.message == "You've stepped aside from this case."
+    expect here.clerk.send(Server.ballots.step_aside(id)) fails e and e.kind is :forbidden
+    here.close(id)
+    expect here.judges[1].send(Server.ballots.step_aside(id)) fails e
+      and e.message == "Voting on this case has closed."
+  })
+}
+
 test "a clerk who saw every vote in can't close on one that has been taken back" {
   play(() => {
     here = court()

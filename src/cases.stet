@@ -7,7 +7,7 @@ import ./ballots { Sheet }
 import ./case { Case, Stage }
 import ./state { State }
 
-pub type Standing = awaited | voted
+pub type Standing = awaited | voted | aside
 
 pub data Seat { key id: Text, name: Text, standing: Standing, is_mine: Bool }
 
@@ -25,7 +25,8 @@ pub data CaseFile {
 export query file(user: User, db: State, id: Text) -> CaseFile {
   saved = access.case(db, user, id)
   panel = seats(db, user, id, saved)
-  may_vote = saved.stage is :open(_) and panel.any(seat => seat.is_mine)
+  may_vote =
+    saved.stage is :open(_) and panel.any(seat => seat.is_mine and seat.standing is not :aside)
   CaseFile {
     id,
     setup: saved.setup,
@@ -41,7 +42,12 @@ pub fn seats(db: State, user: User, id: Str, saved: Case) -> List<Seat> {
   saved.setup.panel.map(judge_id => Seat {
     id: judge_id,
     name: account.name_of(db, judge_id),
-    standing: if db.ballots.has((id, judge_id)) { :voted } else { :awaited },
+    standing: standing(db, id, judge_id),
     is_mine: judge_id == user.id,
   })
+}
+
+fn standing(db: State, id: Str, judge_id: Str) -> Standing {
+  if db.recusals.has((id, judge_id)) { return :aside }
+  if db.ballots.has((id, judge_id)) { :voted } else { :awaited }
 }

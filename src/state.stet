@@ -19,6 +19,9 @@ pub type State {
   // By case and judge. Anyone on a case may know that a ballot is there, and access.ballot says who
   // may look inside.
   pub ballots: store.Table<(Text, Text), Private<Ballot>> = store.Table(),
+
+  // When each judge who has stepped aside did so, by case and judge.
+  pub recusals: store.Table<(Text, Text), Moment> = store.Table(),
 }
 
 pub State is store.Tables
@@ -43,7 +46,7 @@ pub State is saved_state.Stored {
   // This runs after every change, whichever mutation, job or sign-up made it. If a rule is broken,
   // nothing is saved. state.tests breaks each one on purpose.
   fn rules(before: State, after: State, edit tx: saved_state.Tx) {
-    State { names, cases, ballots } = after
+    State { names, cases, ballots, recusals } = after
 
     only_own_name = names.all_changes(before.names, (member_id, _, _) => member_id == tx.user_id)
     tx.guard_rule(
@@ -93,11 +96,20 @@ pub State is saved_state.Stored {
     kept_whole =
       tx.keeps_rule("a vote answers every question, and a dismissal names no amount", is_whole)
     proved require kept_whole
+
+    by_own_choice = recusals.all_changes(before.recusals, ((id, judge_id), _, _) => {
+      judge_id == tx.user_id and before.may_vote(id, judge_id, tx.now)
+    })
+
+    kept_by_own_choice =
+      tx.keeps_rule("a judge steps aside by choice, in time and for good", by_own_choice)
+    proved require kept_by_own_choice
   }
 }
 
 fn State.may_vote(self, id: Str, judge_id: Str, time: Moment) -> Bool {
-  @cases.get(id) is some(case) and case.takes_votes(time) and case.setup.panel.has(judge_id)
+  case = @cases.get(id) else return false
+  case.takes_votes(time) and case.setup.panel.has(judge_id) and not @recusals.has((id, judge_id))
 }
 
 // In these two, `was` is none for a case that's being added, and `now` for one that's being

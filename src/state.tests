@@ -7,7 +7,8 @@ import ./case { Stage, draft_by }
 const start = Moment.epoch()
 const tomorrow = start + 24h
 
-// Ann clerks a case at each stage. Each has Bo, Cy and Di on its panel, and Bo has voted.
+// Ann clerks a case at each stage. Each has Bo, Cy and Di on its panel, and Bo has voted. Di has
+// stepped aside from the open one.
 fn sample_state() -> State {
   var sample = State {}
   stages: List<(Text, Stage)> = [
@@ -23,6 +24,7 @@ fn sample_state() -> State {
     if stage is not :draft { put_vote(edit sample, id, "bo", [:no, :no]) }
   }
 
+  sample.recusals.insert(("open", "di"), start)
   sample
 }
 
@@ -95,7 +97,7 @@ test "only a sitting judge touches their vote, and only in time" {
   expect is_allowed("cy", current => put_vote(edit current, "open", "cy", [:yes, :no]))
   expect is_allowed("bo", current => current.ballots.remove(("open", "bo")))
 
-  other = each("ann", "ed")
+  other = each("ann", "di", "ed")
   expect not is_allowed(other, current => put_vote(edit current, "open", other, [:yes, :no]))
   expect not is_allowed(other, current => put_vote(edit current, "open", "cy", [:yes, :no]))
   expect not is_allowed("cy", current => current.ballots.remove(("open", "bo")))
@@ -110,4 +112,12 @@ test "a vote answers every question, and a dismissal names no amount" {
   expect is_allowed("bo", current => put_vote(edit current, "open", "bo", [:yes, :yes], 5))
   expect not is_allowed("bo", current => put_vote(edit current, "open", "bo", [:yes]))
   expect not is_allowed("bo", current => put_vote(edit current, "open", "bo", [:yes, :no], 5))
+}
+
+test "a judge steps aside by choice, in time and for good" {
+  expect is_allowed("cy", current => current.recusals.put(("open", "cy"), start))
+  expect not is_allowed(each("ann", "bo"), current => current.recusals.put(("open", "cy"), start))
+  expect not is_allowed("di", current => current.recusals.remove(("open", "di")))
+  id = each("due", "closed", "withdrawn")
+  expect not is_allowed("cy", current => current.recusals.put((id, "cy"), start))
 }
