@@ -3,13 +3,13 @@
 import calls
 import server/backend { User }
 import server/private_rows
-import ./case { Ballot, Case }
+import ./case { Ballot, Case, Cases }
 import ./roles { Role }
 import ./state { State }
 
 // Every case that the user may see, with its id.
-pub fn cases(db: State, user: User) -> List<(Text, Case)> {
-  db.cases.all_with_key(it => it.person, user.id).map(row => (row.key(), row.value()))
+pub fn cases(saved: Cases, user: User) -> List<(Text, Case)> {
+  saved.all_with_key(it => it.person, user.id).map(row => (row.key(), row.value()))
 }
 
 // Someone who has no part in a case can't tell whether it exists.

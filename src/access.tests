@@ -99,7 +99,7 @@ fn set_out_cases(clerk: TestClient, judge: TestClient, name: Str, panel: List<Te
 }
 
 // two_worlds can't make up this call by itself.
-fn try_to_open(id: Str, outsiders: [TestClient]) {
+pub fn try_to_open(id: Str, outsiders: [TestClient]) {
   opening = Server.drafts.open(id, Seen.of(ferry_case([])), Clock.now() + 24h)
   for outsider in outsiders { expect outsider.send(opening) fails _ }
 }

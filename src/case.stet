@@ -29,6 +29,8 @@ pub fn Case.accepts(self, vote: Vote) -> Bool {
     and (vote.amount == 0 or allows(@setup.needs, vote.answers))
 }
 
+pub type Cases = store.Table<Text, Case, store.InMemory, CaseIndexes>
+
 pub data CaseIndexes { person: store.Index<Text>, closing: store.Due }
 
 pub CaseIndexes is store.Indexes<Text, Case> {

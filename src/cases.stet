@@ -5,6 +5,7 @@ import ./access
 import ./account
 import ./ballots { Sheet }
 import ./case { Case, Stage }
+import ./judgment { Judgment }
 import ./state { State }
 
 pub type Standing = awaited | voted | aside
@@ -20,6 +21,7 @@ pub data CaseFile {
   seats: List<Seat>,
   may_run: Bool,
   sheet: Sheet?,
+  judgment: Judgment?,
 }
 
 export query file(user: User, db: State, id: Text) -> CaseFile {
@@ -35,6 +37,7 @@ export query file(user: User, db: State, id: Text) -> CaseFile {
     seats: panel,
     may_run: access.may_run(user, saved),
     sheet: if may_vote { ballots.own_sheet(db, user, id, saved.setup) } else { none },
+    judgment: judgment.of(db, user, id, saved),
   }
 }
 

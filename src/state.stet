@@ -4,7 +4,7 @@ import server/members
 import server/private_rows { Private }
 import server/saved_state
 import server/store
-import ./case { Ballot, Case, CaseIndexes }
+import ./case { Ballot, Case, Cases }
 import ./roles { Role }
 
 // A form shows the message that follows each `where`.
@@ -14,7 +14,7 @@ pub type UserName = Text
 pub type State {
   // By user id. Show these to others, and not email addresses.
   pub names: store.Table<Text, UserName> = store.Table(),
-  pub cases: store.Table<Text, Case, store.InMemory, CaseIndexes> = store.Table(),  // by id
+  pub cases: Cases = store.Table(),  // by id
 
   // By case and judge. Anyone on a case may know that a ballot is there, and access.ballot says who
   // may look inside.

@@ -1,0 +1,59 @@
+import server/scenarios
+import ../share/tally { Division }
+import ./account { signed_in }
+import ./court { court, sheet }
+import ./main { play }
+import ./cases
+import ./ballots
+import ./people
+
+with scenarios
+
+test "closing shows the same votes and the same count to the clerk and the panel, and nobody else" {
+  play(() => {
+    here = court()
+    id = here.open()
+    here.vote(id, [sheet("yy", 900, "A plain breach."), sheet("yn"), sheet("ny")])
+    expect here.file(id).judgment is none
+    here.close(id)
+
+    decided = here.file(id).judgment else panic("it has closed")
+    expect decided.opinions.map(it => it.judge) == ["Bo", "Cy", "Di"]
+    expect decided.opinions[0].vote == Vote { answers: [:yes, :yes], amount: 900 }
+    expect decided.opinions[0].note == "A plain breach."
+    expect decided.tally.by_question is :allowed and decided.tally.by_judge is :dismissed
+    for judge in here.judges { expect judge.send(Server.cases.file(id)).judgment == decided }
+    expect signed_in("admin").send(Server.cases.file(id)) fails e and e.kind is :not_found
+  })
+}
+
+test "a judge who doesn't vote counts as sitting, and one who steps aside doesn't" {
+  play(() => {
+    here = court(["Bo", "Cy", "Di", "Ed"])
+    id = here.open()
+    here.vote(id, [sheet("yy", 900), sheet("yy", 400), sheet("nn")])
+    steps_aside = each(true, false)
+    if steps_aside { here.judges[2].send(Server.ballots.step_aside(id)) }
+    here.close(id)
+
+    counted = (here.file(id).judgment else panic("it has closed")).tally
+    if steps_aside {
+      expect counted.sitting == 3 and counted.award == 400
+      expect counted.conclusions == Division { yes: 2, no: 0, majority: :yes }
+    } else {
+      expect counted.sitting == 4 and counted.award == 0
+      expect counted.conclusions == Division { yes: 2, no: 1, majority: none }
+    }
+  })
+}
+
+test "a disabled judge keeps their seat and their vote" {
+  play(() => {
+    here = court()
+    id = here.open()
+    here.vote(id, [sheet("yy", 900), sheet("yy", 400)])
+    signed_in("admin").send(Server.people.set_disabled(here.judge_ids[0], true))
+    here.close(id)
+    expect here.file(id).judgment?.tally.award == 400
+  })
+}

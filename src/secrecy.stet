@@ -1,0 +1,52 @@
+// Proofs that a sealed vote makes no difference to what anyone else is shown. Nothing calls these.
+import server/backend { User }
+import server/private_rows { Private }
+import ./case { Ballot }
+import ./cases
+import ./docket
+import ./state { State }
+
+// Swaps any sealed vote but the user's own for any other, and asks for any case before and after.
+pub fn hides_votes_on_a_case(
+  edit db: State,
+  user: User,
+  asked_id: Text,
+  key: (Text, Text),
+  other: Ballot,
+) -> ProofOnly<Bool> fails nothing {
+  claim result
+
+  if not is_sealed_from(user, db, key) { return proof_only(true) }
+  before = reply(() => cases.file(user, db, asked_id))
+  db.ballots.put(key, Private(key.1, other))
+  after = reply(() => cases.file(user, db, asked_id))
+  proof_only(identical(before, after))
+}
+
+// The same for the user's docket.
+pub fn hides_votes_on_the_docket(
+  edit db: State,
+  user: User,
+  key: (Text, Text),
+  other: Ballot,
+) -> ProofOnly<Bool> fails nothing {
+  claim result
+
+  if not is_sealed_from(user, db, key) { return proof_only(true) }
+  before = reply(() => docket.list(user, db))
+  db.ballots.put(key, Private(key.1, other))
+  after = reply(() => docket.list(user, db))
+  proof_only(identical(before, after))
+}
+
+fn is_sealed_from(user: User, db: State, key: (Text, Text)) -> Bool {
+  (id, judge_id) = key
+  db.ballots.has(key) and judge_id != user.id and db.cases.get(id)?.stage is not some(:closed(_))
+}
+
+// A refusal could give a vote away too.
+type Reply<T, E> = shown(T) | refused(E)
+
+fn reply<T, E>(ask: fn() -> T fails E) -> Reply<T, E> {
+  :shown(ask() catch refusal { return :refused(refusal) })
+}

@@ -1,0 +1,52 @@
+import calls { Edit, Seen }
+import server/scenarios { anonymous, wait }
+import server/two_worlds
+import ./access { try_to_open }
+import ./account { signed_in }
+import ./court { casting, court, sheet }
+import ./main { play }
+import ./voting
+import ./ballots
+
+with scenarios
+
+// This plays the scene twice, with different votes from Bo. Then everyone else makes every call,
+// and it fails if any of their replies differ. The clerk's closing is meant to tell.
+test "nobody can tell how Bo has voted, not even the clerk or an admin" {
+  set_time_limit(5m)
+  two_worlds.run(play, except: ["POST /_calls/voting/close"], worlds => {
+    here = court()
+    (id, bo) = (here.open(), copy here.judges[0])
+    outsiders = [copy here.clerk, copy here.judges[1], signed_in("admin"), anonymous()]
+    _ = worlds.secretly_either(
+      owner: bo,
+      outsiders: outsiders,
+      () => bo.post_call(casting(id, sheet("yy", 900, "A plain breach."))),
+      () => bo.post_call(casting(id, sheet("nn"))),
+    )
+
+    _ = here.judges[1].send(casting(id, sheet("yy", 100)))
+
+    // two_worlds can't make up these calls by itself.
+    :open(closes_at) = here.file(id).stage else panic("it's open")
+    try_to_open(id, outsiders)
+    for outsider in outsiders {
+      _ = outsider.post_call(Server.voting.move_closing(id, Edit.of(closes_at, closes_at + 1h)))
+      _ = outsider.post_call(Server.ballots.take_back(id, Seen.of(sheet("yy", 100))))
+    }
+  })
+}
+
+test "withdrawing a case unseals nothing, even once its closing time has gone by" {
+  play(() => {
+    here = court()
+    id = here.open()
+    here.vote(id, List.filled(3, sheet("yy", 900)))
+    here.clerk.send(Server.voting.withdraw(id))
+    wait(25h)
+    for person in [copy here.clerk, copy here.judges[0]] {
+      expect person.send(Server.cases.file(id)).judgment is none
+      expect person.send(Server.docket.list())[0].status is :withdrawn
+    }
+  })
+}
