@@ -44,3 +44,10 @@ fieldset[name=code] { display: contents }
   border-color: var(--tone, var(--primary-text));
   background: color-mix(in srgb, var(--tone, var(--primary-text)) 9%, transparent);
 }
+
+h1, .question, .prose { overflow-wrap: anywhere }
+.byline { --gap: .4rem 1rem }
+.prose { white-space: pre-line; font: 1.1rem/1.55 var(--serif) }
+.questions { display: grid; gap: .9rem; margin: 0; padding: 0; list-style: none }
+.questions > li { display: flex; align-items: start; gap: .75rem; margin: 0 }
+.question { flex: 1; min-width: 0; margin: 0; font: 1.1rem/1.75rem var(--serif) }

@@ -69,10 +69,10 @@ const longest_wait = 24h * 366
 
 pub fn check_closing_time(closes_at: Moment, now: Moment) {
   if closes_at <= now {
-    fail calls.invalid("That time has already passed.", field: "closes_at")
+    fail calls.invalid("That time has already passed.")
   }
 
   if closes_at > now + longest_wait {
-    fail calls.invalid("Choose a time within a year.", field: "closes_at")
+    fail calls.invalid("Choose a time within a year.")
   }
 }

@@ -1,15 +1,87 @@
 // One case, as its clerk or one of its judges sees it.
+import icons { Icon }
+import locale
+import ../../share/setup { Setup }
+import ../../src/case { Stage }
 import ../../src/cases { CaseFile }
+import ./clerk_desk { DraftDesk, VotingDesk }
 import ./layout { Shell }
+import ./panel_card { PanelCard }
+import ./words
 
 view CaseScreen(id: Text) at "/cases/{id}" in Shell {
   live file = await Server.cases.file(id)
 
   <title>{@file.setup.title}</title>
   <header>
-    <h1>{@file.setup.title}</h1>
-    if @file.may_run and @file.stage is :draft {
-      <a class="button" href="/cases/{id}/edit">"Edit"</a>
-    }
+    <hgroup>
+      <h1>{@file.setup.title}</h1>
+      <p class="row byline"><StageLine stage={@file.stage}/><span>"Clerk: {@file.clerk}"</span></p>
+    </hgroup>
   </header>
+  <Hearing file={@file}/>
+}
+
+view StageLine(stage: Stage) {
+  match stage {
+    :draft => <span class="badge">"Draft"</span>
+    :open(at) => {
+      <span class="badge primary">"Voting open"</span>
+      <span>"Closes {locale.date_time(at)}"</span>
+    }
+    :closed(at) => {
+      <span class="badge">"Closed"</span>
+      <span>{locale.date_time(at)}</span>
+    }
+    :withdrawn(at) => {
+      <span class="badge">"Withdrawn"</span>
+      <span>{locale.date_time(at)}</span>
+    }
+  }
+}
+
+// A case whose votes haven't been unsealed.
+view Hearing(file: CaseFile) {
+  if file.stage is :withdrawn(_) {
+    <p class="alert">
+      <Icon name={icons.lock}/>
+      "The clerk withdrew this case. Its votes were never counted, and they stay sealed."
+    </p>
+  }
+  <div class="with-aside">
+    <div class="stack">
+      <FactsCard setup={file.setup}/>
+      <QuestionsCard setup={file.setup}/>
+    </div>
+    <aside class="stack">
+      <PanelCard file={file}/>
+      if file.may_run and file.stage is :draft { <DraftDesk file={file}/> }
+      if file.may_run and file.stage is :open(closes_at) {
+        <VotingDesk file={file} closes_at={closes_at}/>
+      }
+    </aside>
+  </div>
+}
+
+view FactsCard(setup: Setup) {
+  if not setup.facts.is_blank() {
+    <section class="card stack">
+      <h2>"The facts"</h2>
+      <p class="prose">{setup.facts}</p>
+    </section>
+  }
+}
+
+view QuestionsCard(setup: Setup) {
+  <section class="card stack">
+    <hgroup>
+      <h2>"The questions"</h2>
+      <p>{words.rule(setup.needs)}</p>
+    </hgroup>
+    <ol class="questions">
+      for at, question in setup.questions key at {
+        <li><span class="question-number">{at + 1}</span><p class="question">{question.text}</p></li>
+      }
+    </ol>
+  </section>
 }

@@ -1,0 +1,110 @@
+// What a case's clerk can do to it.
+import calls { Seen }
+import editing { Draft }
+import locale
+import router
+import widgets/dialog
+import widgets/toasts
+import ../../src/cases { CaseFile, Seat }
+import ../../src/drafts
+import ../../src/voting
+import ./layout { Field }
+
+pub view DraftDesk(file: CaseFile) {
+  live decision = calls.deciding_on(file.setup)
+  var suggested_closing = on_the_hour(Clock.now() + 7 * 24h)
+
+  action delete() {
+    skip if running
+
+    if await dialog.confirm("Delete this draft?", accept: "Delete", is_destructive: true) {
+      await Server.drafts.delete(file.id, @decision.seen)
+      router.replace("/")
+    }
+  }
+
+  <section class="card stack">
+    <hgroup>
+      <h2>"Ready for the judges?"</h2>
+      <p>"Once voting opens, the facts, the questions and the panel are fixed."</p>
+    </hgroup>
+    <form on.submit={await Server.drafts.open(file.id, @decision.seen, form)}>
+      <Field label="Voting closes" name="closes_at" type="datetime-local" value={@suggested_closing} required/>
+      <button class="primary full-width">"Open voting"</button>
+    </form>
+    <div class="row">
+      <a class="button" href="/cases/{file.id}/edit">"Edit"</a>
+      <button class="link end" on.click={delete()}>"Delete draft"</button>
+    </div>
+  </section>
+}
+
+fn on_the_hour(moment: Moment) -> Moment { moment - Duration.from_ms(moment.ms() % 1h.ms()) }
+
+pub view VotingDesk(file: CaseFile, closes_at: Moment) {
+  var is_moving = false
+
+  // Votes are meant to keep arriving while the clerk watches, so the server is sent just the seats
+  // that the question described.
+  action close(take seats: List<Seat>) {
+    skip if running
+
+    if await dialog.confirm("Close the voting?", detail: closing_detail(seats), accept: "Close and unseal") {
+      await Server.voting.close(file.id, Seen.of(seats))
+    }
+  }
+
+  action withdraw() {
+    skip if running
+
+    detail = "Its votes will never be counted or unsealed. This can't be undone."
+    if await dialog.confirm("Withdraw this case?", detail: detail, accept: "Withdraw", is_destructive: true) {
+      await Server.voting.withdraw(file.id)
+    }
+  }
+
+  <section class="card stack">
+    <hgroup>
+      <h2>"Closing"</h2>
+      <p>"Voting closes by itself on {locale.date_time(closes_at)}, or when you close it."</p>
+    </hgroup>
+    <button class.primary={file.seats.all(seat => seat.standing is not :awaited)} on.click={close(file.seats)}>
+      "Close voting now"
+    </button>
+    <div class="row">
+      <button class="link" on.click={@is_moving = true}>"Change the time"</button>
+      <button class="link end" on.click={withdraw()}>"Withdraw case"</button>
+    </div>
+  </section>
+  if @is_moving { <ClosingTimeDialog id={file.id} closes_at={closes_at} on.close={@is_moving = false}/> }
+}
+
+fn closing_detail(seats: [Seat]) -> Text {
+  awaited = seats.filter(seat => seat.standing is :awaited).map(seat => seat.name)
+  unsealing = "Every vote will be shown to you and the panel, and none can change."
+  if awaited.is_empty() { return unsealing }
+  "There's no vote yet from {locale.list(awaited)}. They'll still count as sitting, so a majority will be harder to reach. {unsealing}"
+}
+
+view ClosingTimeDialog(id: Text, closes_at: Moment, on.close) {
+  var draft = Draft.of(closes_at)
+
+  <dialog.Dialog aria-label="Change the closing time" on.close={on.close()}>
+    <form
+      edits={edit @draft}
+      key={id}
+      on.submit={
+        await Server.voting.move_closing(id, form)
+        toasts.show("The closing time has changed.", kind: :success)
+        await on.close()
+      }
+    >
+      <h2>"Change the closing time"</h2>
+      <Field label="Voting closes" type="datetime-local" value={edit @draft} required/>
+      <footer>
+        <button class="primary">"Save"</button>
+        <button type="button" on.click={on.close()}>"Cancel"</button>
+      </footer>
+    </form>
+  </dialog.Dialog>
+}

@@ -1,0 +1,45 @@
+// Who sits on a case, and who has voted.
+import avatar { Avatar }
+import icons { Icon }
+import ../../src/cases { CaseFile, Seat }
+
+pub view PanelCard(file: CaseFile) {
+  live is_open = file.stage is :open(_)
+  live voted = file.seats.count(seat => seat.standing is :voted)
+  live sitting = file.seats.count(seat => seat.standing is not :aside)
+
+  <section class="card stack panel">
+    <hgroup>
+      <h2>"The panel"</h2>
+      if @sitting == 0 {
+        <p>"Nobody is sitting."</p>
+      } else {
+        <p>"{@sitting} sitting, so a majority is {@sitting / 2 + 1}."</p>
+      }
+    </hgroup>
+    <ul class="seats">
+      for seat in file.seats {
+        <li>
+          <Avatar name={seat.name}/>
+          <span class="name">
+            {seat.name}
+            if seat.is_mine { <span class="muted">" (you)"</span> }
+          </span>
+          if @is_open or seat.standing is :aside { <Standing seat={seat}/> }
+        </li>
+      }
+    </ul>
+    if @is_open {
+      <progress aria-label="Votes cast" value={@voted} max={max(@sitting, 1)}></progress>
+      <p class="muted">"{@voted} of {@sitting} voted. Nobody can see how until closing, not even the clerk."</p>
+    }
+  </section>
+}
+
+view Standing(seat: Seat) {
+  match seat.standing {
+    :voted => <span class="badge primary standing"><Icon name={icons.lock}/>"Sealed"</span>
+    :awaited => <small class="muted standing">"Not yet"</small>
+    :aside => <small class="muted standing">"Stepped aside"</small>
+  }
+}

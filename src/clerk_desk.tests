@@ -1,0 +1,74 @@
+// A clerk running a case, through the page.
+import test_tabs { css }
+import time
+import server/scenarios { becomes_true, wait }
+import ./court { court, sheet }
+import ./main { play }
+import ./ballots
+
+with scenarios, test_tabs
+
+test "a clerk reads a draft over, opens its voting and moves the closing time" {
+  play(() => {
+    here = court()
+    id = here.draft(:any_of)
+    tab = here.clerk.open_tab("/cases/{id}")
+    expect tab.texts(css(".question")) == ["A contract?", "A breach?"]
+    expect tab.is_visible("The appeal needs a “yes” to any one question.")
+    expect tab.value("Voting closes") == "2027-03-08T09:00"
+    tab.type("Voting closes", "2027-02-28T17:00")
+    tab.click("Open voting")
+    expect tab.is_visible("That time has already passed.")
+    tab.type("Voting closes", "2027-03-02T17:00")
+    tab.click("Open voting")
+    expect tab.is_visible("Voting open") and not tab.is_visible("Edit")
+
+    wait(1s)
+    tab.click("Change the time")
+    tab.type("Voting closes", "2027-02-28T17:00")
+    tab.click("Save")
+    expect tab.is_visible("That time has already passed.")
+    tab.type("Voting closes", "2027-03-04T12:30")
+    tab.click("Save")
+    expect here.file(id).stage is :open(at) and at == time.parse("2027-03-04T12:30:00Z")
+    expect tab.has_text(css(".byline"), "Closes Mar 4, 2027, 12:30")
+  })
+}
+
+test "a clerk watches the votes come in, and is warned of a missing one before closing" {
+  play(() => {
+    here = court(["Bo", "Cy", "Di", "Ed"])
+    id = here.open()
+    tab = here.clerk.open_tab("/cases/{id}")
+    expect tab.is_visible("4 sitting, so a majority is 3.")
+    here.vote(id, [sheet("yy"), sheet("nn")])
+    here.judges[3].send(Server.ballots.step_aside(id))
+    expect becomes_true(5s, () => tab.is_visible("3 sitting, so a majority is 2."))
+    expect tab.texts(css(".standing")) == ["Sealed", "Sealed", "Not yet", "Stepped aside"]
+    expect tab.has_text(css(".panel"), "2 of 3 voted.")
+
+    wait(1s)
+    tab.click("Close voting now")
+    expect tab.has_text(css("dialog"), "There's no vote yet from Di.")
+    tab.click("Close and unseal")
+    expect tab.is_visible("Closed") and here.file(id).stage is :closed(_)
+  })
+}
+
+test "a clerk deletes a draft and withdraws an open case, and a judge has neither button" {
+  play(() => {
+    here = court()
+    tab = here.clerk.open_tab("/cases/{here.draft()}")
+    tab.click("Delete draft")
+    tab.click("Delete")
+    expect tab.address() == "/" and tab.is_visible("No cases yet")
+
+    id = here.open()
+    judge = here.judges[0].open_tab("/cases/{id}")
+    expect not judge.is_visible("Withdraw case") and not judge.is_visible("Close voting now")
+    tab.visit("/cases/{id}")
+    tab.click("Withdraw case")
+    tab.click("Withdraw")
+    expect becomes_true(5s, () => judge.has_text(css("main"), "The clerk withdrew this case."))
+  })
+}
