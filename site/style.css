@@ -51,3 +51,9 @@ h1, .question, .prose { overflow-wrap: anywhere }
 .questions { display: grid; gap: .9rem; margin: 0; padding: 0; list-style: none }
 .questions > li { display: flex; align-items: start; gap: .75rem; margin: 0 }
 .question { flex: 1; min-width: 0; margin: 0; font: 1.1rem/1.75rem var(--serif) }
+
+/* Whatever favors the appeal has one color, and whatever goes against it has another. */
+.tone-yes, .tone-allowed { --tone: light-dark(#0d6b62, #5ccfc1) }
+.tone-no, .tone-dismissed { --tone: light-dark(#a23a2a, #f59a88) }
+.tone-none, .tone-undecided { --tone: var(--muted-foreground) }
+.full-width { width: 100% }

@@ -4,6 +4,7 @@ import locale
 import ../../share/setup { Setup }
 import ../../src/case { Stage }
 import ../../src/cases { CaseFile }
+import ./ballot_form { BallotForm, JudgeDesk }
 import ./clerk_desk { DraftDesk, VotingDesk }
 import ./layout { Shell }
 import ./panel_card { PanelCard }
@@ -51,10 +52,15 @@ view Hearing(file: CaseFile) {
   <div class="with-aside">
     <div class="stack">
       <FactsCard setup={file.setup}/>
-      <QuestionsCard setup={file.setup}/>
+      if file.sheet is some(sheet) {
+        <BallotForm id={file.id} setup={file.setup} sheet={sheet}/>
+      } else {
+        <QuestionsCard setup={file.setup}/>
+      }
     </div>
     <aside class="stack">
       <PanelCard file={file}/>
+      if file.sheet is some(sheet) { <JudgeDesk id={file.id} sheet={sheet}/> }
       if file.may_run and file.stage is :draft { <DraftDesk file={file}/> }
       if file.may_run and file.stage is :open(closes_at) {
         <VotingDesk file={file} closes_at={closes_at}/>

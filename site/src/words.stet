@@ -1,7 +1,14 @@
 // The wording that several screens share.
 import ../../share/setup { Needs }
+import ../../share/vote { Answer }
 
 pub table rule(needs: Needs) -> Str {
   :all_of => "The appeal needs a “yes” to every question."
   :any_of => "The appeal needs a “yes” to any one question."
+}
+
+pub table answer(given: Answer?) -> Str {
+  some(:yes) => "Yes"
+  some(:no)  => "No"
+  none       => "No majority"
 }

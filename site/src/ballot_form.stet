@@ -1,0 +1,132 @@
+// A judge's own vote, while voting is open.
+import calls
+import editing { Draft }
+import icons { Icon }
+import widgets/dialog
+import widgets/toasts
+import ../../share/setup { Setup }
+import ../../share/vote { Answer, allows }
+import ../../src/ballots { Sheet }
+import ./words
+
+// A vote is secret, so what's typed here is never kept on the device.
+pub view BallotForm(id: Text, setup: Setup, sheet: Sheet) {
+  var draft = Draft.of(sheet)
+  live is_cast = not sheet.answers.has(none)
+  live has_changes = @draft.value() != sheet
+  live conclusion = conclusion_of(setup, @draft)
+
+  // An amount that was typed comes back if the judge's answers allow the appeal again.
+  fn follow_answers() {
+    is_owed = conclusion_of(setup, @draft) == :yes and not @draft.amount.text().is_blank()
+    @draft.amount.switch(is_owed)
+  }
+
+  <form
+    class="card ballot"
+    data-never-store=""
+    edits={edit @draft}
+    key={id}
+    on.submit={
+      await Server.ballots.cast(id, form)
+      toasts.show("Your vote is sealed.", kind: :success)
+    }
+  >
+    <hgroup>
+      <h2>"Your vote"</h2>
+      <p>"{words.rule(setup.needs)} Answer each one on its own merits."</p>
+    </hgroup>
+    <ol class="questions">
+      for at, question in setup.questions key at {
+        <li>
+          <span class="question-number">{at + 1}</span>
+          <p class="question">{question.text}</p>
+          <div class="answers" role="radiogroup" aria-label={question.text}>
+            for answer in Answer.all {
+              <label class="choice tone-{answer.name}">
+                <input
+                  type="radio"
+                  aria-label="{words.answer(answer)} to question {at + 1}"
+                  value={answer.name}
+                  checked={edit @draft.answers[at]}
+                  on.change={follow_answers()}
+                />
+                {words.answer(answer)}
+              </label>
+            }
+          </div>
+        </li>
+      }
+    </ol>
+    <Conclusion conclusion={@conclusion}/>
+    if @conclusion == :yes {
+      <div class="amount">
+        <label>
+          "Amount owed, in {setup.currency.code}"
+          <input aria-label="Amount owed" inputmode="decimal" autocomplete="off" value={edit @draft.amount}/>
+          <small>"Leave it blank if nothing is owed."</small>
+        </label>
+      </div>
+    }
+    <div>
+      <label>
+        "Your reasons, if you'd like to give them"
+        <textarea aria-label="Your reasons" rows="3" value={edit @draft.note}></textarea>
+        <small>"They're sealed with your vote. At closing, both are shown under your name."</small>
+      </label>
+    </div>
+    <div class="row">
+      if @is_cast and not @has_changes {
+        <p class="sealed" role="status"><Icon name={icons.lock}/>"Sealed. You can change it until voting closes."</p>
+      } else {
+        <button class="primary"><Icon name={icons.lock}/>if @is_cast { "Seal my changes" } else { "Seal my vote" }</button>
+        if @is_cast { <p class="warning" role="status">"Until you do, your earlier vote stands."</p> }
+      }
+    </div>
+  </form>
+}
+
+// Whether the answers so far allow the appeal. It's none until they've all been given.
+fn conclusion_of(setup: Setup, draft: Draft<Sheet>) -> Answer? {
+  answers = draft.answers.filter_map(answer => answer.value())
+  if answers.size < setup.questions.size { return none }
+  if allows(setup.needs, answers) { :yes } else { :no }
+}
+
+view Conclusion(conclusion: Answer?) {
+  <p class="conclusion tone-{conclusion?.name else "none"}" aria-live="polite">
+    match conclusion {
+      some(:yes) => { "On these answers you would " <strong>"allow"</strong> " the appeal." }
+      some(:no) => { "On these answers you would " <strong>"dismiss"</strong> " the appeal, so nothing is owed." }
+      none => "Your conclusion follows from your answers."
+    }
+  </p>
+}
+
+// The two ways for a judge to have no vote counted.
+pub view JudgeDesk(id: Text, sheet: Sheet) {
+  live decision = calls.deciding_on(sheet)
+
+  action take_back() {
+    skip if running
+
+    detail = "You'll still count as sitting, and you can vote again until closing."
+    if await dialog.confirm("Take back your vote?", detail: detail, accept: "Take it back") {
+      await Server.ballots.take_back(id, @decision.seen)
+    }
+  }
+
+  action step_aside() {
+    skip if running
+
+    detail = "You'll no longer sit on it, and any vote of yours is discarded. This can't be undone."
+    if await dialog.confirm("Step aside from this case?", detail: detail, accept: "Step aside for good", is_destructive: true) {
+      await Server.ballots.step_aside(id)
+    }
+  }
+
+  <div class="row desk">
+    if not sheet.answers.has(none) { <button class="link" on.click={take_back()}>"Take back my vote"</button> }
+    <button class="link" on.click={step_aside()}>"Step aside"</button>
+  </div>
+}

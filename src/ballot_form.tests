@@ -1,0 +1,116 @@
+// A judge voting, through the page.
+import test_tabs { BrowserTab, css }
+import server/scenarios { becomes_true, wait }
+import ./ballots { Sheet }
+import ./court { Court, court, sheet }
+import ./main { play }
+import ./cases
+
+with scenarios, test_tabs
+
+fn answer(tab: BrowserTab, answers: [Str]) {
+  for at, word in answers { tab.click("{word} to question {at + 1}") }
+}
+
+fn bos_sheet(here: Court, id: Str) -> Sheet? { here.judges[0].send(Server.cases.file(id)).sheet }
+
+test "a judge votes, changes their mind, and takes the vote back" {
+  play(() => {
+    here = court()
+    id = here.open()
+    tab = here.judges[0].open_tab("/cases/{id}")
+    answer(tab, ["Yes", "Yes"])
+    expect tab.texts(css(".conclusion")) == ["On these answers you would allow the appeal."]
+    tab.type("Amount owed", "1250.5")
+    tab.type("Your reasons", "Plainly.")
+    tab.click("Seal my vote")
+    expect bos_sheet(here, id) == sheet("yy", 1250.50, "Plainly.")
+    tab.reload()
+    expect tab.is_visible("Sealed. You can change it until voting closes.")
+    expect tab.is_checked("Yes to question 2") and tab.value("Amount owed") == "1250.50"
+
+    answer(tab, ["Yes", "No"])
+    expect tab.has_text(css(".conclusion"), "dismiss") and not tab.is_visible("Amount owed")
+    expect tab.is_visible("Until you do, your earlier vote stands.")
+    tab.click("Seal my changes")
+    expect bos_sheet(here, id) == sheet("yn", none, "Plainly.")
+
+    tab.click("Take back my vote")
+    tab.click("Take it back")
+    expect bos_sheet(here, id) == sheet("--")
+    expect not tab.is_checked("Yes to question 1") and tab.is_visible("Seal my vote")
+  })
+}
+
+test "one ground is enough where the appeal needs any, and an amount survives a change of mind" {
+  play(() => {
+    here = court()
+    id = here.open(:any_of)
+    tab = here.judges[0].open_tab("/cases/{id}")
+    answer(tab, ["No", "Yes"])
+    tab.type("Amount owed", "700")
+    answer(tab, ["No", "No"])
+    answer(tab, ["Yes", "No"])
+    tab.click("Seal my vote")
+    expect bos_sheet(here, id) == sheet("yn", 700)
+  })
+}
+
+test "a missing answer and a bad amount are explained" {
+  play(() => {
+    here = court()
+    id = here.open()
+    tab = here.judges[0].open_tab("/cases/{id}")
+    answer(tab, ["Yes"])
+    tab.click("Seal my vote")
+    expect tab.is_visible("Answer question 2 before you seal your vote.")
+    answer(tab, ["Yes", "Yes"])
+    tab.type("Amount owed", "-5")
+    tab.click("Seal my vote")
+    expect tab.is_visible("Enter an amount from 0 to 1,000,000,000,000.")
+
+    // The bad amount is out of sight now, so it mustn't hold the vote up.
+    answer(tab, ["No"])
+    tab.click("Seal my vote")
+    expect bos_sheet(here, id) == sheet("ny")
+  })
+}
+
+test "a vote is sealed whatever the network loses" {
+  play(() => {
+    here = court()
+    id = here.open()
+    tab = here.judges[0].open_tab("/cases/{id}")
+    answer(tab, ["No", "Yes"])
+    tab.set_network(each(:lost_request(1), :lost_reply(1), :repeat(5s)))
+    tab.click("Seal my vote")
+    wait(45s)
+    expect tab.is_visible("Sealed. You can change it until voting closes.")
+    expect bos_sheet(here, id) == sheet("ny")
+  })
+}
+
+test "a judge whose vote is overtaken by the closing is told so" {
+  play(() => {
+    here = court()
+    id = here.open()
+    tab = here.judges[0].open_tab("/cases/{id}")
+    answer(tab, ["No", "Yes"])
+    tab.set_network(:late_request(2s))
+    tab.click("Seal my vote")
+    here.close(id)
+    expect becomes_true(10s, () => tab.has_text(css("body"), "Voting on this case has closed."))
+    expect here.file(id).seats[0].standing is :awaited
+  })
+}
+
+test "a judge steps aside, and no longer has a ballot" {
+  play(() => {
+    here = court()
+    tab = here.judges[1].open_tab("/cases/{here.open()}")
+    tab.click("Step aside")
+    tab.click("Step aside for good")
+    expect tab.texts(css(".standing")) == ["Not yet", "Stepped aside", "Not yet"]
+    expect not tab.is_visible("Seal my vote")
+  })
+}
