@@ -57,3 +57,6 @@ h1, .question, .prose { overflow-wrap: anywhere }
 .tone-no, .tone-dismissed { --tone: light-dark(#a23a2a, #f59a88) }
 .tone-none, .tone-undecided { --tone: var(--muted-foreground) }
 .full-width { width: 100% }
+.result { --gap: 1.25rem }
+.note { display: grid; grid-template-columns: auto minmax(0, 1fr); gap: .75rem; align-items: start }
+.note p { margin: 0 }

@@ -8,6 +8,7 @@ import ./ballot_form { BallotForm, JudgeDesk }
 import ./clerk_desk { DraftDesk, VotingDesk }
 import ./layout { Shell }
 import ./panel_card { PanelCard }
+import ./result { Result }
 import ./words
 
 view CaseScreen(id: Text) at "/cases/{id}" in Shell {
@@ -20,7 +21,15 @@ view CaseScreen(id: Text) at "/cases/{id}" in Shell {
       <p class="row byline"><StageLine stage={@file.stage}/><span>"Clerk: {@file.clerk}"</span></p>
     </hgroup>
   </header>
-  <Hearing file={@file}/>
+  if @file.judgment is some(decided) {
+    <Result setup={@file.setup} decided={decided}/>
+    <div class="with-aside">
+      <FactsCard setup={@file.setup}/>
+      <PanelCard file={@file}/>
+    </div>
+  } else {
+    <Hearing file={@file}/>
+  }
 }
 
 view StageLine(stage: Stage) {

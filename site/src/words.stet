@@ -1,5 +1,6 @@
 // The wording that several screens share.
 import ../../share/setup { Needs }
+import ../../share/tally { Outcome }
 import ../../share/vote { Answer }
 
 pub table rule(needs: Needs) -> Str {
@@ -11,4 +12,10 @@ pub table answer(given: Answer?) -> Str {
   some(:yes) => "Yes"
   some(:no)  => "No"
   none       => "No majority"
+}
+
+pub table outcome(reached: Outcome) -> Str {
+  :allowed   => "Allowed"
+  :dismissed => "Dismissed"
+  :undecided => "No majority"
 }

@@ -1,0 +1,28 @@
+// A case that has closed.
+import avatar { Avatar }
+import ../../share/setup { Setup }
+import ../../src/judgment { Judgment, Opinion }
+import ./award_card { AwardCard }
+import ./counts { Counts, Verdict }
+
+pub view Result(setup: Setup, decided: Judgment) {
+  <div class="stack result">
+    <Verdict counted={decided.tally}/>
+    <Counts setup={setup} decided={decided}/>
+    <AwardCard setup={setup} decided={decided}/>
+    <Notes opinions={decided.opinions.filter(it => not it.note.is_blank())}/>
+  </div>
+}
+
+view Notes(opinions: List<Opinion>) {
+  if opinions.is_empty() { return }
+  <section class="card stack">
+    <h2>"In their own words"</h2>
+    for opinion in opinions {
+      <div class="note">
+        <Avatar name={opinion.judge}/>
+        <div><strong>{opinion.judge}</strong><p class="prose">{opinion.note}</p></div>
+      </div>
+    }
+  </section>
+}

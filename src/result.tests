@@ -1,0 +1,91 @@
+// What a closed case shows. Each figure here was worked out by hand.
+import test_tabs { BrowserTab, css }
+import server/scenarios { becomes_true }
+import ../share/setup { Needs }
+import ./ballots { Sheet }
+import ./court { court, sheet }
+import ./main { play }
+
+with scenarios, test_tabs
+
+// Closes a case on these votes, and opens it as Bo.
+fn result_of(needs: Needs, judges: [Str], votes: [Sheet]) -> BrowserTab {
+  here = court(judges)
+  id = here.open(needs)
+  here.vote(id, votes)
+  here.close(id)
+  here.judges[0].open_tab("/cases/{id}")
+}
+
+test "a judge who is watching sees the votes unsealed, and the clash flagged" {
+  play(() => {
+    here = court()
+    id = here.open()
+    here.vote(id, [sheet("yy", 900), sheet("yn", none, "Fog excused it."), sheet("ny")])
+    tab = here.judges[0].open_tab("/cases/{id}")
+    expect not tab.screen().contains("Fog")
+    here.close(id)
+
+    expect becomes_true(5s, () => tab.is_visible("The two counts clash"))
+    expect tab.has_text(
+      css(".verdict"),
+      "The majority's reasons allow the appeal, yet most judges would dismiss",
+    )
+    expect tab.texts(css(".outcome")) == ["Allowed", "Dismissed"]
+    expect tab.texts(css(".by-question .holding"))
+      == ["Yes by 2 of 3: Bo and Cy", "Yes by 2 of 3: Bo and Di"]
+    expect tab.texts(css(".head-count")) == ["1", "2"]
+    expect tab.texts(css(".by-judge .holding")) == ["Bo", "Cy and Di"]
+    expect tab.is_visible("Nothing is awarded")
+      and tab.has_text(css(".award"), "1 of 3 found anything owed")
+    expect tab.texts(css(".note strong")) == ["Cy"] and tab.is_visible("Fog excused it.")
+  })
+}
+
+test "the award is the highest amount that a majority of all those sitting would meet" {
+  play(() => {
+    votes = [
+      sheet("yy", 250.50), sheet("yy", 1000), sheet("yn"), sheet("yy", 100), sheet("yy", 600),
+    ]
+    tab = result_of(:all_of, ["Bo", "Cy", "Di", "Ed", "Flo", "Gus"], votes)
+    expect tab.is_visible("Appeal allowed on both counts")
+    expect tab.is_visible("The outcome and its reasons command the same majority.")
+    expect tab.texts(css(".by-judge .holding")) == ["Bo, Cy, Ed, and Flo", "Di", "Gus"]
+    expect tab.is_visible("Award: $100")
+      and tab.has_text(css(".award"), "4 of 6 would award this much")
+    expect tab.texts(css(".bars .number")) == ["$1,000", "$600", "$250.50", "$100", "$0", "No vote"]
+    expect tab.texts(css(".meets .judge")) == ["Cy", "Flo", "Bo", "Ed"]
+    expect tab.attribute(css(".bars li:nth-child(2) .bar"), "style")?.contains("width: 60%") == true
+    expect tab.attribute(css(".bars li:nth-child(2) .line"), "style")?.contains(": 10%") == true
+  })
+}
+
+test "an appeal can be allowed by most judges though each of its grounds fails" {
+  play(() => {
+    tab = result_of(:any_of, ["Bo", "Cy", "Di"], [sheet("yn", 300), sheet("ny", 800), sheet("nn")])
+    expect tab.has_text(css(".verdict"), "the majority rejects every ground")
+    expect tab.texts(css(".outcome")) == ["Dismissed", "Allowed"]
+    expect tab.texts(css(".by-question .holding"))
+      == ["No by 2 of 3: Cy and Di", "No by 2 of 3: Bo and Di"]
+    expect tab.is_visible("Award: $300")
+      and tab.has_text(css(".award"), "It rests on the count by judge.")
+  })
+}
+
+test "a reason that half of the judges endorse isn't the majority's" {
+  play(() => {
+    tab = result_of(:all_of, ["Bo", "Cy", "Di", "Ed"], [sheet("yn"), sheet("ny"), sheet("nn")])
+    expect tab.is_visible("Most judges agree on the outcome, but no reason for it has a majority.")
+    expect tab.texts(css(".outcome")) == ["No majority", "Dismissed"]
+    expect tab.texts(css(".by-question .holding"))[0]
+      == "No majority with 1 for and 2 against, of 4"
+  })
+}
+
+test "a case that closes with no votes decides nothing" {
+  play(() => {
+    tab = result_of(:all_of, ["Bo", "Cy"], [])
+    expect tab.is_visible("No majority on either count") and tab.is_visible("Nothing is awarded")
+    expect tab.texts(css(".head-count")) == ["0", "0", "2"]
+  })
+}
