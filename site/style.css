@@ -23,7 +23,7 @@ h2 { font: 600 1.3rem/1.25 var(--serif) }
 .sign-in-again::backdrop { background: var(--background) }
 fieldset[name=code] { display: contents }
 
-.with-aside { display: grid; gap: 2rem; grid-template-columns: minmax(0, 1fr); align-items: start }
+.with-aside { display: grid; gap: 1.25rem; grid-template-columns: minmax(0, 1fr); align-items: start }
 @media (min-width: 60rem) { .with-aside { grid-template-columns: minmax(0, 1fr) 20rem } }
 
 .editor { width: 100%; max-width: 46rem; margin-inline: auto }
@@ -39,6 +39,7 @@ fieldset[name=code] { display: contents }
   display: flex; align-items: center; gap: .6rem; padding: .6rem .9rem; cursor: pointer;
   border: 1px solid var(--input); border-radius: var(--radius);
 }
+.choice input { margin: 0 }
 .choice small { display: block; color: var(--muted-foreground); font-weight: 400 }
 .choice:has(:checked) {
   border-color: var(--tone, var(--primary-text));
@@ -46,7 +47,7 @@ fieldset[name=code] { display: contents }
 }
 
 h1, .question, .prose { overflow-wrap: anywhere }
-.byline { --gap: .4rem 1rem }
+.byline { --gap: .4rem 1rem; margin-top: .5rem }
 .prose { white-space: pre-line; font: 1.1rem/1.55 var(--serif) }
 .questions { display: grid; gap: .9rem; margin: 0; padding: 0; list-style: none }
 .questions > li { display: flex; align-items: start; gap: .75rem; margin: 0 }
@@ -60,3 +61,8 @@ h1, .question, .prose { overflow-wrap: anywhere }
 .result { --gap: 1.25rem }
 .note { display: grid; grid-template-columns: auto minmax(0, 1fr); gap: .75rem; align-items: start }
 .note p { margin: 0 }
+@media (min-width: 40rem) {
+  .vote-grid td { padding-block: .6rem }
+  .vote-grid tr:has(.conclusions) { --row-background: var(--muted) }
+}
+.flip:hover .mark { outline: 1px solid var(--tone) }

@@ -38,6 +38,10 @@ test "a judge who is watching sees the votes unsealed, and the clash flagged" {
     expect tab.texts(css(".by-judge .holding")) == ["Bo", "Cy and Di"]
     expect tab.is_visible("Nothing is awarded")
       and tab.has_text(css(".award"), "1 of 3 found anything owed")
+    expect tab.texts(css("tbody .mark"))
+      == ["Yes", "Yes", "No", "Yes", "No", "Yes", "Allow", "Dismiss", "Dismiss"]
+    expect tab.texts(css(".majority")) == ["Yes 2–1", "Yes 2–1"]
+    expect tab.texts(css(".outcomes > span")) == ["Allowed by question", "Dismissed by judge"]
     expect tab.texts(css(".note strong")) == ["Cy"] and tab.is_visible("Fog excused it.")
   })
 }
@@ -77,6 +81,7 @@ test "a reason that half of the judges endorse isn't the majority's" {
     tab = result_of(:all_of, ["Bo", "Cy", "Di", "Ed"], [sheet("yn"), sheet("ny"), sheet("nn")])
     expect tab.is_visible("Most judges agree on the outcome, but no reason for it has a majority.")
     expect tab.texts(css(".outcome")) == ["No majority", "Dismissed"]
+    expect tab.texts(css("tbody tr:first-child .mark")) == ["Yes", "No", "No", "No vote"]
     expect tab.texts(css(".by-question .holding"))[0]
       == "No majority with 1 for and 2 against, of 4"
   })

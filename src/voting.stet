@@ -68,11 +68,7 @@ pub fn check_takes_votes(saved: Case, now: Moment) {
 const longest_wait = 24h * 366
 
 pub fn check_closing_time(closes_at: Moment, now: Moment) {
-  if closes_at <= now {
-    fail calls.invalid("That time has already passed.")
-  }
+  if closes_at <= now { fail calls.invalid("That time has already passed.") }
 
-  if closes_at > now + longest_wait {
-    fail calls.invalid("Choose a time within a year.")
-  }
+  if closes_at > now + longest_wait { fail calls.invalid("Choose a time within a year.") }
 }

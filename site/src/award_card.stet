@@ -26,9 +26,13 @@ pub view AwardCard(setup: Setup, decided: Judgment) {
             <span class="judge">{bar.judge}</span>
             <span class="track">
               <span class="bar" style.width="{percent(bar.amount, @highest)}%"></span>
-              if @award > 0 { <span class="line" style.inset-inline-start="{percent(@award, @highest)}%"></span> }
+              if @award > 0 {
+                <span class="line" style.inset-inline-start="{percent(@award, @highest)}%"></span>
+              }
             </span>
-            <span class="number">if bar.has_voted { {money(bar.amount, setup.currency)} } else { "No vote" }</span>
+            <span class="number">
+              if bar.has_voted { {money(bar.amount, setup.currency)} } else { "No vote" }
+            </span>
           </li>
         }
       </ul>

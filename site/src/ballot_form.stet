@@ -63,7 +63,12 @@ pub view BallotForm(id: Text, setup: Setup, sheet: Sheet) {
       <div class="amount">
         <label>
           "Amount owed, in {setup.currency.code}"
-          <input aria-label="Amount owed" inputmode="decimal" autocomplete="off" value={edit @draft.amount}/>
+          <input
+            aria-label="Amount owed"
+            inputmode="decimal"
+            autocomplete="off"
+            value={edit @draft.amount}
+          />
           <small>"Leave it blank if nothing is owed."</small>
         </label>
       </div>
@@ -77,10 +82,16 @@ pub view BallotForm(id: Text, setup: Setup, sheet: Sheet) {
     </div>
     <div class="row">
       if @is_cast and not @has_changes {
-        <p class="sealed" role="status"><Icon name={icons.lock}/>"Sealed. You can change it until voting closes."</p>
+        <p class="sealed" role="status">
+          <Icon name={icons.lock}/>"Sealed. You can change it until voting closes."
+        </p>
       } else {
-        <button class="primary"><Icon name={icons.lock}/>if @is_cast { "Seal my changes" } else { "Seal my vote" }</button>
-        if @is_cast { <p class="warning" role="status">"Until you do, your earlier vote stands."</p> }
+        <button class="primary">
+          <Icon name={icons.lock}/>if @is_cast { "Seal my changes" } else { "Seal my vote" }
+        </button>
+        if @is_cast {
+          <p class="warning" role="status">"Until you do, your earlier vote stands."</p>
+        }
       }
     </div>
   </form>
@@ -96,8 +107,12 @@ fn conclusion_of(setup: Setup, draft: Draft<Sheet>) -> Answer? {
 view Conclusion(conclusion: Answer?) {
   <p class="conclusion tone-{conclusion?.name else "none"}" aria-live="polite">
     match conclusion {
-      some(:yes) => { "On these answers you would " <strong>"allow"</strong> " the appeal." }
-      some(:no) => { "On these answers you would " <strong>"dismiss"</strong> " the appeal, so nothing is owed." }
+      some(:yes) => {
+        "On these answers you would " <strong>"allow"</strong> " the appeal."
+      }
+      some(:no) => {
+        "On these answers you would " <strong>"dismiss"</strong> " the appeal, so nothing is owed."
+      }
       none => "Your conclusion follows from your answers."
     }
   </p>
@@ -120,13 +135,20 @@ pub view JudgeDesk(id: Text, sheet: Sheet) {
     skip if running
 
     detail = "You'll no longer sit on it, and any vote of yours is discarded. This can't be undone."
-    if await dialog.confirm("Step aside from this case?", detail: detail, accept: "Step aside for good", is_destructive: true) {
+    if await dialog.confirm(
+      "Step aside from this case?",
+      detail: detail,
+      accept: "Step aside for good",
+      is_destructive: true,
+    ) {
       await Server.ballots.step_aside(id)
     }
   }
 
   <div class="row desk">
-    if not sheet.answers.has(none) { <button class="link" on.click={take_back()}>"Take back my vote"</button> }
+    if not sheet.answers.has(none) {
+      <button class="link" on.click={take_back()}>"Take back my vote"</button>
+    }
     <button class="link" on.click={step_aside()}>"Step aside"</button>
   </div>
 }

@@ -95,7 +95,9 @@ view QuestionsCard(setup: Setup) {
     </hgroup>
     <ol class="questions">
       for at, question in setup.questions key at {
-        <li><span class="question-number">{at + 1}</span><p class="question">{question.text}</p></li>
+        <li>
+          <span class="question-number">{at + 1}</span><p class="question">{question.text}</p>
+        </li>
       }
     </ol>
   </section>

@@ -29,7 +29,13 @@ pub view DraftDesk(file: CaseFile) {
       <p>"Once voting opens, the facts, the questions and the panel are fixed."</p>
     </hgroup>
     <form on.submit={await Server.drafts.open(file.id, @decision.seen, form)}>
-      <Field label="Voting closes" name="closes_at" type="datetime-local" value={@suggested_closing} required/>
+      <Field
+        label="Voting closes"
+        name="closes_at"
+        type="datetime-local"
+        value={@suggested_closing}
+        required
+      />
       <button class="primary full-width">"Open voting"</button>
     </form>
     <div class="row">
@@ -49,7 +55,11 @@ pub view VotingDesk(file: CaseFile, closes_at: Moment) {
   action close(take seats: List<Seat>) {
     skip if running
 
-    if await dialog.confirm("Close the voting?", detail: closing_detail(seats), accept: "Close and unseal") {
+    if await dialog.confirm(
+      "Close the voting?",
+      detail: closing_detail(seats),
+      accept: "Close and unseal",
+    ) {
       await Server.voting.close(file.id, Seen.of(seats))
     }
   }
@@ -58,7 +68,12 @@ pub view VotingDesk(file: CaseFile, closes_at: Moment) {
     skip if running
 
     detail = "Its votes will never be counted or unsealed. This can't be undone."
-    if await dialog.confirm("Withdraw this case?", detail: detail, accept: "Withdraw", is_destructive: true) {
+    if await dialog.confirm(
+      "Withdraw this case?",
+      detail: detail,
+      accept: "Withdraw",
+      is_destructive: true,
+    ) {
       await Server.voting.withdraw(file.id)
     }
   }
@@ -68,7 +83,10 @@ pub view VotingDesk(file: CaseFile, closes_at: Moment) {
       <h2>"Closing"</h2>
       <p>"Voting closes by itself on {locale.date_time(closes_at)}, or when you close it."</p>
     </hgroup>
-    <button class.primary={file.seats.all(seat => seat.standing is not :awaited)} on.click={close(file.seats)}>
+    <button
+      class.primary={file.seats.all(seat => seat.standing is not :awaited)}
+      on.click={close(file.seats)}
+    >
       "Close voting now"
     </button>
     <div class="row">
@@ -76,7 +94,9 @@ pub view VotingDesk(file: CaseFile, closes_at: Moment) {
       <button class="link end" on.click={withdraw()}>"Withdraw case"</button>
     </div>
   </section>
-  if @is_moving { <ClosingTimeDialog id={file.id} closes_at={closes_at} on.close={@is_moving = false}/> }
+  if @is_moving {
+    <ClosingTimeDialog id={file.id} closes_at={closes_at} on.close={@is_moving = false}/>
+  }
 }
 
 fn closing_detail(seats: [Seat]) -> Text {

@@ -86,7 +86,9 @@ view ByJudge(needs: Needs, decided: Judgment) {
           <span class="head-count">{judges.size}</span>
           <div class="finding">
             <p class="question">{side_label(side)}</p>
-            <p class="holding">if judges.is_empty() { "Nobody" } else { {names(judges)} }</p>
+            <p class="holding">
+              if judges.is_empty() { "Nobody" } else { {names(judges)} }
+            </p>
           </div>
         </li>
       }

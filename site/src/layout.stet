@@ -37,6 +37,10 @@ pub view Shell(children: view()) in Layout {
           <Icon name={icons.gavel}/>
           "Docket"
         </a>
+        <a href="/guide" aria-current={if @section == "guide" { "page" }}>
+          <Icon name={icons.book_open}/>
+          "Guide"
+        </a>
         if @is_clerk {
           <a href="/people" aria-current={if @section == "people" { "page" }}>
             <Icon name={icons.users}/>

@@ -31,7 +31,9 @@ pub view PanelCard(file: CaseFile) {
     </ul>
     if @is_open {
       <progress aria-label="Votes cast" value={@voted} max={max(@sitting, 1)}></progress>
-      <p class="muted">"{@voted} of {@sitting} voted. Nobody can see how until closing, not even the clerk."</p>
+      <p class="muted">
+        "{@voted} of {@sitting} voted. Nobody can see how until closing, not even the clerk."
+      </p>
     }
   </section>
 }

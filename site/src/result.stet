@@ -4,11 +4,18 @@ import ../../share/setup { Setup }
 import ../../src/judgment { Judgment, Opinion }
 import ./award_card { AwardCard }
 import ./counts { Counts, Verdict }
+import ./vote_grid { VoteGrid }
 
 pub view Result(setup: Setup, decided: Judgment) {
   <div class="stack result">
     <Verdict counted={decided.tally}/>
     <Counts setup={setup} decided={decided}/>
+    if not decided.opinions.is_empty() {
+      <section class="card stack">
+        <h2>"Every vote"</h2>
+        <VoteGrid setup={setup} decided={decided}/>
+      </section>
+    }
     <AwardCard setup={setup} decided={decided}/>
     <Notes opinions={decided.opinions.filter(it => not it.note.is_blank())}/>
   </div>

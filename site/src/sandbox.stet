@@ -1,0 +1,59 @@
+// A made-up panel whose answers anyone can flip, to see how the count responds.
+import ../../share/tally { tally }
+import ../../src/judgment { Judgment, Opinion }
+import ./award_card { AwardCard }
+import ./counts { Counts, Verdict }
+import ./examples { Example }
+import ./vote_grid { AnswerMark, VoteGrid }
+import ./words
+
+const judges: List<Text> = ["Abara", "Brandt", "Castillo", "Doyle", "Endo"]
+
+pub view Sandbox(example: Example, is_brief: Bool = false) {
+  var opinions = opinions_in(example)
+  live setup = example.setup
+  live decided = Judgment {
+    opinions: @opinions,
+    tally: tally(@setup.needs, @setup.questions.size, @opinions.map(it => it.vote)),
+  }
+
+  fn flip(judge_id: Str, at: Size) {
+    if edit @opinions.first_where(it => it.id == judge_id) is some(opinion)
+        and edit opinion.vote is some(vote) {
+      vote.answers[at] = if vote.answers[at] is :yes { :no } else { :yes }
+    }
+  }
+
+  <div class="stack result">
+    <section class="card stack">
+      <hgroup>
+        <h2>"Try it: {@setup.title}"</h2>
+        <p>"{words.rule(@setup.needs)} Press any answer to change it."</p>
+      </hgroup>
+      <VoteGrid setup={@setup} decided={@decided}>
+        view answer(opinion, at) {
+          <button
+            class="plain flip"
+            title="Change {opinion.judge}'s answer to question {at + 1}"
+            on.click={flip(opinion.id, at)}
+          >
+            <AnswerMark opinion={opinion} at={at}/>
+          </button>
+        }
+      </VoteGrid>
+    </section>
+    <Verdict counted={@decided.tally}/>
+    if not is_brief {
+      <Counts setup={@setup} decided={@decided}/>
+      <AwardCard setup={@setup} decided={@decided}/>
+    }
+  </div>
+}
+
+fn opinions_in(example: Example) -> List<Opinion> {
+  List.filled_by(example.votes.size, at => Opinion {
+    id: judges[at],
+    judge: judges[at],
+    vote: example.votes[at],
+  })
+}

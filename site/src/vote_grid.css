@@ -1,0 +1,9 @@
+.label { display: flex; align-items: center; gap: .6rem; min-width: 13rem; font: 1.05rem/1.3 var(--serif); overflow-wrap: anywhere }
+.mark {
+  display: inline-flex; align-items: center; gap: .3rem; padding: .2rem .6rem; border-radius: var(--radius);
+  color: var(--tone); background: color-mix(in srgb, var(--tone) 11%, transparent); font-weight: 600;
+}
+.mark.tone-none { background: none; font-weight: 400 }
+.majority, .outcomes { color: var(--muted-foreground) }
+.majority strong, .outcomes strong { color: var(--tone) }
+.outcomes { display: grid }

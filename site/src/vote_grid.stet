@@ -1,0 +1,94 @@
+// Every judge's answer to every question. Reading across gives the majority on a question, and
+// reading down gives a judge's conclusion.
+import fields
+import icons { Icon }
+import extra/data_table { Column }
+import ../../share/setup { Setup }
+import ../../share/tally { Division, Tally, answer_to, conclusion }
+import ../../share/vote { Answer }
+import ../../src/judgment { Judgment, Opinion }
+import ./words
+
+// `question` is a question's position, or none in the row of conclusions.
+data Line { id: Text, label: Text, question: Size? }
+
+Line is fields.Fields
+
+// `answer` draws one judge's answer to the question at a position.
+pub view VoteGrid(setup: Setup, decided: Judgment, answer: view(Opinion, Size) = AnswerMark) {
+  live table = data_table.table(lines(setup), line => line.id, columns(decided))
+
+  <data_table.Table table={@table} label="Every vote" class="vote-grid pin-first">
+    view cell(line, field) {
+      judge = decided.opinions.first_where(opinion => opinion.id == field)
+      match (judge, line.question) {
+        (some(opinion), some(at)) => answer(opinion, at)
+        (some(opinion), none) => <Mark
+          given={conclusion(setup.needs, opinion.vote)}
+          yes="Allow"
+          no="Dismiss"
+        />
+        (none, _) if field == "label" => <Label line={line}/>
+        (none, some(at)) => if decided.tally.questions.get(at) is some(division) {
+          <Majority division={division}/>
+        }
+        (none, none) => <Outcomes counted={decided.tally}/>
+      }
+    }
+  </data_table.Table>
+}
+
+fn lines(setup: Setup) -> List<Line> {
+  var found = List<Line>()
+  for at, question in setup.questions {
+    found.push(Line { id: "{at}", label: question.text, question: at })
+  }
+
+  found.push(Line { id: "conclusions", label: "Own conclusion", question: none })
+  found
+}
+
+fn columns(decided: Judgment) -> List<Column> {
+  [data_table.column("label", "Question", sortable: false, cell_class: "wrap")]
+    + decided.opinions.map(it => data_table.column(it.id, it.judge, has_data: false))
+    + [data_table.column("majority", "Majority", has_data: false)]
+}
+
+view Label(line: Line) {
+  if line.question is some(at) {
+    <span class="label"><span class="question-number">{at + 1}</span>{line.label}</span>
+  } else {
+    <strong class="conclusions">{line.label}</strong>
+  }
+}
+
+pub view AnswerMark(opinion: Opinion, at: Size) { <Mark given={answer_to(at, opinion.vote)}/> }
+
+view Mark(given: Answer?, yes: Str = "Yes", no: Str = "No") {
+  match given {
+    some(:yes) => <span class="mark tone-yes"><Icon name={icons.check}/>{yes}</span>
+    some(:no) => <span class="mark tone-no"><Icon name={icons.x}/>{no}</span>
+    none => <span class="mark tone-none">"No vote"</span>
+  }
+}
+
+view Majority(division: Division) {
+  <span class="majority tone-{division.majority?.name else "none"}">
+    <strong>{words.answer(division.majority)}</strong>
+    " {max(division.yes, division.no)}–{min(division.yes, division.no)}"
+  </span>
+}
+
+// The corner where the two counts meet.
+view Outcomes(counted: Tally) {
+  <span class="outcomes">
+    <span class="tone-{counted.by_question.name}">
+      <strong>{words.outcome(counted.by_question)}</strong>
+      " by question"
+    </span>
+    <span class="tone-{counted.by_judge.name}">
+      <strong>{words.outcome(counted.by_judge)}</strong>
+      " by judge"
+    </span>
+  </span>
+}

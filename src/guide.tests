@@ -1,0 +1,29 @@
+// The made-up panels that explain the count.
+import test_tabs { css, open_tab }
+import server/scenarios
+import ./account { joined }
+import ./main { play }
+
+with scenarios, test_tabs
+
+test "a visitor mends a clash by changing one answer" {
+  play(() => {
+    tab = open_tab("/")
+    expect tab.is_visible("The two counts clash")
+    tab.click(css(`[title="Change Brandt's answer to question 2"]`))
+    expect tab.is_visible("Appeal allowed on both counts")
+    expect tab.texts(css(".majority")) == ["Yes 2–1", "Yes 3–0"]
+  })
+}
+
+test "the guide has a clash of each kind, and its award follows the answers" {
+  play(() => {
+    tab = joined("bo").open_tab("/guide")
+    expect tab.texts(css(".outcome")) == ["Allowed", "Dismissed"]
+    tab.click("When any one will do")
+    expect tab.texts(css(".outcome")) == ["Dismissed", "Allowed"]
+      and tab.is_visible("Award: $1,200")
+    tab.click(css(`[title="Change Abara's answer to question 1"]`))
+    expect tab.is_visible("Award: $600")
+  })
+}
