@@ -66,3 +66,9 @@ h1, .question, .prose { overflow-wrap: anywhere }
   .vote-grid tr:has(.conclusions) { --row-background: var(--muted) }
 }
 .flip:hover .mark { outline: 1px solid var(--tone) }
+
+@media print {
+  .screen-only { display: none }
+  .result { print-color-adjust: exact }
+  .result > * { break-inside: avoid }
+}

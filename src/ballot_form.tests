@@ -114,3 +114,15 @@ test "a judge steps aside, and no longer has a ballot" {
     expect not tab.is_visible("Seal my vote")
   })
 }
+
+test "an amount can be typed with a thousands separator" {
+  play(() => {
+    here = court()
+    id = here.open()
+    tab = here.judges[0].open_tab("/cases/{id}")
+    answer(tab, ["Yes", "Yes"])
+    tab.type("Amount owed", "1,200")
+    tab.click("Seal my vote")
+    expect bos_sheet(here, id) == sheet("yy", 1200)
+  })
+}

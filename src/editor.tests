@@ -1,8 +1,10 @@
 // The clerk's form, through the page.
 import test_tabs { BrowserTab, css }
 import server/scenarios
-import ./court { court }
+import ./account { signed_in }
+import ./court { court, sheet }
 import ./main { play }
+import ./people
 
 with scenarios, test_tabs
 
@@ -60,5 +62,52 @@ test "a clerk reorders a draft's questions, and takes a judge off its panel" {
     expect here.file(id).setup.questions.map(question => question.text)
       == ["A breach?", "A contract?"]
     expect here.file(id).seats.map(seat => seat.name) == ["Bo", "Di"]
+  })
+}
+
+test "an example fills in the case, and keeps the judges that were seated" {
+  play(() => {
+    tab = court().clerk.open_tab("/new")
+    seat(tab, "Cy")
+    tab.click("Marsh v. Tern Ferries")
+    tab.click("Quill v. Borough of Ashby")
+    expect tab.value("Title") == "Marsh v. Tern Ferries"
+    tab.click("Replace")
+    tab.click("Save draft")
+    expect tab.texts(css("h1")) == ["Quill v. Borough of Ashby"]
+      and tab.count(css(".question")) == 3
+    expect tab.is_visible("The appeal needs a “yes” to any one question.")
+    expect tab.texts(css(".seats .name")) == ["Cy"]
+  })
+}
+
+test "a closed case is set out again as a new draft, with none of its votes" {
+  play(() => {
+    here = court()
+    id = here.open(:any_of)
+    here.vote(id, [sheet("yy")])
+    here.close(id)
+    tab = here.clerk.open_tab("/cases/{id}")
+    tab.click("Set out again")
+    tab.click("Save draft")
+
+    again = here.file(tab.address().strip_prefix("/cases/") else panic("it's saved"))
+    expect again.id != id and again.stage is :draft and again.setup == here.file(id).setup
+    expect again.seats.all(it => it.standing is :awaited)
+  })
+}
+
+test "a judge who has been disabled is named, so that the clerk can unseat them" {
+  play(() => {
+    here = court()
+    id = here.draft()
+    signed_in("admin").send(Server.people.set_disabled(here.judge_ids[1], true))
+    tab = here.clerk.open_tab("/cases/{id}/edit")
+    tab.type("Title", "Marsh v. Tern (No. 2)")
+    tab.click("Save draft")
+    expect tab.has_text(css("form"), "Cy can't sign in any more. Take them off the panel.")
+    tab.click("Remove: Can't sign in")
+    tab.click("Save draft")
+    expect tab.texts(css(".seats .name")) == ["Bo", "Di"]
   })
 }

@@ -4,7 +4,7 @@
 .judge { overflow-wrap: anywhere }
 .number { text-align: end }
 .track { position: relative; display: flex; align-items: center; align-self: stretch; min-height: 2.1rem }
-.bar { height: 1.1rem; min-width: 2px; border-radius: 2px; background: var(--input); opacity: .45; print-color-adjust: exact }
+.bar { height: 1.1rem; min-width: 2px; border-radius: 2px; background: var(--input); opacity: .45 }
 .meets .bar { background: var(--primary); opacity: 1 }
 
 /* The rows' pieces join into one line at the award. */

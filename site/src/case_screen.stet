@@ -20,6 +20,14 @@ view CaseScreen(id: Text) at "/cases/{id}" in Shell {
       <h1>{@file.setup.title}</h1>
       <p class="row byline"><StageLine stage={@file.stage}/><span>"Clerk: {@file.clerk}"</span></p>
     </hgroup>
+    <div class="row screen-only">
+      if @file.may_run and @file.stage is :closed(_) | :withdrawn(_) {
+        <a class="button ghost" href="/cases/{id}/copy"><Icon name={icons.files}/>"Set out again"</a>
+      }
+      if @file.judgment is not none {
+        <button class="ghost" on.click={Window.print()}><Icon name={icons.printer}/>"Print"</button>
+      }
+    </div>
   </header>
   if @file.judgment is some(decided) {
     <Result setup={@file.setup} decided={decided}/>

@@ -1,17 +1,43 @@
 // Where a clerk sets out a new case, or edits a draft.
 import editing { Draft }
 import router
+import widgets/dialog
 import ../../share/setup { Setup }
+import ../../src/cases
 import ../../src/drafts
-import ../../src/people
+import ../../src/people { Candidate }
+import ./examples
 import ./layout { Shell }
 import ./setup_fields { SetupFields }
 
 view NewCase() at "/new" in Shell {
   live candidates = await Server.people.candidates()
+
+  <NewCaseForm candidates={@candidates}/>
+}
+
+// An opened case can't be edited, so this is how a clerk corrects one, or gives it to a new panel.
+view CopyCase(id: Text) at "/cases/{id}/copy" in Shell {
+  live original = await Server.cases.file(id)
+  live candidates = await Server.people.candidates()
+
+  <NewCaseForm original={@original.setup} candidates={@candidates}/>
+}
+
+view NewCaseForm(original: Setup? = none, candidates: List<Candidate>) {
   var draft = Draft<Setup>.blank().preset((edit new) => {
+    if original is some(setup) { return new.set(setup) }
     for id in 1..=2 { new.questions.add().id.set(id) }
   })
+
+  action use_example(take example: Setup) {
+    skip if running
+
+    has_begun = not @draft.title.text().is_blank()
+    if has_begun and not await dialog.confirm("Replace what you've written?", accept: "Replace") { return }
+    panel = @draft.panel.value() else []
+    @draft.set(Setup { ..example, panel })
+  }
 
   <title>"Set out a case"</title>
   <form
@@ -27,7 +53,15 @@ view NewCase() at "/new" in Shell {
       <h1>"Set out a case"</h1>
       <p>"Only you can see it until you open the voting."</p>
     </hgroup>
-    <SetupFields setup={edit @draft} candidates={@candidates}/>
+    if original is none {
+      <div class="row">
+        <span class="muted">"Start from an example:"</span>
+        for example in examples.all key example.setup.title {
+          <button type="button" class="small" on.click={use_example(example.setup)}>{example.setup.title}</button>
+        }
+      </div>
+    }
+    <SetupFields setup={edit @draft} candidates={candidates}/>
     <footer>
       <button class="primary">"Save draft"</button>
       <button type="button" on.click={router.push("/")}>"Cancel"</button>

@@ -109,7 +109,7 @@ view PanelField(edit setup: Draft<Setup>, candidates: List<Candidate>) {
   live options = candidates.map(person => Option { value: person.id, label: person.name })
   live chosen = (@setup.panel.value() else []).map(id => {
     @options.first_where(option => option.value == id)
-      else Option { value: id, label: "No longer here" }
+      else Option { value: id, label: "Can't sign in" }
   })
 
   live matches = @options.filter(option => {
