@@ -126,3 +126,25 @@ test "an amount can be typed with a thousands separator" {
     expect bos_sheet(here, id) == sheet("yy", 1200)
   })
 }
+
+test "a half-typed amount doesn't block a vote that was changed on another device" {
+  play(() => {
+    here = court()
+    id = here.open()
+    here.vote(id, [sheet("yy")])
+    laptop = here.judges[0].open_tab("/cases/{id}")
+    laptop.type("Amount owed", "500")
+    laptop.type("Your reasons", "On reflection.")
+    phone = here.judges[0].open_tab("/cases/{id}", browser: "phone")
+    answer(phone, ["No"])
+    phone.click("Seal my changes")
+    expect becomes_true(5s, () => laptop.is_checked("No to question 1"))
+
+    // The first press only points out what has changed.
+    wait(1s)
+    laptop.click("Seal my changes")
+    expect bos_sheet(here, id) == sheet("ny")
+    laptop.click("Seal my changes")
+    expect bos_sheet(here, id) == sheet("ny", none, "On reflection.")
+  })
+}

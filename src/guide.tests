@@ -20,7 +20,7 @@ test "the guide has a clash of each kind, and its award follows the answers" {
   play(() => {
     tab = joined("bo").open_tab("/guide")
     expect tab.texts(css(".outcome")) == ["Allowed", "Dismissed"]
-    tab.click("When any one will do")
+    tab.click("One that needs any")
     expect tab.texts(css(".outcome")) == ["Dismissed", "Allowed"]
       and tab.is_visible("Award: $1,200")
     tab.click(css(`[title="Change Abara's answer to question 1"]`))

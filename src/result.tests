@@ -72,7 +72,7 @@ test "an appeal can be allowed by most judges though each of its grounds fails" 
     expect tab.texts(css(".by-question .holding"))
       == ["No by 2 of 3: Cy and Di", "No by 2 of 3: Bo and Di"]
     expect tab.is_visible("Award: $300")
-      and tab.has_text(css(".award"), "It rests on the count by judge.")
+      and tab.has_text(css(".award"), "only if the count by judge is followed")
   })
 }
 

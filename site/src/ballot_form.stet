@@ -16,10 +16,12 @@ pub view BallotForm(id: Text, setup: Setup, sheet: Sheet) {
   live has_changes = @draft.value() != sheet
   live conclusion = conclusion_of(setup, @draft)
 
-  // An amount that was typed comes back if the judge's answers allow the appeal again.
-  fn follow_answers() {
-    is_owed = conclusion_of(setup, @draft) == :yes and not @draft.amount.text().is_blank()
-    @draft.amount.switch(is_owed)
+  // The amount goes with a conclusion to allow, however that came about. One that was typed comes
+  // back if the answers allow the appeal again.
+  task amount_follows_answers {
+    restart on @conclusion
+
+    @draft.amount.switch(@conclusion == :yes and not @draft.amount.text().is_blank())
   }
 
   <form
@@ -49,7 +51,6 @@ pub view BallotForm(id: Text, setup: Setup, sheet: Sheet) {
                   aria-label="{words.answer(answer)} to question {at + 1}"
                   value={answer.name}
                   checked={edit @draft.answers[at]}
-                  on.change={follow_answers()}
                 />
                 {words.answer(answer)}
               </label>

@@ -76,12 +76,12 @@ view Hearing(file: CaseFile) {
       }
     </div>
     <aside class="stack">
-      <PanelCard file={file}/>
-      if file.sheet is some(sheet) { <JudgeDesk id={file.id} sheet={sheet}/> }
       if file.may_run and file.stage is :draft { <DraftDesk file={file}/> }
       if file.may_run and file.stage is :open(closes_at) {
         <VotingDesk file={file} closes_at={closes_at}/>
       }
+      <PanelCard file={file}/>
+      if file.sheet is some(sheet) { <JudgeDesk id={file.id} sheet={sheet}/> }
     </aside>
   </div>
 }

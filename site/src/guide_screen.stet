@@ -25,7 +25,7 @@ view GuideScreen() at "/guide" in Shell {
     on.select={@needs = value}
   >
     view label(choice) {
-      if choice is :all_of { "When it needs them all" } else { "When any one will do" }
+      if choice is :all_of { "An appeal that needs all" } else { "One that needs any" }
     }
   </tabs.Tabs>
   <tabs.Panel id="examples">
