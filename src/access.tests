@@ -1,5 +1,6 @@
 import calls { Edit, Seen }
 import server/access_test { Customer }
+import server/request_search
 import server/scenarios { TestClient, anonymous }
 import server/two_worlds
 import ../share/setup { Setup }
@@ -33,8 +34,15 @@ test "each route keeps clerks apart" with scenarios {
   ])
 }
 
-// The tests above let a `:shared` route send anything. This one plays a scene twice, changing only
-// a secret, and fails if any route then sends an outsider something different.
+// This sends generated calls, moves the clock and restarts the server. It fails if a call breaks a
+// rule or gets a 500, which would mean that a mutation is missing a refusal.
+test "no request breaks a rule" (seed: request_search.Seed) with scenarios {
+  set_time_limit(5m)
+  request_search.run(play, seed, set_up_clerks)
+}
+
+// The first two tests let a `:shared` route send anything. This one plays a scene twice, changing
+// only a secret, and fails if any route then sends an outsider something different.
 test "only clerks can tell what a judge's email address is" with scenarios {
   set_time_limit(5m)
   two_worlds.run(play, worlds => {
@@ -81,11 +89,11 @@ fn set_up_clerks(name: Str) -> Customer {
   Customer { people: [clerk, judge] }
 }
 
-// Leaves the clerk with a draft, a closed case and an open one, and the judge with a vote on each
-// of the last two.
+// Leaves the clerk with a draft, a closed case and an open one, by way of most of the mutations.
 fn set_out_cases(clerk: TestClient, judge: TestClient, name: Str, panel: List<Text>) {
   (setup, vote) = (Setup { ..ferry_case(panel), title: "{name} v. Tern" }, sheet("yy", 5, name))
-  _ = clerk.send(Server.drafts.create(setup))
+  draft_id = clerk.send(Server.drafts.create(setup))
+  _ = clerk.send(Server.drafts.update(draft_id, Edit.of(setup, Setup { ..setup, needs: :any_of })))
   for is_closed in [true, false] {
     (id, closes_at) = (clerk.send(Server.drafts.create(setup)), Clock.now() + 24h)
     clerk.send(Server.drafts.open(id, Seen.of(setup), closes_at))
@@ -93,6 +101,7 @@ fn set_out_cases(clerk: TestClient, judge: TestClient, name: Str, panel: List<Te
     judge.send(Server.ballots.take_back(id, Seen.of(judge.send(casting(id, vote)))))
     _ = judge.send(casting(id, vote))
     if is_closed {
+      judge.send(Server.ballots.step_aside(id))
       clerk.send(Server.voting.close(id, Seen.of(clerk.send(Server.cases.file(id)).seats)))
     }
   }

@@ -114,3 +114,15 @@ test "when votes race with the closing, just those that were accepted are in" {
     })
   })
 }
+
+test "a vote is saved once, even if the server crashes or its disk fails" {
+  play(() => {
+    here = court()
+    id = here.open()
+    same_call = here.judges[0].with_header("idempotency-key", "first-vote")
+    _ = simulate(() => same_call.post_call(casting(id, sheet("yy", 70))))
+    expect same_call.send(casting(id, sheet("yy", 70))) == sheet("yy", 70)
+    here.close(id)
+    expect here.file(id).judgment?.tally.conclusions.yes == 1
+  })
+}

@@ -1,6 +1,6 @@
 import server/scenarios { kill, start }
 import ./account { signed_in }
-import ./court { court, ferry_case }
+import ./court { Court, court, ferry_case }
 import ./main { play }
 import ./people { id_of, invited }
 import ./docket
@@ -61,4 +61,22 @@ test "a screen that's behind can't overwrite or delete a draft" {
     here.clerk.send(Server.drafts.delete(id, Seen.of(second)))
     expect here.clerk.send(Server.docket.list()).is_empty()
   })
+}
+
+test "the server refuses a repeated seat, and too few or too many questions" {
+  play(() => {
+    here = court(["Bo"])
+    question: Text = `{"id":1,"text":"Why?"}`
+    seat = "\"{here.judge_ids[0]}\""
+    expect post_setup(here, [question], [seat]) == 200
+    expect post_setup(here, [question], [seat, seat]) == 400
+    expect post_setup(here, [], [seat]) == 400
+    expect post_setup(here, List.filled(9, question), [seat]) == 400
+  })
+}
+
+// No such Setup can be built in Stet, so this writes the JSON by hand, and returns the status.
+fn post_setup(here: Court, questions: [Text], panel: [Text]) -> Int {
+  setup = "\{\"title\":\"T\",\"questions\":[{questions.join(",")}],\"panel\":[{panel.join(",")}]}"
+  here.clerk.post("/_calls/drafts/create", "\{\"setup\":{setup}}").status()
 }

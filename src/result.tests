@@ -1,10 +1,13 @@
 // What a closed case shows. Each figure here was worked out by hand.
+import calls { Edit, Seen }
 import test_tabs { BrowserTab, css }
 import server/scenarios { becomes_true }
-import ../share/setup { Needs }
+import ../share/setup { Needs, Question, Setup, max_judges, max_questions }
+import ../share/vote { Amount, Money }
 import ./ballots { Sheet }
-import ./court { court, sheet }
+import ./court { court, ferry_case, sheet }
 import ./main { play }
+import ./drafts
 
 with scenarios, test_tabs
 
@@ -92,5 +95,35 @@ test "a case that closes with no votes decides nothing" {
     tab = result_of(:all_of, ["Bo", "Cy"], [])
     expect tab.is_visible("No majority on either count") and tab.is_visible("Nothing is awarded")
     expect tab.texts(css(".head-count")) == ["0", "0", "2"]
+  })
+}
+
+// Judge number n says yes to the first n questions, so those from the eighth on allow the appeal.
+// They name the limit less n, and the sixteenth highest of those is judge 23's.
+test "the largest panel decides the longest case" {
+  set_time_limit(2m)
+  play(() => {
+    names = List.filled_by(max_judges, at => "J{at + 1}")
+    here = court(names.map(name => name[..]))
+    questions = List.filled_by(max_questions, at => Question { id: at, text: "Q{at}?" })
+    setup = Setup { ..ferry_case(here.judge_ids), questions }
+    id = here.clerk.send(Server.drafts.create(setup))
+    here.clerk.send(Server.drafts.open(id, Seen.of(setup), Clock.now() + 24h))
+    for at, judge in here.judges {
+      letters = "y".repeat(min(at + 1, 8)).pad_end(8, 'n')
+      amount = if at >= 7 {
+        Amount.of(Money.units(100 * (1_000_000_000_000 - at - 1)))
+      } else {
+        none
+      }
+
+      _ = judge.send(Server.ballots.cast(id, Edit.of(sheet("--------"), sheet(letters, amount))))
+    }
+
+    here.close(id)
+    tab = here.clerk.open_tab("/cases/{id}")
+    expect tab.texts(css(".head-count")) == ["23", "7"]
+    expect tab.texts(css(".majority"))[6..] == ["Yes 24–6", "Yes 23–7"]
+    expect tab.is_visible("Award: $999,999,999,977") and tab.count(css(".meets")) == 16
   })
 }

@@ -60,7 +60,11 @@ fn explanation(counted: Tally, bars: [Bar]) -> Text {
 
   meeting = bars.count(bar => bar.amount >= counted.award)
   support = "{meeting} of {counted.sitting} would award this much or more, and no higher amount has a majority."
-  if counted.has_clash { "{support} It stands only if the count by judge is followed." } else { support }
+  if counted.has_clash {
+    "{support} It stands only if the count by judge is followed."
+  } else {
+    support
+  }
 }
 
 fn percent(amount: Amount, whole: Amount) -> Int { amount.units * 100 / max(whole.units, 1) }

@@ -22,7 +22,9 @@ view CaseScreen(id: Text) at "/cases/{id}" in Shell {
     </hgroup>
     <div class="row screen-only">
       if @file.may_run and @file.stage is :closed(_) | :withdrawn(_) {
-        <a class="button ghost" href="/cases/{id}/copy"><Icon name={icons.files}/>"Set out again"</a>
+        <a class="button ghost" href="/cases/{id}/copy">
+          <Icon name={icons.files}/>"Set out again"
+        </a>
       }
       if @file.judgment is not none {
         <button class="ghost" on.click={Window.print()}><Icon name={icons.printer}/>"Print"</button>

@@ -84,7 +84,8 @@ pub view VotingDesk(file: CaseFile, closes_at: Moment) {
       <p>"Voting closes by itself on {locale.date_time(closes_at)}, or when you close it."</p>
     </hgroup>
     <button
-      class="full-width" class.primary={file.seats.all(seat => seat.standing is not :awaited)}
+      class="full-width"
+      class.primary={file.seats.all(seat => seat.standing is not :awaited)}
       on.click={close(file.seats)}
     >
       "Close voting now"

@@ -26,7 +26,11 @@ view DocketScreen() at "/" in Shell {
     </ul>
     <h2>"All your cases"</h2>
   }
-  if @entries.is_empty() { <NoCases is_clerk={@is_clerk}/> } else { <CaseTable entries={@entries}/> }
+  if @entries.is_empty() {
+    <NoCases is_clerk={@is_clerk}/>
+  } else {
+    <CaseTable entries={@entries}/>
+  }
 }
 
 view NoCases(is_clerk: Bool) {
@@ -85,9 +89,15 @@ view CaseTable(entries: List<Entry>) {
     view cell(entry, field) {
       match field {
         "title" => <a class="row-link title" href="/cases/{entry.id}">{entry.title}</a>
-        "status" => <span class="badge {status_look(entry.status).1}">{status_look(entry.status).0}</span>
-        "votes" => if entry.status is not :draft { <span class="votes">"{entry.voted} of {entry.sitting}"</span> }
-        "date" => <span class="date">"{date_meaning(entry.status)} {locale.date_time(entry.date)}"</span>
+        "status" => <span class="badge {status_look(entry.status).1}">
+          {status_look(entry.status).0}
+        </span>
+        "votes" => if entry.status is not :draft {
+          <span class="votes">"{entry.voted} of {entry.sitting}"</span>
+        }
+        "date" => <span class="date">
+          "{date_meaning(entry.status)} {locale.date_time(entry.date)}"
+        </span>
         else => "{@table.cell_text(entry, field)}"
       }
     }

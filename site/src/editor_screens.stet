@@ -34,7 +34,10 @@ view NewCaseForm(original: Setup? = none, candidates: List<Candidate>) {
     skip if running
 
     has_begun = not @draft.title.text().is_blank()
-    if has_begun and not await dialog.confirm("Replace what you've written?", accept: "Replace") { return }
+    if has_begun and not await dialog.confirm("Replace what you've written?", accept: "Replace") {
+      return
+    }
+
     panel = @draft.panel.value() else []
     @draft.set(Setup { ..example, panel })
   }
@@ -57,7 +60,9 @@ view NewCaseForm(original: Setup? = none, candidates: List<Candidate>) {
       <div class="row">
         <span class="muted">"Start from an example:"</span>
         for example in examples.all key example.setup.title {
-          <button type="button" class="small" on.click={use_example(example.setup)}>{example.setup.title}</button>
+          <button type="button" class="small" on.click={use_example(example.setup)}>
+            {example.setup.title}
+          </button>
         }
       </div>
     }
