@@ -47,35 +47,35 @@ pub State is saved_state.Stored {
   // nothing is saved. state.tests breaks each one on purpose.
   fn rules(before: State, after: State, edit tx: saved_state.Tx) {
     State { names, cases, ballots, recusals } = after
+    is_clerk = tx.role >= Role.clerk.rank()
 
     only_own_name = names.all_changes(before.names, (member_id, _, _) => member_id == tx.user_id)
-    tx.guard_rule(
-      "only a clerk can set someone else's name",
-      only_own_name or tx.role >= Role.clerk.rank(),
-    )
+    tx.guard_rule("only a clerk can set someone else's name", only_own_name or is_clerk)
 
-    is_clerk = tx.role >= Role.clerk.rank()
-    by_own_clerk = cases.all_changes(before.cases, (_, was, now) => {
-      closes_on_time(was, now, tx.now)
+    by_own_clerk = cases.all_changes(before.cases, (_, old_case, new_case) => {
+      closes_on_time(old_case, new_case, tx.now)
         or (is_clerk
-          and (was is none or was?.clerk_id == tx.user_id)
-          and (now is none or now?.clerk_id == tx.user_id))
+          and (old_case is none or old_case?.clerk_id == tx.user_id)
+          and (new_case is none or new_case?.clerk_id == tx.user_id))
     })
 
     kept_by_own_clerk = tx.keeps_rule("only its own clerk sets out or changes a case", by_own_clerk)
     proved require kept_by_own_clerk
 
-    is_fixed = cases.all_changes(before.cases, (_, was, now) => {
-      was is none
-        or was?.stage == :draft
-        or (was?.setup == now?.setup and was?.clerk_id == now?.clerk_id)
+    is_fixed = cases.all_changes(before.cases, (_, old_case, new_case) => {
+      old_case is none
+        or old_case?.stage == :draft
+        or (old_case?.setup == new_case?.setup and old_case?.clerk_id == new_case?.clerk_id)
     })
 
     kept_fixed =
       tx.keeps_rule("once voting opens, a case's questions and panel are fixed", is_fixed)
     proved require kept_fixed
 
-    in_order = cases.all_changes(before.cases, (_, was, now) => is_in_order(was, now, tx.now))
+    in_order = cases.all_changes(
+      before.cases,
+      (_, old_case, new_case) => is_in_order(old_case, new_case, tx.now),
+    )
     kept_in_order = tx.keeps_rule("a case only goes forward, and its end is final", in_order)
     proved require kept_in_order
 
@@ -87,8 +87,8 @@ pub State is saved_state.Stored {
       tx.keeps_rule("only a sitting judge touches their vote, and only in time", by_own_judge)
     proved require kept_by_own_judge
 
-    is_whole = ballots.all_changes(before.ballots, ((id, judge_id), _, now) => {
-      stored = now else return true
+    is_whole = ballots.all_changes(before.ballots, ((id, judge_id), _, new_row) => {
+      stored = new_row else return true
       ballot = stored.read(private_rows.read_as(judge_id)) else return false
       cases.get(id) is some(case) and case.accepts(ballot.vote)
     })
@@ -107,23 +107,24 @@ pub State is saved_state.Stored {
   }
 }
 
-fn State.may_vote(self, id: Str, judge_id: Str, time: Moment) -> Bool {
+fn State.may_vote(self, id: Str, judge_id: Str, now: Moment) -> Bool {
   case = @cases.get(id) else return false
-  case.takes_votes(time) and case.setup.panel.has(judge_id) and not @recusals.has((id, judge_id))
+  case.takes_votes(now) and case.setup.panel.has(judge_id) and not @recusals.has((id, judge_id))
 }
 
-// In these two, `was` is none for a case that's being added, and `now` for one that's being
-// removed.
+// In these two, a case is none before it's added and after it's removed.
 
-fn closes_on_time(was: Case?, now: Case?, time: Moment) -> Bool {
-  was?.stage is some(:open(closes_at)) and closes_at <= time and now?.stage is some(:closed(_))
+fn closes_on_time(old_case: Case?, new_case: Case?, now: Moment) -> Bool {
+  old_case?.stage is some(:open(closes_at))
+    and closes_at <= now
+    and new_case?.stage is some(:closed(_))
 }
 
-fn is_in_order(was: Case?, now: Case?, time: Moment) -> Bool {
-  match (was?.stage, now?.stage) {
+fn is_in_order(old_case: Case?, new_case: Case?, now: Moment) -> Bool {
+  match (old_case?.stage, new_case?.stage) {
     (none, some(:draft)) | (some(:draft), none | some(:draft | :open(_))) => true
     (some(:open(_)), some(:closed(_))) => true
-    (some(:open(closes_at)), some(:open(_) | :withdrawn(_))) => time < closes_at
-    else => was == now
+    (some(:open(closes_at)), some(:open(_) | :withdrawn(_))) => now < closes_at
+    else => old_case == new_case
   }
 }
