@@ -67,7 +67,9 @@ fn explanation(counted: Tally, bars: [Bar]) -> Text {
   }
 }
 
-fn percent(amount: Amount, whole: Amount) -> Int { amount.units * 100 / max(whole.units, 1) }
+fn percent(amount: Amount, whole: Amount) -> Int {
+  (amount.units * 100 + whole.units / 2) / max(whole.units, 1)
+}
 
 fn money(amount: Amount, currency: Currency) -> Text {
   locale.money(amount, currency.code, decimals: if amount.units % 100 == 0 { 0 } else { 2 })
