@@ -65,7 +65,6 @@ h1, .question, .prose { overflow-wrap: anywhere }
   .vote-grid td { padding-block: .6rem }
   .vote-grid tr:has(.conclusions) { --row-background: var(--muted) }
 }
-.flip:hover .mark { outline: 1px solid var(--tone) }
 
 @media print {
   .screen-only { display: none }

@@ -50,8 +50,7 @@ fn on_the_hour(moment: Moment) -> Moment { moment - Duration.from_ms(moment.ms()
 pub view VotingDesk(file: CaseFile, closes_at: Moment) {
   var is_moving = false
 
-  // Votes are meant to keep arriving while the clerk watches, so the server is sent just the seats
-  // that the question described.
+  // The server is sent the seats as the question described them, and refuses if they've changed.
   action close(take seats: List<Seat>) {
     skip if running
 
@@ -60,6 +59,7 @@ pub view VotingDesk(file: CaseFile, closes_at: Moment) {
       detail: closing_detail(seats),
       accept: "Close and unseal",
     ) {
+      // allow(unchecked-edit): votes are meant to keep arriving while the clerk watches.
       await Server.voting.close(file.id, Seen.of(seats))
     }
   }

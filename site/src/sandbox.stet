@@ -4,7 +4,7 @@ import ../../src/judgment { Judgment, Opinion }
 import ./award_card { AwardCard }
 import ./counts { Counts, Verdict }
 import ./examples { Example }
-import ./vote_grid { AnswerMark, VoteGrid }
+import ./vote_grid { VoteGrid }
 import ./words
 
 const judges: List<Text> = ["Abara", "Brandt", "Castillo", "Doyle", "Endo"]
@@ -30,17 +30,12 @@ pub view Sandbox(example: Example, is_brief: Bool = false) {
         <h2>"Try it: {@setup.title}"</h2>
         <p>"{words.rule(@setup.needs)} Press any answer to change it."</p>
       </hgroup>
-      <VoteGrid setup={@setup} decided={@decided}>
-        view answer(opinion, at) {
-          <button
-            class="plain flip"
-            title="Change {opinion.judge}'s answer to question {at + 1}"
-            on.click={flip(opinion.id, at)}
-          >
-            <AnswerMark opinion={opinion} at={at}/>
-          </button>
-        }
-      </VoteGrid>
+      <VoteGrid
+        setup={@setup}
+        decided={@decided}
+        is_editable={true}
+        on.flip={flip(value.0, value.1)}
+      />
     </section>
     <Verdict counted={@decided.tally}/>
     if not is_brief {

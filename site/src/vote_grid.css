@@ -4,6 +4,7 @@
   color: var(--tone); background: color-mix(in srgb, var(--tone) 11%, transparent); font-weight: 600;
 }
 .mark.tone-none { background: none; font-weight: 400 }
+button:hover .mark { outline: 1px solid var(--tone) }
 .majority, .outcomes { color: var(--muted-foreground) }
 .majority strong, .outcomes strong { color: var(--tone) }
 .outcomes { display: grid }

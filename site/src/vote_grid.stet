@@ -14,25 +14,34 @@ data Line { id: Text, label: Text, question: Size? }
 
 Line is fields.Fields
 
-// `answer` draws one judge's answer to the question at a position.
-pub view VoteGrid(setup: Setup, decided: Judgment, answer: view(Opinion, Size) = AnswerMark) {
+// If it's editable, each answer is a button, and `on.flip` gets its judge's id and its question's
+// position.
+pub view VoteGrid(
+  setup: Setup,
+  decided: Judgment,
+  is_editable: Bool = false,
+  on.flip: (Text, Size),
+) {
   live table = data_table.table(lines(setup), line => line.id, columns(decided))
 
   <data_table.Table table={@table} label="Every vote" class="vote-grid pin-first">
     view cell(line, field) {
-      judge = decided.opinions.first_where(opinion => opinion.id == field)
-      match (judge, line.question) {
-        (some(opinion), some(at)) => answer(opinion, at)
-        (some(opinion), none) => <Mark
-          given={conclusion(setup.needs, opinion.vote)}
-          yes="Allow"
-          no="Dismiss"
-        />
-        (none, _) if field == "label" => <Label line={line}/>
-        (none, some(at)) => if decided.tally.questions.get(at) is some(division) {
-          <Majority division={division}/>
+      if decided.opinions.first_where(it => it.id == field) is some(opinion) {
+        match line.question {
+          some(at) if is_editable => <FlipButton
+            opinion={opinion}
+            at={at}
+            on.flip={on.flip((opinion.id, at))}
+          />
+          some(at) => <Mark given={answer_to(at, opinion.vote)}/>
+          none => <Mark given={conclusion(setup.needs, opinion.vote)} yes="Allow" no="Dismiss"/>
         }
-        (none, none) => <Outcomes counted={decided.tally}/>
+      } else if field == "label" {
+        <Label line={line}/>
+      } else if line.question is some(at) {
+        if decided.tally.questions.get(at) is some(division) { <Majority division={division}/> }
+      } else {
+        <Outcomes counted={decided.tally}/>
       }
     }
   </data_table.Table>
@@ -62,7 +71,15 @@ view Label(line: Line) {
   }
 }
 
-pub view AnswerMark(opinion: Opinion, at: Size) { <Mark given={answer_to(at, opinion.vote)}/> }
+view FlipButton(opinion: Opinion, at: Size, on.flip) {
+  <button
+    class="plain"
+    title="Change {opinion.judge}'s answer to question {at + 1}"
+    on.click={on.flip()}
+  >
+    <Mark given={answer_to(at, opinion.vote)}/>
+  </button>
+}
 
 view Mark(given: Answer?, yes: Str = "Yes", no: Str = "No") {
   match given {
