@@ -56,4 +56,5 @@ The brief is silent on these, so each has the answer that the app gives today.
 - A clerk who is made a judge can still read their cases, but can't run them.
 - A judge whose account is disabled or whose invitation is withdrawn can't be given a new seat. They
   keep any seat in a case that has opened, and any vote that they've cast.
+- A clerk can copy a case that has ended into a new draft. No votes come with it.
 - Amounts go from 0 to 1,000,000,000,000, with two decimal places, in the currency that the clerk picks.
