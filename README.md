@@ -11,7 +11,7 @@ Then open http://127.0.0.1:8081 and sign in. It needs Node 22.15 or later, and p
 - **The count.** An answer is the majority's, and an outcome is the judges', exactly when more than half of the sitting judges gave it. The count by question follows the case's rule, and a clash is flagged exactly when the two counts differ.
 - **The award** is the highest amount that more than half would meet or exceed. Nothing is awarded unless more than half would allow the appeal.
 - **The seal.** Only one function can show what's in a saved ballot. It shows someone else's only once the case has closed, and only to its clerk and panel. How another judge voted on a case that hasn't closed makes no difference to what's sent for a case's screen or for the docket.
-- **The votes.** No mutation or job touches a vote unless it's for that judge, while they're sitting and before the closing time. The same goes for stepping aside. A saved vote answers every question, and names an amount only if it allows the appeal.
+- **The votes.** A vote is only ever cast, changed or removed by its own judge, while they're sitting and before the closing time. The same goes for stepping aside. A saved vote answers every question, and names an amount only if it allows the appeal.
 - **The case.** Only its own clerk changes it, apart from its closing on time. Once it's open its questions and panel are fixed, and once it has ended nothing about it changes.
 
 ## What's only tested

@@ -43,7 +43,10 @@ test "the docket gives each case's status and turnout, the latest date first"
       == ["Voting open", "Draft", "No majority", "Dismissed", "Allowed", "Counts clash"]
     expect tab.texts(css(".votes")) == ["0 of 2", "1 of 3", "3 of 3", "2 of 3", "3 of 3"]
     expect tab.texts(css(".date"))[0].starts_with("Closes Mar 2, 2027")
-    expect not here.judges[0].open_tab("/").texts(css("tbody .badge")).has("Draft")
+
+    // Di missed two of the closed cases, and has stepped aside from the open one.
+    di = here.judges[2].open_tab("/")
+    expect not di.texts(css("tbody .badge")).has("Draft") and di.count(css(".waiting a")) == 0
   })
 }
 

@@ -85,6 +85,7 @@ test "a reason that half of the judges endorse isn't the majority's" {
     expect tab.is_visible("Most judges agree on the outcome, but no reason for it has a majority.")
     expect tab.texts(css(".outcome")) == ["No majority", "Dismissed"]
     expect tab.texts(css("tbody tr:first-child .mark")) == ["Yes", "No", "No", "No vote"]
+    expect tab.texts(css(".majority")) == ["No majority 2–1", "No majority 2–1"]
     expect tab.texts(css(".by-question .holding"))[0]
       == "No majority with 1 for and 2 against, of 4"
   })
@@ -106,7 +107,7 @@ test "the largest panel decides the longest case" {
     names = List.filled_by(max_judges, at => "J{at + 1}")
     here = court(names.map(name => name[..]))
     questions = List.filled_by(max_questions, at => Question { id: at, text: "Q{at}?" })
-    setup = Setup { ..ferry_case(here.judge_ids), questions }
+    setup = Setup { ..ferry_case(here.judge_ids), questions, currency: :gbp }
     id = here.clerk.send(Server.drafts.create(setup))
     here.clerk.send(Server.drafts.open(id, Seen.of(setup), Clock.now() + 24h))
     for at, judge in here.judges {
@@ -124,6 +125,6 @@ test "the largest panel decides the longest case" {
     tab = here.clerk.open_tab("/cases/{id}")
     expect tab.texts(css(".head-count")) == ["23", "7"]
     expect tab.texts(css(".majority"))[6..] == ["Yes 24–6", "Yes 23–7"]
-    expect tab.is_visible("Award: $999,999,999,977") and tab.count(css(".meets")) == 16
+    expect tab.is_visible("Award: £999,999,999,977") and tab.count(css(".meets")) == 16
   })
 }

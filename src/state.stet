@@ -104,6 +104,10 @@ pub State is saved_state.Stored {
     kept_by_own_choice =
       tx.keeps_rule("a judge steps aside by choice, in time and for good", by_own_choice)
     proved require kept_by_own_choice
+
+    leaves_no_vote = recusals.all_changes(before.recusals, (key, _, _) => not ballots.has(key))
+    kept_no_vote = tx.keeps_rule("a judge who steps aside leaves no vote behind", leaves_no_vote)
+    proved require kept_no_vote
   }
 }
 

@@ -121,3 +121,11 @@ test "a judge steps aside by choice, in time and for good" {
   id = each("due", "closed", "withdrawn")
   expect not is_allowed("cy", current => current.recusals.put((id, "cy"), start))
 }
+
+test "a judge who steps aside leaves no vote behind" {
+  expect not is_allowed("bo", current => current.recusals.put(("open", "bo"), start))
+  expect is_allowed("bo", current => {
+    current.recusals.put(("open", "bo"), start)
+    current.ballots.remove(("open", "bo"))
+  })
+}
