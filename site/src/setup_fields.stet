@@ -61,7 +61,13 @@ view QuestionFields(edit setup: Draft<Setup>) {
       at = @ids.find(id) else return
       <div class="question-row">
         <span class="question-number">{at + 1}</span>
-        <div><textarea aria-label="Question {at + 1}" rows="1" value={edit @setup.questions[at].text}></textarea></div>
+        <div>
+          <textarea
+            aria-label="Question {at + 1}"
+            rows="1"
+            value={edit @setup.questions[at].text}
+          ></textarea>
+        </div>
         <button
           type="button"
           class="ghost icon"
