@@ -12,6 +12,9 @@ The brief is silent on these, so each has the answer that the app gives today.
   reaches a majority, that's a clash too.
 - **Is the fact that someone has voted sealed too?** No. The clerk and the panel see who has voted,
   so that they know when to close, and never how.
+- **Can a name be corrected?** No, since it may be on a case that has ended. Inviting an address again
+  under another name is refused. Until it's accepted, an admin can withdraw the invitation and send a
+  new one, which makes a new account with none of the old one's seats.
 
 ## Rules that always hold
 
@@ -29,6 +32,7 @@ The brief is silent on these, so each has the answer that the app gives today.
 - A case goes from draft to open, and then to closed or withdrawn. It never goes back.
 - Only its clerk can end the voting before the closing time.
 - A case that has ended never changes, and only a draft can be deleted.
+- A person's name never changes once it's given, so nor do the names on a case.
 
 ### The votes
 - Until a case closes, nobody can read a vote but the judge who cast it, not even the clerk.

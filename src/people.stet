@@ -4,6 +4,7 @@
 //
 // Nothing here sets a password or an address, since whoever can do that can sign in as anyone, and
 // read what's private to them. People choose their own passwords, by a link that's mailed to them.
+import calls
 import fields
 import server/backend { After, Staff, Tx }
 import server/members
@@ -80,6 +81,15 @@ Invitation is backend.Change {
     if @role is not :judge { roles.check_at_least(staff.role, :admin) }
     member = password_reset.invite(edit tx, @email, members.as_staff(staff), database)
     members.set_role(edit tx, member.id, @role.rank(), members.as_staff(staff), database)
+
+    // Their name may be on a case. Refusing only when it is would tell this clerk of that case.
+    if db.names.get(member.id) is some(given) and given != @name {
+      fail calls.invalid(
+        "They've already been invited, as {given}. Use that name to send a new link.",
+        field: "name",
+      )
+    }
+
     db.names.put(member.id, @name)
   }
 }

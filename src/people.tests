@@ -1,6 +1,7 @@
 import test_tabs { css, open_tab }
 import server/scenarios { TestClient, anonymous, checkpoint }
 import ./account { mailed_code, signed_in }
+import ./court { court }
 import ./main { play }
 import ./people
 import ./reset
@@ -63,5 +64,45 @@ test "an admin can disable another, even the first, but not themselves" with sce
     ann.send(Server.people.set_disabled(id_of(ann, "admin"), true))
     expect first.send(Server.people.list()) fails e and e.kind is :signed_out
     expect ann.send(Server.people.set_disabled(ann_id, true)) fails e and e.kind is :forbidden
+  })
+}
+
+test "no invitation changes a name on a case that has closed" with scenarios {
+  play(() => {
+    var here = court(["Bo"])
+    here.clerk.send(Server.people.invite("Quinn", "quinn@example.com", :judge))
+    here.judge_ids.push(id_of(here.clerk, "Quinn"))
+    id = here.open()
+    here.close(id)
+    closed = here.file(id)
+    expect closed.judgment?.opinions.map(it => it.judge) == ["Bo", "Quinn"]
+
+    (other, _) = invited("Ed", :clerk)
+    renaming = Server.people.invite("Rex", "quinn@example.com", :judge)
+    expect other.send(renaming) fails e
+      and e.message == "They've already been invited, as Quinn. Use that name to send a new link."
+    expect here.file(id) == closed
+
+    // This is how an admin corrects a name. It makes a new account, which has no seat.
+    signed_in("admin").send(Server.people.withdraw(here.judge_ids[1]))
+    other.send(renaming)
+    expect id_of(other, "Quinn") != here.judge_ids[1] and here.file(id) == closed
+  })
+}
+
+test "inviting someone again replaces their link, unless it's refused" with scenarios {
+  play(() => {
+    ((ann, _), start) = (invited("Ann", :clerk), checkpoint())
+    inviting = Server.people.invite("Quinn", "quinn@example.com", :judge)
+    ann.send(inviting)
+    (first, since) = (mailed_code("Quinn", start), checkpoint())
+    ann.send(inviting)
+    second = mailed_code("Quinn", since)
+    expect ann.send(Server.people.invite("Rex", "quinn@example.com", :judge)) fails e
+      and e.field == "name"
+
+    expect anonymous().send(Server.reset.set_password(first, "a-password")) fails _
+    anonymous().send(Server.reset.set_password(second, "a-password"))
+    expect signed_in("quinn").send(Server.account.my_name()) == "Quinn"
   })
 }

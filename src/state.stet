@@ -50,7 +50,14 @@ pub State is saved_state.Stored {
     is_clerk = tx.role >= Role.clerk.rank()
 
     only_own_name = names.all_changes(before.names, (member_id, _, _) => member_id == tx.user_id)
-    tx.guard_rule("only a clerk can set someone else's name", only_own_name or is_clerk)
+    kept_own_name =
+      tx.keeps_rule("only a clerk can set someone else's name", only_own_name or is_clerk)
+    proved require kept_own_name
+
+    // A case only holds its people's ids, so this is what keeps the names on it from changing.
+    names_are_fixed = names.all_old_rows(before.names, _ => false)
+    kept_names = tx.keeps_rule("a name never changes once it's given", names_are_fixed)
+    proved require kept_names
 
     by_own_clerk = cases.all_changes(before.cases, (_, old_case, new_case) => {
       closes_on_time(old_case, new_case, tx.now)

@@ -25,6 +25,7 @@ fn sample_state() -> State {
   }
 
   sample.recusals.insert(("open", "di"), start)
+  sample.names.insert("cy", "Cy")
   sample
 }
 
@@ -57,6 +58,13 @@ test "only a clerk can set someone else's name" {
   expect is_allowed("ann", current => current.names.put("ann", "Ann"))
   expect not is_allowed("bo", current => current.names.put("ann", "Ann"))
   expect is_allowed("bo", Role.clerk.rank(), current => current.names.put("ann", "Ann"))
+}
+
+test "a name never changes once it's given" {
+  (user_id, role) = each(("cy", 0), ("ann", Role.clerk.rank()), ("ed", Role.admin.rank()))
+  expect is_allowed(user_id, role, current => current.names.put("cy", "Cy"))
+  expect not is_allowed(user_id, role, current => current.names.put("cy", "Rex"))
+  expect not is_allowed(user_id, role, current => current.names.remove("cy"))
 }
 
 test "only its own clerk sets out or changes a case" {
