@@ -28,6 +28,7 @@ The brief is silent on these, so each has the answer that the app gives today.
 ### The case
 - Only a clerk can set out a case, and only its own clerk can change it.
 - Nobody sits on a case that they clerk, and nobody has two seats.
+- No case is set out, or edited, so that two of its questions share an id.
 - Once voting opens, the facts, the questions, what the appeal needs and the panel never change.
 - A case goes from draft to open, and then to closed or withdrawn. It never goes back.
 - Only its clerk can end the voting before the closing time.

@@ -43,6 +43,20 @@ pub data Setup {
   panel: Panel = [],
 }
 
+// The clerk's form finds a row by its id, so it would show one of two such questions twice. This
+// isn't in the `where` of Questions, since a case that an earlier release saved has to stay readable.
+pub fn has_distinct_ids(questions: [Question]) -> Bool {
+  claim result == (every i in 0..questions.size {
+    every j in 0..i { questions[i].id != questions[j].id }
+  })
+
+  for at, question in questions {
+    if questions[..at].any(earlier => earlier.id == question.id) { return false }
+  }
+
+  true
+}
+
 fn has_no_repeats(ids: [Text]) -> Bool { ids.all(id => ids.count(other => other == id) == 1) }
 
 expect has_no_repeats(["ann", "bo"]) and not has_no_repeats(["ann", "bo", "ann"])

@@ -1,7 +1,7 @@
 // A clerk's work on a case before its voting opens.
 import calls { Edit, Seen }
 import server/backend { Tx, User }
-import ../share/setup { Setup, min_judges }
+import ../share/setup { Setup, has_distinct_ids, min_judges }
 import ./access
 import ./case { Case }
 import ./state { State }
@@ -12,6 +12,7 @@ export query setup_of(user: User, db: State, id: Text) -> Setup { own_draft(db, 
 // Returns the new case's id.
 export mutation create(user: User, edit db: State, edit tx: Tx, setup: Setup) -> Text {
   access.check_is_clerk(user)
+  check_questions(setup)
   check_panel(db, tx, setup)
   id = tx.new_id()
   db.cases.insert(id, Case { clerk_id: tx.user_id, setup, created_at: tx.now })
@@ -27,6 +28,7 @@ export mutation update(
 ) -> Setup {
   saved = own_draft(db, user, id)
   setup = change.over(saved.setup)
+  check_questions(setup)
   check_panel(db, tx, setup)
   db.cases.put(id, Case { ..saved, setup })
   setup
@@ -64,6 +66,10 @@ fn own_draft(db: State, user: User, id: Str) -> Case {
   }
 
   saved
+}
+
+fn check_questions(setup: Setup) {
+  if not has_distinct_ids(setup.questions) { fail calls.invalid("Give each question its own id.") }
 }
 
 fn check_panel(db: State, tx: Tx, setup: Setup) {

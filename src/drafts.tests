@@ -1,4 +1,5 @@
 import server/scenarios { kill, start }
+import ../share/setup { Question }
 import ./account { signed_in }
 import ./court { Court, court, ferry_case }
 import ./main { play }
@@ -63,15 +64,28 @@ test "a screen that's behind can't overwrite or delete a draft" {
   })
 }
 
+test "two questions can't share an id, in a new draft or an edited one" {
+  play(() => {
+    here = court([])
+    (id, first) = (here.draft(), ferry_case([]))
+    twins = Setup { ..first, questions: first.questions + [Question { id: 1, text: "A loss?" }] }
+    refusal = "Give each question its own id."
+    expect here.clerk.send(Server.drafts.create(twins)) fails e and e.message == refusal
+    expect here.clerk.send(Server.drafts.update(id, Edit.of(first, twins))) fails e
+      and e.message == refusal
+    expect here.clerk.send(Server.docket.list()).size == 1 and here.file(id).setup == first
+  })
+}
+
 test "the server refuses a repeated seat, and too few or too many questions" {
   play(() => {
     here = court(["Bo"])
-    question: Text = `{"id":1,"text":"Why?"}`
+    questions = List.filled_by(9, id => "\{\"id\":{id},\"text\":\"Why?\"}")
     seat = "\"{here.judge_ids[0]}\""
-    expect post_setup(here, [question], [seat]) == 200
-    expect post_setup(here, [question], [seat, seat]) == 400
+    expect post_setup(here, questions[..8], [seat]) == 200
+    expect post_setup(here, questions[..1], [seat, seat]) == 400
     expect post_setup(here, [], [seat]) == 400
-    expect post_setup(here, List.filled(9, question), [seat]) == 400
+    expect post_setup(here, questions, [seat]) == 400
   })
 }
 

@@ -4,6 +4,7 @@ import server/members
 import server/private_rows { Private }
 import server/saved_state
 import server/store
+import ../share/setup { has_distinct_ids }
 import ./case { Ballot, Case, Cases }
 import ./roles { Role }
 
@@ -68,6 +69,15 @@ pub State is saved_state.Stored {
 
     kept_by_own_clerk = tx.keeps_rule("only its own clerk sets out or changes a case", by_own_clerk)
     proved require kept_by_own_clerk
+
+    ids_differ = cases.all_new_values(
+      before.cases,
+      case => case.setup.questions,
+      questions => has_distinct_ids(questions),
+    )
+
+    kept_ids_differ = tx.keeps_rule("no two of a case's questions share an id", ids_differ)
+    proved require kept_ids_differ
 
     is_fixed = cases.all_changes(before.cases, (_, old_case, new_case) => {
       old_case is none

@@ -83,6 +83,15 @@ test "only its clerk ends the voting before the closing time" {
   expect may_edit("", "due", case => case.stage = :closed(start))
 }
 
+test "no two of a case's questions share an id" {
+  expect may_edit("ann", "draft", case => case.setup.questions[1].id = 3)
+  expect not may_edit("ann", "draft", case => case.setup.questions[1].id = 1)
+
+  var twins = draft_by("ann")
+  twins.setup.questions[1].id = 1
+  expect not is_allowed("ann", Role.clerk.rank(), current => current.cases.put("new", twins))
+}
+
 test "once voting opens, a case's questions and panel are fixed" {
   expect may_edit("ann", "draft", case => case.setup.needs = :any_of)
   id = each("open", "due", "closed", "withdrawn")
