@@ -31,6 +31,20 @@ pub fn tally(needs: Needs, question_count: Size, bench: [Vote?]) -> Tally {
     }
   }
 
+  // The totals for and against are how many of the sitting judges gave each answer.
+  claim every at in 0..question_count {
+    result.questions[at].yes == bench.count(vote => answer_to(at, vote) == :yes)
+      and result.questions[at].no == bench.count(vote => answer_to(at, vote) == :no)
+  }
+
+  claim result.conclusions.yes == bench.count(vote => conclusion(needs, vote) == :yes)
+  claim result.conclusions.no == bench.count(vote => conclusion(needs, vote) == :no)
+  claim (result.conclusions.majority == :yes) == (result.by_judge is :allowed)
+  claim (result.conclusions.majority == :no) == (result.by_judge is :dismissed)
+
+  // No vote is lost from the conclusions, or counted on both sides.
+  claim result.conclusions.yes + result.conclusions.no == bench.count(vote => vote is not none)
+
   // An outcome is the judges' exactly when more than half of them reached it by their own answers.
   claim (result.by_judge is :allowed)
     == (2 * bench.count(vote => conclusion(needs, vote) == :yes) > bench.size)
