@@ -44,7 +44,8 @@ pub data Setup {
 }
 
 // The clerk's form finds a row by its id, so it would show one of two such questions twice. This
-// isn't in the `where` of Questions, since a case that an earlier release saved has to stay readable.
+// isn't in the `where` of Questions, since a case that an earlier release saved has to stay
+// readable.
 pub fn has_distinct_ids(questions: [Question]) -> Bool {
   claim result == (every i in 0..questions.size {
     every j in 0..i { questions[i].id != questions[j].id }

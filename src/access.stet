@@ -4,6 +4,7 @@ import calls
 import server/backend { User }
 import server/private_rows
 import ./case { Ballot, Case, Cases }
+import ./record
 import ./roles { Role }
 import ./state { State }
 
@@ -49,6 +50,12 @@ pub fn ballot(db: State, user: User, id: Str, judge_id: Str) -> Ballot? {
     db.cases.row(id) is some(saved)
       and saved.stage is :closed(_)
       and (saved.clerk_id == user.id or saved.setup.panel.has(user.id))
+  }
+
+  // Whoever may see it is shown the ballot that this judge saved on this case.
+  claim if judge_id == user.id
+      or (record.has_closed(db, id) and record.has_part_in(db, id, user.id)) {
+    result == record.ballot(db, id, judge_id)
   }
 
   is_unsealed =

@@ -6,6 +6,7 @@ import ./account
 import ./ballots { Sheet }
 import ./case { Case, Stage }
 import ./judgment { Judgment }
+import ./record
 import ./state { State }
 
 pub type Standing = awaited | voted | aside
@@ -25,6 +26,21 @@ pub data CaseFile {
 }
 
 export query file(user: User, db: State, id: Text) -> CaseFile {
+  claim succeeds == record.has_part_in(db, id, user.id)
+  claim if succeeds and db.cases.row(id) is some(stored) {
+    result.setup == stored.setup
+      and result.stage == stored.stage
+      and result.clerk == record.name(db, stored.clerk_id)
+      and result.seats.map(seat => seat.id) == stored.setup.panel
+      and (every seat in result.seats { is_faithful(seat, db, id) })
+  }
+
+  // There's a result exactly when the case has closed, and it's that of the saved votes.
+  claim if succeeds { (result.judgment is not none) == record.has_closed(db, id) }
+  claim if succeeds and result.judgment is some(decided) and db.cases.row(id) is some(stored) {
+    judgment.is_faithful(decided, db, id, stored)
+  }
+
   saved = access.case(db, user, id)
   panel = seats(db, user, id, saved)
   may_vote =
@@ -39,6 +55,13 @@ export query file(user: User, db: State, id: Text) -> CaseFile {
     sheet: if may_vote { ballots.own_sheet(db, user, id, saved.setup) } else { none },
     judgment: judgment.of(db, user, id, saved),
   }
+}
+
+spec fn is_faithful(seat: Seat, db: State, id: Str) -> Bool {
+  is_aside = db.recusals.row((id, seat.id)) is not none
+  seat.name == record.name(db, seat.id)
+    and (seat.standing is :aside) == is_aside
+    and (seat.standing is :voted) == (not is_aside and db.ballots.row((id, seat.id)) is not none)
 }
 
 pub fn seats(db: State, user: User, id: Str, saved: Case) -> List<Seat> {

@@ -5,6 +5,7 @@ import ../share/vote { Vote }
 import ./access
 import ./account
 import ./case { Case }
+import ./record
 import ./state { State }
 
 // `vote` is none for a judge who didn't cast one.
@@ -12,6 +13,18 @@ pub data Opinion { key id: Text, judge: Text, vote: Vote?, note: Text = "" }
 
 // There's an opinion for each sitting judge.
 pub data Judgment { opinions: List<Opinion>, tally: Tally }
+
+// Whether this shows the saved vote of each sitting judge under their own name, and counts just
+// those.
+pub spec fn is_faithful(decided: Judgment, db: State, id: Str, saved: Case) -> Bool {
+  decided.opinions.map(it => it.id) == record.sitting(db, id, saved)
+    and (every shown in decided.opinions {
+      shown.judge == record.name(db, shown.id)
+        and shown.vote == record.ballot(db, id, shown.id)?.vote
+        and shown.note == (record.ballot(db, id, shown.id)?.note else "")
+    })
+    and decided.tally == record.count(db, id, saved)
+}
 
 // Returns none unless the case has closed.
 pub fn of(db: State, user: User, id: Str, saved: Case) -> Judgment? {

@@ -1,0 +1,37 @@
+// What the saved rows say, for claims to compare a reply with. None of this is built, and none of
+// it calls the code that it judges, so don't merge the two.
+import server/private_rows
+import ../share/tally { Tally, tally }
+import ./case { Ballot, Case }
+import ./state { State }
+
+// Whether there's such a case, and this person is its clerk, or is on its panel and it has opened.
+pub spec fn has_part_in(db: State, id: Str, user_id: Str) -> Bool {
+  db.cases.row(id) is some(saved)
+    and (saved.clerk_id == user_id
+      or (saved.stage is not :draft and saved.setup.panel.has(user_id)))
+}
+
+pub spec fn has_closed(db: State, id: Str) -> Bool { db.cases.row(id)?.stage is some(:closed(_)) }
+
+pub spec fn name(db: State, user_id: Str) -> Text { db.names.row(user_id) else "" }
+
+// `State.rules` sees to it that each ballot is owned by the judge in its key.
+pub spec fn ballot(db: State, id: Str, judge_id: Str) -> Ballot? {
+  stored = try db.ballots.row((id, judge_id))
+  stored.read(private_rows.read_as(judge_id))
+}
+
+pub spec fn sitting(db: State, id: Str, saved: Case) -> List<Text> {
+  // Nobody is counted twice, and the clerk isn't counted at all.
+  claim every judge_id in result { result.count(other => other == judge_id) == 1 }
+  claim not result.has(saved.clerk_id)
+
+  saved.setup.panel.filter(judge_id => db.recusals.row((id, judge_id)) is none)
+}
+
+// The count of each sitting judge's saved vote, under the case's own rule.
+pub spec fn count(db: State, id: Str, saved: Case) -> Tally {
+  bench = sitting(db, id, saved).map(judge_id => ballot(db, id, judge_id)?.vote)
+  tally(saved.setup.needs, saved.setup.questions.size, bench)
+}
