@@ -10,7 +10,14 @@ import ./state { State }
 
 // Every case that the user may see, with its id.
 pub fn cases(saved: Cases, user: User) -> List<(Text, Case)> {
-  saved.all_with_key(it => it.person, user.id).map(row => (row.key(), row.value()))
+  claim every (id, found) in result { saved.row(id) == found and found.is_shown_to(user.id) }
+  claim every id: Text {
+    if saved.row(id) is some(found) and found.is_shown_to(user.id) {
+      any row in result { row.0 == id }
+    }
+  }
+
+  saved.all_with_key(it => it.person, user.id).to_list()
 }
 
 // Someone who has no part in a case can't tell whether it exists.

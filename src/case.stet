@@ -35,6 +35,10 @@ pub data CaseIndexes { person: store.Index<Text>, closing: store.Due }
 
 pub CaseIndexes is store.Indexes<Text, Case> {
   fn add_keys(edit self, _id: Text, case: Case) {
+    claim every id: Text {
+      @person.has(id) == ((old @person).has(id) or case.is_shown_to(id))
+    }
+
     @person.add(case.clerk_id)
     if case.stage is :draft { return }
     for judge_id in case.setup.panel { @person.add(judge_id) }

@@ -7,6 +7,7 @@ import ./account
 import ./case { Case }
 import ./cases
 import ./judgment
+import ./record
 import ./state { State }
 
 pub type Status = draft | open | allowed | dismissed | undecided | clash | withdrawn
@@ -27,10 +28,49 @@ pub data Entry {
 pub Entry is fields.Fields
 
 export query list(user: User, db: State) -> List<Entry> {
+  // It lists just the cases that the user has a part in.
+  claim succeeds and every listed in result { record.has_part_in(db, listed.id, user.id) }
+  claim succeeds and every id: Text {
+    if record.has_part_in(db, id, user.id) {
+      any listed in result { listed.id == id }
+    }
+  }
+
+  claim succeeds and every listed in result {
+    db.cases.row(listed.id) is some(saved)
+      and agrees_with_result(listed.status, db, listed.id, saved)
+      and has_true_turnout(listed, db, saved)
+      and listed.title == saved.setup.title
+      and listed.clerk == record.name(db, saved.clerk_id)
+  }
+
   access.cases(db.cases, user).map(((id, saved)) => entry(db, user, id, saved))
 }
 
+spec fn agrees_with_result(shown: Status, db: State, id: Str, saved: Case) -> Bool {
+  counted = record.count(db, id, saved)
+  is_closed = saved.stage is :closed(_)
+  is_agreed = is_closed and counted.by_question == counted.by_judge
+  match shown {
+    :draft => saved.stage is :draft
+    :open => saved.stage is :open(_)
+    :withdrawn => saved.stage is :withdrawn(_)
+    :clash => is_closed and not is_agreed
+    :allowed => is_agreed and counted.by_judge is :allowed
+    :dismissed => is_agreed and counted.by_judge is :dismissed
+    :undecided => is_agreed and counted.by_judge is :undecided
+  }
+}
+
+spec fn has_true_turnout(listed: Entry, db: State, saved: Case) -> Bool {
+  sitting = record.sitting(db, listed.id, saved)
+  listed.sitting == sitting.size
+    and listed.voted == sitting.count(judge_id => db.ballots.has((listed.id, judge_id)))
+}
+
 fn entry(db: State, user: User, id: Str, saved: Case) -> Entry {
+  claim has_true_turnout(result, db, saved)
+
   seats = cases.seats(db, user, id, saved)
   awaited = seats.filter(seat => seat.standing is :awaited)
   is_open = saved.stage is :open(_)
@@ -51,6 +91,10 @@ fn entry(db: State, user: User, id: Str, saved: Case) -> Entry {
 }
 
 fn status(db: State, user: User, id: Str, saved: Case) -> Status {
+  claim if db.cases.row(id) == saved and record.has_part_in(db, id, user.id) {
+    agrees_with_result(result, db, id, saved)
+  }
+
   if judgment.of(db, user, id, saved) is some(decided) {
     return closed_status(decided.tally.has_clash, decided.tally.by_judge)
   }

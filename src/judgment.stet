@@ -26,8 +26,14 @@ pub spec fn is_faithful(decided: Judgment, db: State, id: Str, saved: Case) -> B
     and decided.tally == record.count(db, id, saved)
 }
 
-// Returns none unless the case has closed.
 pub fn of(db: State, user: User, id: Str, saved: Case) -> Judgment? {
+  claim (result is not none) == (saved.stage is :closed(_))
+  claim if result is some(decided)
+      and db.cases.row(id) == saved
+      and record.has_part_in(db, id, user.id) {
+    is_faithful(decided, db, id, saved)
+  }
+
   if saved.stage is not :closed(_) { return none }
   sitting = saved.setup.panel.filter(judge_id => not db.recusals.has((id, judge_id)))
   opinions = sitting.map(judge_id => opinion(db, user, id, judge_id))
