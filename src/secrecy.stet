@@ -1,9 +1,10 @@
 // Proofs that a sealed vote makes no difference to what anyone else is shown. Nothing calls these.
-import server/backend { User }
+import server/backend { Tx, User }
 import server/private_rows { Private }
 import ./case { Ballot }
 import ./cases
 import ./docket
+import ./every_call { Mutation }
 import ./state { State }
 
 // Swaps any sealed vote but the user's own for any other, and asks for any case before and after.
@@ -37,6 +38,36 @@ pub fn hides_votes_on_the_docket(
   db.ballots.put(key, Private(key.1, other))
   after = reply(() => docket.list(user, db))
   proof_only(identical(before, after))
+}
+
+// The same for any mutation. Its reply or refusal is the same, and so is everything else that it
+// leaves saved, so it can't copy the vote to somewhere that's shown.
+pub fn hides_votes_from_mutations(
+  db: State,
+  tx: Tx,
+  user: User,
+  call: Mutation,
+  key: (Text, Text),
+  other: Ballot,
+) -> ProofOnly<Bool> fails nothing {
+  claim result
+
+  if not is_sealed_from(user, db, key) { return proof_only(true) }
+  var swapped = copy db
+  swapped.ballots.put(key, Private(key.1, other))
+  (before, first) = every_call.outcome(call, user, copy db, copy tx)
+  (after, second) = every_call.outcome(call, user, take swapped, copy tx)
+  prove identical(before, after)
+  prove first.ballots.differs_only_at(second.ballots, key)
+  proof_only(identical(before, after) and differ_only_in_ballot(first, second, key))
+}
+
+spec fn differ_only_in_ballot(first: State, second: State, key: (Text, Text)) -> Bool {
+  State { names, cases, ballots, recusals } = first  // A new table won't compile until it's here.
+  identical(names.contents(), second.names.contents())
+    and identical(cases.contents(), second.cases.contents())
+    and identical(recusals.contents(), second.recusals.contents())
+    and ballots.differs_only_at(second.ballots, key)
 }
 
 fn is_sealed_from(user: User, db: State, key: (Text, Text)) -> Bool {

@@ -1,6 +1,7 @@
 import calls { Edit, Seen }
 import server/scenarios { anonymous, wait }
 import server/two_worlds
+import ../share/setup { Needs }
 import ./access { try_to_open }
 import ./account { signed_in }
 import ./court { casting, court, sheet }
@@ -14,15 +15,23 @@ with scenarios
 // and it fails if any of their replies differ. The clerk's closing is meant to tell.
 test "nobody can tell how Bo has voted, not even the clerk or an admin" {
   set_time_limit(5m)
+
+  // Two votes may differ in everything, in their reasons alone, or only in the amount and the note.
+  (needs, first, second) = each(
+    (Needs.all_of, sheet("yy", 900, "A plain breach."), sheet("nn")),
+    (Needs.any_of, sheet("yn", 100), sheet("ny", 100)),
+    (Needs.any_of, sheet("yy", 100), sheet("yy", none, "Nothing was lost.")),
+  )
+
   two_worlds.run(play, except: ["POST /_calls/voting/close"], worlds => {
     here = court()
-    (id, bo) = (here.open(), copy here.judges[0])
+    (id, bo) = (here.open(needs), copy here.judges[0])
     outsiders = [copy here.clerk, copy here.judges[1], signed_in("admin"), anonymous()]
     _ = worlds.secretly_either(
       owner: bo,
       outsiders: outsiders,
-      () => bo.post_call(casting(id, sheet("yy", 900, "A plain breach."))),
-      () => bo.post_call(casting(id, sheet("nn"))),
+      () => bo.post_call(casting(id, first)),
+      () => bo.post_call(casting(id, second)),
     )
 
     _ = here.judges[1].send(casting(id, sheet("yy", 100)))
