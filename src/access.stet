@@ -17,6 +17,8 @@ pub fn cases(saved: Cases, user: User) -> List<(Text, Case)> {
     }
   }
 
+  claim result.strictly_sorted((a, b) => a.0 < b.0)
+
   saved.all_with_key(it => it.person, user.id).to_list()
 }
 

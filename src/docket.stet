@@ -68,7 +68,7 @@ spec fn has_true_turnout(listed: Entry, db: State, saved: Case) -> Bool {
     and listed.voted == sitting.count(judge_id => db.ballots.has((listed.id, judge_id)))
 }
 
-fn entry(db: State, user: User, id: Str, saved: Case) -> Entry {
+pub fn entry(db: State, user: User, id: Str, saved: Case) -> Entry {
   claim has_true_turnout(result, db, saved)
 
   seats = cases.seats(db, user, id, saved)

@@ -76,8 +76,8 @@ fn is_sealed_from(user: User, db: State, key: (Text, Text)) -> Bool {
 }
 
 // A refusal could give a vote away too.
-type Reply<T, E> = shown(T) | refused(E)
+pub type Reply<T, E> = shown(T) | refused(E)
 
-fn reply<T, E>(ask: fn() -> T fails E) -> Reply<T, E> {
+pub fn reply<T, E>(ask: fn() -> T fails E) -> Reply<T, E> {
   :shown(ask() catch refusal { return :refused(refusal) })
 }

@@ -1,0 +1,117 @@
+// Proofs that a case makes no difference to anyone who has no part in it, and that includes the
+// judges of a draft. Each makes one call in two states that look alike. Nothing calls these.
+import server/backend { Tx, User }
+import ./access
+import ./case { Case }
+import ./cases
+import ./docket
+import ./drafts
+import ./every_call { Mutation }
+import ./judgment
+import ./record
+import ./secrecy { reply }
+import ./state { State }
+
+// The two have the same names, and agree on each case that this person has a part in. Any other
+// case, with its votes and recusals, may be anything in each, or not be there at all.
+spec fn look_alike(first: State, second: State, user_id: Str) -> Bool {
+  identical(first.names, second.names) and every id: Text {
+    if record.has_part_in(first, id, user_id) or record.has_part_in(second, id, user_id) {
+      agree_on(first, second, id)
+    }
+  }
+}
+
+spec fn agree_on(first: State, second: State, id: Str) -> Bool {
+  identical(first.cases.row(id), second.cases.row(id)) and every judge_id: Text {
+    identical(first.ballots.row((id, judge_id)), second.ballots.row((id, judge_id)))
+      and identical(first.recusals.row((id, judge_id)), second.recusals.row((id, judge_id)))
+  }
+}
+
+pub fn hides_other_cases_on_a_case(
+  first: State,
+  second: State,
+  user: User,
+  id: Text,
+) -> ProofOnly<Bool> fails nothing {
+  proved require look_alike(first, second, user.id)
+  claim result
+
+  if first.cases.get(id) is some(saved) and saved.is_shown_to(user.id) {
+    proof reads_alike(first, second, user, id, saved)
+  }
+
+  before = reply(() => cases.file(user, first, id))
+  after = reply(() => cases.file(user, second, id))
+  proof_only(identical(before, after))
+}
+
+pub fn hides_other_cases_from_the_editor(
+  first: State,
+  second: State,
+  user: User,
+  id: Text,
+) -> ProofOnly<Bool> fails nothing {
+  proved require look_alike(first, second, user.id)
+  claim result
+
+  before = reply(() => drafts.setup_of(user, first, id))
+  after = reply(() => drafts.setup_of(user, second, id))
+  proof_only(identical(before, after))
+}
+
+pub fn hides_other_cases_on_the_docket(first: State, second: State, user: User) -> ProofOnly<Bool>
+    fails nothing {
+  proved require look_alike(first, second, user.id)
+  claim result
+
+  // The index lists the same cases in both, and in the same order.
+  (mine, also_mine) = (access.cases(first.cases, user), access.cases(second.cases, user))
+  proof same_members_sorted(mine, also_mine, (a, b) => a.0 < b.0)
+  prove every (id, saved) in mine {
+    identical(docket.entry(first, user, id, saved), docket.entry(second, user, id, saved))
+  } by {
+    reads_alike(first, second, user, id, saved)
+  }
+
+  before = reply(() => docket.list(user, first))
+  after = reply(() => docket.list(user, second))
+  proof_only(identical(before, after))
+}
+
+// The two still look alike afterward, so it copies nothing to where a later call could show it.
+// That leaves out `create`, since these states may have stray votes under the id that it picks.
+pub fn hides_other_cases_from_mutations(
+  first: State,
+  second: State,
+  tx: Tx,
+  user: User,
+  call: Mutation,
+) -> ProofOnly<Bool> fails nothing {
+  proved require look_alike(first, second, user.id)
+  claim result
+
+  (before, first_left) = every_call.outcome(call, user, copy first, copy tx)
+  (after, second_left) = every_call.outcome(call, user, copy second, copy tx)
+  prove if call is :open(_, _, _) { identical(before, after) }
+  prove identical(before, after) by { cases call }
+  prove call is :create(_) or look_alike(first_left, second_left, user.id) by { cases call }
+  proof_only(
+    identical(before, after)
+      and (call is :create(_) or look_alike(first_left, second_left, user.id))
+  )
+}
+
+proof fn reads_alike(first: State, second: State, user: User, id: Str, saved: Case) {
+  require identical(first.names, second.names), agree_on(first, second, id)
+  claim identical(cases.seats(first, user, id, saved), cases.seats(second, user, id, saved))
+  claim identical(judgment.of(first, user, id, saved), judgment.of(second, user, id, saved))
+  claim identical(docket.entry(first, user, id, saved), docket.entry(second, user, id, saved))
+
+  filter_same(
+    saved.setup.panel,
+    judge_id => not first.recusals.has((id, judge_id)),
+    judge_id => not second.recusals.has((id, judge_id)),
+  )
+}
