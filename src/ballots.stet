@@ -6,11 +6,20 @@ import ../share/setup { Setup }
 import ../share/vote { Amount, Answer, Note, Vote, allows }
 import ./access
 import ./case { Ballot, Case }
+import ./record
 import ./state { State }
 import ./voting
 
 // A ballot as its form holds it, where anything may still be blank.
 pub data Sheet { answers: List<Answer?>, amount: Amount? = none, note: Note = "" }
+
+// Whether this sheet has just what's in that ballot.
+pub spec fn Sheet.shows(self, ballot: Ballot) -> Bool {
+  @answers.size == ballot.vote.answers.size
+    and (every at in 0..@answers.size { @answers[at] == ballot.vote.answers[at] })
+    and (@amount else 0) == ballot.vote.amount
+    and @note == ballot.note
+}
 
 pub fn own_sheet(db: State, user: User, id: Str, setup: Setup) -> Sheet {
   ballot = access.ballot(db, user, id, user.id)
@@ -26,6 +35,8 @@ export mutation cast(
   id: Text,
   change: Edit<Sheet>,
 ) -> Sheet {
+  claim db.ballots.differs_only_at(old db.ballots, (id, tx.user_id))
+
   setup = case_to_vote_on(db, user, id, tx.now).setup
   ballot = read_sheet(change.over(own_sheet(db, user, id, setup)), setup)
   db.ballots.put((id, tx.user_id), Private(tx.user_id, ballot))
@@ -33,6 +44,9 @@ export mutation cast(
 }
 
 export mutation take_back(user: User, edit db: State, edit tx: Tx, id: Text, seen: Seen<Sheet>) {
+  claim if succeeds { db.ballots.row((id, tx.user_id)) is none }
+  claim db.ballots.differs_only_at(old db.ballots, (id, tx.user_id))
+
   setup = case_to_vote_on(db, user, id, tx.now).setup
   seen.check_unchanged(own_sheet(db, user, id, setup))
   db.ballots.remove((id, tx.user_id))
@@ -40,6 +54,10 @@ export mutation take_back(user: User, edit db: State, edit tx: Tx, id: Text, see
 
 // The judge no longer sits, so a majority is then more than half of the rest.
 export mutation step_aside(user: User, edit db: State, edit tx: Tx, id: Text) {
+  claim succeeds == record.may_vote(old db, id, user.id, tx.now)
+  claim if succeeds { db.recusals.has((id, tx.user_id)) }
+  claim db.ballots.differs_only_at(old db.ballots, (id, tx.user_id))
+
   _ = case_to_vote_on(db, user, id, tx.now)
   db.ballots.remove((id, tx.user_id))
   db.recusals.insert((id, tx.user_id), tx.now)
@@ -53,11 +71,7 @@ fn case_to_vote_on(db: State, user: User, id: Str, now: Moment) -> Case {
 
 fn read_sheet(sheet: Sheet, setup: Setup) -> Ballot {
   // A vote is saved just as the judge gave it.
-  claim if succeeds {
-    result.vote.answers.size == sheet.answers.size
-      and (every at in 0..sheet.answers.size { sheet.answers[at] == result.vote.answers[at] })
-      and result.vote.amount == (sheet.amount else 0)
-  }
+  claim if succeeds { sheet.shows(result) }
 
   if sheet.answers.size != setup.questions.size {
     fail calls.invalid("Give one answer to each of the case's questions.")

@@ -35,6 +35,15 @@ export query file(user: User, db: State, id: Text) -> CaseFile {
       and (every seat in result.seats { is_faithful(seat, db, id) })
   }
 
+  // A judge's form holds the vote that they've saved, and is blank if there's none.
+  claim if succeeds and result.sheet is some(sheet) {
+    match record.ballot(db, id, user.id) {
+      some(own) => sheet.shows(own)
+      none =>
+        sheet.answers.all(answer => answer is none) and sheet.amount is none and sheet.note == ""
+    }
+  }
+
   // There's a result exactly when the case has closed, and it's that of the saved votes.
   claim if succeeds { (result.judgment is not none) == record.has_closed(db, id) }
   claim if succeeds and result.judgment is some(decided) and db.cases.row(id) is some(stored) {

@@ -14,6 +14,17 @@ pub spec fn has_part_in(db: State, id: Str, user_id: Str) -> Bool {
 
 pub spec fn has_closed(db: State, id: Str) -> Bool { db.cases.row(id)?.stage is some(:closed(_)) }
 
+pub spec fn is_open_at(db: State, id: Str, now: Moment) -> Bool {
+  db.cases.row(id)?.stage is some(:open(closes_at)) and now < closes_at
+}
+
+pub spec fn may_vote(db: State, id: Str, judge_id: Str, now: Moment) -> Bool {
+  is_open_at(db, id, now)
+    and db.cases.row(id) is some(saved)
+    and saved.setup.panel.has(judge_id)
+    and db.recusals.row((id, judge_id)) is none
+}
+
 pub spec fn name(db: State, user_id: Str) -> Text { db.names.row(user_id) else "" }
 
 // `State.rules` sees to it that each ballot is owned by the judge in its key.

@@ -1,0 +1,32 @@
+// A server that refused everything would keep every rule, so this proves that a fair vote is taken.
+// Nothing calls it.
+import calls { Edit }
+import server/backend { Tx, User }
+import ./ballots { Sheet }
+import ./case { Ballot }
+import ./cases
+import ./record
+import ./state { State }
+
+// A sitting judge fills in the form that the case's screen gives them, in time. Their vote is then
+// saved, with just the answers, the amount and the note that they gave.
+pub fn saves_a_fair_vote(
+  edit db: State,
+  edit tx: Tx,
+  user: User,
+  id: Text,
+  given: Sheet,
+  meant: Ballot,
+) -> ProofOnly<Bool> fails nothing {
+  proved require user.id == tx.user_id and record.may_vote(db, id, user.id, tx.now)
+  proved require given.shows(meant) and db.cases.row(id)?.accepts(meant.vote) == true
+  claim result
+
+  file = cases.file(user, db, id) catch _ { return proof_only(false) }
+  shown = file.sheet else return proof_only(false)
+  _ = ballots.cast(user, edit db, edit tx, id, Edit.of(shown, given)) catch _ {
+    return proof_only(false)
+  }
+
+  proof_only(record.ballot(db, id, user.id) == meant)
+}
