@@ -11,6 +11,12 @@ export query setup_of(user: User, db: State, id: Text) -> Setup { own_draft(db, 
 
 // Returns the new case's id.
 export mutation create(user: User, edit db: State, edit tx: Tx, setup: Setup) -> Text {
+  claim if succeeds {
+    db.cases.row(result) is some(added)
+      and added.setup == setup
+      and db.cases.differs_only_at(old db.cases, result)
+  }
+
   access.check_is_clerk(user)
   check_questions(setup)
   check_panel(db, tx, setup)
@@ -48,6 +54,13 @@ export mutation open(
   seen: Seen<Setup>,
   closes_at: Moment,
 ) {
+  claim if succeeds {
+    db.cases.row(id) is some(opened)
+      and opened.setup == seen.value
+      and opened.stage == :open(closes_at)
+      and tx.now < closes_at
+  }
+
   saved = own_draft(db, user, id)
   seen.check_unchanged(saved.setup)
   if saved.setup.panel.size < min_judges {

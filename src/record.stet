@@ -1,8 +1,10 @@
 // What the saved rows say, for claims to compare a reply with. None of this is built, and none of
 // it calls the code that it judges, so don't merge the two.
+import server/backend { User }
 import server/private_rows
 import ../share/tally { Tally, tally }
 import ./case { Ballot, Case }
+import ./roles { Role }
 import ./state { State }
 
 // Whether there's such a case, and this person is its clerk, or is on its panel and it has opened.
@@ -23,6 +25,10 @@ pub spec fn may_vote(db: State, id: Str, judge_id: Str, now: Moment) -> Bool {
     and db.cases.row(id) is some(saved)
     and saved.setup.panel.has(judge_id)
     and db.recusals.row((id, judge_id)) is none
+}
+
+pub spec fn may_run(db: State, id: Str, user: User) -> Bool {
+  user.role >= Role.clerk.rank() and db.cases.row(id)?.clerk_id == user.id
 }
 
 pub spec fn name(db: State, user_id: Str) -> Text { db.names.row(user_id) else "" }

@@ -104,6 +104,8 @@ test "a case only goes forward, and its end is final" {
   expect may_edit("ann", each("draft", "open"), case => case.stage = :open(tomorrow + 1h))
   expect not may_edit("ann", "draft", case => case.stage = :closed(start))
   expect not may_edit("ann", "open", case => case.stage = :draft)
+  opened = Case { ..draft_by("ann"), stage: :open(tomorrow) }
+  expect not is_allowed("ann", Role.clerk.rank(), current => current.cases.put("new", opened))
   expect not may_edit("ann", "withdrawn", case => case.stage = :closed(start))
   id = each("due", "closed", "withdrawn")
   expect not may_edit("ann", id, case => case.stage = :open(tomorrow))
@@ -129,6 +131,12 @@ test "a vote answers every question, and a dismissal names no amount" {
   expect is_allowed("bo", current => put_vote(edit current, "open", "bo", [:yes, :yes], 5))
   expect not is_allowed("bo", current => put_vote(edit current, "open", "bo", [:yes]))
   expect not is_allowed("bo", current => put_vote(edit current, "open", "bo", [:yes, :no], 5))
+}
+
+test "a ballot belongs to the judge that it's saved under" {
+  ballot = Ballot { vote: Vote { answers: [:yes, :no] }, note: "" }
+  expect is_allowed("bo", current => current.ballots.put(("open", "bo"), Private("bo", ballot)))
+  expect not is_allowed("bo", current => current.ballots.put(("open", "bo"), Private("cy", ballot)))
 }
 
 test "a judge steps aside by choice, in time and for good" {

@@ -5,6 +5,7 @@ import server/jobs
 import ./access
 import ./case { Case }
 import ./cases { Seat }
+import ./record
 import ./state { State, database }
 
 export mutation move_closing(
@@ -14,6 +15,8 @@ export mutation move_closing(
   id: Text,
   change: Edit<Moment>,
 ) -> Moment {
+  claim if succeeds { db.cases.row(id)?.stage == :open(result) and tx.now < result }
+
   saved = own_open_case(db, user, id, tx.now)
   :open(current) = saved.stage else panic("only an open case takes votes")
   closes_at = change.over(current)
@@ -24,6 +27,14 @@ export mutation move_closing(
 
 // A clerk who saw every vote in mustn't close on a judge who has just taken theirs back.
 export mutation close(user: User, edit db: State, edit tx: Tx, id: Text, seen: Seen<List<Seat>>) {
+  claim succeeds
+    == (record.may_run(old db, id, user)
+      and record.is_open_at(old db, id, tx.now)
+      and (old db).cases.row(id) is some(stored)
+      and seen.value == cases.seats(old db, user, id, stored))
+  claim if succeeds { db.cases.row(id)?.stage == :closed(tx.now) }
+  claim db.cases.differs_only_at(old db.cases, id)
+
   saved = own_open_case(db, user, id, tx.now)
   seen.check_unchanged(
     cases.seats(db, user, id, saved),
@@ -34,6 +45,10 @@ export mutation close(user: User, edit db: State, edit tx: Tx, id: Text, seen: S
 
 // Ends a case without counting it.
 export mutation withdraw(user: User, edit db: State, edit tx: Tx, id: Text) {
+  claim succeeds == (record.may_run(old db, id, user) and record.is_open_at(old db, id, tx.now))
+  claim if succeeds { db.cases.row(id)?.stage == :withdrawn(tx.now) }
+  claim db.cases.differs_only_at(old db.cases, id)
+
   saved = own_open_case(db, user, id, tx.now)
   db.cases.put(id, Case { ..saved, stage: :withdrawn(tx.now) })
 }
@@ -44,6 +59,10 @@ pub fn close_when_due() {
 }
 
 fn close_due_case(edit db: State, edit tx: Tx, id: Str) {
+  claim if (old db).cases.row(id)?.stage is some(:open(due)) and due <= tx.now {
+    db.cases.row(id)?.stage == :closed(due)
+  }
+
   saved = db.cases.get(id) else panic("a case that's due is there")
   if saved.stage is :open(closes_at) and closes_at <= tx.now {
     db.cases.put(id, Case { ..saved, stage: :closed(closes_at) })
