@@ -38,7 +38,9 @@ test "each route keeps clerks apart" with scenarios {
 // rule or gets a 500, which would mean that a mutation is missing a refusal.
 test "no request breaks a rule" (seed: request_search.Seed) with scenarios {
   set_time_limit(5m)
-  request_search.run(play, seed, set_up_clerks)
+
+  // The search can't follow a code in a mail, so account_model.tests generates those calls.
+  request_search.run(play, seed, set_up_office, except: ["POST /_calls/reset/set_password"])
 }
 
 // The first two tests let a `:shared` route send anything. This one plays a scene twice, changing
@@ -89,16 +91,33 @@ fn set_up_clerks(name: Str) -> Customer {
   Customer { people: [clerk, judge] }
 }
 
+// An admin may change anyone's account, so only the search has one among its people.
+fn set_up_office(name: Str) -> Customer {
+  (customer, (admin, _)) = (set_up_clerks(name), invited("admin-{name}", :admin))
+  guest = "guest-{name}"
+  admin.send(Server.people.invite(guest, "{guest}@example.com", :judge))
+  admin.send(Server.people.withdraw(id_of(admin, guest)))
+  admin.send(Server.people.invite(guest, "{guest}@example.com", :judge))
+  guest_id = id_of(admin, guest)
+  admin.send(Server.people.set_role(guest_id, :clerk))
+  admin.send(Server.people.set_disabled(guest_id, true))
+  admin.send(Server.people.set_disabled(guest_id, false))
+  Customer { people: customer.people + [admin] }
+}
+
 // Leaves the clerk with a draft, a closed case and an open one, by way of most of the mutations.
 fn set_out_cases(clerk: TestClient, judge: TestClient, name: Str, panel: List<Text>) {
   (setup, vote) = (Setup { ..ferry_case(panel), title: "{name} v. Tern" }, sheet("yy", 5, name))
   draft_id = clerk.send(Server.drafts.create(setup))
   _ = clerk.send(Server.drafts.update(draft_id, Edit.of(setup, Setup { ..setup, needs: :any_of })))
+  clerk.send(Server.drafts.delete(clerk.send(Server.drafts.create(setup)), Seen.of(setup)))
   for is_closed in [true, false] {
     (id, closes_at) = (clerk.send(Server.drafts.create(setup)), Clock.now() + 24h)
     clerk.send(Server.drafts.open(id, Seen.of(setup), closes_at))
     _ = clerk.send(Server.voting.move_closing(id, Edit.of(closes_at, closes_at + 24h)))
-    judge.send(Server.ballots.take_back(id, Seen.of(judge.send(casting(id, vote)))))
+    judge.send(
+      Server.ballots.take_back(id, Seen.of(judge.send(casting(id, sheet("nn", none, name)))))
+    )
     _ = judge.send(casting(id, vote))
     if is_closed {
       judge.send(Server.ballots.step_aside(id))
