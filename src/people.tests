@@ -106,3 +106,17 @@ test "inviting someone again replaces their link, unless it's refused" with scen
     expect signed_in("quinn").send(Server.account.my_name()) == "Quinn"
   })
 }
+
+test "a clerk who invites someone again under a new name is told why not"
+    with scenarios, test_tabs {
+  play(() => {
+    (ann, _) = invited("Ann", :clerk)
+    ann.send(Server.people.invite("Quinn", "quinn@example.com", :judge))
+    office = ann.open_tab("/people")
+    office.type("Their name", "Rex")
+    office.type("Their email", "Quinn@Example.com")
+    office.click("Invite")
+    expect office.has_text(css("form"), "They've already been invited, as Quinn.")
+    expect office.has_text(css("tbody"), "Quinn") and not office.has_text(css("tbody"), "Rex")
+  })
+}
