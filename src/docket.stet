@@ -28,7 +28,8 @@ pub data Entry {
 pub Entry is fields.Fields
 
 export query list(user: User, db: State) -> List<Entry> {
-  // It lists just the cases that the user has a part in.
+  // It lists just the cases that the user has a part in, each of them once.
+  claim succeeds and result.strictly_sorted((a, b) => a.id < b.id)
   claim succeeds and every listed in result { record.has_part_in(db, listed.id, user.id) }
   claim succeeds and every id: Text {
     if record.has_part_in(db, id, user.id) {

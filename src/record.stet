@@ -1,5 +1,5 @@
-// What the saved rows say, for claims to compare a reply with. None of this is built, and none of
-// it calls the code that it judges, so don't merge the two.
+// What the saved rows say, for claims to compare a reply with. None of this is built. It reads
+// the rows by itself, so that one slip can't change both the code and its claim. Don't merge them.
 import server/backend { User }
 import server/private_rows
 import ../share/tally { Tally, tally }

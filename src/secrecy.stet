@@ -1,10 +1,12 @@
 // Proofs that a sealed vote makes no difference to what anyone else is shown. Nothing calls these.
 import server/backend { Tx, User }
 import server/private_rows { Private }
+import ./access
 import ./case { Ballot }
 import ./cases
 import ./docket
 import ./every_call { Mutation }
+import ./judgment
 import ./state { State }
 
 // Swaps any sealed vote but the user's own for any other, and asks for any case before and after.
@@ -35,7 +37,15 @@ pub fn hides_votes_on_the_docket(
 
   if not is_sealed_from(user, db, key) { return proof_only(true) }
   before = reply(() => docket.list(user, db))
+  spec first = db
   db.ballots.put(key, Private(key.1, other))
+  prove every (id, saved) in access.cases(db.cases, user) {
+    identical(docket.entry(first, user, id, saved), docket.entry(db, user, id, saved))
+  } by {
+    prove identical(cases.seats(first, user, id, saved), cases.seats(db, user, id, saved))
+    prove identical(judgment.of(first, user, id, saved), judgment.of(db, user, id, saved))
+  }
+
   after = reply(() => docket.list(user, db))
   proof_only(identical(before, after))
 }
@@ -57,8 +67,9 @@ pub fn hides_votes_from_mutations(
   swapped.ballots.put(key, Private(key.1, other))
   (before, first) = every_call.outcome(call, user, copy db, copy tx)
   (after, second) = every_call.outcome(call, user, take swapped, copy tx)
-  prove identical(before, after)
-  prove first.ballots.differs_only_at(second.ballots, key)
+  prove identical(before, after) by { cases call }
+  prove first.ballots.differs_only_at(second.ballots, key) by { cases call }
+  prove differ_only_in_ballot(first, second, key) by { cases call }
   proof_only(identical(before, after) and differ_only_in_ballot(first, second, key))
 }
 
