@@ -8,25 +8,38 @@ Then open http://127.0.0.1:8081 and sign in. It needs Node 22.15 or later, and p
 
 ## What's proved
 `stet prove` shows these for every input.
-- **The count.** An answer is the majority's, and an outcome is the judges', exactly when more than half of the sitting judges gave it. The count by question follows the case's rule, and a clash is flagged exactly when the two counts differ.
+- **The count.** The totals for and against are how many of the sitting judges gave each answer, and reached each conclusion. An answer is the majority's, and an outcome is the judges', exactly when more than half of them gave it. The count by question follows the case's rule, and a clash is flagged exactly when the two counts differ.
 - **The award** is the highest amount that more than half would meet or exceed. Nothing is awarded unless more than half would allow the appeal.
-- **The seal.** Only one function can show what's in a saved ballot. It shows someone else's only once the case has closed, and only to its clerk and panel. How another judge voted on a case that hasn't closed makes no difference to what's sent for a case's screen or for the docket.
-- **The votes.** A vote is only ever cast, changed or removed by its own judge, while they're sitting and before the closing time. The same goes for stepping aside. A saved vote answers every question, and names an amount only if it allows the appeal.
-- **The case.** Only its own clerk changes it, apart from its closing on time. Once it's open its questions and panel are fixed, and once it has ended nothing about it changes.
+- **The result.** A case's screen is sent a result exactly when the case has closed. That has the saved vote and note of each sitting judge, under their own name, once each and nobody else's, and counts just those under the case's own rule.
+- **The docket** lists just the cases that a person has a part in, once each. Each one's status agrees with its stage and its result, and its turnout with the saved votes.
+- **The seal.** Only one function can open a saved ballot, apart from the rules, which show nothing. It shows someone else's only once the case has closed, and only to its clerk and panel. How another judge voted on a case that hasn't closed makes no difference to what's sent for a case's screen or for the docket. Nor does it to the reply, the refusal or the other rows that are saved, for any call that changes a case or a vote.
+- **Outsiders.** A case is sent to its clerk, to its judges once it has opened, and to nobody else. For anyone else, its existence and its votes make no difference to what's sent for a case's screen, the editor or the docket, or to the reply or refusal of any call that changes a case or a vote.
+- **The votes.** A vote is only ever cast, changed or removed by its own judge, while they're sitting and before the closing time. The same goes for stepping aside. A saved vote answers every question, and names an amount only if it allows the appeal. A sitting judge who sends such a vote in time, from a screen that's up to date, has it saved just as they gave it.
+- **The case.** Only its own clerk changes it, apart from its closing on time. Once it's open its questions and panel are fixed, and once it has ended nothing about it changes. No two of its questions are given the same id. While it takes votes, its clerk can withdraw it, or close it from a screen that's up to date.
+- **Names and roles.** A name never changes once it's given, and only a clerk can give someone else's. The calls that set a role, disable or enable an account, withdraw an invitation or invite someone as a clerk or an admin only work for an admin.
+
+### Where the proofs stop
+- They end at what the server's functions return, so they don't cover the network or what the page draws. They trust Stet's store, and its sign-in to say who is calling. They say nothing of a call that panics, or of how long one takes.
+- The rules about how votes, cases and names may change cover every route and job, including any that's added later. They don't go back over rows that an earlier release saved.
+- The proofs about what a reply gives away cover just the calls that are listed in src/secrecy.stet, src/outsiders.stet and src/every_call.stet. Those are all the calls that use cases or votes today, and not the ones for accounts.
+- Who has voted isn't sealed. Nor is the fact that something on the server has changed, which tells open screens to refresh.
+
+## What's checked as it runs
+Nobody has two seats or sits on a case that they clerk, and the limits on sizes and amounts hold. The types check those each time that such a value is made or read, and the proofs rely on that.
 
 ## What's only tested
 `stet test` covers the rest, mostly through the real page and server.
-- That the count is given the saved vote of each sitting judge, and nobody else's.
-- Every figure, name, sentence and bar on the screens, including the totals for and against.
-- That people are allowed what they should be, that outsiders can't see a case, and that no other call gives a vote away.
-- That a case closes by itself, and what happens with races, stale screens, lost replies and restarts.
-- That nobody has two seats or sits on a case that they clerk. Those are also checked each time that a case is saved.
+- Every figure, name, sentence and bar as the page draws it, and the docket's dates and reminders.
+- That a clerk's fair draft is saved and can be opened, that a closing time can be moved, and that a judge can take a vote back.
+- That the calls for accounts give away no case and no vote. Scenes are played with and without a secret, and every call's replies are compared.
+- Joining, signing in, invitations and passwords. Generated calls try every route but the one that sets a password by a mailed link, which a model of one account covers.
+- That a case closes by itself on time, and what happens with races, stale screens, lost replies and restarts.
 
 Votes are sealed from the app's users, and not from whoever can read the server's disk, where they aren't encrypted. A clerk can close early, and the result then names the judges who hadn't voted. Any admin can demote or disable another.
 
 ## The code
 - share/ has the count, which the page runs too. Start at share/tally.stet.
-- src/ is the server. state.stet has the data and its rules, and access.stet says who may see and do what. The .tests files there include the page's tests.
+- src/ is the server. state.stet has the data and its rules, and access.stet says who may see and do what. record.stet says what the saved rows mean, for claims to compare with. secrecy.stet, outsiders.stet, acceptance.stet and every_call.stet are only proofs. The .tests files there include the page's tests.
 - site/ is the page, which starts in site/src/app.stet.
 
 The page uses Stet's look, data table, sortable list, multi-select, dialogs, menus, tabs, toasts and icons. The award's bars are drawn by hand, since there's no part for charts. Tooltips were left out, since nothing that a judge needs should be hidden behind a hover. After changing a saved type, run `stet accept`.
