@@ -148,3 +148,23 @@ test "a half-typed amount doesn't block a vote that was changed on another devic
     expect bos_sheet(here, id) == sheet("ny", none, "On reflection.")
   })
 }
+
+test "an amount from another device doesn't block a change to dismiss the appeal" {
+  play(() => {
+    here = court()
+    id = here.open()
+    here.vote(id, [sheet("yy")])
+    laptop = here.judges[0].open_tab("/cases/{id}")
+    answer(laptop, ["Yes", "No"])
+    phone = here.judges[0].open_tab("/cases/{id}", browser: "phone")
+    phone.type("Amount owed", "700")
+    phone.click("Seal my changes")
+    wait(5s)
+
+    // The first press only points out what has changed.
+    laptop.click("Seal my changes")
+    wait(1s)
+    laptop.click("Seal my changes")
+    expect bos_sheet(here, id) == sheet("yn")
+  })
+}
