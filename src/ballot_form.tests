@@ -1,6 +1,8 @@
 // A judge voting, through the page.
+import calls { Edit, Seen }
 import test_tabs { BrowserTab, css }
 import server/scenarios { becomes_true, wait }
+import ../share/vote { Amount, Money }
 import ./ballots { Sheet }
 import ./court { Court, court, sheet }
 import ./main { play }
@@ -166,5 +168,51 @@ test "an amount from another device doesn't block a change to dismiss the appeal
     wait(1s)
     laptop.click("Seal my changes")
     expect bos_sheet(here, id) == sheet("yn")
+  })
+}
+
+// The vote that someone who looks at the form would think that it holds.
+fn shown_sheet(tab: BrowserTab) -> Sheet {
+  letters = [1, 2].map(number => {
+    if tab.is_checked("Yes to question {number}") { return "y" }
+    if tab.is_checked("No to question {number}") { "n" } else { "-" }
+  })
+
+  typed = if tab.is_visible("Amount owed") { tab.value("Amount owed") } else { "" }
+  amount: Amount? = if Money.read(typed) is some(money) { Amount.of(money) } else { none }
+  sheet(letters.join(""), amount, tab.value("Your reasons"))
+}
+
+test "whatever another device saves meanwhile, a judge can seal just what their form shows" {
+  set_time_limit(5m)
+  saved = each(sheet("yy"), sheet("yy", 100), sheet("yn"))
+  (word, amount) = each(("Yes", ""), ("Yes", "300"), ("No", ""), ("No", "300"))
+  elsewhere = each(sheet("yy"), sheet("yy", 700), sheet("ny"))
+  choice = each("Keep mine", "Use theirs")
+  play(() => {
+    here = court(["Bo", "Cy"])
+    id = here.open()
+    here.vote(id, [saved])
+    tab = here.judges[0].open_tab("/cases/{id}")
+    answer(tab, ["Yes", "Yes"])
+    tab.type("Amount owed", amount)
+    answer(tab, ["Yes", word])
+    tab.type("Your reasons", "On reflection.")
+    _ = here.judges[0].send(Server.ballots.cast(id, Edit.of(saved, elsewhere)))
+    wait(5s)
+
+    // The first press may only point out what has changed, and ask about the answers and the
+    // amount.
+    if elsewhere != saved { tab.click("Seal my changes") }
+    wait(1s)
+    while tab.is_visible(choice) {
+      tab.click(css("button", text: choice))
+      wait(1s)
+    }
+
+    shown = shown_sheet(tab)
+    tab.click("Seal my changes")
+    expect bos_sheet(here, id) == shown
+    expect tab.is_visible("Sealed. You can change it until voting closes.")
   })
 }
