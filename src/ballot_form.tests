@@ -163,8 +163,9 @@ test "an amount from another device doesn't block a change to dismiss the appeal
     phone.click("Seal my changes")
     wait(5s)
 
-    // The first press only points out what has changed.
+    // The first press only asks about the amount, which both devices have now changed.
     laptop.click("Seal my changes")
+    laptop.click("Keep mine")
     wait(1s)
     laptop.click("Seal my changes")
     expect bos_sheet(here, id) == sheet("yn")

@@ -17,9 +17,9 @@ pub view BallotForm(id: Text, setup: Setup, sheet: Sheet) {
   live conclusion = conclusion_of(setup, @draft)
 
   // The amount goes with a conclusion to allow, however that came about. One that was typed comes
-  // back if the answers allow the appeal again.
+  // back if the answers allow the appeal again. A vote from another device can change either.
   task amount_follows_answers {
-    restart on @conclusion
+    restart on @draft
 
     @draft.amount.switch(@conclusion == :yes and not @draft.amount.text().is_blank())
   }
