@@ -111,3 +111,13 @@ test "a judge who has been disabled is named, so that the clerk can unseat them"
     expect tab.texts(css(".seats .name")) == ["Bo", "Di"]
   })
 }
+
+test "an example asks before it replaces facts that have no title yet" {
+  play(() => {
+    tab = court([]).clerk.open_tab("/new")
+    tab.type("Facts", "The pears were late.")
+    tab.click("Marsh v. Tern Ferries")
+    expect tab.value("Facts") == "The pears were late."
+    expect tab.has_text(css("dialog"), "Replace what you've written?")
+  })
+}
