@@ -121,3 +121,23 @@ test "an example asks before it replaces facts that have no title yet" {
     expect tab.has_text(css("dialog"), "Replace what you've written?")
   })
 }
+
+test "no example replaces anything that a clerk has entered, unless they agree" {
+  (field, entered) = each(
+    ("Title", "Vale v. Orchard"),
+    ("Facts", "The pears were late."),
+    ("Question 1", "Late?"),
+    ("Question 2", "Ripe?"),
+    ("Question 3", "Paid?"),
+    ("Currency of any award", "gbp"),
+  )
+
+  play(() => {
+    tab = court([]).clerk.open_tab("/new")
+    tab.click("Add a question")
+    tab.type(field, entered)
+    tab.click(each("Marsh v. Tern Ferries", "Quill v. Borough of Ashby"))
+    if tab.is_visible("Replace") { tab.press("escape") }
+    expect tab.value(field) == entered
+  })
+}
