@@ -33,13 +33,14 @@ view NewCaseForm(original: Setup? = none, candidates: List<Candidate>) {
   action use_example(take example: Setup) {
     skip if running
 
-    has_begun = not @draft.title.text().is_blank()
-    if has_begun and not await dialog.confirm("Replace what you've written?", accept: "Replace") {
+    if has_writing(@draft) and not await dialog.confirm("Replace what you've written?", accept: "Replace") {
       return
     }
 
+    // An example has no panel or currency of its own.
     panel = @draft.panel.value() else []
-    @draft.set(Setup { ..example, panel })
+    currency = @draft.currency.value() else example.currency
+    @draft.set(Setup { ..example, panel, currency })
   }
 
   <title>"Set out a case"</title>
@@ -72,6 +73,12 @@ view NewCaseForm(original: Setup? = none, candidates: List<Candidate>) {
       <button type="button" on.click={router.push("/")}>"Cancel"</button>
     </footer>
   </form>
+}
+
+fn has_writing(draft: Draft<Setup>) -> Bool {
+  not draft.title.text().is_blank()
+    or not draft.facts.text().is_blank()
+    or draft.questions.any(question => not question.text.text().is_blank())
 }
 
 view EditCase(id: Text) at "/cases/{id}/edit" in Shell {
