@@ -1,6 +1,7 @@
 // The clerk's form, through the page.
 import test_tabs { BrowserTab, css }
 import server/scenarios
+import ../share/setup { max_judges }
 import ./account { signed_in }
 import ./court { court, sheet }
 import ./main { play }
@@ -139,5 +140,25 @@ test "no example replaces anything that a clerk has entered, unless they agree" 
     tab.click(each("Marsh v. Tern Ferries", "Quill v. Borough of Ashby"))
     if tab.is_visible("Replace") { tab.press("escape") }
     expect tab.value(field) == entered
+  })
+}
+
+// Invites one judge more than a panel can have, and returns the form for a new case.
+fn form_with_many_judges() -> BrowserTab {
+  clerk = court([]).clerk
+  for number in 0..=max_judges {
+    clerk.send(Server.people.invite("J{number}", "j{number}@example.com", :judge))
+  }
+
+  clerk.open_tab("/new")
+}
+
+test "a clerk who tries to seat a 31st judge is told that the panel is full" {
+  set_time_limit(2m)
+  play(() => {
+    tab = form_with_many_judges()
+    for number in 0..=max_judges { seat(tab, "j{number}@") }
+    expect tab.has_text(css("body"), "A panel can have up to 30 judges.")
+    expect tab.is_visible("Remove: J29") and not tab.is_visible("Remove: J30")
   })
 }
