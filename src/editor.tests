@@ -1,7 +1,7 @@
 // The clerk's form, through the page.
 import test_tabs { BrowserTab, css }
 import server/scenarios
-import ../share/setup { max_judges }
+import ../share/setup { max_judges, max_questions }
 import ./account { signed_in }
 import ./court { court, sheet }
 import ./main { play }
@@ -160,5 +160,30 @@ test "a clerk who tries to seat a 31st judge is told that the panel is full" {
     for number in 0..=max_judges { seat(tab, "j{number}@") }
     expect tab.has_text(css("body"), "A panel can have up to 30 judges.")
     expect tab.is_visible("Remove: J29") and not tab.is_visible("Remove: J30")
+  })
+}
+
+test "the form explains each limit that's passed, and then saves a case that's at all of them" {
+  set_time_limit(2m)
+  play(() => {
+    tab = form_with_many_judges()
+    while not tab.is_disabled("Add a question") { tab.click("Add a question") }
+    for number in 1..=max_questions { tab.type("Question {number}", "Late?") }
+    tab.type("Title", "Vale v. Orchard")
+    for number in 0..=max_judges { seat(tab, "j{number}@") }
+    for (field, limit, refusal) in [
+      ("Title", 120, "Name the case, in up to 120 characters."),
+      ("Facts", 5_000, "Keep the facts to 5,000 characters."),
+      ("Question 8", 240, "Ask a question, in up to 240 characters."),
+    ] {
+      tab.type(field, "é".repeat(limit + 1))
+      tab.click("Save draft")
+      expect tab.is_visible(refusal)
+      tab.type(field, "é".repeat(limit))
+    }
+
+    tab.click("Save draft")
+    expect tab.texts(css("h1")) == ["é".repeat(120)]
+    expect tab.count(css(".question")) == 8 and tab.count(css(".seats .name")) == 30
   })
 }
