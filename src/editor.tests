@@ -176,10 +176,12 @@ test "the form explains each limit that's passed, and then saves a case that's a
       ("Facts", 5_000, "Keep the facts to 5,000 characters."),
       ("Question 8", 240, "Ask a question, in up to 240 characters."),
     ] {
-      tab.type(field, "é".repeat(limit + 1))
+      tab.type(field, "")
+      tab.paste(field, "é".repeat(limit + 1))
       tab.click("Save draft")
       expect tab.is_visible(refusal)
-      tab.type(field, "é".repeat(limit))
+      tab.type(field, "")
+      tab.paste(field, "é".repeat(limit))
     }
 
     tab.click("Save draft")

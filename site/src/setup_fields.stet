@@ -4,7 +4,8 @@ import icons { Icon }
 import text_search
 import extra/sortable { Sortable }
 import widgets/combobox { MultiSelect, Option }
-import ../../share/setup { Currency, Needs, Question, Setup, max_questions }
+import widgets/toasts
+import ../../share/setup { Currency, Needs, Panel, Question, Setup, max_judges, max_questions }
 import ../../src/people { Candidate }
 import ./layout { Field }
 
@@ -127,6 +128,12 @@ view PanelField(edit setup: Draft<Setup>, candidates: List<Candidate>) {
     candidates.first_where(person => person.id == option.value)?.email else ""
   }
 
+  fn seat(judges: [Option]) {
+    panel = Panel.of(judges.map(option => option.value))
+      else return toasts.show("A panel can have up to {max_judges} judges.", kind: :warning)
+    @setup.panel.set(panel)
+  }
+
   <div form-part={edit @setup.panel}>
     <MultiSelect
       aria-label="Judges"
@@ -135,7 +142,7 @@ view PanelField(edit setup: Draft<Setup>, candidates: List<Candidate>) {
       options={@matches}
       no_options="Nobody found. You can invite judges from People."
       on.search={@typed = value}
-      on.change={@setup.panel.set(value.map(option => option.value))}
+      on.change={seat(value)}
     >
       view row(option) {
         <span>"{option.label} " <small class="muted">{email_of(option)}</small></span>
