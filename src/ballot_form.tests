@@ -217,3 +217,13 @@ test "whatever another device saves meanwhile, a judge can seal just what their 
     expect tab.is_visible("Sealed. You can change it until voting closes.")
   })
 }
+
+test "a judge is asked before a reload loses reasons that they haven't sealed" {
+  play(() => {
+    here = court()
+    tab = here.judges[0].open_tab("/cases/{here.open()}")
+    tab.type("Your reasons", "On reflection.")
+    tab.reload()
+    expect tab.browser_messages() == ["Leave site?"]
+  })
+}

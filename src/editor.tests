@@ -189,3 +189,16 @@ test "the form explains each limit that's passed, and then saves a case that's a
     expect tab.count(css(".question")) == 8 and tab.count(css(".seats .name")) == 30
   })
 }
+
+test "a clerk who leaves the form to invite a judge comes back to their case" {
+  play(() => {
+    tab = court().clerk.open_tab("/new")
+    tab.type("Title", "Vale v. Orchard")
+    tab.type("Question 1", "Late?")
+    seat(tab, "Bo")
+    tab.click("People")
+    tab.back()
+    expect tab.value("Title") == "Vale v. Orchard" and tab.value("Question 1") == "Late?"
+    expect tab.is_visible("Remove: Bo")
+  })
+}
