@@ -1,6 +1,6 @@
 // A judge voting, through the page.
 import calls { Edit, Seen }
-import test_tabs { BrowserTab, css }
+import test_tabs { BrowserTab, TabStorageArea, css }
 import server/scenarios { becomes_true, wait }
 import ../share/vote { Amount, Money }
 import ./ballots { Sheet }
@@ -225,5 +225,35 @@ test "a judge is asked before a reload loses reasons that they haven't sealed" {
     tab.type("Your reasons", "On reflection.")
     tab.reload()
     expect tab.browser_messages() == ["Leave site?"]
+  })
+}
+
+test "a judge is asked before leaving just when something is unsealed, and none of it is stored" {
+  play(() => {
+    here = court(["Bo", "Cy"])
+    id = here.open()
+    here.vote(id, [sheet("yy", 100, "Plainly.")])
+    tab = here.judges[0].open_tab("/cases/{id}")
+    match each("answer", "amount", "reasons") {
+      "answer" => answer(tab, ["No"])
+      "amount" => tab.type("Amount owed", "31415")
+      else => tab.type("Your reasons", "On reflection.")
+    }
+
+    is_sealed = each(false, true)
+    if is_sealed { tab.click("Seal my changes") }
+    before = shown_sheet(tab)
+    way_out = each("Guide", "Sign out", "reload")
+    if way_out == "reload" { tab.reload() } else { tab.click(way_out) }
+    expect tab.browser_messages().size == if is_sealed { 0 } else { 1 }
+
+    // A test's tab agrees to a reload, and declines the rest.
+    if not is_sealed and way_out != "reload" { expect shown_sheet(tab) == before }
+    for area in TabStorageArea.all {
+      for key in tab.stored_keys(area) {
+        text = tab.stored(area, key) else ""
+        expect not text.contains("31415") and not text.contains("On reflection")
+      }
+    }
   })
 }

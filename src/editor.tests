@@ -3,9 +3,9 @@ import test_tabs { BrowserTab, css }
 import server/scenarios
 import ../share/setup { max_judges, max_questions }
 import ./account { signed_in }
-import ./court { court, sheet }
+import ./court { Court, court, sheet }
 import ./main { play }
-import ./people
+import ./people { invited }
 
 with scenarios, test_tabs
 
@@ -200,5 +200,67 @@ test "a clerk who leaves the form to invite a judge comes back to their case" {
     tab.back()
     expect tab.value("Title") == "Vale v. Orchard" and tab.value("Question 1") == "Late?"
     expect tab.is_visible("Remove: Bo")
+  })
+}
+
+type Leaving = link_and_back | link_and_address | reload | new_tab
+
+// Opens one of the three forms in which a case is written.
+fn any_form(here: Court) -> BrowserTab {
+  ended = here.open()
+  here.close(ended)
+  here.clerk.open_tab(each("/new", "/cases/{here.draft()}/edit", "/cases/{ended}/copy"))
+}
+
+test "however a clerk leaves a case half written, all of it is there to save when they return" {
+  set_time_limit(2m)
+  play(() => {
+    here = court()
+    (_, ed_id) = invited("Ed")
+    var tab = any_form(here)
+    address = tab.address()
+    tab.type("Title", "Vale v. Orchard")
+    tab.type("Facts", "The pears were late.")
+    tab.type("Currency of any award", "gbp")
+    tab.click("Add a question")
+    for i, text in ["Late?", "Ripe?", "Paid?"] { tab.type("Question {i + 1}", text) }
+    tab.click("Any one")
+    seat(tab, "ed@")
+
+    match each(Leaving.all) {
+      :link_and_back => {
+        tab.click("People")
+        tab.back()
+      }
+      :link_and_address => {
+        tab.click("People")
+        tab.visit(address)
+      }
+      :reload => tab.reload()
+      :new_tab => {
+        tab.close()
+        tab = here.clerk.open_tab(address)
+      }
+    }
+
+    tab.click("Save draft")
+    saved = here.file(tab.address().strip_prefix("/cases/") else panic("it's saved")).setup
+    expect saved.title == "Vale v. Orchard" and saved.facts == "The pears were late."
+    expect saved.questions.map(question => question.text) == ["Late?", "Ripe?", "Paid?"]
+    expect saved.needs is :any_of and saved.currency is :gbp and saved.panel.last() == ed_id
+  })
+}
+
+test "writing that has been saved or canceled doesn't come back as unsaved" {
+  set_time_limit(2m)
+  play(() => {
+    tab = any_form(court())
+    (address, button) = (tab.address(), each("Save draft", "Cancel"))
+    tab.type("Title", "Vale v. Orchard")
+    for number in 1..=2 { tab.type("Question {number}", "Late?") }
+    tab.click(button)
+    tab.visit(address)
+    is_saved_here = button == "Save draft" and address.ends_with("/edit")
+    expect (tab.value("Title") == "Vale v. Orchard") == is_saved_here
   })
 }
