@@ -56,6 +56,9 @@ The brief is silent on these, so each has the answer that the app gives today.
 - Every open case has a closing time, up to a year ahead, at which it closes by itself. Until then
   the clerk can move it, or close early, even with votes missing.
 - A judge can change or take back their vote until closing, and can add a note, which is sealed with it.
+- A vote that hasn't been sealed is never stored on the judge's device, so the page asks before they
+  leave it. A case that a clerk hasn't saved is kept on theirs, for their account, even through a
+  sign-out, until they save, cancel or discard it.
 - Closing shows each vote under its judge's name, to the clerk and the panel.
 - A judge who steps aside loses their vote, and can still read the case and its result.
 - A clerk who is made a judge can still read their cases, but can't run them.

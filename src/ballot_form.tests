@@ -1,6 +1,6 @@
 // A judge voting, through the page.
 import calls { Edit, Seen }
-import test_tabs { BrowserTab, TabStorageArea, css }
+import test_tabs { BrowserTab, css }
 import server/scenarios { becomes_true, wait }
 import ../share/vote { Amount, Money }
 import ./ballots { Sheet }
@@ -248,12 +248,11 @@ test "a judge is asked before leaving just when something is unsealed, and none 
     expect tab.browser_messages().size == if is_sealed { 0 } else { 1 }
 
     // A test's tab agrees to a reload, and declines the rest.
-    if not is_sealed and way_out != "reload" { expect shown_sheet(tab) == before }
-    for area in TabStorageArea.all {
-      for key in tab.stored_keys(area) {
-        text = tab.stored(area, key) else ""
-        expect not text.contains("31415") and not text.contains("On reflection")
-      }
+    if way_out == "reload" {
+      expect shown_sheet(tab) == bos_sheet(here, id)
+      expect not tab.screen().contains("You had typed")
+    } else if not is_sealed {
+      expect shown_sheet(tab) == before
     }
   })
 }

@@ -2,6 +2,7 @@
 import calls
 import editing { Draft }
 import icons { Icon }
+import router
 import widgets/dialog
 import widgets/toasts
 import ../../share/setup { Setup }
@@ -9,7 +10,7 @@ import ../../share/vote { Answer, allows }
 import ../../src/ballots { Sheet }
 import ./words
 
-// A vote is secret, so what's typed here is never kept on the device.
+// A vote is secret, so what's typed here is never kept on the device. Leaving would lose it.
 pub view BallotForm(id: Text, setup: Setup, sheet: Sheet) {
   var draft = Draft.of(sheet)
   live is_cast = not sheet.answers.has(none)
@@ -22,6 +23,12 @@ pub view BallotForm(id: Text, setup: Setup, sheet: Sheet) {
     restart on @draft
 
     @draft.amount.switch(@conclusion == :yes and not @draft.amount.text().is_blank())
+  }
+
+  task ask_before_leaving {
+    run while @has_changes
+
+    await router.ask_before_leaving("What you've entered isn't sealed. Leave without sealing it?")
   }
 
   <form

@@ -1,4 +1,5 @@
 // Where a clerk sets out a new case, or edits a draft.
+import drafts as unsaved
 import editing { Draft }
 import router
 import widgets/dialog
@@ -57,6 +58,7 @@ view NewCaseForm(original: Setup? = none, candidates: List<Candidate>) {
       <h1>"Set out a case"</h1>
       <p>"Only you can see it until you open the voting."</p>
     </hgroup>
+    <unsaved.Autosave name="new case"/>
     if original is none {
       <div class="row">
         <span class="muted">"Start from an example:"</span>
@@ -70,7 +72,7 @@ view NewCaseForm(original: Setup? = none, candidates: List<Candidate>) {
     <SetupFields setup={edit @draft} candidates={candidates}/>
     <footer>
       <button class="primary">"Save draft"</button>
-      <button type="button" on.click={router.push("/")}>"Cancel"</button>
+      <button type="button" on.click={form.reset(); router.push("/")}>"Cancel"</button>
     </footer>
   </form>
 }
@@ -97,10 +99,11 @@ view EditCase(id: Text) at "/cases/{id}/edit" in Shell {
     }
   >
     <h1>"Edit the draft"</h1>
+    <unsaved.Autosave name="draft"/>
     <SetupFields setup={edit @draft} candidates={@candidates}/>
     <footer>
       <button class="primary">"Save draft"</button>
-      <button type="button" on.click={router.push("/cases/{id}")}>"Cancel"</button>
+      <button type="button" on.click={form.reset(); router.push("/cases/{id}")}>"Cancel"</button>
     </footer>
   </form>
 }
