@@ -120,3 +120,11 @@ test "a clerk who invites someone again under a new name is told why not"
     expect office.has_text(css("tbody"), "Quinn") and not office.has_text(css("tbody"), "Rex")
   })
 }
+
+test "an invitation whose name had a stray space can be sent again" with scenarios {
+  play(() => {
+    (ann, _) = invited("Ann", :clerk)
+    ann.send(Server.people.invite("Quinn ", "quinn@example.com", :judge))
+    ann.send(Server.people.invite("Quinn", "quinn@example.com", :judge))
+  })
+}
