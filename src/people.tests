@@ -128,3 +128,23 @@ test "an invitation whose name had a stray space can be sent again" with scenari
     ann.send(Server.people.invite("Quinn", "quinn@example.com", :judge))
   })
 }
+
+test "a name that looks the same sends a new link and changes nothing, and any other is refused"
+    with scenarios {
+  alike: [Str] = ["Zoé Quinn", " Zoé Quinn ", "Zoé  Quinn", "Zoé\u{a0}Quinn", "Zoe\u{301} Quinn"]
+  play(() => {
+    ((ann, _), first) = (invited("Ann", :clerk), alike[each(0..alike.size)])
+    for name in [first] + alike {
+      since = checkpoint()
+      ann.send(Server.people.invite(name, "zoe@example.com", :judge))
+      _ = mailed_code("zoe", since)
+    }
+
+    for name in ["Zoe Quinn", "zoé quinn", "ZoéQuinn", "Zoé"] {
+      expect ann.send(Server.people.invite(name, "zoe@example.com", :judge)) fails e
+        and e.field == "name"
+    }
+
+    expect ann.send(Server.people.list()).any(person => person.name == first)
+  })
+}
