@@ -13,8 +13,8 @@ The brief is silent on these, so each has the answer that the app gives today.
 - **Is the fact that someone has voted sealed too?** No. The clerk and the panel see who has voted,
   so that they know when to close, and never how.
 - **Can a name be corrected?** No, since it may be on a case that has ended. Inviting an address again
-  under another name is refused. Until it's accepted, an admin can withdraw the invitation and send a
-  new one, which makes a new account with none of the old one's seats.
+  under a name that looks different is refused. Until it's accepted, an admin can withdraw the
+  invitation and send a new one, which makes a new account with none of the old one's seats.
 
 ## Rules that always hold
 

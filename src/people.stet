@@ -6,6 +6,7 @@
 // read what's private to them. People choose their own passwords, by a link that's mailed to them.
 import calls
 import fields
+import unicode
 import server/backend { After, Staff, Tx }
 import server/members
 import server/password_reset
@@ -85,16 +86,18 @@ Invitation is backend.Change {
     members.set_role(edit tx, member.id, @role.rank(), members.as_staff(staff), database)
 
     // Their name may be on a case. Refusing only when it is would tell this clerk of that case.
-    if db.names.get(member.id) is some(given) and given != @name {
+    given = db.names.get(member.id) else return db.names.insert(member.id, @name)
+    if as_shown(given) != as_shown(@name) {
       fail calls.invalid(
-        "They've already been invited, as {given}. Use that name to send a new link.",
+        "They've already been invited, as {as_shown(given)}. Use that name to send a new link.",
         field: "name",
       )
     }
-
-    db.names.put(member.id, @name)
   }
 }
+
+// A page doesn't show a name's extra spaces, or how its accents were typed.
+fn as_shown(name: Str) -> Text { unicode.words(unicode.nfc(name)).join(" ") }
 
 // Removes someone who hasn't accepted, which ends their link and frees their address. Their name
 // stays, since it may be on a panel.
