@@ -128,3 +128,14 @@ test "the largest panel decides the longest case" {
     expect tab.is_visible("Award: £999,999,999,977") and tab.count(css(".meets")) == 16
   })
 }
+
+test "a printout has room for the votes of nine judges" {
+  set_time_limit(2m)
+  play(() => {
+    names: [Str] = ["Bo", "Cy", "Di", "Ed", "Flo", "Gus", "Hal", "Ivy", "Jo"]
+    tab = result_of(:all_of, names, List.filled(9, sheet("yn")))
+    tab.resize(720, 1000)
+    tab.set_printing(true)
+    expect not tab.overflows_horizontally(css("html"))
+  })
+}
