@@ -139,3 +139,33 @@ test "a printout has room for the votes of nine judges" {
     expect not tab.overflows_horizontally(css("html"))
   })
 }
+
+test "nothing in a result runs off the sheet, however many judges it has or long their words" {
+  set_time_limit(3m)
+  size = each(2, max_judges)
+  play(() => {
+    names = List.filled_by(size, at => "{at}".pad_start(60, 'W'))
+    here = court(names.map(name => name[..]))
+    questions = List.filled_by(max_questions, at => Question { id: at, text: "W".repeat(240) })
+    setup = Setup {
+      title: "W".repeat(120),
+      facts: "W".repeat(5_000),
+      questions,
+      panel: here.judge_ids,
+    }
+
+    id = here.clerk.send(Server.drafts.create(setup))
+    here.clerk.send(Server.drafts.open(id, Seen.of(setup), Clock.now() + 24h))
+    vote = sheet("yyyyyyyy", 999_999_999_999.99, "W".repeat(2_000))
+    for judge in here.judges {
+      _ = judge.send(Server.ballots.cast(id, Edit.of(sheet("--------"), vote)))
+    }
+
+    here.close(id)
+    tab = here.clerk.open_tab("/cases/{id}")
+    tab.resize(720, 1000)
+    tab.set_printing(true)
+    expect not tab.overflows_horizontally(css("html, .card, .vote-grid, .vote-grid td"))
+    expect tab.count(css(".vote-grid .mark")) == size * (max_questions + 1)
+  })
+}
