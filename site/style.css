@@ -61,6 +61,7 @@ h1, .question, .prose { overflow-wrap: anywhere }
 .result { --gap: 1.25rem }
 .note { display: grid; grid-template-columns: auto minmax(0, 1fr); gap: .75rem; align-items: start }
 .note p { margin: 0 }
+.note strong { overflow-wrap: anywhere }
 @media (min-width: 40rem) {
   .vote-grid td { padding-block: .6rem }
   .vote-grid tr:has(.conclusions) { --row-background: var(--muted) }
@@ -70,4 +71,18 @@ h1, .question, .prose { overflow-wrap: anywhere }
   .screen-only { display: none }
   .result { print-color-adjust: exact }
   .result > * { break-inside: avoid }
+
+  /* Paper can't scroll, so a question's votes wrap, each under its judge's name. */
+  .vote-grid :is(table, tbody) { display: block }
+  .vote-grid thead { display: none }
+  .vote-grid tr {
+    display: grid; grid-template-columns: repeat(auto-fill, minmax(7.5rem, 1fr)); align-items: end;
+    padding-block: .4rem; border-top: 1px solid var(--border); break-inside: avoid;
+  }
+  .vote-grid tr > td { height: auto; padding-block: .25rem; border: 0; background: none; box-shadow: none; white-space: normal }
+  .vote-grid td:first-child { grid-column: 1 / -1 }
+  .vote-grid td + td::before {
+    content: attr(data-label); display: block; overflow-wrap: anywhere;
+    color: var(--muted-foreground); font-size: .85rem;
+  }
 }

@@ -167,5 +167,8 @@ test "nothing in a result runs off the sheet, however many judges it has or long
     tab.set_printing(true)
     expect not tab.overflows_horizontally(css("html, .card, .vote-grid, .vote-grid td"))
     expect tab.count(css(".vote-grid .mark")) == size * (max_questions + 1)
+
+    // On paper, a vote gets its judge's name from this.
+    expect tab.attribute(css("tbody tr:first-child td:nth-child(3)"), "data-label") == names[1]
   })
 }
