@@ -34,7 +34,8 @@ view NewCaseForm(original: Setup? = none, candidates: List<Candidate>) {
   action use_example(take example: Setup) {
     skip if running
 
-    if has_writing(@draft) and not await dialog.confirm("Replace what you've written?", accept: "Replace") {
+    if has_writing(@draft)
+        and not await dialog.confirm("Replace what you've written?", accept: "Replace") {
       return
     }
 
@@ -72,7 +73,15 @@ view NewCaseForm(original: Setup? = none, candidates: List<Candidate>) {
     <SetupFields setup={edit @draft} candidates={candidates}/>
     <footer>
       <button class="primary">"Save draft"</button>
-      <button type="button" on.click={form.reset(); router.push("/")}>"Cancel"</button>
+      <button
+        type="button"
+        on.click={
+          form.reset()
+          router.push("/")
+        }
+      >
+        "Cancel"
+      </button>
     </footer>
   </form>
 }
@@ -103,7 +112,15 @@ view EditCase(id: Text) at "/cases/{id}/edit" in Shell {
     <SetupFields setup={edit @draft} candidates={@candidates}/>
     <footer>
       <button class="primary">"Save draft"</button>
-      <button type="button" on.click={form.reset(); router.push("/cases/{id}")}>"Cancel"</button>
+      <button
+        type="button"
+        on.click={
+          form.reset()
+          router.push("/cases/{id}")
+        }
+      >
+        "Cancel"
+      </button>
     </footer>
   </form>
 }
