@@ -73,6 +73,48 @@ pub fn hides_votes_from_mutations(
   proof_only(identical(before, after) and differ_only_in_ballot(first, second, key))
 }
 
+// The proofs above only swap a ballot, so they'd miss a copy that its own judge had left elsewhere,
+// such as a running total. Here a judge makes the same call twice, with any two votes sent and any
+// two saved before. If both work, they leave nothing different but what's inside that ballot.
+pub fn keeps_a_vote_in_its_ballot(
+  db: State,
+  tx: Tx,
+  user: User,
+  call: Mutation,
+  other_call: Mutation,
+  id: Text,
+  other: Ballot,
+) -> ProofOnly<Bool> fails nothing {
+  proved require user.id == tx.user_id and differ_only_in_vote(call, other_call, id)
+  claim result
+
+  key = (id, tx.user_id)
+  var swapped = copy db
+  if db.ballots.has(key) { swapped.ballots.put(key, Private(key.1, other)) }
+  (before, first) = every_call.outcome(call, user, copy db, copy tx)
+  (after, second) = every_call.outcome(other_call, user, take swapped, copy tx)
+  if before is :refused(_) | :failed(_) or after is :refused(_) | :failed(_) {
+    return proof_only(true)
+  }
+
+  prove first.ballots.has(key) == second.ballots.has(key) by { cases call }
+  prove if call is :cast(_, _) { first.ballots.differs_only_at(second.ballots, key) }
+  prove if call is :take_back(_, _) { first.ballots.differs_only_at(second.ballots, key) }
+  prove first.ballots.differs_only_at(second.ballots, key) by { cases call }
+  prove differ_only_in_ballot(first, second, key) by { cases call }
+  proof_only(
+    first.ballots.has(key) == second.ballots.has(key) and differ_only_in_ballot(first, second, key)
+  )
+}
+
+spec fn differ_only_in_vote(call: Mutation, other_call: Mutation, id: Str) -> Bool {
+  match (call, other_call) {
+    (:cast(first_id, _), :cast(second_id, _)) => first_id == id and second_id == id
+    (:take_back(first_id, _), :take_back(second_id, _)) => first_id == id and second_id == id
+    else => identical(call, other_call)
+  }
+}
+
 spec fn differ_only_in_ballot(first: State, second: State, key: (Text, Text)) -> Bool {
   State { names, cases, ballots, recusals } = first  // A new table won't compile until it's here.
   identical(names.contents(), second.names.contents())
