@@ -11,6 +11,10 @@ pub table Role.rank(self) -> Int {
   :admin => 5
 }
 
+// Everyone joins at rank 0. The rules and claims go by these ranks, so they'd hold even if that
+// made everyone a clerk, or every clerk an admin.
+claim 0 == Role.judge.rank() < Role.clerk.rank() < Role.admin.rank()
+
 pub fn with_rank(rank: Int) -> Role {
   Role.all.filter(role => role.rank() <= rank).max_by(role => role.rank()) else :judge
 }
