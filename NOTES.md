@@ -1,8 +1,23 @@
 # Notes
 
 ## Open questions
-The brief is silent on these, so each has the answer that the app gives today.
+The brief is silent on these, so each has the answer that the app gives today. The first five let
+one person sway or expose a result, so settle them before a release.
 
+- **May a clerk close before everyone has voted?** Yes. So they can read the first vote as soon as
+  it's cast, and set the case out again. They can also lower an award: if three judges would name
+  900, 500 and 100, closing before the second votes awards 100, and not 500. The alternative is to
+  close early only once every vote is in, and never to bring the closing time forward.
+- **May an admin disable a judge who has yet to vote?** Yes, even on a case that they clerk, and they
+  can withdraw a seated judge's invitation. The result only says that the judge didn't vote. The
+  alternative is to record that on the case, or to keep admins from clerking.
+- **Is there a quorum?** No. Opening needs two judges, but if the rest step aside, one judge decides
+  the appeal and the award. The alternative is "No majority" when fewer than two are sitting.
+- **May two people have the same name?** Yes, and anyone can join under any name. Only clerks see
+  addresses, so a panel can't tell if its clerk has seated a namesake, or a second account of their
+  own. The alternatives are to show the panel each address, or to join by invitation only.
+- **Are votes sealed from whoever runs the server?** No. They aren't encrypted on its disk, and that
+  person is often the first admin, who is a clerk. The alternative is to have someone else host it.
 - **Which count prevails in a clash?** Neither. Both are shown as equals, and the clash is flagged.
 - **May a judge who would dismiss the appeal name an amount?** No. They find nothing owed, so money
   is only awarded when a majority of the judges would allow the appeal, whatever the other count says.
@@ -14,7 +29,8 @@ The brief is silent on these, so each has the answer that the app gives today.
   so that they know when to close, and never how.
 - **Can a name be corrected?** No, since it may be on a case that has ended. Inviting an address again
   under a name that looks different is refused. Until it's accepted, an admin can withdraw the
-  invitation and send a new one, which makes a new account with none of the old one's seats.
+  invitation and send a new one, which makes a new account with none of the old one's seats. The admin
+  whom the server's settings add is always called "Admin".
 
 ## Rules that always hold
 
@@ -65,4 +81,6 @@ The brief is silent on these, so each has the answer that the app gives today.
 - A judge whose account is disabled or whose invitation is withdrawn can't be given a new seat. They
   keep any seat in a case that has opened, and any vote that they've cast.
 - A clerk can copy a case that has ended into a new draft. No votes come with it.
+- An example keeps the panel and the currency that the clerk has chosen, and asks before it replaces
+  any writing.
 - Amounts go from 0 to 1,000,000,000,000, with two decimal places, in the currency that the clerk picks.

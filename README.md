@@ -12,16 +12,16 @@ Then open http://127.0.0.1:8081 and sign in. It needs Node 22.15 or later, and p
 - **The award** is the highest amount that more than half would meet or exceed. Nothing is awarded unless more than half would allow the appeal.
 - **The result.** A case's screen is sent a result exactly when the case has closed. That has the saved vote and note of each sitting judge, under their own name, once each and nobody else's, and counts just those under the case's own rule.
 - **The docket** lists just the cases that a person has a part in, once each. Each one's status agrees with its stage and its result, and its turnout with the saved votes.
-- **The seal.** Only one function can open a saved ballot, apart from the rules, which show nothing. It shows someone else's only once the case has closed, and only to its clerk and panel. How another judge voted on a case that hasn't closed makes no difference to what's sent for a case's screen or for the docket. Nor does it to the reply, the refusal or the other rows that are saved, for any call that changes a case or a vote.
+- **The seal.** Only one function can open a saved ballot, apart from the rules, which show nothing. It shows someone else's only once the case has closed, and only to its clerk and panel. How another judge voted on a case that hasn't closed makes no difference to what's sent for a case's screen or for the docket. Nor does it to the reply, the refusal or the other rows that are saved, for any call that changes a case or a vote. When a judge casts a vote, takes it back or steps aside, how they voted makes no difference to any row but their ballot.
 - **Outsiders.** A case is sent to its clerk, to its judges once it has opened, and to nobody else. For anyone else, its existence and its votes make no difference to what's sent for a case's screen, the editor or the docket, or to the reply or refusal of any call that changes a case or a vote.
 - **The votes.** A vote is only ever cast, changed or removed by its own judge, while they're sitting and before the closing time. The same goes for stepping aside. A saved vote answers every question, and names an amount only if it allows the appeal. A sitting judge who sends such a vote in time, from a screen that's up to date, has it saved just as they gave it.
 - **The case.** Only its own clerk changes it, apart from its closing on time. Once it's open its questions and panel are fixed, and once it has ended nothing about it changes. No two of its questions are given the same id. While it takes votes, its clerk can withdraw it, or close it from a screen that's up to date.
-- **Names and roles.** A name never changes once it's given, and only a clerk can give someone else's. The calls that set a role, disable or enable an account, withdraw an invitation or invite someone as a clerk or an admin only work for an admin.
+- **Names and roles.** The rank that people join with is below a clerk's, and a clerk's is below an admin's. A name never changes once it's given, and only a clerk can give someone else's. The calls that set a role, disable or enable an account, withdraw an invitation or invite someone as a clerk or an admin only work for an admin.
 
 ### Where the proofs stop
 - They end at what the server's functions return, so they don't cover the network or what the page draws. They trust Stet's store, and its sign-in to say who is calling. They say nothing of a call that panics, or of how long one takes.
 - The rules about how votes, cases and names may change cover every route and job, including any that's added later. They don't go back over rows that an earlier release saved.
-- The proofs about what a reply gives away cover just the calls that are listed in src/secrecy.stet, src/outsiders.stet and src/every_call.stet. Those are all the calls that use cases or votes today, and not the ones for accounts.
+- The proofs about what a reply gives away cover just the calls that are listed in src/secrecy.stet, src/outsiders.stet and src/every_call.stet. Those are all the calls that use cases or votes today, and not the ones for accounts. A new export could show a sealed vote with every proof still passing, and only the tests would notice.
 - Who has voted isn't sealed. Nor is the fact that something on the server has changed, which tells open screens to refresh.
 
 ## What's checked as it runs
@@ -29,7 +29,8 @@ Nobody has two seats or sits on a case that they clerk, and the limits on sizes 
 
 ## What's only tested
 `stet test` covers the rest, mostly through the real page and server.
-- Every figure, name, sentence and bar as the page draws it, and the docket's dates and reminders.
+- Every figure, name, sentence and bar as the page draws it, and the docket's dates and reminders. That a printout fits its sheet.
+- That a judge's form seals just what it shows, and asks before an unsealed vote is left. That a clerk's unsaved case comes back.
 - That a clerk's fair draft is saved and can be opened, that a closing time can be moved, and that a judge can take a vote back.
 - That the calls for accounts give away no case and no vote. Scenes are played with and without a secret, and every call's replies are compared.
 - Joining, signing in, invitations and passwords. Generated calls try every route but the one that sets a password by a mailed link, which a model of one account covers.
@@ -51,5 +52,5 @@ For a hosting service, run `stet release --verify --target x86_64-linux-gnu` and
 - HOST=0.0.0.0 serves other machines, and PORT is 8080 by default. HOSTS lists the names that people call it by, separated by commas, such as notes.example.com or a router's nas.lan or nas.fritz.box. The server refuses any other, apart from an address or a local name such as localhost.
 - STET_BEHIND_PROXY=https says that a proxy in front of it handles TLS. With no proxy, as on a local network, set it to `none`. Passwords and cookies then travel unencrypted.
 - DATA is the folder that it saves in, which has to be on a disk that lasts. After the first start, set DATA_THERE=1, so that it won't start empty if that disk is missing. Back it up with `out/backup --from FOLDER --to NEW_FOLDER`, and never with cp.
-- ADMIN_EMAIL and ADMIN_PASSWORD add an admin. Use an address that's yours, since its mail can reset the password. If no admin can sign in, a new address adds another.
+- ADMIN_EMAIL and ADMIN_PASSWORD add an admin. Use an address that's yours, since its mail can reset the password, and that hasn't already joined, since an existing account isn't promoted. If no admin can sign in, a new address adds another.
 - SMTP is the mail relay's HOST:PORT, and SMTP_LOGIN is user:password@HOST if it needs a login. MAIL_FROM is the sender's address, and SITE_URL is where a mail's links lead.

@@ -1,6 +1,6 @@
 // What clerks and admins do to other people's accounts. A clerk can invite judges, and only an
-// admin can do the rest, so that no clerk can keep a judge from voting by locking them out. Nobody
-// can change their own account, so an admin is always left.
+// admin can do the rest, so that no other clerk can keep a judge from voting by locking them out.
+// Nobody can change their own account, so an admin is always left.
 //
 // Nothing here sets a password or an address, since whoever can do that can sign in as anyone, and
 // read what's private to them. People choose their own passwords, by a link that's mailed to them.
