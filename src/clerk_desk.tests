@@ -35,6 +35,36 @@ test "a clerk reads a draft over, opens its voting and moves the closing time" {
   })
 }
 
+test "a closing time only moves later, and the case then closes without a missing vote" {
+  play(() => {
+    here = court(["Bo", "Di", "Cy"])
+    id = here.draft()
+    tab = here.clerk.open_tab("/cases/{id}")
+    tab.type("Voting closes", "2027-03-02T12:00")
+    tab.click("Open voting")
+    here.vote(id, [sheet("yy", 900), sheet("yy", 100)])
+
+    for (asked, kept) in [
+      ("11:00", "12:00"), ("12:00", "12:00"), ("13:00", "13:00"), ("12:00", "13:00"),
+    ] {
+      wait(1s)
+      tab.click("Change the time")
+      tab.type("Voting closes", "2027-03-02T{asked}")
+      tab.click("Save")
+      expect tab.is_visible("The closing time can only be moved later.") == (asked != kept)
+      expect here.file(id).stage is :open(at) and at == time.parse("2027-03-02T{kept}:00Z")
+      if asked != kept { tab.click("Cancel") }
+    }
+
+    tab.close()
+    wait(28h)
+    expect here.file(id).stage is :closed(at) and at == time.parse("2027-03-02T13:00:00Z")
+    ended = here.clerk.open_tab("/cases/{id}")
+    expect ended.is_visible("Appeal allowed on both counts") and ended.is_visible("Award: $100")
+    expect ended.texts(css(".by-judge .holding")) == ["Bo and Di", "Nobody", "Cy"]
+  })
+}
+
 test "a clerk watches the votes come in, and is warned of a missing one before closing" {
   play(() => {
     here = court(["Bo", "Cy", "Di", "Ed"])

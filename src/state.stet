@@ -96,6 +96,16 @@ pub State is saved_state.Stored {
     kept_in_order = tx.keeps_rule("a case only goes forward, and its end is final", in_order)
     proved require kept_in_order
 
+    never_sooner = cases.all_changes(before.cases, (_, old_case, new_case) => {
+      match (old_case?.stage, new_case?.stage) {
+        (some(:open(old_time)), some(:open(new_time))) => old_time <= new_time
+        else => true
+      }
+    })
+
+    kept_never_sooner = tx.keeps_rule("a closing time never moves earlier", never_sooner)
+    proved require kept_never_sooner
+
     by_own_judge = ballots.all_changes(before.ballots, ((id, judge_id), _, _) => {
       judge_id == tx.user_id and before.may_vote(id, judge_id, tx.now)
     })

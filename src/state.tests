@@ -112,6 +112,11 @@ test "a case only goes forward, and its end is final" {
   expect not may_edit("ann", id, case => case.stage = :withdrawn(tomorrow))
 }
 
+test "a closing time never moves earlier" {
+  expect may_edit("ann", "open", case => case.stage = :open(tomorrow + 1ms))
+  expect not may_edit("ann", "open", case => case.stage = :open(tomorrow - 1ms))
+}
+
 test "only a sitting judge touches their vote, and only in time" {
   expect is_allowed("cy", current => put_vote(edit current, "open", "cy", [:yes, :no]))
   expect is_allowed("bo", current => current.ballots.remove(("open", "bo")))

@@ -16,11 +16,18 @@ export mutation move_closing(
   change: Edit<Moment>,
 ) -> Moment {
   claim if succeeds { db.cases.row(id)?.stage == :open(result) and tx.now < result }
+  claim if succeeds {
+    (old db).cases.row(id)?.stage is some(:open(before)) and before <= result
+  }
 
   saved = own_open_case(db, user, id, tx.now)
   :open(current) = saved.stage else panic("only an open case takes votes")
   closes_at = change.over(current)
   check_closing_time(closes_at, tx.now)
+  if closes_at < current {
+    fail calls.invalid("The closing time can only be moved later.")
+  }
+
   db.cases.put(id, Case { ..saved, stage: :open(closes_at) })
   closes_at
 }

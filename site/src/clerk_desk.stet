@@ -120,7 +120,10 @@ view ClosingTimeDialog(id: Text, closes_at: Moment, on.close) {
         await on.close()
       }
     >
-      <h2>"Change the closing time"</h2>
+      <hgroup>
+        <h2>"Change the closing time"</h2>
+        <p>"It can be moved later, and never back."</p>
+      </hgroup>
       <Field label="Voting closes" type="datetime-local" value={edit @draft} required/>
       <footer>
         <button class="primary">"Save"</button>
