@@ -46,7 +46,7 @@ fieldset[name=code] { display: contents }
   background: color-mix(in srgb, var(--tone, var(--primary-text)) 9%, transparent);
 }
 
-h1, .question, .prose { overflow-wrap: anywhere }
+h1, .question, .prose, .awaited { overflow-wrap: anywhere }
 .byline { --gap: .4rem 1rem; margin-top: .5rem }
 .prose { white-space: pre-line; font: 1.1rem/1.55 var(--serif) }
 .questions { display: grid; gap: .9rem; margin: 0; padding: 0; list-style: none }

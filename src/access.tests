@@ -71,7 +71,7 @@ fn set_up_users(name: Str) -> Customer {
   expect signed_out.post("/_calls/sign_out", "").status() == 204
   ((clerk, _), (leaver, leaver_id)) =
     (invited("clerk-{name}", :clerk), invited("left-{name}", :clerk))
-  set_out_cases(clerk, user, name, [id_of(admin, name), leaver_id])
+  set_out_cases(clerk, user, leaver, name, [id_of(admin, name), leaver_id])
   Customer {
     people: [user],
     staff: [copy admin, copy clerk],
@@ -86,8 +86,8 @@ fn set_up_clerks(name: Str) -> Customer {
 
   // Judges don't belong to a clerk, so they don't get the name by which a leak is recognized.
   initial = name.first_bytes(1)
-  ((judge, judge_id), (_, other_id)) = (invited("x{initial}"), invited("y{initial}"))
-  set_out_cases(clerk, judge, name, [judge_id, other_id])
+  ((judge, judge_id), (other, other_id)) = (invited("x{initial}"), invited("y{initial}"))
+  set_out_cases(clerk, judge, other, name, [judge_id, other_id])
   Customer { people: [clerk, judge] }
 }
 
@@ -106,7 +106,13 @@ fn set_up_office(name: Str) -> Customer {
 }
 
 // Leaves the clerk with a draft, a closed case and an open one, by way of most of the mutations.
-fn set_out_cases(clerk: TestClient, judge: TestClient, name: Str, panel: List<Text>) {
+fn set_out_cases(
+  clerk: TestClient,
+  judge: TestClient,
+  other: TestClient,
+  name: Str,
+  panel: List<Text>,
+) {
   (setup, vote) = (Setup { ..ferry_case(panel), title: "{name} v. Tern" }, sheet("yy", 5, name))
   draft_id = clerk.send(Server.drafts.create(setup))
   _ = clerk.send(Server.drafts.update(draft_id, Edit.of(setup, Setup { ..setup, needs: :any_of })))
@@ -120,6 +126,7 @@ fn set_out_cases(clerk: TestClient, judge: TestClient, name: Str, panel: List<Te
     )
     _ = judge.send(casting(id, vote))
     if is_closed {
+      _ = other.send(casting(id, sheet("ny")))
       judge.send(Server.ballots.step_aside(id))
       clerk.send(Server.voting.close(id, Seen.of(clerk.send(Server.cases.file(id)).seats)))
     }

@@ -44,7 +44,7 @@ test "an account agrees with a plain model, and never changes a closed case" (st
     var model: Account? = Account { id: id_of(admin, "quinn"), name: :quinn }
     here.judge_ids.push(id_of(admin, "quinn"))
     case_id = here.open()
-    here.close(case_id)
+    here.wait_out(case_id)
     closed = here.file(case_id)
 
     for step in steps {

@@ -96,11 +96,12 @@ test "a judge whose vote is overtaken by the closing is told so" {
   play(() => {
     here = court()
     id = here.open()
+    wait(24h - 1m)
     tab = here.judges[0].open_tab("/cases/{id}")
     answer(tab, ["No", "Yes"])
+    wait(here.closing_time(id) - Clock.now() - 1s)
     tab.set_network(:late_request(2s))
     tab.click("Seal my vote")
-    here.close(id)
     expect becomes_true(10s, () => tab.has_text(css("body"), "Voting on this case has closed."))
     expect here.file(id).seats[0].standing is :awaited
   })

@@ -59,8 +59,9 @@ test "no vote is cast or taken back after closing, whoever closed the case" {
   play(() => {
     here = court()
     id = here.open()
-    here.vote(id, [sheet("yy")])
-    if each(true, false) { here.close(id) } else { wait(24h) }
+    is_early = each(true, false)
+    here.vote(id, List.filled(if is_early { 3 } else { 1 }, sheet("yy")))
+    if is_early { here.close(id) } else { wait(24h) }
     closed = "Voting on this case has closed."
     expect here.judges[1].send(casting(id, sheet("nn"))) fails e and e.message == closed
     expect here.judges[0].send(Server.ballots.take_back(id, Seen.of(sheet("yy")))) fails e
@@ -79,7 +80,7 @@ test "a judge who steps aside loses their vote, and can't cast another" {
     expect here.vote(id, [sheet("yy")]) fails e
       and e.message == "You've stepped aside from this case."
     expect here.clerk.send(Server.ballots.step_aside(id)) fails e and e.kind is :forbidden
-    here.close(id)
+    here.wait_out(id)
     expect here.judges[1].send(Server.ballots.step_aside(id)) fails e
       and e.message == "Voting on this case has closed."
   })
@@ -93,14 +94,19 @@ test "a clerk who saw every vote in can't close on one that has been taken back"
     closing = here.closing(id)
     here.judges[1].send(Server.ballots.take_back(id, Seen.of(sheet("yy"))))
     expect here.clerk.send(closing) fails e and e.message.starts_with("The votes that are in")
+    expect here.close(id) fails e and e.message.starts_with("You can't close early")
+
+    here.clerk.send(Server.voting.withdraw(id))
+    expect here.file(id).stage is :withdrawn(_) and here.file(id).judgment is none
   })
 }
 
-test "when votes race with the closing, just those that were accepted are in" {
+test "when votes race with the closing, it cuts none of them off" {
   play(() => {
     here = court()
     id = here.open()
-    closing = here.closing(id)
+    all_in = here.file(id).seats.map(seat => cases.Seat { ..seat, standing: :voted })
+    closing = Server.voting.close(id, Seen.of(all_in))
     simulate(only: [], () => {
       replies = tasks.map_index(4, at => match at {
         3 => here.clerk.post_call(closing)
@@ -109,7 +115,27 @@ test "when votes race with the closing, just those that were accepted are in" {
 
       accepted = replies.map(reply => reply.status() == 200)
       file = here.file(id)
-      expect file.seats.map(seat => seat.standing is :voted) == accepted[..3]
+      expect not accepted[..3].has(false) and file.seats == all_in
+      expect (file.stage is :closed(_)) == accepted[3]
+    })
+  })
+}
+
+test "when votes are taken back as the clerk closes, it closes only with all of them in" {
+  play(() => {
+    here = court()
+    id = here.open()
+    here.vote(id, List.filled(3, sheet("yy")))
+    closing = here.closing(id)
+    simulate(only: [], () => {
+      replies = tasks.map_index(4, at => match at {
+        3 => here.clerk.post_call(closing)
+        else => here.judges[at].post_call(Server.ballots.take_back(id, Seen.of(sheet("yy"))))
+      })
+
+      accepted = replies.map(reply => reply.status() == 200)
+      file = here.file(id)
+      expect file.seats.map(seat => seat.standing is :awaited) == accepted[..3]
       expect (file.stage is :closed(_)) == not accepted[..3].has(true)
     })
   })
@@ -122,7 +148,7 @@ test "a vote is saved once, even if the server crashes or its disk fails" {
     same_call = here.judges[0].with_header("idempotency-key", "first-vote")
     _ = simulate(() => same_call.post_call(casting(id, sheet("yy", 70))))
     expect same_call.send(casting(id, sheet("yy", 70))) == sheet("yy", 70)
-    here.close(id)
+    here.wait_out(id)
     expect here.file(id).judgment?.tally.conclusions.yes == 1
   })
 }

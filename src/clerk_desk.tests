@@ -2,9 +2,10 @@
 import test_tabs { css }
 import time
 import server/scenarios { becomes_true, wait }
-import ./court { court, sheet }
+import ./court { casting, court, sheet }
 import ./main { play }
 import ./ballots
+import ./cases
 
 with scenarios, test_tabs
 
@@ -65,23 +66,32 @@ test "a closing time only moves later, and the case then closes without a missin
   })
 }
 
-test "a clerk watches the votes come in, and is warned of a missing one before closing" {
+test "a clerk watches the votes come in, and can't close until the last one has" {
   play(() => {
-    here = court(["Bo", "Cy", "Di", "Ed"])
+    here = court(["Bo", "Di", "Cy", "Ed"])
     id = here.open()
     tab = here.clerk.open_tab("/cases/{id}")
     expect tab.is_visible("4 sitting, so a majority is 3.")
-    here.vote(id, [sheet("yy"), sheet("nn")])
+    expect tab.is_visible("Awaiting Bo, Di, Cy, and Ed.")
+    here.vote(id, [sheet("yy", 900), sheet("yy", 100)])
     here.judges[3].send(Server.ballots.step_aside(id))
     expect becomes_true(5s, () => tab.is_visible("3 sitting, so a majority is 2."))
     expect tab.texts(css(".standing")) == ["Sealed", "Sealed", "Not yet", "Stepped aside"]
     expect tab.has_text(css(".panel"), "2 of 3 voted.")
+    expect tab.is_visible("Awaiting Cy.") and tab.is_disabled("Close voting now")
+    expect here.close(id) fails e
+      and e.message == "You can't close early until every sitting judge has voted."
+    for person in [copy here.clerk] + here.judges {
+      expect person.send(Server.cases.file(id)).judgment is none
+    }
 
-    wait(1s)
+    _ = here.judges[2].send(casting(id, sheet("yy", 500)))
+    wait(3s)
+    expect tab.count(css(".awaited")) == 0
     tab.click("Close voting now")
-    expect tab.has_text(css("dialog"), "There's no vote yet from Di.")
     tab.click("Close and unseal")
     expect tab.is_visible("Closed") and here.file(id).stage is :closed(_)
+    expect tab.is_visible("Appeal allowed on both counts") and tab.is_visible("Award: $500")
   })
 }
 

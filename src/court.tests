@@ -1,6 +1,6 @@
 // The people and the case that most scenes start from.
 import calls { Edit, ExportCall, Seen }
-import server/scenarios { TestClient }
+import server/scenarios { TestClient, wait }
 import ../share/setup { Needs, Question, Setup }
 import ./people { invited }
 import ../share/vote { Amount, Answer }
@@ -51,6 +51,14 @@ pub fn Court.closing(self, id: Str) -> ExportCall<()> {
 }
 
 pub fn Court.close(self, id: Str) { @clerk.send(@closing(id)) }
+
+pub fn Court.closing_time(self, id: Str) -> Moment {
+  :open(closes_at) = @file(id).stage else panic("it's open")
+  closes_at
+}
+
+// Lets a case close by itself, which is the only way that it closes with a vote missing.
+pub fn Court.wait_out(self, id: Str) { wait(@closing_time(id) - Clock.now() + 5s) }
 
 // Reads a vote such as "yn", which is yes to the first question and no to the second. Any other
 // letter leaves its question blank.

@@ -31,8 +31,7 @@ test "the docket gives each case's status and turnout, the latest date first"
     for votes in decided {
       id = here.open()
       here.vote(id, votes)
-      here.close(id)
-      wait(1m)
+      here.wait_out(id)
     }
 
     _ = here.draft()
@@ -42,7 +41,7 @@ test "the docket gives each case's status and turnout, the latest date first"
     expect tab.texts(css("tbody .badge"))
       == ["Voting open", "Draft", "No majority", "Dismissed", "Allowed", "Counts clash"]
     expect tab.texts(css(".votes")) == ["0 of 2", "1 of 3", "3 of 3", "2 of 3", "3 of 3"]
-    expect tab.texts(css(".date"))[0].starts_with("Closes Mar 2, 2027")
+    expect tab.texts(css(".date"))[0].starts_with("Closes Mar 6, 2027")
 
     // Di missed two of the closed cases, and has stepped aside from the open one.
     di = here.judges[2].open_tab("/")

@@ -87,7 +87,7 @@ test "a closed case is set out again as a new draft, with none of its votes" {
     here = court()
     id = here.open(:any_of)
     here.vote(id, [sheet("yy")])
-    here.close(id)
+    here.wait_out(id)
     tab = here.clerk.open_tab("/cases/{id}")
     tab.click("Set out again")
     tab.click("Save draft")
@@ -208,7 +208,7 @@ type Leaving = link_and_back | link_and_address | reload | new_tab
 // Opens one of the three forms in which a case is written.
 fn any_form(here: Court) -> BrowserTab {
   ended = here.open()
-  here.close(ended)
+  here.wait_out(ended)
   here.clerk.open_tab(each("/new", "/cases/{here.draft()}/edit", "/cases/{ended}/copy"))
 }
 

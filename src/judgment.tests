@@ -34,7 +34,7 @@ test "a judge who doesn't vote counts as sitting, and one who steps aside doesn'
     here.vote(id, [sheet("yy", 900), sheet("yy", 400), sheet("nn")])
     steps_aside = each(true, false)
     if steps_aside { here.judges[2].send(Server.ballots.step_aside(id)) }
-    here.close(id)
+    here.wait_out(id)
 
     counted = (here.file(id).judgment else panic("it has closed")).tally
     if steps_aside {
@@ -47,13 +47,27 @@ test "a judge who doesn't vote counts as sitting, and one who steps aside doesn'
   })
 }
 
+test "a clerk needn't wait for a judge who has stepped aside" {
+  play(() => {
+    here = court(["Bo", "Di", "Cy"])
+    id = here.open()
+    here.vote(id, [sheet("yy", 900), sheet("yy", 100)])
+    here.judges[2].send(Server.ballots.step_aside(id))
+    here.close(id)
+
+    counted = (here.file(id).judgment else panic("it has closed")).tally
+    expect counted.sitting == 2 and counted.award == 100
+    expect counted.by_question is :allowed and counted.by_judge is :allowed
+  })
+}
+
 test "a disabled judge keeps their seat and their vote" {
   play(() => {
     here = court()
     id = here.open()
     here.vote(id, [sheet("yy", 900), sheet("yy", 400)])
     signed_in("admin").send(Server.people.set_disabled(here.judge_ids[0], true))
-    here.close(id)
+    here.wait_out(id)
     expect here.file(id).judgment?.tally.award == 400
   })
 }

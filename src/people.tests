@@ -73,7 +73,7 @@ test "no invitation changes a name on a case that has closed" with scenarios {
     here.clerk.send(Server.people.invite("Quinn", "quinn@example.com", :judge))
     here.judge_ids.push(id_of(here.clerk, "Quinn"))
     id = here.open()
-    here.close(id)
+    here.wait_out(id)
     closed = here.file(id)
     expect closed.judgment?.opinions.map(it => it.judge) == ["Bo", "Quinn"]
 

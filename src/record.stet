@@ -47,6 +47,10 @@ pub spec fn sitting(db: State, id: Str, saved: Case) -> List<Text> {
   saved.setup.panel.filter(judge_id => db.recusals.row((id, judge_id)) is none)
 }
 
+pub spec fn has_every_vote(db: State, id: Str, saved: Case) -> Bool {
+  every judge_id in sitting(db, id, saved) { db.ballots.row((id, judge_id)) is not none }
+}
+
 // The count of each sitting judge's saved vote, under the case's own rule.
 pub spec fn count(db: State, id: Str, saved: Case) -> Tally {
   bench = sitting(db, id, saved).map(judge_id => ballot(db, id, judge_id)?.vote)

@@ -16,7 +16,7 @@ fn result_of(needs: Needs, judges: [Str], votes: [Sheet]) -> BrowserTab {
   here = court(judges)
   id = here.open(needs)
   here.vote(id, votes)
-  here.close(id)
+  here.wait_out(id)
   here.judges[0].open_tab("/cases/{id}")
 }
 

@@ -106,6 +106,19 @@ pub State is saved_state.Stored {
     kept_never_sooner = tx.keeps_rule("a closing time never moves earlier", never_sooner)
     proved require kept_never_sooner
 
+    awaits_every_vote = cases.all_changes(before.cases, (id, old_case, new_case) => {
+      case = old_case else return true
+      is_early = case.takes_votes(tx.now) and new_case?.stage is some(:closed(_))
+      not is_early
+        or case.setup.panel.all(
+          judge_id => ballots.has((id, judge_id)) or recusals.has((id, judge_id))
+        )
+    })
+
+    kept_every_vote =
+      tx.keeps_rule("no case closes early unless every sitting judge has voted", awaits_every_vote)
+    proved require kept_every_vote
+
     by_own_judge = ballots.all_changes(before.ballots, ((id, judge_id), _, _) => {
       judge_id == tx.user_id and before.may_vote(id, judge_id, tx.now)
     })

@@ -8,12 +8,13 @@ const start = Moment.epoch()
 const tomorrow = start + 24h
 
 // Ann clerks a case at each stage. Each has Bo, Cy and Di on its panel, and Bo has voted. Di has
-// stepped aside from the open one.
+// stepped aside from the open one and the ready one, in which Cy has voted too.
 fn sample_state() -> State {
   var sample = State {}
   stages: List<(Text, Stage)> = [
     ("draft", :draft),
     ("open", :open(tomorrow)),
+    ("ready", :open(tomorrow)),
     ("due", :open(start)),
     ("closed", :closed(start)),
     ("withdrawn", :withdrawn(start)),
@@ -25,6 +26,8 @@ fn sample_state() -> State {
   }
 
   sample.recusals.insert(("open", "di"), start)
+  sample.recusals.insert(("ready", "di"), start)
+  put_vote(edit sample, "ready", "cy", [:no, :no])
   sample.names.insert("cy", "Cy")
   sample
 }
@@ -78,8 +81,8 @@ test "only its own clerk sets out or changes a case" {
 }
 
 test "only its clerk ends the voting before the closing time" {
-  expect may_edit("ann", "open", case => case.stage = :closed(start))
-  expect not may_edit(each("bo", ""), "open", case => case.stage = :closed(start))
+  expect may_edit("ann", "ready", case => case.stage = :closed(start))
+  expect not may_edit(each("bo", ""), "ready", case => case.stage = :closed(start))
   expect may_edit("", "due", case => case.stage = :closed(start))
 }
 
@@ -115,6 +118,13 @@ test "a case only goes forward, and its end is final" {
 test "a closing time never moves earlier" {
   expect may_edit("ann", "open", case => case.stage = :open(tomorrow + 1ms))
   expect not may_edit("ann", "open", case => case.stage = :open(tomorrow - 1ms))
+}
+
+test "no case closes early unless every sitting judge has voted" {
+  stage = each(Stage.closed(start), Stage.closed(tomorrow))
+  expect may_edit("ann", "ready", case => case.stage = stage)
+  expect not may_edit("ann", "open", case => case.stage = stage)
+  expect may_edit("ann", "open", case => case.stage = :withdrawn(start))
 }
 
 test "only a sitting judge touches their vote, and only in time" {

@@ -32,21 +32,27 @@ export mutation move_closing(
   closes_at
 }
 
-// A clerk who saw every vote in mustn't close on a judge who has just taken theirs back.
+// Closes a case early. The clerk has to have seen the seats as they stand, with every vote in.
 export mutation close(user: User, edit db: State, edit tx: Tx, id: Text, seen: Seen<List<Seat>>) {
   claim succeeds
     == (record.may_run(old db, id, user)
       and record.is_open_at(old db, id, tx.now)
       and (old db).cases.row(id) is some(stored)
+      and record.has_every_vote(old db, id, stored)
       and seen.value == cases.seats(old db, user, id, stored))
   claim if succeeds { db.cases.row(id)?.stage == :closed(tx.now) }
   claim db.cases.differs_only_at(old db.cases, id)
 
   saved = own_open_case(db, user, id, tx.now)
+  seats = cases.seats(db, user, id, saved)
   seen.check_unchanged(
-    cases.seats(db, user, id, saved),
+    seats,
     message: "The votes that are in have just changed. Check them before you close.",
   )
+  if seats.any(seat => seat.standing is :awaited) {
+    fail calls.invalid("You can't close early until every sitting judge has voted.")
+  }
+
   db.cases.put(id, Case { ..saved, stage: :closed(tx.now) })
 }
 

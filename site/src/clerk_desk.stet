@@ -49,6 +49,7 @@ fn on_the_hour(moment: Moment) -> Moment { moment - Duration.from_ms(moment.ms()
 
 pub view VotingDesk(file: CaseFile, closes_at: Moment) {
   var is_moving = false
+  live awaited = file.seats.filter(seat => seat.standing is :awaited).map(seat => seat.name)
 
   // The server is sent the seats as the question described them, and refuses if they've changed.
   action close(take seats: List<Seat>) {
@@ -56,7 +57,7 @@ pub view VotingDesk(file: CaseFile, closes_at: Moment) {
 
     if await dialog.confirm(
       "Close the voting?",
-      detail: closing_detail(seats),
+      detail: "Every vote will be shown to you and the panel, and none can change.",
       accept: "Close and unseal",
     ) {
       // allow(unchecked-edit): votes are meant to keep arriving while the clerk watches.
@@ -81,11 +82,17 @@ pub view VotingDesk(file: CaseFile, closes_at: Moment) {
   <section class="card stack">
     <hgroup>
       <h2>"Closing"</h2>
-      <p>"Voting closes by itself on {locale.date_time(closes_at)}, or when you close it."</p>
+      <p>
+        "Voting closes by itself on {locale.date_time(closes_at)}. You can close it sooner once every sitting judge has voted."
+      </p>
     </hgroup>
+    if not @awaited.is_empty() {
+      <p class="awaited" role="status">"Awaiting {locale.list(@awaited)}."</p>
+    }
     <button
       class="full-width"
-      class.primary={file.seats.all(seat => seat.standing is not :awaited)}
+      class.primary={@awaited.is_empty()}
+      disabled={not @awaited.is_empty()}
       on.click={close(file.seats)}
     >
       "Close voting now"
@@ -98,13 +105,6 @@ pub view VotingDesk(file: CaseFile, closes_at: Moment) {
   if @is_moving {
     <ClosingTimeDialog id={file.id} closes_at={closes_at} on.close={@is_moving = false}/>
   }
-}
-
-fn closing_detail(seats: [Seat]) -> Text {
-  awaited = seats.filter(seat => seat.standing is :awaited).map(seat => seat.name)
-  unsealing = "Every vote will be shown to you and the panel, and none can change."
-  if awaited.is_empty() { return unsealing }
-  "There's no vote yet from {locale.list(awaited)}. They'll still count as sitting, so a majority will be harder to reach. {unsealing}"
 }
 
 view ClosingTimeDialog(id: Text, closes_at: Moment, on.close) {
