@@ -4,6 +4,9 @@ pub const max_questions = 8
 pub const min_judges = 2
 pub const max_judges = 30
 
+// The fewest sitting judges who can decide a case.
+pub const quorum = 2
+
 pub type Title = Text
   where not it.is_blank() and it.char_count() <= 120, "Name the case, in up to 120 characters."
 

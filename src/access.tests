@@ -88,7 +88,7 @@ fn set_up_clerks(name: Str) -> Customer {
   initial = name.first_bytes(1)
   ((judge, judge_id), (other, other_id)) = (invited("x{initial}"), invited("y{initial}"))
   set_out_cases(clerk, judge, other, name, [judge_id, other_id])
-  Customer { people: [clerk, judge] }
+  Customer { people: [clerk, judge, other] }
 }
 
 // An admin may change anyone's account, so only the search has one among its people.
@@ -105,7 +105,8 @@ fn set_up_office(name: Str) -> Customer {
   Customer { people: customer.people + [admin] }
 }
 
-// Leaves the clerk with a draft, a closed case and an open one, by way of most of the mutations.
+// Leaves the clerk with a draft, a closed case, and open ones with and without a quorum, by way of
+// most of the mutations.
 fn set_out_cases(
   clerk: TestClient,
   judge: TestClient,
@@ -117,7 +118,7 @@ fn set_out_cases(
   draft_id = clerk.send(Server.drafts.create(setup))
   _ = clerk.send(Server.drafts.update(draft_id, Edit.of(setup, Setup { ..setup, needs: :any_of })))
   clerk.send(Server.drafts.delete(clerk.send(Server.drafts.create(setup)), Seen.of(setup)))
-  for is_closed in [true, false] {
+  for (is_closed, has_quorum) in [(true, true), (false, false), (false, true)] {
     (id, closes_at) = (clerk.send(Server.drafts.create(setup)), Clock.now() + 24h)
     clerk.send(Server.drafts.open(id, Seen.of(setup), closes_at))
     _ = clerk.send(Server.voting.move_closing(id, Edit.of(closes_at, closes_at + 24h)))
@@ -125,9 +126,9 @@ fn set_out_cases(
       Server.ballots.take_back(id, Seen.of(judge.send(casting(id, sheet("nn", none, name)))))
     )
     _ = judge.send(casting(id, vote))
+    _ = other.send(casting(id, sheet("ny")))
+    if not has_quorum { judge.send(Server.ballots.step_aside(id)) }
     if is_closed {
-      _ = other.send(casting(id, sheet("ny")))
-      judge.send(Server.ballots.step_aside(id))
       clerk.send(Server.voting.close(id, Seen.of(clerk.send(Server.cases.file(id)).seats)))
     }
   }

@@ -3,7 +3,14 @@ import server/store
 import ../share/setup { Setup, min_judges }
 import ../share/vote { Note, Vote, allows }
 
-pub type Stage = draft | open(closes_at: Moment) | closed(at: Moment) | withdrawn(at: Moment)
+// Only a closed case is counted and unsealed. Whether it had a quorum is settled as it ends, so one
+// that an earlier release closed without a quorum keeps its result.
+pub type Stage =
+  | draft
+  | open(closes_at: Moment)
+  | closed(at: Moment)
+  | withdrawn(at: Moment)
+  | no_quorum(at: Moment)
 
 pub data Case { clerk_id: Text, setup: Setup, created_at: Moment, stage: Stage = :draft }
   where not setup.panel.has(clerk_id) and (stage is :draft or setup.panel.size >= min_judges)

@@ -10,7 +10,7 @@ import ./judgment
 import ./record
 import ./state { State }
 
-pub type Status = draft | open | allowed | dismissed | undecided | clash | withdrawn
+pub type Status = draft | open | allowed | dismissed | undecided | clash | no_quorum | withdrawn
 
 // `date` is when a draft was set out, and otherwise when its voting ends or ended.
 pub data Entry {
@@ -56,6 +56,7 @@ spec fn agrees_with_result(shown: Status, db: State, id: Str, saved: Case) -> Bo
     :draft => saved.stage is :draft
     :open => saved.stage is :open(_)
     :withdrawn => saved.stage is :withdrawn(_)
+    :no_quorum => saved.stage is :no_quorum(_)
     :clash => is_closed and not is_agreed
     :allowed => is_agreed and counted.by_judge is :allowed
     :dismissed => is_agreed and counted.by_judge is :dismissed
@@ -84,7 +85,7 @@ pub fn entry(db: State, user: User, id: Str, saved: Case) -> Entry {
     sitting: seats.count(seat => seat.standing is not :aside),
     date: match saved.stage {
       :draft => saved.created_at
-      :open(at) | :closed(at) | :withdrawn(at) => at
+      :open(at) | :closed(at) | :withdrawn(at) | :no_quorum(at) => at
     },
     needs_my_vote: is_open and awaited.any(seat => seat.is_mine),
     is_ready_to_close: is_open and awaited.is_empty() and access.may_run(user, saved),
@@ -103,6 +104,7 @@ fn status(db: State, user: User, id: Str, saved: Case) -> Status {
   match saved.stage {
     :draft => :draft
     :withdrawn(_) => :withdrawn
+    :no_quorum(_) => :no_quorum
     else => :open
   }
 }

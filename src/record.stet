@@ -3,7 +3,7 @@
 import server/backend { User }
 import server/private_rows
 import ../share/tally { Tally, tally }
-import ./case { Ballot, Case }
+import ./case { Ballot, Case, Stage }
 import ./roles { Role }
 import ./state { State }
 
@@ -49,6 +49,12 @@ pub spec fn sitting(db: State, id: Str, saved: Case) -> List<Text> {
 
 pub spec fn has_every_vote(db: State, id: Str, saved: Case) -> Bool {
   every judge_id in sitting(db, id, saved) { db.ballots.row((id, judge_id)) is not none }
+}
+
+// The stage in which closing at this time leaves a case.
+pub spec fn ending(db: State, id: Str, at: Moment) -> Stage? {
+  saved = try db.cases.row(id)
+  if sitting(db, id, saved).size >= 2 { Stage.closed(at) } else { Stage.no_quorum(at) }
 }
 
 // The count of each sitting judge's saved vote, under the case's own rule.

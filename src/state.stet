@@ -4,7 +4,7 @@ import server/members
 import server/private_rows { Private }
 import server/saved_state
 import server/store
-import ../share/setup { has_distinct_ids }
+import ../share/setup { has_distinct_ids, quorum }
 import ./case { Ballot, Case, Cases }
 import ./roles { Role }
 
@@ -108,7 +108,7 @@ pub State is saved_state.Stored {
 
     awaits_every_vote = cases.all_changes(before.cases, (id, old_case, new_case) => {
       case = old_case else return true
-      is_early = case.takes_votes(tx.now) and new_case?.stage is some(:closed(_))
+      is_early = case.takes_votes(tx.now) and new_case?.stage is some(:closed(_) | :no_quorum(_))
       not is_early
         or case.setup.panel.all(
           judge_id => ballots.has((id, judge_id)) or recusals.has((id, judge_id))
@@ -118,6 +118,18 @@ pub State is saved_state.Stored {
     kept_every_vote =
       tx.keeps_rule("no case closes early unless every sitting judge has voted", awaits_every_vote)
     proved require kept_every_vote
+
+    goes_by_quorum = cases.all_changes(before.cases, (id, _, new_case) => {
+      case = new_case else return true
+      match case.stage {
+        :closed(_) => after.count_sitting(id, case) >= quorum
+        :no_quorum(_) => after.count_sitting(id, case) < quorum
+        else => true
+      }
+    })
+
+    kept_quorum = tx.keeps_rule("closing decides a case just when it has a quorum", goes_by_quorum)
+    proved require kept_quorum
 
     by_own_judge = ballots.all_changes(before.ballots, ((id, judge_id), _, _) => {
       judge_id == tx.user_id and before.may_vote(id, judge_id, tx.now)
@@ -151,6 +163,10 @@ pub State is saved_state.Stored {
   }
 }
 
+pub fn State.count_sitting(self, id: Str, case: Case) -> Size {
+  case.setup.panel.count(judge_id => not @recusals.has((id, judge_id)))
+}
+
 fn State.may_vote(self, id: Str, judge_id: Str, now: Moment) -> Bool {
   case = @cases.get(id) else return false
   case.takes_votes(now) and case.setup.panel.has(judge_id) and not @recusals.has((id, judge_id))
@@ -161,13 +177,13 @@ fn State.may_vote(self, id: Str, judge_id: Str, now: Moment) -> Bool {
 fn closes_on_time(old_case: Case?, new_case: Case?, now: Moment) -> Bool {
   old_case?.stage is some(:open(closes_at))
     and closes_at <= now
-    and new_case?.stage is some(:closed(_))
+    and new_case?.stage is some(:closed(_) | :no_quorum(_))
 }
 
 fn is_in_order(old_case: Case?, new_case: Case?, now: Moment) -> Bool {
   match (old_case?.stage, new_case?.stage) {
     (none, some(:draft)) | (some(:draft), none | some(:draft | :open(_))) => true
-    (some(:open(_)), some(:closed(_))) => true
+    (some(:open(_)), some(:closed(_) | :no_quorum(_))) => true
     (some(:open(closes_at)), some(:open(_) | :withdrawn(_))) => now < closes_at
     else => old_case == new_case
   }

@@ -8,7 +8,8 @@ const start = Moment.epoch()
 const tomorrow = start + 24h
 
 // Ann clerks a case at each stage. Each has Bo, Cy and Di on its panel, and Bo has voted. Di has
-// stepped aside from the open one and the ready one, in which Cy has voted too.
+// stepped aside from the open one and the ready one, in which Cy has voted too. Only Bo still sits
+// on the last three.
 fn sample_state() -> State {
   var sample = State {}
   stages: List<(Text, Stage)> = [
@@ -18,11 +19,18 @@ fn sample_state() -> State {
     ("due", :open(start)),
     ("closed", :closed(start)),
     ("withdrawn", :withdrawn(start)),
+    ("lone", :open(tomorrow)),
+    ("lone and due", :open(start)),
+    ("no quorum", :no_quorum(start)),
   ]
 
   for (id, stage) in stages {
     sample.cases.insert(id, Case { ..draft_by("ann"), stage })
     if stage is not :draft { put_vote(edit sample, id, "bo", [:no, :no]) }
+  }
+
+  for id in ["lone", "lone and due", "no quorum"] {
+    for judge_id in ["cy", "di"] { sample.recusals.insert((id, judge_id), start) }
   }
 
   sample.recusals.insert(("open", "di"), start)
@@ -97,7 +105,7 @@ test "no two of a case's questions share an id" {
 
 test "once voting opens, a case's questions and panel are fixed" {
   expect may_edit("ann", "draft", case => case.setup.needs = :any_of)
-  id = each("open", "due", "closed", "withdrawn")
+  id = each("open", "due", "closed", "withdrawn", "no quorum")
   expect not may_edit("ann", id, case => case.setup.needs = :any_of)
   expect not may_edit("ann", id, case => case.setup.panel = ["bo", "cy"])
   expect not is_allowed("ann", Role.clerk.rank(), current => current.cases.remove(id))
@@ -110,7 +118,7 @@ test "a case only goes forward, and its end is final" {
   opened = Case { ..draft_by("ann"), stage: :open(tomorrow) }
   expect not is_allowed("ann", Role.clerk.rank(), current => current.cases.put("new", opened))
   expect not may_edit("ann", "withdrawn", case => case.stage = :closed(start))
-  id = each("due", "closed", "withdrawn")
+  id = each("due", "closed", "withdrawn", "no quorum")
   expect not may_edit("ann", id, case => case.stage = :open(tomorrow))
   expect not may_edit("ann", id, case => case.stage = :withdrawn(tomorrow))
 }
@@ -127,6 +135,17 @@ test "no case closes early unless every sitting judge has voted" {
   expect may_edit("ann", "open", case => case.stage = :withdrawn(start))
 }
 
+test "closing decides a case just when it has a quorum" {
+  expect may_edit("ann", "ready", case => case.stage = :closed(start))
+  expect not may_edit("ann", each("ready", "due"), case => case.stage = :no_quorum(start))
+
+  (user_id, id) = each(("ann", "lone"), ("", "lone and due"))
+  expect may_edit(user_id, id, case => case.stage = :no_quorum(start))
+  expect not may_edit(user_id, id, case => case.stage = :closed(start))
+  expect not may_edit(user_id, "no quorum", case => case.stage = :closed(start))
+  expect not may_edit("", "lone", case => case.stage = :no_quorum(start))
+}
+
 test "only a sitting judge touches their vote, and only in time" {
   expect is_allowed("cy", current => put_vote(edit current, "open", "cy", [:yes, :no]))
   expect is_allowed("bo", current => current.ballots.remove(("open", "bo")))
@@ -137,7 +156,7 @@ test "only a sitting judge touches their vote, and only in time" {
   expect not is_allowed("cy", current => current.ballots.remove(("open", "bo")))
 
   expect not is_allowed("bo", current => put_vote(edit current, "draft", "bo", [:yes, :no]))
-  id = each("due", "closed", "withdrawn")
+  id = each("due", "closed", "withdrawn", "no quorum")
   expect not is_allowed("bo", current => put_vote(edit current, id, "bo", [:yes, :no]))
   expect not is_allowed("bo", current => current.ballots.remove((id, "bo")))
 }
@@ -158,8 +177,8 @@ test "a judge steps aside by choice, in time and for good" {
   expect is_allowed("cy", current => current.recusals.put(("open", "cy"), start))
   expect not is_allowed(each("ann", "bo"), current => current.recusals.put(("open", "cy"), start))
   expect not is_allowed("di", current => current.recusals.remove(("open", "di")))
-  id = each("due", "closed", "withdrawn")
-  expect not is_allowed("cy", current => current.recusals.put((id, "cy"), start))
+  id = each("due", "closed", "withdrawn", "no quorum")
+  expect not is_allowed("cy", current => current.recusals.put((id, "cy"), tomorrow))
 }
 
 test "a judge who steps aside leaves no vote behind" {

@@ -2,8 +2,9 @@
 import calls { Edit, Seen }
 import server/backend { Tx, User }
 import server/jobs
+import ../share/setup { quorum }
 import ./access
-import ./case { Case }
+import ./case { Case, Stage }
 import ./cases { Seat }
 import ./record
 import ./state { State, database }
@@ -40,7 +41,7 @@ export mutation close(user: User, edit db: State, edit tx: Tx, id: Text, seen: S
       and (old db).cases.row(id) is some(stored)
       and record.has_every_vote(old db, id, stored)
       and seen.value == cases.seats(old db, user, id, stored))
-  claim if succeeds { db.cases.row(id)?.stage == :closed(tx.now) }
+  claim if succeeds { db.cases.row(id)?.stage == record.ending(old db, id, tx.now) }
   claim db.cases.differs_only_at(old db.cases, id)
 
   saved = own_open_case(db, user, id, tx.now)
@@ -53,7 +54,7 @@ export mutation close(user: User, edit db: State, edit tx: Tx, id: Text, seen: S
     fail calls.invalid("You can't close early until every sitting judge has voted.")
   }
 
-  db.cases.put(id, Case { ..saved, stage: :closed(tx.now) })
+  close_at(edit db, id, saved, tx.now)
 }
 
 // Ends a case without counting it.
@@ -73,13 +74,18 @@ pub fn close_when_due() {
 
 fn close_due_case(edit db: State, edit tx: Tx, id: Str) {
   claim if (old db).cases.row(id)?.stage is some(:open(due)) and due <= tx.now {
-    db.cases.row(id)?.stage == :closed(due)
+    db.cases.row(id)?.stage == record.ending(old db, id, due)
   }
 
   saved = db.cases.get(id) else panic("a case that's due is there")
   if saved.stage is :open(closes_at) and closes_at <= tx.now {
-    db.cases.put(id, Case { ..saved, stage: :closed(closes_at) })
+    close_at(edit db, id, saved, closes_at)
   }
+}
+
+fn close_at(edit db: State, id: Str, saved: Case, at: Moment) {
+  stage: Stage = if db.count_sitting(id, saved) >= quorum { :closed(at) } else { :no_quorum(at) }
+  db.cases.put(id, Case { ..saved, stage })
 }
 
 fn own_open_case(db: State, user: User, id: Str, now: Moment) -> Case {
@@ -92,7 +98,7 @@ pub fn check_takes_votes(saved: Case, now: Moment) {
   if saved.takes_votes(now) { return }
   fail calls.invalid(match saved.stage {
     :draft => "Voting hasn't opened on this case yet."
-    :open(_) | :closed(_) => "Voting on this case has closed."
+    :open(_) | :closed(_) | :no_quorum(_) => "Voting on this case has closed."
     :withdrawn(_) => "The clerk has withdrawn this case."
   })
 }

@@ -1,7 +1,7 @@
 // One case, as its clerk or one of its judges sees it.
 import icons { Icon }
 import locale
-import ../../share/setup { Setup }
+import ../../share/setup { Setup, quorum }
 import ../../src/case { Stage }
 import ../../src/cases { CaseFile }
 import ./ballot_form { BallotForm, JudgeDesk }
@@ -21,7 +21,7 @@ view CaseScreen(id: Text) at "/cases/{id}" in Shell {
       <p class="row byline"><StageLine stage={@file.stage}/><span>"Clerk: {@file.clerk}"</span></p>
     </hgroup>
     <div class="row screen-only">
-      if @file.may_run and @file.stage is :closed(_) | :withdrawn(_) {
+      if @file.may_run and @file.stage is :closed(_) | :withdrawn(_) | :no_quorum(_) {
         <a class="button ghost" href="/cases/{id}/copy">
           <Icon name={icons.files}/>"Set out again"
         </a>
@@ -53,6 +53,10 @@ view StageLine(stage: Stage) {
       <span class="badge">"Closed"</span>
       <span>{locale.date_time(at)}</span>
     }
+    :no_quorum(at) => {
+      <span class="badge">"No quorum"</span>
+      <span>{locale.date_time(at)}</span>
+    }
     :withdrawn(at) => {
       <span class="badge">"Withdrawn"</span>
       <span>{locale.date_time(at)}</span>
@@ -62,6 +66,20 @@ view StageLine(stage: Stage) {
 
 // A case whose votes haven't been unsealed.
 view Hearing(file: CaseFile) {
+  live sitting = file.seats.count(seat => seat.standing is not :aside)
+
+  if file.stage is :open(_) and @sitting < quorum {
+    <p class="alert warning" role="status">
+      <Icon name={icons.triangle_alert}/>
+      "Fewer than two judges are sitting, so this case can't be decided. When it closes, it will end with no quorum."
+    </p>
+  }
+  if file.stage is :no_quorum(_) {
+    <p class="alert">
+      <Icon name={icons.lock}/>
+      "This case closed with fewer than two judges sitting. Nothing was counted or awarded, and any vote stays sealed."
+    </p>
+  }
   if file.stage is :withdrawn(_) {
     <p class="alert">
       <Icon name={icons.lock}/>

@@ -5,6 +5,7 @@ import locale
 import router
 import widgets/dialog
 import widgets/toasts
+import ../../share/setup { quorum }
 import ../../src/cases { CaseFile, Seat }
 import ../../src/drafts
 import ../../src/voting
@@ -55,11 +56,8 @@ pub view VotingDesk(file: CaseFile, closes_at: Moment) {
   action close(take seats: List<Seat>) {
     skip if running
 
-    if await dialog.confirm(
-      "Close the voting?",
-      detail: "Every vote will be shown to you and the panel, and none can change.",
-      accept: "Close and unseal",
-    ) {
+    (detail, accept) = closing_words(seats.count(seat => seat.standing is not :aside) >= quorum)
+    if await dialog.confirm("Close the voting?", detail: detail, accept: accept) {
       // allow(unchecked-edit): votes are meant to keep arriving while the clerk watches.
       await Server.voting.close(file.id, Seen.of(seats))
     }
@@ -105,6 +103,11 @@ pub view VotingDesk(file: CaseFile, closes_at: Moment) {
   if @is_moving {
     <ClosingTimeDialog id={file.id} closes_at={closes_at} on.close={@is_moving = false}/>
   }
+}
+
+table closing_words(has_quorum: Bool) -> (Str, Str) {
+  true  => ("Every vote will be shown to you and the panel, and none can change.", "Close and unseal")
+  false => ("Nothing will be counted or awarded, and any vote will stay sealed.", "Close with no quorum")
 }
 
 view ClosingTimeDialog(id: Text, closes_at: Moment, on.close) {

@@ -71,6 +71,7 @@ table status_look(status: Status) -> (Str, Literal) {
   :dismissed => ("Dismissed", "danger")
   :undecided => ("No majority", "")
   :clash     => ("Counts clash", "warning")
+  :no_quorum => ("No quorum", "")
   :withdrawn => ("Withdrawn", "")
 }
 

@@ -1,18 +1,22 @@
 // Who sits on a case, and who has voted.
 import avatar { Avatar }
 import icons { Icon }
+import ../../share/setup { quorum }
 import ../../src/cases { CaseFile, Seat }
 
 pub view PanelCard(file: CaseFile) {
   live is_open = file.stage is :open(_)
   live voted = file.seats.count(seat => seat.standing is :voted)
   live sitting = file.seats.count(seat => seat.standing is not :aside)
+  live lacks_quorum = file.stage is :open(_) | :no_quorum(_) and @sitting < quorum
 
   <section class="card stack panel">
     <hgroup>
       <h2>"The panel"</h2>
       if @sitting == 0 {
         <p>"Nobody is sitting."</p>
+      } else if @lacks_quorum {
+        <p>"{@sitting} sitting, and a quorum is {quorum}."</p>
       } else {
         <p>"{@sitting} sitting, so a majority is {@sitting / 2 + 1}."</p>
       }
@@ -32,7 +36,12 @@ pub view PanelCard(file: CaseFile) {
     if @is_open {
       <progress aria-label="Votes cast" value={@voted} max={max(@sitting, 1)}></progress>
       <p class="muted">
-        "{@voted} of {@sitting} voted. Nobody can see how until closing, not even the clerk."
+        "{@voted} of {@sitting} voted. "
+        if @lacks_quorum {
+          "Any vote stays sealed for good."
+        } else {
+          "Nobody can see how until closing, not even the clerk."
+        }
       </p>
     }
   </section>
