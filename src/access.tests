@@ -127,7 +127,11 @@ fn set_out_cases(
     )
     _ = judge.send(casting(id, vote))
     _ = other.send(casting(id, sheet("ny")))
-    if not has_quorum { judge.send(Server.ballots.step_aside(id)) }
+    if not has_quorum {
+      judge.send(Server.ballots.step_aside(id, is_warned: true))
+      other.send(Server.ballots.step_aside(id))
+    }
+
     if is_closed {
       clerk.send(Server.voting.close(id, Seen.of(clerk.send(Server.cases.file(id)).seats)))
     }

@@ -2,7 +2,7 @@
 import calls { Edit, Seen }
 import server/backend { Tx, User }
 import server/private_rows { Private }
-import ../share/setup { Setup }
+import ../share/setup { Setup, quorum }
 import ../share/vote { Amount, Answer, Note, Vote, allows }
 import ./access
 import ./case { Ballot, Case }
@@ -52,13 +52,28 @@ export mutation take_back(user: User, edit db: State, edit tx: Tx, id: Text, see
   db.ballots.remove((id, tx.user_id))
 }
 
-// The judge no longer sits, so a majority is then more than half of the rest.
-export mutation step_aside(user: User, edit db: State, edit tx: Tx, id: Text) {
-  claim succeeds == record.may_vote(old db, id, user.id, tx.now)
+// The judge no longer sits, so a majority is then more than half of the rest. `is_warned` is
+// whether they were told that this leaves no quorum, which a screen misses if another judge has
+// just left.
+export mutation step_aside(
+  user: User,
+  edit db: State,
+  edit tx: Tx,
+  id: Text,
+  is_warned: Bool = false,
+) {
+  claim succeeds
+    == (record.may_vote(old db, id, user.id, tx.now)
+      and (old db).cases.row(id) is some(stored)
+      and (is_warned or record.sitting(old db, id, stored).size != 2))
   claim if succeeds { db.recusals.has((id, tx.user_id)) }
   claim db.ballots.differs_only_at(old db.ballots, (id, tx.user_id))
 
-  _ = case_to_vote_on(db, user, id, tx.now)
+  saved = case_to_vote_on(db, user, id, tx.now)
+  if db.count_sitting(id, saved) == quorum and not is_warned {
+    fail calls.invalid("Stepping aside would now leave no quorum. Try again if you still mean to.")
+  }
+
   db.ballots.remove((id, tx.user_id))
   db.recusals.insert((id, tx.user_id), tx.now)
 }

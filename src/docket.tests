@@ -61,7 +61,7 @@ test "a case waits for each judge until they vote, and then for its clerk"
     expect cy.has_text(css(".waiting"), "1 of 2 voted") and cy.is_visible("Cast your vote")
     expect not cy.is_visible("Set out a case")
 
-    here.judges[1].send(Server.ballots.step_aside(id))
+    here.judges[1].send(Server.ballots.step_aside(id, is_warned: true))
     wait(3s)
     expect ann.is_visible("Ready to close") and cy.count(css(".waiting a")) == 0
     expect bo.count(css(".waiting a")) == 0

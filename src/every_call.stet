@@ -20,7 +20,7 @@ pub type Mutation =
   | withdraw(id: Text)
   | cast(id: Text, change: Edit<Sheet>)
   | take_back(id: Text, seen: Seen<Sheet>)
-  | step_aside(id: Text)
+  | step_aside(id: Text, is_warned: Bool)
 
 pub type Reply =
   | done
@@ -56,7 +56,7 @@ fn run(call: Mutation, user: User, edit db: State, edit tx: Tx) -> Reply {
     :withdraw(id) => voting.withdraw(user, edit db, edit tx, id)
     :cast(id, change) => return :sheet(ballots.cast(user, edit db, edit tx, id, change))
     :take_back(id, seen) => ballots.take_back(user, edit db, edit tx, id, seen)
-    :step_aside(id) => ballots.step_aside(user, edit db, edit tx, id)
+    :step_aside(id, is_warned) => ballots.step_aside(user, edit db, edit tx, id, is_warned)
   }
 
   :done

@@ -5,7 +5,7 @@ import icons { Icon }
 import router
 import widgets/dialog
 import widgets/toasts
-import ../../share/setup { Setup }
+import ../../share/setup { Setup, quorum }
 import ../../share/vote { Answer, allows }
 import ../../src/ballots { Sheet }
 import ./words
@@ -127,7 +127,7 @@ view Conclusion(conclusion: Answer?) {
 }
 
 // The two ways for a judge to have no vote counted.
-pub view JudgeDesk(id: Text, sheet: Sheet) {
+pub view JudgeDesk(id: Text, sheet: Sheet, sitting: Int) {
   live decision = calls.deciding_on(sheet)
 
   action take_back() {
@@ -139,17 +139,18 @@ pub view JudgeDesk(id: Text, sheet: Sheet) {
     }
   }
 
-  action step_aside() {
+  action step_aside(leaves_no_quorum: Bool) {
     skip if running
 
     detail = "You'll no longer sit on it, and any vote of yours is discarded. This can't be undone."
+    warning = "That will leave no quorum, so the case can't be decided."
     if await dialog.confirm(
       "Step aside from this case?",
-      detail: detail,
+      detail: if leaves_no_quorum { "{warning} {detail}" } else { detail },
       accept: "Step aside for good",
       is_destructive: true,
     ) {
-      await Server.ballots.step_aside(id)
+      await Server.ballots.step_aside(id, is_warned: leaves_no_quorum)
     }
   }
 
@@ -157,6 +158,6 @@ pub view JudgeDesk(id: Text, sheet: Sheet) {
     if not sheet.answers.has(none) {
       <button class="link" on.click={take_back()}>"Take back my vote"</button>
     }
-    <button class="link" on.click={step_aside()}>"Step aside"</button>
+    <button class="link" on.click={step_aside(sitting == quorum)}>"Step aside"</button>
   </div>
 }

@@ -101,7 +101,9 @@ view Hearing(file: CaseFile) {
         <VotingDesk file={file} closes_at={closes_at}/>
       }
       <PanelCard file={file}/>
-      if file.sheet is some(sheet) { <JudgeDesk id={file.id} sheet={sheet}/> }
+      if file.sheet is some(sheet) {
+        <JudgeDesk id={file.id} sheet={sheet} sitting={@sitting}/>
+      }
     </aside>
   </div>
 }
