@@ -45,7 +45,8 @@ test "an account agrees with a plain model, and never changes a closed case" (st
     here.judge_ids.push(id_of(admin, "quinn"))
     case_id = here.open()
     here.wait_out(case_id)
-    closed = here.file(case_id)
+    (closed, open_id) = (here.file(case_id), here.open())
+    var locked_out = List<Text>()
 
     for step in steps {
       since = checkpoint()
@@ -104,6 +105,13 @@ test "an account agrees with a plain model, and never changes a closed case" (st
       expect listed?.name == model?.name.name and listed?.role == model?.role
       expect listed?.is_disabled == model?.is_disabled
       expect here.file(case_id) == closed
+
+      // A new invitation makes a new account, which has no seat.
+      if model?.id != here.judge_ids[1] or model?.is_disabled == true {
+        locked_out = [here.judge_ids[1]]
+      }
+
+      expect here.file(open_id).locked_out == locked_out
     }
 
     for password in Password.all {

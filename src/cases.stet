@@ -6,6 +6,7 @@ import ./account
 import ./ballots { Sheet }
 import ./case { Case, Stage }
 import ./judgment { Judgment }
+import ./lockouts
 import ./record
 import ./state { State }
 
@@ -13,13 +14,15 @@ pub type Standing = awaited | voted | aside
 
 pub data Seat { key id: Text, name: Text, standing: Standing, is_mine: Bool }
 
-// `sheet` is the user's own vote, which is there while they may cast or change it.
+// `sheet` is the user's own vote, which is there while they may cast or change it. `locked_out` has
+// the ids of the judges who were locked out during the voting.
 pub data CaseFile {
   id: Text,
   setup: Setup,
   stage: Stage,
   clerk: Text,
   seats: List<Seat>,
+  locked_out: List<Text>,
   may_run: Bool,
   sheet: Sheet?,
   judgment: Judgment?,
@@ -33,6 +36,11 @@ export query file(user: User, db: State, id: Text) -> CaseFile {
       and result.clerk == record.name(db, stored.clerk_id)
       and result.seats.map(seat => seat.id) == stored.setup.panel
       and (every seat in result.seats { is_faithful(seat, db, id) })
+  }
+
+  claim if succeeds and db.cases.row(id) is some(stored) {
+    result.locked_out
+      == stored.setup.panel.filter(judge_id => record.was_locked_out(db, id, judge_id))
   }
 
   // A judge's form holds the vote that they've saved, and is blank if there's none.
@@ -60,6 +68,7 @@ export query file(user: User, db: State, id: Text) -> CaseFile {
     stage: saved.stage,
     clerk: account.name_of(db, saved.clerk_id),
     seats: panel,
+    locked_out: lockouts.on_case(db, id, saved),
     may_run: access.may_run(user, saved),
     sheet: if may_vote { ballots.own_sheet(db, user, id, saved.setup) } else { none },
     judgment: judgment.of(db, user, id, saved),

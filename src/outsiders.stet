@@ -13,7 +13,7 @@ import ./secrecy { reply }
 import ./state { State }
 
 // The two have the same names, and agree on each case that this person has a part in. Any other
-// case, with its votes and recusals, may be anything in each, or not be there at all.
+// case, with its votes, recusals and lockouts, may be anything in each, or not be there at all.
 spec fn look_alike(first: State, second: State, user_id: Str) -> Bool {
   identical(first.names, second.names) and every id: Text {
     if record.has_part_in(first, id, user_id) or record.has_part_in(second, id, user_id) {
@@ -26,6 +26,7 @@ spec fn agree_on(first: State, second: State, id: Str) -> Bool {
   identical(first.cases.row(id), second.cases.row(id)) and every judge_id: Text {
     identical(first.ballots.row((id, judge_id)), second.ballots.row((id, judge_id)))
       and identical(first.recusals.row((id, judge_id)), second.recusals.row((id, judge_id)))
+      and identical(first.lockouts.row((id, judge_id)), second.lockouts.row((id, judge_id)))
   }
 }
 

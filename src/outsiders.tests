@@ -5,7 +5,7 @@ import ./access { try_to_open }
 import ./account { signed_in }
 import ./court { casting, court, ferry_case, sheet }
 import ./main { play }
-import ./people { invited }
+import ./people { id_of, invited }
 import ./ballots
 
 with scenarios
@@ -41,6 +41,22 @@ test "someone with no part in a case can't tell that it has closed, or on what v
       () => here.clerk.post_call(closing),
     )
     try_to_take_part(id, outsiders)
+  })
+}
+
+test "an admin who locks a judge out can't tell that they sit on a case" {
+  set_time_limit(5m)
+  two_worlds.run(play, worlds => {
+    var here = court(["Bo"])
+    admin = signed_in("admin")
+    admin.send(Server.people.invite("Quinn", "quinn@example.com", :judge))
+    here.judge_ids.push(id_of(admin, "Quinn"))
+    id = here.draft()
+    opening = Server.drafts.open(id, Seen.of(ferry_case(here.judge_ids)), Clock.now() + 24h)
+    _ = worlds.secretly(owner: here.clerk, outsiders: [admin], () => here.clerk.post_call(opening))
+    admin.send(Server.people.set_disabled(here.judge_ids[0], true))
+    admin.send(Server.people.withdraw(here.judge_ids[1]))
+    try_to_take_part(id, [admin])
   })
 }
 

@@ -13,6 +13,8 @@ import server/password_reset
 import ./account
 import ./account { UserName }
 import ./account_mail
+import ./lockouts
+import ./record
 import ./roles
 import ./roles { Role }
 import ./state { database, State }
@@ -101,11 +103,13 @@ fn as_shown(name: Str) -> Text { unicode.words(unicode.nfc(name)).join(" ") }
 
 // Removes someone who hasn't accepted, which ends their link and frees their address. Their name
 // stays, since it may be on a panel.
-export mutation withdraw(staff: Staff, edit _db: State, edit tx: Tx, id: Text) {
+export mutation withdraw(staff: Staff, edit db: State, edit tx: Tx, id: Text) {
   claim if succeeds { staff.role >= Role.admin.rank() }
+  claim if succeeds { record.adds_lockout(old db, db, id, tx.now) }
 
   roles.check_at_least(staff.role, :admin)
   members.withdraw_invitation(edit tx, id, members.as_staff(staff), database)
+  lockouts.note(edit db, id, tx.now)
 }
 
 export mutation set_role(staff: Staff, edit _db: State, edit tx: Tx, id: Text, role: Role) {
@@ -118,16 +122,19 @@ export mutation set_role(staff: Staff, edit _db: State, edit tx: Tx, id: Text, r
 // For someone who has left. They're signed out and can't sign in, and their rows stay.
 export mutation set_disabled(
   staff: Staff,
-  edit _db: State,
+  edit db: State,
   edit tx: Tx,
   id: Text,
   is_disabled: Bool,
 ) {
   claim if succeeds { staff.role >= Role.admin.rank() }
+  claim if succeeds and is_disabled { record.adds_lockout(old db, db, id, tx.now) }
+  claim is_disabled or identical(db, old db)
 
   roles.check_at_least(staff.role, :admin)
   if is_disabled {
     members.disable(edit tx, id, members.as_staff(staff), database)
+    lockouts.note(edit db, id, tx.now)
   } else {
     members.enable(edit tx, id, members.as_staff(staff), database)
   }

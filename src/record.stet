@@ -27,6 +27,21 @@ pub spec fn may_vote(db: State, id: Str, judge_id: Str, now: Moment) -> Bool {
     and db.recusals.row((id, judge_id)) is none
 }
 
+pub spec fn was_locked_out(db: State, id: Str, judge_id: Str) -> Bool {
+  db.lockouts.row((id, judge_id)) is not none
+}
+
+// Whether this judge's lockout has been put on just the cases in which they could have voted.
+pub spec fn adds_lockout(before: State, after: State, locked_id: Str, now: Moment) -> Bool {
+  every id: Text {
+    every judge_id: Text {
+      was_locked_out(after, id, judge_id)
+        == (was_locked_out(before, id, judge_id)
+          or (judge_id == locked_id and may_vote(before, id, judge_id, now)))
+    }
+  }
+}
+
 pub spec fn may_run(db: State, id: Str, user: User) -> Bool {
   user.role >= Role.clerk.rank() and db.cases.row(id)?.clerk_id == user.id
 }

@@ -116,10 +116,12 @@ spec fn differ_only_in_vote(call: Mutation, other_call: Mutation, id: Str) -> Bo
 }
 
 spec fn differ_only_in_ballot(first: State, second: State, key: (Text, Text)) -> Bool {
-  State { names, cases, ballots, recusals } = first  // A new table won't compile until it's here.
+  // A new table won't compile until it's here.
+  State { names, cases, ballots, recusals, lockouts } = first
   identical(names.contents(), second.names.contents())
     and identical(cases.contents(), second.cases.contents())
     and identical(recusals.contents(), second.recusals.contents())
+    and identical(lockouts.contents(), second.lockouts.contents())
     and ballots.differs_only_at(second.ballots, key)
 }
 

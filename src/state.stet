@@ -23,6 +23,9 @@ pub type State {
 
   // When each judge who has stepped aside did so, by case and judge.
   pub recusals: store.Table<(Text, Text), Moment> = store.Table(),
+
+  // When each judge was first found to be locked out during the voting, by case and judge.
+  pub lockouts: store.Table<(Text, Text), Moment> = store.Table(),
 }
 
 pub State is store.Tables
@@ -47,7 +50,7 @@ pub State is saved_state.Stored {
   // This runs after every change, whichever mutation, job or sign-up made it. If a rule is broken,
   // nothing is saved. state.tests breaks each one on purpose.
   fn rules(before: State, after: State, edit tx: saved_state.Tx) {
-    State { names, cases, ballots, recusals } = after
+    State { names, cases, ballots, recusals, lockouts } = after
     is_clerk = tx.role >= Role.clerk.rank()
 
     only_own_name = names.all_changes(before.names, (member_id, _, _) => member_id == tx.user_id)
@@ -160,6 +163,14 @@ pub State is saved_state.Stored {
     leaves_no_vote = recusals.all_changes(before.recusals, (key, _, _) => not ballots.has(key))
     kept_no_vote = tx.keeps_rule("a judge who steps aside leaves no vote behind", leaves_no_vote)
     proved require kept_no_vote
+
+    during_voting = lockouts.all_changes(before.lockouts, ((id, judge_id), old_row, _) => {
+      old_row is none and before.may_vote(id, judge_id, tx.now)
+    })
+
+    kept_during_voting =
+      tx.keeps_rule("a lockout is a sitting judge's, noted in time and for good", during_voting)
+    proved require kept_during_voting
   }
 }
 
@@ -167,7 +178,7 @@ pub fn State.count_sitting(self, id: Str, case: Case) -> Size {
   case.setup.panel.count(judge_id => not @recusals.has((id, judge_id)))
 }
 
-fn State.may_vote(self, id: Str, judge_id: Str, now: Moment) -> Bool {
+pub fn State.may_vote(self, id: Str, judge_id: Str, now: Moment) -> Bool {
   case = @cases.get(id) else return false
   case.takes_votes(now) and case.setup.panel.has(judge_id) and not @recusals.has((id, judge_id))
 }

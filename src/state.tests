@@ -36,6 +36,7 @@ fn sample_state() -> State {
   sample.recusals.insert(("open", "di"), start)
   sample.recusals.insert(("ready", "di"), start)
   put_vote(edit sample, "ready", "cy", [:no, :no])
+  sample.lockouts.insert(("open", "bo"), start)
   sample.names.insert("cy", "Cy")
   sample
 }
@@ -187,4 +188,16 @@ test "a judge who steps aside leaves no vote behind" {
     current.recusals.put(("open", "bo"), start)
     current.ballots.remove(("open", "bo"))
   })
+}
+
+test "a lockout is a sitting judge's, noted in time and for good" {
+  admin = Role.admin.rank()
+  expect is_allowed("ed", admin, current => current.lockouts.put(("open", "cy"), start))
+  expect not is_allowed("ed", admin, current => current.lockouts.remove(("open", "bo")))
+  for other in ["ann", "di", "ed"] {
+    expect not is_allowed("ed", admin, current => current.lockouts.put(("open", other), start))
+  }
+
+  id = each("draft", "due", "closed", "withdrawn", "no quorum")
+  expect not is_allowed("ed", admin, current => current.lockouts.put((id, "bo"), start))
 }

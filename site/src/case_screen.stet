@@ -32,7 +32,7 @@ view CaseScreen(id: Text) at "/cases/{id}" in Shell {
     </div>
   </header>
   if @file.judgment is some(decided) {
-    <Result setup={@file.setup} decided={decided}/>
+    <Result setup={@file.setup} decided={decided} locked_out={@file.locked_out}/>
     <div class="with-aside">
       <FactsCard setup={@file.setup}/>
       <PanelCard file={@file}/>

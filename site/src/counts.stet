@@ -33,10 +33,10 @@ table explanation(by_question: Outcome, by_judge: Outcome) -> Str {
   _          | _          => "The outcome and its reasons command the same majority."
 }
 
-pub view Counts(setup: Setup, decided: Judgment) {
+pub view Counts(setup: Setup, decided: Judgment, locked_out: List<Text> = []) {
   <div class="counts">
     <ByQuestion setup={setup} decided={decided}/>
-    <ByJudge needs={setup.needs} decided={decided}/>
+    <ByJudge needs={setup.needs} decided={decided} locked_out={locked_out}/>
   </div>
 }
 
@@ -72,7 +72,7 @@ view Finding(at: Size, division: Division, opinions: List<Opinion>) {
   </p>
 }
 
-view ByJudge(needs: Needs, decided: Judgment) {
+view ByJudge(needs: Needs, decided: Judgment, locked_out: List<Text>) {
   live sides: List<Answer?> = [:yes, :no, none]
 
   <section class="card stack by-judge">
@@ -87,7 +87,7 @@ view ByJudge(needs: Needs, decided: Judgment) {
           <div class="finding">
             <p class="question">{side_label(side)}</p>
             <p class="holding">
-              if judges.is_empty() { "Nobody" } else { {names(judges)} }
+              if judges.is_empty() { "Nobody" } else { {names(judges, locked_out)} }
             </p>
           </div>
         </li>
@@ -109,4 +109,8 @@ view CountHeading(title: Str, outcome: Outcome) {
   </div>
 }
 
-fn names(opinions: [Opinion]) -> Text { locale.list(opinions.map(it => it.judge)) }
+fn names(opinions: [Opinion], locked_out: [Text] = []) -> Text {
+  locale.list(opinions.map(it => {
+    if locked_out.has(it.id) { "{it.judge} (locked out during the voting)" } else { it.judge }
+  }))
+}

@@ -28,6 +28,9 @@ pub view PanelCard(file: CaseFile) {
           <span class="name">
             {seat.name}
             if seat.is_mine { <span class="muted">" (you)"</span> }
+            if file.locked_out.has(seat.id) {
+              <small class="warning lockout">"Locked out during the voting"</small>
+            }
           </span>
           if @is_open or seat.standing is :aside { <Standing seat={seat}/> }
         </li>

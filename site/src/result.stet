@@ -6,10 +6,10 @@ import ./award_card { AwardCard }
 import ./counts { Counts, Verdict }
 import ./vote_grid { VoteGrid }
 
-pub view Result(setup: Setup, decided: Judgment) {
+pub view Result(setup: Setup, decided: Judgment, locked_out: List<Text>) {
   <div class="stack result">
     <Verdict counted={decided.tally}/>
-    <Counts setup={setup} decided={decided}/>
+    <Counts setup={setup} decided={decided} locked_out={locked_out}/>
     if not decided.opinions.is_empty() {
       <section class="card stack">
         <h2>"Every vote"</h2>

@@ -1,0 +1,20 @@
+// Putting it on a case that one of its judges couldn't sign in while it took votes.
+import ./case { Case }
+import ./record
+import ./state { State }
+
+// Call this in the change that locks the judge out. It returns nothing and can't fail, so it tells
+// the admin nothing about the judge's cases.
+pub fn note(edit db: State, judge_id: Str, now: Moment) fails nothing {
+  claim record.adds_lockout(old db, db, judge_id, now)
+
+  for id in db.cases.all_with_key(it => it.person, judge_id).keys() {
+    if db.may_vote(id, judge_id, now) and not db.lockouts.has((id, judge_id)) {
+      db.lockouts.insert((id, judge_id), now)
+    }
+  }
+}
+
+pub fn on_case(db: State, id: Str, saved: Case) -> List<Text> {
+  saved.setup.panel.filter(judge_id => db.lockouts.has((id, judge_id)))
+}
