@@ -1,7 +1,8 @@
 // Putting it on a case that one of its judges couldn't sign in while it took votes.
+import server/rules
 import ./case { Case }
 import ./record
-import ./state { State }
+import ./state { State, database }
 
 // Call this in the change that locks the judge out. It returns nothing and can't fail, so it tells
 // the admin nothing about the judge's cases.
@@ -13,6 +14,16 @@ pub fn note(edit db: State, judge_id: Str, now: Moment) fails nothing {
       db.lockouts.insert((id, judge_id), now)
     }
   }
+}
+
+// Earlier releases noted no lockouts, so a start notes those that are still in force. A withdrawn
+// invitation leaves a name with no account.
+pub fn note_those_in_force() {
+  database.change(rules.no_caller(), (db, tx) => {
+    for person_id in db.names.all().keys() {
+      if tx.members.get(person_id)?.disabled != false { note(edit db, person_id, tx.now) }
+    }
+  })
 }
 
 pub fn on_case(db: State, id: Str, saved: Case) -> List<Text> {

@@ -1,5 +1,7 @@
 import test_tabs { css }
-import server/scenarios { becomes_true, wait }
+import server/members
+import server/saved_state
+import server/scenarios { becomes_true, kill, main_host, start, wait }
 import ./account { signed_in }
 import ./ballots
 import ./court { Court, casting, court, sheet }
@@ -87,5 +89,38 @@ test "a call that locks nobody out leaves no mark" {
     expect here.clerk.send(Server.people.set_disabled(here.judge_ids[2], true)) fails e
       and e.kind is :forbidden
     expect locked_out(here, id).is_empty()
+  })
+}
+
+test "a start notes the lockouts that an earlier release left in force, on open cases alone" {
+  play(() => {
+    var here = court(["Bo", "Cy"])
+    for name in ["Quinn", "Rex"] {
+      here.clerk.send(Server.people.invite(name, "{name.lower_ascii()}@example.com", :judge))
+      here.judge_ids.push(id_of(here.clerk, name))
+    }
+
+    earlier = here.open()
+    here.wait_out(earlier)
+    (closed, id) = (here.file(earlier), here.open())
+    kill()
+    main_host().run_function(() => {
+      with saved_state.Store = database.open(state.store_options) {
+        database.change(rules.no_caller(), (_, tx) => {
+          members.disable(edit tx, here.judge_ids[1], members.allowed_by_app(), database)
+          members.withdraw_invitation(
+            edit tx,
+            here.judge_ids[2],
+            members.allowed_by_app(),
+            database,
+          )
+        })
+
+        database.close()
+      }
+    })
+
+    start([])
+    expect locked_out(here, id) == ["Cy", "Quinn"] and here.file(earlier) == closed
   })
 }
