@@ -91,6 +91,14 @@ test "a reason that half of the judges endorse isn't the majority's" {
   })
 }
 
+test "two yeses and a no, of four, don't read as a majority for no" {
+  play(() => {
+    tab = result_of(:all_of, ["Bo", "Cy", "Di", "Ed"], [sheet("yy"), sheet("yy"), sheet("nn")])
+    expect tab.texts(css(".majority"))
+      == List.filled(2, "No majority 2 said yes and 1 said no, of 4")
+  })
+}
+
 test "a case that closes with no votes decides nothing" {
   play(() => {
     tab = result_of(:all_of, ["Bo", "Cy"], [])
