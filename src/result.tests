@@ -99,6 +99,38 @@ test "two yeses and a no, of four, don't read as a majority for no" {
   })
 }
 
+// The first n voters say yes to the question at position n, so one case has every split of its
+// voters. One more judge steps aside, and isn't among those sitting.
+test "however a bench divides, the table gives each answer its own number" {
+  sitting = each(2..=5)
+  voters = each(0..=sitting)
+  play(() => {
+    here = court(["Bo", "Cy", "Di", "Ed", "Flo", "Gus"][..sitting + 1])
+    questions = List.filled_by(voters + 1, at => Question { id: at, text: "Q{at}?" })
+    setup = Setup { ..ferry_case(here.judge_ids), questions }
+    id = here.clerk.send(Server.drafts.create(setup))
+    here.clerk.send(Server.drafts.open(id, Seen.of(setup), Clock.now() + 1h))
+    here.judges[sitting].send(Server.ballots.step_aside(id))
+    for at, judge in here.judges[..voters] {
+      vote = sheet("n".repeat(at + 1).pad_end(questions.size, 'y'))
+      _ = judge.send(Server.ballots.cast(id, Edit.of(sheet("-".repeat(questions.size)), vote)))
+    }
+
+    here.wait_out(id)
+    shown = here.clerk.open_tab("/cases/{id}").texts(css(".majority"))
+    for yes in 0..=voters {
+      no = voters - yes
+      if 2 * yes > sitting {
+        expect shown[yes] == "Yes {yes}–{no}"
+      } else if 2 * no > sitting {
+        expect shown[yes] == "No {no}–{yes}"
+      } else {
+        expect shown[yes] == "No majority {yes} said yes and {no} said no, of {sitting}"
+      }
+    }
+  })
+}
+
 test "a case that closes with no votes decides nothing" {
   play(() => {
     tab = result_of(:all_of, ["Bo", "Cy"], [])
