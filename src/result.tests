@@ -85,7 +85,8 @@ test "a reason that half of the judges endorse isn't the majority's" {
     expect tab.is_visible("Most judges agree on the outcome, but no reason for it has a majority.")
     expect tab.texts(css(".outcome")) == ["No majority", "Dismissed"]
     expect tab.texts(css("tbody tr:first-child .mark")) == ["Yes", "No", "No", "No vote"]
-    expect tab.texts(css(".majority")) == ["No majority 2–1", "No majority 2–1"]
+    expect tab.texts(css(".majority"))
+      == List.filled(2, "No majority 1 said yes and 2 said no, of 4")
     expect tab.texts(css(".by-question .holding"))[0]
       == "No majority with 1 for and 2 against, of 4"
   })

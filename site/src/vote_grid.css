@@ -8,3 +8,4 @@ button:hover .mark { outline: 1px solid var(--tone) }
 .majority, .outcomes { color: var(--muted-foreground) }
 .majority strong, .outcomes strong { color: var(--tone) }
 .outcomes { display: grid }
+.split-vote { display: block; white-space: normal }

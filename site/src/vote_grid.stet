@@ -39,7 +39,7 @@ pub view VoteGrid(
       } else if field == "label" {
         <Label line={line}/>
       } else if line.question is some(at) {
-        if decided.tally.questions.get(at) is some(division) { <Majority division={division}/> }
+        if decided.tally.questions.get(at) is some(division) { <Majority division={division} sitting={decided.tally.sitting}/> }
       } else {
         <Outcomes counted={decided.tally}/>
       }
@@ -89,10 +89,14 @@ view Mark(given: Answer?, yes: Str = "Yes", no: Str = "No") {
   }
 }
 
-view Majority(division: Division) {
+view Majority(division: Division, sitting: Size) {
   <span class="majority tone-{division.majority?.name else "none"}">
     <strong>{words.answer(division.majority)}</strong>
-    " {max(division.yes, division.no)}–{min(division.yes, division.no)}"
+    if division.majority is none {
+      " " <small class="split-vote">"{division.yes} said yes and {division.no} said no, of {sitting}"</small>
+    } else {
+      " {max(division.yes, division.no)}–{min(division.yes, division.no)}"
+    }
   </span>
 }
 
