@@ -170,6 +170,23 @@ test "the largest panel decides the longest case" {
   })
 }
 
+const nine_names: [Str] = [
+  "Amara", "Benedict", "Charlotte", "Devendra", "Elena", "Farid", "Grace", "Hugo", "Ines",
+]
+
+test "nine judges and the majorities fit a window 1280 wide" {
+  set_time_limit(2m)
+
+  // These give the widest votes, and the widest majorities.
+  votes = each(List.filled(9, sheet("nn")), List.filled(4, sheet("yn")))
+  play(() => {
+    tab = result_of(:all_of, nine_names, votes)
+    tab.resize(1280, 900)
+    expect not tab.overflows_horizontally(css("html, .vote-grid, .vote-grid td"))
+    expect tab.texts(css(".vote-grid th")).join(" ") == "Question {nine_names.join(" ")} Majority"
+  })
+}
+
 test "a printout has room for the votes of nine judges" {
   set_time_limit(2m)
   play(() => {
