@@ -67,6 +67,11 @@ h1, .question, .prose, .awaited { overflow-wrap: anywhere }
   .vote-grid tr:has(.conclusions) { --row-background: var(--muted) }
 }
 
+/* A large panel's columns are drawn closer, so that nine judges fit a window 1280 wide. */
+@media screen and (min-width: 40rem) {
+  .vote-grid.crowded :is(th, td):not(:first-child) { padding-inline: .4rem .1rem }
+}
+
 @media print {
   .screen-only { display: none }
   .result { print-color-adjust: exact }

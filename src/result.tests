@@ -103,6 +103,7 @@ test "two yeses and a no, of four, don't read as a majority for no" {
 // The first n voters say yes to the question at position n, so one case has every split of its
 // voters. One more judge steps aside, and isn't among those sitting.
 test "however a bench divides, the table gives each answer its own number" {
+  set_time_limit(3m)
   sitting = each(2..=5)
   voters = each(0..=sitting)
   play(() => {

@@ -9,3 +9,10 @@ button:hover .mark { outline: 1px solid var(--tone) }
 .majority strong, .outcomes strong { color: var(--tone) }
 .outcomes { display: grid }
 .split-vote { display: block; white-space: normal }
+
+@media screen and (min-width: 40rem) {
+  :global(.crowded) .label { min-width: 11rem }
+  :global(.crowded) .mark { padding-inline: .4rem; font-size: .875rem }
+  :global(.crowded) .mark :global(svg) { display: none }
+  :global(.crowded) .outcomes { white-space: normal; min-width: 7rem }
+}

@@ -1,5 +1,6 @@
 // Every judge's answer to every question. Reading across gives the majority on a question, and
 // reading down gives a judge's conclusion.
+import browser
 import fields
 import icons { Icon }
 import extra/data_table { Column }
@@ -23,8 +24,28 @@ pub view VoteGrid(
   on.flip: (Text, Size),
 ) {
   live table = data_table.table(lines(setup), line => line.id, columns(decided))
+  var is_cut_off = false
 
-  <data_table.Table table={@table} label="Every vote" class="vote-grid pin-first">
+  // Whether it fits depends on the names, the font and the window, so it has to be measured.
+  fn watch_width(frame: Element) {
+    observer = ResizeObserver(_ => @is_cut_off = frame.scroll_width > frame.client_width)
+    observer.observe(frame)
+    if frame.query_selector("table") is some(inside) { observer.observe(inside) }
+  }
+
+  if @is_cut_off {
+    <p class="alert primary screen-only">
+      <Icon name={icons.move_horizontal}/>
+      "There's more than fits here. Scroll sideways to see all {decided.opinions.size.with_noun("judge", "judges")} and the majorities."
+    </p>
+  }
+  <data_table.Table
+    table={@table}
+    label="Every vote"
+    class="vote-grid pin-first"
+    class.crowded={decided.opinions.size > 5}
+    on.mount={watch_width(element)}
+  >
     view cell(line, field) {
       if decided.opinions.first_where(it => it.id == field) is some(opinion) {
         match line.question {
@@ -39,7 +60,9 @@ pub view VoteGrid(
       } else if field == "label" {
         <Label line={line}/>
       } else if line.question is some(at) {
-        if decided.tally.questions.get(at) is some(division) { <Majority division={division} sitting={decided.tally.sitting}/> }
+        if decided.tally.questions.get(at) is some(division) {
+          <Majority division={division} sitting={decided.tally.sitting}/>
+        }
       } else {
         <Outcomes counted={decided.tally}/>
       }
@@ -93,7 +116,10 @@ view Majority(division: Division, sitting: Size) {
   <span class="majority tone-{division.majority?.name else "none"}">
     <strong>{words.answer(division.majority)}</strong>
     if division.majority is none {
-      " " <small class="split-vote">"{division.yes} said yes and {division.no} said no, of {sitting}"</small>
+      " "
+      <small class="split-vote">
+        "{division.yes} said yes and {division.no} said no, of {sitting}"
+      </small>
     } else {
       " {max(division.yes, division.no)}–{min(division.yes, division.no)}"
     }
