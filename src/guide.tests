@@ -27,3 +27,17 @@ test "the guide has a clash of each kind, and its award follows the answers" {
     expect tab.is_visible("Award: $600")
   })
 }
+
+test "the guide says who could read a vote, and what protects a result" {
+  play(() => {
+    tab = joined("bo").open_tab("/guide")
+    for words in [
+      "whoever runs the server could read them",
+      "close early only once every sitting judge has voted",
+      "ends as “No quorum”",
+      "the case says so beside their name",
+    ] {
+      expect tab.has_text(css("main"), words)
+    }
+  })
+}

@@ -34,6 +34,7 @@ view GuideScreen() at "/guide" in Shell {
       example={if @needs is :all_of { examples.ferry } else { examples.clock }}
     />
   </tabs.Panel>
+  <Safeguards/>
 }
 
 pub view Welcome() {
@@ -57,7 +58,9 @@ view Principles() {
   <dl class="principles">
     <div>
       <dt>"Sealed until closing"</dt>
-      <dd>"Nobody sees a judge's vote before the case closes, not even the clerk."</dd>
+      <dd>
+        "The app shows nobody else a judge's vote before the case closes, not even the clerk. But votes aren't encrypted on the server's disk, so whoever runs the server could read them."
+      </dd>
     </div>
     <div>
       <dt>"More than half"</dt>
@@ -72,4 +75,30 @@ view Principles() {
       </dd>
     </div>
   </dl>
+}
+
+view Safeguards() {
+  <section class="stack">
+    <h2>"What protects a result"</h2>
+    <dl class="principles">
+      <div>
+        <dt>"Time to vote"</dt>
+        <dd>
+          "A clerk can close early only once every sitting judge has voted, and can move the closing time later but never earlier. At that time the case closes, even with votes missing. Until then the clerk can withdraw it, which unseals nothing."
+        </dd>
+      </div>
+      <div>
+        <dt>"A quorum of two"</dt>
+        <dd>
+          "If judges step aside until fewer than two are sitting, the case ends as “No quorum” when it closes. Nothing is counted or awarded, and any vote stays sealed. It can be set out again."
+        </dd>
+      </div>
+      <div>
+        <dt>"Lockouts show"</dt>
+        <dd>
+          "If an admin disables a sitting judge or withdraws their invitation during the voting, the case says so beside their name, for good. Their seat and any vote stand."
+        </dd>
+      </div>
+    </dl>
+  </section>
 }
