@@ -8,8 +8,20 @@ import ./state { State, database }
 // the admin nothing about the judge's cases.
 pub fn note(edit db: State, judge_id: Str, now: Moment) fails nothing {
   claim record.adds_lockout(old db, db, judge_id, now)
+  claim identical(db, State { ..old db, lockouts: db.lockouts })
 
-  for id in db.cases.all_with_key(it => it.person, judge_id).keys() {
+  ids = db.cases.all_with_key(it => it.person, judge_id).keys()
+  for done, id in ids {
+    invariant every case_id: Text {
+      every other_id: Text {
+        record.was_locked_out(db, case_id, other_id)
+          == (record.was_locked_out(old db, case_id, other_id)
+            or (other_id == judge_id
+              and ids[..done].has(case_id)
+              and record.may_vote(old db, case_id, judge_id, now)))
+      }
+    }
+
     if db.may_vote(id, judge_id, now) and not db.lockouts.has((id, judge_id)) {
       db.lockouts.insert((id, judge_id), now)
     }

@@ -1,6 +1,6 @@
 // Proofs that a case makes no difference to anyone who has no part in it, and that includes the
 // judges of a draft. Each makes one call in two states that look alike. Nothing calls these.
-import server/backend { Tx, User }
+import server/backend { Staff, Tx, User }
 import ./access
 import ./case { Case }
 import ./cases
@@ -8,6 +8,8 @@ import ./docket
 import ./drafts
 import ./every_call { Mutation }
 import ./judgment
+import ./lockouts
+import ./people
 import ./record
 import ./secrecy { reply }
 import ./state { State }
@@ -93,9 +95,20 @@ pub fn hides_other_cases_from_mutations(
   proved require look_alike(first, second, user.id)
   claim result
 
+  if call is :close(id, _) | :step_aside(id, _)
+      and first.cases.get(id) is some(saved)
+      and saved.is_shown_to(user.id) {
+    proof reads_alike(first, second, user, id, saved)
+  }
+
   (before, first_left) = every_call.outcome(call, user, copy first, copy tx)
   (after, second_left) = every_call.outcome(call, user, copy second, copy tx)
   prove if call is :open(_, _, _) { identical(before, after) }
+  prove if call is :update(_, _) { identical(before, after) }
+  prove if call is :close(_, _) { identical(before, after) }
+  prove if call is :step_aside(_, _) { identical(before, after) }
+  prove if call is :close(_, _) { look_alike(first_left, second_left, user.id) }
+  prove if call is :step_aside(_, _) { look_alike(first_left, second_left, user.id) }
   prove identical(before, after) by { cases call }
   prove call is :create(_) or look_alike(first_left, second_left, user.id) by { cases call }
   proof_only(
@@ -104,9 +117,36 @@ pub fn hides_other_cases_from_mutations(
   )
 }
 
+// Locking a judge out writes to their cases, yet the admin gets the same reply in any two states.
+pub fn hides_a_judges_cases_from_an_admin(
+  first: State,
+  second: State,
+  tx: Tx,
+  staff: Staff,
+  call: AccountCall,
+) -> ProofOnly<Bool> fails nothing {
+  claim result
+
+  before = reply(() => change_account(call, staff, copy first, copy tx))
+  after = reply(() => change_account(call, staff, copy second, copy tx))
+  proof_only(identical(before, after))
+}
+
+pub type AccountCall = set_disabled(id: Text, is_disabled: Bool) | withdraw(id: Text)
+
+fn change_account(call: AccountCall, staff: Staff, take db: State, take tx: Tx) {
+  // allow(lost-edit): a proof only asks what the call would reply, so nothing is saved.
+  match call {
+    :set_disabled(id, is_disabled) => people.set_disabled(staff, edit db, edit tx, id, is_disabled)
+    :withdraw(id) => people.withdraw(staff, edit db, edit tx, id)
+  }
+}
+
 proof fn reads_alike(first: State, second: State, user: User, id: Str, saved: Case) {
   require identical(first.names, second.names), agree_on(first, second, id)
   claim identical(cases.seats(first, user, id, saved), cases.seats(second, user, id, saved))
+  claim identical(lockouts.on_case(first, id, saved), lockouts.on_case(second, id, saved))
+  claim first.count_sitting(id, saved) == second.count_sitting(id, saved)
   claim identical(judgment.of(first, user, id, saved), judgment.of(second, user, id, saved))
   claim identical(docket.entry(first, user, id, saved), docket.entry(second, user, id, saved))
 
