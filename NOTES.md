@@ -65,7 +65,7 @@
 - A vote that hasn't been sealed is never stored on the judge's device, so the page asks before they
   leave it. A case that a clerk hasn't saved is kept on theirs, for their account, even through a
   sign-out, until they save, cancel or discard it.
-- Closing shows each vote under its judge's name, to the clerk and the panel.
+- Closing with a quorum shows each vote under its judge's name, to the clerk and the panel.
 - A judge who steps aside loses their vote, and can still read the case and its result.
 - A clerk who is made a judge can still read their cases, but can't run them.
 - A judge whose account is disabled or whose invitation is withdrawn can't be given a new seat. They
