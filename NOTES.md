@@ -1,8 +1,8 @@
 # Notes
 
 ## Open questions
-- **Should a case show a lockout from before lockouts were recorded?** It does if the judge is still
-  locked out, and the case still takes votes, when the server starts. Any other left no trace.
+- **Should a case that needs a second vote end if its clerk never opens one?** It waits with no time
+  limit, even if that clerk has been demoted or disabled, since nobody else may open one.
 
 ## Rules that always hold
 
@@ -18,25 +18,32 @@
 - Only a clerk can set out a case, and only its own clerk can change it.
 - Nobody sits on a case that they clerk, and nobody has two seats.
 - No case is set out, or edited, so that two of its questions share an id.
-- Once voting opens, the facts, the questions, what the appeal needs and the panel never change.
-- A case goes from draft to open, and then to closed, "No quorum" or withdrawn. It never goes back.
-- Only its clerk can end the voting before the closing time.
-- No case closes before its closing time unless every sitting judge has voted, and that time never
+- Once voting opens, the facts, the questions, what the appeal needs, the governing count and the
+  panel never change.
+- A case goes from a draft to a first vote, and perhaps a second. Each vote goes from open to closed,
+  "No quorum" or withdrawn, and never goes back.
+- A case has a second vote only if its first was counted and gave no judgment. It never has a third.
+- Only its clerk can open a vote, or end one before its closing time.
+- No vote closes before its closing time unless every sitting judge has voted, and that time never
   moves earlier.
-- No case is decided, or its votes unsealed, with fewer than two judges sitting. It ends as
-  "No quorum" instead. A case that closed before there was a quorum keeps its result.
-- If a sitting judge's account is disabled, or their invitation withdrawn, while a case takes votes,
-  that case says for good that they were locked out. No other case does.
-- A case that has ended never changes, whatever happens to an account. Only a draft can be deleted.
+- No vote is counted or unsealed with fewer than two judges sitting. It ends with no quorum instead.
+  A case that closed before there was a quorum keeps its result.
+- If a sitting judge's account is disabled, or their invitation withdrawn, while a vote is open or
+  as a second one opens, that vote says for good that they were locked out. No other vote does.
+- A vote that has ended never changes, whatever happens to an account or in a second vote. Nor does
+  a case, once no vote can follow. Only a draft can be deleted.
 - A person's name never changes once it's given, so nor do the names on a case.
 
-### The votes
-- Until a case closes, nobody can read a vote but the judge who cast it, not even the clerk.
-- The votes on a case that's withdrawn, or that ends with no quorum, stay sealed for good.
-- Only a sitting judge can vote. They have one vote, and nobody else can cast, change or remove it.
-- No vote is cast, changed or removed once the case has ended or its closing time has come.
-- A vote answers every question, and names an amount only if its answers allow the appeal.
-- Only the judge can decide to step aside, and only while voting is open. It can't be undone.
+### The ballots, in a first vote and a second alike
+- Until a vote closes, nobody can read a ballot in it but the judge who cast it, not even the clerk.
+- The ballots in a vote that's withdrawn, or that ends with no quorum, stay sealed for good.
+- Only a sitting judge can vote. They have one ballot in each vote, and nobody else can cast, change
+  or remove it. None carries over from the first vote to the second.
+- No ballot is cast, changed or removed once its vote has ended or its closing time has come.
+- A ballot answers every question. It names an amount only if its answers allow the appeal, or if
+  question by question governs, where a judge who would dismiss may name one in the alternative.
+- Only the judge can decide to step aside, and only while a vote is open. It can't be undone, so a
+  judge who left the first vote doesn't sit in the second.
 
 ### The count
 - A reason is the majority's only if more than half of the sitting judges endorsed it.
@@ -44,23 +51,40 @@
 - Judge by judge, each judge's own answers are put through that rule, and an outcome needs more than
   half of the sitting judges.
 - Whenever the two counts differ, the clash is flagged.
-- The amount awarded is the highest that more than half of the sitting judges would meet or exceed.
+
+### The judgment
+- A first vote gives judgment just if both counts allow the appeal, or both dismiss it.
+- A second vote gives judgment by the governing count. If that has no majority, or the vote is
+  withdrawn or has no quorum, the case ends as "No judgment".
+- A judgment always follows the count that was chosen before anyone voted, and never changes once
+  it's given.
+- Its reasons are the questions that more than half of the sitting judges answered its way.
+- Only a judgment that allows the appeal awards anything, and no screen calls any other figure an
+  award. It's the highest amount that more than half of the sitting judges would meet or exceed, in
+  the vote that gave judgment. An amount in the alternative counts like any other.
+- A case that opened before there were judgments has none, no second vote and no amount in the
+  alternative. Neither count prevails in it, and it awards what most of its judges would, if they'd
+  allow the appeal.
 
 ## Other rules that a user would notice
 - A case has 1 to 8 questions, each worded so that "yes" favors the appeal, and 2 to 30 judges.
-- Every open case has a closing time, up to a year ahead, at which it closes by itself, even with
-  votes missing. Until then the clerk can move it later or withdraw the case, and is told who is awaited.
+- Judge by judge governs unless the clerk chooses otherwise. That goes for an older draft too.
+- Every open vote has a closing time, up to a year ahead, at which it closes by itself, even with
+  ballots missing. Until then the clerk can move it later or withdraw it, and is told who is awaited.
+- Whatever is sent from a screen that still shows the first vote is refused once the second is open.
 - The clerk and the panel see who has voted, and never how.
 - A judge who doesn't vote is still sitting, and counts toward the quorum. They endorse no reason, no
-  outcome and no amount. Only a judge who steps aside stops sitting.
+  outcome and no amount, and the judgment doesn't name them as against it. Only a judge who steps
+  aside stops sitting.
 - While fewer than two are sitting, an open case warns that it can't be decided. The judge who would
   cause that is told first. If another has just stepped aside, so that they weren't, they're refused
   with the reason, and can then still do it.
-- Neither count prevails in a clash. Both are shown as equals.
 - A tie doesn't dismiss the appeal. It's reported as "No majority". If only one of the two counts
   reaches a majority, that's a clash too.
-- A judge who would dismiss the appeal finds nothing owed. So money is only awarded when a majority
-  of the judges would allow it, whatever the other count says.
+- A judge who would dismiss the appeal finds nothing owed, unless they name an amount in the
+  alternative. So a judgment can allow the appeal and award nothing.
+- The list of what changed between two counted votes also names a judge who voted in only one of
+  them, or who stepped aside from the second. It doesn't compare their notes.
 - A judge can change or take back their vote until closing, and can add a note, which is sealed with it.
 - A vote that hasn't been sealed is never stored on the judge's device, so the page asks before they
   leave it. A case that a clerk hasn't saved is kept on theirs, for their account, even through a
@@ -72,13 +96,16 @@
   keep any seat in a case that has opened, and any vote that they've cast. If they haven't voted,
   they're still awaited.
 - A lockout stays on the case if the judge is enabled again, or later steps aside. It isn't recorded
-  for a judge who had already stepped aside.
+  for a judge who had already stepped aside, or if it began and ended between the two votes.
+- A lockout from before lockouts were recorded shows if the judge is still locked out, and the case
+  still takes votes, when the server starts. Any other left no trace.
 - Two people may have the same name, and only clerks see addresses.
 - A name can't be corrected. Inviting an address again under a name that looks different is refused.
   Until it's accepted, an admin can withdraw the invitation and send a new one, which makes a new
   account with none of the old one's seats. The admin whom the server's settings add is called "Admin".
 - Votes aren't encrypted on the server's disk. The Guide says that whoever runs it could read them.
-- A clerk can copy a case that has ended into a new draft. No votes come with it.
-- An example keeps the panel and the currency that the clerk has chosen, and asks before it replaces
-  any writing.
+- A clerk can copy a case into a new draft once its latest vote has ended, even if it needs a second.
+  The governing count comes with it, and no votes do.
+- An example keeps the panel, the currency and the governing count that the clerk has chosen, and
+  asks before it replaces any writing.
 - Amounts go from 0 to 1,000,000,000,000, with two decimal places, in the currency that the clerk picks.
