@@ -97,7 +97,7 @@ test "a clerk who saw every vote in can't close on one that has been taken back"
     expect here.close(id) fails e and e.message.starts_with("You can't close early")
 
     here.clerk.send(Server.voting.withdraw(id))
-    expect here.file(id).stage is :withdrawn(_) and here.file(id).judgment is none
+    expect here.file(id).stage is :withdrawn(_) and here.file(id).counted is none
   })
 }
 
@@ -149,6 +149,6 @@ test "a vote is saved once, even if the server crashes or its disk fails" {
     _ = simulate(() => same_call.post_call(casting(id, sheet("yy", 70))))
     expect same_call.send(casting(id, sheet("yy", 70))) == sheet("yy", 70)
     here.wait_out(id)
-    expect here.file(id).judgment?.tally.conclusions.yes == 1
+    expect here.file(id).counted?.tally.conclusions.yes == 1
   })
 }

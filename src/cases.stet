@@ -1,11 +1,12 @@
 // What a case's own screen shows.
 import server/backend { User }
+import ../share/counted_vote { CountedVote }
 import ../share/setup { Setup }
 import ./access
 import ./account
 import ./ballots { Sheet }
 import ./case { Case, Stage }
-import ./judgment { Judgment }
+import ./counting
 import ./lockouts
 import ./record
 import ./state { State }
@@ -25,7 +26,7 @@ pub data CaseFile {
   locked_out: List<Text>,
   may_run: Bool,
   sheet: Sheet?,
-  judgment: Judgment?,
+  counted: CountedVote?,
 }
 
 export query file(user: User, db: State, id: Text) -> CaseFile {
@@ -53,9 +54,9 @@ export query file(user: User, db: State, id: Text) -> CaseFile {
   }
 
   // There's a result exactly when the case has closed, and it's that of the saved votes.
-  claim if succeeds { (result.judgment is not none) == record.has_closed(db, id) }
-  claim if succeeds and result.judgment is some(decided) and db.cases.row(id) is some(stored) {
-    judgment.is_faithful(decided, db, id, stored)
+  claim if succeeds { (result.counted is not none) == record.has_closed(db, id) }
+  claim if succeeds and result.counted is some(counted) and db.cases.row(id) is some(stored) {
+    counting.is_faithful(counted, db, id, stored)
   }
 
   saved = access.case(db, user, id)
@@ -71,7 +72,7 @@ export query file(user: User, db: State, id: Text) -> CaseFile {
     locked_out: lockouts.on_case(db, id, saved),
     may_run: access.may_run(user, saved),
     sheet: if may_vote { ballots.own_sheet(db, user, id, saved.setup) } else { none },
-    judgment: judgment.of(db, user, id, saved),
+    counted: counting.of(db, user, id, saved),
   }
 }
 

@@ -82,7 +82,7 @@ test "a clerk watches the votes come in, and can't close until the last one has"
     expect here.close(id) fails e
       and e.message == "You can't close early until every sitting judge has voted."
     for person in [copy here.clerk] + here.judges {
-      expect person.send(Server.cases.file(id)).judgment is none
+      expect person.send(Server.cases.file(id)).counted is none
     }
 
     _ = here.judges[2].send(casting(id, sheet("yy", 500)))

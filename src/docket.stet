@@ -6,7 +6,7 @@ import ./access
 import ./account
 import ./case { Case }
 import ./cases
-import ./judgment
+import ./counting
 import ./record
 import ./state { State }
 
@@ -97,8 +97,8 @@ fn status(db: State, user: User, id: Str, saved: Case) -> Status {
     agrees_with_result(result, db, id, saved)
   }
 
-  if judgment.of(db, user, id, saved) is some(decided) {
-    return closed_status(decided.tally.has_clash, decided.tally.by_judge)
+  if counting.of(db, user, id, saved) is some(counted) {
+    return closed_status(counted.tally.has_clash, counted.tally.by_judge)
   }
 
   match saved.stage {

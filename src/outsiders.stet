@@ -7,7 +7,7 @@ import ./cases
 import ./docket
 import ./drafts
 import ./every_call { Mutation }
-import ./judgment
+import ./counting
 import ./lockouts
 import ./people
 import ./record
@@ -147,7 +147,7 @@ proof fn reads_alike(first: State, second: State, user: User, id: Str, saved: Ca
   claim identical(cases.seats(first, user, id, saved), cases.seats(second, user, id, saved))
   claim identical(lockouts.on_case(first, id, saved), lockouts.on_case(second, id, saved))
   claim first.count_sitting(id, saved) == second.count_sitting(id, saved)
-  claim identical(judgment.of(first, user, id, saved), judgment.of(second, user, id, saved))
+  claim identical(counting.of(first, user, id, saved), counting.of(second, user, id, saved))
   claim identical(docket.entry(first, user, id, saved), docket.entry(second, user, id, saved))
 
   filter_same(

@@ -36,7 +36,7 @@ test "a case with one judge sitting warns of it, and ends with no quorum and the
 
     for person in [copy here.clerk] + here.judges {
       file = person.send(Server.cases.file(id))
-      expect file.stage is :no_quorum(_) and file.judgment is none and file.sheet is none
+      expect file.stage is :no_quorum(_) and file.counted is none and file.sheet is none
       tab = person.open_tab("/cases/{id}")
       expect tab.is_visible("No quorum") and tab.count(css(".result")) == 0
       expect tab.has_text(css(".alert"), "Nothing was counted or awarded")

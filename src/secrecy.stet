@@ -6,7 +6,7 @@ import ./case { Ballot }
 import ./cases
 import ./docket
 import ./every_call { Mutation }
-import ./judgment
+import ./counting
 import ./state { State }
 
 // Swaps any sealed vote but the user's own for any other, and asks for any case before and after.
@@ -43,7 +43,7 @@ pub fn hides_votes_on_the_docket(
     identical(docket.entry(first, user, id, saved), docket.entry(db, user, id, saved))
   } by {
     prove identical(cases.seats(first, user, id, saved), cases.seats(db, user, id, saved))
-    prove identical(judgment.of(first, user, id, saved), judgment.of(db, user, id, saved))
+    prove identical(counting.of(first, user, id, saved), counting.of(db, user, id, saved))
   }
 
   after = reply(() => docket.list(user, db))

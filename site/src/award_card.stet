@@ -3,13 +3,13 @@ import locale
 import ../../share/setup { Currency, Setup }
 import ../../share/tally { Tally, owed }
 import ../../share/vote { Amount }
-import ../../src/judgment { Judgment }
+import ../../share/counted_vote { CountedVote }
 
 data Bar { key id: Text, judge: Text, amount: Amount, has_voted: Bool }
 
-pub view AwardCard(setup: Setup, decided: Judgment) {
-  live award = decided.tally.award
-  live bars = bars_of(setup, decided)
+pub view AwardCard(setup: Setup, counted: CountedVote) {
+  live award = counted.tally.award
+  live bars = bars_of(setup, counted)
   live highest: Amount = @bars.first()?.amount else 0
 
   <section class="card stack award">
@@ -17,7 +17,7 @@ pub view AwardCard(setup: Setup, decided: Judgment) {
       <h2>
         if @award == 0 { "Nothing is awarded" } else { "Award: {money(@award, setup.currency)}" }
       </h2>
-      <p>{explanation(decided.tally, @bars)}</p>
+      <p>{explanation(counted.tally, @bars)}</p>
     </hgroup>
     if @highest > 0 {
       <ul class="bars">
@@ -41,8 +41,8 @@ pub view AwardCard(setup: Setup, decided: Judgment) {
 }
 
 // The highest comes first.
-fn bars_of(setup: Setup, decided: Judgment) -> List<Bar> {
-  bars = decided.opinions.map(it => Bar {
+fn bars_of(setup: Setup, counted: CountedVote) -> List<Bar> {
+  bars = counted.opinions.map(it => Bar {
     id: it.id,
     judge: it.judge,
     amount: owed(setup.needs, it.vote),
@@ -52,15 +52,15 @@ fn bars_of(setup: Setup, decided: Judgment) -> List<Bar> {
   bars.sorted_by(bar => -bar.amount.units)
 }
 
-fn explanation(counted: Tally, bars: [Bar]) -> Text {
-  if counted.award == 0 {
+fn explanation(totals: Tally, bars: [Bar]) -> Text {
+  if totals.award == 0 {
     naming = bars.count(bar => bar.amount > 0)
-    return "An award needs more than half of the sitting judges, and {naming} of {counted.sitting} found anything owed."
+    return "An award needs more than half of the sitting judges, and {naming} of {totals.sitting} found anything owed."
   }
 
-  meeting = bars.count(bar => bar.amount >= counted.award)
-  support = "{meeting} of {counted.sitting} would award this much or more, and no higher amount has a majority."
-  if counted.has_clash {
+  meeting = bars.count(bar => bar.amount >= totals.award)
+  support = "{meeting} of {totals.sitting} would award this much or more, and no higher amount has a majority."
+  if totals.has_clash {
     "{support} It stands only if the count by judge is followed."
   } else {
     support

@@ -26,13 +26,13 @@ view CaseScreen(id: Text) at "/cases/{id}" in Shell {
           <Icon name={icons.files}/>"Set out again"
         </a>
       }
-      if @file.judgment is not none {
+      if @file.counted is not none {
         <button class="ghost" on.click={Window.print()}><Icon name={icons.printer}/>"Print"</button>
       }
     </div>
   </header>
-  if @file.judgment is some(decided) {
-    <Result setup={@file.setup} decided={decided} locked_out={@file.locked_out}/>
+  if @file.counted is some(counted) {
+    <Result setup={@file.setup} counted={counted} locked_out={@file.locked_out}/>
     <div class="with-aside">
       <FactsCard setup={@file.setup}/>
       <PanelCard file={@file}/>

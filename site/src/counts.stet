@@ -4,15 +4,15 @@ import locale
 import ../../share/setup { Needs, Setup }
 import ../../share/tally { Division, Outcome, Tally, answer_to, conclusion }
 import ../../share/vote { Answer }
-import ../../src/judgment { Judgment, Opinion }
+import ../../share/counted_vote { CountedVote, Opinion }
 import ./words
 
-pub view Verdict(counted: Tally) {
-  <div class="verdict tone-{counted.by_judge.name}" class.clash={counted.has_clash} role="status">
-    if counted.has_clash { <Icon name={icons.split}/> } else { <Icon name={icons.scale}/> }
+pub view Verdict(totals: Tally) {
+  <div class="verdict tone-{totals.by_judge.name}" class.clash={totals.has_clash} role="status">
+    if totals.has_clash { <Icon name={icons.split}/> } else { <Icon name={icons.scale}/> }
     <div>
-      <h2>{headline(counted.has_clash, counted.by_judge)}</h2>
-      <p>{explanation(counted.by_question, counted.by_judge)}</p>
+      <h2>{headline(totals.has_clash, totals.by_judge)}</h2>
+      <p>{explanation(totals.by_question, totals.by_judge)}</p>
     </div>
   </div>
 }
@@ -33,25 +33,25 @@ table explanation(by_question: Outcome, by_judge: Outcome) -> Str {
   _          | _          => "The outcome and its reasons command the same majority."
 }
 
-pub view Counts(setup: Setup, decided: Judgment, locked_out: List<Text> = []) {
+pub view Counts(setup: Setup, counted: CountedVote, locked_out: List<Text> = []) {
   <div class="counts">
-    <ByQuestion setup={setup} decided={decided}/>
-    <ByJudge needs={setup.needs} decided={decided} locked_out={locked_out}/>
+    <ByQuestion setup={setup} counted={counted}/>
+    <ByJudge needs={setup.needs} counted={counted} locked_out={locked_out}/>
   </div>
 }
 
-view ByQuestion(setup: Setup, decided: Judgment) {
+view ByQuestion(setup: Setup, counted: CountedVote) {
   <section class="card stack by-question">
-    <CountHeading title="Question by question" outcome={decided.tally.by_question}/>
+    <CountHeading title="Question by question" outcome={counted.tally.by_question}/>
     <p class="muted">{words.rule(setup.needs)}</p>
     <ol class="questions">
-      for at, division in decided.tally.questions key at {
+      for at, division in counted.tally.questions key at {
         question = setup.questions.get(at) else continue
         <li>
           <span class="question-number">{at + 1}</span>
           <div class="finding">
             <p class="question">{question.text}</p>
-            <Finding at={at} division={division} opinions={decided.opinions}/>
+            <Finding at={at} division={division} opinions={counted.opinions}/>
           </div>
         </li>
       }
@@ -72,15 +72,15 @@ view Finding(at: Size, division: Division, opinions: List<Opinion>) {
   </p>
 }
 
-view ByJudge(needs: Needs, decided: Judgment, locked_out: List<Text>) {
+view ByJudge(needs: Needs, counted: CountedVote, locked_out: List<Text>) {
   live sides: List<Answer?> = [:yes, :no, none]
 
   <section class="card stack by-judge">
-    <CountHeading title="Judge by judge" outcome={decided.tally.by_judge}/>
+    <CountHeading title="Judge by judge" outcome={counted.tally.by_judge}/>
     <p class="muted">"Each judge's conclusion follows from their own answers."</p>
     <ul class="questions">
       for at, side in @sides key at {
-        judges = decided.opinions.filter(it => conclusion(needs, it.vote) == side)
+        judges = counted.opinions.filter(it => conclusion(needs, it.vote) == side)
         if side is none and judges.is_empty() { continue }
         <li class="tone-{side?.name else "none"}">
           <span class="head-count">{judges.size}</span>

@@ -1,23 +1,23 @@
 // A case that has closed.
 import avatar { Avatar }
 import ../../share/setup { Setup }
-import ../../src/judgment { Judgment, Opinion }
+import ../../share/counted_vote { CountedVote, Opinion }
 import ./award_card { AwardCard }
 import ./counts { Counts, Verdict }
 import ./vote_grid { VoteGrid }
 
-pub view Result(setup: Setup, decided: Judgment, locked_out: List<Text>) {
+pub view Result(setup: Setup, counted: CountedVote, locked_out: List<Text>) {
   <div class="stack result">
-    <Verdict counted={decided.tally}/>
-    <Counts setup={setup} decided={decided} locked_out={locked_out}/>
-    if not decided.opinions.is_empty() {
+    <Verdict totals={counted.tally}/>
+    <Counts setup={setup} counted={counted} locked_out={locked_out}/>
+    if not counted.opinions.is_empty() {
       <section class="card stack">
         <h2>"Every vote"</h2>
-        <VoteGrid setup={setup} decided={decided}/>
+        <VoteGrid setup={setup} counted={counted}/>
       </section>
     }
-    <AwardCard setup={setup} decided={decided}/>
-    <Notes opinions={decided.opinions.filter(it => not it.note.is_blank())}/>
+    <AwardCard setup={setup} counted={counted}/>
+    <Notes opinions={counted.opinions.filter(it => not it.note.is_blank())}/>
   </div>
 }
 

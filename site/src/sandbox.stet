@@ -1,6 +1,6 @@
 // A made-up panel whose answers anyone can flip, to see how the count responds.
 import ../../share/tally { tally }
-import ../../src/judgment { Judgment, Opinion }
+import ../../share/counted_vote { CountedVote, Opinion }
 import ./award_card { AwardCard }
 import ./counts { Counts, Verdict }
 import ./examples { Example }
@@ -12,7 +12,7 @@ const judges: List<Text> = ["Abara", "Brandt", "Castillo", "Doyle", "Endo"]
 pub view Sandbox(example: Example, is_brief: Bool = false) {
   var opinions = opinions_in(example)
   live setup = example.setup
-  live decided = Judgment {
+  live counted = CountedVote {
     opinions: @opinions,
     tally: tally(@setup.needs, @setup.questions.size, @opinions.map(it => it.vote)),
   }
@@ -32,15 +32,15 @@ pub view Sandbox(example: Example, is_brief: Bool = false) {
       </hgroup>
       <VoteGrid
         setup={@setup}
-        decided={@decided}
+        counted={@counted}
         is_editable={true}
         on.flip={flip(value.0, value.1)}
       />
     </section>
-    <Verdict counted={@decided.tally}/>
+    <Verdict totals={@counted.tally}/>
     if not is_brief {
-      <Counts setup={@setup} decided={@decided}/>
-      <AwardCard setup={@setup} decided={@decided}/>
+      <Counts setup={@setup} counted={@counted}/>
+      <AwardCard setup={@setup} counted={@counted}/>
     }
   </div>
 }

@@ -7,7 +7,7 @@ import extra/data_table { Column }
 import ../../share/setup { Setup }
 import ../../share/tally { Division, Tally, answer_to, conclusion }
 import ../../share/vote { Answer }
-import ../../src/judgment { Judgment, Opinion }
+import ../../share/counted_vote { CountedVote, Opinion }
 import ./words
 
 // `question` is a question's position, or none in the row of conclusions.
@@ -19,11 +19,11 @@ Line is fields.Fields
 // position.
 pub view VoteGrid(
   setup: Setup,
-  decided: Judgment,
+  counted: CountedVote,
   is_editable: Bool = false,
   on.flip: (Text, Size),
 ) {
-  live table = data_table.table(lines(setup), line => line.id, columns(decided))
+  live table = data_table.table(lines(setup), line => line.id, columns(counted))
   var is_cut_off = false
 
   // Whether it fits depends on the names, the font and the window, so it has to be measured.
@@ -36,18 +36,18 @@ pub view VoteGrid(
   if @is_cut_off {
     <p class="alert primary screen-only">
       <Icon name={icons.move_horizontal}/>
-      "There's more than fits here. Scroll sideways to see all {decided.opinions.size.with_noun("judge", "judges")} and the majorities."
+      "There's more than fits here. Scroll sideways to see all {counted.opinions.size.with_noun("judge", "judges")} and the majorities."
     </p>
   }
   <data_table.Table
     table={@table}
     label="Every vote"
     class="vote-grid pin-first"
-    class.crowded={decided.opinions.size > 5}
+    class.crowded={counted.opinions.size > 5}
     on.mount={watch_width(element)}
   >
     view cell(line, field) {
-      if decided.opinions.first_where(it => it.id == field) is some(opinion) {
+      if counted.opinions.first_where(it => it.id == field) is some(opinion) {
         match line.question {
           some(at) if is_editable => <FlipButton
             opinion={opinion}
@@ -60,11 +60,11 @@ pub view VoteGrid(
       } else if field == "label" {
         <Label line={line}/>
       } else if line.question is some(at) {
-        if decided.tally.questions.get(at) is some(division) {
-          <Majority division={division} sitting={decided.tally.sitting}/>
+        if counted.tally.questions.get(at) is some(division) {
+          <Majority division={division} sitting={counted.tally.sitting}/>
         }
       } else {
-        <Outcomes counted={decided.tally}/>
+        <Outcomes totals={counted.tally}/>
       }
     }
   </data_table.Table>
@@ -80,9 +80,9 @@ fn lines(setup: Setup) -> List<Line> {
   found
 }
 
-fn columns(decided: Judgment) -> List<Column> {
+fn columns(counted: CountedVote) -> List<Column> {
   [data_table.column("label", "Question", sortable: false, cell_class: "wrap")]
-    + decided.opinions.map(it => data_table.column(it.id, it.judge, has_data: false))
+    + counted.opinions.map(it => data_table.column(it.id, it.judge, has_data: false))
     + [data_table.column("majority", "Majority", has_data: false)]
 }
 
@@ -127,14 +127,14 @@ view Majority(division: Division, sitting: Size) {
 }
 
 // The corner where the two counts meet.
-view Outcomes(counted: Tally) {
+view Outcomes(totals: Tally) {
   <span class="outcomes">
-    <span class="tone-{counted.by_question.name}">
-      <strong>{words.outcome(counted.by_question)}</strong>
+    <span class="tone-{totals.by_question.name}">
+      <strong>{words.outcome(totals.by_question)}</strong>
       " by question"
     </span>
-    <span class="tone-{counted.by_judge.name}">
-      <strong>{words.outcome(counted.by_judge)}</strong>
+    <span class="tone-{totals.by_judge.name}">
+      <strong>{words.outcome(totals.by_judge)}</strong>
       " by judge"
     </span>
   </span>
