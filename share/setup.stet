@@ -28,6 +28,9 @@ pub type Panel = List<Text>
 // How many of the questions have to be answered "yes" for the appeal to be allowed.
 pub type Needs = all_of | any_of
 
+// The two ways to count a vote.
+pub type Count = by_judge | by_question
+
 pub table Currency | code: Str | label: Str {
   usd              | "USD"     | "US dollars"
   eur              | "EUR"     | "Euros"
@@ -44,6 +47,7 @@ pub data Setup {
   needs: Needs = :all_of,
   currency: Currency = :usd,
   panel: Panel = [],
+  governs: Count = :by_judge,
 }
 
 // The clerk's form finds a row by its id, so it would show one of two such questions twice. This

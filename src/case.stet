@@ -12,7 +12,14 @@ pub type Stage =
   | withdrawn(at: Moment)
   | no_quorum(at: Moment)
 
-pub data Case { clerk_id: Text, setup: Setup, created_at: Moment, stage: Stage = :draft }
+// Opening a case sets `gives_judgment`, so one that an earlier release opened keeps the old rules.
+pub data Case {
+  clerk_id: Text,
+  setup: Setup,
+  created_at: Moment,
+  stage: Stage = :draft,
+  gives_judgment: Bool = false,
+}
   where not setup.panel.has(clerk_id) and (stage is :draft or setup.panel.size >= min_judges)
 
 pub fn Case.is_shown_to(self, user_id: Str) -> Bool {

@@ -16,10 +16,12 @@ pub type Standing = awaited | voted | aside
 pub data Seat { key id: Text, name: Text, standing: Standing, is_mine: Bool }
 
 // `sheet` is the user's own vote, which is there while they may cast or change it. `locked_out` has
-// the ids of the judges who were locked out during the voting.
+// the ids of the judges who were locked out during the voting. A case that has the old rules
+// has no governing count, whatever its setup says.
 pub data CaseFile {
   id: Text,
   setup: Setup,
+  has_old_rules: Bool,
   stage: Stage,
   clerk: Text,
   seats: List<Seat>,
@@ -33,6 +35,7 @@ export query file(user: User, db: State, id: Text) -> CaseFile {
   claim succeeds == record.has_part_in(db, id, user.id)
   claim if succeeds and db.cases.row(id) is some(stored) {
     result.setup == stored.setup
+      and result.has_old_rules == (stored.stage is not :draft and not stored.gives_judgment)
       and result.stage == stored.stage
       and result.clerk == record.name(db, stored.clerk_id)
       and result.seats.map(seat => seat.id) == stored.setup.panel
@@ -66,6 +69,7 @@ export query file(user: User, db: State, id: Text) -> CaseFile {
   CaseFile {
     id,
     setup: saved.setup,
+    has_old_rules: saved.stage is not :draft and not saved.gives_judgment,
     stage: saved.stage,
     clerk: account.name_of(db, saved.clerk_id),
     seats: panel,

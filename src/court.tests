@@ -1,7 +1,7 @@
 // The people and the case that most scenes start from.
 import calls { Edit, ExportCall, Seen }
 import server/scenarios { TestClient, wait }
-import ../share/setup { Needs, Question, Setup }
+import ../share/setup { Count, Needs, Question, Setup }
 import ./people { invited }
 import ../share/vote { Amount, Answer }
 import ./ballots { Sheet }
@@ -21,24 +21,25 @@ pub fn court(judge_names: [Str] = ["Bo", "Cy", "Di"]) -> Court {
   }
 }
 
-pub fn ferry_case(panel: List<Text>, needs: Needs = :all_of) -> Setup {
+pub fn ferry_case(panel: List<Text>, needs: Needs = :all_of, governs: Count = :by_judge) -> Setup {
   Setup {
     title: "Marsh v. Tern",
     facts: "The ferry never came.",
     questions: [Question { id: 1, text: "A contract?" }, Question { id: 2, text: "A breach?" }],
     needs,
     panel,
+    governs,
   }
 }
 
 // Returns the id of a draft that seats all of the judges.
-pub fn Court.draft(self, needs: Needs = :all_of) -> Text {
-  @clerk.send(Server.drafts.create(ferry_case(@judge_ids, needs)))
+pub fn Court.draft(self, needs: Needs = :all_of, governs: Count = :by_judge) -> Text {
+  @clerk.send(Server.drafts.create(ferry_case(@judge_ids, needs, governs)))
 }
 
 // Returns the id of a case that takes votes for a day.
-pub fn Court.open(self, needs: Needs = :all_of) -> Text {
-  id = @draft(needs)
+pub fn Court.open(self, needs: Needs = :all_of, governs: Count = :by_judge) -> Text {
+  id = @draft(needs, governs)
   @clerk.send(Server.drafts.open(id, Seen.of(@file(id).setup), Clock.now() + 24h))
   id
 }

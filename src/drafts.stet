@@ -58,6 +58,7 @@ export mutation open(
     db.cases.row(id) is some(opened)
       and opened.setup == seen.value
       and opened.stage == :open(closes_at)
+      and opened.gives_judgment
       and tx.now < closes_at
   }
 
@@ -69,7 +70,7 @@ export mutation open(
 
   check_panel(db, tx, saved.setup)
   voting.check_closing_time(closes_at, tx.now)
-  db.cases.put(id, Case { ..saved, stage: :open(closes_at) })
+  db.cases.put(id, Case { ..saved, stage: :open(closes_at), gives_judgment: true })
 }
 
 fn own_draft(db: State, user: User, id: Str) -> Case {

@@ -34,7 +34,25 @@ test "a clerk sets out a case" {
     expect saved.title == "Vale v. Orchard" and saved.facts == "The pears were late."
     expect saved.questions.map(question => question.text) == ["Late?", "Paid?"]
     expect saved.needs is :any_of and saved.currency is :gbp
-    expect saved.panel == [here.judge_ids[2], here.judge_ids[0]]
+    expect saved.panel == [here.judge_ids[2], here.judge_ids[0]] and saved.governs is :by_judge
+  })
+}
+
+test "the clerk chooses the governing count, and the panel sees it before voting" {
+  play(() => {
+    here = court()
+    tab = here.clerk.open_tab("/new")
+    expect tab.is_checked("Judge by judge")
+    tab.click("Question by question")
+    tab.click("Marsh v. Tern Ferries")
+    for name in ["Bo", "Cy"] { seat(tab, name) }
+    tab.click("Save draft")
+    expect tab.is_visible("Governing count: question by question")
+    tab.click("Open voting")
+    expect here.judges[0].open_tab(tab.address())
+      .is_visible("Governing count: question by question")
+    expect here.judges[0].open_tab("/cases/{here.open()}")
+      .is_visible("Governing count: judge by judge")
   })
 }
 
@@ -85,7 +103,7 @@ test "an example fills in the case, and keeps the judges that were seated" {
 test "a closed case is set out again as a new draft, with none of its votes" {
   play(() => {
     here = court()
-    id = here.open(:any_of)
+    id = here.open(:any_of, :by_question)
     here.vote(id, [sheet("yy")])
     here.wait_out(id)
     tab = here.clerk.open_tab("/cases/{id}")

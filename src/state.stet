@@ -89,8 +89,21 @@ pub State is saved_state.Stored {
     })
 
     kept_fixed =
-      tx.keeps_rule("once voting opens, a case's questions and panel are fixed", is_fixed)
+      tx.keeps_rule("once voting opens, a case's questions, count and panel are fixed", is_fixed)
     proved require kept_fixed
+
+    keeps_its_rules = cases.all_changes(before.cases, (_, old_case, new_case) => {
+      case = new_case else return true
+      if old_case is some(was) and was.stage is not :draft {
+        case.gives_judgment == was.gives_judgment
+      } else {
+        case.gives_judgment or case.stage is :draft
+      }
+    })
+
+    kept_its_rules =
+      tx.keeps_rule("only a case that was opened under the old rules has them", keeps_its_rules)
+    proved require kept_its_rules
 
     in_order = cases.all_changes(
       before.cases,

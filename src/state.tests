@@ -25,7 +25,7 @@ fn sample_state() -> State {
   ]
 
   for (id, stage) in stages {
-    sample.cases.insert(id, Case { ..draft_by("ann"), stage })
+    sample.cases.insert(id, Case { ..draft_by("ann"), stage, gives_judgment: true })
     if stage is not :draft { put_vote(edit sample, id, "bo", [:no, :no]) }
   }
 
@@ -33,6 +33,8 @@ fn sample_state() -> State {
     for judge_id in ["cy", "di"] { sample.recusals.insert((id, judge_id), start) }
   }
 
+  sample.cases.insert("old draft", draft_by("ann"))
+  sample.cases.insert("old", Case { ..draft_by("ann"), stage: :open(tomorrow) })
   sample.recusals.insert(("open", "di"), start)
   sample.recusals.insert(("ready", "di"), start)
   put_vote(edit sample, "ready", "cy", [:no, :no])
@@ -104,19 +106,28 @@ test "no two of a case's questions share an id" {
   expect not is_allowed("ann", Role.clerk.rank(), current => current.cases.put("new", twins))
 }
 
-test "once voting opens, a case's questions and panel are fixed" {
+test "once voting opens, a case's questions, count and panel are fixed" {
   expect may_edit("ann", "draft", case => case.setup.needs = :any_of)
+  expect may_edit("ann", "draft", case => case.setup.governs = :by_question)
   id = each("open", "due", "closed", "withdrawn", "no quorum")
+  expect not may_edit("ann", id, case => case.setup.governs = :by_question)
   expect not may_edit("ann", id, case => case.setup.needs = :any_of)
   expect not may_edit("ann", id, case => case.setup.panel = ["bo", "cy"])
   expect not is_allowed("ann", Role.clerk.rank(), current => current.cases.remove(id))
+}
+
+test "only a case that was opened under the old rules has them" {
+  expect may_edit("ann", "old", case => case.stage = :withdrawn(start))
+  expect not may_edit("ann", "old", case => case.gives_judgment = true)
+  expect not may_edit("ann", "open", case => case.gives_judgment = false)
+  expect not may_edit("ann", "old draft", case => case.stage = :open(tomorrow))
 }
 
 test "a case only goes forward, and its end is final" {
   expect may_edit("ann", each("draft", "open"), case => case.stage = :open(tomorrow + 1h))
   expect not may_edit("ann", "draft", case => case.stage = :closed(start))
   expect not may_edit("ann", "open", case => case.stage = :draft)
-  opened = Case { ..draft_by("ann"), stage: :open(tomorrow) }
+  opened = Case { ..draft_by("ann"), stage: :open(tomorrow), gives_judgment: true }
   expect not is_allowed("ann", Role.clerk.rank(), current => current.cases.put("new", opened))
   expect not may_edit("ann", "withdrawn", case => case.stage = :closed(start))
   id = each("due", "closed", "withdrawn", "no quorum")

@@ -1,4 +1,5 @@
 import server/scenarios { becomes_true, kill, start, wait }
+import ../share/setup { Setup }
 import ./account { signed_in }
 import ./court { court, ferry_case }
 import ./main { play }
@@ -21,8 +22,11 @@ test "opening a case shows it to its judges alone, and fixes it" {
     }
 
     fixed = "This case has already gone to its panel, so it can't be changed."
-    edit_it = Server.drafts.update(id, Edit.of(setup, ferry_case(here.judge_ids, :any_of)))
-    expect here.clerk.send(edit_it) fails e and e.message == fixed
+    for edited in [Setup { ..setup, needs: :any_of }, Setup { ..setup, governs: :by_question }] {
+      expect here.clerk.send(Server.drafts.update(id, Edit.of(setup, edited))) fails e
+        and e.message == fixed
+    }
+
     expect here.clerk.send(Server.drafts.delete(id, Seen.of(setup))) fails e and e.message == fixed
   })
 }

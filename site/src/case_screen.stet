@@ -18,7 +18,13 @@ view CaseScreen(id: Text) at "/cases/{id}" in Shell {
   <header>
     <hgroup>
       <h1>{@file.setup.title}</h1>
-      <p class="row byline"><StageLine stage={@file.stage}/><span>"Clerk: {@file.clerk}"</span></p>
+      <p class="row byline">
+        <StageLine stage={@file.stage}/>
+        <span>"Clerk: {@file.clerk}"</span>
+        if not @file.has_old_rules {
+          <span>"Governing count: {words.count(@file.setup.governs)}"</span>
+        }
+      </p>
     </hgroup>
     <div class="row screen-only">
       if @file.may_run and @file.stage is :closed(_) | :withdrawn(_) | :no_quorum(_) {

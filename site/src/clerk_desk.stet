@@ -28,7 +28,7 @@ pub view DraftDesk(file: CaseFile) {
     <hgroup>
       <h2>"Ready for the judges?"</h2>
       <p>
-        "Once voting opens, the facts, the questions and the panel are fixed, and the closing time can only move later."
+        "Once voting opens, the facts, the questions, the governing count and the panel are fixed, and the closing time can only move later."
       </p>
     </hgroup>
     <form on.submit={await Server.drafts.open(file.id, @decision.seen, form)}>

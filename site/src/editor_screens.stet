@@ -39,10 +39,11 @@ view NewCaseForm(original: Setup? = none, candidates: List<Candidate>) {
       return
     }
 
-    // An example has no panel or currency of its own.
+    // An example has no panel, currency or governing count of its own.
     panel = @draft.panel.value() else []
     currency = @draft.currency.value() else example.currency
-    @draft.set(Setup { ..example, panel, currency })
+    governs = @draft.governs.value() else example.governs
+    @draft.set(Setup { ..example, panel, currency, governs })
   }
 
   <title>"Set out a case"</title>

@@ -5,7 +5,7 @@ import text_search
 import extra/sortable { Sortable }
 import widgets/combobox { MultiSelect, Option }
 import widgets/toasts
-import ../../share/setup { Currency, Needs, Panel, Question, Setup, max_judges, max_questions }
+import ../../share/setup { Count, Currency, Needs, Panel, Question, Setup, max_judges, max_questions }
 import ../../src/people { Candidate }
 import ./layout { Field }
 
@@ -30,6 +30,13 @@ pub view SetupFields(edit setup: Draft<Setup>, candidates: List<Candidate>) {
     </hgroup>
     <QuestionFields setup={edit @setup}/>
     <NeedsField needs={edit @setup.needs}/>
+  </section>
+  <section class="card stack">
+    <hgroup>
+      <h2>"The judgment"</h2>
+      <p>"Unless both counts allow the appeal, or both dismiss it, the panel needs a second vote."</p>
+    </hgroup>
+    <GovernsField governs={edit @setup.governs}/>
   </section>
   <section class="card stack">
     <hgroup>
@@ -106,6 +113,29 @@ view NeedsField(edit needs: Draft<Needs>) {
       <label class="choice">
         <input type="radio" aria-label="Any one" value="any_of" checked={edit @needs}/>
         <span>"Any one" <small>"Like separate grounds. One “yes” is enough."</small></span>
+      </label>
+    </div>
+  </fieldset>
+}
+
+view GovernsField(edit governs: Draft<Count>) {
+  <fieldset>
+    <legend>"The count that governs a second vote"</legend>
+    <div class="choices">
+      <label class="choice">
+        <input type="radio" aria-label="Judge by judge" value="by_judge" checked={edit @governs}/>
+        <span>"Judge by judge" <small>"The outcome that most judges reach prevails."</small></span>
+      </label>
+      <label class="choice">
+        <input
+          type="radio"
+          aria-label="Question by question"
+          value="by_question"
+          checked={edit @governs}
+        />
+        <span>
+          "Question by question" <small>"The majority's answers to the questions prevail."</small>
+        </span>
       </label>
     </div>
   </fieldset>

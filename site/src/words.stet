@@ -1,11 +1,16 @@
 // The wording that several screens share.
-import ../../share/setup { Needs }
+import ../../share/setup { Count, Needs }
 import ../../share/tally { Outcome }
 import ../../share/vote { Answer }
 
 pub table rule(needs: Needs) -> Str {
   :all_of => "The appeal needs a “yes” to every question."
   :any_of => "The appeal needs a “yes” to any one question."
+}
+
+pub table count(counted: Count) -> Str {
+  :by_judge    => "judge by judge"
+  :by_question => "question by question"
 }
 
 pub table answer(given: Answer?) -> Str {
