@@ -1,7 +1,7 @@
 // The two counts. The server runs them at closing, and the page runs them to explain the rules.
 import ./award { award }
-import ./setup { Needs }
-import ./vote { Amount, Answer, Vote, allows }
+import ./setup { Count, Needs, Setup }
+import ./vote { Amount, Answer, Vote, allows, may_name_amount }
 
 pub type Outcome = allowed | dismissed | undecided
 
@@ -20,7 +20,12 @@ pub data Tally {
 }
 
 // `bench` has an item for each sitting judge, which is none if they didn't vote.
-pub fn tally(needs: Needs, question_count: Size, bench: [Vote?]) -> Tally {
+pub fn tally(
+  needs: Needs,
+  question_count: Size,
+  bench: [Vote?],
+  governs: Count = :by_judge,
+) -> Tally {
   claim result.sitting == bench.size and result.questions.size == question_count
 
   // An answer is the majority's exactly when more than half of the sitting judges gave it.
@@ -53,10 +58,10 @@ pub fn tally(needs: Needs, question_count: Size, bench: [Vote?]) -> Tally {
 
   claim result.by_question == outcome_of(needs, result.questions)
   claim result.has_clash == (result.by_question != result.by_judge)
-  claim result.award == award(bench.map(vote => owed(needs, vote)))
+  claim result.award == award(bench.map(vote => owed(needs, governs, vote)))
 
-  // Nobody is ordered to pay unless most of the judges would allow the appeal.
-  claim if result.award > 0 { result.by_judge is :allowed }
+  // Without amounts in the alternative, nothing is owed unless most judges would allow the appeal.
+  claim if result.award > 0 and governs is :by_judge { result.by_judge is :allowed }
 
   questions = List.filled_by(question_count, at => divide(bench.map(vote => answer_to(at, vote))))
   conclusions = divide(bench.map(vote => conclusion(needs, vote)))
@@ -69,7 +74,7 @@ pub fn tally(needs: Needs, question_count: Size, bench: [Vote?]) -> Tally {
     by_question,
     by_judge,
     has_clash: by_question != by_judge,
-    award: award(bench.map(vote => owed(needs, vote))),
+    award: award(bench.map(vote => owed(needs, governs, vote))),
   }
 }
 
@@ -129,14 +134,19 @@ pub fn conclusion(needs: Needs, vote: Vote?) -> Answer? {
   if allows(needs, (try vote).answers) { :yes } else { :no }
 }
 
-// A judge who would dismiss the appeal, or who didn't vote, finds nothing owed.
-pub fn owed(needs: Needs, vote: Vote?) -> Amount {
-  claim if vote is some(cast) and allows(needs, cast.answers) {
+// A judge who didn't vote finds nothing owed. Nor does one who would dismiss the appeal, except in
+// the alternative.
+pub fn owed(needs: Needs, governs: Count, vote: Vote?) -> Amount {
+  claim if vote is some(cast) and (allows(needs, cast.answers) or governs is :by_question) {
     result == cast.amount
   } else {
     result == 0
   }
 
   cast = vote else return 0
-  if allows(needs, cast.answers) { cast.amount } else { 0 }
+  if may_name_amount(needs, governs, cast.answers) { cast.amount } else { 0 }
+}
+
+pub fn is_in_the_alternative(setup: Setup, vote: Vote?) -> Bool {
+  owed(setup.needs, setup.governs, vote) > 0 and conclusion(setup.needs, vote) == :no
 }

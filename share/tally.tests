@@ -20,6 +20,13 @@ test "every judge can allow an appeal whose every ground fails" {
   expect counted.award == 400
 }
 
+test "an amount in the alternative counts like any other, where question by question governs" {
+  bench = [voted("yy", 900), voted("yn", 500), voted("ny", 100)]
+  expect tally(:all_of, 2, bench, :by_question).award == 500
+  expect tally(:all_of, 2, bench, :by_judge).award == 0
+  expect tally(:all_of, 2, [voted("yy", 900), voted("yn"), none], :by_question).award == 0
+}
+
 test "a judge who doesn't vote is still one of those sitting" {
   counted = tally(:all_of, 1, [voted("y", 500), voted("y", 700), voted("n"), none, none])
   expect counted.questions == [Division { yes: 2, no: 1, majority: none }]

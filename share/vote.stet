@@ -1,5 +1,5 @@
 // One judge's vote, and the conclusion that follows from it.
-import ./setup { Needs }
+import ./setup { Count, Needs }
 
 pub type Answer = yes | no
 
@@ -26,4 +26,12 @@ pub fn allows(needs: Needs, answers: [Answer]) -> Bool {
     :all_of => not answers.has(:no)
     :any_of => answers.has(:yes)
   }
+}
+
+// Where question by question governs, the appeal can succeed though this judge would dismiss it, so
+// they may name an amount in the alternative.
+pub fn may_name_amount(needs: Needs, governs: Count, answers: [Answer]) -> Bool {
+  claim result == (allows(needs, answers) or governs is :by_question)
+
+  governs is :by_question or allows(needs, answers)
 }

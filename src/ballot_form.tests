@@ -58,6 +58,27 @@ test "one ground is enough where the appeal needs any, and an amount survives a 
   })
 }
 
+test "where question by question governs, a judge who would dismiss may name an amount" {
+  play(() => {
+    here = court()
+    id = here.open(:all_of, :by_question)
+    tab = here.judges[0].open_tab("/cases/{id}")
+    answer(tab, ["Yes", "No"])
+    expect tab.texts(css(".conclusion")) == ["On these answers you would dismiss the appeal."]
+    expect tab.has_text(css(".amount"), "the appeal can succeed though you would dismiss it")
+    tab.click("Seal my vote")
+    expect bos_sheet(here, id) == sheet("yn")
+
+    tab.type("Amount owed in the alternative", "500")
+    tab.click("Seal my changes")
+    expect bos_sheet(here, id) == sheet("yn", 500)
+    tab.reload()
+    expect tab.value("Amount owed in the alternative") == "500.00"
+    answer(tab, ["Yes", "Yes"])
+    expect tab.value("Amount owed") == "500.00" and not tab.screen().contains("alternative")
+  })
+}
+
 test "a missing answer and a bad amount are explained" {
   play(() => {
     here = court()

@@ -3,7 +3,7 @@ import calls { Edit, Seen }
 import server/backend { Tx, User }
 import server/private_rows { Private }
 import ../share/setup { Setup, quorum }
-import ../share/vote { Amount, Answer, Note, Vote, allows }
+import ../share/vote { Amount, Answer, Note, Vote, may_name_amount }
 import ./access
 import ./case { Ballot, Case }
 import ./record
@@ -100,7 +100,7 @@ fn read_sheet(sheet: Sheet, setup: Setup) -> Ballot {
   }
 
   amount = sheet.amount else 0
-  if amount > 0 and not allows(setup.needs, answers) {
+  if amount > 0 and not may_name_amount(setup.needs, setup.governs, answers) {
     fail calls.invalid("Your answers dismiss the appeal, so nothing can be owed.")
   }
 

@@ -1,7 +1,7 @@
 // A case and its ballots, as they're saved.
 import server/store
 import ../share/setup { Setup, min_judges }
-import ../share/vote { Note, Vote, allows }
+import ../share/vote { Note, Vote, may_name_amount }
 
 // Only a closed case is counted and unsealed. Whether it had a quorum is settled as it ends, so one
 // that an earlier release closed without a quorum keeps its result.
@@ -19,8 +19,7 @@ pub data Case {
   created_at: Moment,
   stage: Stage = :draft,
   gives_judgment: Bool = false,
-}
-  where not setup.panel.has(clerk_id) and (stage is :draft or setup.panel.size >= min_judges)
+} where not setup.panel.has(clerk_id) and (stage is :draft or setup.panel.size >= min_judges)
 
 pub fn Case.is_shown_to(self, user_id: Str) -> Bool {
   @clerk_id == user_id or (@stage is not :draft and @setup.panel.has(user_id))
@@ -40,7 +39,7 @@ pub data Ballot { vote: Vote, note: Note }
 
 pub fn Case.accepts(self, vote: Vote) -> Bool {
   vote.answers.size == @setup.questions.size
-    and (vote.amount == 0 or allows(@setup.needs, vote.answers))
+    and (vote.amount == 0 or may_name_amount(@setup.needs, @setup.governs, vote.answers))
 }
 
 pub type Cases = store.Table<Text, Case, store.InMemory, CaseIndexes>

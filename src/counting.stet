@@ -32,7 +32,8 @@ pub fn of(db: State, user: User, id: Str, saved: Case) -> CountedVote? {
   sitting = saved.setup.panel.filter(judge_id => not db.recusals.has((id, judge_id)))
   opinions = sitting.map(judge_id => opinion(db, user, id, judge_id))
   bench = opinions.map(it => it.vote)
-  CountedVote { opinions, tally: tally(saved.setup.needs, saved.setup.questions.size, bench) }
+  setup = saved.setup
+  CountedVote { opinions, tally: tally(setup.needs, setup.questions.size, bench, setup.governs) }
 }
 
 fn opinion(db: State, user: User, id: Str, judge_id: Str) -> Opinion {

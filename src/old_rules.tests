@@ -11,7 +11,7 @@ import ../share/setup { Currency, Needs, Question }
 import ../share/vote { Amount, Answer, Vote }
 import ./account { signed_in }
 import ./case { Ballot, Stage }
-import ./court { Court, ferry_case }
+import ./court { Court, ferry_case, sheet }
 import ./main { play }
 import ./roles { Role }
 import ./state
@@ -122,6 +122,24 @@ test "a case that had closed shows just what it did" {
 
     tab.click("Docket")
     expect tab.texts(css("tbody .badge")) == ["Voting open", "Counts clash"]
+  })
+}
+
+test "a case that was open takes no amount in the alternative, and closes as it would have" {
+  play(() => {
+    here = upgraded_court()
+    expect here.vote("open", [sheet("yn", 500)]) fails e
+      and e.message == "Your answers dismiss the appeal, so nothing can be owed."
+    here.vote("open", [sheet("yy", 900), sheet("yn"), sheet("ny")])
+    here.close("open")
+    tab = here.clerk.open_tab("/cases/open")
+    expect tab.is_visible("The two counts clash") and tab.is_visible("Nothing is awarded")
+    for words in ["judgment", "govern", "second vote", "first vote"] {
+      expect not tab.screen().lower_ascii().contains(words)
+    }
+
+    tab.click("Docket")
+    expect tab.texts(css("tbody .badge")).sorted() == ["Counts clash", "Counts clash", "Draft"]
   })
 }
 

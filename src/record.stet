@@ -75,5 +75,5 @@ pub spec fn ending(db: State, id: Str, at: Moment) -> Stage? {
 // The count of each sitting judge's saved vote, under the case's own rule.
 pub spec fn count(db: State, id: Str, saved: Case) -> Tally {
   bench = sitting(db, id, saved).map(judge_id => ballot(db, id, judge_id)?.vote)
-  tally(saved.setup.needs, saved.setup.questions.size, bench)
+  tally(saved.setup.needs, saved.setup.questions.size, bench, saved.setup.governs)
 }

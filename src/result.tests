@@ -67,6 +67,18 @@ test "the award is the highest amount that a majority of all those sitting would
   })
 }
 
+test "an amount in the alternative is marked, and counts like any other" {
+  play(() => {
+    here = court()
+    id = here.open(:all_of, :by_question)
+    here.vote(id, [sheet("yy", 900), sheet("yy", 100), sheet("yn", 500)])
+    here.close(id)
+    tab = here.clerk.open_tab("/cases/{id}")
+    expect tab.texts(css(".bars .number")) == ["$900", "$500 in the alternative", "$100"]
+    expect tab.is_visible("Award: $500")
+  })
+}
+
 test "an appeal can be allowed by most judges though each of its grounds fails" {
   play(() => {
     tab = result_of(:any_of, ["Bo", "Cy", "Di"], [sheet("yn", 300), sheet("ny", 800), sheet("nn")])

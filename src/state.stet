@@ -162,7 +162,7 @@ pub State is saved_state.Stored {
     })
 
     kept_whole =
-      tx.keeps_rule("a vote answers every question, and a dismissal names no amount", is_whole)
+      tx.keeps_rule("a vote answers every question, and names an amount only if it may", is_whole)
     proved require kept_whole
 
     by_own_choice = recusals.all_changes(before.recusals, ((id, judge_id), _, _) => {

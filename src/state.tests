@@ -33,6 +33,9 @@ fn sample_state() -> State {
     for judge_id in ["cy", "di"] { sample.recusals.insert((id, judge_id), start) }
   }
 
+  var by_question = Case { ..draft_by("ann"), stage: :open(tomorrow), gives_judgment: true }
+  by_question.setup.governs = :by_question
+  sample.cases.insert("by question", by_question)
   sample.cases.insert("old draft", draft_by("ann"))
   sample.cases.insert("old", Case { ..draft_by("ann"), stage: :open(tomorrow) })
   sample.recusals.insert(("open", "di"), start)
@@ -173,10 +176,11 @@ test "only a sitting judge touches their vote, and only in time" {
   expect not is_allowed("bo", current => current.ballots.remove((id, "bo")))
 }
 
-test "a vote answers every question, and a dismissal names no amount" {
+test "a vote answers every question, and names an amount only if it may" {
   expect is_allowed("bo", current => put_vote(edit current, "open", "bo", [:yes, :yes], 5))
   expect not is_allowed("bo", current => put_vote(edit current, "open", "bo", [:yes]))
   expect not is_allowed("bo", current => put_vote(edit current, "open", "bo", [:yes, :no], 5))
+  expect is_allowed("bo", current => put_vote(edit current, "by question", "bo", [:yes, :no], 5))
 }
 
 test "a ballot belongs to the judge that it's saved under" {

@@ -3,6 +3,7 @@
 .bars li.meets { color: var(--foreground) }
 .judge { overflow-wrap: anywhere }
 .number { text-align: end }
+.number small { display: block }
 .track { position: relative; display: flex; align-items: center; align-self: stretch; min-height: 2.1rem }
 .bar { height: 1.1rem; min-width: 2px; border-radius: 2px; background: var(--input); opacity: .45 }
 .meets .bar { background: var(--primary); opacity: 1 }

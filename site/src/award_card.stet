@@ -1,11 +1,11 @@
 // The amount awarded, drawn against what each judge would award.
 import locale
 import ../../share/setup { Currency, Setup }
-import ../../share/tally { Tally, owed }
+import ../../share/tally { Tally, is_in_the_alternative, owed }
 import ../../share/vote { Amount }
 import ../../share/counted_vote { CountedVote }
 
-data Bar { key id: Text, judge: Text, amount: Amount, has_voted: Bool }
+data Bar { key id: Text, judge: Text, amount: Amount, has_voted: Bool, is_alternative: Bool }
 
 pub view AwardCard(setup: Setup, counted: CountedVote) {
   live award = counted.tally.award
@@ -32,6 +32,7 @@ pub view AwardCard(setup: Setup, counted: CountedVote) {
             </span>
             <span class="number">
               if bar.has_voted { {money(bar.amount, setup.currency)} } else { "No vote" }
+              if bar.is_alternative { " " <small>"in the alternative"</small> }
             </span>
           </li>
         }
@@ -45,8 +46,9 @@ fn bars_of(setup: Setup, counted: CountedVote) -> List<Bar> {
   bars = counted.opinions.map(it => Bar {
     id: it.id,
     judge: it.judge,
-    amount: owed(setup.needs, it.vote),
+    amount: owed(setup.needs, setup.governs, it.vote),
     has_voted: it.vote is not none,
+    is_alternative: is_in_the_alternative(setup, it.vote),
   })
 
   bars.sorted_by(bar => -bar.amount.units)

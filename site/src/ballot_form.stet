@@ -16,13 +16,15 @@ pub view BallotForm(id: Text, setup: Setup, sheet: Sheet) {
   live is_cast = not sheet.answers.has(none)
   live has_changes = @draft.value() != sheet
   live conclusion = conclusion_of(setup, @draft)
+  live is_alternative = @conclusion == :no and setup.governs is :by_question
+  live takes_amount = @conclusion == :yes or @is_alternative
 
-  // The amount goes with a conclusion to allow, however that came about. One that was typed comes
-  // back if the answers allow the appeal again. A vote from another device can change either.
+  // The amount goes with a conclusion that takes one, however that came about. One that was typed
+  // comes back if the answers take one again. A vote from another device can change either.
   task amount_follows_answers {
     restart on @draft
 
-    @draft.amount.switch(@conclusion == :yes and not @draft.amount.text().is_blank())
+    @draft.amount.switch(@takes_amount and not @draft.amount.text().is_blank())
   }
 
   task ask_before_leaving {
@@ -66,18 +68,25 @@ pub view BallotForm(id: Text, setup: Setup, sheet: Sheet) {
         </li>
       }
     </ol>
-    <Conclusion conclusion={@conclusion}/>
-    if @conclusion == :yes {
+    <Conclusion conclusion={@conclusion} is_alternative={@is_alternative}/>
+    if @takes_amount {
+      name = if @is_alternative { "Amount owed in the alternative" } else { "Amount owed" }
       <div class="amount">
         <label>
-          "Amount owed, in {setup.currency.code}"
+          "{name}, in {setup.currency.code}"
           <input
-            aria-label="Amount owed"
+            aria-label={name}
             inputmode="decimal"
             autocomplete="off"
             value={edit @draft.amount}
           />
-          <small>"Leave it blank if nothing is owed."</small>
+          <small>
+            if @is_alternative {
+              "Question by question governs, so the appeal can succeed though you would dismiss it. You may name what's owed if it does. That counts like any other amount, and a blank counts as nothing."
+            } else {
+              "Leave it blank if nothing is owed."
+            }
+          </small>
         </label>
       </div>
     }
@@ -112,14 +121,15 @@ fn conclusion_of(setup: Setup, draft: Draft<Sheet>) -> Answer? {
   if allows(setup.needs, answers) { :yes } else { :no }
 }
 
-view Conclusion(conclusion: Answer?) {
+view Conclusion(conclusion: Answer?, is_alternative: Bool) {
   <p class="conclusion tone-{conclusion?.name else "none"}" aria-live="polite">
     match conclusion {
       some(:yes) => {
         "On these answers you would " <strong>"allow"</strong> " the appeal."
       }
       some(:no) => {
-        "On these answers you would " <strong>"dismiss"</strong> " the appeal, so nothing is owed."
+        "On these answers you would " <strong>"dismiss"</strong>
+        if is_alternative { " the appeal." } else { " the appeal, so nothing is owed." }
       }
       none => "Your conclusion follows from your answers."
     }

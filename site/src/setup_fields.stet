@@ -5,7 +5,9 @@ import text_search
 import extra/sortable { Sortable }
 import widgets/combobox { MultiSelect, Option }
 import widgets/toasts
-import ../../share/setup { Count, Currency, Needs, Panel, Question, Setup, max_judges, max_questions }
+import ../../share/setup {
+  Count, Currency, Needs, Panel, Question, Setup, max_judges, max_questions,
+}
 import ../../src/people { Candidate }
 import ./layout { Field }
 
@@ -34,7 +36,9 @@ pub view SetupFields(edit setup: Draft<Setup>, candidates: List<Candidate>) {
   <section class="card stack">
     <hgroup>
       <h2>"The judgment"</h2>
-      <p>"Unless both counts allow the appeal, or both dismiss it, the panel needs a second vote."</p>
+      <p>
+        "Unless both counts allow the appeal, or both dismiss it, the panel needs a second vote."
+      </p>
     </hgroup>
     <GovernsField governs={edit @setup.governs}/>
   </section>
