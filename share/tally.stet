@@ -9,6 +9,7 @@ pub type Outcome = allowed | dismissed | undecided
 // neither answer has more than half of the sitting judges.
 pub data Division { yes: Size, no: Size, majority: Answer? }
 
+// `award` is only awarded by a judgment that allows the appeal, or under the old rules.
 pub data Tally {
   sitting: Size,
   questions: List<Division>,

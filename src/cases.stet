@@ -1,6 +1,7 @@
 // What a case's own screen shows.
 import server/backend { User }
 import ../share/counted_vote { CountedVote }
+import ../share/judgment { Decision }
 import ../share/setup { Setup }
 import ./access
 import ./account
@@ -29,6 +30,7 @@ pub data CaseFile {
   may_run: Bool,
   sheet: Sheet?,
   counted: CountedVote?,
+  decision: Decision?,
 }
 
 export query file(user: User, db: State, id: Text) -> CaseFile {
@@ -66,6 +68,7 @@ export query file(user: User, db: State, id: Text) -> CaseFile {
   panel = seats(db, user, id, saved)
   may_vote =
     saved.stage is :open(_) and panel.any(seat => seat.is_mine and seat.standing is not :aside)
+  counted = counting.of(db, user, id, saved)
   CaseFile {
     id,
     setup: saved.setup,
@@ -76,7 +79,8 @@ export query file(user: User, db: State, id: Text) -> CaseFile {
     locked_out: lockouts.on_case(db, id, saved),
     may_run: access.may_run(user, saved),
     sheet: if may_vote { ballots.own_sheet(db, user, id, saved.setup) } else { none },
-    counted: counting.of(db, user, id, saved),
+    counted,
+    decision: counting.decision(saved, counted),
   }
 }
 

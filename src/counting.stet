@@ -1,6 +1,7 @@
 // What a case's votes come to, once they're unsealed.
 import server/backend { User }
 import ../share/counted_vote { CountedVote, Opinion }
+import ../share/judgment { Decision }
 import ../share/tally { tally }
 import ./access
 import ./account
@@ -34,6 +35,12 @@ pub fn of(db: State, user: User, id: Str, saved: Case) -> CountedVote? {
   bench = opinions.map(it => it.vote)
   setup = saved.setup
   CountedVote { opinions, tally: tally(setup.needs, setup.questions.size, bench, setup.governs) }
+}
+
+// This is none until a vote has been counted, and always under the old rules.
+pub fn decision(saved: Case, counted: CountedVote?) -> Decision? {
+  if not saved.gives_judgment { return none }
+  judgment.decide(saved.setup, try counted)
 }
 
 fn opinion(db: State, user: User, id: Str, judge_id: Str) -> Opinion {

@@ -1,6 +1,7 @@
 // The list of a person's cases.
 import fields
 import server/backend { User }
+import ../share/judgment { Decision }
 import ../share/tally { Outcome }
 import ./access
 import ./account
@@ -10,7 +11,17 @@ import ./counting
 import ./record
 import ./state { State }
 
-pub type Status = draft | open | allowed | dismissed | undecided | clash | no_quorum | withdrawn
+// Only a case that has the old rules ends as `undecided` or `clash`.
+pub type Status =
+  | draft
+  | open
+  | needs_second_vote
+  | allowed
+  | dismissed
+  | undecided
+  | clash
+  | no_quorum
+  | withdrawn
 
 // `date` is when a draft was set out, and otherwise when its voting ends or ended.
 pub data Entry {
@@ -57,10 +68,11 @@ spec fn agrees_with_result(shown: Status, db: State, id: Str, saved: Case) -> Bo
     :open => saved.stage is :open(_)
     :withdrawn => saved.stage is :withdrawn(_)
     :no_quorum => saved.stage is :no_quorum(_)
-    :clash => is_closed and not is_agreed
+    :needs_second_vote => is_closed and saved.gives_judgment and not judgment.is_agreed(counted)
+    :clash => is_closed and not is_agreed and not saved.gives_judgment
     :allowed => is_agreed and counted.by_judge is :allowed
     :dismissed => is_agreed and counted.by_judge is :dismissed
-    :undecided => is_agreed and counted.by_judge is :undecided
+    :undecided => is_agreed and counted.by_judge is :undecided and not saved.gives_judgment
   }
 }
 
@@ -97,8 +109,10 @@ fn status(db: State, user: User, id: Str, saved: Case) -> Status {
     agrees_with_result(result, db, id, saved)
   }
 
-  if counting.of(db, user, id, saved) is some(counted) {
-    return closed_status(counted.tally.has_clash, counted.tally.by_judge)
+  latest = counting.of(db, user, id, saved)
+  if counting.decision(saved, latest) is some(decision) { return decided_status(decision) }
+  if latest is some(counted) {
+    return old_status(counted.tally.has_clash, counted.tally.by_judge)
   }
 
   match saved.stage {
@@ -109,7 +123,14 @@ fn status(db: State, user: User, id: Str, saved: Case) -> Status {
   }
 }
 
-table closed_status(has_clash: Bool, outcome: Outcome) -> Status {
+fn decided_status(decision: Decision) -> Status {
+  match decision {
+    :judgment(given) => if given.is_allowed { :allowed } else { :dismissed }
+    :needs_second_vote => :needs_second_vote
+  }
+}
+
+table old_status(has_clash: Bool, outcome: Outcome) -> Status {
   true  | _          => :clash
   false | :allowed   => :allowed
   false | :dismissed => :dismissed

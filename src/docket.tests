@@ -38,8 +38,14 @@ test "the docket gives each case's status and turnout, the latest date first"
     here.judges[2].send(Server.ballots.step_aside(here.open()))
 
     tab = here.clerk.open_tab("/")
-    expect tab.texts(css("tbody .badge"))
-      == ["Voting open", "Draft", "No majority", "Dismissed", "Allowed", "Counts clash"]
+    expect tab.texts(css("tbody .badge")) == [
+      "Voting open",
+      "Draft",
+      "Needs a second vote",
+      "Dismissed",
+      "Allowed",
+      "Needs a second vote",
+    ]
     expect tab.texts(css(".votes")) == ["0 of 2", "1 of 3", "3 of 3", "2 of 3", "3 of 3"]
     expect tab.texts(css(".date"))[0].starts_with("Closes Mar 6, 2027")
 

@@ -39,7 +39,7 @@ test "a judge who is watching sees the votes unsealed, and the clash flagged" {
       == ["Yes by 2 of 3: Bo and Cy", "Yes by 2 of 3: Bo and Di"]
     expect tab.texts(css(".head-count")) == ["1", "2"]
     expect tab.texts(css(".by-judge .holding")) == ["Bo", "Cy and Di"]
-    expect tab.is_visible("Nothing is awarded")
+    expect tab.has_text(css(".decision"), "nothing is awarded yet")
       and tab.has_text(css(".award"), "1 of 3 found anything owed")
     expect tab.texts(css("tbody .mark"))
       == ["Yes", "Yes", "No", "Yes", "No", "Yes", "Allow", "Dismiss", "Dismiss"]
@@ -86,8 +86,10 @@ test "an appeal can be allowed by most judges though each of its grounds fails" 
     expect tab.texts(css(".outcome")) == ["Dismissed", "Allowed"]
     expect tab.texts(css(".by-question .holding"))
       == ["No by 2 of 3: Cy and Di", "No by 2 of 3: Bo and Di"]
-    expect tab.is_visible("Award: $300")
-      and tab.has_text(css(".award"), "only if the count by judge is followed")
+    expect tab.texts(css(".bars .number")) == ["$800", "$300", "$0"]
+    expect tab.has_text(css(".decision"), "nothing is awarded yet")
+    expect not tab.texts(css(".award"))[0].lower_ascii().contains("award")
+      and tab.count(css(".meets, .line")) == 0
   })
 }
 
@@ -148,7 +150,8 @@ test "however a bench divides, the table gives each answer its own number" {
 test "a case that closes with no votes decides nothing" {
   play(() => {
     tab = result_of(:all_of, ["Bo", "Cy"], [])
-    expect tab.is_visible("No majority on either count") and tab.is_visible("Nothing is awarded")
+    expect tab.is_visible("No majority on either count")
+      and tab.has_text(css(".decision"), "nothing is awarded yet")
     expect tab.texts(css(".head-count")) == ["0", "0", "2"]
   })
 }

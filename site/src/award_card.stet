@@ -1,23 +1,35 @@
-// The amount awarded, drawn against what each judge would award.
-import locale
-import ../../share/setup { Currency, Setup }
+// What each judge finds owed, drawn against the award if this vote makes one.
+import ../../share/judgment { Decision }
+import ../../share/setup { Setup }
 import ../../share/tally { Tally, is_in_the_alternative, owed }
 import ../../share/vote { Amount }
 import ../../share/counted_vote { CountedVote }
+import ./words { money }
 
 data Bar { key id: Text, judge: Text, amount: Amount, has_voted: Bool, is_alternative: Bool }
 
-pub view AwardCard(setup: Setup, counted: CountedVote) {
-  live award = counted.tally.award
+pub view AwardCard(
+  setup: Setup,
+  counted: CountedVote,
+  decision: Decision?,
+  has_old_rules: Bool = false,
+) {
+  live is_awarding = has_old_rules or (decision is some(:judgment(given)) and given.is_allowed)
+  live award: Amount = if @is_awarding { counted.tally.award } else { 0 }
   live bars = bars_of(setup, counted)
   live highest: Amount = @bars.first()?.amount else 0
 
   <section class="card stack award">
     <hgroup>
-      <h2>
-        if @award == 0 { "Nothing is awarded" } else { "Award: {money(@award, setup.currency)}" }
-      </h2>
-      <p>{explanation(counted.tally, @bars)}</p>
+      if @is_awarding {
+        <h2>
+          if @award == 0 { "Nothing is awarded" } else { "Award: {money(@award, setup.currency)}" }
+        </h2>
+        <p>{explanation(counted.tally, @bars, has_old_rules)}</p>
+      } else {
+        <h2>"The amounts named"</h2>
+        <p>"{turnout(@bars)}."</p>
+      }
     </hgroup>
     if @highest > 0 {
       <ul class="bars">
@@ -54,25 +66,24 @@ fn bars_of(setup: Setup, counted: CountedVote) -> List<Bar> {
   bars.sorted_by(bar => -bar.amount.units)
 }
 
-fn explanation(totals: Tally, bars: [Bar]) -> Text {
+fn explanation(totals: Tally, bars: [Bar], has_old_rules: Bool) -> Text {
   if totals.award == 0 {
-    naming = bars.count(bar => bar.amount > 0)
-    return "An award needs more than half of the sitting judges, and {naming} of {totals.sitting} found anything owed."
+    return "An award needs more than half of the sitting judges, and {turnout(bars)}."
   }
 
   meeting = bars.count(bar => bar.amount >= totals.award)
   support = "{meeting} of {totals.sitting} would award this much or more, and no higher amount has a majority."
-  if totals.has_clash {
+  if totals.has_clash and has_old_rules {
     "{support} It stands only if the count by judge is followed."
   } else {
     support
   }
 }
 
-fn percent(amount: Amount, whole: Amount) -> Int {
-  (amount.units * 100 + whole.units / 2) / max(whole.units, 1)
+fn turnout(bars: [Bar]) -> Text {
+  "{bars.count(bar => bar.amount > 0)} of {bars.size} found anything owed"
 }
 
-fn money(amount: Amount, currency: Currency) -> Text {
-  locale.money(amount, currency.code, decimals: if amount.units % 100 == 0 { 0 } else { 2 })
+fn percent(amount: Amount, whole: Amount) -> Int {
+  (amount.units * 100 + whole.units / 2) / max(whole.units, 1)
 }

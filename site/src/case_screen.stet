@@ -6,6 +6,7 @@ import ../../src/case { Stage }
 import ../../src/cases { CaseFile }
 import ./ballot_form { BallotForm, JudgeDesk }
 import ./clerk_desk { DraftDesk, VotingDesk }
+import ./decision_card { DecisionCard }
 import ./layout { Shell }
 import ./panel_card { PanelCard }
 import ./result { Result }
@@ -37,8 +38,15 @@ view CaseScreen(id: Text) at "/cases/{id}" in Shell {
       }
     </div>
   </header>
+  if @file.decision is some(decision) { <DecisionCard setup={@file.setup} decision={decision}/> }
   if @file.counted is some(counted) {
-    <Result setup={@file.setup} counted={counted} locked_out={@file.locked_out}/>
+    <Result
+      setup={@file.setup}
+      counted={counted}
+      locked_out={@file.locked_out}
+      decision={@file.decision}
+      has_old_rules={@file.has_old_rules}
+    />
     <div class="with-aside">
       <FactsCard setup={@file.setup}/>
       <PanelCard file={@file}/>

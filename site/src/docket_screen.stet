@@ -65,14 +65,15 @@ view WaitingCase(entry: Entry) {
 }
 
 table status_look(status: Status) -> (Str, Literal) {
-  :draft     => ("Draft", "")
-  :open      => ("Voting open", "primary")
-  :allowed   => ("Allowed", "success")
-  :dismissed => ("Dismissed", "danger")
-  :undecided => ("No majority", "")
-  :clash     => ("Counts clash", "warning")
-  :no_quorum => ("No quorum", "")
-  :withdrawn => ("Withdrawn", "")
+  :draft             => ("Draft", "")
+  :open              => ("Voting open", "primary")
+  :needs_second_vote => ("Needs a second vote", "warning")
+  :allowed           => ("Allowed", "success")
+  :dismissed         => ("Dismissed", "danger")
+  :undecided         => ("No majority", "")
+  :clash             => ("Counts clash", "warning")
+  :no_quorum         => ("No quorum", "")
+  :withdrawn         => ("Withdrawn", "")
 }
 
 view CaseTable(entries: List<Entry>) {

@@ -1,12 +1,19 @@
 // A case that has closed.
 import avatar { Avatar }
+import ../../share/judgment { Decision }
 import ../../share/setup { Setup }
 import ../../share/counted_vote { CountedVote, Opinion }
 import ./award_card { AwardCard }
 import ./counts { Counts, Verdict }
 import ./vote_grid { VoteGrid }
 
-pub view Result(setup: Setup, counted: CountedVote, locked_out: List<Text>) {
+pub view Result(
+  setup: Setup,
+  counted: CountedVote,
+  locked_out: List<Text>,
+  decision: Decision?,
+  has_old_rules: Bool,
+) {
   <div class="stack result">
     <Verdict totals={counted.tally}/>
     <Counts setup={setup} counted={counted} locked_out={locked_out}/>
@@ -16,7 +23,7 @@ pub view Result(setup: Setup, counted: CountedVote, locked_out: List<Text>) {
         <VoteGrid setup={setup} counted={counted}/>
       </section>
     }
-    <AwardCard setup={setup} counted={counted}/>
+    <AwardCard setup={setup} counted={counted} decision={decision} has_old_rules={has_old_rules}/>
     <Notes opinions={counted.opinions.filter(it => not it.note.is_blank())}/>
   </div>
 }

@@ -40,7 +40,7 @@ pub view Sandbox(example: Example, is_brief: Bool = false) {
     <Verdict totals={@counted.tally}/>
     if not is_brief {
       <Counts setup={@setup} counted={@counted}/>
-      <AwardCard setup={@setup} counted={@counted}/>
+      <AwardCard setup={@setup} counted={@counted} decision={none} has_old_rules={true}/>
     }
   </div>
 }

@@ -1,7 +1,8 @@
 // The wording that several screens share.
-import ../../share/setup { Count, Needs }
+import locale
+import ../../share/setup { Count, Currency, Needs }
 import ../../share/tally { Outcome }
-import ../../share/vote { Answer }
+import ../../share/vote { Amount, Answer }
 
 pub table rule(needs: Needs) -> Str {
   :all_of => "The appeal needs a “yes” to every question."
@@ -23,4 +24,8 @@ pub table outcome(reached: Outcome) -> Str {
   :allowed   => "Allowed"
   :dismissed => "Dismissed"
   :undecided => "No majority"
+}
+
+pub fn money(amount: Amount, currency: Currency) -> Text {
+  locale.money(amount, currency.code, decimals: if amount.units % 100 == 0 { 0 } else { 2 })
 }
