@@ -35,3 +35,6 @@ pub fn may_name_amount(needs: Needs, governs: Count, answers: [Answer]) -> Bool 
 
   governs is :by_question or allows(needs, answers)
 }
+
+// A case's first vote or its second. It's a number since it's part of a saved key.
+pub type Round = Int where 1 <= it <= 2

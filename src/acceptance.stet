@@ -2,6 +2,7 @@
 // Nothing calls it.
 import calls { Edit }
 import server/backend { Tx, User }
+import ../share/vote { Round }
 import ./ballots { Sheet }
 import ./case { Ballot }
 import ./cases
@@ -15,18 +16,19 @@ pub fn saves_a_fair_vote(
   edit tx: Tx,
   user: User,
   id: Text,
+  round: Round,
   given: Sheet,
   meant: Ballot,
 ) -> ProofOnly<Bool> fails nothing {
-  proved require user.id == tx.user_id and record.may_vote(db, id, user.id, tx.now)
+  proved require user.id == tx.user_id and record.may_vote(db, id, round, user.id, tx.now)
   proved require given.shows(meant) and db.cases.row(id)?.accepts(meant.vote) == true
   claim result
 
   file = cases.file(user, db, id) catch _ { return proof_only(false) }
   shown = file.sheet else return proof_only(false)
-  _ = ballots.cast(user, edit db, edit tx, id, Edit.of(shown, given)) catch _ {
+  _ = ballots.cast(user, edit db, edit tx, id, Edit.of(shown, given), file.round) catch _ {
     return proof_only(false)
   }
 
-  proof_only(record.ballot(db, id, user.id) == meant)
+  proof_only(record.ballot(db, id, round, user.id) == meant)
 }

@@ -3,6 +3,7 @@
 import calls
 import server/backend { User }
 import server/private_rows
+import ../share/vote { Round }
 import ./case { Ballot, Case, Cases }
 import ./record
 import ./roles { Role }
@@ -48,28 +49,31 @@ pub fn case_to_judge(db: State, user: User, id: Str) -> Case {
     fail calls.forbidden("Only a judge on this panel can vote.")
   }
 
-  if db.recusals.has((id, user.id)) { fail calls.forbidden("You've stepped aside from this case.") }
+  if db.is_aside(id, found.round(), user.id) {
+    fail calls.forbidden("You've stepped aside from this case.")
+  }
+
   found
 }
 
 // This is the only way into a ballot. It returns none if there's no such vote, or if it's sealed.
-pub fn ballot(db: State, user: User, id: Str, judge_id: Str) -> Ballot? {
-  // Someone else's vote is only ever shown once the case has closed, and to those who are on it.
+pub fn ballot(db: State, user: User, id: Str, round: Round, judge_id: Str) -> Ballot? {
+  // Someone else's vote is only ever shown once that vote has closed, and to those on the case.
   claim if result is not none and judge_id != user.id {
     db.cases.row(id) is some(saved)
-      and saved.stage is :closed(_)
+      and record.has_closed(db, id, round)
       and (saved.clerk_id == user.id or saved.setup.panel.has(user.id))
   }
 
-  // Whoever may see it is shown the ballot that this judge saved on this case.
+  // Whoever may see it is shown the ballot that this judge saved in this vote.
   claim if judge_id == user.id
-      or (record.has_closed(db, id) and record.has_part_in(db, id, user.id)) {
-    result == record.ballot(db, id, judge_id)
+      or (record.has_closed(db, id, round) and record.has_part_in(db, id, user.id)) {
+    result == record.ballot(db, id, round, judge_id)
   }
 
   is_unsealed =
-    db.cases.get(id) is some(found) and found.stage is :closed(_) and found.is_shown_to(user.id)
+    db.cases.get(id) is some(found) and found.has_counted(round) and found.is_shown_to(user.id)
   if judge_id != user.id and not is_unsealed { return none }
-  stored = try db.ballots.get((id, judge_id))
+  stored = try db.ballots.get((id, round, judge_id))
   stored.read(private_rows.read_as(judge_id))
 }

@@ -1,9 +1,10 @@
-// A judge's own vote.
+// A judge's own vote. Each call names the round that its screen showed, so that one which is late
+// for the first vote can't land in the second.
 import calls { Edit, Seen }
 import server/backend { Tx, User }
 import server/private_rows { Private }
 import ../share/setup { Setup, quorum }
-import ../share/vote { Amount, Answer, Note, Vote, may_name_amount }
+import ../share/vote { Amount, Answer, Note, Round, Vote, may_name_amount }
 import ./access
 import ./case { Ballot, Case }
 import ./record
@@ -21,8 +22,8 @@ pub spec fn Sheet.shows(self, ballot: Ballot) -> Bool {
     and @note == ballot.note
 }
 
-pub fn own_sheet(db: State, user: User, id: Str, setup: Setup) -> Sheet {
-  ballot = access.ballot(db, user, id, user.id)
+pub fn own_sheet(db: State, user: User, id: Str, round: Round, setup: Setup) -> Sheet {
+  ballot = access.ballot(db, user, id, round, user.id)
     else return Sheet { answers: setup.questions.map(_ => none) }
   as_sheet(ballot)
 }
@@ -34,22 +35,30 @@ export mutation cast(
   edit tx: Tx,
   id: Text,
   change: Edit<Sheet>,
+  round: Round = 1,
 ) -> Sheet {
-  claim db.ballots.differs_only_at(old db.ballots, (id, tx.user_id))
+  claim db.ballots.differs_only_at(old db.ballots, (id, round, tx.user_id))
 
-  setup = case_to_vote_on(db, user, id, tx.now).setup
-  ballot = read_sheet(change.over(own_sheet(db, user, id, setup)), setup)
-  db.ballots.put((id, tx.user_id), Private(tx.user_id, ballot))
+  setup = case_to_vote_on(db, user, id, round, tx.now).setup
+  ballot = read_sheet(change.over(own_sheet(db, user, id, round, setup)), setup)
+  db.ballots.put((id, round, tx.user_id), Private(tx.user_id, ballot))
   as_sheet(ballot)
 }
 
-export mutation take_back(user: User, edit db: State, edit tx: Tx, id: Text, seen: Seen<Sheet>) {
-  claim if succeeds { db.ballots.row((id, tx.user_id)) is none }
-  claim db.ballots.differs_only_at(old db.ballots, (id, tx.user_id))
+export mutation take_back(
+  user: User,
+  edit db: State,
+  edit tx: Tx,
+  id: Text,
+  seen: Seen<Sheet>,
+  round: Round = 1,
+) {
+  claim if succeeds { db.ballots.row((id, round, tx.user_id)) is none }
+  claim db.ballots.differs_only_at(old db.ballots, (id, round, tx.user_id))
 
-  setup = case_to_vote_on(db, user, id, tx.now).setup
-  seen.check_unchanged(own_sheet(db, user, id, setup))
-  db.ballots.remove((id, tx.user_id))
+  setup = case_to_vote_on(db, user, id, round, tx.now).setup
+  seen.check_unchanged(own_sheet(db, user, id, round, setup))
+  db.ballots.remove((id, round, tx.user_id))
 }
 
 // The judge no longer sits, so a majority is then more than half of the rest. `is_warned` is
@@ -61,26 +70,27 @@ export mutation step_aside(
   edit tx: Tx,
   id: Text,
   is_warned: Bool = false,
+  round: Round = 1,
 ) {
   claim succeeds
-    == (record.may_vote(old db, id, user.id, tx.now)
+    == (record.may_vote(old db, id, round, user.id, tx.now)
       and (old db).cases.row(id) is some(stored)
-      and (is_warned or record.sitting(old db, id, stored).size != 2))
-  claim if succeeds { db.recusals.has((id, tx.user_id)) }
-  claim db.ballots.differs_only_at(old db.ballots, (id, tx.user_id))
+      and (is_warned or record.sitting(old db, id, round, stored).size != 2))
+  claim if succeeds { db.recusals.has((id, round, tx.user_id)) }
+  claim db.ballots.differs_only_at(old db.ballots, (id, round, tx.user_id))
 
-  saved = case_to_vote_on(db, user, id, tx.now)
+  saved = case_to_vote_on(db, user, id, round, tx.now)
   if db.count_sitting(id, saved) == quorum and not is_warned {
     fail calls.invalid("Stepping aside would now leave no quorum. Try again if you still mean to.")
   }
 
-  db.ballots.remove((id, tx.user_id))
-  db.recusals.insert((id, tx.user_id), tx.now)
+  db.ballots.remove((id, round, tx.user_id))
+  db.recusals.insert((id, round, tx.user_id), tx.now)
 }
 
-fn case_to_vote_on(db: State, user: User, id: Str, now: Moment) -> Case {
+fn case_to_vote_on(db: State, user: User, id: Str, round: Round, now: Moment) -> Case {
   saved = access.case_to_judge(db, user, id)
-  voting.check_takes_votes(saved, now)
+  voting.check_takes_votes(saved, round, now)
   saved
 }
 

@@ -1,9 +1,9 @@
 // A case and its ballots, as they're saved.
 import server/store
 import ../share/setup { Setup, min_judges }
-import ../share/vote { Note, Vote, may_name_amount }
+import ../share/vote { Note, Round, Vote, may_name_amount }
 
-// Only a closed case is counted and unsealed. Whether it had a quorum is settled as it ends, so one
+// Only a closed vote is counted and unsealed. Whether it had a quorum is settled as it ends, so one
 // that an earlier release closed without a quorum keeps its result.
 pub type Stage =
   | draft
@@ -13,13 +13,26 @@ pub type Stage =
   | no_quorum(at: Moment)
 
 // Opening a case sets `gives_judgment`, so one that an earlier release opened keeps the old rules.
+// `stage` is that of the latest vote, and `first_closed_at` is there once that's the second.
 pub data Case {
   clerk_id: Text,
   setup: Setup,
   created_at: Moment,
   stage: Stage = :draft,
   gives_judgment: Bool = false,
-} where not setup.panel.has(clerk_id) and (stage is :draft or setup.panel.size >= min_judges)
+  first_closed_at: Moment? = none,
+}
+  where not setup.panel.has(clerk_id)
+    and (stage is :draft or setup.panel.size >= min_judges)
+    and (first_closed_at is none or (gives_judgment and stage is not :draft))
+
+pub fn Case.round(self) -> Round {
+  if @first_closed_at is none { 1 } else { 2 }
+}
+
+pub fn Case.has_counted(self, round: Round) -> Bool {
+  if round == @round() { @stage is :closed(_) } else { round == 1 }
+}
 
 pub fn Case.is_shown_to(self, user_id: Str) -> Bool {
   @clerk_id == user_id or (@stage is not :draft and @setup.panel.has(user_id))
@@ -34,6 +47,9 @@ pub fn Case.takes_votes(self, now: Moment) -> Bool {
     else => false
   }
 }
+
+// A case's id, one of its votes and a judge's id.
+pub type SeatKey = (Text, Round, Text)
 
 pub data Ballot { vote: Vote, note: Note }
 

@@ -3,6 +3,7 @@ import server/backend { User }
 import ../share/counted_vote { CountedVote }
 import ../share/judgment { Decision }
 import ../share/setup { Setup }
+import ../share/vote { Round }
 import ./access
 import ./account
 import ./ballots { Sheet }
@@ -23,6 +24,7 @@ pub data CaseFile {
   id: Text,
   setup: Setup,
   has_old_rules: Bool,
+  round: Round,
   stage: Stage,
   clerk: Text,
   seats: List<Seat>,
@@ -38,20 +40,22 @@ export query file(user: User, db: State, id: Text) -> CaseFile {
   claim if succeeds and db.cases.row(id) is some(stored) {
     result.setup == stored.setup
       and result.has_old_rules == (stored.stage is not :draft and not stored.gives_judgment)
+      and result.round == record.latest(stored)
       and result.stage == stored.stage
       and result.clerk == record.name(db, stored.clerk_id)
       and result.seats.map(seat => seat.id) == stored.setup.panel
-      and (every seat in result.seats { is_faithful(seat, db, id) })
+      and (every seat in result.seats { is_faithful(seat, db, id, result.round) })
   }
 
   claim if succeeds and db.cases.row(id) is some(stored) {
-    result.locked_out
-      == stored.setup.panel.filter(judge_id => record.was_locked_out(db, id, judge_id))
+    result.locked_out == stored.setup.panel.filter(
+      judge_id => record.was_locked_out(db, id, result.round, judge_id)
+    )
   }
 
   // A judge's form holds the vote that they've saved, and is blank if there's none.
   claim if succeeds and result.sheet is some(sheet) {
-    match record.ballot(db, id, user.id) {
+    match record.ballot(db, id, result.round, user.id) {
       some(own) => sheet.shows(own)
       none =>
         sheet.answers.all(answer => answer is none) and sheet.amount is none and sheet.note == ""
@@ -59,48 +63,54 @@ export query file(user: User, db: State, id: Text) -> CaseFile {
   }
 
   // There's a result exactly when the case has closed, and it's that of the saved votes.
-  claim if succeeds { (result.counted is not none) == record.has_closed(db, id) }
+  claim if succeeds {
+    (result.counted is not none) == record.has_closed(db, id, result.round)
+  }
+
   claim if succeeds and result.counted is some(counted) and db.cases.row(id) is some(stored) {
-    counting.is_faithful(counted, db, id, stored)
+    counting.is_faithful(counted, db, id, result.round, stored)
   }
 
   saved = access.case(db, user, id)
-  panel = seats(db, user, id, saved)
+  round = saved.round()
+  panel = seats(db, user, id, round, saved)
   may_vote =
     saved.stage is :open(_) and panel.any(seat => seat.is_mine and seat.standing is not :aside)
-  counted = counting.of(db, user, id, saved)
+  counted = counting.of(db, user, id, round, saved)
   CaseFile {
     id,
     setup: saved.setup,
     has_old_rules: saved.stage is not :draft and not saved.gives_judgment,
+    round,
     stage: saved.stage,
     clerk: account.name_of(db, saved.clerk_id),
     seats: panel,
-    locked_out: lockouts.on_case(db, id, saved),
+    locked_out: lockouts.on_vote(db, id, round, saved),
     may_run: access.may_run(user, saved),
-    sheet: if may_vote { ballots.own_sheet(db, user, id, saved.setup) } else { none },
+    sheet: if may_vote { ballots.own_sheet(db, user, id, round, saved.setup) } else { none },
     counted,
     decision: counting.decision(saved, counted),
   }
 }
 
-spec fn is_faithful(seat: Seat, db: State, id: Str) -> Bool {
-  is_aside = db.recusals.row((id, seat.id)) is not none
+spec fn is_faithful(seat: Seat, db: State, id: Str, round: Round) -> Bool {
+  is_aside = record.is_aside(db, id, round, seat.id)
   seat.name == record.name(db, seat.id)
     and (seat.standing is :aside) == is_aside
-    and (seat.standing is :voted) == (not is_aside and db.ballots.row((id, seat.id)) is not none)
+    and (seat.standing is :voted)
+      == (not is_aside and db.ballots.row((id, round, seat.id)) is not none)
 }
 
-pub fn seats(db: State, user: User, id: Str, saved: Case) -> List<Seat> {
+pub fn seats(db: State, user: User, id: Str, round: Round, saved: Case) -> List<Seat> {
   saved.setup.panel.map(judge_id => Seat {
     id: judge_id,
     name: account.name_of(db, judge_id),
-    standing: standing(db, id, judge_id),
+    standing: standing(db, id, round, judge_id),
     is_mine: judge_id == user.id,
   })
 }
 
-fn standing(db: State, id: Str, judge_id: Str) -> Standing {
-  if db.recusals.has((id, judge_id)) { return :aside }
-  if db.ballots.has((id, judge_id)) { :voted } else { :awaited }
+fn standing(db: State, id: Str, round: Round, judge_id: Str) -> Standing {
+  if db.is_aside(id, round, judge_id) { return :aside }
+  if db.ballots.has((id, round, judge_id)) { :voted } else { :awaited }
 }

@@ -3,6 +3,7 @@ import server/backend { User }
 import ../share/counted_vote { CountedVote, Opinion }
 import ../share/judgment { Decision }
 import ../share/tally { tally }
+import ../share/vote { Round }
 import ./access
 import ./account
 import ./case { Case }
@@ -11,27 +12,33 @@ import ./state { State }
 
 // Whether this shows the saved vote of each sitting judge under their own name, and counts just
 // those.
-pub spec fn is_faithful(counted: CountedVote, db: State, id: Str, saved: Case) -> Bool {
-  counted.opinions.map(it => it.id) == record.sitting(db, id, saved)
+pub spec fn is_faithful(
+  counted: CountedVote,
+  db: State,
+  id: Str,
+  round: Round,
+  saved: Case,
+) -> Bool {
+  counted.opinions.map(it => it.id) == record.sitting(db, id, round, saved)
     and (every shown in counted.opinions {
       shown.judge == record.name(db, shown.id)
-        and shown.vote == record.ballot(db, id, shown.id)?.vote
-        and shown.note == (record.ballot(db, id, shown.id)?.note else "")
+        and shown.vote == record.ballot(db, id, round, shown.id)?.vote
+        and shown.note == (record.ballot(db, id, round, shown.id)?.note else "")
     })
-    and counted.tally == record.count(db, id, saved)
+    and counted.tally == record.count(db, id, round, saved)
 }
 
-pub fn of(db: State, user: User, id: Str, saved: Case) -> CountedVote? {
-  claim (result is not none) == (saved.stage is :closed(_))
+pub fn of(db: State, user: User, id: Str, round: Round, saved: Case) -> CountedVote? {
+  claim if db.cases.row(id) == saved { (result is not none) == record.has_closed(db, id, round) }
   claim if result is some(counted)
       and db.cases.row(id) == saved
       and record.has_part_in(db, id, user.id) {
-    is_faithful(counted, db, id, saved)
+    is_faithful(counted, db, id, round, saved)
   }
 
-  if saved.stage is not :closed(_) { return none }
-  sitting = saved.setup.panel.filter(judge_id => not db.recusals.has((id, judge_id)))
-  opinions = sitting.map(judge_id => opinion(db, user, id, judge_id))
+  if not saved.has_counted(round) { return none }
+  sitting = saved.setup.panel.filter(judge_id => not db.is_aside(id, round, judge_id))
+  opinions = sitting.map(judge_id => opinion(db, user, id, round, judge_id))
   bench = opinions.map(it => it.vote)
   setup = saved.setup
   CountedVote { opinions, tally: tally(setup.needs, setup.questions.size, bench, setup.governs) }
@@ -43,8 +50,8 @@ pub fn decision(saved: Case, counted: CountedVote?) -> Decision? {
   judgment.decide(saved.setup, try counted)
 }
 
-fn opinion(db: State, user: User, id: Str, judge_id: Str) -> Opinion {
-  ballot = access.ballot(db, user, id, judge_id)
+fn opinion(db: State, user: User, id: Str, round: Round, judge_id: Str) -> Opinion {
+  ballot = access.ballot(db, user, id, round, judge_id)
   Opinion {
     id: judge_id,
     judge: account.name_of(db, judge_id),

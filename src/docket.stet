@@ -60,7 +60,7 @@ export query list(user: User, db: State) -> List<Entry> {
 }
 
 spec fn agrees_with_result(shown: Status, db: State, id: Str, saved: Case) -> Bool {
-  counted = record.count(db, id, saved)
+  counted = record.count(db, id, record.latest(saved), saved)
   is_closed = saved.stage is :closed(_)
   is_agreed = is_closed and counted.by_question == counted.by_judge
   match shown {
@@ -77,15 +77,16 @@ spec fn agrees_with_result(shown: Status, db: State, id: Str, saved: Case) -> Bo
 }
 
 spec fn has_true_turnout(listed: Entry, db: State, saved: Case) -> Bool {
-  sitting = record.sitting(db, listed.id, saved)
+  round = record.latest(saved)
+  sitting = record.sitting(db, listed.id, round, saved)
   listed.sitting == sitting.size
-    and listed.voted == sitting.count(judge_id => db.ballots.has((listed.id, judge_id)))
+    and listed.voted == sitting.count(judge_id => db.ballots.has((listed.id, round, judge_id)))
 }
 
 pub fn entry(db: State, user: User, id: Str, saved: Case) -> Entry {
   claim has_true_turnout(result, db, saved)
 
-  seats = cases.seats(db, user, id, saved)
+  seats = cases.seats(db, user, id, saved.round(), saved)
   awaited = seats.filter(seat => seat.standing is :awaited)
   is_open = saved.stage is :open(_)
   Entry {
@@ -109,7 +110,7 @@ fn status(db: State, user: User, id: Str, saved: Case) -> Status {
     agrees_with_result(result, db, id, saved)
   }
 
-  latest = counting.of(db, user, id, saved)
+  latest = counting.of(db, user, id, saved.round(), saved)
   if counting.decision(saved, latest) is some(decision) { return decided_status(decision) }
   if latest is some(counted) {
     return old_status(counted.tally.has_clash, counted.tally.by_judge)

@@ -4,6 +4,7 @@ import calls { CallError, Edit, Seen }
 import error
 import server/backend { Tx, User }
 import ../share/setup { Setup }
+import ../share/vote { Round }
 import ./ballots { Sheet }
 import ./cases { Seat }
 import ./drafts
@@ -15,12 +16,12 @@ pub type Mutation =
   | update(id: Text, change: Edit<Setup>)
   | delete(id: Text, seen: Seen<Setup>)
   | open(id: Text, seen: Seen<Setup>, closes_at: Moment)
-  | move_closing(id: Text, change: Edit<Moment>)
-  | close(id: Text, seen: Seen<List<Seat>>)
-  | withdraw(id: Text)
-  | cast(id: Text, change: Edit<Sheet>)
-  | take_back(id: Text, seen: Seen<Sheet>)
-  | step_aside(id: Text, is_warned: Bool)
+  | move_closing(id: Text, change: Edit<Moment>, round: Round)
+  | close(id: Text, seen: Seen<List<Seat>>, round: Round)
+  | withdraw(id: Text, round: Round)
+  | cast(id: Text, change: Edit<Sheet>, round: Round)
+  | take_back(id: Text, seen: Seen<Sheet>, round: Round)
+  | step_aside(id: Text, is_warned: Bool, round: Round)
 
 pub type Reply =
   | done
@@ -50,13 +51,15 @@ fn run(call: Mutation, user: User, edit db: State, edit tx: Tx) -> Reply {
     :update(id, change) => return :setup(drafts.update(user, edit db, edit tx, id, change))
     :delete(id, seen) => drafts.delete(user, edit db, id, seen)
     :open(id, seen, closes_at) => drafts.open(user, edit db, edit tx, id, seen, closes_at)
-    :move_closing(id, change) =>
-      return :time(voting.move_closing(user, edit db, edit tx, id, change))
-    :close(id, seen) => voting.close(user, edit db, edit tx, id, seen)
-    :withdraw(id) => voting.withdraw(user, edit db, edit tx, id)
-    :cast(id, change) => return :sheet(ballots.cast(user, edit db, edit tx, id, change))
-    :take_back(id, seen) => ballots.take_back(user, edit db, edit tx, id, seen)
-    :step_aside(id, is_warned) => ballots.step_aside(user, edit db, edit tx, id, is_warned)
+    :move_closing(id, change, round) =>
+      return :time(voting.move_closing(user, edit db, edit tx, id, change, round))
+    :close(id, seen, round) => voting.close(user, edit db, edit tx, id, seen, round)
+    :withdraw(id, round) => voting.withdraw(user, edit db, edit tx, id, round)
+    :cast(id, change, round) =>
+      return :sheet(ballots.cast(user, edit db, edit tx, id, change, round))
+    :take_back(id, seen, round) => ballots.take_back(user, edit db, edit tx, id, seen, round)
+    :step_aside(id, is_warned, round) =>
+      ballots.step_aside(user, edit db, edit tx, id, is_warned, round)
   }
 
   :done

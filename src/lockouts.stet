@@ -1,5 +1,6 @@
-// Putting it on a case that one of its judges couldn't sign in while it took votes.
+// Putting it on a vote that one of its judges couldn't sign in while it was open.
 import server/rules
+import ../share/vote { Round }
 import ./case { Case }
 import ./record
 import ./state { State, database }
@@ -13,18 +14,25 @@ pub fn note(edit db: State, judge_id: Str, now: Moment) fails nothing {
   ids = db.cases.all_with_key(it => it.person, judge_id).keys()
   for done, id in ids {
     invariant every case_id: Text {
-      every other_id: Text {
-        record.was_locked_out(db, case_id, other_id)
-          == (record.was_locked_out(old db, case_id, other_id)
-            or (other_id == judge_id
-              and ids[..done].has(case_id)
-              and record.may_vote(old db, case_id, judge_id, now)))
+      every round: Round {
+        every other_id: Text {
+          record.was_locked_out(db, case_id, round, other_id)
+            == (record.was_locked_out(old db, case_id, round, other_id)
+              or (other_id == judge_id
+                and ids[..done].has(case_id)
+                and record.may_vote(old db, case_id, round, judge_id, now)))
+        }
       }
     }
 
-    if db.may_vote(id, judge_id, now) and not db.lockouts.has((id, judge_id)) {
-      db.lockouts.insert((id, judge_id), now)
-    }
+    note_on(edit db, id, 1, judge_id, now)
+    note_on(edit db, id, 2, judge_id, now)
+  }
+}
+
+fn note_on(edit db: State, id: Str, round: Round, judge_id: Str, now: Moment) {
+  if db.may_vote(id, round, judge_id, now) and not db.lockouts.has((id, round, judge_id)) {
+    db.lockouts.insert((id, round, judge_id), now)
   }
 }
 
@@ -38,6 +46,6 @@ pub fn note_those_in_force() {
   })
 }
 
-pub fn on_case(db: State, id: Str, saved: Case) -> List<Text> {
-  saved.setup.panel.filter(judge_id => db.lockouts.has((id, judge_id)))
+pub fn on_vote(db: State, id: Str, round: Round, saved: Case) -> List<Text> {
+  saved.setup.panel.filter(judge_id => db.lockouts.has((id, round, judge_id)))
 }

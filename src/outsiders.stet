@@ -1,6 +1,7 @@
 // Proofs that a case makes no difference to anyone who has no part in it, and that includes the
 // judges of a draft. Each makes one call in two states that look alike. Nothing calls these.
 import server/backend { Staff, Tx, User }
+import ../share/vote { Round }
 import ./access
 import ./case { Case }
 import ./cases
@@ -25,10 +26,18 @@ spec fn look_alike(first: State, second: State, user_id: Str) -> Bool {
 }
 
 spec fn agree_on(first: State, second: State, id: Str) -> Bool {
-  identical(first.cases.row(id), second.cases.row(id)) and every judge_id: Text {
-    identical(first.ballots.row((id, judge_id)), second.ballots.row((id, judge_id)))
-      and identical(first.recusals.row((id, judge_id)), second.recusals.row((id, judge_id)))
-      and identical(first.lockouts.row((id, judge_id)), second.lockouts.row((id, judge_id)))
+  identical(first.cases.row(id), second.cases.row(id)) and every round: Round {
+    every judge_id: Text {
+      identical(first.ballots.row((id, round, judge_id)), second.ballots.row((id, round, judge_id)))
+        and identical(
+          first.recusals.row((id, round, judge_id)),
+          second.recusals.row((id, round, judge_id)),
+        )
+        and identical(
+          first.lockouts.row((id, round, judge_id)),
+          second.lockouts.row((id, round, judge_id)),
+        )
+    }
   }
 }
 
@@ -42,7 +51,7 @@ pub fn hides_other_cases_on_a_case(
   claim result
 
   if first.cases.get(id) is some(saved) and saved.is_shown_to(user.id) {
-    proof reads_alike(first, second, user, id, saved)
+    proof reads_alike(first, second, user, id, saved.round(), saved)
   }
 
   before = reply(() => cases.file(user, first, id))
@@ -75,7 +84,7 @@ pub fn hides_other_cases_on_the_docket(first: State, second: State, user: User) 
   prove every (id, saved) in mine {
     identical(docket.entry(first, user, id, saved), docket.entry(second, user, id, saved))
   } by {
-    reads_alike(first, second, user, id, saved)
+    reads_alike(first, second, user, id, saved.round(), saved)
   }
 
   before = reply(() => docket.list(user, first))
@@ -95,20 +104,20 @@ pub fn hides_other_cases_from_mutations(
   proved require look_alike(first, second, user.id)
   claim result
 
-  if call is :close(id, _) | :step_aside(id, _)
+  if call is :close(id, _, _) | :step_aside(id, _, _)
       and first.cases.get(id) is some(saved)
       and saved.is_shown_to(user.id) {
-    proof reads_alike(first, second, user, id, saved)
+    proof reads_alike(first, second, user, id, saved.round(), saved)
   }
 
   (before, first_left) = every_call.outcome(call, user, copy first, copy tx)
   (after, second_left) = every_call.outcome(call, user, copy second, copy tx)
   prove if call is :open(_, _, _) { identical(before, after) }
   prove if call is :update(_, _) { identical(before, after) }
-  prove if call is :close(_, _) { identical(before, after) }
-  prove if call is :step_aside(_, _) { identical(before, after) }
-  prove if call is :close(_, _) { look_alike(first_left, second_left, user.id) }
-  prove if call is :step_aside(_, _) { look_alike(first_left, second_left, user.id) }
+  prove if call is :close(_, _, _) { identical(before, after) }
+  prove if call is :step_aside(_, _, _) { identical(before, after) }
+  prove if call is :close(_, _, _) { look_alike(first_left, second_left, user.id) }
+  prove if call is :step_aside(_, _, _) { look_alike(first_left, second_left, user.id) }
   prove identical(before, after) by { cases call }
   prove call is :create(_) or look_alike(first_left, second_left, user.id) by { cases call }
   proof_only(
@@ -142,17 +151,31 @@ fn change_account(call: AccountCall, staff: Staff, take db: State, take tx: Tx) 
   }
 }
 
-proof fn reads_alike(first: State, second: State, user: User, id: Str, saved: Case) {
+proof fn reads_alike(first: State, second: State, user: User, id: Str, round: Round, saved: Case) {
   require identical(first.names, second.names), agree_on(first, second, id)
-  claim identical(cases.seats(first, user, id, saved), cases.seats(second, user, id, saved))
-  claim identical(lockouts.on_case(first, id, saved), lockouts.on_case(second, id, saved))
-  claim first.count_sitting(id, saved) == second.count_sitting(id, saved)
-  claim identical(counting.of(first, user, id, saved), counting.of(second, user, id, saved))
-  claim identical(docket.entry(first, user, id, saved), docket.entry(second, user, id, saved))
+  claim identical(
+    cases.seats(first, user, id, round, saved),
+    cases.seats(second, user, id, round, saved),
+  )
+  claim identical(
+    lockouts.on_vote(first, id, round, saved),
+    lockouts.on_vote(second, id, round, saved),
+  )
+  claim if round == saved.round() {
+    first.count_sitting(id, saved) == second.count_sitting(id, saved)
+  }
+
+  claim identical(
+    counting.of(first, user, id, round, saved),
+    counting.of(second, user, id, round, saved),
+  )
+  claim if round == saved.round() {
+    identical(docket.entry(first, user, id, saved), docket.entry(second, user, id, saved))
+  }
 
   filter_same(
     saved.setup.panel,
-    judge_id => not first.recusals.has((id, judge_id)),
-    judge_id => not second.recusals.has((id, judge_id)),
+    judge_id => not first.is_aside(id, round, judge_id),
+    judge_id => not second.is_aside(id, round, judge_id),
   )
 }

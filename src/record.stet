@@ -3,6 +3,7 @@
 import server/backend { User }
 import server/private_rows
 import ../share/tally { Tally, tally }
+import ../share/vote { Round }
 import ./case { Ballot, Case, Stage }
 import ./roles { Role }
 import ./state { State }
@@ -14,30 +15,53 @@ pub spec fn has_part_in(db: State, id: Str, user_id: Str) -> Bool {
       or (saved.stage is not :draft and saved.setup.panel.has(user_id)))
 }
 
-pub spec fn has_closed(db: State, id: Str) -> Bool { db.cases.row(id)?.stage is some(:closed(_)) }
-
-pub spec fn is_open_at(db: State, id: Str, now: Moment) -> Bool {
-  db.cases.row(id)?.stage is some(:open(closes_at)) and now < closes_at
+pub spec fn latest(saved: Case) -> Round {
+  if saved.first_closed_at is not none { 2 } else { 1 }
 }
 
-pub spec fn may_vote(db: State, id: Str, judge_id: Str, now: Moment) -> Bool {
-  is_open_at(db, id, now)
+// This is none if the case has had no such vote.
+pub spec fn stage(db: State, id: Str, round: Round) -> Stage? {
+  saved = try db.cases.row(id)
+  match (round, saved.first_closed_at) {
+    (1, some(at)) => Stage.closed(at)
+    (2, none) => none
+    else => saved.stage
+  }
+}
+
+pub spec fn has_closed(db: State, id: Str, round: Round) -> Bool {
+  stage(db, id, round) is some(:closed(_))
+}
+
+pub spec fn is_open_at(db: State, id: Str, round: Round, now: Moment) -> Bool {
+  stage(db, id, round) is some(:open(closes_at)) and now < closes_at
+}
+
+pub spec fn is_aside(db: State, id: Str, round: Round, judge_id: Str) -> Bool {
+  db.recusals.row((id, round, judge_id)) is not none
+    or db.recusals.row((id, 1, judge_id)) is not none
+}
+
+pub spec fn may_vote(db: State, id: Str, round: Round, judge_id: Str, now: Moment) -> Bool {
+  is_open_at(db, id, round, now)
     and db.cases.row(id) is some(saved)
     and saved.setup.panel.has(judge_id)
-    and db.recusals.row((id, judge_id)) is none
+    and not is_aside(db, id, round, judge_id)
 }
 
-pub spec fn was_locked_out(db: State, id: Str, judge_id: Str) -> Bool {
-  db.lockouts.row((id, judge_id)) is not none
+pub spec fn was_locked_out(db: State, id: Str, round: Round, judge_id: Str) -> Bool {
+  db.lockouts.row((id, round, judge_id)) is not none
 }
 
-// Whether this judge's lockout has been put on just the cases in which they could have voted.
+// Whether this judge's lockout has been put on just the votes in which they could have voted.
 pub spec fn adds_lockout(before: State, after: State, locked_id: Str, now: Moment) -> Bool {
   every id: Text {
-    every judge_id: Text {
-      was_locked_out(after, id, judge_id)
-        == (was_locked_out(before, id, judge_id)
-          or (judge_id == locked_id and may_vote(before, id, judge_id, now)))
+    every round: Round {
+      every judge_id: Text {
+        was_locked_out(after, id, round, judge_id)
+          == (was_locked_out(before, id, round, judge_id)
+            or (judge_id == locked_id and may_vote(before, id, round, judge_id, now)))
+      }
     }
   }
 }
@@ -49,31 +73,37 @@ pub spec fn may_run(db: State, id: Str, user: User) -> Bool {
 pub spec fn name(db: State, user_id: Str) -> Text { db.names.row(user_id) else "" }
 
 // `State.rules` sees to it that each ballot is owned by the judge in its key.
-pub spec fn ballot(db: State, id: Str, judge_id: Str) -> Ballot? {
-  stored = try db.ballots.row((id, judge_id))
+pub spec fn ballot(db: State, id: Str, round: Round, judge_id: Str) -> Ballot? {
+  stored = try db.ballots.row((id, round, judge_id))
   stored.read(private_rows.read_as(judge_id))
 }
 
-pub spec fn sitting(db: State, id: Str, saved: Case) -> List<Text> {
+pub spec fn sitting(db: State, id: Str, round: Round, saved: Case) -> List<Text> {
   // Nobody is counted twice, and the clerk isn't counted at all.
   claim every judge_id in result { result.count(other => other == judge_id) == 1 }
   claim not result.has(saved.clerk_id)
 
-  saved.setup.panel.filter(judge_id => db.recusals.row((id, judge_id)) is none)
+  saved.setup.panel.filter(judge_id => not is_aside(db, id, round, judge_id))
 }
 
-pub spec fn has_every_vote(db: State, id: Str, saved: Case) -> Bool {
-  every judge_id in sitting(db, id, saved) { db.ballots.row((id, judge_id)) is not none }
+pub spec fn has_every_vote(db: State, id: Str, round: Round, saved: Case) -> Bool {
+  every judge_id in sitting(db, id, round, saved) {
+    db.ballots.row((id, round, judge_id)) is not none
+  }
 }
 
 // The stage in which closing at this time leaves a case.
 pub spec fn ending(db: State, id: Str, at: Moment) -> Stage? {
   saved = try db.cases.row(id)
-  if sitting(db, id, saved).size >= 2 { Stage.closed(at) } else { Stage.no_quorum(at) }
+  if sitting(db, id, latest(saved), saved).size >= 2 {
+    Stage.closed(at)
+  } else {
+    Stage.no_quorum(at)
+  }
 }
 
 // The count of each sitting judge's saved vote, under the case's own rule.
-pub spec fn count(db: State, id: Str, saved: Case) -> Tally {
-  bench = sitting(db, id, saved).map(judge_id => ballot(db, id, judge_id)?.vote)
+pub spec fn count(db: State, id: Str, round: Round, saved: Case) -> Tally {
+  bench = sitting(db, id, round, saved).map(judge_id => ballot(db, id, round, judge_id)?.vote)
   tally(saved.setup.needs, saved.setup.questions.size, bench, saved.setup.governs)
 }

@@ -1,8 +1,9 @@
 // Proofs that a sealed vote makes no difference to what anyone else is shown. Nothing calls these.
 import server/backend { Tx, User }
 import server/private_rows { Private }
+import ../share/vote { Round }
 import ./access
-import ./case { Ballot }
+import ./case { Ballot, SeatKey }
 import ./cases
 import ./docket
 import ./every_call { Mutation }
@@ -14,14 +15,14 @@ pub fn hides_votes_on_a_case(
   edit db: State,
   user: User,
   asked_id: Text,
-  key: (Text, Text),
+  key: SeatKey,
   other: Ballot,
 ) -> ProofOnly<Bool> fails nothing {
   claim result
 
   if not is_sealed_from(user, db, key) { return proof_only(true) }
   before = reply(() => cases.file(user, db, asked_id))
-  db.ballots.put(key, Private(key.1, other))
+  db.ballots.put(key, Private(key.2, other))
   after = reply(() => cases.file(user, db, asked_id))
   proof_only(identical(before, after))
 }
@@ -30,7 +31,7 @@ pub fn hides_votes_on_a_case(
 pub fn hides_votes_on_the_docket(
   edit db: State,
   user: User,
-  key: (Text, Text),
+  key: SeatKey,
   other: Ballot,
 ) -> ProofOnly<Bool> fails nothing {
   claim result
@@ -38,12 +39,18 @@ pub fn hides_votes_on_the_docket(
   if not is_sealed_from(user, db, key) { return proof_only(true) }
   before = reply(() => docket.list(user, db))
   spec first = db
-  db.ballots.put(key, Private(key.1, other))
+  db.ballots.put(key, Private(key.2, other))
   prove every (id, saved) in access.cases(db.cases, user) {
     identical(docket.entry(first, user, id, saved), docket.entry(db, user, id, saved))
   } by {
-    prove identical(cases.seats(first, user, id, saved), cases.seats(db, user, id, saved))
-    prove identical(counting.of(first, user, id, saved), counting.of(db, user, id, saved))
+    prove identical(
+      cases.seats(first, user, id, saved.round(), saved),
+      cases.seats(db, user, id, saved.round(), saved),
+    )
+    prove identical(
+      counting.of(first, user, id, saved.round(), saved),
+      counting.of(db, user, id, saved.round(), saved),
+    )
   }
 
   after = reply(() => docket.list(user, db))
@@ -57,14 +64,14 @@ pub fn hides_votes_from_mutations(
   tx: Tx,
   user: User,
   call: Mutation,
-  key: (Text, Text),
+  key: SeatKey,
   other: Ballot,
 ) -> ProofOnly<Bool> fails nothing {
   claim result
 
   if not is_sealed_from(user, db, key) { return proof_only(true) }
   var swapped = copy db
-  swapped.ballots.put(key, Private(key.1, other))
+  swapped.ballots.put(key, Private(key.2, other))
   (before, first) = every_call.outcome(call, user, copy db, copy tx)
   (after, second) = every_call.outcome(call, user, take swapped, copy tx)
   prove identical(before, after) by { cases call }
@@ -83,14 +90,15 @@ pub fn keeps_a_vote_in_its_ballot(
   call: Mutation,
   other_call: Mutation,
   id: Text,
+  round: Round,
   other: Ballot,
 ) -> ProofOnly<Bool> fails nothing {
-  proved require user.id == tx.user_id and differ_only_in_vote(call, other_call, id)
+  proved require user.id == tx.user_id and differ_only_in_vote(call, other_call, id, round)
   claim result
 
-  key = (id, tx.user_id)
+  key = (id, round, tx.user_id)
   var swapped = copy db
-  if db.ballots.has(key) { swapped.ballots.put(key, Private(key.1, other)) }
+  if db.ballots.has(key) { swapped.ballots.put(key, Private(key.2, other)) }
   (before, first) = every_call.outcome(call, user, copy db, copy tx)
   (after, second) = every_call.outcome(other_call, user, take swapped, copy tx)
   if before is :refused(_) | :failed(_) or after is :refused(_) | :failed(_) {
@@ -98,8 +106,8 @@ pub fn keeps_a_vote_in_its_ballot(
   }
 
   prove first.ballots.has(key) == second.ballots.has(key) by { cases call }
-  prove if call is :cast(_, _) { first.ballots.differs_only_at(second.ballots, key) }
-  prove if call is :take_back(_, _) { first.ballots.differs_only_at(second.ballots, key) }
+  prove if call is :cast(_, _, _) { first.ballots.differs_only_at(second.ballots, key) }
+  prove if call is :take_back(_, _, _) { first.ballots.differs_only_at(second.ballots, key) }
   prove first.ballots.differs_only_at(second.ballots, key) by { cases call }
   prove differ_only_in_ballot(first, second, key) by { cases call }
   proof_only(
@@ -107,15 +115,16 @@ pub fn keeps_a_vote_in_its_ballot(
   )
 }
 
-spec fn differ_only_in_vote(call: Mutation, other_call: Mutation, id: Str) -> Bool {
+spec fn differ_only_in_vote(call: Mutation, other_call: Mutation, id: Str, round: Round) -> Bool {
   match (call, other_call) {
-    (:cast(first_id, _), :cast(second_id, _)) => first_id == id and second_id == id
-    (:take_back(first_id, _), :take_back(second_id, _)) => first_id == id and second_id == id
+    (:cast(one_id, _, one_round), :cast(other_id, _, other_round))
+      | (:take_back(one_id, _, one_round), :take_back(other_id, _, other_round)) =>
+        one_id == id and other_id == id and one_round == round and other_round == round
     else => identical(call, other_call)
   }
 }
 
-spec fn differ_only_in_ballot(first: State, second: State, key: (Text, Text)) -> Bool {
+spec fn differ_only_in_ballot(first: State, second: State, key: SeatKey) -> Bool {
   // A new table won't compile until it's here.
   State { names, cases, ballots, recusals, lockouts } = first
   identical(names.contents(), second.names.contents())
@@ -125,9 +134,9 @@ spec fn differ_only_in_ballot(first: State, second: State, key: (Text, Text)) ->
     and ballots.differs_only_at(second.ballots, key)
 }
 
-fn is_sealed_from(user: User, db: State, key: (Text, Text)) -> Bool {
-  (id, judge_id) = key
-  db.ballots.has(key) and judge_id != user.id and db.cases.get(id)?.stage is not some(:closed(_))
+fn is_sealed_from(user: User, db: State, key: SeatKey) -> Bool {
+  (id, round, judge_id) = key
+  db.ballots.has(key) and judge_id != user.id and db.cases.get(id)?.has_counted(round) != true
 }
 
 // A refusal could give a vote away too.

@@ -5,7 +5,8 @@ import server/private_rows { Private }
 import server/saved_state
 import server/store
 import ../share/setup { has_distinct_ids, quorum }
-import ./case { Ballot, Case, Cases }
+import ../share/vote { Round }
+import ./case { Ballot, Case, Cases, SeatKey }
 import ./roles { Role }
 
 // A form shows the message that follows each `where`.
@@ -17,18 +18,24 @@ pub type State {
   pub names: store.Table<Text, UserName> = store.Table(),
   pub cases: Cases = store.Table(),  // by id
 
-  // By case and judge. Anyone on a case may know that a ballot is there, and access.ballot says who
-  // may look inside.
-  pub ballots: store.Table<(Text, Text), Private<Ballot>> = store.Table(),
+  // Anyone on a case may know that a ballot is there, and access.ballot says who may look inside.
+  pub ballots: store.Table<SeatKey, Private<Ballot>> = store.Table(),
 
-  // When each judge who has stepped aside did so, by case and judge.
-  pub recusals: store.Table<(Text, Text), Moment> = store.Table(),
+  // When each judge who has stepped aside did so, under the vote that they left.
+  pub recusals: store.Table<SeatKey, Moment> = store.Table(),
 
-  // When each judge was first found to be locked out during the voting, by case and judge.
-  pub lockouts: store.Table<(Text, Text), Moment> = store.Table(),
+  // When each judge was first found to be locked out during a vote.
+  pub lockouts: store.Table<SeatKey, Moment> = store.Table(),
 }
 
-pub State is store.Tables
+pub State is store.Tables {
+  ballots as store.key_version(2, by: in_first_vote)
+  recusals as store.key_version(2, by: in_first_vote)
+  lockouts as store.key_version(2, by: in_first_vote)
+}
+
+// A case used to have just one vote.
+fn in_first_vote(old: (Text, Text)) -> SeatKey? { (old.0, 1, old.1) }
 
 pub const database = saved_state.Database<State>.new()
 
@@ -127,7 +134,8 @@ pub State is saved_state.Stored {
       is_early = case.takes_votes(tx.now) and new_case?.stage is some(:closed(_) | :no_quorum(_))
       not is_early
         or case.setup.panel.all(
-          judge_id => ballots.has((id, judge_id)) or recusals.has((id, judge_id))
+          judge_id => ballots.has((id, case.round(), judge_id))
+            or after.is_aside(id, case.round(), judge_id)
         )
     })
 
@@ -147,15 +155,15 @@ pub State is saved_state.Stored {
     kept_quorum = tx.keeps_rule("closing decides a case just when it has a quorum", goes_by_quorum)
     proved require kept_quorum
 
-    by_own_judge = ballots.all_changes(before.ballots, ((id, judge_id), _, _) => {
-      judge_id == tx.user_id and before.may_vote(id, judge_id, tx.now)
+    by_own_judge = ballots.all_changes(before.ballots, ((id, round, judge_id), _, _) => {
+      judge_id == tx.user_id and before.may_vote(id, round, judge_id, tx.now)
     })
 
     kept_by_own_judge =
       tx.keeps_rule("only a sitting judge touches their vote, and only in time", by_own_judge)
     proved require kept_by_own_judge
 
-    is_whole = ballots.all_changes(before.ballots, ((id, judge_id), _, new_row) => {
+    is_whole = ballots.all_changes(before.ballots, ((id, _, judge_id), _, new_row) => {
       stored = new_row else return true
       ballot = stored.read(private_rows.read_as(judge_id)) else return false
       cases.get(id) is some(case) and case.accepts(ballot.vote)
@@ -165,8 +173,8 @@ pub State is saved_state.Stored {
       tx.keeps_rule("a vote answers every question, and names an amount only if it may", is_whole)
     proved require kept_whole
 
-    by_own_choice = recusals.all_changes(before.recusals, ((id, judge_id), _, _) => {
-      judge_id == tx.user_id and before.may_vote(id, judge_id, tx.now)
+    by_own_choice = recusals.all_changes(before.recusals, ((id, round, judge_id), _, _) => {
+      judge_id == tx.user_id and before.may_vote(id, round, judge_id, tx.now)
     })
 
     kept_by_own_choice =
@@ -177,8 +185,8 @@ pub State is saved_state.Stored {
     kept_no_vote = tx.keeps_rule("a judge who steps aside leaves no vote behind", leaves_no_vote)
     proved require kept_no_vote
 
-    during_voting = lockouts.all_changes(before.lockouts, ((id, judge_id), old_row, _) => {
-      old_row is none and before.may_vote(id, judge_id, tx.now)
+    during_voting = lockouts.all_changes(before.lockouts, ((id, round, judge_id), old_row, _) => {
+      old_row is none and before.may_vote(id, round, judge_id, tx.now)
     })
 
     kept_during_voting =
@@ -187,13 +195,22 @@ pub State is saved_state.Stored {
   }
 }
 
-pub fn State.count_sitting(self, id: Str, case: Case) -> Size {
-  case.setup.panel.count(judge_id => not @recusals.has((id, judge_id)))
+// A judge who left the first vote stays aside, and one who left the second still sat in the first.
+pub fn State.is_aside(self, id: Str, round: Round, judge_id: Str) -> Bool {
+  @recusals.has((id, 1, judge_id)) or (round == 2 and @recusals.has((id, 2, judge_id)))
 }
 
-pub fn State.may_vote(self, id: Str, judge_id: Str, now: Moment) -> Bool {
+// In the case's latest vote.
+pub fn State.count_sitting(self, id: Str, case: Case) -> Size {
+  case.setup.panel.count(judge_id => not @is_aside(id, case.round(), judge_id))
+}
+
+pub fn State.may_vote(self, id: Str, round: Round, judge_id: Str, now: Moment) -> Bool {
   case = @cases.get(id) else return false
-  case.takes_votes(now) and case.setup.panel.has(judge_id) and not @recusals.has((id, judge_id))
+  case.round() == round
+    and case.takes_votes(now)
+    and case.setup.panel.has(judge_id)
+    and not @is_aside(id, round, judge_id)
 }
 
 // In these two, a case is none before it's added and after it's removed.

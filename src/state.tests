@@ -30,7 +30,7 @@ fn sample_state() -> State {
   }
 
   for id in ["lone", "lone and due", "no quorum"] {
-    for judge_id in ["cy", "di"] { sample.recusals.insert((id, judge_id), start) }
+    for judge_id in ["cy", "di"] { sample.recusals.insert((id, 1, judge_id), start) }
   }
 
   var by_question = Case { ..draft_by("ann"), stage: :open(tomorrow), gives_judgment: true }
@@ -38,10 +38,10 @@ fn sample_state() -> State {
   sample.cases.insert("by question", by_question)
   sample.cases.insert("old draft", draft_by("ann"))
   sample.cases.insert("old", Case { ..draft_by("ann"), stage: :open(tomorrow) })
-  sample.recusals.insert(("open", "di"), start)
-  sample.recusals.insert(("ready", "di"), start)
+  sample.recusals.insert(("open", 1, "di"), start)
+  sample.recusals.insert(("ready", 1, "di"), start)
   put_vote(edit sample, "ready", "cy", [:no, :no])
-  sample.lockouts.insert(("open", "bo"), start)
+  sample.lockouts.insert(("open", 1, "bo"), start)
   sample.names.insert("cy", "Cy")
   sample
 }
@@ -54,7 +54,7 @@ fn put_vote(
   amount: Amount = 0,
 ) {
   ballot = Ballot { vote: Vote { answers, amount }, note: "" }
-  current.ballots.put((id, judge_id), Private(judge_id, ballot))
+  current.ballots.put((id, 1, judge_id), Private(judge_id, ballot))
 }
 
 // Returns whether the rules let `user_id` make this edit to the sample.
@@ -163,17 +163,17 @@ test "closing decides a case just when it has a quorum" {
 
 test "only a sitting judge touches their vote, and only in time" {
   expect is_allowed("cy", current => put_vote(edit current, "open", "cy", [:yes, :no]))
-  expect is_allowed("bo", current => current.ballots.remove(("open", "bo")))
+  expect is_allowed("bo", current => current.ballots.remove(("open", 1, "bo")))
 
   other = each("ann", "di", "ed")
   expect not is_allowed(other, current => put_vote(edit current, "open", other, [:yes, :no]))
   expect not is_allowed(other, current => put_vote(edit current, "open", "cy", [:yes, :no]))
-  expect not is_allowed("cy", current => current.ballots.remove(("open", "bo")))
+  expect not is_allowed("cy", current => current.ballots.remove(("open", 1, "bo")))
 
   expect not is_allowed("bo", current => put_vote(edit current, "draft", "bo", [:yes, :no]))
   id = each("due", "closed", "withdrawn", "no quorum")
   expect not is_allowed("bo", current => put_vote(edit current, id, "bo", [:yes, :no]))
-  expect not is_allowed("bo", current => current.ballots.remove((id, "bo")))
+  expect not is_allowed("bo", current => current.ballots.remove((id, 1, "bo")))
 }
 
 test "a vote answers every question, and names an amount only if it may" {
@@ -185,34 +185,40 @@ test "a vote answers every question, and names an amount only if it may" {
 
 test "a ballot belongs to the judge that it's saved under" {
   ballot = Ballot { vote: Vote { answers: [:yes, :no] }, note: "" }
-  expect is_allowed("bo", current => current.ballots.put(("open", "bo"), Private("bo", ballot)))
-  expect not is_allowed("bo", current => current.ballots.put(("open", "bo"), Private("cy", ballot)))
+  expect is_allowed("bo", current => current.ballots.put(("open", 1, "bo"), Private("bo", ballot)))
+  expect not is_allowed(
+    "bo",
+    current => current.ballots.put(("open", 1, "bo"), Private("cy", ballot)),
+  )
 }
 
 test "a judge steps aside by choice, in time and for good" {
-  expect is_allowed("cy", current => current.recusals.put(("open", "cy"), start))
-  expect not is_allowed(each("ann", "bo"), current => current.recusals.put(("open", "cy"), start))
-  expect not is_allowed("di", current => current.recusals.remove(("open", "di")))
+  expect is_allowed("cy", current => current.recusals.put(("open", 1, "cy"), start))
+  expect not is_allowed(
+    each("ann", "bo"),
+    current => current.recusals.put(("open", 1, "cy"), start),
+  )
+  expect not is_allowed("di", current => current.recusals.remove(("open", 1, "di")))
   id = each("due", "closed", "withdrawn", "no quorum")
-  expect not is_allowed("cy", current => current.recusals.put((id, "cy"), tomorrow))
+  expect not is_allowed("cy", current => current.recusals.put((id, 1, "cy"), tomorrow))
 }
 
 test "a judge who steps aside leaves no vote behind" {
-  expect not is_allowed("bo", current => current.recusals.put(("open", "bo"), start))
+  expect not is_allowed("bo", current => current.recusals.put(("open", 1, "bo"), start))
   expect is_allowed("bo", current => {
-    current.recusals.put(("open", "bo"), start)
-    current.ballots.remove(("open", "bo"))
+    current.recusals.put(("open", 1, "bo"), start)
+    current.ballots.remove(("open", 1, "bo"))
   })
 }
 
 test "a lockout is a sitting judge's, noted in time and for good" {
   admin = Role.admin.rank()
-  expect is_allowed("ed", admin, current => current.lockouts.put(("open", "cy"), start))
-  expect not is_allowed("ed", admin, current => current.lockouts.remove(("open", "bo")))
+  expect is_allowed("ed", admin, current => current.lockouts.put(("open", 1, "cy"), start))
+  expect not is_allowed("ed", admin, current => current.lockouts.remove(("open", 1, "bo")))
   for other in ["ann", "di", "ed"] {
-    expect not is_allowed("ed", admin, current => current.lockouts.put(("open", other), start))
+    expect not is_allowed("ed", admin, current => current.lockouts.put(("open", 1, other), start))
   }
 
   id = each("draft", "due", "closed", "withdrawn", "no quorum")
-  expect not is_allowed("ed", admin, current => current.lockouts.put((id, "bo"), start))
+  expect not is_allowed("ed", admin, current => current.lockouts.put((id, 1, "bo"), start))
 }

@@ -1,8 +1,9 @@
-// Opening a case's voting, and bringing it to an end.
+// Bringing a vote to an end. Each call names the round that the clerk's screen showed.
 import calls { Edit, Seen }
 import server/backend { Tx, User }
 import server/jobs
 import ../share/setup { quorum }
+import ../share/vote { Round }
 import ./access
 import ./case { Case, Stage }
 import ./cases { Seat }
@@ -15,13 +16,14 @@ export mutation move_closing(
   edit tx: Tx,
   id: Text,
   change: Edit<Moment>,
+  round: Round = 1,
 ) -> Moment {
   claim if succeeds { db.cases.row(id)?.stage == :open(result) and tx.now < result }
   claim if succeeds {
     (old db).cases.row(id)?.stage is some(:open(before)) and before <= result
   }
 
-  saved = own_open_case(db, user, id, tx.now)
+  saved = own_open_case(db, user, id, round, tx.now)
   :open(current) = saved.stage else panic("only an open case takes votes")
   closes_at = change.over(current)
   check_closing_time(closes_at, tx.now)
@@ -34,18 +36,25 @@ export mutation move_closing(
 }
 
 // Closes a case early. The clerk has to have seen the seats as they stand, with every vote in.
-export mutation close(user: User, edit db: State, edit tx: Tx, id: Text, seen: Seen<List<Seat>>) {
+export mutation close(
+  user: User,
+  edit db: State,
+  edit tx: Tx,
+  id: Text,
+  seen: Seen<List<Seat>>,
+  round: Round = 1,
+) {
   claim succeeds
     == (record.may_run(old db, id, user)
-      and record.is_open_at(old db, id, tx.now)
+      and record.is_open_at(old db, id, round, tx.now)
       and (old db).cases.row(id) is some(stored)
-      and record.has_every_vote(old db, id, stored)
-      and seen.value == cases.seats(old db, user, id, stored))
+      and record.has_every_vote(old db, id, round, stored)
+      and seen.value == cases.seats(old db, user, id, round, stored))
   claim if succeeds { db.cases.row(id)?.stage == record.ending(old db, id, tx.now) }
   claim db.cases.differs_only_at(old db.cases, id)
 
-  saved = own_open_case(db, user, id, tx.now)
-  seats = cases.seats(db, user, id, saved)
+  saved = own_open_case(db, user, id, round, tx.now)
+  seats = cases.seats(db, user, id, round, saved)
   seen.check_unchanged(
     seats,
     message: "The votes that are in have just changed. Check them before you close.",
@@ -58,12 +67,13 @@ export mutation close(user: User, edit db: State, edit tx: Tx, id: Text, seen: S
 }
 
 // Ends a case without counting it.
-export mutation withdraw(user: User, edit db: State, edit tx: Tx, id: Text) {
-  claim succeeds == (record.may_run(old db, id, user) and record.is_open_at(old db, id, tx.now))
+export mutation withdraw(user: User, edit db: State, edit tx: Tx, id: Text, round: Round = 1) {
+  claim succeeds
+    == (record.may_run(old db, id, user) and record.is_open_at(old db, id, round, tx.now))
   claim if succeeds { db.cases.row(id)?.stage == :withdrawn(tx.now) }
   claim db.cases.differs_only_at(old db.cases, id)
 
-  saved = own_open_case(db, user, id, tx.now)
+  saved = own_open_case(db, user, id, round, tx.now)
   db.cases.put(id, Case { ..saved, stage: :withdrawn(tx.now) })
 }
 
@@ -88,13 +98,20 @@ fn close_at(edit db: State, id: Str, saved: Case, at: Moment) {
   db.cases.put(id, Case { ..saved, stage })
 }
 
-fn own_open_case(db: State, user: User, id: Str, now: Moment) -> Case {
+fn own_open_case(db: State, user: User, id: Str, round: Round, now: Moment) -> Case {
   saved = access.case_to_run(db, user, id)
-  check_takes_votes(saved, now)
+  check_takes_votes(saved, round, now)
   saved
 }
 
-pub fn check_takes_votes(saved: Case, now: Moment) {
+pub fn check_takes_votes(saved: Case, round: Round, now: Moment) {
+  if round != saved.round() {
+    fail calls.invalid(match round {
+      1 => "The first vote has closed, and the case has gone to a second."
+      else => "This case hasn't gone to a second vote."
+    })
+  }
+
   if saved.takes_votes(now) { return }
   fail calls.invalid(match saved.stage {
     :draft => "Voting hasn't opened on this case yet."
