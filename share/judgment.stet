@@ -2,7 +2,7 @@
 import ./counted_vote { CountedVote }
 import ./setup { Count, Setup }
 import ./tally { Outcome, Tally, conclusion }
-import ./vote { Amount, Answer }
+import ./vote { Amount, Answer, Round }
 
 // `governed_by` is none if the two counts agreed. `reasons` has questions' positions, and
 // `dissenters` has the names of the judges whose own conclusion was the opposite.
@@ -14,14 +14,28 @@ pub data Judgment {
   award: Amount,
 }
 
-pub type Decision = judgment(Judgment) | needs_second_vote
+// Why a second vote gave no judgment.
+pub type Shortfall = no_majority | no_quorum | withdrawn
 
-pub fn decide(setup: Setup, counted: CountedVote) -> Decision {
-  claim (result is :judgment(_)) == is_agreed(counted.tally)
+pub type Decision = judgment(Judgment) | needs_second_vote | no_judgment(Shortfall)
+
+pub fn decide(setup: Setup, round: Round, counted: CountedVote) -> Decision {
+  claim (result is :needs_second_vote) == (round == 1 and not is_agreed(counted.tally))
+  claim (result is :no_judgment(_))
+    == (round == 2 and governing(setup, counted.tally) is :undecided)
+  claim if result is :no_judgment(why) { why is :no_majority }
   claim if result is :judgment(given) { given.follows(setup, counted) }
 
-  if counted.tally.by_judge != counted.tally.by_question { return :needs_second_vote }
-  :judgment(by_governing_count(setup, counted) else return :needs_second_vote)
+  if round == 1 and counted.tally.by_judge != counted.tally.by_question {
+    return :needs_second_vote
+  }
+
+  if by_governing_count(setup, counted) is some(given) { return :judgment(given) }
+  if round == 1 { :needs_second_vote } else { :no_judgment(:no_majority) }
+}
+
+pub spec fn governing(setup: Setup, totals: Tally) -> Outcome {
+  if setup.governs is :by_judge { totals.by_judge } else { totals.by_question }
 }
 
 // Whether both counts allow the appeal, or both dismiss it.
@@ -33,7 +47,7 @@ pub spec fn is_agreed(totals: Tally) -> Bool {
 // Whether every part of this is what the case's governing count makes of that vote.
 pub spec fn Judgment.follows(self, setup: Setup, counted: CountedVote) -> Bool {
   totals = counted.tally
-  outcome = if setup.governs is :by_judge { totals.by_judge } else { totals.by_question }
+  outcome = governing(setup, totals)
   its_way: Answer = if @is_allowed { :yes } else { :no }
   opposite: Answer = if @is_allowed { :no } else { :yes }
   (if @is_allowed { outcome is :allowed } else { outcome is :dismissed })

@@ -17,6 +17,15 @@ pub type Standing = awaited | voted | aside
 
 pub data Seat { key id: Text, name: Text, standing: Standing, is_mine: Bool }
 
+// A first vote as it stood when it closed, for a case that has gone to a second.
+pub data FirstVote {
+  closed_at: Moment,
+  seats: List<Seat>,
+  locked_out: List<Text>,
+  counted: CountedVote,
+}
+
+// From `round` to `counted`, the fields are about the latest vote.
 // `sheet` is the user's own vote, which is there while they may cast or change it. `locked_out` has
 // the ids of the judges who were locked out during the voting. A case that has the old rules
 // has no governing count, whatever its setup says.
@@ -24,14 +33,15 @@ pub data CaseFile {
   id: Text,
   setup: Setup,
   has_old_rules: Bool,
+  clerk: Text,
+  may_run: Bool,
   round: Round,
   stage: Stage,
-  clerk: Text,
   seats: List<Seat>,
   locked_out: List<Text>,
-  may_run: Bool,
   sheet: Sheet?,
   counted: CountedVote?,
+  first_vote: FirstVote?,
   decision: Decision?,
 }
 
@@ -89,7 +99,17 @@ export query file(user: User, db: State, id: Text) -> CaseFile {
     may_run: access.may_run(user, saved),
     sheet: if may_vote { ballots.own_sheet(db, user, id, round, saved.setup) } else { none },
     counted,
+    first_vote: first_vote(db, user, id, saved),
     decision: counting.decision(saved, counted),
+  }
+}
+
+pub fn first_vote(db: State, user: User, id: Str, saved: Case) -> FirstVote? {
+  FirstVote {
+    closed_at: try saved.first_closed_at,
+    seats: seats(db, user, id, 1, saved),
+    locked_out: lockouts.on_vote(db, id, 1, saved),
+    counted: try counting.of(db, user, id, 1, saved),
   }
 }
 

@@ -44,10 +44,15 @@ pub fn of(db: State, user: User, id: Str, round: Round, saved: Case) -> CountedV
   CountedVote { opinions, tally: tally(setup.needs, setup.questions.size, bench, setup.governs) }
 }
 
-// This is none until a vote has been counted, and always under the old rules.
+// `counted` is the latest vote. This is none while that's open, if the first was never counted, and
+// always under the old rules.
 pub fn decision(saved: Case, counted: CountedVote?) -> Decision? {
   if not saved.gives_judgment { return none }
-  judgment.decide(saved.setup, try counted)
+  match (saved.round(), saved.stage) {
+    (2, :withdrawn(_)) => :no_judgment(:withdrawn)
+    (2, :no_quorum(_)) => :no_judgment(:no_quorum)
+    else => judgment.decide(saved.setup, saved.round(), try counted)
+  }
 }
 
 fn opinion(db: State, user: User, id: Str, round: Round, judge_id: Str) -> Opinion {

@@ -3,7 +3,7 @@ import calls { Edit, ExportCall, Seen }
 import server/scenarios { TestClient, wait }
 import ../share/setup { Count, Needs, Question, Setup }
 import ./people { invited }
-import ../share/vote { Amount, Answer }
+import ../share/vote { Amount, Answer, Round }
 import ./ballots { Sheet }
 import ./cases { CaseFile }
 import ./drafts
@@ -48,7 +48,8 @@ pub fn Court.open(self, needs: Needs = :all_of, governs: Count = :by_judge) -> T
 pub fn Court.file(self, id: Str) -> CaseFile { @clerk.send(Server.cases.file(id)) }
 
 pub fn Court.closing(self, id: Str) -> ExportCall<()> {
-  Server.voting.close(id, Seen.of(@file(id).seats))
+  file = @file(id)
+  Server.voting.close(id, Seen.of(file.seats), round: file.round)
 }
 
 pub fn Court.close(self, id: Str) { @clerk.send(@closing(id)) }
@@ -73,12 +74,27 @@ pub fn sheet(letters: Str, amount: Amount? = none, note: Str = "") -> Sheet {
   Sheet { answers, amount, note }
 }
 
-// A judge's first vote on a case.
-pub fn casting(id: Str, vote: Sheet) -> ExportCall<Sheet> {
-  Server.ballots.cast(id, Edit.of(sheet("--"), vote))
+// A vote from a blank form.
+pub fn casting(id: Str, vote: Sheet, round: Round = 1) -> ExportCall<Sheet> {
+  Server.ballots.cast(id, Edit.of(sheet("--"), vote), round: round)
 }
 
 // Each of the first judges casts one of these votes.
-pub fn Court.vote(self, id: Str, votes: [Sheet]) {
-  for at, vote in votes { _ = @judges[at].send(casting(id, vote)) }
+pub fn Court.vote(self, id: Str, votes: [Sheet], round: Round = 1) {
+  for at, vote in votes { _ = @judges[at].send(casting(id, vote, round)) }
 }
+
+// If the appeal needs both questions, each of them carries, and most judges would dismiss it.
+pub fn split() -> List<Sheet> { [sheet("yy", 900), sheet("yn"), sheet("ny")] }
+
+// Returns the id of a case whose first vote has closed on the split.
+pub fn Court.divided(self) -> Text {
+  id = @open()
+  @vote(id, split())
+  @close(id)
+  id
+}
+
+pub fn reopening(id: Str) -> ExportCall<()> { Server.voting.open_second(id, Clock.now() + 24h) }
+
+pub fn Court.open_second(self, id: Str) { @clerk.send(reopening(id)) }

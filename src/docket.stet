@@ -16,14 +16,17 @@ pub type Status =
   | draft
   | open
   | needs_second_vote
+  | second_open
   | allowed
   | dismissed
+  | no_judgment
   | undecided
   | clash
   | no_quorum
   | withdrawn
 
-// `date` is when a draft was set out, and otherwise when its voting ends or ended.
+// `date` is when a draft was set out, and otherwise when its latest vote ends or ended. The
+// turnout is that vote's too.
 pub data Entry {
   key id: Text,
   title: Text,
@@ -60,19 +63,24 @@ export query list(user: User, db: State) -> List<Entry> {
 }
 
 spec fn agrees_with_result(shown: Status, db: State, id: Str, saved: Case) -> Bool {
-  counted = record.count(db, id, record.latest(saved), saved)
-  is_closed = saved.stage is :closed(_)
-  is_agreed = is_closed and counted.by_question == counted.by_judge
+  is_first = record.latest(saved) == 1
+  counted = record.count(db, id, 1, saved)
+  is_old = saved.stage is :closed(_) and not saved.gives_judgment
+  is_agreed = is_old and counted.by_question == counted.by_judge
   match shown {
     :draft => saved.stage is :draft
-    :open => saved.stage is :open(_)
-    :withdrawn => saved.stage is :withdrawn(_)
-    :no_quorum => saved.stage is :no_quorum(_)
-    :needs_second_vote => is_closed and saved.gives_judgment and not judgment.is_agreed(counted)
-    :clash => is_closed and not is_agreed and not saved.gives_judgment
-    :allowed => is_agreed and counted.by_judge is :allowed
-    :dismissed => is_agreed and counted.by_judge is :dismissed
-    :undecided => is_agreed and counted.by_judge is :undecided and not saved.gives_judgment
+    :open => is_first and saved.stage is :open(_)
+    :needs_second_vote => record.needs_second_vote(db, id, saved)
+    :second_open => not is_first and saved.stage is :open(_)
+    :no_judgment => record.ended_with_no_judgment(db, id, saved)
+    :withdrawn => is_first and saved.stage is :withdrawn(_)
+    :no_quorum => is_first and saved.stage is :no_quorum(_)
+    :clash => is_old and not is_agreed
+    :allowed =>
+      record.judged(db, id, saved) is :allowed or (is_agreed and counted.by_judge is :allowed)
+    :dismissed =>
+      record.judged(db, id, saved) is :dismissed or (is_agreed and counted.by_judge is :dismissed)
+    :undecided => is_agreed and counted.by_judge is :undecided
   }
 }
 
@@ -120,7 +128,7 @@ fn status(db: State, user: User, id: Str, saved: Case) -> Status {
     :draft => :draft
     :withdrawn(_) => :withdrawn
     :no_quorum(_) => :no_quorum
-    else => :open
+    else => if saved.round() == 1 { :open } else { :second_open }
   }
 }
 
@@ -128,6 +136,7 @@ fn decided_status(decision: Decision) -> Status {
   match decision {
     :judgment(given) => if given.is_allowed { :allowed } else { :dismissed }
     :needs_second_vote => :needs_second_vote
+    :no_judgment(_) => :no_judgment
   }
 }
 

@@ -16,6 +16,7 @@ pub type Mutation =
   | update(id: Text, change: Edit<Setup>)
   | delete(id: Text, seen: Seen<Setup>)
   | open(id: Text, seen: Seen<Setup>, closes_at: Moment)
+  | open_second(id: Text, closes_at: Moment)
   | move_closing(id: Text, change: Edit<Moment>, round: Round)
   | close(id: Text, seen: Seen<List<Seat>>, round: Round)
   | withdraw(id: Text, round: Round)
@@ -51,6 +52,7 @@ fn run(call: Mutation, user: User, edit db: State, edit tx: Tx) -> Reply {
     :update(id, change) => return :setup(drafts.update(user, edit db, edit tx, id, change))
     :delete(id, seen) => drafts.delete(user, edit db, id, seen)
     :open(id, seen, closes_at) => drafts.open(user, edit db, edit tx, id, seen, closes_at)
+    :open_second(id, closes_at) => voting.open_second(user, edit db, edit tx, id, closes_at)
     :move_closing(id, change, round) =>
       return :time(voting.move_closing(user, edit db, edit tx, id, change, round))
     :close(id, seen, round) => voting.close(user, edit db, edit tx, id, seen, round)

@@ -1,4 +1,5 @@
 // Putting it on a vote that one of its judges couldn't sign in while it was open.
+import server/backend { Tx }
 import server/rules
 import ../share/vote { Round }
 import ./case { Case }
@@ -36,12 +37,21 @@ fn note_on(edit db: State, id: Str, round: Round, judge_id: Str, now: Moment) {
   }
 }
 
-// Earlier releases noted no lockouts, so a start notes those that are still in force. A withdrawn
-// invitation leaves a name with no account.
+// Call this in the change that opens a case's second vote.
+pub fn note_on_second_vote(edit db: State, tx: Tx, id: Str, panel: [Text]) fails nothing {
+  for judge_id in panel {
+    if is_locked_out(tx, judge_id) { note_on(edit db, id, 2, judge_id, tx.now) }
+  }
+}
+
+// A withdrawn invitation leaves a name with no account.
+fn is_locked_out(tx: Tx, person_id: Str) -> Bool { tx.members.get(person_id)?.disabled != false }
+
+// Earlier releases noted no lockouts, so a start notes those that are still in force.
 pub fn note_those_in_force() {
   database.change(rules.no_caller(), (db, tx) => {
     for person_id in db.names.all().keys() {
-      if tx.members.get(person_id)?.disabled != false { note(edit db, person_id, tx.now) }
+      if is_locked_out(tx, person_id) { note(edit db, person_id, tx.now) }
     }
   })
 }

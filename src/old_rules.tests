@@ -11,7 +11,7 @@ import ../share/setup { Currency, Needs, Question }
 import ../share/vote { Amount, Answer, Vote }
 import ./account { signed_in }
 import ./case { Ballot, Stage }
-import ./court { Court, ferry_case, sheet }
+import ./court { Court, ferry_case, sheet, split }
 import ./main { play }
 import ./roles { Role }
 import ./state
@@ -140,6 +140,19 @@ test "a case that was open takes no amount in the alternative, and closes as it 
 
     tab.click("Docket")
     expect tab.texts(css("tbody .badge")).sorted() == ["Counts clash", "Counts clash", "Draft"]
+  })
+}
+
+test "neither of those can have a second vote" {
+  play(() => {
+    here = upgraded_court()
+    here.vote("open", split())
+    here.close("open")
+    for id in ["open", "closed"] {
+      expect here.file(id).decision is none
+      expect here.open_second(id) fails e
+        and e.message.starts_with("A case can't have a second vote")
+    }
   })
 }
 

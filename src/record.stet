@@ -2,7 +2,8 @@
 // the rows by itself, so that one slip can't change both the code and its claim. Don't merge them.
 import server/backend { User }
 import server/private_rows
-import ../share/tally { Tally, tally }
+import ../share/judgment
+import ../share/tally { Outcome, Tally, tally }
 import ../share/vote { Round }
 import ./case { Ballot, Case, Stage }
 import ./roles { Role }
@@ -106,4 +107,24 @@ pub spec fn ending(db: State, id: Str, at: Moment) -> Stage? {
 pub spec fn count(db: State, id: Str, round: Round, saved: Case) -> Tally {
   bench = sitting(db, id, round, saved).map(judge_id => ballot(db, id, round, judge_id)?.vote)
   tally(saved.setup.needs, saved.setup.questions.size, bench, saved.setup.governs)
+}
+
+pub spec fn needs_second_vote(db: State, id: Str, saved: Case) -> Bool {
+  saved.gives_judgment
+    and latest(saved) == 1
+    and saved.stage is :closed(_)
+    and not judgment.is_agreed(count(db, id, 1, saved))
+}
+
+// Which way the case's judgment goes. It's undecided if none has been given.
+pub spec fn judged(db: State, id: Str, saved: Case) -> Outcome {
+  if saved.gives_judgment and saved.stage is :closed(_) and not needs_second_vote(db, id, saved) {
+    judgment.governing(saved.setup, count(db, id, latest(saved), saved))
+  } else {
+    Outcome.undecided
+  }
+}
+
+pub spec fn ended_with_no_judgment(db: State, id: Str, saved: Case) -> Bool {
+  latest(saved) == 2 and saved.stage is not :open(_) and judged(db, id, saved) is :undecided
 }

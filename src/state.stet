@@ -5,7 +5,8 @@ import server/private_rows { Private }
 import server/saved_state
 import server/store
 import ../share/setup { has_distinct_ids, quorum }
-import ../share/vote { Round }
+import ../share/tally { tally }
+import ../share/vote { Round, Vote }
 import ./case { Ballot, Case, Cases, SeatKey }
 import ./roles { Role }
 
@@ -116,8 +117,17 @@ pub State is saved_state.Stored {
       before.cases,
       (_, old_case, new_case) => is_in_order(old_case, new_case, tx.now),
     )
-    kept_in_order = tx.keeps_rule("a case only goes forward, and its end is final", in_order)
+    kept_in_order = tx.keeps_rule("each vote only goes forward, and its end is final", in_order)
     proved require kept_in_order
+
+    only_if_divided = cases.all_changes(before.cases, (id, old_case, new_case) => {
+      case = old_case else return true
+      case.round() == 2 or new_case?.round() != 2 or is_divided(before, id, case)
+    })
+
+    kept_only_if_divided =
+      tx.keeps_rule("a second vote only follows a first that gave no judgment", only_if_divided)
+    proved require kept_only_if_divided
 
     never_sooner = cases.all_changes(before.cases, (_, old_case, new_case) => {
       match (old_case?.stage, new_case?.stage) {
@@ -186,7 +196,7 @@ pub State is saved_state.Stored {
     proved require kept_no_vote
 
     during_voting = lockouts.all_changes(before.lockouts, ((id, round, judge_id), old_row, _) => {
-      old_row is none and before.may_vote(id, round, judge_id, tx.now)
+      old_row is none and after.may_vote(id, round, judge_id, tx.now)
     })
 
     kept_during_voting =
@@ -213,6 +223,19 @@ pub fn State.may_vote(self, id: Str, round: Round, judge_id: Str, now: Moment) -
     and not @is_aside(id, round, judge_id)
 }
 
+// Whether the first vote's two counts neither both allow the appeal nor both dismiss it.
+fn is_divided(db: State, id: Str, case: Case) -> Bool {
+  sitting = case.setup.panel.filter(judge_id => not db.is_aside(id, 1, judge_id))
+  bench = sitting.map(judge_id => first_vote(db, id, judge_id))
+  totals = tally(case.setup.needs, case.setup.questions.size, bench, case.setup.governs)
+  totals.by_judge != totals.by_question or totals.by_judge is :undecided
+}
+
+fn first_vote(db: State, id: Str, judge_id: Str) -> Vote? {
+  stored = try db.ballots.get((id, 1, judge_id))
+  stored.read(private_rows.read_as(judge_id))?.vote
+}
+
 // In these two, a case is none before it's added and after it's removed.
 
 fn closes_on_time(old_case: Case?, new_case: Case?, now: Moment) -> Bool {
@@ -222,6 +245,13 @@ fn closes_on_time(old_case: Case?, new_case: Case?, now: Moment) -> Bool {
 }
 
 fn is_in_order(old_case: Case?, new_case: Case?, now: Moment) -> Bool {
+  if old_case?.first_closed_at != new_case?.first_closed_at {
+    return old_case?.first_closed_at is none
+      and old_case?.stage is some(:closed(at))
+      and new_case?.first_closed_at == at
+      and new_case?.stage is some(:open(_))
+  }
+
   match (old_case?.stage, new_case?.stage) {
     (none, some(:draft)) | (some(:draft), none | some(:draft | :open(_))) => true
     (some(:open(_)), some(:closed(_) | :no_quorum(_))) => true

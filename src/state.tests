@@ -36,6 +36,7 @@ fn sample_state() -> State {
   var by_question = Case { ..draft_by("ann"), stage: :open(tomorrow), gives_judgment: true }
   by_question.setup.governs = :by_question
   sample.cases.insert("by question", by_question)
+  add_second_votes(edit sample)
   sample.cases.insert("old draft", draft_by("ann"))
   sample.cases.insert("old", Case { ..draft_by("ann"), stage: :open(tomorrow) })
   sample.recusals.insert(("open", 1, "di"), start)
@@ -46,15 +47,32 @@ fn sample_state() -> State {
   sample
 }
 
+// Bo and Cy voted in each of these first votes. Di stepped aside from the one that has gone on to a
+// second.
+fn add_second_votes(edit sample: State) {
+  counted = Case { ..draft_by("ann"), stage: :closed(start), gives_judgment: true }
+  sample.cases.insert("agreed", counted)
+  sample.cases.insert("clash", counted)
+  sample.cases.insert("second", Case { ..counted, stage: :open(tomorrow), first_closed_at: start })
+  sample.cases.insert("twice", Case { ..counted, first_closed_at: start - 1h })
+  for id in ["agreed", "clash", "second", "twice"] {
+    put_vote(edit sample, id, "bo", [:yes, :no])
+    put_vote(edit sample, id, "cy", if id == "agreed" { [:no, :no] } else { [:no, :yes] })
+  }
+
+  sample.recusals.insert(("second", 1, "di"), start)
+}
+
 fn put_vote(
   edit current: State,
   id: Str,
   judge_id: Str,
   answers: List<Answer>,
   amount: Amount = 0,
+  round: Round = 1,
 ) {
   ballot = Ballot { vote: Vote { answers, amount }, note: "" }
-  current.ballots.put((id, 1, judge_id), Private(judge_id, ballot))
+  current.ballots.put((id, round, judge_id), Private(judge_id, ballot))
 }
 
 // Returns whether the rules let `user_id` make this edit to the sample.
@@ -126,7 +144,7 @@ test "only a case that was opened under the old rules has them" {
   expect not may_edit("ann", "old draft", case => case.stage = :open(tomorrow))
 }
 
-test "a case only goes forward, and its end is final" {
+test "each vote only goes forward, and its end is final" {
   expect may_edit("ann", each("draft", "open"), case => case.stage = :open(tomorrow + 1h))
   expect not may_edit("ann", "draft", case => case.stage = :closed(start))
   expect not may_edit("ann", "open", case => case.stage = :draft)
@@ -136,6 +154,48 @@ test "a case only goes forward, and its end is final" {
   id = each("due", "closed", "withdrawn", "no quorum")
   expect not may_edit("ann", id, case => case.stage = :open(tomorrow))
   expect not may_edit("ann", id, case => case.stage = :withdrawn(tomorrow))
+}
+
+fn reopen(edit case: Case, first_closed_at: Moment = start) {
+  case = Case { ..case, stage: :open(tomorrow), first_closed_at }
+}
+
+test "a second vote only follows a first that was counted and gave no judgment" {
+  expect may_edit("ann", each("closed", "clash"), case => reopen(edit case))
+  for id in ["agreed", "draft", "open", "due", "withdrawn", "no quorum", "twice"] {
+    expect not may_edit("ann", id, case => reopen(edit case))
+  }
+
+  expect not may_edit("ann", "twice", case => case.stage = :open(tomorrow))
+  expect not may_edit("bo", "clash", case => reopen(edit case))
+}
+
+test "a second vote changes nothing in the first" {
+  expect not may_edit("ann", "clash", case => reopen(edit case, start + 1ms))
+  expect not may_edit("ann", "second", case => case.first_closed_at = none)
+  expect not may_edit("ann", "second", case => case.first_closed_at = tomorrow)
+  for round in 1..=2 {
+    is_open = round == 2
+    expect is_allowed(
+      "bo",
+      current => put_vote(edit current, "second", "bo", [:no, :no], round: round),
+    ) == is_open
+    expect is_allowed("bo", current => current.lockouts.put(("second", round, "bo"), start))
+      == is_open
+    expect is_allowed("bo", current => {
+      current.recusals.put(("second", round, "bo"), start)
+      current.ballots.remove(("second", round, "bo"))
+    }) == is_open
+  }
+}
+
+test "a second vote takes nothing from the first, or from a judge who left it" {
+  expect not may_edit("ann", "second", case => case.stage = :closed(start))
+  expect not is_allowed(
+    "di",
+    current => put_vote(edit current, "second", "di", [:no, :no], round: 2),
+  )
+  expect not is_allowed("bo", current => put_vote(edit current, "open", "bo", [:no, :no], round: 2))
 }
 
 test "a closing time never moves earlier" {

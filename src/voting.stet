@@ -1,4 +1,5 @@
-// Bringing a vote to an end. Each call names the round that the clerk's screen showed.
+// Opening a case's second vote, and bringing either vote to an end. A call about an open vote names
+// the round that the clerk's screen showed.
 import calls { Edit, Seen }
 import server/backend { Tx, User }
 import server/jobs
@@ -7,8 +8,41 @@ import ../share/vote { Round }
 import ./access
 import ./case { Case, Stage }
 import ./cases { Seat }
+import ./counting
+import ./lockouts
 import ./record
 import ./state { State, database }
+
+export mutation open_second(user: User, edit db: State, edit tx: Tx, id: Text, closes_at: Moment) {
+  claim succeeds
+    == (record.may_run(old db, id, user)
+      and (old db).cases.row(id) is some(stored)
+      and record.needs_second_vote(old db, id, stored)
+      and tx.now < closes_at <= tx.now + longest_wait)
+  claim if succeeds { record.stage(db, id, 2) == :open(closes_at) }
+  claim db.cases.differs_only_at(old db.cases, id)
+
+  saved = access.case_to_run(db, user, id)
+  if saved.round() == 2 {
+    fail calls.invalid("This case has already gone to a second vote, and there's never a third.")
+  }
+
+  if not saved.gives_judgment {
+    fail calls.invalid(
+      "A case can't have a second vote unless it was opened with a governing count."
+    )
+  }
+
+  :closed(first_closed_at) =
+    saved.stage else fail calls.invalid("The first vote hasn't been counted.")
+  if counting.decision(saved, counting.of(db, user, id, 1, saved)) != :needs_second_vote {
+    fail calls.invalid("The first vote gave judgment, so there's no second.")
+  }
+
+  check_closing_time(closes_at, tx.now)
+  db.cases.put(id, Case { ..saved, stage: :open(closes_at), first_closed_at })
+  lockouts.note_on_second_vote(edit db, tx, id, saved.setup.panel)
+}
 
 export mutation move_closing(
   user: User,

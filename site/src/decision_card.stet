@@ -17,6 +17,17 @@ pub view DecisionCard(setup: Setup, decision: Decision) {
         "The clerk can open a second vote, and the count {words.count(setup.governs)} will then decide."
       </p>
     </section>
+    :no_judgment(why) => <section class="card stack decision tone-none">
+      <h2><Icon name={icons.ban}/>"No judgment"</h2>
+      <p>
+        match why {
+          :no_majority => "The governing count, {words.count(setup.governs)}, had no majority in the second vote."
+          :no_quorum => "The second vote had no quorum, since fewer than two judges were sitting. It wasn't counted, and it stays sealed."
+          :withdrawn => "The clerk withdrew the second vote. It wasn't counted, and it stays sealed."
+        }
+      </p>
+      <p>"Nothing is awarded. There's never a third vote, but the case can be set out again."</p>
+    </section>
   }
 }
 

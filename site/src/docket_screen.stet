@@ -57,7 +57,13 @@ view WaitingCase(entry: Entry) {
         <RelativeTime at={entry.date}/>
       </span>
       <span class="next">
-        if entry.needs_my_vote { "Cast your vote" } else { "Ready to close" }
+        if not entry.needs_my_vote {
+          "Ready to close"
+        } else if entry.status is :second_open {
+          "Cast your second vote"
+        } else {
+          "Cast your vote"
+        }
         <Icon name={icons.arrow_right}/>
       </span>
     </a>
@@ -68,6 +74,8 @@ table status_look(status: Status) -> (Str, Literal) {
   :draft             => ("Draft", "")
   :open              => ("Voting open", "primary")
   :needs_second_vote => ("Needs a second vote", "warning")
+  :second_open       => ("Second vote open", "primary")
+  :no_judgment       => ("No judgment", "")
   :allowed           => ("Allowed", "success")
   :dismissed         => ("Dismissed", "danger")
   :undecided         => ("No majority", "")
@@ -107,8 +115,9 @@ view CaseTable(entries: List<Entry>) {
 }
 
 table date_meaning(status: Status) -> Str {
-  :draft     => "Set out"
-  :open      => "Closes"
-  :withdrawn => "Withdrawn"
-  _          => "Closed"
+  :draft                => "Set out"
+  :open or :second_open => "Closes"
+  :no_judgment          => "Ended"
+  :withdrawn            => "Withdrawn"
+  _                     => "Closed"
 }
