@@ -5,7 +5,7 @@ import server/scenarios { TestClient, anonymous }
 import server/two_worlds
 import ../share/setup { Setup }
 import ./account { joined, signed_in }
-import ./court { casting, ferry_case, sheet }
+import ./court { casting, ferry_case, reopening, sheet }
 import ./main { play }
 import ./people { id_of, invited }
 import ./drafts
@@ -105,8 +105,8 @@ fn set_up_office(name: Str) -> Customer {
   Customer { people: customer.people + [admin] }
 }
 
-// Leaves the clerk with a draft, a closed case, and open ones with and without a quorum, by way of
-// most of the mutations.
+// Leaves the clerk with a draft, a case whose first vote has closed and whose second is open, and
+// open ones with and without a quorum, by way of most of the mutations.
 fn set_out_cases(
   clerk: TestClient,
   judge: TestClient,
@@ -134,12 +134,17 @@ fn set_out_cases(
 
     if is_closed {
       clerk.send(Server.voting.close(id, Seen.of(clerk.send(Server.cases.file(id)).seats)))
+      clerk.send(reopening(id))
+      _ = judge.send(casting(id, vote, 2))
     }
   }
 }
 
-// two_worlds can't make up this call by itself.
+// two_worlds can't make up these calls by itself.
 pub fn try_to_open(id: Str, outsiders: [TestClient]) {
   opening = Server.drafts.open(id, Seen.of(ferry_case([])), Clock.now() + 24h)
-  for outsider in outsiders { expect outsider.send(opening) fails _ }
+  for outsider in outsiders {
+    expect outsider.send(opening) fails _
+    expect outsider.send(reopening(id)) fails _
+  }
 }
