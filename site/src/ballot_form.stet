@@ -6,12 +6,12 @@ import router
 import widgets/dialog
 import widgets/toasts
 import ../../share/setup { Setup, quorum }
-import ../../share/vote { Answer, allows }
+import ../../share/vote { Answer, Round, allows }
 import ../../src/ballots { Sheet }
 import ./words
 
 // A vote is secret, so what's typed here is never kept on the device. Leaving would lose it.
-pub view BallotForm(id: Text, setup: Setup, sheet: Sheet) {
+pub view BallotForm(id: Text, round: Round, setup: Setup, sheet: Sheet) {
   var draft = Draft.of(sheet)
   live is_cast = not sheet.answers.has(none)
   live has_changes = @draft.value() != sheet
@@ -39,12 +39,14 @@ pub view BallotForm(id: Text, setup: Setup, sheet: Sheet) {
     edits={edit @draft}
     key={id}
     on.submit={
-      await Server.ballots.cast(id, form)
+      await Server.ballots.cast(id, form, round: round)
       toasts.show("Your vote is sealed.", kind: :success)
     }
   >
     <hgroup>
-      <h2>"Your vote"</h2>
+      <h2>
+        if round == 1 { "Your vote" } else { "Your second vote" }
+      </h2>
       <p>"{words.rule(setup.needs)} Answer each one on its own merits."</p>
     </hgroup>
     <ol class="questions">
@@ -137,7 +139,7 @@ view Conclusion(conclusion: Answer?, is_alternative: Bool) {
 }
 
 // The two ways for a judge to have no vote counted.
-pub view JudgeDesk(id: Text, sheet: Sheet, sitting: Int) {
+pub view JudgeDesk(id: Text, round: Round, sheet: Sheet, sitting: Int) {
   live decision = calls.deciding_on(sheet)
 
   action take_back() {
@@ -145,14 +147,16 @@ pub view JudgeDesk(id: Text, sheet: Sheet, sitting: Int) {
 
     detail = "You'll still count as sitting, and you can vote again until closing."
     if await dialog.confirm("Take back your vote?", detail: detail, accept: "Take it back") {
-      await Server.ballots.take_back(id, @decision.seen)
+      await Server.ballots.take_back(id, @decision.seen, round: round)
     }
   }
 
   action step_aside(leaves_no_quorum: Bool) {
     skip if running
 
-    detail = "You'll no longer sit on it, and any vote of yours is discarded. This can't be undone."
+    discarded = if round == 1 { "any vote" } else { "any second vote" }
+    detail =
+      "You'll no longer sit on it, and {discarded} of yours is discarded. This can't be undone."
     warning = "That will leave no quorum, so the case can't be decided."
     if await dialog.confirm(
       "Step aside from this case?",
@@ -160,7 +164,7 @@ pub view JudgeDesk(id: Text, sheet: Sheet, sitting: Int) {
       accept: "Step aside for good",
       is_destructive: true,
     ) {
-      await Server.ballots.step_aside(id, is_warned: leaves_no_quorum)
+      await Server.ballots.step_aside(id, is_warned: leaves_no_quorum, round: round)
     }
   }
 

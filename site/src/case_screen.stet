@@ -1,11 +1,13 @@
 // One case, as its clerk or one of its judges sees it.
 import icons { Icon }
 import locale
+import ../../share/counted_vote { CountedVote }
+import ../../share/judgment { Decision }
 import ../../share/setup { Setup, quorum }
 import ../../src/case { Stage }
-import ../../src/cases { CaseFile }
+import ../../src/cases { CaseFile, FirstVote }
 import ./ballot_form { BallotForm, JudgeDesk }
-import ./clerk_desk { DraftDesk, VotingDesk }
+import ./clerk_desk { DraftDesk, SecondVoteDesk, VotingDesk }
 import ./decision_card { DecisionCard }
 import ./layout { Shell }
 import ./panel_card { PanelCard }
@@ -20,7 +22,7 @@ view CaseScreen(id: Text) at "/cases/{id}" in Shell {
     <hgroup>
       <h1>{@file.setup.title}</h1>
       <p class="row byline">
-        <StageLine stage={@file.stage}/>
+        <StageLine file={@file}/>
         <span>"Clerk: {@file.clerk}"</span>
         if not @file.has_old_rules {
           <span>"Governing count: {words.count(@file.setup.governs)}"</span>
@@ -33,68 +35,113 @@ view CaseScreen(id: Text) at "/cases/{id}" in Shell {
           <Icon name={icons.files}/>"Set out again"
         </a>
       }
-      if @file.counted is not none {
+      if @file.counted is not none or @file.decision is not none {
         <button class="ghost" on.click={Window.print()}><Icon name={icons.printer}/>"Print"</button>
       }
     </div>
   </header>
   if @file.decision is some(decision) { <DecisionCard setup={@file.setup} decision={decision}/> }
-  if @file.counted is some(counted) {
-    <Result
-      setup={@file.setup}
-      counted={counted}
-      locked_out={@file.locked_out}
-      decision={@file.decision}
-      has_old_rules={@file.has_old_rules}
-    />
-    <div class="with-aside">
-      <FactsCard setup={@file.setup}/>
-      <PanelCard file={@file}/>
-    </div>
+  if @file.may_run and @file.decision == :needs_second_vote { <SecondVoteDesk id={id}/> }
+  if @file.first_vote is some(first) {
+    <TwoVotes file={@file} first={first}/>
+  } else if @file.counted is some(counted) {
+    <LatestResult file={@file} counted={counted}/>
   } else {
     <Hearing file={@file}/>
   }
 }
 
-view StageLine(stage: Stage) {
-  match stage {
+view StageLine(file: CaseFile) {
+  match file.stage {
     :draft => <span class="badge">"Draft"</span>
     :open(at) => {
-      <span class="badge primary">"Voting open"</span>
+      <span class="badge primary">
+        if file.round == 1 { "Voting open" } else { "Second vote open" }
+      </span>
       <span>"Closes {locale.date_time(at)}"</span>
     }
-    :closed(at) => {
-      <span class="badge">"Closed"</span>
-      <span>{locale.date_time(at)}</span>
-    }
-    :no_quorum(at) => {
-      <span class="badge">"No quorum"</span>
-      <span>{locale.date_time(at)}</span>
-    }
-    :withdrawn(at) => {
-      <span class="badge">"Withdrawn"</span>
+    :closed(at) | :no_quorum(at) | :withdrawn(at) => {
+      <span class="badge">{ending(file.decision, file.stage)}</span>
       <span>{locale.date_time(at)}</span>
     }
   }
 }
 
-// A case whose votes haven't been unsealed.
+table ending(decision: Decision?, stage: Stage) -> Str {
+  some(:needs_second_vote) | _             => "Needs a second vote"
+  some(:no_judgment(_))    | _             => "No judgment"
+  _                        | :no_quorum(_) => "No quorum"
+  _                        | :withdrawn(_) => "Withdrawn"
+  _                        | _             => "Closed"
+}
+
+view TwoVotes(file: CaseFile, first: FirstVote) {
+  <section class="stack second-vote">
+    <hgroup>
+      <h2 class="round">"The second vote"</h2>
+      if file.stage is :open(_) {
+        <p>
+          "The first gave no judgment, so everyone votes afresh, and the count {words.count(file.setup.governs)} will decide. The first result is below."
+        </p>
+      }
+    </hgroup>
+    if file.counted is some(counted) {
+      <LatestResult file={file} counted={counted}/>
+    } else {
+      <Hearing file={file}/>
+    }
+  </section>
+  <section class="stack first-vote">
+    <hgroup>
+      <h2 class="round">"The first vote"</h2>
+      <p>"It closed on {locale.date_time(first.closed_at)}, and gave no judgment."</p>
+    </hgroup>
+    <Result setup={file.setup} round={1} counted={first.counted} locked_out={first.locked_out}/>
+    <PanelCard
+      round={1}
+      stage={:closed(first.closed_at)}
+      seats={first.seats}
+      locked_out={first.locked_out}
+    />
+  </section>
+}
+
+view LatestResult(file: CaseFile, counted: CountedVote) {
+  <Result
+    setup={file.setup}
+    round={file.round}
+    counted={counted}
+    locked_out={file.locked_out}
+    decision={file.decision}
+    has_old_rules={file.has_old_rules}
+  />
+  <div class="with-aside">
+    <FactsCard setup={file.setup}/>
+    <LatestPanel file={file}/>
+  </div>
+}
+
+view LatestPanel(file: CaseFile) {
+  <PanelCard round={file.round} stage={file.stage} seats={file.seats} locked_out={file.locked_out}/>
+}
+
+// A draft, or a vote that hasn't been unsealed. The case's decision says how a second one ended.
 view Hearing(file: CaseFile) {
   live sitting = file.seats.count(seat => seat.standing is not :aside)
 
   if file.stage is :open(_) and @sitting < quorum {
     <p class="alert warning" role="status">
       <Icon name={icons.triangle_alert}/>
-      "Fewer than two judges are sitting, so this case can't be decided. When it closes, it will end with no quorum."
+      "Fewer than two judges are sitting, so this case can't be decided. When it closes, it will end with no {if file.round == 1 { "quorum" } else { "judgment" }}."
     </p>
   }
-  if file.stage is :no_quorum(_) {
+  if file.round == 1 and file.stage is :no_quorum(_) {
     <p class="alert">
       <Icon name={icons.lock}/>
       "This case closed with fewer than two judges sitting. Nothing was counted or awarded, and any vote stays sealed."
     </p>
   }
-  if file.stage is :withdrawn(_) {
+  if file.round == 1 and file.stage is :withdrawn(_) {
     <p class="alert">
       <Icon name={icons.lock}/>
       "The clerk withdrew this case. Its votes were never counted, and they stay sealed."
@@ -104,7 +151,7 @@ view Hearing(file: CaseFile) {
     <div class="stack">
       <FactsCard setup={file.setup}/>
       if file.sheet is some(sheet) {
-        <BallotForm id={file.id} setup={file.setup} sheet={sheet}/>
+        <BallotForm id={file.id} round={file.round} setup={file.setup} sheet={sheet}/>
       } else {
         <QuestionsCard setup={file.setup}/>
       }
@@ -114,9 +161,9 @@ view Hearing(file: CaseFile) {
       if file.may_run and file.stage is :open(closes_at) {
         <VotingDesk file={file} closes_at={closes_at}/>
       }
-      <PanelCard file={file}/>
+      <LatestPanel file={file}/>
       if file.sheet is some(sheet) {
-        <JudgeDesk id={file.id} sheet={sheet} sitting={@sitting}/>
+        <JudgeDesk id={file.id} round={file.round} sheet={sheet} sitting={@sitting}/>
       }
     </aside>
   </div>

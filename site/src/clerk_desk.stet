@@ -6,6 +6,7 @@ import router
 import widgets/dialog
 import widgets/toasts
 import ../../share/setup { quorum }
+import ../../share/vote { Round }
 import ../../src/cases { CaseFile, Seat }
 import ../../src/drafts
 import ../../src/voting
@@ -13,7 +14,6 @@ import ./layout { Field }
 
 pub view DraftDesk(file: CaseFile) {
   live decision = calls.deciding_on(file.setup)
-  var suggested_closing = on_the_hour(Clock.now() + 7 * 24h)
 
   action delete() {
     skip if running
@@ -32,13 +32,7 @@ pub view DraftDesk(file: CaseFile) {
       </p>
     </hgroup>
     <form on.submit={await Server.drafts.open(file.id, @decision.seen, form)}>
-      <Field
-        label="Voting closes"
-        name="closes_at"
-        type="datetime-local"
-        value={@suggested_closing}
-        required
-      />
+      <ClosingField/>
       <button class="primary full-width">"Open voting"</button>
     </form>
     <div class="row">
@@ -46,6 +40,27 @@ pub view DraftDesk(file: CaseFile) {
       <button class="link end" on.click={delete()}>"Delete draft"</button>
     </div>
   </section>
+}
+
+pub view SecondVoteDesk(id: Text) {
+  <section class="card stack screen-only">
+    <hgroup>
+      <h2>"Ready to vote again?"</h2>
+      <p>
+        "The facts, the questions and the panel stay the same, and everyone votes afresh. There's never a third vote."
+      </p>
+    </hgroup>
+    <form class="short-form" on.submit={await Server.voting.open_second(id, form)}>
+      <ClosingField/>
+      <button class="primary">"Open a second vote"</button>
+    </form>
+  </section>
+}
+
+view ClosingField() {
+  var suggested = on_the_hour(Clock.now() + 7 * 24h)
+
+  <Field label="Voting closes" name="closes_at" type="datetime-local" value={@suggested} required/>
 }
 
 fn on_the_hour(moment: Moment) -> Moment { moment - Duration.from_ms(moment.ms() % 1h.ms()) }
@@ -61,21 +76,16 @@ pub view VotingDesk(file: CaseFile, closes_at: Moment) {
     (detail, accept) = closing_words(seats.count(seat => seat.standing is not :aside) >= quorum)
     if await dialog.confirm("Close the voting?", detail: detail, accept: accept) {
       // allow(unchecked-edit): votes are meant to keep arriving while the clerk watches.
-      await Server.voting.close(file.id, Seen.of(seats))
+      await Server.voting.close(file.id, Seen.of(seats), round: file.round)
     }
   }
 
   action withdraw() {
     skip if running
 
-    detail = "Its votes will never be counted or unsealed. This can't be undone."
-    if await dialog.confirm(
-      "Withdraw this case?",
-      detail: detail,
-      accept: "Withdraw",
-      is_destructive: true,
-    ) {
-      await Server.voting.withdraw(file.id)
+    (question, detail) = withdrawing_words(file.round)
+    if await dialog.confirm(question, detail: detail, accept: "Withdraw", is_destructive: true) {
+      await Server.voting.withdraw(file.id, round: file.round)
     }
   }
 
@@ -99,11 +109,18 @@ pub view VotingDesk(file: CaseFile, closes_at: Moment) {
     </button>
     <div class="row">
       <button class="link" on.click={@is_moving = true}>"Change the time"</button>
-      <button class="link end" on.click={withdraw()}>"Withdraw case"</button>
+      <button class="link end" on.click={withdraw()}>
+        if file.round == 1 { "Withdraw case" } else { "Withdraw this vote" }
+      </button>
     </div>
   </section>
   if @is_moving {
-    <ClosingTimeDialog id={file.id} closes_at={closes_at} on.close={@is_moving = false}/>
+    <ClosingTimeDialog
+      id={file.id}
+      round={file.round}
+      closes_at={closes_at}
+      on.close={@is_moving = false}
+    />
   }
 }
 
@@ -112,7 +129,12 @@ table closing_words(has_quorum: Bool) -> (Str, Str) {
   false => ("Nothing will be counted or awarded, and any vote will stay sealed.", "Close with no quorum")
 }
 
-view ClosingTimeDialog(id: Text, closes_at: Moment, on.close) {
+table withdrawing_words(round: Round) -> (Str, Str) {
+  1    => ("Withdraw this case?", "Its votes will never be counted or unsealed. This can't be undone.")
+  else => ("Withdraw the second vote?", "It will never be counted or unsealed, and the case will end with no judgment. This can't be undone.")
+}
+
+view ClosingTimeDialog(id: Text, round: Round, closes_at: Moment, on.close) {
   var draft = Draft.of(closes_at)
 
   <dialog.Dialog aria-label="Change the closing time" on.close={on.close()}>
@@ -120,7 +142,7 @@ view ClosingTimeDialog(id: Text, closes_at: Moment, on.close) {
       edits={edit @draft}
       key={id}
       on.submit={
-        await Server.voting.move_closing(id, form)
+        await Server.voting.move_closing(id, form, round: round)
         toasts.show("The closing time has changed.", kind: :success)
         await on.close()
       }

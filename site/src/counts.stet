@@ -3,7 +3,7 @@ import icons { Icon }
 import locale
 import ../../share/setup { Needs, Setup }
 import ../../share/tally { Division, Outcome, Tally, answer_to, conclusion }
-import ../../share/vote { Answer }
+import ../../share/vote { Answer, Round }
 import ../../share/counted_vote { CountedVote, Opinion }
 import ./words
 
@@ -33,10 +33,10 @@ table explanation(by_question: Outcome, by_judge: Outcome) -> Str {
   _          | _          => "The outcome and its reasons command the same majority."
 }
 
-pub view Counts(setup: Setup, counted: CountedVote, locked_out: List<Text> = []) {
+pub view Counts(setup: Setup, counted: CountedVote, round: Round = 1, locked_out: List<Text> = []) {
   <div class="counts">
     <ByQuestion setup={setup} counted={counted}/>
-    <ByJudge needs={setup.needs} counted={counted} locked_out={locked_out}/>
+    <ByJudge needs={setup.needs} counted={counted} round={round} locked_out={locked_out}/>
   </div>
 }
 
@@ -72,7 +72,7 @@ view Finding(at: Size, division: Division, opinions: List<Opinion>) {
   </p>
 }
 
-view ByJudge(needs: Needs, counted: CountedVote, locked_out: List<Text>) {
+view ByJudge(needs: Needs, counted: CountedVote, round: Round, locked_out: List<Text>) {
   live sides: List<Answer?> = [:yes, :no, none]
 
   <section class="card stack by-judge">
@@ -87,7 +87,7 @@ view ByJudge(needs: Needs, counted: CountedVote, locked_out: List<Text>) {
           <div class="finding">
             <p class="question">{side_label(side)}</p>
             <p class="holding">
-              if judges.is_empty() { "Nobody" } else { {names(judges, locked_out)} }
+              if judges.is_empty() { "Nobody" } else { {names(judges, locked_out, round)} }
             </p>
           </div>
         </li>
@@ -109,8 +109,12 @@ view CountHeading(title: Str, outcome: Outcome) {
   </div>
 }
 
-fn names(opinions: [Opinion], locked_out: [Text] = []) -> Text {
+fn names(opinions: [Opinion], locked_out: [Text] = [], round: Round = 1) -> Text {
   locale.list(opinions.map(it => {
-    if locked_out.has(it.id) { "{it.judge} (locked out during the voting)" } else { it.judge }
+    if locked_out.has(it.id) {
+      "{it.judge} (locked out during {words.voting(round)})"
+    } else {
+      it.judge
+    }
   }))
 }

@@ -1,14 +1,17 @@
-// Who sits on a case, and who has voted.
+// Who sits in one of a case's votes, and who has voted.
 import avatar { Avatar }
 import icons { Icon }
 import ../../share/setup { quorum }
-import ../../src/cases { CaseFile, Seat }
+import ../../share/vote { Round }
+import ../../src/case { Stage }
+import ../../src/cases { Seat }
+import ./words
 
-pub view PanelCard(file: CaseFile) {
-  live is_open = file.stage is :open(_)
-  live voted = file.seats.count(seat => seat.standing is :voted)
-  live sitting = file.seats.count(seat => seat.standing is not :aside)
-  live lacks_quorum = file.stage is :open(_) | :no_quorum(_) and @sitting < quorum
+pub view PanelCard(round: Round, stage: Stage, seats: List<Seat>, locked_out: List<Text>) {
+  live is_open = stage is :open(_)
+  live voted = seats.count(seat => seat.standing is :voted)
+  live sitting = seats.count(seat => seat.standing is not :aside)
+  live lacks_quorum = stage is :open(_) | :no_quorum(_) and @sitting < quorum
 
   <section class="card stack panel">
     <hgroup>
@@ -22,14 +25,14 @@ pub view PanelCard(file: CaseFile) {
       }
     </hgroup>
     <ul class="seats">
-      for seat in file.seats {
+      for seat in seats {
         <li>
           <Avatar name={seat.name}/>
           <span class="name">
             {seat.name}
             if seat.is_mine { <span class="muted">" (you)"</span> }
-            if file.locked_out.has(seat.id) {
-              <small class="warning lockout">"Locked out during the voting"</small>
+            if locked_out.has(seat.id) {
+              <small class="warning lockout">"Locked out during {words.voting(round)}"</small>
             }
           </span>
           if @is_open or seat.standing is :aside { <Standing seat={seat}/> }

@@ -1,22 +1,25 @@
-// A case that has closed.
+// A vote that has been counted.
 import avatar { Avatar }
 import ../../share/judgment { Decision }
 import ../../share/setup { Setup }
 import ../../share/counted_vote { CountedVote, Opinion }
+import ../../share/vote { Round }
 import ./award_card { AwardCard }
 import ./counts { Counts, Verdict }
 import ./vote_grid { VoteGrid }
 
+// `decision` is what this vote decided, if it's the case's latest.
 pub view Result(
   setup: Setup,
+  round: Round,
   counted: CountedVote,
   locked_out: List<Text>,
-  decision: Decision?,
-  has_old_rules: Bool,
+  decision: Decision? = none,
+  has_old_rules: Bool = false,
 ) {
   <div class="stack result">
     <Verdict totals={counted.tally}/>
-    <Counts setup={setup} counted={counted} locked_out={locked_out}/>
+    <Counts setup={setup} counted={counted} round={round} locked_out={locked_out}/>
     if not counted.opinions.is_empty() {
       <section class="card stack">
         <h2>"Every vote"</h2>

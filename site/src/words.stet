@@ -2,7 +2,7 @@
 import locale
 import ../../share/setup { Count, Currency, Needs }
 import ../../share/tally { Outcome }
-import ../../share/vote { Amount, Answer }
+import ../../share/vote { Amount, Answer, Round }
 
 pub table rule(needs: Needs) -> Str {
   :all_of => "The appeal needs a “yes” to every question."
@@ -12,6 +12,10 @@ pub table rule(needs: Needs) -> Str {
 pub table count(counted: Count) -> Str {
   :by_judge    => "judge by judge"
   :by_question => "question by question"
+}
+
+pub fn voting(round: Round) -> Str {
+  if round == 1 { "the voting" } else { "the second vote" }
 }
 
 pub table answer(given: Answer?) -> Str {
