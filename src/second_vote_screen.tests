@@ -58,6 +58,10 @@ test "a divided panel votes afresh, with the first result to read, and gives jud
       "Judgment: the appeal is allowed", yes_reasons, "A contract?", "A breach?",
       "Di would have dismissed the appeal.", "The award is $400.",
     ]
+    expect ann.texts(css(".changes p")) == [
+      "Cy changed question 2 from No to Yes and the amount from nothing to $400.",
+      "Nobody else changed an answer or an amount.",
+    ]
     expect ann.texts(css(".award h2")) == ["Award: $400", "The amounts named"]
     expect first_result(ann) == first and docket_of(ann) == ["Allowed"]
   })
@@ -83,6 +87,7 @@ fn after_voting_twice(needs: Needs, governs: Count, votes: [Sheet]) -> BrowserTa
   expect here.open_second(id) fails e and e.message.ends_with("there's never a third.")
   wait(3s)
   expect tab.texts(css(".verdict h2")) == List.filled(2, "The two counts clash")
+  expect tab.texts(css(".changes p")) == ["Nobody changed an answer or an amount."]
   tab
 }
 
@@ -223,6 +228,33 @@ test "a second vote with no quorum, or that's withdrawn, stays sealed and gives 
       expect docket_of(tab) == ["No judgment"]
         and not tab.received_text().contains("On reflection.")
     }
+  })
+}
+
+test "each kind of change between the votes is put down to the judge who made it" {
+  play(() => {
+    here = court(["Bo", "Cy", "Di", "Ed", "Flo", "Gus", "Hal"])
+    id = here.open(:all_of, :by_question)
+    here.vote(id, [sheet("yy", 900), sheet("yn", 500), sheet("ny"), sheet("yy", 10), sheet("nn")])
+    here.wait_out(id)
+    here.open_second(id)
+    here.judges[0].send(Server.ballots.step_aside(id, round: 2))
+    for (at, vote) in [
+      (1, sheet("ny")), (2, sheet("ny", none, "As before.")), (3, sheet("yy", 10.01)),
+      (5, sheet("yy")),
+    ] {
+      _ = here.judges[at].send(casting(id, vote, 2))
+    }
+
+    here.wait_out(id)
+    expect here.clerk.open_tab("/cases/{id}").texts(css(".changes p")) == [
+      "Bo stepped aside from the second vote.",
+      "Cy changed question 1 from Yes to No, question 2 from No to Yes, and the amount from $500 in the alternative to nothing.",
+      "Ed changed the amount from $10 to $10.01.",
+      "Flo voted only the first time.",
+      "Gus voted only the second time.",
+      "Nobody else changed an answer or an amount.",
+    ]
   })
 }
 

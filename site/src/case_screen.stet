@@ -7,6 +7,7 @@ import ../../share/setup { Setup, quorum }
 import ../../src/case { Stage }
 import ../../src/cases { CaseFile, FirstVote }
 import ./ballot_form { BallotForm, JudgeDesk }
+import ./changes_card { ChangesCard }
 import ./clerk_desk { DraftDesk, SecondVoteDesk, VotingDesk }
 import ./decision_card { DecisionCard }
 import ./layout { Shell }
@@ -76,6 +77,9 @@ table ending(decision: Decision?, stage: Stage) -> Str {
 }
 
 view TwoVotes(file: CaseFile, first: FirstVote) {
+  if file.counted is some(second) {
+    <ChangesCard setup={file.setup} first={first.counted} second={second}/>
+  }
   <section class="stack second-vote">
     <hgroup>
       <h2 class="round">"The second vote"</h2>

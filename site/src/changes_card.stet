@@ -1,0 +1,48 @@
+// Who changed which answer or amount between two counted votes.
+import locale
+import ../../share/counted_vote { CountedVote, Opinion }
+import ../../share/setup { Setup }
+import ../../share/tally { is_in_the_alternative }
+import ../../share/vote { Vote }
+import ./words
+
+pub view ChangesCard(setup: Setup, first: CountedVote, second: CountedVote) {
+  live changes = first.opinions.filter_map(earlier => change_by(earlier, second, setup))
+
+  <section class="card stack changes">
+    <h2>"What changed between the votes"</h2>
+    for at, change in @changes key at { <p>{change}</p> }
+    <p class="muted">
+      if @changes.is_empty() { "Nobody" } else { "Nobody else" }
+      " changed an answer or an amount."
+    </p>
+  </section>
+}
+
+// Whoever sits in the second vote sat in the first.
+fn change_by(earlier: Opinion, second: CountedVote, setup: Setup) -> Text? {
+  later = second.opinions.first_where(it => it.id == earlier.id)
+    else return "{earlier.judge} stepped aside from the second vote."
+  if earlier.vote == later.vote { return none }
+  was = earlier.vote else return "{earlier.judge} voted only the second time."
+  now = later.vote else return "{earlier.judge} voted only the first time."
+
+  var parts = List<Text>()
+  for at, answer in now.answers {
+    if answer != was.answers[at] {
+      parts.push("question {at + 1} from {words.answer(was.answers[at])} to {words.answer(answer)}")
+    }
+  }
+
+  if now.amount != was.amount {
+    parts.push("the amount from {amount_in(was, setup)} to {amount_in(now, setup)}")
+  }
+
+  "{earlier.judge} changed {locale.list(parts)}."
+}
+
+fn amount_in(vote: Vote, setup: Setup) -> Text {
+  if vote.amount == 0 { return "nothing" }
+  amount = words.money(vote.amount, setup.currency)
+  if is_in_the_alternative(setup, vote) { "{amount} in the alternative" } else { amount }
+}
