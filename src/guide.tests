@@ -28,13 +28,30 @@ test "the guide has a clash of each kind, and its award follows the answers" {
   })
 }
 
-test "the guide says who could read a vote, and what protects a result" {
+test "the guide's panel gives judgment by either count, and awards only if that allows the appeal" {
+  play(() => {
+    tab = joined("bo").open_tab("/guide")
+    expect tab.is_visible("Judgment: the appeal is dismissed")
+      and tab.is_visible("The amounts named")
+    tab.type("Governing count", "by_question")
+    expect tab.is_visible("Judgment: the appeal is allowed") and tab.is_visible("Award: $6,500")
+    tab.click("One that needs any")
+    tab.type("Governing count", "by_question")
+    expect tab.is_visible("Judgment: the appeal is dismissed")
+      and not tab.screen().contains("Award")
+  })
+}
+
+test "the guide says who could read a vote, how judgment is given, and what protects a result" {
   play(() => {
     tab = joined("bo").open_tab("/guide")
     for words in [
       "whoever runs the server could read them",
       "close early only once every sitting judge has voted",
       "ends as “No quorum”",
+      "“Needs a second vote”",
+      "the case ends as “No judgment”",
+      "they may name what's owed if it does",
       "the case says so beside their name",
     ] {
       expect tab.has_text(css("main"), words)

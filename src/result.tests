@@ -246,3 +246,36 @@ test "nothing in a result runs off the sheet, however many judges it has or long
     expect tab.attribute(css("tbody tr:first-child td:nth-child(3)"), "data-label") == names[1]
   })
 }
+
+// In each vote every question carries, and only the last few judges would allow the appeal. The
+// rest say no to one question each, and then to another.
+test "nor does anything in two results, a judgment and what changed, on paper or on a phone" {
+  set_time_limit(3m)
+  play(() => {
+    names = List.filled_by(max_judges, at => "{at}".pad_start(60, 'W'))
+    here = court(names.map(name => name[..]))
+    questions = List.filled_by(max_questions, at => Question { id: at, text: "W".repeat(240) })
+    setup = Setup { ..ferry_case(here.judge_ids, :all_of, :by_question), questions }
+    id = here.clerk.send(Server.drafts.create(setup))
+    here.clerk.send(Server.drafts.open(id, Seen.of(setup), Clock.now() + 24h))
+    for round in 1..=2 {
+      if round == 2 { here.open_second(id) }
+      for at, judge in here.judges {
+        letters = if at < 24 { "n".pad_start((at + round) % 8 + 1, 'y') } else { "" }
+        vote = sheet(letters.pad_end(8, 'y'), if round == 1 { 1 } else { 999_999_999_999.99 })
+        _ = judge.send(Server.ballots.cast(id, Edit.of(sheet("--------"), vote), round: round))
+      }
+
+      here.close(id)
+    }
+
+    tab = here.clerk.open_tab("/cases/{id}")
+    expect tab.is_visible("The award is $999,999,999,999.99.")
+      and tab.count(css(".changes p")) == 31
+    for (width, is_printing) in [(390, false), (720, true)] {
+      tab.resize(width, 1000)
+      tab.set_printing(is_printing)
+      expect not tab.overflows_horizontally(css("html, .card, .vote-grid td"))
+    }
+  })
+}

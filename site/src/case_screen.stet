@@ -85,7 +85,7 @@ view TwoVotes(file: CaseFile, first: FirstVote) {
       <h2 class="round">"The second vote"</h2>
       if file.stage is :open(_) {
         <p>
-          "The first gave no judgment, so everyone votes afresh, and the count {words.count(file.setup.governs)} will decide. The first result is below."
+          "The first gave no judgment, so everyone votes afresh, and {words.count(file.setup.governs)} governs. The first result is below."
         </p>
       }
     </hgroup>

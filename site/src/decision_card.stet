@@ -13,9 +13,7 @@ pub view DecisionCard(setup: Setup, decision: Decision) {
       <p>
         "A first vote gives judgment only if both counts allow the appeal, or both dismiss it. This one gave none, so nothing is awarded yet."
       </p>
-      <p>
-        "The clerk can open a second vote, and the count {words.count(setup.governs)} will then decide."
-      </p>
+      <p>"The clerk can open a second vote, in which {words.count(setup.governs)} governs."</p>
     </section>
     :no_judgment(why) => <section class="card stack decision tone-none">
       <h2><Icon name={icons.ban}/>"No judgment"</h2>

@@ -1,8 +1,11 @@
 // A made-up panel whose answers anyone can flip, to see how the count responds.
+import ../../share/judgment
+import ../../share/setup { Count, Setup }
 import ../../share/tally { tally }
 import ../../share/counted_vote { CountedVote, Opinion }
 import ./award_card { AwardCard }
 import ./counts { Counts, Verdict }
+import ./decision_card { DecisionCard }
 import ./examples { Example }
 import ./vote_grid { VoteGrid }
 import ./words
@@ -11,11 +14,14 @@ const judges: List<Text> = ["Abara", "Brandt", "Castillo", "Doyle", "Endo"]
 
 pub view Sandbox(example: Example, is_brief: Bool = false) {
   var opinions = opinions_in(example)
-  live setup = example.setup
+  var governs = Count.by_judge
+  live setup = Setup { ..example.setup, governs: @governs }
   live counted = CountedVote {
     opinions: @opinions,
-    tally: tally(@setup.needs, @setup.questions.size, @opinions.map(it => it.vote)),
+    tally: tally(@setup.needs, @setup.questions.size, @opinions.map(it => it.vote), @governs),
   }
+
+  live decision = judgment.decide(@setup, 2, @counted)
 
   fn flip(judge_id: Str, at: Size) {
     if edit @opinions.first_where(it => it.id == judge_id) is some(opinion)
@@ -40,7 +46,14 @@ pub view Sandbox(example: Example, is_brief: Bool = false) {
     <Verdict totals={@counted.tally}/>
     if not is_brief {
       <Counts setup={@setup} counted={@counted}/>
-      <AwardCard setup={@setup} counted={@counted} decision={none} has_old_rules={true}/>
+      <label class="short-form">
+        "Suppose that this is the second vote, and the governing count is"
+        <select aria-label="Governing count" value={edit @governs}>
+          for count in Count.all { <option value={count.name}>{words.count(count)}</option> }
+        </select>
+      </label>
+      <DecisionCard setup={@setup} decision={@decision}/>
+      <AwardCard setup={@setup} counted={@counted} decision={@decision}/>
     }
   </div>
 }

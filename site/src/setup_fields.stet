@@ -124,7 +124,7 @@ view NeedsField(edit needs: Draft<Needs>) {
 
 view GovernsField(edit governs: Draft<Count>) {
   <fieldset>
-    <legend>"The count that governs a second vote"</legend>
+    <legend>"The governing count, which decides a second vote"</legend>
     <div class="choices">
       <label class="choice">
         <input type="radio" aria-label="Judge by judge" value="by_judge" checked={edit @governs}/>
