@@ -26,6 +26,13 @@ pub fn decide(setup: Setup, round: Round, counted: CountedVote) -> Decision {
   claim if result is :no_judgment(why) { why is :no_majority }
   claim if result is :judgment(given) { given.follows(setup, counted) }
 
+  // Nobody who has won is made to pay, and no first vote overrides either count.
+  claim if result is :judgment(given) and given.award > 0 {
+    governing(setup, counted.tally) is :allowed
+  }
+
+  claim if result is :judgment(given) and round == 1 { given.governed_by is none }
+
   if round == 1 and counted.tally.by_judge != counted.tally.by_question {
     return :needs_second_vote
   }

@@ -63,6 +63,14 @@ export query file(user: User, db: State, id: Text) -> CaseFile {
     )
   }
 
+  claim if succeeds and result.sheet is some(sheet) {
+    identical(sheet, ballots.own_sheet(db, user, id, result.round, result.setup))
+  }
+
+  claim if succeeds and result.stage is :open(_) and result.setup.panel.has(user.id) {
+    (result.sheet is none) == record.is_aside(db, id, result.round, user.id)
+  }
+
   // A judge's form holds the vote that they've saved, and is blank if there's none.
   claim if succeeds and result.sheet is some(sheet) {
     match record.ballot(db, id, result.round, user.id) {
@@ -72,13 +80,28 @@ export query file(user: User, db: State, id: Text) -> CaseFile {
     }
   }
 
-  // There's a result exactly when the case has closed, and it's that of the saved votes.
+  // There's a result exactly when the latest vote has closed, and it's that of the saved votes.
   claim if succeeds {
     (result.counted is not none) == record.has_closed(db, id, result.round)
   }
 
   claim if succeeds and result.counted is some(counted) and db.cases.row(id) is some(stored) {
     counting.is_faithful(counted, db, id, result.round, stored)
+  }
+
+  // Once there's a second vote, the first is sent too, from its own rows.
+  claim if succeeds { (result.first_vote is not none) == (result.round == 2) }
+  claim if succeeds and result.first_vote is some(first) and db.cases.row(id) is some(stored) {
+    record.stage(db, id, 1) == :closed(first.closed_at)
+      and counting.is_faithful(first.counted, db, id, 1, stored)
+      and first.seats.map(seat => seat.id) == stored.setup.panel
+      and (every seat in first.seats { is_faithful(seat, db, id, 1) })
+      and first.locked_out
+        == stored.setup.panel.filter(judge_id => record.was_locked_out(db, id, 1, judge_id))
+  }
+
+  claim if succeeds and db.cases.row(id) is some(stored) {
+    counting.is_due(result.decision, result.counted, db, id, stored)
   }
 
   saved = access.case(db, user, id)

@@ -2,7 +2,7 @@
 import server/backend { User }
 import ../share/counted_vote { CountedVote, Opinion }
 import ../share/judgment { Decision }
-import ../share/tally { tally }
+import ../share/tally { Outcome, tally }
 import ../share/vote { Round }
 import ./access
 import ./account
@@ -44,6 +44,29 @@ pub fn of(db: State, user: User, id: Str, round: Round, saved: Case) -> CountedV
   CountedVote { opinions, tally: tally(setup.needs, setup.questions.size, bench, setup.governs) }
 }
 
+// Whether this is what the saved votes decide, and any judgment follows from the vote that's shown.
+pub spec fn is_due(
+  shown: Decision?,
+  counted: CountedVote?,
+  db: State,
+  id: Str,
+  saved: Case,
+) -> Bool {
+  match shown {
+    some(:judgment(given)) => record.judged(db, id, saved)
+        == (if given.is_allowed { Outcome.allowed } else { Outcome.dismissed })
+      and counted is some(latest)
+      and given.follows(saved.setup, latest)
+    some(:needs_second_vote) => record.needs_second_vote(db, id, saved)
+    some(:no_judgment(why)) => record.ended_with_no_judgment(db, id, saved)
+      and (why is :withdrawn) == (saved.stage is :withdrawn(_))
+      and (why is :no_quorum) == (saved.stage is :no_quorum(_))
+    none => record.judged(db, id, saved) is :undecided
+      and not record.needs_second_vote(db, id, saved)
+      and not record.ended_with_no_judgment(db, id, saved)
+  }
+}
+
 // `counted` is the latest vote. This is none while that's open, if the first was never counted, and
 // always under the old rules.
 pub fn decision(saved: Case, counted: CountedVote?) -> Decision? {
@@ -63,4 +86,30 @@ fn opinion(db: State, user: User, id: Str, round: Round, judge_id: Str) -> Opini
     vote: ballot?.vote,
     note: ballot?.note else "",
   }
+}
+
+pub proof fn counts_alike(
+  first: State,
+  second: State,
+  user: User,
+  id: Str,
+  round: Round,
+  saved: Case,
+) {
+  require identical(first.names, second.names)
+  require every judge_id: Text {
+    first.is_aside(id, round, judge_id) == second.is_aside(id, round, judge_id)
+      and identical(
+        access.ballot(first, user, id, round, judge_id),
+        access.ballot(second, user, id, round, judge_id),
+      )
+  }
+
+  claim identical(of(first, user, id, round, saved), of(second, user, id, round, saved))
+
+  filter_same(
+    saved.setup.panel,
+    judge_id => not first.is_aside(id, round, judge_id),
+    judge_id => not second.is_aside(id, round, judge_id),
+  )
 }

@@ -51,6 +51,7 @@ pub fn hides_other_cases_on_a_case(
   claim result
 
   if first.cases.get(id) is some(saved) and saved.is_shown_to(user.id) {
+    proof reads_alike(first, second, user, id, 1, saved)
     proof reads_alike(first, second, user, id, saved.round(), saved)
   }
 
@@ -104,20 +105,35 @@ pub fn hides_other_cases_from_mutations(
   proved require look_alike(first, second, user.id)
   claim result
 
-  if call is :close(id, _, _) | :step_aside(id, _, _)
+  if call is :open_second(id, _) | :close(id, _, _) | :step_aside(id, _, _)
       and first.cases.get(id) is some(saved)
       and saved.is_shown_to(user.id) {
     proof reads_alike(first, second, user, id, saved.round(), saved)
+    proof lockouts.keeps_out_alike(first, second, tx, id, saved.setup.panel)
   }
 
   (before, first_left) = every_call.outcome(call, user, copy first, copy tx)
   (after, second_left) = every_call.outcome(call, user, copy second, copy tx)
   prove if call is :open(_, _, _) { identical(before, after) }
   prove if call is :update(_, _) { identical(before, after) }
+  prove if call is :open_second(_, _) { identical(before, after) }
   prove if call is :close(_, _, _) { identical(before, after) }
   prove if call is :step_aside(_, _, _) { identical(before, after) }
+  prove if call is :open_second(_, _) {
+    every id: Text {
+      if agree_on(first, second, id) { agree_on(first_left, second_left, id) }
+    }
+  }
+
+  prove if call is :open_second(_, _) { look_alike(first_left, second_left, user.id) }
   prove if call is :close(_, _, _) { look_alike(first_left, second_left, user.id) }
   prove if call is :step_aside(_, _, _) { look_alike(first_left, second_left, user.id) }
+  prove if call is :create(_) | :delete(_, _) { identical(before, after) }
+  prove if call is :move_closing(_, _, _) | :withdraw(_, _) { identical(before, after) }
+  prove if call is :cast(_, _, _) { identical(before, after) }
+  prove if call is :take_back(_, _, _) { identical(before, after) }
+  prove if call is :cast(_, _, _) { look_alike(first_left, second_left, user.id) }
+  prove if call is :take_back(_, _, _) { look_alike(first_left, second_left, user.id) }
   prove identical(before, after) by { cases call }
   prove call is :create(_) or look_alike(first_left, second_left, user.id) by { cases call }
   proof_only(
@@ -173,6 +189,7 @@ proof fn reads_alike(first: State, second: State, user: User, id: Str, round: Ro
     identical(docket.entry(first, user, id, saved), docket.entry(second, user, id, saved))
   }
 
+  counting.counts_alike(first, second, user, id, round, saved)
   filter_same(
     saved.setup.panel,
     judge_id => not first.is_aside(id, round, judge_id),

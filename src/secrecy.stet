@@ -8,6 +8,7 @@ import ./cases
 import ./docket
 import ./every_call { Mutation }
 import ./counting
+import ./lockouts
 import ./state { State }
 
 // Swaps any sealed vote but the user's own for any other, and asks for any case before and after.
@@ -22,7 +23,17 @@ pub fn hides_votes_on_a_case(
 
   if not is_sealed_from(user, db, key) { return proof_only(true) }
   before = reply(() => cases.file(user, db, asked_id))
+  spec first = db
   db.ballots.put(key, Private(key.2, other))
+  if db.cases.get(asked_id) is some(saved) {
+    proof counting.counts_alike(first, db, user, asked_id, 1, saved)
+    proof counting.counts_alike(first, db, user, asked_id, saved.round(), saved)
+    prove identical(
+      cases.first_vote(first, user, asked_id, saved),
+      cases.first_vote(db, user, asked_id, saved),
+    )
+  }
+
   after = reply(() => cases.file(user, db, asked_id))
   proof_only(identical(before, after))
 }
@@ -70,13 +81,46 @@ pub fn hides_votes_from_mutations(
   claim result
 
   if not is_sealed_from(user, db, key) { return proof_only(true) }
+  if call is :open_second(id, closes_at) {
+    return hides_votes_from_open_second(db, tx, user, id, closes_at, key, other)
+  }
+
   var swapped = copy db
   swapped.ballots.put(key, Private(key.2, other))
   (before, first) = every_call.outcome(call, user, copy db, copy tx)
   (after, second) = every_call.outcome(call, user, take swapped, copy tx)
   prove identical(before, after) by { cases call }
   prove first.ballots.differs_only_at(second.ballots, key) by { cases call }
+  prove if call is :update(_, _) { differ_only_in_ballot(first, second, key) }
   prove differ_only_in_ballot(first, second, key) by { cases call }
+  proof_only(identical(before, after) and differ_only_in_ballot(first, second, key))
+}
+
+// This call has a proof of its own, since it's the only one that counts a vote.
+fn hides_votes_from_open_second(
+  db: State,
+  tx: Tx,
+  user: User,
+  id: Text,
+  closes_at: Moment,
+  key: SeatKey,
+  other: Ballot,
+) -> ProofOnly<Bool> fails nothing {
+  proved require is_sealed_from(user, db, key)
+  claim result
+
+  var swapped = copy db
+  swapped.ballots.put(key, Private(key.2, other))
+  if db.cases.get(id) is some(saved) {
+    proof counting.counts_alike(db, swapped, user, id, 1, saved)
+    proof lockouts.keeps_out_alike(db, swapped, tx, id, saved.setup.panel)
+  }
+
+  (before, first) = every_call.outcome(:open_second(id, closes_at), user, copy db, copy tx)
+  (after, second) = every_call.outcome(:open_second(id, closes_at), user, take swapped, copy tx)
+  prove identical(before, after)
+  prove identical(first.cases.contents(), second.cases.contents())
+  prove identical(first.lockouts.contents(), second.lockouts.contents())
   proof_only(identical(before, after) and differ_only_in_ballot(first, second, key))
 }
 
@@ -99,6 +143,10 @@ pub fn keeps_a_vote_in_its_ballot(
   key = (id, round, tx.user_id)
   var swapped = copy db
   if db.ballots.has(key) { swapped.ballots.put(key, Private(key.2, other)) }
+  if call is :open_second(opened_id, _) and db.cases.get(opened_id) is some(saved) {
+    proof lockouts.keeps_out_alike(db, swapped, tx, opened_id, saved.setup.panel)
+  }
+
   (before, first) = every_call.outcome(call, user, copy db, copy tx)
   (after, second) = every_call.outcome(other_call, user, take swapped, copy tx)
   if before is :refused(_) | :failed(_) or after is :refused(_) | :failed(_) {
@@ -109,6 +157,7 @@ pub fn keeps_a_vote_in_its_ballot(
   prove if call is :cast(_, _, _) { first.ballots.differs_only_at(second.ballots, key) }
   prove if call is :take_back(_, _, _) { first.ballots.differs_only_at(second.ballots, key) }
   prove first.ballots.differs_only_at(second.ballots, key) by { cases call }
+  prove if call is :open_second(_, _) { differ_only_in_ballot(first, second, key) }
   prove differ_only_in_ballot(first, second, key) by { cases call }
   proof_only(
     first.ballots.has(key) == second.ballots.has(key) and differ_only_in_ballot(first, second, key)

@@ -4,10 +4,12 @@ import server/members
 import server/private_rows { Private }
 import server/saved_state
 import server/store
+import ../share/judgment
 import ../share/setup { has_distinct_ids, quorum }
 import ../share/tally { tally }
 import ../share/vote { Round, Vote }
 import ./case { Ballot, Case, Cases, SeatKey }
+import ./record
 import ./roles { Role }
 
 // A form shows the message that follows each `where`.
@@ -225,6 +227,8 @@ pub fn State.may_vote(self, id: Str, round: Round, judge_id: Str, now: Moment) -
 
 // Whether the first vote's two counts neither both allow the appeal nor both dismiss it.
 fn is_divided(db: State, id: Str, case: Case) -> Bool {
+  claim result == not judgment.is_agreed(record.count(db, id, 1, case))
+
   sitting = case.setup.panel.filter(judge_id => not db.is_aside(id, 1, judge_id))
   bench = sitting.map(judge_id => first_vote(db, id, judge_id))
   totals = tally(case.setup.needs, case.setup.questions.size, bench, case.setup.governs)

@@ -20,7 +20,21 @@ export mutation open_second(user: User, edit db: State, edit tx: Tx, id: Text, c
       and record.needs_second_vote(old db, id, stored)
       and tx.now < closes_at <= tx.now + longest_wait)
   claim if succeeds { record.stage(db, id, 2) == :open(closes_at) }
+  claim if succeeds {
+    every judge_id: Text {
+      record.was_locked_out(db, id, 2, judge_id)
+        == (record.was_locked_out(old db, id, 2, judge_id)
+          or (record.may_vote(db, id, 2, judge_id, tx.now)
+            and tx.members.get(judge_id)?.disabled != false))
+    }
+  }
+
   claim db.cases.differs_only_at(old db.cases, id)
+  claim if fails {
+    identical(db, old db)
+  } else {
+    identical(db, State { ..old db, cases: db.cases, lockouts: db.lockouts })
+  }
 
   saved = access.case_to_run(db, user, id)
   if saved.round() == 2 {
@@ -40,8 +54,8 @@ export mutation open_second(user: User, edit db: State, edit tx: Tx, id: Text, c
   }
 
   check_closing_time(closes_at, tx.now)
-  db.cases.put(id, Case { ..saved, stage: :open(closes_at), first_closed_at })
   lockouts.note_on_second_vote(edit db, tx, id, saved.setup.panel)
+  db.cases.put(id, Case { ..saved, stage: :open(closes_at), first_closed_at })
 }
 
 export mutation move_closing(

@@ -44,5 +44,5 @@ fn change_by(earlier: Opinion, second: CountedVote, setup: Setup) -> Text? {
 fn amount_in(vote: Vote, setup: Setup) -> Text {
   if vote.amount == 0 { return "nothing" }
   amount = words.money(vote.amount, setup.currency)
-  if is_in_the_alternative(setup, vote) { "{amount} in the alternative" } else { amount }
+  if is_in_the_alternative(setup, copy vote) { "{amount} in the alternative" } else { amount }
 }
