@@ -128,3 +128,21 @@ pub spec fn judged(db: State, id: Str, saved: Case) -> Outcome {
 pub spec fn ended_with_no_judgment(db: State, id: Str, saved: Case) -> Bool {
   latest(saved) == 2 and saved.stage is not :open(_) and judged(db, id, saved) is :undecided
 }
+
+// Whether every vote that had ended still has the same case, stage, bench, ballots and lockouts.
+pub spec fn keeps_ended_votes(before: State, after: State) -> Bool {
+  every id: Text {
+    every round: Round {
+      if stage(before, id, round) is some(:closed(_) | :no_quorum(_) | :withdrawn(_)) {
+        stage(after, id, round) == stage(before, id, round)
+          and after.cases.row(id)?.setup == before.cases.row(id)?.setup
+          and every judge_id: Text {
+            is_aside(after, id, round, judge_id) == is_aside(before, id, round, judge_id)
+              and ballot(after, id, round, judge_id) == ballot(before, id, round, judge_id)
+              and was_locked_out(after, id, round, judge_id)
+                == was_locked_out(before, id, round, judge_id)
+          }
+      }
+    }
+  }
+}

@@ -204,6 +204,11 @@ pub State is saved_state.Stored {
     kept_during_voting =
       tx.keeps_rule("a lockout is a sitting judge's, noted in time and for good", during_voting)
     proved require kept_during_voting
+
+    // So a result never changes. Nor does a judgment, since no vote follows the one that gave it.
+    if not tx.skips_proof {
+      proved require record.keeps_ended_votes(before, after)
+    }
   }
 }
 
