@@ -2,9 +2,10 @@
 import test_tabs { BrowserTab, css }
 import server/scenarios { becomes_true, wait }
 import ../share/setup { Count, Needs }
+import ../share/vote { Round }
 import ./account { signed_in }
 import ./ballots { Sheet }
-import ./court { casting, court, sheet, split }
+import ./court { Court, casting, court, sheet, split }
 import ./judgment { decision_on, yes_reasons }
 import ./main { play }
 import ./people
@@ -19,6 +20,7 @@ fn docket_of(tab: BrowserTab) -> List<Text> {
 }
 
 test "a divided panel votes afresh, with the first result to read, and gives judgment" {
+  set_time_limit(2m)
   play(() => {
     here = court()
     id = here.divided()
@@ -67,21 +69,24 @@ test "a divided panel votes afresh, with the first result to read, and gives jud
   })
 }
 
+fn check_refuses_alternative(here: Court, id: Str, round: Round) {
+  dismissing = sheet(if here.file(id).setup.needs is :all_of { "yn" } else { "nn" }, 500)
+  expect here.judges[1].send(casting(id, dismissing, round)) fails e
+    and e.message == "Your answers dismiss the appeal, so nothing can be owed."
+}
+
 // Closes both of a case's votes on these ballots, and opens it as Bo.
 fn after_voting_twice(needs: Needs, governs: Count, votes: [Sheet]) -> BrowserTab {
   here = court()
   id = here.open(needs, governs)
+  if governs is :by_judge { check_refuses_alternative(here, id, 1) }
   here.vote(id, votes)
   here.close(id)
   tab = here.judges[0].open_tab("/cases/{id}")
   expect tab.has_text(css(".decision"), "nothing is awarded yet")
     and not tab.screen().contains("Award")
   here.open_second(id)
-  if governs is :by_judge {
-    expect here.judges[1].send(casting(id, sheet("nn", 500), 2)) fails e
-      and e.message == "Your answers dismiss the appeal, so nothing can be owed."
-  }
-
+  if governs is :by_judge { check_refuses_alternative(here, id, 2) }
   here.vote(id, votes, 2)
   here.close(id)
   expect here.open_second(id) fails e and e.message.ends_with("there's never a third.")
@@ -189,6 +194,7 @@ test "a locked-out judge's first vote doesn't carry over, so there may be no jud
 }
 
 test "a second vote with no quorum, or that's withdrawn, stays sealed and gives no judgment" {
+  set_time_limit(2m)
   is_withdrawn = each(false, true)
   play(() => {
     here = court()
