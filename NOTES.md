@@ -76,7 +76,7 @@
 - A judge who doesn't vote is still sitting, and counts toward the quorum. They endorse no reason, no
   outcome and no amount, and the judgment doesn't name them as against it. Only a judge who steps
   aside stops sitting.
-- While fewer than two are sitting, an open case warns that it can't be decided. The judge who would
+- While fewer than two are sitting, an open vote warns that it can't be decided. The judge who would
   cause that is told first. If another has just stepped aside, so that they weren't, they're refused
   with the reason, and can then still do it.
 - A tie doesn't dismiss the appeal. It's reported as "No majority". If only one of the two counts
@@ -90,7 +90,7 @@
   leave it. A case that a clerk hasn't saved is kept on theirs, for their account, even through a
   sign-out, until they save, cancel or discard it.
 - Closing with a quorum shows each vote under its judge's name, to the clerk and the panel.
-- A judge who steps aside loses their vote, and can still read the case and its result.
+- A judge who steps aside loses their ballot in that vote, and can still read the case and its results.
 - A clerk who is made a judge can still read their cases, but can't run them.
 - A judge whose account is disabled or whose invitation is withdrawn can't be given a new seat. They
   keep any seat in a case that has opened, and any vote that they've cast. If they haven't voted,
