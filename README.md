@@ -11,7 +11,7 @@ Then open http://127.0.0.1:8081 and sign in. It needs Node 22.15 or later, and p
 - **The count.** The totals for and against are how many of the sitting judges gave each answer, and reached each conclusion. An answer is the majority's, and an outcome is the judges', exactly when more than half of them gave it. The count by question follows the case's rule, and a clash is flagged exactly when the two counts differ.
 - **The judgment.** A first vote gives one exactly when both counts allow the appeal or both dismiss it, and a second exactly when the governing count has a majority. Its outcome is that count's, its reasons are just the questions that more than half answered its way, and it names just the judges who concluded the opposite. Otherwise the screen is sent "Needs a second vote" or "No judgment" just when that's so, with the true cause. A case with the old rules is sent none of these.
 - **The award** is the highest amount that more than half would meet or exceed in the vote that gave judgment, and a judgment that dismisses the appeal awards nothing. An amount from a judge who would dismiss counts only where question by question governs.
-- **The second vote.** The clerk can open one exactly when the first was counted and gave no judgment, and the case doesn't have the old rules. There's never a third. No change touches the ballots, the bench or the lockouts of a vote that has ended, so neither the first result nor a judgment ever changes. A call for one vote never lands in the other.
+- **The second vote.** Given a closing time in the coming year, the clerk can open one exactly when the first was counted and gave no judgment, and the case doesn't have the old rules. There's never a third. No change touches the ballots, the bench or the lockouts of a vote that has ended, so neither the first result nor a judgment ever changes. A call for one vote never lands in the other.
 - **The result.** A case's screen is sent a vote's result exactly when that vote has closed, and never for one that was withdrawn or had no quorum. That has the ballot and note that each sitting judge saved in that vote, under their own name, once each and nobody else's, and counts just those under the case's own rule.
 - **The docket** lists just the cases that a person has a part in, once each. Each one's status agrees with its stage and its judgment, or under the old rules its result, and its turnout with the latest vote's ballots.
 - **The seal.** Only one function can open a saved ballot, apart from the rules, which show nothing. It shows someone else's only once the vote that it's in has closed with a result, and only to the case's clerk and panel. What's in another judge's ballot in any other vote makes no difference to what's sent for a case's screen or for the docket. Nor does it to the reply, the refusal or the other rows that are saved, for any call that changes a case or a vote. When a judge casts a vote, takes it back or steps aside, how they voted makes no difference to any row but their ballot.

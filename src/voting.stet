@@ -66,7 +66,10 @@ export mutation move_closing(
   change: Edit<Moment>,
   round: Round = 1,
 ) -> Moment {
-  claim if succeeds { db.cases.row(id)?.stage == :open(result) and tx.now < result }
+  claim if succeeds {
+    record.stage(db, id, round) == :open(result) and tx.now < result
+  }
+
   claim if succeeds {
     (old db).cases.row(id)?.stage is some(:open(before)) and before <= result
   }
