@@ -1,8 +1,9 @@
 # Notes
 
 ## Open questions
-- **Should a case that needs a second vote end if its clerk never opens one?** It waits with no time
-  limit, even if that clerk has been demoted or disabled, since nobody else may open one.
+- **Should a corrected name reach a vote that has already ended?** It doesn't, since such a vote never
+  changes, whatever happens to an account. Otherwise two judges could swap names, and with them their
+  places in a judgment. So a misspelling, or "Admin", stays on a case that finished with it.
 
 ## Rules that always hold
 
@@ -32,7 +33,12 @@
   as a second one opens, that vote says for good that they were locked out. No other vote does.
 - A vote that has ended never changes, whatever happens to an account or in a second vote. Nor does
   a case, once no vote can follow. Only a draft can be deleted.
-- A person's name never changes once it's given, so nor do the names on a case.
+
+### Names
+- Once someone has a name, nobody else can change it, not even an admin.
+- Changing a name never moves a seat or a vote from one person to another, and never unseals a vote.
+- A vote that has ended keeps the names that its judges had as it ended. Once no vote can follow, a
+  case keeps its clerk's too. Everywhere else, a person goes by the name that they have now.
 
 ### The ballots, in a first vote and a second alike
 - Until a vote closes, nobody can read a ballot in it but the judge who cast it, not even the clerk.
@@ -71,6 +77,8 @@
 - Judge by judge governs unless the clerk chooses otherwise. That goes for an older draft too.
 - Every open vote has a closing time, up to a year ahead, at which it closes by itself, even with
   ballots missing. Until then the clerk can move it later or withdraw it, and is told who is awaited.
+- A case that needs a second vote waits with no time limit, even if its clerk has been demoted or
+  disabled, since nobody else may open one.
 - Whatever is sent from a screen that still shows the first vote is refused once the second is open.
 - The clerk and the panel see who has voted, and never how.
 - A judge who doesn't vote is still sitting, and counts toward the quorum. They endorse no reason, no
@@ -84,7 +92,8 @@
 - A judge who would dismiss the appeal finds nothing owed, unless they name an amount in the
   alternative. So a judgment can allow the appeal and award nothing.
 - The list of what changed between two counted votes also names a judge who voted in only one of
-  them, or who stepped aside from the second. It doesn't compare their notes.
+  them, or who stepped aside from the second. It doesn't compare their notes. It goes by the names
+  in the second vote, and adds a judge's name in the first if that was different.
 - A judge can change or take back their vote until closing, and can add a note, which is sealed with it.
 - A vote that hasn't been sealed is never stored on the judge's device, so the page asks before they
   leave it. A case that a clerk hasn't saved is kept on theirs, for their account, even through a
@@ -100,9 +109,13 @@
 - A lockout from before lockouts were recorded shows if the judge is still locked out, and the case
   still takes votes, when the server starts. Any other left no trace.
 - Two people may have the same name, and only clerks see addresses.
-- A name can't be corrected. Inviting an address again under a name that looks different is refused.
-  Until it's accepted, an admin can withdraw the invitation and send a new one, which makes a new
-  account with none of the old one's seats. The admin whom the server's settings add is called "Admin".
+- Anyone who's signed in can change their own name on "Your account", with no password and as often
+  as they like. As in joining, it can't be blank or over 100 characters. The admin whom the server's
+  settings add is called "Admin" until they change it.
+- A judge's change of name doesn't hold up a clerk who is closing the vote.
+- Someone who has only been invited can change their name once they've accepted. Inviting their address
+  again under a name that looks different is refused. Until it's accepted, an admin can withdraw the
+  invitation and send a new one, which makes a new account with none of the old one's seats.
 - Votes aren't encrypted on the server's disk. The Guide says that whoever runs it could read them.
 - A clerk can copy a case into a new draft once its latest vote has ended, even if it needs a second.
   The governing count comes with it, and no votes do.
