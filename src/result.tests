@@ -40,7 +40,7 @@ test "a judge who is watching sees the votes unsealed, and the clash flagged" {
     expect tab.texts(css(".head-count")) == ["1", "2"]
     expect tab.texts(css(".by-judge .holding")) == ["Bo", "Cy and Di"]
     expect tab.has_text(css(".decision"), "nothing is awarded yet")
-      and tab.has_text(css(".award"), "1 of 3 found anything owed")
+      and tab.texts(css(".award hgroup p")) == ["1 of 3 named an amount."]
     expect tab.texts(css("tbody .mark"))
       == ["Yes", "Yes", "No", "Yes", "No", "Yes", "Allow", "Dismiss", "Dismiss"]
     expect tab.texts(css(".majority")) == ["Yes 2–1", "Yes 2–1"]
