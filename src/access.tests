@@ -4,7 +4,7 @@ import server/request_search
 import server/scenarios { TestClient, anonymous }
 import server/two_worlds
 import ../share/setup { Setup }
-import ./account { joined, signed_in }
+import ./account { joined, rename, signed_in }
 import ./court { casting, ferry_case, reopening, sheet }
 import ./main { play }
 import ./people { id_of, invited }
@@ -136,6 +136,7 @@ fn set_out_cases(
       clerk.send(Server.voting.close(id, Seen.of(clerk.send(Server.cases.file(id)).seats)))
       clerk.send(reopening(id))
       _ = judge.send(casting(id, vote, 2))
+      rename(judge, "{judge.send(Server.account.my_name())} Jr")
     }
   }
 }

@@ -1,9 +1,10 @@
 // Joining, signing in, and a user's own account.
-import calls
-import server/backend { Password, Session, User }
+import calls { Edit }
+import server/backend { Password, Session, Tx, User }
 import ../share/joining { anyone_may_join }
 import ./access
 import ./account_mail
+import ./former_names
 import ./roles { Role }
 import ./state { database, State }
 
@@ -12,6 +13,18 @@ pub type UserName = state.UserName
 pub fn name_of(db: State, user_id: Str) -> Text { db.names.get(user_id) else "" }
 
 export query my_name(user: User, db: State) -> Text { name_of(db, user.id) }
+
+export mutation change_name(
+  _: User,
+  edit db: State,
+  edit tx: Tx,
+  change: Edit<UserName>,
+) -> UserName {
+  name = change.over(db.names.get(tx.user_id) else panic("every account has a name"))
+  former_names.keep(edit db, tx.user_id)
+  db.names.put(tx.user_id, name)
+  name
+}
 
 export query is_clerk(user: User) -> Bool { access.is_clerk(user) }
 export query is_admin(user: User) -> Bool { user.role >= Role.admin.rank() }

@@ -34,6 +34,10 @@ pub fn Case.has_counted(self, round: Round) -> Bool {
   if round == @round() { @stage is :closed(_) } else { round == 1 }
 }
 
+pub fn Case.has_ended(self, round: Round) -> Bool {
+  if round == @round() { @stage is :closed(_) | :withdrawn(_) | :no_quorum(_) } else { round == 1 }
+}
+
 pub fn Case.is_shown_to(self, user_id: Str) -> Bool {
   @clerk_id == user_id or (@stage is not :draft and @setup.panel.has(user_id))
 }
@@ -48,7 +52,7 @@ pub fn Case.takes_votes(self, now: Moment) -> Bool {
   }
 }
 
-// A case's id, one of its votes and a judge's id.
+// A case's id, one of its votes and the id of one of its people.
 pub type SeatKey = (Text, Round, Text)
 
 pub data Ballot { vote: Vote, note: Note }

@@ -5,10 +5,10 @@ import ../share/judgment { Decision }
 import ../share/setup { Setup }
 import ../share/vote { Round }
 import ./access
-import ./account
 import ./ballots { Sheet }
 import ./case { Case, Stage }
 import ./counting
+import ./former_names
 import ./lockouts
 import ./record
 import ./state { State }
@@ -52,7 +52,7 @@ export query file(user: User, db: State, id: Text) -> CaseFile {
       and result.has_old_rules == (stored.stage is not :draft and not stored.gives_judgment)
       and result.round == record.latest(stored)
       and result.stage == stored.stage
-      and result.clerk == record.name(db, stored.clerk_id)
+      and result.clerk == record.clerk_name(db, id, stored)
       and result.seats.map(seat => seat.id) == stored.setup.panel
       and (every seat in result.seats { is_faithful(seat, db, id, result.round) })
   }
@@ -110,20 +110,21 @@ export query file(user: User, db: State, id: Text) -> CaseFile {
   may_vote =
     saved.stage is :open(_) and panel.any(seat => seat.is_mine and seat.standing is not :aside)
   counted = counting.of(db, user, id, round, saved)
+  decision = counting.decision(saved, counted)
   CaseFile {
     id,
     setup: saved.setup,
     has_old_rules: saved.stage is not :draft and not saved.gives_judgment,
     round,
     stage: saved.stage,
-    clerk: account.name_of(db, saved.clerk_id),
+    clerk: former_names.of_clerk(db, id, saved, decision == :needs_second_vote),
     seats: panel,
     locked_out: lockouts.on_vote(db, id, round, saved),
     may_run: access.may_run(user, saved),
     sheet: if may_vote { ballots.own_sheet(db, user, id, round, saved.setup) } else { none },
     counted,
     first_vote: first_vote(db, user, id, saved),
-    decision: counting.decision(saved, counted),
+    decision,
   }
 }
 
@@ -138,7 +139,7 @@ pub fn first_vote(db: State, user: User, id: Str, saved: Case) -> FirstVote? {
 
 spec fn is_faithful(seat: Seat, db: State, id: Str, round: Round) -> Bool {
   is_aside = record.is_aside(db, id, round, seat.id)
-  seat.name == record.name(db, seat.id)
+  seat.name == record.name_on(db, id, round, seat.id)
     and (seat.standing is :aside) == is_aside
     and (seat.standing is :voted)
       == (not is_aside and db.ballots.row((id, round, seat.id)) is not none)
@@ -147,7 +148,7 @@ spec fn is_faithful(seat: Seat, db: State, id: Str, round: Round) -> Bool {
 pub fn seats(db: State, user: User, id: Str, round: Round, saved: Case) -> List<Seat> {
   saved.setup.panel.map(judge_id => Seat {
     id: judge_id,
-    name: account.name_of(db, judge_id),
+    name: former_names.on_vote(db, id, round, saved, judge_id),
     standing: standing(db, id, round, judge_id),
     is_mine: judge_id == user.id,
   })

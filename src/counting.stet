@@ -5,8 +5,8 @@ import ../share/judgment { Decision }
 import ../share/tally { Outcome, tally }
 import ../share/vote { Round }
 import ./access
-import ./account
 import ./case { Case }
+import ./former_names
 import ./record
 import ./state { State }
 
@@ -21,7 +21,7 @@ pub spec fn is_faithful(
 ) -> Bool {
   counted.opinions.map(it => it.id) == record.sitting(db, id, round, saved)
     and (every shown in counted.opinions {
-      shown.judge == record.name(db, shown.id)
+      shown.judge == record.name_on(db, id, round, shown.id)
         and shown.vote == record.ballot(db, id, round, shown.id)?.vote
         and shown.note == (record.ballot(db, id, round, shown.id)?.note else "")
     })
@@ -38,7 +38,7 @@ pub fn of(db: State, user: User, id: Str, round: Round, saved: Case) -> CountedV
 
   if not saved.has_counted(round) { return none }
   sitting = saved.setup.panel.filter(judge_id => not db.is_aside(id, round, judge_id))
-  opinions = sitting.map(judge_id => opinion(db, user, id, round, judge_id))
+  opinions = sitting.map(judge_id => opinion(db, user, id, round, saved, judge_id))
   bench = opinions.map(it => it.vote)
   setup = saved.setup
   CountedVote { opinions, tally: tally(setup.needs, setup.questions.size, bench, setup.governs) }
@@ -78,11 +78,11 @@ pub fn decision(saved: Case, counted: CountedVote?) -> Decision? {
   }
 }
 
-fn opinion(db: State, user: User, id: Str, round: Round, judge_id: Str) -> Opinion {
+fn opinion(db: State, user: User, id: Str, round: Round, saved: Case, judge_id: Str) -> Opinion {
   ballot = access.ballot(db, user, id, round, judge_id)
   Opinion {
     id: judge_id,
-    judge: account.name_of(db, judge_id),
+    judge: former_names.on_vote(db, id, round, saved, judge_id),
     vote: ballot?.vote,
     note: ballot?.note else "",
   }

@@ -4,10 +4,10 @@ import server/backend { User }
 import ../share/judgment { Decision }
 import ../share/tally { Outcome }
 import ./access
-import ./account
 import ./case { Case }
 import ./cases
 import ./counting
+import ./former_names
 import ./record
 import ./state { State }
 
@@ -56,7 +56,7 @@ export query list(user: User, db: State) -> List<Entry> {
       and agrees_with_result(listed.status, db, listed.id, saved)
       and has_true_turnout(listed, db, saved)
       and listed.title == saved.setup.title
-      and listed.clerk == record.name(db, saved.clerk_id)
+      and listed.clerk == record.clerk_name(db, listed.id, saved)
   }
 
   access.cases(db.cases, user).map(((id, saved)) => entry(db, user, id, saved))
@@ -97,11 +97,12 @@ pub fn entry(db: State, user: User, id: Str, saved: Case) -> Entry {
   seats = cases.seats(db, user, id, saved.round(), saved)
   awaited = seats.filter(seat => seat.standing is :awaited)
   is_open = saved.stage is :open(_)
+  shown = status(db, user, id, saved)
   Entry {
     id,
     title: saved.setup.title,
-    clerk: account.name_of(db, saved.clerk_id),
-    status: status(db, user, id, saved),
+    clerk: former_names.of_clerk(db, id, saved, shown is :needs_second_vote),
+    status: shown,
     voted: seats.count(seat => seat.standing is :voted),
     sitting: seats.count(seat => seat.standing is not :aside),
     date: match saved.stage {

@@ -9,7 +9,7 @@ import server/scenarios { kill, main_host, start }
 import server/store
 import ../share/setup { Currency, Needs, Question }
 import ../share/vote { Amount, Answer, Vote }
-import ./account { signed_in }
+import ./account { rename, signed_in }
 import ./case { Ballot, Stage }
 import ./court { Court, ferry_case, sheet, split }
 import ./main { play }
@@ -122,6 +122,17 @@ test "a case that had closed shows just what it did" {
 
     tab.click("Docket")
     expect tab.texts(css("tbody .badge")) == ["Voting open", "Counts clash"]
+  })
+}
+
+test "a case that had closed keeps its names, and one that was open takes the new ones" {
+  play(() => {
+    here = upgraded_court()
+    closed = here.file("closed")
+    rename(here.clerk, "Ann Lund")
+    rename(here.judges[0], "Bo Åberg")
+    expect here.file("closed") == closed
+    expect here.file("open").clerk == "Ann Lund" and here.file("open").seats[0].name == "Bo Åberg"
   })
 }
 

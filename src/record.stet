@@ -34,6 +34,10 @@ pub spec fn has_closed(db: State, id: Str, round: Round) -> Bool {
   stage(db, id, round) is some(:closed(_))
 }
 
+pub spec fn has_ended(db: State, id: Str, round: Round) -> Bool {
+  stage(db, id, round) is some(:closed(_) | :no_quorum(_) | :withdrawn(_))
+}
+
 pub spec fn is_open_at(db: State, id: Str, round: Round, now: Moment) -> Bool {
   stage(db, id, round) is some(:open(closes_at)) and now < closes_at
 }
@@ -72,6 +76,22 @@ pub spec fn may_run(db: State, id: Str, user: User) -> Bool {
 }
 
 pub spec fn name(db: State, user_id: Str) -> Text { db.names.row(user_id) else "" }
+
+pub spec fn name_on(db: State, id: Str, round: Round, user_id: Str) -> Text {
+  if has_ended(db, id, round) and db.former_names.row((id, round, user_id)) is some(former) {
+    former
+  } else {
+    name(db, user_id)
+  }
+}
+
+pub spec fn clerk_name(db: State, id: Str, saved: Case) -> Text {
+  if needs_second_vote(db, id, saved) {
+    name(db, saved.clerk_id)
+  } else {
+    name_on(db, id, latest(saved), saved.clerk_id)
+  }
+}
 
 // `State.rules` sees to it that each ballot is owned by the judge in its key.
 pub spec fn ballot(db: State, id: Str, round: Round, judge_id: Str) -> Ballot? {

@@ -175,11 +175,12 @@ spec fn differ_only_in_vote(call: Mutation, other_call: Mutation, id: Str, round
 
 spec fn differ_only_in_ballot(first: State, second: State, key: SeatKey) -> Bool {
   // A new table won't compile until it's here.
-  State { names, cases, ballots, recusals, lockouts } = first
+  State { names, cases, ballots, recusals, lockouts, former_names } = first
   identical(names.contents(), second.names.contents())
     and identical(cases.contents(), second.cases.contents())
     and identical(recusals.contents(), second.recusals.contents())
     and identical(lockouts.contents(), second.lockouts.contents())
+    and identical(former_names.contents(), second.former_names.contents())
     and ballots.differs_only_at(second.ballots, key)
 }
 

@@ -29,6 +29,9 @@ pub type State {
 
   // When each judge was first found to be locked out during a vote.
   pub lockouts: store.Table<SeatKey, Moment> = store.Table(),
+
+  // What a judge or a clerk was called as a vote ended, if they've changed their name since.
+  pub former_names: store.Table<SeatKey, UserName> = store.Table(),
 }
 
 pub State is store.Tables {
@@ -60,7 +63,7 @@ pub State is saved_state.Stored {
   // This runs after every change, whichever mutation, job or sign-up made it. If a rule is broken,
   // nothing is saved. state.tests breaks each one on purpose.
   fn rules(before: State, after: State, edit tx: saved_state.Tx) {
-    State { names, cases, ballots, recusals, lockouts } = after
+    State { names, cases, ballots, recusals, lockouts, former_names } = after
     is_clerk = tx.role >= Role.clerk.rank()
 
     only_own_name = names.all_changes(before.names, (member_id, _, _) => member_id == tx.user_id)
@@ -68,10 +71,38 @@ pub State is saved_state.Stored {
       tx.keeps_rule("only a clerk can set someone else's name", only_own_name or is_clerk)
     proved require kept_own_name
 
-    // A case only holds its people's ids, so this is what keeps the names on it from changing.
-    names_are_fixed = names.all_old_rows(before.names, _ => false)
-    kept_names = tx.keeps_rule("a name never changes once it's given", names_are_fixed)
-    proved require kept_names
+    by_its_owner = names.all_changes(before.names, (member_id, old_name, new_name) => {
+      old_name is none or (member_id == tx.user_id and new_name is not none)
+    })
+
+    kept_by_its_owner =
+      tx.keeps_rule("only its owner changes a name, and nobody removes one", by_its_owner)
+    proved require kept_by_its_owner
+
+    // A case only holds its people's ids, so these two keep the names on an ended vote as they
+    // were.
+    leaves_old_name = names.all_changes(before.names, (member_id, old_name, _) => {
+      old_name is none
+        or cases
+          .all_with_key(it => it.person, member_id)
+          .keys()
+          .all(
+            id => not after.lacks_former_name(id, 1, member_id)
+              and not after.lacks_former_name(id, 2, member_id)
+          )
+    })
+
+    kept_old_name =
+      tx.keeps_rule("a new name leaves the old one on each vote that has ended", leaves_old_name)
+    proved require kept_old_name
+
+    as_it_was = former_names.all_changes(before.former_names, ((id, round, person_id), _, name) => {
+      before.lacks_former_name(id, round, person_id) and name == before.names.get(person_id)
+    })
+
+    kept_as_it_was =
+      tx.keeps_rule("a former name is the one that a vote ended with, for good", as_it_was)
+    proved require kept_as_it_was
 
     by_own_clerk = cases.all_changes(before.cases, (_, old_case, new_case) => {
       closes_on_time(old_case, new_case, tx.now)
@@ -228,6 +259,11 @@ pub fn State.may_vote(self, id: Str, round: Round, judge_id: Str, now: Moment) -
     and case.takes_votes(now)
     and case.setup.panel.has(judge_id)
     and not @is_aside(id, round, judge_id)
+}
+
+// Whether this vote has ended, and would still show any new name that this person took.
+pub fn State.lacks_former_name(self, id: Str, round: Round, person_id: Str) -> Bool {
+  not @former_names.has((id, round, person_id)) and @cases.get(id)?.has_ended(round) == true
 }
 
 // Whether the first vote's two counts neither both allow the appeal nor both dismiss it.

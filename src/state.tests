@@ -44,6 +44,8 @@ fn sample_state() -> State {
   put_vote(edit sample, "ready", "cy", [:no, :no])
   sample.lockouts.insert(("open", 1, "bo"), start)
   sample.names.insert("cy", "Cy")
+  sample.names.insert("flo", "Flo")
+  sample.former_names.insert(("agreed", 1, "cy"), "Si")
   sample
 }
 
@@ -95,11 +97,41 @@ test "only a clerk can set someone else's name" {
   expect is_allowed("bo", Role.clerk.rank(), current => current.names.put("ann", "Ann"))
 }
 
-test "a name never changes once it's given" {
-  (user_id, role) = each(("cy", 0), ("ann", Role.clerk.rank()), ("ed", Role.admin.rank()))
-  expect is_allowed(user_id, role, current => current.names.put("cy", "Cy"))
-  expect not is_allowed(user_id, role, current => current.names.put("cy", "Rex"))
-  expect not is_allowed(user_id, role, current => current.names.remove("cy"))
+test "only its owner changes a name, and nobody removes one" {
+  (user_id, role) =
+    each(("flo", 0), ("bo", 0), ("ann", Role.clerk.rank()), ("ed", Role.admin.rank()))
+  expect is_allowed(user_id, role, current => current.names.put("flo", "Flo"))
+  expect is_allowed(user_id, role, current => current.names.put("flo", "Rex")) == (user_id == "flo")
+  expect not is_allowed(user_id, role, current => current.names.remove("flo"))
+}
+
+// Cy takes a new name, and leaves her old one on these votes.
+fn may_rename(votes: [(Str, Round)]) -> Bool {
+  is_allowed("cy", current => {
+    current.names.put("cy", "Rex")
+    for (id, round) in votes { current.former_names.put((id, round, "cy"), "Cy") }
+  })
+}
+
+test "a new name leaves the old one on each vote that has ended" {
+  ended: List<(Str, Round)> = [
+    ("closed", 1), ("withdrawn", 1), ("no quorum", 1), ("clash", 1), ("second", 1), ("twice", 1),
+    ("twice", 2),
+  ]
+
+  expect may_rename(ended)
+  for missed in ended { expect not may_rename(ended.filter(vote => vote != missed)) }
+}
+
+test "a former name is the one that a vote ended with, for good" {
+  expect is_allowed("cy", current => current.former_names.put(("closed", 1, "cy"), "Cy"))
+  expect not is_allowed("cy", current => current.former_names.put(("closed", 1, "cy"), "Rex"))
+  expect not is_allowed("cy", current => current.former_names.put(("agreed", 1, "cy"), "Cy"))
+  expect not is_allowed("cy", current => current.former_names.remove(("agreed", 1, "cy")))
+  for id in ["draft", "open", "closed", "second"] {
+    round: Round = if id is "draft" | "open" { 1 } else { 2 }
+    expect not is_allowed("cy", current => current.former_names.put((id, round, "cy"), "Cy"))
+  }
 }
 
 test "only its own clerk sets out or changes a case" {

@@ -1,0 +1,101 @@
+// What a change of name does to a vote that has ended, which is nothing.
+import tasks
+import server/scenarios { kill, start }
+import ./account { rename }
+import ./court { Court, court, sheet, split }
+import ./main { play }
+import ./ballots
+import ./docket
+import ./voting
+
+with scenarios
+
+type Ending = judgment | on_time | withdrawn | no_quorum | second_judgment | second_withdrawn
+
+// Returns the id of a case that no vote can follow.
+fn finished(here: Court, ending: Ending) -> Text {
+  is_second = ending is :second_judgment | :second_withdrawn
+  id = if is_second { here.divided() } else { here.open() }
+  if is_second { here.open_second(id) }
+  round = here.file(id).round
+  here.vote(id, [sheet("yy", 900), sheet("yy", 500), sheet("yn")], round)
+  if ending is :no_quorum {
+    for judge in here.judges[1..] { judge.send(Server.ballots.step_aside(id, is_warned: true)) }
+  }
+
+  match ending {
+    :on_time => here.wait_out(id)
+    :withdrawn | :second_withdrawn => here.clerk.send(Server.voting.withdraw(id, round: round))
+    else => here.close(id)
+  }
+
+  id
+}
+
+test "however a case finished, it stays as it was when its people take each other's names" {
+  set_time_limit(2m)
+  ending = Ending.all[each(0..Ending.all.size)]
+  play(() => {
+    here = court()
+    id = finished(here, ending)
+    (file, listed) = (here.file(id), here.clerk.send(Server.docket.list()))
+    names: [Str] = ["Ann", "Bo", "Cy", "Di"]
+    for turn in 1..=2 {
+      for at, person in [copy here.clerk] + here.judges { rename(person, names[(at + turn) % 4]) }
+      expect here.file(id) == file and here.clerk.send(Server.docket.list()) == listed
+    }
+
+    kill()
+    start([])
+    expect here.file(id) == file and here.clerk.send(Server.account.my_name()) == "Cy"
+  })
+}
+
+test "each vote keeps the names that it ended with, and the clerk's follows her until the last" {
+  play(() => {
+    here = court()
+    id = here.open()
+    here.vote(id, split())
+    rename(here.judges[0], "Bo 1")
+    here.close(id)
+    rename(here.judges[0], "Bo 2")
+    rename(here.clerk, "Ann 2")
+    expect here.file(id).seats[0].name == "Bo 1" and here.file(id).clerk == "Ann 2"
+    expect here.judges[1].send(Server.docket.list())[0].clerk == "Ann 2"
+
+    here.open_second(id)
+    expect here.file(id).seats[0].name == "Bo 2" and here.file(id).clerk == "Ann 2"
+    here.vote(id, split(), 2)
+    rename(here.judges[0], "Bo 3")
+    rename(here.clerk, "Ann 3")
+    here.close(id)
+    rename(here.judges[0], "Bo 4")
+    rename(here.clerk, "Ann 4")
+
+    file = here.file(id)
+    expect file.first_vote?.seats.map(it => it.name) == ["Bo 1", "Cy", "Di"]
+    expect file.first_vote?.counted.opinions.map(it => it.judge) == ["Bo 1", "Cy", "Di"]
+    expect file.seats.map(it => it.name) == ["Bo 3", "Cy", "Di"] and file.clerk == "Ann 3"
+    expect file.decision is some(:judgment(given)) and given.dissenters == ["Bo 3"]
+  })
+}
+
+test "when names change as the clerk closes, the result that's first shown is the one that stays" {
+  play(() => {
+    here = court()
+    id = here.open()
+    here.vote(id, List.filled(3, sheet("yy")))
+    closing = here.closing(id)
+    simulate(only: [], () => {
+      seen = tasks.map_index(4, at => {
+        if at == 3 { _ = here.clerk.post_call(closing) } else { rename(here.judges[at], "J{at}") }
+        here.file(id)
+      })
+
+      last = here.file(id)
+      for file in seen {
+        if file.stage is :closed(_) { expect file == last }
+      }
+    })
+  })
+}
