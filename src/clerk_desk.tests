@@ -2,6 +2,7 @@
 import test_tabs { css }
 import time
 import server/scenarios { becomes_true, wait }
+import ./account { rename }
 import ./court { casting, court, sheet }
 import ./main { play }
 import ./ballots
@@ -92,6 +93,19 @@ test "a clerk watches the votes come in, and can't close until the last one has"
     tab.click("Close and unseal")
     expect tab.is_visible("Closed") and here.file(id).stage is :closed(_)
     expect tab.is_visible("Appeal allowed on both counts") and tab.is_visible("Award: $500")
+  })
+}
+
+test "a judge who changes their name while the clerk is asked to confirm doesn't stop the closing" {
+  play(() => {
+    here = court()
+    id = here.open()
+    here.vote(id, List.filled(3, sheet("yy")))
+    tab = here.clerk.open_tab("/cases/{id}")
+    tab.click("Close voting now")
+    rename(here.judges[0], "Bo Åberg")
+    tab.click("Close and unseal")
+    expect tab.is_visible("Closed") and tab.texts(css(".seats .name")) == ["Bo Åberg", "Cy", "Di"]
   })
 }
 

@@ -80,7 +80,7 @@ test "each vote keeps the names that it ended with, and the clerk's follows her 
   })
 }
 
-test "when names change as the clerk closes, the result that's first shown is the one that stays" {
+test "when names change as the clerk closes, it closes, and the result that's first shown stays" {
   play(() => {
     here = court()
     id = here.open()
@@ -88,11 +88,12 @@ test "when names change as the clerk closes, the result that's first shown is th
     closing = here.closing(id)
     simulate(only: [], () => {
       seen = tasks.map_index(4, at => {
-        if at == 3 { _ = here.clerk.post_call(closing) } else { rename(here.judges[at], "J{at}") }
+        if at == 3 { here.clerk.send(closing) } else { rename(here.judges[at], "J{at}") }
         here.file(id)
       })
 
       last = here.file(id)
+      expect last.stage is :closed(_)
       for file in seen {
         if file.stage is :closed(_) { expect file == last }
       }

@@ -7,7 +7,7 @@ import ../share/setup { quorum }
 import ../share/vote { Round }
 import ./access
 import ./case { Case, Stage }
-import ./cases { Seat }
+import ./cases { Seat, Standing }
 import ./counting
 import ./lockouts
 import ./record
@@ -87,6 +87,7 @@ export mutation move_closing(
 }
 
 // Closes a case early. The clerk has to have seen the seats as they stand, with every vote in.
+// A judge's new name makes no difference to that.
 export mutation close(
   user: User,
   edit db: State,
@@ -100,14 +101,15 @@ export mutation close(
       and record.is_open_at(old db, id, round, tx.now)
       and (old db).cases.row(id) is some(stored)
       and record.has_every_vote(old db, id, round, stored)
-      and seen.value == cases.seats(old db, user, id, round, stored))
+      and seen.value.map(seat => (seat.id, seat.standing))
+        == cases.seats(old db, user, id, round, stored).map(seat => (seat.id, seat.standing)))
   claim if succeeds { db.cases.row(id)?.stage == record.ending(old db, id, tx.now) }
   claim db.cases.differs_only_at(old db.cases, id)
 
   saved = own_open_case(db, user, id, round, tx.now)
   seats = cases.seats(db, user, id, round, saved)
-  seen.check_unchanged(
-    seats,
+  Seen.of(standings(seen.value)).check_unchanged(
+    standings(seats),
     message: "The votes that are in have just changed. Check them before you close.",
   )
   if seats.any(seat => seat.standing is :awaited) {
@@ -115,6 +117,10 @@ export mutation close(
   }
 
   close_at(edit db, id, saved, tx.now)
+}
+
+fn standings(seats: [Seat]) -> List<(Text, Standing)> {
+  seats.map(seat => (seat.id, seat.standing))
 }
 
 // Ends a case without counting it.
