@@ -12,7 +12,11 @@ pub type UserName = state.UserName
 
 pub fn name_of(db: State, user_id: Str) -> Text { db.names.get(user_id) else "" }
 
-export query my_name(user: User, db: State) -> Text { name_of(db, user.id) }
+fn own_name(db: State, user_id: Str) -> UserName {
+  db.names.get(user_id) else panic("every account has a name")
+}
+
+export query my_name(user: User, db: State) -> UserName { own_name(db, user.id) }
 
 export mutation change_name(
   _: User,
@@ -20,7 +24,7 @@ export mutation change_name(
   edit tx: Tx,
   change: Edit<UserName>,
 ) -> UserName {
-  name = change.over(db.names.get(tx.user_id) else panic("every account has a name"))
+  name = change.over(own_name(db, tx.user_id))
   former_names.keep(edit db, tx.user_id)
   db.names.put(tx.user_id, name)
   name
