@@ -3,7 +3,7 @@ import test_tabs { BrowserTab, css }
 import server/scenarios { becomes_true, wait }
 import ../share/setup { Count, Needs }
 import ../share/vote { Round }
-import ./account { signed_in }
+import ./account { rename, signed_in }
 import ./ballots { Sheet }
 import ./court { Court, casting, court, sheet, split }
 import ./judgment { decision_on, yes_reasons }
@@ -261,6 +261,28 @@ test "each kind of change between the votes is put down to the judge who made it
       "Gus voted only the second time.",
       "Nobody else changed an answer or an amount.",
     ]
+  })
+}
+
+test "a judge whose name changed between the votes is listed under both, and the first result stays" {
+  play(() => {
+    here = court()
+    id = here.divided()
+    tab = here.clerk.open_tab("/cases/{id}")
+    first = tab.texts(css(".result"))
+    for at, name in ["Bo Åberg", "Di", "Cy"] { rename(here.judges[at], name) }
+    here.open_second(id)
+    here.vote(id, [sheet("yy", 900), sheet("yy")], 2)
+    here.judges[2].send(Server.ballots.step_aside(id, round: 2))
+    here.close(id)
+    expect becomes_true(5s, () => tab.is_visible("What changed between the votes"))
+    expect tab.texts(css(".changes p")) == [
+      "Di (Cy in the first vote) changed question 2 from No to Yes.",
+      "Cy (Di in the first vote) stepped aside from the second vote.",
+      "Nobody else changed an answer or an amount.",
+    ]
+    expect tab.texts(css(".second-vote .seats .name")) == ["Bo Åberg", "Di", "Cy"]
+    expect first_result(tab) == first
   })
 }
 

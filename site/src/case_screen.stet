@@ -78,7 +78,7 @@ table ending(decision: Decision?, stage: Stage) -> Str {
 
 view TwoVotes(file: CaseFile, first: FirstVote) {
   if file.counted is some(second) {
-    <ChangesCard setup={file.setup} first={first.counted} second={second}/>
+    <ChangesCard setup={file.setup} first={first.counted} second={second} seats={file.seats}/>
   }
   <section class="stack second-vote">
     <hgroup>

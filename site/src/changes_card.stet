@@ -4,10 +4,12 @@ import ../../share/counted_vote { CountedVote, Opinion }
 import ../../share/setup { Setup }
 import ../../share/tally { is_in_the_alternative }
 import ../../share/vote { Vote }
+import ../../src/cases { Seat }
 import ./words
 
-pub view ChangesCard(setup: Setup, first: CountedVote, second: CountedVote) {
-  live changes = first.opinions.filter_map(earlier => change_by(earlier, second, setup))
+// `seats` are the second vote's.
+pub view ChangesCard(setup: Setup, first: CountedVote, second: CountedVote, seats: List<Seat>) {
+  live changes = first.opinions.filter_map(earlier => change_by(earlier, second, seats, setup))
 
   <section class="card stack changes">
     <h2>"What changed between the votes"</h2>
@@ -20,12 +22,15 @@ pub view ChangesCard(setup: Setup, first: CountedVote, second: CountedVote) {
 }
 
 // Whoever sits in the second vote sat in the first.
-fn change_by(earlier: Opinion, second: CountedVote, setup: Setup) -> Text? {
+fn change_by(earlier: Opinion, second: CountedVote, seats: [Seat], setup: Setup) -> Text? {
+  seat = seats.first_where(it => it.id == earlier.id) else panic("both votes have the same panel")
+  is_renamed = seat.name != earlier.judge
+  judge = if is_renamed { "{seat.name} ({earlier.judge} in the first vote)" } else { seat.name }
   later = second.opinions.first_where(it => it.id == earlier.id)
-    else return "{earlier.judge} stepped aside from the second vote."
+    else return "{judge} stepped aside from the second vote."
   if earlier.vote == later.vote { return none }
-  was = earlier.vote else return "{earlier.judge} voted only the second time."
-  now = later.vote else return "{earlier.judge} voted only the first time."
+  was = earlier.vote else return "{judge} voted only the second time."
+  now = later.vote else return "{judge} voted only the first time."
 
   var parts = List<Text>()
   for at, answer in now.answers {
@@ -38,7 +43,7 @@ fn change_by(earlier: Opinion, second: CountedVote, setup: Setup) -> Text? {
     parts.push("the amount from {amount_in(was, setup)} to {amount_in(now, setup)}")
   }
 
-  "{earlier.judge} changed {locale.list(parts)}."
+  "{judge} changed {locale.list(parts)}."
 }
 
 fn amount_in(vote: Vote, setup: Setup) -> Text {
