@@ -1,7 +1,7 @@
 // Generated runs of everything that can happen to one judge's account, against a plain model.
 // Unlike the search in access.tests, this reads the mail, so it gets passwords to save.
-import server/scenarios { anonymous, checkpoint, wait }
-import ./account { mailed_code, signed_in }
+import server/scenarios { anonymous, as_user, checkpoint, wait }
+import ./account { mailed_code, rename, signed_in }
 import ./court { court }
 import ./main { play }
 import ./people { id_of }
@@ -18,6 +18,7 @@ type Step =
   | use_link(Password)
   | set_disabled(Bool)
   | set_role(Role)
+  | change_name(Name)
 
 type Steps = List<Step> where it.size <= 8
 
@@ -46,7 +47,7 @@ test "an account agrees with a plain model, and never changes a closed case" (st
     case_id = here.open()
     here.wait_out(case_id)
     (closed, open_id) = (here.file(case_id), here.open())
-    var locked_out = List<Text>()
+    var locked_out = List<Text>(), seated_name = Name.quinn
 
     for step in steps {
       since = checkpoint()
@@ -99,6 +100,15 @@ test "an account agrees with a plain model, and never changes a closed case" (st
           expect is_taken == (model is not none)
           if edit model is some(account) { account.role = role }
         }
+        :change_name(name) => if edit model is some(account)
+            and account.password is some(password)
+            and not account.is_disabled {
+          login =
+            anonymous().post_call(Server.account.sign_in(email, "my-{password.name}-password"))
+          rename(as_user("quinn").with_login(login), name.name)
+          account.name = name
+          if id == here.judge_ids[1] { seated_name = name }
+        }
       }
 
       listed = admin.send(Server.people.list()).first_where(it => it.email == email)
@@ -112,6 +122,7 @@ test "an account agrees with a plain model, and never changes a closed case" (st
       }
 
       expect here.file(open_id).locked_out == locked_out
+      expect here.file(open_id).seats[1].name == seated_name.name
     }
 
     for password in Password.all {

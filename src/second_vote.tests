@@ -8,6 +8,7 @@ import ./main { play }
 import ./people { id_of, invited }
 import ./voting
 import ./ballots
+import ./cases
 
 with scenarios
 
@@ -28,6 +29,18 @@ test "there's no second vote unless the first was counted and gave no judgment" 
     here.close(judged)
     expect here.open_second(judged) fails e
       and e.message == "The first vote gave judgment, so there's no second."
+  })
+}
+
+test "a case whose clerk never opens its second vote goes on waiting" {
+  play(() => {
+    here = court()
+    id = here.divided()
+    kill()
+    wait(24h * 400)
+    start([])
+    wait(1m)
+    expect signed_in("Bo").send(Server.cases.file(id)).decision == :needs_second_vote
   })
 }
 
