@@ -1,8 +1,9 @@
-// A server that refused everything would keep every rule, so this proves that a fair vote is taken.
-// Nothing calls it.
+// A server that refused everything would keep every rule, so these prove that a fair vote and a
+// fair name are taken. Nothing calls them.
 import calls { Edit }
 import server/backend { Tx, User }
 import ../share/vote { Round }
+import ./account { UserName }
 import ./ballots { Sheet }
 import ./case { Ballot }
 import ./cases
@@ -31,4 +32,18 @@ pub fn saves_a_fair_vote(
   }
 
   proof_only(record.ballot(db, id, round, user.id) == meant)
+}
+
+// Someone sends a new name from the form that their account's screen gives them.
+pub fn saves_a_fair_name(edit db: State, edit tx: Tx, user: User, name: UserName) -> ProofOnly<Bool>
+    fails nothing {
+  proved require user.id == tx.user_id
+  claim result
+
+  shown = account.my_name(user, db) catch _ { return proof_only(false) }
+  _ = account.change_name(user, edit db, edit tx, Edit.of(shown, name)) catch _ {
+    return proof_only(false)
+  }
+
+  proof_only(record.name(db, user.id) == name)
 }

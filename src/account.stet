@@ -24,8 +24,19 @@ export mutation change_name(
   edit tx: Tx,
   change: Edit<UserName>,
 ) -> UserName {
-  name = change.over(own_name(db, tx.user_id))
-  former_names.keep(edit db, tx.user_id)
+  claim if succeeds { db.names.row(tx.user_id) == result }
+  claim db.names.differs_only_at(old db.names, tx.user_id)
+
+  // Seats, votes and seals all go by ids, in the tables that this leaves alone.
+  claim if fails {
+    identical(db, old db)
+  } else {
+    identical(db, State { ..old db, names: db.names, former_names: db.former_names })
+  }
+
+  former = own_name(db, tx.user_id)
+  name = change.over(former)
+  former_names.keep(edit db.former_names, db.cases, tx.user_id, former)
   db.names.put(tx.user_id, name)
   name
 }

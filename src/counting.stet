@@ -96,9 +96,10 @@ pub proof fn counts_alike(
   round: Round,
   saved: Case,
 ) {
-  require identical(first.names, second.names)
   require every judge_id: Text {
     first.is_aside(id, round, judge_id) == second.is_aside(id, round, judge_id)
+      and former_names.on_vote(first, id, round, saved, judge_id)
+        == former_names.on_vote(second, id, round, saved, judge_id)
       and identical(
         access.ballot(first, user, id, round, judge_id),
         access.ballot(second, user, id, round, judge_id),

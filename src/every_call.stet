@@ -5,6 +5,7 @@ import error
 import server/backend { Tx, User }
 import ../share/setup { Setup }
 import ../share/vote { Round }
+import ./account { UserName }
 import ./ballots { Sheet }
 import ./cases { Seat }
 import ./drafts
@@ -23,6 +24,7 @@ pub type Mutation =
   | cast(id: Text, change: Edit<Sheet>, round: Round)
   | take_back(id: Text, seen: Seen<Sheet>, round: Round)
   | step_aside(id: Text, is_warned: Bool, round: Round)
+  | change_name(Edit<UserName>)
 
 pub type Reply =
   | done
@@ -30,6 +32,7 @@ pub type Reply =
   | setup(Setup)
   | time(Moment)
   | sheet(Sheet)
+  | name(UserName)
   | refused(CallError)
   | failed(error.Error)
 
@@ -62,6 +65,7 @@ fn run(call: Mutation, user: User, edit db: State, edit tx: Tx) -> Reply {
     :take_back(id, seen, round) => ballots.take_back(user, edit db, edit tx, id, seen, round)
     :step_aside(id, is_warned, round) =>
       ballots.step_aside(user, edit db, edit tx, id, is_warned, round)
+    :change_name(change) => return :name(account.change_name(user, edit db, edit tx, change))
   }
 
   :done

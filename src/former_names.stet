@@ -1,17 +1,43 @@
 // The names on votes that have ended. A case only holds its people's ids, so someone who changes
 // their name leaves the old one on each such vote.
+import server/store
 import ../share/vote { Round }
-import ./account
-import ./case { Case }
+import ./account { UserName }
+import ./case { Case, Cases, SeatKey }
 import ./state { State }
 
-// Call this just before the person's name changes.
-pub fn keep(edit db: State, person_id: Str) fails nothing {
-  name = db.names.get(person_id) else return
-  for id in db.cases.all_with_key(it => it.person, person_id).keys() {
-    if db.lacks_former_name(id, 1, person_id) { db.former_names.insert((id, 1, person_id), name) }
-    if db.lacks_former_name(id, 2, person_id) { db.former_names.insert((id, 2, person_id), name) }
+type FormerNames = store.Table<SeatKey, UserName>
+
+// Call this with the name that the person is giving up. It's given just these two tables, so no
+// ballot makes a difference to it.
+pub fn keep(edit kept: FormerNames, cases: Cases, person_id: Str, name: UserName) fails nothing {
+  claim every key: SeatKey {
+    is_theirs = key.2 == person_id and cases.row(key.0)?.is_shown_to(person_id) == true
+    kept.row(key)
+      == if is_theirs and is_due(old kept, cases, key) { some(name) } else { (old kept).row(key) }
   }
+
+  ids = cases.all_with_key(it => it.person, person_id).keys()
+  for done, id in ids {
+    invariant every key: SeatKey {
+      is_done = key.2 == person_id and ids[..done].has(key.0)
+      kept.row(key)
+        == if is_done and is_due(old kept, cases, key) { some(name) } else { (old kept).row(key) }
+    }
+
+    saved = cases.get(id) else panic("a case that's indexed is there")
+    if saved.has_ended(1) and not kept.has((id, 1, person_id)) {
+      kept.insert((id, 1, person_id), name)
+    }
+
+    if saved.has_ended(2) and not kept.has((id, 2, person_id)) {
+      kept.insert((id, 2, person_id), name)
+    }
+  }
+}
+
+spec fn is_due(kept: FormerNames, cases: Cases, key: SeatKey) -> Bool {
+  kept.row(key) is none and cases.row(key.0)?.has_ended(key.1) == true
 }
 
 pub fn on_vote(db: State, id: Str, round: Round, saved: Case, person_id: Str) -> Text {

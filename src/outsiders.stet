@@ -37,6 +37,10 @@ spec fn agree_on(first: State, second: State, id: Str) -> Bool {
           first.lockouts.row((id, round, judge_id)),
           second.lockouts.row((id, round, judge_id)),
         )
+        and identical(
+          first.former_names.row((id, round, judge_id)),
+          second.former_names.row((id, round, judge_id)),
+        )
     }
   }
 }
@@ -134,6 +138,8 @@ pub fn hides_other_cases_from_mutations(
   prove if call is :take_back(_, _, _) { identical(before, after) }
   prove if call is :cast(_, _, _) { look_alike(first_left, second_left, user.id) }
   prove if call is :take_back(_, _, _) { look_alike(first_left, second_left, user.id) }
+  prove if call is :change_name(_) { identical(before, after) }
+  prove if call is :change_name(_) { look_alike(first_left, second_left, user.id) }
   prove identical(before, after) by { cases call }
   prove call is :create(_) or look_alike(first_left, second_left, user.id) by { cases call }
   proof_only(

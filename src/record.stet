@@ -153,7 +153,7 @@ pub spec fn ended_with_no_judgment(db: State, id: Str, saved: Case) -> Bool {
 pub spec fn keeps_ended_votes(before: State, after: State) -> Bool {
   every id: Text {
     every round: Round {
-      if stage(before, id, round) is some(:closed(_) | :no_quorum(_) | :withdrawn(_)) {
+      if has_ended(before, id, round) {
         stage(after, id, round) == stage(before, id, round)
           and after.cases.row(id)?.setup == before.cases.row(id)?.setup
           and every judge_id: Text {
@@ -162,6 +162,21 @@ pub spec fn keeps_ended_votes(before: State, after: State) -> Bool {
               and was_locked_out(after, id, round, judge_id)
                 == was_locked_out(before, id, round, judge_id)
           }
+      }
+    }
+  }
+}
+
+// Whether every vote that had ended still shows the same name for its clerk and each of its judges.
+pub spec fn keeps_their_names(before: State, after: State) -> Bool {
+  every id: Text {
+    every round: Round {
+      every person_id: Text {
+        if has_ended(before, id, round)
+            and has_part_in(before, id, person_id)
+            and before.names.row(person_id) is not none {
+          name_on(after, id, round, person_id) == name_on(before, id, round, person_id)
+        }
       }
     }
   }

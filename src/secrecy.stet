@@ -89,9 +89,12 @@ pub fn hides_votes_from_mutations(
   swapped.ballots.put(key, Private(key.2, other))
   (before, first) = every_call.outcome(call, user, copy db, copy tx)
   (after, second) = every_call.outcome(call, user, take swapped, copy tx)
+  prove if call is :change_name(_) { identical(before, after) }
   prove identical(before, after) by { cases call }
   prove first.ballots.differs_only_at(second.ballots, key) by { cases call }
   prove if call is :update(_, _) { differ_only_in_ballot(first, second, key) }
+  prove identical(first.cases.contents(), second.cases.contents()) by { cases call }
+  prove if call is :change_name(_) { differ_only_in_ballot(first, second, key) }
   prove differ_only_in_ballot(first, second, key) by { cases call }
   proof_only(identical(before, after) and differ_only_in_ballot(first, second, key))
 }
@@ -158,6 +161,7 @@ pub fn keeps_a_vote_in_its_ballot(
   prove if call is :take_back(_, _, _) { first.ballots.differs_only_at(second.ballots, key) }
   prove first.ballots.differs_only_at(second.ballots, key) by { cases call }
   prove if call is :open_second(_, _) { differ_only_in_ballot(first, second, key) }
+  prove if call is :change_name(_) { differ_only_in_ballot(first, second, key) }
   prove differ_only_in_ballot(first, second, key) by { cases call }
   proof_only(
     first.ballots.has(key) == second.ballots.has(key) and differ_only_in_ballot(first, second, key)

@@ -239,6 +239,7 @@ pub State is saved_state.Stored {
     // So a result never changes. Nor does a judgment, since no vote follows the one that gave it.
     if not tx.skips_proof {
       proved require record.keeps_ended_votes(before, after)
+      proved require record.keeps_their_names(before, after)
     }
   }
 }
@@ -262,7 +263,7 @@ pub fn State.may_vote(self, id: Str, round: Round, judge_id: Str, now: Moment) -
 }
 
 // Whether this vote has ended, and would still show any new name that this person took.
-pub fn State.lacks_former_name(self, id: Str, round: Round, person_id: Str) -> Bool {
+fn State.lacks_former_name(self, id: Str, round: Round, person_id: Str) -> Bool {
   not @former_names.has((id, round, person_id)) and @cases.get(id)?.has_ended(round) == true
 }
 
