@@ -1,10 +1,10 @@
 # Panel Votes by Issue
 
-An appeals panel votes privately on each question in a case. At closing, the app counts the votes twice, question by question and judge by judge, and flags any clash between the two. If both counts allow the appeal, or both dismiss it, that's the judgment. If not, the clerk opens a second vote, which is decided by the count that they chose beforehand. The judgment gives the outcome, its reasons, the judges against it and any award. A clerk can't close early on a judge who has yet to vote, a vote needs a quorum of two, and it shows any judge who was locked out of it. A case that opened before there were judgments keeps its old rules. NOTES.md has the rules.
+An appeals panel votes privately on each question in a case. At closing, the app counts the votes twice, question by question and judge by judge, and flags any clash between the two. If both counts allow the appeal, or both dismiss it, that's the judgment. If not, the clerk opens a second vote, which is decided by the count that they chose beforehand. The judgment gives the outcome, its reasons, the judges against it and any award. A clerk can't close early on a judge who has yet to vote, a vote needs a quorum of two, and it shows any judge who was locked out of it. A case that opened before there were judgments keeps its old rules. Anyone can correct their own name on "Your account", though a vote that has ended keeps the names that it had. NOTES.md has the rules.
 
     ADMIN_EMAIL=you@example.com ADMIN_PASSWORD=a-long-password stet run --watch
 
-Then open http://127.0.0.1:8081 and sign in. It needs Node 22.15 or later, and prints the mail that it would send. The admin is the first clerk: invite judges on the People screen, set out a case or pick an example, and open its voting. The server starts with no settings too, but everyone who joins is a judge, so nobody can set out a case until there's an admin.
+Then open http://127.0.0.1:8081 and sign in. It needs Node 22.15 or later, and prints the mail that it would send. The admin is the first clerk, and is called "Admin" until you change that, so do it before you finish a case. Then invite judges on the People screen, set out a case or pick an example, and open its voting. The server starts with no settings too, but everyone who joins is a judge, so nobody can set out a case until there's an admin.
 
 ## What's proved
 `stet prove` shows these for every input, and of a second vote as of a first.
@@ -14,14 +14,15 @@ Then open http://127.0.0.1:8081 and sign in. It needs Node 22.15 or later, and p
 - **The second vote.** Given a closing time in the coming year, the clerk can open one exactly when the first was counted and gave no judgment, and the case doesn't have the old rules. There's never a third. No change touches the ballots, the bench or the lockouts of a vote that has ended, so neither the first result nor a judgment ever changes. A call for one vote never lands in the other.
 - **The result.** A case's screen is sent a vote's result exactly when that vote has closed, and never for one that was withdrawn or had no quorum. That has the ballot and note that each sitting judge saved in that vote, under their own name, once each and nobody else's, and counts just those under the case's own rule.
 - **The docket** lists just the cases that a person has a part in, once each. Each one's status agrees with its stage and its judgment, or under the old rules its result, and its turnout with the latest vote's ballots.
-- **The seal.** Only one function can open a saved ballot, apart from the rules, which show nothing. It shows someone else's only once the vote that it's in has closed with a result, and only to the case's clerk and panel. What's in another judge's ballot in any other vote makes no difference to what's sent for a case's screen or for the docket. Nor does it to the reply, the refusal or the other rows that are saved, for any call that changes a case or a vote. When a judge casts a vote, takes it back or steps aside, how they voted makes no difference to any row but their ballot.
-- **Outsiders.** A case is sent to its clerk, to its judges once it has opened, and to nobody else. For anyone else, its existence and its votes make no difference to what's sent for a case's screen, the editor or the docket, or to the reply or refusal of any call that changes a case or a vote.
+- **The seal.** Only one function can open a saved ballot, apart from the rules, which show nothing. It shows someone else's only once the vote that it's in has closed with a result, and only to the case's clerk and panel. What's in another judge's ballot in any other vote makes no difference to what's sent for a case's screen or for the docket. Nor does it to the reply, the refusal or the other rows that are saved, for any call that changes a case, a vote or a name. When a judge casts a vote, takes it back or steps aside, how they voted makes no difference to any row but their ballot.
+- **Outsiders.** A case is sent to its clerk, to its judges once it has opened, and to nobody else. For anyone else, its existence and its votes make no difference to what's sent for a case's screen, the editor or the docket, or to the reply or refusal of any call that changes a case, a vote or a name.
 - **The votes.** A vote is only ever cast, changed or removed by its own judge, while they're sitting and before the closing time. The same goes for stepping aside. A saved vote answers every question, and names an amount only if it allows the appeal or question by question governs. A sitting judge who sends such a vote in time, from a screen that's up to date, has it saved just as they gave it.
 - **The case.** Only its own clerk changes it, apart from its closing on time. Once it's open its questions, governing count and panel are fixed, and so is whether it has the old rules. Once no vote can follow, nothing about it changes. No two of its questions are given the same id. While it takes votes, its clerk can withdraw it.
 - **Closing.** No vote closes before its closing time unless every sitting judge has voted, and that time never moves earlier. Once they all have, its clerk can close it from a screen that's up to date.
 - **The quorum.** A vote that closes is counted if two or more judges are sitting, and otherwise ends with no quorum. A judge who stepped aside from the first vote doesn't sit in the second. A sitting judge can step aside at any time during the voting, but the one who would break the quorum is refused unless their call says that they've been warned.
 - **Lockouts.** Disabling an account or withdrawing an invitation marks that person on just the votes that are open and in which they're sitting. Opening a second vote marks it with just the sitting judges who are locked out then. A mark is never removed, or added to a vote that has ended. A case's screen is sent each vote with just its own marks. The admin gets the same reply or refusal whatever cases there are.
-- **Names and roles.** The rank that people join with is below a clerk's, and a clerk's is below an admin's. A name never changes once it's given, and only a clerk can give someone else's. The calls that set a role, disable or enable an account, withdraw an invitation or invite someone as a clerk or an admin only work for an admin.
+- **Names.** Only a clerk can give someone else their name, and from then on only its owner can change it, not even an admin. A new name that's within the limits, from a screen that's up to date, is saved just as it was given. That touches no case, seat or ballot, and nobody else's name, so it moves no vote and unseals none. No change alters the name that an ended vote has for any of its judges, or that a case has for its clerk once no vote can follow. For a draft or an open vote, the screen is sent the names that people have now.
+- **Roles.** The rank that people join with is below a clerk's, and a clerk's is below an admin's. The calls that set a role, disable or enable an account, withdraw an invitation or invite someone as a clerk or an admin only work for an admin.
 
 ### Where the proofs stop
 - They end at what the server's functions return, so they don't cover the network or what the page draws. They trust Stet's store, and its sign-in to say who is calling. They say nothing of a call that panics, or of how long one takes.
@@ -32,12 +33,13 @@ Then open http://127.0.0.1:8081 and sign in. It needs Node 22.15 or later, and p
 - Who has voted isn't sealed. Nor is the fact that something on the server has changed, which tells open screens to refresh.
 
 ## What's checked as it runs
-Nobody has two seats or sits on a case that they clerk, and the limits on sizes and amounts hold. The types check those each time that such a value is made or read, and the proofs rely on that.
+Nobody has two seats or sits on a case that they clerk, and the limits on names, sizes and amounts hold. The types check those each time that such a value is made or read, and the proofs rely on that.
 
 ## What's only tested
 `stet test` covers the rest, mostly through the real page and server.
 - Every figure, name, sentence and bar as the page draws it, and the docket's dates and reminders. That covers who is awaited, the warnings about a quorum, and a lockout beside a name. It also covers the judgment's sentences, who changed what between two votes, and that no other figure is called an award.
 - That a second vote begins with no ballots, on a blank form.
+- That a vote ends with the names that its people had at that moment. That a new name reaches the header, the list of people and screens that are already open, and leaves its owner signed in, with the same address and role.
 - That what the last release saved still opens, with its cases under the old rules and their ballots in the first vote.
 - That a printout fits its sheet. That the table of every vote fits nine judges in a window 1280 wide, and says so whenever there's more than fits. It measures itself, so the tests that show it need Chromium.
 - That a start marks the judges whom an earlier release left locked out of a case that's still open.
@@ -51,7 +53,7 @@ Votes are sealed from the app's users, and not from whoever can read the server'
 
 ## The code
 - share/ has the count and the judgment, which the page runs too. Start at share/tally.stet, and then share/judgment.stet.
-- src/ is the server. state.stet has the data and its rules, and access.stet says who may see and do what. voting.stet opens a second vote and ends either, counting.stet unseals one, and lockouts.stet marks one. record.stet says what the saved rows mean, for claims to compare with. secrecy.stet, outsiders.stet, acceptance.stet and every_call.stet are only proofs. The .tests files there include the page's tests.
+- src/ is the server. state.stet has the data and its rules, and access.stet says who may see and do what. voting.stet opens a second vote and ends either, counting.stet unseals one, lockouts.stet marks one, and former_names.stet keeps the names on one that has ended. record.stet says what the saved rows mean, for claims to compare with. secrecy.stet, outsiders.stet, acceptance.stet and every_call.stet are only proofs. The .tests files there include the page's tests.
 - site/ is the page, which starts in site/src/app.stet.
 
 The page uses Stet's look, data table, sortable list, multi-select, dialogs, menus, tabs, toasts and icons. The award's bars are drawn by hand, since there's no part for charts. Tooltips were left out, since nothing that a judge needs should be hidden behind a hover. After changing a saved type, run `stet accept`.
@@ -59,7 +61,7 @@ The page uses Stet's look, data table, sortable list, multi-select, dialogs, men
 ## Putting it online
 Stet's pages are experimental, and `stet doc KNOWN.pages` lists their known bugs.
 
-For a hosting service, run `stet release --verify --target x86_64-linux-gnu` and then `stet deploy docker`, which adds a Dockerfile and out/backup. Ship everything in out/, and give it these settings. `stet doc DEPLOY BACKUPS` has the rest. If you're upgrading from a release with no second votes, back up first, since that release won't start on the data afterward.
+For a hosting service, run `stet release --verify --target x86_64-linux-gnu` and then `stet deploy docker`, which adds a Dockerfile and out/backup. Ship everything in out/, and give it these settings. `stet doc DEPLOY BACKUPS` has the rest. If you're upgrading from a release in which names couldn't be changed, back up first, since that release may not start on the data afterward.
 - HOST=0.0.0.0 serves other machines, and PORT is 8080 by default. HOSTS lists the names that people call it by, separated by commas, such as notes.example.com or a router's nas.lan or nas.fritz.box. The server refuses any other, apart from an address or a local name such as localhost.
 - STET_BEHIND_PROXY=https says that a proxy in front of it handles TLS. With no proxy, as on a local network, set it to `none`. Passwords and cookies then travel unencrypted.
 - DATA is the folder that it saves in, which has to be on a disk that lasts. After the first start, set DATA_THERE=1, so that it won't start empty if that disk is missing. Back it up with `out/backup --from FOLDER --to NEW_FOLDER`, and never with cp.
