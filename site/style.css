@@ -13,6 +13,7 @@ h2 { font: 600 1.3rem/1.25 var(--serif) }
 
 .brand { display: flex; align-items: center; gap: .5rem; font: 600 1.15rem var(--serif); text-decoration: none }
 .account { display: flex; align-items: center; gap: .5rem; color: inherit; text-decoration: none }
+.account .wide-only { max-width: 20vw; overflow: hidden; text-overflow: ellipsis; white-space: nowrap }
 .short-form { max-width: 30rem }
 
 .sign-in { width: 100%; max-width: 24rem; margin-inline: auto }
