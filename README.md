@@ -7,28 +7,29 @@ An appeals panel votes privately on each question in a case. At closing, the app
 Then open http://127.0.0.1:8081 and sign in. It needs Node 22.15 or later, and prints the mail that it would send. The admin is the first clerk, and is called "Admin" until you change that, so do it before you finish a case. Then invite judges on the People screen, set out a case or pick an example, and open its voting. The server starts with no settings too, but everyone who joins is a judge, so nobody can set out a case until there's an admin.
 
 ## What's proved
-`stet prove` shows these for every input, and of a second vote as of a first.
+`stet prove` shows these for every input. A *vote* is a case's first or second round, and each rule holds of both. A *ballot* is one judge's answers, amount and note in a vote. A case has the *old rules* if it opened before there were judgments. A clerk who has been made a judge can read their cases, but has none of a clerk's powers below.
 - **The count.** The totals for and against are how many of the sitting judges gave each answer, and reached each conclusion. An answer is the majority's, and an outcome is the judges', exactly when more than half of them gave it. The count by question follows the case's rule, and a clash is flagged exactly when the two counts differ.
-- **The judgment.** A first vote gives one exactly when both counts allow the appeal or both dismiss it, and a second exactly when the governing count has a majority. Its outcome is that count's, its reasons are just the questions that more than half answered its way, and it names just the judges who concluded the opposite. Otherwise the screen is sent "Needs a second vote" or "No judgment" just when that's so, with the true cause. A case with the old rules is sent none of these.
-- **The award** is the highest amount that more than half would meet or exceed in the vote that gave judgment, and a judgment that dismisses the appeal awards nothing. An amount from a judge who would dismiss counts only where question by question governs.
-- **The second vote.** Given a closing time in the coming year, the clerk can open one exactly when the first was counted and gave no judgment, and the case doesn't have the old rules. There's never a third. No change touches the ballots, the bench or the lockouts of a vote that has ended, so neither the first result nor a judgment ever changes. A call for one vote never lands in the other.
-- **The result.** A case's screen is sent a vote's result exactly when that vote has closed, and never for one that was withdrawn or had no quorum. That has the ballot and note that each sitting judge saved in that vote, under their own name, once each and nobody else's, and counts just those under the case's own rule.
-- **The docket** lists just the cases that a person has a part in, once each. Each one's status agrees with its stage and its judgment, or under the old rules its result, and its turnout with the latest vote's ballots.
-- **The seal.** Only one function can open a saved ballot, apart from the rules, which show nothing. It shows someone else's only once the vote that it's in has closed with a result, and only to the case's clerk and panel. What's in another judge's ballot in any other vote makes no difference to what's sent for a case's screen or for the docket. Nor does it to the reply, the refusal or the other rows that are saved, for any call that changes a case, a vote or a name. When a judge casts a vote, takes it back or steps aside, how they voted makes no difference to any row but their ballot.
-- **Outsiders.** A case is sent to its clerk, to its judges once it has opened, and to nobody else. For anyone else, its existence and its votes make no difference to what's sent for a case's screen, the editor or the docket, or to the reply or refusal of any call that changes a case, a vote or a name.
-- **The votes.** A vote is only ever cast, changed or removed by its own judge, while they're sitting and before the closing time. The same goes for stepping aside. A saved vote answers every question, and names an amount only if it allows the appeal or question by question governs. A sitting judge who sends such a vote in time, from a screen that's up to date, has it saved just as they gave it.
+- **The judgment.** A first vote gives one exactly when both counts allow the appeal or both dismiss it, and a second exactly when the governing count has a majority. Its outcome is that count's, its reasons are just the questions that more than half answered its way, and it names just the judges who concluded the opposite. A case "Needs a second vote" exactly when its first was counted and gave no judgment. It has "No judgment", with the true cause, exactly when its second ended without one. A case with the old rules has none of these.
+- **The award** is the highest amount that more than half would meet or exceed in the vote that gave judgment, and a judgment that dismisses the appeal awards nothing. A judge who didn't vote counts as naming nothing. So does one who would dismiss, unless question by question governs.
+- **The second vote.** Given a closing time in the coming year, the clerk can open one exactly when the first was counted and gave no judgment, and the case doesn't have the old rules. There's never a third. Once a vote has ended, its ballots, its sitting judges and its lockouts never change, so nor does its result or its judgment. Whatever is sent for one vote never lands in the other.
+- **The result.** A case's screen is sent a vote's result exactly when that vote has closed, and never for one that was withdrawn or had no quorum. The result has each sitting judge's ballot once, under their own name, and nobody else's. It counts just those, under the case's own rule.
+- **The docket** lists just the cases that a person has a part in, once each. It gives each one's true status, and how many have voted in its latest vote.
+- **The seal.** Nobody is shown another judge's ballot unless its vote has closed with a result, and then only the case's clerk and panel are. While it's sealed, what's in it makes no difference to anyone else's docket or case screen, or to the reply or refusal when they change a case, a ballot or their name. No such change, even by its own judge, copies it anywhere else.
+- **Outsiders.** A case is sent to its clerk, to its judges once it has opened, and to nobody else. Anyone else can't tell that it exists from a case's screen, the editor or the docket, or from the reply or refusal when they change a case, a ballot or their name.
+- **The ballots.** A ballot is only ever cast, changed or removed by its own judge, while they're sitting and before the closing time. The same goes for stepping aside. A saved ballot answers every question, and names an amount only if it allows the appeal or question by question governs. If a sitting judge's screen is up to date and sends such a ballot in time, it's saved just as it was sent.
 - **The case.** Only its own clerk changes it, apart from its closing on time. Once it's open its questions, governing count and panel are fixed, and so is whether it has the old rules. Once no vote can follow, nothing about it changes. No two of its questions are given the same id. While it takes votes, its clerk can withdraw it.
 - **Closing.** No vote closes before its closing time unless every sitting judge has voted, and that time never moves earlier. Once they all have, its clerk can close it from a screen that's up to date.
-- **The quorum.** A vote that closes is counted if two or more judges are sitting, and otherwise ends with no quorum. A judge who stepped aside from the first vote doesn't sit in the second. A sitting judge can step aside at any time during the voting, but the one who would break the quorum is refused unless their call says that they've been warned.
-- **Lockouts.** Disabling an account or withdrawing an invitation marks that person on just the votes that are open and in which they're sitting. Opening a second vote marks it with just the sitting judges who are locked out then. A mark is never removed, or added to a vote that has ended. A case's screen is sent each vote with just its own marks. The admin gets the same reply or refusal whatever cases there are.
-- **Names.** Only a clerk can give someone else their name, and from then on only its owner can change it, not even an admin. A new name that's within the limits, from a screen that's up to date, is saved just as it was given. That touches no case, seat or ballot, and nobody else's name, so it moves no vote and unseals none. No change alters the name that an ended vote has for any of its judges, or that a case has for its clerk once no vote can follow. For a draft or an open vote, the screen is sent the names that people have now.
-- **Roles.** The rank that people join with is below a clerk's, and a clerk's is below an admin's. The calls that set a role, disable or enable an account, withdraw an invitation or invite someone as a clerk or an admin only work for an admin.
+- **The quorum.** A vote that closes is counted if two or more judges are sitting, and otherwise ends with no quorum. A judge who stepped aside from the first vote doesn't sit in the second. A sitting judge can step aside at any time during the voting, but the one who would break the quorum is refused unless their screen says that it has warned them.
+- **Lockouts.** Disabling an account or withdrawing an invitation marks that person on just the votes that are open and in which they're sitting. Opening a second vote marks just the sitting judges who are still locked out in one of those two ways. A mark is never removed, or added to a vote that has ended. A case's screen is sent each vote with just its own marks. An admin who locks someone out learns nothing of their cases from the reply.
+- **Names.** Only a clerk can give someone else their name, and from then on only its owner can change it, not even an admin. A new name that's within the limits, from a screen that's up to date, is saved just as it was given. That touches no case, seat or ballot, and nobody else's name, so it moves no ballot and unseals none. The judges' names on an ended vote never change, and nor does a clerk's on a case once no vote can follow. For a draft or an open vote, the screen is sent the names that people have now.
+- **Roles.** Only an admin can change someone's role on the People screen, disable or enable an account, withdraw an invitation, or invite someone as a clerk or an admin. A judge ranks below a clerk, and a clerk below an admin.
 
 ### Where the proofs stop
-- They end at what the server's functions return, so they don't cover the network or what the page draws. They trust Stet's store, and its sign-in to say who is calling. They say nothing of a call that panics, or of how long one takes.
+- They cover what the server does with what it's sent. They don't cover the network, what the page draws, or whether a form sends what its user meant. They say nothing of a call that panics, or of how long one takes.
+- They trust Stet's store and its accounts. Those say who is calling, start a newcomer as a judge, and stop a clerk from demoting someone by inviting them again.
 - The rules about how votes, cases, lockouts and names may change cover every route and job, including any that's added later. They don't go back over rows that an earlier release saved, so a case that it closed with one judge sitting keeps its result.
 - A judgment isn't saved, but worked out from the ballots each time. So a release that changed how they're counted would change past judgments too.
-- Lockouts are proved of the two calls that lock someone out today. A new way to do that has to call `lockouts.note` too.
+- Lockouts are proved of the two calls that lock someone out today. A new way to do that has to call `lockouts.note` too. A judge whose invitation has expired can't sign in either, and isn't marked. That a first vote can't open with a disabled judge is only tested.
 - The proofs about what a reply gives away cover just the calls that are listed in src/secrecy.stet, src/outsiders.stet and src/every_call.stet. Those are all the calls that use cases or votes today, and not the rest of those for accounts. A new export could show a sealed vote with every proof still passing, and only the tests would notice.
 - Who has voted isn't sealed. Nor is the fact that something on the server has changed, which tells open screens to refresh.
 
@@ -44,7 +45,7 @@ Nobody has two seats or sits on a case that they clerk, and the limits on names,
 - That a printout fits its sheet. That the table of every vote fits nine judges in a window 1280 wide, and says so whenever there's more than fits. It measures itself, so the tests that show it need Chromium.
 - That a start marks the judges whom an earlier release left locked out of a case that's still open.
 - That a judge's form seals just what it shows, and asks before an unsealed vote is left. That a clerk's unsaved case comes back.
-- That a clerk's fair draft is saved and can be opened, that a closing time can be moved later, and that a judge can take a vote back.
+- That a clerk's fair draft is saved and can be opened, that a closing time can be moved later and can be at most a year ahead, and that a judge can take a ballot back.
 - That the calls for accounts give away no case and no vote. Scenes are played with and without a secret, and every call's replies are compared.
 - Joining, signing in, invitations and passwords. Generated calls try every route but the one that sets a password by a mailed link, which a model of one account covers.
 - That a case closes by itself on time, and what happens with races, stale screens, lost replies and restarts.
