@@ -36,3 +36,30 @@ Each of these was seen, and none breaks a stated rule.
 - **Strangers and accounts.** Visitors and an admin with no part in a case were refused, and no sealed note reached its clerk. No ended case changed when all its judges took one name and the server restarted. Also tried were inviting someone again across ranks, one admin acting on another, and ADMIN_EMAIL set to an address that's in use.
 - **The page.** Amounts as they're written in India and Germany, closing times at a change of the clocks, double presses, the keyboard and random steps. An example or an unsaved case through a reload or a sign-out, a draft that's opened while it's being edited, and another judge signing in over an unsealed vote. The docket's search, and pictures of long names and the largest amounts.
 - **Not tried:** other browsers, a real mail relay, or data from an earlier release.
+
+## 2027-01-09, a second review, at 3bd9d37
+One more bug, in what a judge's browser keeps. The code hasn't changed since the review above, so its three bugs still stand. This one looked elsewhere, and uses the same people and case.
+
+### Bug
+
+**4. A vote that hasn't been sealed is written to the judge's disk, and stays there after they sign out.** This shows with the built server, and Chromium started with `--user-data-dir=PROFILE`. It isn't in the page's own storage, which is all that a test's tab can read.
+- *Input.* Bo opens the case, clicks yes, no, and types "Zebra unsealed" in "Your reasons". He doesn't seal it. A few seconds later he presses "Sign out", agrees to leave without sealing, and quits the browser.
+- *Right answer.* Nothing of that vote is on the machine. NOTES.md says "A vote that hasn't been sealed is never stored on the judge's device", and the Guide only warns of the server's disk.
+- *What it did.* Within two seconds of his typing, PROFILE/Default/Sessions/Session_* held his answers and his reasons, unencrypted. With the zero bytes taken out, it reads `radio on, radio off, radio off, radio on, textarea Zebra unsealed`, after the case's address and title. That was still there after the sign-out, after quitting, and after the browser had been started and quit once more.
+- *A sealed vote is left there too,* while its case is still open. So whoever shares that computer's login, such as the clerk, can read it before closing. It takes reading the file: when Cy signed in on that browser and pressed Back, her form was blank. The amount wasn't in the file.
+
+### For the owner to decide
+Each of these was seen, and none breaks a stated rule.
+- **A judge can put their dissent under a colleague's name, for good.** Bo and Cy voted yes, yes, and Di voted yes, no. While Ann was being asked to confirm the closing, Di took the name "Bo", and changed back afterward. The judgment reads "Bo would have dismissed the appeal." The result doesn't mention Di, or say that a name changed, and Ann wasn't told.
+- **An admin can keep an invited judge out, with no mark.** Disabling and enabling Ed before a vote opened ended his invitation's link, and "Forgot your password?" sent him nothing. He was seated as usual, People still said "Invited", and the vote had no lockout. An invitation that the mail relay refuses also just says "Invited", and only the log tells of it.
+- **A draft can be opened while its clerk has unsaved changes to it.** Ann edited the facts, chose "Any one", pressed the browser's Back and then "Open voting". The case's screen showed the saved version, with no word of her changes, and that version was fixed. They could then only be read at the editor's address, which the case no longer links to.
+- **Taking back a vote that's being edited gets the next one refused once.** Bo had sealed yes, yes and 900. He clicked "No" on question 2, took his vote back, clicked "Yes" again and pressed "Seal my vote". It said "this has changed since you opened it", and offered "Keep mine" or "Use theirs", though the change was his own. Nothing wrong was sealed.
+
+### What was tried
+- **Data from earlier releases.** The servers at 53b0566, 7a5ed1e, 3d7dc15 and d5d1197 were built, and each saved a draft, an open case, a withdrawn one, three closed ones, one with a lone judge and one that fell due while it was stopped. Today's server kept every result, seat and sealed vote, closed the due case, and marked the disabled judge. A new name then left the ended votes alone.
+- **Mail, over SMTP to a relay on the same machine.** Invitations, a code to join for an address that's invited, odd and malformed addresses, and a refusal. A mail that the relay put off came five minutes later, and its link worked.
+- **Two callers.** Two admins demoted each other at once, 300 times, and one was always left. Bo's request to seal was replayed with its idempotency key by the admin and by a visitor, and neither got his vote. A call from another site was refused.
+- **Size.** With 3,000 closed cases of nine judges, eight questions and the longest notes, the docket took 0.08 s, a change of name 0.04 s and a restart 0.4 s.
+- **The built page, in Chromium.** Presses before its script has come, Back after another judge has signed in, dragging questions, Enter in the list of judges, and a PDF of two votes from dark mode, with the largest amounts.
+- **Scenes.** Twenty ways to type an amount, sealing while offline or with a late reply, a session that ends over an unsealed vote, a second vote that opens under the "Step aside" dialog, and one draft edited on two devices.
+- **Not tried:** other browsers, a relay with TLS or a login, and restoring a backup.
