@@ -1,9 +1,12 @@
 // What the arrow keys do among radio buttons.
+import calls { Seen }
 import test_tabs { BrowserTab, css }
 import server/scenarios
-import ./court { court, sheet }
+import ../share/setup { Question, Setup, max_questions }
+import ./court { court, ferry_case, sheet }
 import ./main { play }
 import ./cases
+import ./drafts
 
 with scenarios, test_tabs
 
@@ -57,5 +60,54 @@ test "an arrow on the governing count leaves what the appeal needs alone" {
     press_arrow(tab, "Judge by judge", "up")
     tab.click("Save draft")
     expect here.file(id).setup.needs is :all_of and here.file(id).setup.governs is :by_question
+  })
+}
+
+// `questions` has the two choices of each question on the screen. Each click and each arrow has to
+// choose within its own pair, and leave every other as it was, whether that's been answered or not.
+fn check_keeps_to_its_question(tab: BrowserTab, questions: [(Text, Text)]) {
+  expect tab.count(css("input[type=radio]")) == 2 * questions.size
+  var expected = marks(tab, questions)
+  for at, (first, second) in questions {
+    for arrow in ["left", "right", "up", "down"] {
+      for (from, to) in [(first, second), (second, first)] {
+        press_arrow(tab, from, arrow)
+        expected[at] = (to == first, to == second)
+        expect marks(tab, questions) == expected and tab.is_focused(to)
+      }
+    }
+  }
+}
+
+fn marks(tab: BrowserTab, questions: [(Text, Text)]) -> List<(Bool, Bool)> {
+  questions.map(((first, second)) => (tab.is_checked(first), tab.is_checked(second)))
+}
+
+test "on a ballot of any length, no click or arrow reaches another question, though it's worded alike" {
+  set_time_limit(3m)
+  size = each(1, max_questions)
+  play(() => {
+    here = court(["Bo", "Cy"])
+    questions = List.filled_by(size, id => Question { id, text: "A breach?" })
+    setup = Setup { ..ferry_case(here.judge_ids), questions }
+    id = here.clerk.send(Server.drafts.create(setup))
+    here.clerk.send(Server.drafts.open(id, Seen.of(setup), Clock.now() + 24h))
+    check_keeps_to_its_question(
+      here.judges[0].open_tab("/cases/{id}"),
+      List.filled_by(size, at => ("Yes to question {at + 1}", "No to question {at + 1}")),
+    )
+  })
+}
+
+test "nor does one in any of the clerk's forms" {
+  set_time_limit(2m)
+  play(() => {
+    here = court(["Bo", "Cy"])
+    for address in ["/new", "/cases/{here.draft()}/edit", "/cases/{here.open()}/copy"] {
+      check_keeps_to_its_question(here.clerk.open_tab(address), [
+        ("All of them", "Any one"),
+        ("Judge by judge", "Question by question"),
+      ])
+    }
   })
 }
