@@ -54,11 +54,13 @@ pub view BallotForm(id: Text, round: Round, setup: Setup, sheet: Sheet) {
         <li>
           <span class="question-number">{at + 1}</span>
           <p class="question">{question.text}</p>
+          // The arrow keys go round the radio buttons that share a name, or that all have none.
           <div class="answers" role="radiogroup" aria-label={question.text}>
             for answer in Answer.all {
               <label class="choice tone-{answer.name}">
                 <input
                   type="radio"
+                  name="question-{at + 1}"
                   aria-label="{words.answer(answer)} to question {at + 1}"
                   value={answer.name}
                   checked={edit @draft.answers[at]}

@@ -109,13 +109,19 @@ view NeedsField(edit needs: Draft<Needs>) {
     <legend>"To be allowed, the appeal needs"</legend>
     <div class="choices">
       <label class="choice">
-        <input type="radio" aria-label="All of them" value="all_of" checked={edit @needs}/>
+        <input
+          type="radio"
+          name="needs"
+          aria-label="All of them"
+          value="all_of"
+          checked={edit @needs}
+        />
         <span>
           "All of them" <small>"Like the elements of a claim. One “no” defeats it."</small>
         </span>
       </label>
       <label class="choice">
-        <input type="radio" aria-label="Any one" value="any_of" checked={edit @needs}/>
+        <input type="radio" name="needs" aria-label="Any one" value="any_of" checked={edit @needs}/>
         <span>"Any one" <small>"Like separate grounds. One “yes” is enough."</small></span>
       </label>
     </div>
@@ -127,12 +133,19 @@ view GovernsField(edit governs: Draft<Count>) {
     <legend>"The governing count, which decides a second vote"</legend>
     <div class="choices">
       <label class="choice">
-        <input type="radio" aria-label="Judge by judge" value="by_judge" checked={edit @governs}/>
+        <input
+          type="radio"
+          name="governs"
+          aria-label="Judge by judge"
+          value="by_judge"
+          checked={edit @governs}
+        />
         <span>"Judge by judge" <small>"The outcome that most judges reach prevails."</small></span>
       </label>
       <label class="choice">
         <input
           type="radio"
+          name="governs"
           aria-label="Question by question"
           value="by_question"
           checked={edit @governs}
