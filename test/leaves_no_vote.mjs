@@ -47,27 +47,29 @@ async function post(cookie, route, body) {
   return reply;
 }
 
-// Returns a function that makes calls as this person.
+const call = async (...request) => (await post(...request)).json();
+
+// Returns their cookie.
 async function signIn(name) {
   const reply = await post("", "account/sign_in", { email: `${name}@example.com`, password });
-  const cookie = reply.headers.getSetCookie().map(line => line.split(";")[0]).join("; ");
-  return async (route, body = {}) => JSON.parse((await (await post(cookie, route, body)).text()) || "null");
+  return reply.headers.getSetCookie().map(line => line.split(";")[0]).join("; ");
 }
 
 async function invite(clerk, name) {
   const since = log.length;
-  await clerk("people/invite", { name, email: `${name}@example.com`, role: "judge" });
+  await post(clerk, "people/invite", { name, email: `${name}@example.com`, role: "judge" });
   const [, code] = await until("an invitation", () => log.slice(since).match(/\/reset#([\w.~-]+)\W/));
   await post("", "reset/set_password", { code, password });
 }
 
 // Returns the id of a case that takes votes, with everyone else on its panel.
 async function openCase(clerk) {
-  const panel = (await clerk("people/candidates")).map(person => person.id);
+  const panel = (await call(clerk, "people/candidates", {})).map(person => person.id);
   const questions = [{ id: 1, text: "A contract?" }, { id: 2, text: "A breach?" }];
-  const id = await clerk("drafts/create", { setup: { title: "Marsh v. Tern", questions, panel } });
-  const seen = await clerk("drafts/setup_of", { id });
-  await clerk("drafts/open", { id, seen, closes_at: new Date(Date.now() + 3_600_000) });
+  const setup = { title: "Marsh v. Tern", questions, panel, governs: "by_question" };
+  const id = await call(clerk, "drafts/create", { setup });
+  const seen = await call(clerk, "drafts/setup_of", { id });
+  await post(clerk, "drafts/open", { id, seen, closes_at: new Date(Date.now() + 3_600_000) });
   return id;
 }
 
@@ -78,8 +80,8 @@ const chromium = [process.env.CHROME, process.env.CHROME_PATH]
     name => process.env.PATH.split(":").map(place => path.join(place, name))))
   .find(file => file && fs.existsSync(file));
 
-// Starts Chromium with one tab, and drives it by the DevTools protocol.
-async function openBrowser(profile) {
+// Starts Chromium with one tab that's signed in, and drives it by the DevTools protocol.
+async function openBrowser(profile, cookie) {
   const flags = ["--headless", "--remote-debugging-pipe", "--no-first-run", "--disable-background-networking"];
   if (process.env.STET_NO_BROWSER_SANDBOX) flags.push("--no-sandbox");
   const browser = spawn(chromium, [...flags, `--user-data-dir=${profile}`, "about:blank"], {
@@ -106,6 +108,10 @@ async function openBrowser(profile) {
     (await send("Target.getTargets")).targetInfos.find(target => target.type === "page"));
   ({ sessionId } = await send("Target.attachToTarget", { targetId, flatten: true }));
   await send("Page.enable");
+  await send("Network.enable");
+  for (const [, name, value] of cookie.matchAll(/(\S+?)=([^;]*)/g)) {
+    await send("Network.setCookie", { name, value, url: site });
+  }
 
   const run = async expression => (await send("Runtime.evaluate", { expression, returnByValue: true })).result.value;
   const middleOf = label => run(`{
@@ -117,11 +123,12 @@ async function openBrowser(profile) {
   }`);
 
   return {
-    async visit(address) {
-      await send("Page.navigate", { url: site + address });
-      await sleep(1000);
+    run,
+    visit: address => send("Page.navigate", { url: site + address }),
+    shows: text => run(`document.body.innerText.includes(${JSON.stringify(text)})`),
+    sees(text) {
+      return until(text, () => this.shows(text));
     },
-    sees: text => until(text, () => run(`document.body.innerText.includes(${JSON.stringify(text)})`)),
     async click(label) {
       const point = await until(label, () => middleOf(label));
       for (const type of ["mousePressed", "mouseReleased"]) {
@@ -132,6 +139,11 @@ async function openBrowser(profile) {
       await this.click(label);
       await send("Input.insertText", { text });
     },
+    async scrollTo(selector) {
+      await send("Emulation.setDeviceMetricsOverride", { width: 800, height: 200, deviceScaleFactor: 1, mobile: false });
+      await run(`document.activeElement.blur(); document.querySelector("${selector}").scrollIntoView()`);
+    },
+    blockCalls: () => send("Network.setBlockedURLs", { urls: ["*/_calls/*"] }),
     async quit() {
       sessionId = undefined;
       send("Browser.close");
@@ -143,43 +155,99 @@ async function openBrowser(profile) {
 // The search
 
 const traces = {
-  "the answers": /radio.{1,40}\bo(n|ff)\b/s,
+  "the answers": /radio.{1,40}\bo(n|ff)\b|answers\W{1,6}(yes|no)\b/s,
   "the amount": /987,?654/,
   "the reasons": /Zebra/,
+
+  // Chromium saves a selector for the element that a tab is scrolled to, and a hash of its text.
+  "a part of the form": /html>body>\S*form>/,
 };
 
 // Chromium saves text as UTF-16, so this takes out the zero bytes.
-function tracesIn(profile) {
-  const files = fs.readdirSync(profile, { recursive: true, withFileTypes: true }).filter(it => it.isFile());
-  return files.flatMap(file => {
-    const place = path.join(file.parentPath, file.name);
-    const text = fs.readFileSync(place, "latin1").replaceAll("\0", "");
-    return Object.keys(traces).filter(name => traces[name].test(text))
-      .map(name => `${name} in ${path.relative(folder, place)}`);
-  });
+function filesWith(pattern, profile) {
+  return fs.readdirSync(profile, { recursive: true, withFileTypes: true })
+    .filter(entry => entry.isFile())
+    .map(file => path.join(file.parentPath, file.name))
+    .filter(file => pattern.test(fs.readFileSync(file, "latin1").replaceAll("\0", "")))
+    .map(file => path.relative(folder, file));
 }
 
-async function vote(name, id, isSealed) {
-  const profile = path.join(folder, name);
-  const tab = await openBrowser(profile);
-  await tab.visit(`/cases/${id}`);
-  await tab.type("Email", `${name}@example.com`);
-  await tab.type("Password", password);
-  await tab.click("Sign in");
-  await tab.click("Yes to question 1");
-  await tab.click("Yes to question 2");
-  await tab.type("Amount owed", "987654.32");
-  await tab.type("Your reasons", "Zebra unsealed");
-  if (isSealed) {
-    await tab.click("Seal my vote");
-    await tab.sees("Sealed. You can change it");
-  }
+// Types in a field of the script's own, outside the form. If that isn't found, the search is blind.
+async function leaveCanary(tab) {
+  await tab.run(`{
+    const field = document.body.appendChild(document.createElement("textarea"));
+    field.ariaLabel = "Canary";
+    field.dataset.neverStore = "";
+  }`);
+  await tab.type("Canary", "Tweet tweet");
+}
 
+async function seal(tab) {
+  await tab.click("Seal my vote");
+  await tab.sees("Sealed. You can change it");
+}
+
+async function signOut(tab) {
   await sleep(10_000);
   await tab.click("Sign out");
   await tab.sees("Forgot your password?");
+}
+
+// What each judge does between filling in the form and quitting.
+const endings = {
+  unsealed: signOut,
+  async sealed(tab) {
+    await seal(tab);
+    await signOut(tab);
+  },
+  async reopened(tab, address) {
+    await seal(tab);
+    await tab.visit("/guide");
+    await tab.sees("What protects a result");
+    await tab.visit(address);
+    await tab.sees("Sealed. You can change it");
+    await sleep(10_000);
+  },
+  async offline(tab) {
+    await tab.blockCalls();
+    await tab.click("Seal my vote");
+    await sleep(10_000);
+  },
+  async scrolled(tab) {
+    await tab.click("No to question 2");
+    await tab.sees("Amount owed in the alternative");
+    await tab.scrollTo(".conclusion");
+    await sleep(10_000);
+    await tab.visit("/guide");
+    await tab.sees("What protects a result");
+  },
+};
+
+// Returns what's wrong with this judge's profile afterward.
+async function vote(name, address) {
+  const profile = path.join(folder, name);
+  const tab = await openBrowser(profile, await signIn(name));
+  await tab.visit(address);
+
+  // A click may be dropped before the page's script has come.
+  await until("the form to answer", async () => {
+    for (const choice of ["No to question 1", "No to question 2", "Yes to question 1", "Yes to question 2"]) {
+      await tab.click(choice);
+    }
+
+    return tab.shows("you would allow the appeal");
+  });
+
+  await tab.type("Amount owed", "987654.32");
+  await tab.type("Your reasons", "Zebra unsealed");
+  await leaveCanary(tab);
+  await endings[name](tab, address);
   await tab.quit();
-  return tracesIn(profile);
+
+  const faults = Object.entries(traces).flatMap(([what, pattern]) =>
+    filesWith(pattern, profile).map(file => `Found ${what} in ${file}.`));
+  if (filesWith(/Tweet tweet/, profile).length === 0) faults.push(`Found no canary in ${name}.`);
+  return faults;
 }
 
 if (!chromium) {
@@ -189,8 +257,8 @@ if (!chromium) {
 
 await startServer();
 const ann = await signIn("ann");
-for (const name of ["bo", "cy"]) await invite(ann, name);
+for (const name of Object.keys(endings)) await invite(ann, name);
 const id = await openCase(ann);
-const found = (await Promise.all([vote("bo", id, false), vote("cy", id, true)])).flat();
-for (const trace of found) console.error(`Found ${trace}`);
-process.exit(found.length === 0 ? 0 : 1);
+const faults = (await Promise.all(Object.keys(endings).map(name => vote(name, `/cases/${id}`)))).flat();
+for (const fault of faults) console.error(fault);
+process.exit(faults.length === 0 ? 0 : 1);
