@@ -50,6 +50,8 @@
   question by question governs, where a judge who would dismiss may name one in the alternative.
 - Only the judge can decide to step aside, and only while a vote is open. It can't be undone, so a
   judge who left the first vote doesn't sit in the second.
+- The voting form leaves nothing of a vote on the judge's device, sealed or not.
+- A key or a click on one question never changes the answer to another, here or in the clerk's form.
 
 ### The count
 - A reason is the majority's only if more than half of the sitting judges endorsed it.
@@ -95,9 +97,9 @@
   them, or who stepped aside from the second. It doesn't compare their notes. It goes by the names
   in the second vote, and adds a judge's name in the first if that was different.
 - A judge can change or take back their vote until closing, and can add a note, which is sealed with it.
-- A vote that hasn't been sealed is never stored on the judge's device, so the page asks before they
-  leave it. A case that a clerk hasn't saved is kept on theirs, for their account, even through a
-  sign-out, until they save, cancel or discard it.
+- The page asks before a judge leaves a vote that they haven't sealed. A case that a clerk hasn't
+  saved is kept on their device, for their account, even through a sign-out, until they save, cancel
+  or discard it.
 - Closing with a quorum shows each vote under its judge's name, to the clerk and the panel.
 - A judge who steps aside loses their ballot in that vote, and can still read the case and its results.
 - A clerk who is made a judge can still read their cases, but can't run them.

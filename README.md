@@ -45,6 +45,8 @@ Nobody has two seats or sits on a case that they clerk, and the limits on names,
 - That a printout fits its sheet. That the table of every vote fits nine judges in a window 1280 wide, and says so whenever there's more than fits. It measures itself, so the tests that show it need Chromium.
 - That a start marks the judges whom an earlier release left locked out of a case that's still open.
 - That a judge's form seals just what it shows, and asks before an unsealed vote is left. That a clerk's unsaved case comes back.
+- That a click or an arrow key keeps to its own question, on the ballot and in the clerk's form. That was checked only in Chromium.
+- That the voting form leaves no answer, amount or reasons in the browser's files, sealed or not. test/leaves_no_vote.mjs votes with a profile on disk, quits, and searches every file. **That was checked only in Chromium 156, on Linux,** and not in Firefox, Safari or on a phone. The app can't erase what a browser saved under an earlier release, or stop an extension from keeping what's typed.
 - That a clerk's fair draft is saved and can be opened, that a closing time can be moved later and can be at most a year ahead, and that a judge can take a ballot back.
 - That the calls for accounts give away no case and no vote. Scenes are played with and without a secret, and every call's replies are compared.
 - Joining, signing in, invitations and passwords. Generated calls try every route but the one that sets a password by a mailed link, which a model of one account covers.

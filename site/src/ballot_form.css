@@ -1,3 +1,6 @@
+/* Chromium saves which element a tab is scrolled to, and that could give a conclusion away. */
+:global(body):has(.ballot) { overflow-anchor: none }
+
 .questions > li { flex-wrap: wrap; padding-top: .9rem; border-top: 1px solid var(--border) }
 .question { flex-basis: 14rem }
 .answers { display: flex; gap: .5rem }

@@ -11,6 +11,8 @@ import ../../src/ballots { Sheet }
 import ./words
 
 // A vote is secret, so what's typed here is never kept on the device. Leaving would lose it.
+// `data-never-store` tells that to the page, and `autocomplete` to the browser, which would save
+// each field in its session file.
 pub view BallotForm(id: Text, round: Round, setup: Setup, sheet: Sheet) {
   var draft = Draft.of(sheet)
   live is_cast = not sheet.answers.has(none)
@@ -36,6 +38,7 @@ pub view BallotForm(id: Text, round: Round, setup: Setup, sheet: Sheet) {
   <form
     class="card ballot"
     data-never-store=""
+    autocomplete="off"
     edits={edit @draft}
     key={id}
     on.submit={
@@ -78,12 +81,7 @@ pub view BallotForm(id: Text, round: Round, setup: Setup, sheet: Sheet) {
       <div class="amount">
         <label>
           "{name}, in {setup.currency.code}"
-          <input
-            aria-label={name}
-            inputmode="decimal"
-            autocomplete="off"
-            value={edit @draft.amount}
-          />
+          <input aria-label={name} inputmode="decimal" value={edit @draft.amount}/>
           <small>
             if @is_alternative {
               "Question by question governs, so the appeal can succeed though you would dismiss it. You may name what's owed if it does. That counts like any other amount, and a blank counts as nothing."
