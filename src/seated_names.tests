@@ -1,0 +1,101 @@
+// A judge whose name changes after a case opens is given under both, once a vote has ended.
+import test_tabs { BrowserTab, css }
+import server/scenarios { becomes_true, kill, start }
+import ./account { rename }
+import ./court { court, sheet }
+import ./judgment { decision_on }
+import ./main { play }
+
+with scenarios, test_tabs
+
+// The judges' names in the table of every vote, and then on the panel.
+fn names_in(tab: BrowserTab, part: Str) -> (List<Text>, List<Text>) {
+  (
+    tab.texts(css("{part} .vote-grid th:not(:first-child, :last-child)")),
+    tab.texts(css("{part} .seats .name")),
+  )
+}
+
+test "a judge who takes a colleague's name for the closing is given under both, wherever she's named" {
+  set_time_limit(2m)
+  is_on_time = each(false, true)
+  play(() => {
+    here = court()
+    id = here.open()
+    here.vote(id, [sheet("yy", 900), sheet("yy", 500), sheet("yn", none, "Fog excused it.")])
+    rename(here.judges[2], "Bo")
+    if is_on_time { here.wait_out(id) } else { here.close(id) }
+    rename(here.judges[2], "Di")
+    names: List<Text> = ["Bo", "Cy", "Bo (seated as Di)"]
+    for _ in 1..=2 {
+      tab = here.clerk.open_tab("/cases/{id}")
+      expect decision_on(tab)[4..]
+        == ["Bo (seated as Di) would have dismissed the appeal.", "The award is $500."]
+      expect names_in(tab, "main") == (names, names) and tab.texts(css(".bars .judge")) == names
+      expect tab.texts(css(".holding")) == [
+        "Yes by 3 of 3: Bo, Cy, and Bo (seated as Di)",
+        "Yes by 2 of 3: Bo and Cy",
+        "Bo and Cy",
+        "Bo (seated as Di)",
+      ]
+      expect tab.texts(css(".note strong")) == ["Bo (seated as Di)"]
+      tab.close()
+      kill()
+      start([])
+    }
+  })
+}
+
+test "one who has changed back by the closing has just her own name" {
+  play(() => {
+    here = court()
+    id = here.open()
+    here.vote(id, [sheet("yy", 900), sheet("yy", 500), sheet("yn")])
+    for name in ["Bo", "Di"] { rename(here.judges[2], name) }
+    here.close(id)
+    tab = here.clerk.open_tab("/cases/{id}")
+    expect decision_on(tab)[4] == "Di would have dismissed the appeal."
+    expect not tab.screen().contains("seated as")
+  })
+}
+
+test "a name that's taken between the votes is given with the first, once the second has ended" {
+  play(() => {
+    here = court()
+    id = here.divided()
+    rename(here.judges[2], "Di Roy")
+    here.open_second(id)
+    tab = here.clerk.open_tab("/cases/{id}")
+    expect tab.texts(css(".second-vote .seats .name")) == ["Bo", "Cy", "Di Roy"]
+    expect tab.is_visible("Awaiting Bo, Cy, and Di Roy.")
+
+    here.vote(id, [sheet("yy", 900), sheet("yy", 500), sheet("ny")], 2)
+    here.close(id)
+    expect becomes_true(5s, () => tab.is_visible("What changed between the votes"))
+    expect decision_on(tab)[4..]
+      == ["Di Roy (seated as Di) would have dismissed the appeal.", "The award is $500."]
+    first: List<Text> = ["Bo", "Cy", "Di"]
+    second: List<Text> = ["Bo", "Cy", "Di Roy (seated as Di)"]
+    expect names_in(tab, ".first-vote") == (first, first)
+    expect names_in(tab, ".second-vote") == (second, second)
+  })
+}
+
+test "the list of what changed gives each of a judge's earlier names once" {
+  play(() => {
+    here = court(["Bo", "Cy", "Di", "Ed"])
+    id = here.open()
+    for at, name in ["Bo", "Cy 1", "Di 1", "Ed 1"] { rename(here.judges[at], name) }
+    here.wait_out(id)
+    for at, name in ["Bo 2", "Cy 1", "Di", "Ed 2"] { rename(here.judges[at], name) }
+    here.open_second(id)
+    here.vote(id, List.filled(4, sheet("yy")), 2)
+    here.close(id)
+    expect here.clerk.open_tab("/cases/{id}").texts(css(".changes p"))[..4] == [
+      "Bo 2 (seated as Bo) voted only the second time.",
+      "Cy 1 (seated as Cy) voted only the second time.",
+      "Di (Di 1 in the first vote) voted only the second time.",
+      "Ed 2 (seated as Ed) (Ed 1 in the first vote) voted only the second time.",
+    ]
+  })
+}
