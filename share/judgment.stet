@@ -1,5 +1,6 @@
 // What a counted vote decides. The page runs this too, to explain the rules.
 import ./counted_vote { CountedVote }
+import ./names { JudgeName }
 import ./setup { Count, Setup }
 import ./tally { Outcome, Tally, conclusion }
 import ./vote { Amount, Answer, Round }
@@ -10,7 +11,7 @@ pub data Judgment {
   is_allowed: Bool,
   governed_by: Count?,
   reasons: List<Size>,
-  dissenters: List<Text>,
+  dissenters: List<JudgeName>,
   award: Amount,
 }
 

@@ -122,7 +122,7 @@ test "an account agrees with a plain model, and never changes a closed case" (st
       }
 
       expect here.file(open_id).locked_out == locked_out
-      expect here.file(open_id).seats[1].name == seated_name.name
+      expect here.file(open_id).seats[1].name.text() == seated_name.name
     }
 
     for password in Password.all {

@@ -110,7 +110,7 @@ test "two judges who share a name each have their own seat and their own sealed 
     here.vote(id, votes)
     for at, judge in here.judges {
       file = judge.send(Server.cases.file(id))
-      expect file.seats.map(seat => seat.name) == ["Bo", "Di", "Di"]
+      expect file.seats.map(seat => seat.name.text()) == ["Bo", "Di", "Di"]
       expect file.seats.filter(seat => seat.is_mine).map(seat => seat.id) == [here.judge_ids[at]]
       expect file.sheet == votes[at] and file.counted is none
     }

@@ -2,6 +2,7 @@
 import server/backend { User }
 import ../share/counted_vote { CountedVote }
 import ../share/judgment { Decision }
+import ../share/names { JudgeName }
 import ../share/setup { Setup }
 import ../share/vote { Round }
 import ./access
@@ -15,7 +16,7 @@ import ./state { State }
 
 pub type Standing = awaited | voted | aside
 
-pub data Seat { key id: Text, name: Text, standing: Standing, is_mine: Bool }
+pub data Seat { key id: Text, name: JudgeName, standing: Standing, is_mine: Bool }
 
 // A first vote as it stood when it closed, for a case that has gone to a second.
 pub data FirstVote {
@@ -139,7 +140,7 @@ pub fn first_vote(db: State, user: User, id: Str, saved: Case) -> FirstVote? {
 
 spec fn is_faithful(seat: Seat, db: State, id: Str, round: Round) -> Bool {
   is_aside = record.is_aside(db, id, round, seat.id)
-  seat.name == record.name_on(db, id, round, seat.id)
+  seat.name == record.judge_name(db, id, round, seat.id)
     and (seat.standing is :aside) == is_aside
     and (seat.standing is :voted)
       == (not is_aside and db.ballots.row((id, round, seat.id)) is not none)
@@ -148,7 +149,7 @@ spec fn is_faithful(seat: Seat, db: State, id: Str, round: Round) -> Bool {
 pub fn seats(db: State, user: User, id: Str, round: Round, saved: Case) -> List<Seat> {
   saved.setup.panel.map(judge_id => Seat {
     id: judge_id,
-    name: former_names.on_vote(db, id, round, saved, judge_id),
+    name: former_names.of_judge(db, id, round, saved, judge_id),
     standing: standing(db, id, round, judge_id),
     is_mine: judge_id == user.id,
   })

@@ -21,7 +21,7 @@ pub spec fn is_faithful(
 ) -> Bool {
   counted.opinions.map(it => it.id) == record.sitting(db, id, round, saved)
     and (every shown in counted.opinions {
-      shown.judge == record.name_on(db, id, round, shown.id)
+      shown.judge == record.judge_name(db, id, round, shown.id)
         and shown.vote == record.ballot(db, id, round, shown.id)?.vote
         and shown.note == (record.ballot(db, id, round, shown.id)?.note else "")
     })
@@ -82,7 +82,7 @@ fn opinion(db: State, user: User, id: Str, round: Round, saved: Case, judge_id: 
   ballot = access.ballot(db, user, id, round, judge_id)
   Opinion {
     id: judge_id,
-    judge: former_names.on_vote(db, id, round, saved, judge_id),
+    judge: former_names.of_judge(db, id, round, saved, judge_id),
     vote: ballot?.vote,
     note: ballot?.note else "",
   }
@@ -98,8 +98,8 @@ pub proof fn counts_alike(
 ) {
   require every judge_id: Text {
     first.is_aside(id, round, judge_id) == second.is_aside(id, round, judge_id)
-      and former_names.on_vote(first, id, round, saved, judge_id)
-        == former_names.on_vote(second, id, round, saved, judge_id)
+      and former_names.of_judge(first, id, round, saved, judge_id)
+        == former_names.of_judge(second, id, round, saved, judge_id)
       and identical(
         access.ballot(first, user, id, round, judge_id),
         access.ballot(second, user, id, round, judge_id),

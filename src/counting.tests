@@ -19,7 +19,7 @@ test "closing shows the same votes and the same count to the clerk and the panel
     here.close(id)
 
     counted = here.file(id).counted else panic("it has closed")
-    expect counted.opinions.map(it => it.judge) == ["Bo", "Cy", "Di"]
+    expect counted.opinions.map(it => it.judge.text()) == ["Bo", "Cy", "Di"]
     expect counted.opinions[0].vote == Vote { answers: [:yes, :yes], amount: 900 }
     expect counted.opinions[0].note == "A plain breach."
     expect counted.tally.by_question is :allowed and counted.tally.by_judge is :dismissed

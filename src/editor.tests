@@ -80,7 +80,7 @@ test "a clerk reorders a draft's questions, and takes a judge off its panel" {
     tab.click("Save draft")
     expect here.file(id).setup.questions.map(question => question.text)
       == ["A breach?", "A contract?"]
-    expect here.file(id).seats.map(seat => seat.name) == ["Bo", "Di"]
+    expect here.file(id).seats.map(seat => seat.name.text()) == ["Bo", "Di"]
   })
 }
 

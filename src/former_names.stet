@@ -1,6 +1,7 @@
 // The names on votes that have ended. A case only holds its people's ids, so someone who changes
 // their name leaves the old one on each such vote.
 import server/store
+import ../share/names { JudgeName }
 import ../share/vote { Round }
 import ./account { UserName }
 import ./case { Case, Cases, SeatKey }
@@ -40,12 +41,16 @@ spec fn is_due(kept: FormerNames, cases: Cases, key: SeatKey) -> Bool {
   kept.row(key) is none and cases.row(key.0)?.has_ended(key.1) == true
 }
 
-pub fn on_vote(db: State, id: Str, round: Round, saved: Case, person_id: Str) -> Text {
+fn on_vote(db: State, id: Str, round: Round, saved: Case, person_id: Str) -> Text {
   if saved.has_ended(round) and db.former_names.get((id, round, person_id)) is some(name) {
     return name
   }
 
   account.name_of(db, person_id)
+}
+
+pub fn of_judge(db: State, id: Str, round: Round, saved: Case, judge_id: Str) -> JudgeName {
+  JudgeName { called: on_vote(db, id, round, saved, judge_id) }
 }
 
 // A case keeps its clerk's name only once no vote can follow.

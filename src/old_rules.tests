@@ -132,7 +132,8 @@ test "a case that had closed keeps its names, and one that was open takes the ne
     rename(here.clerk, "Ann Lund")
     rename(here.judges[0], "Bo Åberg")
     expect here.file("closed") == closed
-    expect here.file("open").clerk == "Ann Lund" and here.file("open").seats[0].name == "Bo Åberg"
+    expect here.file("open").clerk == "Ann Lund"
+      and here.file("open").seats[0].name.text() == "Bo Åberg"
   })
 }
 

@@ -3,6 +3,7 @@
 import server/backend { User }
 import server/private_rows
 import ../share/judgment
+import ../share/names { JudgeName }
 import ../share/tally { Outcome, Tally, tally }
 import ../share/vote { Round }
 import ./case { Ballot, Case, Stage }
@@ -83,6 +84,10 @@ pub spec fn name_on(db: State, id: Str, round: Round, user_id: Str) -> Text {
   } else {
     name(db, user_id)
   }
+}
+
+pub spec fn judge_name(db: State, id: Str, round: Round, judge_id: Str) -> JudgeName {
+  JudgeName { called: name_on(db, id, round, judge_id) }
 }
 
 pub spec fn clerk_name(db: State, id: Str, saved: Case) -> Text {

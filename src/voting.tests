@@ -14,7 +14,7 @@ test "opening a case shows it to its judges alone, and fixes it" {
   play(() => {
     here = court()
     (id, setup) = (here.open(), ferry_case(here.judge_ids))
-    expect here.judges[0].send(Server.cases.file(id)).seats.map(seat => seat.name)
+    expect here.judges[0].send(Server.cases.file(id)).seats.map(seat => seat.name.text())
       == ["Bo", "Cy", "Di"]
     for outsider in [invited("Ed").0, signed_in("admin")] {
       expect outsider.send(Server.cases.file(id)) fails e and e.kind is :not_found

@@ -57,7 +57,7 @@ pub view AwardCard(
 fn bars_of(setup: Setup, counted: CountedVote) -> List<Bar> {
   bars = counted.opinions.map(it => Bar {
     id: it.id,
-    judge: it.judge,
+    judge: it.judge.text(),
     amount: owed(setup.needs, setup.governs, it.vote),
     has_voted: it.vote is not none,
     is_alternative: is_in_the_alternative(setup, it.vote),

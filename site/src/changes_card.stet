@@ -1,6 +1,7 @@
 // Who changed which answer or amount between two counted votes.
 import locale
 import ../../share/counted_vote { CountedVote, Opinion }
+import ../../share/names { JudgeName }
 import ../../share/setup { Setup }
 import ../../share/tally { is_in_the_alternative }
 import ../../share/vote { Vote }
@@ -24,8 +25,7 @@ pub view ChangesCard(setup: Setup, first: CountedVote, second: CountedVote, seat
 // Whoever sits in the second vote sat in the first.
 fn change_by(earlier: Opinion, second: CountedVote, seats: [Seat], setup: Setup) -> Text? {
   seat = seats.first_where(it => it.id == earlier.id) else panic("both votes have the same panel")
-  is_renamed = seat.name != earlier.judge
-  judge = if is_renamed { "{seat.name} ({earlier.judge} in the first vote)" } else { seat.name }
+  judge = across_votes(earlier.judge.called, seat.name)
   later = second.opinions.first_where(it => it.id == earlier.id)
     else return "{judge} stepped aside from the second vote."
   if earlier.vote == later.vote { return none }
@@ -44,6 +44,11 @@ fn change_by(earlier: Opinion, second: CountedVote, seats: [Seat], setup: Setup)
   }
 
   "{judge} changed {locale.list(parts)}."
+}
+
+fn across_votes(first: Str, second: JudgeName) -> Text {
+  if first == second.called { return second.text() }
+  "{second.text()} ({first} in the first vote)"
 }
 
 fn amount_in(vote: Vote, setup: Setup) -> Text {

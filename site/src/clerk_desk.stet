@@ -67,7 +67,7 @@ fn on_the_hour(moment: Moment) -> Moment { moment - Duration.from_ms(moment.ms()
 
 pub view VotingDesk(file: CaseFile, closes_at: Moment) {
   var is_moving = false
-  live awaited = file.seats.filter(seat => seat.standing is :awaited).map(seat => seat.name)
+  live awaited = file.seats.filter(seat => seat.standing is :awaited).map(seat => seat.name.text())
 
   // The server is sent the seats as the question described them, and refuses if they've changed.
   action close(take seats: List<Seat>) {

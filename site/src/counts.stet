@@ -112,9 +112,9 @@ view CountHeading(title: Str, outcome: Outcome) {
 fn names(opinions: [Opinion], locked_out: [Text] = [], round: Round = 1) -> Text {
   locale.list(opinions.map(it => {
     if locked_out.has(it.id) {
-      "{it.judge} (locked out during {words.voting(round)})"
+      "{it.judge.text()} (locked out during {words.voting(round)})"
     } else {
-      it.judge
+      it.judge.text()
     }
   }))
 }

@@ -62,7 +62,9 @@ view JudgmentCard(setup: Setup, given: Judgment) {
     if given.dissenters.is_empty() {
       <p>"No judge would have {@opposite} the appeal."</p>
     } else {
-      <p>"{locale.list(given.dissenters)} would have {@opposite} the appeal."</p>
+      <p>
+        "{locale.list(given.dissenters.map(it => it.text()))} would have {@opposite} the appeal."
+      </p>
     }
     if given.award == 0 {
       <p>"Nothing is awarded."</p>

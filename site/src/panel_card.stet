@@ -27,9 +27,9 @@ pub view PanelCard(round: Round, stage: Stage, seats: List<Seat>, locked_out: Li
     <ul class="seats">
       for seat in seats {
         <li>
-          <Avatar name={seat.name}/>
+          <Avatar name={seat.name.called}/>
           <span class="name">
-            {seat.name}
+            {seat.name.text()}
             if seat.is_mine { <span class="muted">" (you)"</span> }
             if locked_out.has(seat.id) {
               <small class="warning lockout">"Locked out during {words.voting(round)}"</small>

@@ -37,8 +37,8 @@ view Notes(opinions: List<Opinion>) {
     <h2>"In their own words"</h2>
     for opinion in opinions {
       <div class="note">
-        <Avatar name={opinion.judge}/>
-        <div><strong>{opinion.judge}</strong><p class="prose">{opinion.note}</p></div>
+        <Avatar name={opinion.judge.called}/>
+        <div><strong>{opinion.judge.text()}</strong><p class="prose">{opinion.note}</p></div>
       </div>
     }
   </section>

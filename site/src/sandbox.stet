@@ -1,5 +1,6 @@
 // A made-up panel whose answers anyone can flip, to see how the count responds.
 import ../../share/judgment
+import ../../share/names { JudgeName }
 import ../../share/setup { Count, Setup }
 import ../../share/tally { tally }
 import ../../share/counted_vote { CountedVote, Opinion }
@@ -61,7 +62,7 @@ pub view Sandbox(example: Example, is_brief: Bool = false) {
 fn opinions_in(example: Example) -> List<Opinion> {
   List.filled_by(example.votes.size, at => Opinion {
     id: judges[at],
-    judge: judges[at],
+    judge: JudgeName { called: judges[at] },
     vote: example.votes[at],
   })
 }

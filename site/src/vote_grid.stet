@@ -82,7 +82,7 @@ fn lines(setup: Setup) -> List<Line> {
 
 fn columns(counted: CountedVote) -> List<Column> {
   [data_table.column("label", "Question", sortable: false, cell_class: "wrap")]
-    + counted.opinions.map(it => data_table.column(it.id, it.judge, has_data: false))
+    + counted.opinions.map(it => data_table.column(it.id, it.judge.text(), has_data: false))
     + [data_table.column("majority", "Majority", has_data: false)]
 }
 
@@ -97,7 +97,7 @@ view Label(line: Line) {
 view FlipButton(opinion: Opinion, at: Size, on.flip) {
   <button
     class="plain"
-    title="Change {opinion.judge}'s answer to question {at + 1}"
+    title="Change {opinion.judge.text()}'s answer to question {at + 1}"
     on.click={on.flip()}
   >
     <Mark given={answer_to(at, opinion.vote)}/>
