@@ -40,8 +40,12 @@ pub fn Court.draft(self, needs: Needs = :all_of, governs: Count = :by_judge) -> 
 // Returns the id of a case that takes votes for a day.
 pub fn Court.open(self, needs: Needs = :all_of, governs: Count = :by_judge) -> Text {
   id = @draft(needs, governs)
-  @clerk.send(Server.drafts.open(id, Seen.of(@file(id).setup), Clock.now() + 24h))
+  @open_draft(id)
   id
+}
+
+pub fn Court.open_draft(self, id: Str) {
+  @clerk.send(Server.drafts.open(id, Seen.of(@file(id).setup), Clock.now() + 24h))
 }
 
 // The case as its clerk sees it.

@@ -41,6 +41,10 @@ spec fn agree_on(first: State, second: State, id: Str) -> Bool {
           first.former_names.row((id, round, judge_id)),
           second.former_names.row((id, round, judge_id)),
         )
+        and identical(
+          first.seated_names.row((id, round, judge_id)),
+          second.seated_names.row((id, round, judge_id)),
+        )
     }
   }
 }

@@ -86,8 +86,22 @@ pub spec fn name_on(db: State, id: Str, round: Round, user_id: Str) -> Text {
   }
 }
 
+// The name that this judge had when the case's first vote opened.
+pub spec fn seated_name(db: State, id: Str, round: Round, judge_id: Str) -> Text {
+  db.seated_names.row((id, round, judge_id)) else name_on(db, id, round, judge_id)
+}
+
 pub spec fn judge_name(db: State, id: Str, round: Round, judge_id: Str) -> JudgeName {
-  JudgeName { called: name_on(db, id, round, judge_id) }
+  // One way or the other, a vote that has ended says who was seated.
+  claim if has_ended(db, id, round) {
+    (result.seated_as else result.called) == seated_name(db, id, round, judge_id)
+  }
+
+  (called, seated) = (name_on(db, id, round, judge_id), seated_name(db, id, round, judge_id))
+  JudgeName {
+    called,
+    seated_as: if has_ended(db, id, round) and seated != called { seated } else { none },
+  }
 }
 
 pub spec fn clerk_name(db: State, id: Str, saved: Case) -> Text {
@@ -181,6 +195,25 @@ pub spec fn keeps_their_names(before: State, after: State) -> Bool {
             and has_part_in(before, id, person_id)
             and before.names.row(person_id) is not none {
           name_on(after, id, round, person_id) == name_on(before, id, round, person_id)
+        }
+      }
+    }
+  }
+}
+
+// Whether every judge on a case that had opened is still seated under the same name, in both of its
+// votes. `State.rules` sees to it that a vote has no former names until it has ended.
+pub spec fn keeps_seated_names(before: State, after: State) -> Bool {
+  every id: Text {
+    every round: Round {
+      every judge_id: Text {
+        if before.cases.row(id) is some(saved)
+            and saved.stage is not :draft
+            and saved.setup.panel.has(judge_id)
+            and before.names.row(judge_id) is not none
+            and (has_ended(before, id, round)
+              or before.former_names.row((id, round, judge_id)) is none) {
+          seated_name(after, id, round, judge_id) == seated_name(before, id, round, judge_id)
         }
       }
     }

@@ -1,10 +1,13 @@
 // A judge whose name changes after a case opens is given under both, once a vote has ended.
 import test_tabs { BrowserTab, css }
 import server/scenarios { becomes_true, kill, start }
+import ../share/names { JudgeName }
 import ./account { rename }
-import ./court { court, sheet }
+import ./court { Court, court, sheet, split }
 import ./judgment { decision_on }
 import ./main { play }
+import ./ballots
+import ./voting
 
 with scenarios, test_tabs
 
@@ -97,5 +100,79 @@ test "the list of what changed gives each of a judge's earlier names once" {
       "Di (Di 1 in the first vote) voted only the second time.",
       "Ed 2 (seated as Ed) (Ed 1 in the first vote) voted only the second time.",
     ]
+  })
+}
+
+// Either of the first two judges takes one of three names, so they often share one or change back.
+type Name = bo | cy | rex
+type Renames = List<(Bool, Name)> where it.size <= 3
+type Ending = by_clerk | on_time | withdrawn | no_quorum
+
+// The changes of name before a vote opens and while it's open, and how it ends.
+data Course { before: Renames, during: Renames, ending: Ending }
+
+fn rename_all(here: Court, edit present: List<Text>, renames: Renames) {
+  for (is_second, name) in renames {
+    at = if is_second { 1 } else { 0 }
+    rename(here.judges[at], name.name)
+    present[at] = name.name
+  }
+}
+
+fn end_vote(here: Court, id: Str, ending: Ending) {
+  round = here.file(id).round
+  here.vote(id, split(), round)
+  if ending is :no_quorum {
+    for judge in here.judges[1..] {
+      judge.send(Server.ballots.step_aside(id, is_warned: true, round: round))
+    }
+  }
+
+  match ending {
+    :on_time => here.wait_out(id)
+    :withdrawn => here.clerk.send(Server.voting.withdraw(id, round: round))
+    else => here.close(id)
+  }
+}
+
+test "whenever names change, and however a vote ends, it says who was seated" (
+  first: Course,
+  second: Course,
+  afterward: Renames,
+) {
+  set_time_limit(3m)
+  play(() => {
+    here = court(["bo", "cy", "di"])
+    id = here.draft()
+    var present: List<Text> = ["bo", "cy", "di"], seated = List<Text>()
+    var ended = List<List<JudgeName>>()
+    for course in [first, second] {
+      rename_all(here, edit present, course.before)
+      if ended.is_empty() {
+        seated = present
+        here.open_draft(id)
+      } else {
+        here.open_second(id)
+      }
+
+      rename_all(here, edit present, course.during)
+      expect here.file(id).seats.map(it => it.name) == present.map(called => JudgeName { called })
+      end_vote(here, id, course.ending)
+      ended.push(List.filled_by(3, at => JudgeName {
+        called: present[at],
+        seated_as: if present[at] != seated[at] { seated[at] } else { none },
+      }))
+
+      if course.ending is :withdrawn | :no_quorum { break }
+    }
+
+    rename_all(here, edit present, afterward)
+    file = here.file(id)
+    expect file.seats.map(it => it.name) == ended.last()
+    if file.counted is some(counted) { expect counted.opinions.map(it => it.judge) == ended.last() }
+    if file.first_vote is some(vote) {
+      expect vote.seats.map(it => it.name) == ended[0]
+      expect vote.counted.opinions.map(it => it.judge) == ended[0]
+    }
   })
 }

@@ -179,12 +179,13 @@ spec fn differ_only_in_vote(call: Mutation, other_call: Mutation, id: Str, round
 
 spec fn differ_only_in_ballot(first: State, second: State, key: SeatKey) -> Bool {
   // A new table won't compile until it's here.
-  State { names, cases, ballots, recusals, lockouts, former_names } = first
+  State { names, cases, ballots, recusals, lockouts, former_names, seated_names } = first
   identical(names.contents(), second.names.contents())
     and identical(cases.contents(), second.cases.contents())
     and identical(recusals.contents(), second.recusals.contents())
     and identical(lockouts.contents(), second.lockouts.contents())
     and identical(former_names.contents(), second.former_names.contents())
+    and identical(seated_names.contents(), second.seated_names.contents())
     and ballots.differs_only_at(second.ballots, key)
 }
 

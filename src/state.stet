@@ -32,6 +32,9 @@ pub type State {
 
   // What a judge or a clerk was called as a vote ended, if they've changed their name since.
   pub former_names: store.Table<SeatKey, UserName> = store.Table(),
+
+  // What a judge was called as a case opened, if they changed their name before this vote ended.
+  pub seated_names: store.Table<SeatKey, UserName> = store.Table(),
 }
 
 pub State is store.Tables {
@@ -63,7 +66,7 @@ pub State is saved_state.Stored {
   // This runs after every change, whichever mutation, job or sign-up made it. If a rule is broken,
   // nothing is saved. state.tests breaks each one on purpose.
   fn rules(before: State, after: State, edit tx: saved_state.Tx) {
-    State { names, cases, ballots, recusals, lockouts, former_names } = after
+    State { names, cases, ballots, recusals, lockouts, former_names, seated_names: _ } = after
     is_clerk = tx.role >= Role.clerk.rank()
 
     only_own_name = names.all_changes(before.names, (member_id, _, _) => member_id == tx.user_id)
@@ -240,6 +243,7 @@ pub State is saved_state.Stored {
     if not tx.skips_proof {
       proved require record.keeps_ended_votes(before, after)
       proved require record.keeps_their_names(before, after)
+      proved require record.keeps_seated_names(before, after)
     }
   }
 }
