@@ -39,6 +39,11 @@
 - Changing a name never moves a seat or a vote from one person to another, and never unseals a vote.
 - A vote that has ended keeps the names that its judges had as it ended. Once no vote can follow, a
   case keeps its clerk's too. Everywhere else, a person goes by the name that they have now.
+- No change of name after a case opens can hide whose vote is whose. If a judge's name as a vote ends
+  isn't the one that they had when the case's first vote opened, that vote gives both, wherever it
+  names them: "Bo (seated as Di)". Any difference counts, and so does a vote that isn't counted.
+- A vote that had ended before there were seated names gives none. In a case that was under way, a
+  judge counts as seated under the name that they had at that upgrade.
 
 ### The ballots, in a first vote and a second alike
 - Until a vote closes, nobody can read a ballot in it but the judge who cast it, not even the clerk.
@@ -95,7 +100,8 @@
   alternative. So a judgment can allow the appeal and award nothing.
 - The list of what changed between two counted votes also names a judge who voted in only one of
   them, or who stepped aside from the second. It doesn't compare their notes. It goes by the names
-  in the second vote, and adds a judge's name in the first if that was different.
+  in the second vote, and adds a judge's name in the first unless it has just given that one, as in
+  "Di Roy (seated as Di) (Bo in the first vote)".
 - A judge can change or take back their vote until closing, and can add a note, which is sealed with it.
 - The page asks before a judge leaves a vote that they haven't sealed. A case that a clerk hasn't
   saved is kept on their device, for their account, even through a sign-out, until they save, cancel

@@ -31,12 +31,18 @@ export mutation change_name(
   claim if fails {
     identical(db, old db)
   } else {
-    identical(db, State { ..old db, names: db.names, former_names: db.former_names })
+    identical(db, State {
+      ..old db,
+      names: db.names,
+      former_names: db.former_names,
+      seated_names: db.seated_names,
+    })
   }
 
   former = own_name(db, tx.user_id)
   name = change.over(former)
   former_names.keep(edit db.former_names, db.cases, tx.user_id, former)
+  former_names.keep_seated(edit db.seated_names, db.cases, tx.user_id, former)
   db.names.put(tx.user_id, name)
   name
 }

@@ -76,7 +76,7 @@ test "a sealed vote stays sealed and its judge's, and is counted under the new n
     ann.click("Close voting now")
     ann.click("Close and unseal")
     expect ann.texts(css(".bars :is(.judge, .number)"))
-      == ["Bo Åberg", "$900", "Cy", "$500", "Di", "$0"]
+      == ["Bo Åberg (seated as Bo)", "$900", "Cy", "$500", "Di", "$0"]
     expect ann.is_visible("Award: $500")
   })
 }

@@ -38,6 +38,11 @@ pub fn Case.has_ended(self, round: Round) -> Bool {
   if round == @round() { @stage is :closed(_) | :withdrawn(_) | :no_quorum(_) } else { round == 1 }
 }
 
+// Whether this judge has been seated, and this vote hasn't ended. A second vote may never be held.
+pub fn Case.has_yet_to_name(self, round: Round, judge_id: Str) -> Bool {
+  @stage is not :draft and @setup.panel.has(judge_id) and not @has_ended(round)
+}
+
 pub fn Case.is_shown_to(self, user_id: Str) -> Bool {
   @clerk_id == user_id or (@stage is not :draft and @setup.panel.has(user_id))
 }

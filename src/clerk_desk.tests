@@ -105,7 +105,8 @@ test "a judge who changes their name while the clerk is asked to confirm doesn't
     tab.click("Close voting now")
     rename(here.judges[0], "Bo Åberg")
     tab.click("Close and unseal")
-    expect tab.is_visible("Closed") and tab.texts(css(".seats .name")) == ["Bo Åberg", "Cy", "Di"]
+    expect tab.is_visible("Closed")
+      and tab.texts(css(".seats .name")) == ["Bo Åberg (seated as Bo)", "Cy", "Di"]
   })
 }
 

@@ -60,7 +60,8 @@ test "each vote keeps the names that it ended with, and the clerk's follows her 
     here.close(id)
     rename(here.judges[0], "Bo 2")
     rename(here.clerk, "Ann 2")
-    expect here.file(id).seats[0].name.text() == "Bo 1" and here.file(id).clerk == "Ann 2"
+    expect here.file(id).seats[0].name.text() == "Bo 1 (seated as Bo)"
+      and here.file(id).clerk == "Ann 2"
     expect here.judges[1].send(Server.docket.list())[0].clerk == "Ann 2"
 
     here.open_second(id)
@@ -73,11 +74,13 @@ test "each vote keeps the names that it ended with, and the clerk's follows her 
     rename(here.clerk, "Ann 4")
 
     file = here.file(id)
-    expect file.first_vote?.seats.map(it => it.name.text()) == ["Bo 1", "Cy", "Di"]
-    expect file.first_vote?.counted.opinions.map(it => it.judge.text()) == ["Bo 1", "Cy", "Di"]
-    expect file.seats.map(it => it.name.text()) == ["Bo 3", "Cy", "Di"] and file.clerk == "Ann 3"
+    expect file.first_vote?.seats.map(it => it.name.text()) == ["Bo 1 (seated as Bo)", "Cy", "Di"]
+    expect file.first_vote?.counted.opinions.map(it => it.judge.text())
+      == ["Bo 1 (seated as Bo)", "Cy", "Di"]
+    expect file.seats.map(it => it.name.text()) == ["Bo 3 (seated as Bo)", "Cy", "Di"]
+      and file.clerk == "Ann 3"
     expect file.decision is some(:judgment(given))
-      and given.dissenters.map(it => it.text()) == ["Bo 3"]
+      and given.dissenters.map(it => it.text()) == ["Bo 3 (seated as Bo)"]
   })
 }
 

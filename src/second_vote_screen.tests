@@ -277,11 +277,12 @@ test "a judge whose name changed between the votes is listed under both, and the
     here.close(id)
     expect becomes_true(5s, () => tab.is_visible("What changed between the votes"))
     expect tab.texts(css(".changes p")) == [
-      "Di (Cy in the first vote) changed question 2 from No to Yes.",
-      "Cy (Di in the first vote) stepped aside from the second vote.",
+      "Di (seated as Cy) changed question 2 from No to Yes.",
+      "Cy (seated as Di) stepped aside from the second vote.",
       "Nobody else changed an answer or an amount.",
     ]
-    expect tab.texts(css(".second-vote .seats .name")) == ["Bo Åberg", "Di", "Cy"]
+    expect tab.texts(css(".second-vote .seats .name"))
+      == ["Bo Åberg (seated as Bo)", "Di (seated as Cy)", "Cy (seated as Di)"]
     expect first_result(tab) == first
   })
 }

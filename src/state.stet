@@ -66,7 +66,7 @@ pub State is saved_state.Stored {
   // This runs after every change, whichever mutation, job or sign-up made it. If a rule is broken,
   // nothing is saved. state.tests breaks each one on purpose.
   fn rules(before: State, after: State, edit tx: saved_state.Tx) {
-    State { names, cases, ballots, recusals, lockouts, former_names, seated_names: _ } = after
+    State { names, cases, ballots, recusals, lockouts, former_names, seated_names } = after
     is_clerk = tx.role >= Role.clerk.rank()
 
     only_own_name = names.all_changes(before.names, (member_id, _, _) => member_id == tx.user_id)
@@ -106,6 +106,30 @@ pub State is saved_state.Stored {
     kept_as_it_was =
       tx.keeps_rule("a former name is the one that a vote ended with, for good", as_it_was)
     proved require kept_as_it_was
+
+    // These two do the same for the names that a case opened with.
+    leaves_seated_name = names.all_changes(before.names, (member_id, old_name, _) => {
+      old_name is none
+        or cases
+          .all_with_key(it => it.person, member_id)
+          .keys()
+          .all(
+            id => not after.lacks_seated_name(id, 1, member_id)
+              and not after.lacks_seated_name(id, 2, member_id)
+          )
+    })
+
+    kept_seated_name =
+      tx.keeps_rule("a new name leaves the seated one on each vote to come", leaves_seated_name)
+    proved require kept_seated_name
+
+    as_seated = seated_names.all_changes(before.seated_names, ((id, round, judge_id), _, name) => {
+      before.lacks_seated_name(id, round, judge_id) and name == before.names.get(judge_id)
+    })
+
+    kept_as_seated =
+      tx.keeps_rule("a seated name is the one that a case opened with, for good", as_seated)
+    proved require kept_as_seated
 
     by_own_clerk = cases.all_changes(before.cases, (_, old_case, new_case) => {
       closes_on_time(old_case, new_case, tx.now)
@@ -269,6 +293,13 @@ pub fn State.may_vote(self, id: Str, round: Round, judge_id: Str, now: Moment) -
 // Whether this vote has ended, and would still show any new name that this person took.
 fn State.lacks_former_name(self, id: Str, round: Round, person_id: Str) -> Bool {
   not @former_names.has((id, round, person_id)) and @cases.get(id)?.has_ended(round) == true
+}
+
+// Whether this vote has yet to end, and would take any new name for the one that this judge was
+// seated under.
+fn State.lacks_seated_name(self, id: Str, round: Round, judge_id: Str) -> Bool {
+  not @seated_names.has((id, round, judge_id))
+    and @cases.get(id)?.has_yet_to_name(round, judge_id) == true
 }
 
 // Whether the first vote's two counts neither both allow the appeal nor both dismiss it.

@@ -46,6 +46,7 @@ fn sample_state() -> State {
   sample.names.insert("cy", "Cy")
   sample.names.insert("flo", "Flo")
   sample.former_names.insert(("agreed", 1, "cy"), "Si")
+  sample.seated_names.insert(("ready", 1, "cy"), "Si")
   sample
 }
 
@@ -105,22 +106,49 @@ test "only its owner changes a name, and nobody removes one" {
   expect not is_allowed(user_id, role, current => current.names.remove("flo"))
 }
 
-// Cy takes a new name, and leaves her old one on these votes.
-fn may_rename(votes: [(Str, Round)]) -> Bool {
+const ended: List<(Str, Round)> = [
+  ("closed", 1), ("withdrawn", 1), ("no quorum", 1), ("clash", 1), ("second", 1), ("twice", 1),
+  ("twice", 2),
+]
+
+const to_come: List<(Str, Round)> = [
+  ("open", 1), ("open", 2), ("ready", 2), ("due", 1), ("due", 2), ("lone", 1), ("lone", 2),
+  ("lone and due", 1), ("lone and due", 2), ("by question", 1), ("by question", 2), ("old", 1),
+  ("old", 2), ("closed", 2), ("withdrawn", 2), ("no quorum", 2), ("agreed", 2), ("clash", 2),
+  ("second", 2),
+]
+
+// Cy takes a new name, and leaves her old one on these votes, as a former name or as a seated one.
+fn may_rename(as_former: [(Str, Round)], as_seated: [(Str, Round)]) -> Bool {
   is_allowed("cy", current => {
     current.names.put("cy", "Rex")
-    for (id, round) in votes { current.former_names.put((id, round, "cy"), "Cy") }
+    for (id, round) in as_former { current.former_names.put((id, round, "cy"), "Cy") }
+    for (id, round) in as_seated { current.seated_names.put((id, round, "cy"), "Cy") }
   })
 }
 
 test "a new name leaves the old one on each vote that has ended" {
-  ended: List<(Str, Round)> = [
-    ("closed", 1), ("withdrawn", 1), ("no quorum", 1), ("clash", 1), ("second", 1), ("twice", 1),
-    ("twice", 2),
-  ]
+  expect may_rename(ended, to_come)
+  for missed in ended {
+    expect not may_rename(ended.filter(vote => vote != missed), to_come)
+  }
+}
 
-  expect may_rename(ended)
-  for missed in ended { expect not may_rename(ended.filter(vote => vote != missed)) }
+test "a new name leaves the seated one on each vote to come" {
+  for missed in to_come {
+    expect not may_rename(ended, to_come.filter(vote => vote != missed))
+  }
+}
+
+test "a seated name is the one that a case opened with, for good" {
+  expect is_allowed("cy", current => current.seated_names.put(("open", 1, "cy"), "Cy"))
+  expect not is_allowed("cy", current => current.seated_names.put(("open", 1, "cy"), "Rex"))
+  expect not is_allowed("cy", current => current.seated_names.put(("ready", 1, "cy"), "Cy"))
+  expect not is_allowed("cy", current => current.seated_names.remove(("ready", 1, "cy")))
+  expect not is_allowed("flo", current => current.seated_names.put(("open", 1, "flo"), "Flo"))
+  for (id, round) in ended + [("draft", 1), ("draft", 2)] {
+    expect not is_allowed("cy", current => current.seated_names.put((id, round, "cy"), "Cy"))
+  }
 }
 
 test "a former name is the one that a vote ended with, for good" {

@@ -54,7 +54,9 @@ view NameForm(name: account.UserName) {
     }
   >
     <Field label="Your name" autocomplete="name" value={edit @draft}/>
-    <p class="muted">"A vote that has already ended keeps the name that you had then."</p>
+    <p class="muted">
+      "A vote that has already ended keeps the name that you had then. If you sit on a case that's under way, its result will also give the name that you were seated under."
+    </p>
     <button class="primary">"Change name"</button>
   </form>
 }

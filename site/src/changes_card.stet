@@ -47,7 +47,7 @@ fn change_by(earlier: Opinion, second: CountedVote, seats: [Seat], setup: Setup)
 }
 
 fn across_votes(first: Str, second: JudgeName) -> Text {
-  if first == second.called { return second.text() }
+  if first == second.called or second.seated_as == first { return second.text() }
   "{second.text()} ({first} in the first vote)"
 }
 

@@ -147,6 +147,12 @@ view Safeguards() {
           "If an admin disables a sitting judge or withdraws their invitation during the voting, the case says so beside their name, for good, on the vote that it touched. So it does if they're still locked out when a second vote opens. Their seat and any vote stand."
         </dd>
       </div>
+      <div>
+        <dt>"Changed names show"</dt>
+        <dd>
+          "If a judge's name as a vote ends isn't the one that they had when the case's first vote opened, that vote gives both, as in “Bo (seated as Di)”."
+        </dd>
+      </div>
     </dl>
   </section>
 }

@@ -1,0 +1,153 @@
+// Names that were saved before there were seated names.
+import io
+import test_tabs { css }
+import server/members
+import server/private_rows { Private }
+import server/rules
+import server/saved_state
+import server/scenarios { kill, main_host, start }
+import server/store
+import ../share/vote { Round, Vote }
+import ./account { rename, signed_in }
+import ./ballots { Sheet }
+import ./case { Ballot, Case, Cases, SeatKey, Stage }
+import ./court { Court, ferry_case, sheet, split }
+import ./judgment { decision_on }
+import ./main { play }
+import ./roles { Role }
+import ./state
+import ./cases
+
+with scenarios, test_tabs
+
+// This has the layout that that release saved.
+type OldState {
+  names: store.Table<Text, Text> = store.Table(),
+  cases: Cases = store.Table(),
+  ballots: store.Table<SeatKey, Private<Ballot>> = store.Table(),
+  recusals: store.Table<SeatKey, Moment> = store.Table(),
+  lockouts: store.Table<SeatKey, Moment> = store.Table(),
+  former_names: store.Table<SeatKey, Text> = store.Table(),
+}
+
+OldState is store.Tables {
+  ballots as store.key_version(2, by: in_first_vote)
+  recusals as store.key_version(2, by: in_first_vote)
+  lockouts as store.key_version(2, by: in_first_vote)
+}
+
+fn in_first_vote(old: (Text, Text)) -> SeatKey? { (old.0, 1, old.1) }
+
+OldState is saved_state.Stored {
+  keeps_members = true
+  keeps_jobs = true
+
+  fn rules(_before: OldState, _after: OldState, edit _tx: saved_state.Tx) {}
+}
+
+const old_database = saved_state.Database<OldState>.new()
+
+// Restarts the server on four cases, where Bo, Cy, Di and Ann now have these names. Di was called
+// "Bo" as the first vote ended in "disguised", which gave judgment, and in "divided", which didn't.
+// Cy changed her mind in the second vote of "twice". Nobody has voted in "open".
+fn upgraded_court(names: [Str]) -> Court {
+  kill()
+  main_host().run_function(() => {
+    io.remove_tree("data")
+    with saved_state.Store = old_database.open(state.store_options) {
+      password = members.hash_password("a-password", old_database)
+      old_database.change(rules.no_caller(), (db, tx) => {
+        ids = add_people(edit db, edit tx, names, password)
+        add_cases(edit db, ids[..3], ids[3], tx.now)
+      })
+
+      old_database.close()
+    }
+  })
+
+  start([])
+  clerk = signed_in("Ann")
+  Court {
+    clerk,
+    judges: ["Bo", "Cy", "Di"].map(name => signed_in(name)),
+    judge_ids: clerk.send(Server.cases.file("open")).setup.panel,
+  }
+}
+
+fn add_people(
+  edit db: OldState,
+  edit tx: saved_state.Tx,
+  names: [Str],
+  password: members.PasswordHash,
+) -> List<Text> {
+  var ids = List<Text>()
+  for at, person in ["bo", "cy", "di", "ann"] {
+    address = "{person}@example.com"
+    id = members.add_account(edit tx, address, password, old_database).id
+    members.confirm_address(edit tx, id, address, members.allowed_by_app(), old_database)
+    db.names.insert(id, names[at])
+    ids.push(id)
+  }
+
+  members.set_role(edit tx, ids[3], Role.clerk.rank(), members.allowed_by_app(), old_database)
+  ids
+}
+
+fn add_cases(edit db: OldState, panel: [Text], clerk_id: Str, now: Moment) {
+  setup = ferry_case(panel)
+  closed = Case { clerk_id, setup, created_at: now, stage: :closed(now), gives_judgment: true }
+  db.cases.insert("open", Case { ..closed, stage: :open(now + 24h) })
+  db.cases.insert("twice", Case { ..closed, first_closed_at: now })
+  for id in ["disguised", "divided"] {
+    db.cases.insert(id, closed)
+    db.former_names.insert((id, 1, panel[2]), "Bo")
+  }
+
+  votes: List<(Text, Round, List<Sheet>)> = [
+    ("disguised", 1, [sheet("yy", 900), sheet("yy", 500), sheet("yn")]),
+    ("divided", 1, split()),
+    ("twice", 1, split()),
+    ("twice", 2, [sheet("yy", 900), sheet("yy", 1250, "On reflection."), sheet("ny")]),
+  ]
+
+  for (id, round, sheets) in votes {
+    for at, given in sheets {
+      vote = Vote { answers: given.answers.filter_map(it => it), amount: given.amount else 0 }
+      db.ballots.insert((id, round, panel[at]), Private(panel[at], Ballot {
+        vote,
+        note: given.note,
+      }))
+    }
+  }
+}
+
+test "a vote that had ended reads as it did, whatever names are taken later" {
+  play(() => {
+    here = upgraded_court(["Bo", "Cy", "Di", "Ann"])
+    for name in ["Di", "Di Roy"] {
+      if name != "Di" { rename(here.judges[2], name) }
+      tab = here.clerk.open_tab("/cases/disguised")
+      expect decision_on(tab)[4] == "Bo would have dismissed the appeal."
+      expect not tab.screen().contains("seated as")
+    }
+  })
+}
+
+test "in a case that was under way, a judge is seated under the name that they had at the upgrade" {
+  play(() => {
+    here = upgraded_court(["Bo", "Cy", "Di", "Ann"])
+    rename(here.judges[2], "Di Roy")
+    here.open_second("divided")
+    for id in ["open", "divided"] {
+      here.vote(id, [sheet("yy"), sheet("yy"), sheet("yn")], here.file(id).round)
+      here.close(id)
+      expect decision_on(here.clerk.open_tab("/cases/{id}"))[4]
+        == "Di Roy (seated as Di) would have dismissed the appeal."
+    }
+
+    tab = here.clerk.open_tab("/cases/divided")
+    expect tab.texts(css(".first-vote .seats .name")) == ["Bo", "Cy", "Bo"]
+    expect tab.texts(css(".changes p"))[2]
+      .starts_with("Di Roy (seated as Di) (Bo in the first vote) ")
+  })
+}
