@@ -151,3 +151,20 @@ test "in a case that was under way, a judge is seated under the name that they h
       .starts_with("Di Roy (seated as Di) (Bo in the first vote) ")
   })
 }
+
+test "a saved name that overrides the direction of text leaves its line alone, and can be changed" {
+  play(() => {
+    here = upgraded_court(["Bo", "Cy\u{202e}", "Di", "Ann"])
+    tab = here.judges[1].open_tab("/cases/twice")
+    line = "Cy changed question 2 from No to Yes and the amount from nothing to $1,250."
+    expect tab.texts(css(".changes p"))[0] == line
+
+    tab.visit("/account")
+    expect tab.value("Your name") == "Cy\u{202e}"
+    tab.type("Your name", "Cy")
+    tab.click("Change name")
+    expect here.judges[1].send(Server.account.my_name()) == "Cy"
+    tab.visit("/cases/twice")
+    expect tab.texts(css(".changes p"))[0] == line
+  })
+}
