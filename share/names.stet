@@ -1,4 +1,27 @@
-// People's names.
+// People's names: which may be given, and how any that's saved is drawn.
+import unicode
+
+pub type Fault = control_character | no_letter
+
+// Why this can't be given as a new name. One that's already saved may have a fault.
+pub fn fault(name: Str) -> Fault? {
+  if name.chars.any(is_control) { return :control_character }
+  if name.chars.any(shows_letter_or_digit) { none } else { :no_letter }
+}
+
+fn is_control(c: Char) -> Bool {
+  overrides_direction(c) or unicode.category(c) is :control | :line_separator | :paragraph_separator
+}
+
+// These embed, override or isolate, and last until another ends them. Marks such as U+200F don't.
+fn overrides_direction(c: Char) -> Bool { c is '\u{202a}'..='\u{202e}' | '\u{2066}'..='\u{2069}' }
+
+// Unicode counts Hangul's fillers, which are ignorable, and two blank hieroglyphs as letters.
+fn shows_letter_or_digit(c: Char) -> Bool {
+  (unicode.is_letter(c) or unicode.is_digit(c))
+    and not unicode.is_default_ignorable(c)
+    and c is not '\u{13441}' | '\u{13442}'
+}
 
 // A judge, as one of a case's votes names them. It isn't a text, so that no screen can give one of
 // these names without the other. `seated_as` is the name that they had when the case's first vote

@@ -1,6 +1,6 @@
-// Names that were saved before there were seated names.
+// Names that were saved before there were seated names, or any limit on their characters.
 import io
-import test_tabs { css }
+import test_tabs { BrowserTab, css }
 import server/members
 import server/private_rows { Private }
 import server/rules
@@ -17,6 +17,7 @@ import ./main { play }
 import ./roles { Role }
 import ./state
 import ./cases
+import ./people
 
 with scenarios, test_tabs
 
@@ -166,5 +167,57 @@ test "a saved name that overrides the direction of text leaves its line alone, a
     expect here.judges[1].send(Server.account.my_name()) == "Cy"
     tab.visit("/cases/twice")
     expect tab.texts(css(".changes p"))[0] == line
+  })
+}
+
+const hebrew = "שרה"
+
+// Nothing that could steer the text round it may be left in a name. One that runs from right to
+// left has to be alone, or between U+2068 and U+2069, since it would carry its neighbors with it.
+fn check_is_undisturbed(tab: BrowserTab) {
+  lines = tab.texts(css("main :is(p, li, td, th, strong, small, .byline > *), .account > *"))
+  expect lines.any(line => line.contains("Rex") or line.contains(hebrew))
+  for line in lines + [tab.screen().replace("\n", " ").replace(hebrew, "Rex")] {
+    rest = line.replace("\u{2068}{hebrew}\u{2069}", "").replace("\u{2068}Rex\u{2069}", "")
+    expect rest == hebrew or not rest.contains(hebrew)
+    expect not rest.chars.any(c => {
+      c is '\u{0}'..='\u{1f}' | '\u{7f}'..='\u{9f}' | '\u{2028}'..='\u{202e}'
+        | '\u{2066}'..='\u{2069}'
+    })
+  }
+}
+
+test "whatever names were saved, none disturbs the text round it on any screen" {
+  set_time_limit(3m)
+  name = each(
+    "\u{202e}Rex\u{202a}\u{202b}\u{202c}\u{202d}",
+    "\u{2069}\u{2066}Rex\u{2067}\u{2068}",
+    "Rex\u{0}\u{1c}\u{85}\u{2028}\u{2029}",
+    "{hebrew}",
+    "\u{2069}{hebrew}\u{202e}",
+  )
+  play(() => {
+    here = upgraded_court(List.filled(4, name))
+    rename(here.judges[0], "Bo")
+    here.open_second("divided")
+    here.wait_out("divided")
+    (draft, open) = (here.draft(), here.open())
+    tab = here.clerk.open_tab("/")
+    for address in ["/", "/people"]
+        + ["twice", "divided", "disguised", open, draft].map(id => "/cases/{id}") {
+      tab.visit(address)
+      check_is_undisturbed(tab)
+    }
+
+    // The editor has the seated judges, one to choose, and a refusal that names one.
+    signed_in("admin").send(Server.people.set_disabled(here.judge_ids[1], true))
+    tab.click("Open voting")
+    expect tab.screen().contains("can't sign in any more")
+    check_is_undisturbed(tab)
+    tab.visit("/new")
+    tab.type("Judges", "di@")
+    check_is_undisturbed(tab)
+    tab.click(css("[role=option]"))
+    check_is_undisturbed(tab)
   })
 }

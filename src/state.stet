@@ -5,6 +5,7 @@ import server/private_rows { Private }
 import server/saved_state
 import server/store
 import ../share/judgment
+import ../share/names { fault }
 import ../share/setup { has_distinct_ids, quorum }
 import ../share/tally { tally }
 import ../share/vote { Round, Vote }
@@ -81,6 +82,18 @@ pub State is saved_state.Stored {
     kept_by_its_owner =
       tx.keeps_rule("only its owner changes a name, and nobody removes one", by_its_owner)
     proved require kept_by_its_owner
+
+    // This isn't in UserName's `where`, since a name that an earlier release saved has to be kept.
+    is_legible = names.all_changes(before.names, (_, _, new_name) => {
+      name = new_name else return true
+      fault(name) is none
+    })
+
+    kept_legible = tx.keeps_rule(
+      "a new name shows a letter or a digit, and has no control character",
+      is_legible,
+    )
+    proved require kept_legible
 
     // A case only holds its people's ids, so these two keep the names on an ended vote as they
     // were.

@@ -106,6 +106,13 @@ test "only its owner changes a name, and nobody removes one" {
   expect not is_allowed(user_id, role, current => current.names.remove("flo"))
 }
 
+test "a new name shows a letter or a digit, and has no control character" {
+  for name in ["\u{200e}", "Flo\u{202e}"] {
+    expect not is_allowed("flo", current => current.names.put("flo", name))
+    expect not is_allowed("ann", current => current.names.put("ann", name))
+  }
+}
+
 const ended: List<(Str, Round)> = [
   ("closed", 1), ("withdrawn", 1), ("no quorum", 1), ("clash", 1), ("second", 1), ("twice", 1),
   ("twice", 2),
