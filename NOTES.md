@@ -44,6 +44,10 @@
   names them: "Bo (seated as Di)". Any difference counts, and so does a vote that isn't counted.
 - A vote that had ended before there were seated names gives none. In a case that was under way, a
   judge counts as seated under the name that they had at that upgrade.
+- A new name, in joining, inviting or changing one, shows a letter or a digit. It has no line break,
+  no other control character, and nothing that embeds, overrides or isolates the direction of text.
+- No name alters the app's own words or figures. One that was saved before those limits is kept, and
+  its owner can still sign in and change it.
 
 ### The ballots, in a first vote and a second alike
 - Until a vote closes, nobody can read a ballot in it but the judge who cast it, not even the clerk.
@@ -120,10 +124,14 @@
 - Anyone who's signed in can change their own name on "Your account", with no password and as often
   as they like. As in joining, it can't be blank or over 100 characters. The admin whom the server's
   settings add is called "Admin" until they change it.
+- A name may have joiners, such as U+200C, and marks of direction, such as U+200F, beside its letters.
+- An older name is drawn without any character that overrides direction, and with a space for any other
+  control character. One that shows nothing still shows nothing, on the votes that ended with it too.
 - A judge's change of name doesn't hold up a clerk who is closing the vote.
 - Someone who has only been invited can change their name once they've accepted. Inviting their address
   again under a name that looks different is refused. Until it's accepted, an admin can withdraw the
-  invitation and send a new one, which makes a new account with none of the old one's seats.
+  invitation and send a new one, which makes a new account with none of the old one's seats. If they
+  have an older name with no letter or digit, any name sends a new link, and they keep theirs.
 - Votes aren't encrypted on the server's disk. The Guide says that whoever runs it could read them.
 - A clerk can copy a case into a new draft once its latest vote has ended, even if it needs a second.
   The governing count comes with it, and no votes do.

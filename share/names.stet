@@ -23,11 +23,40 @@ fn shows_letter_or_digit(c: Char) -> Bool {
     and c is not '\u{13441}' | '\u{13442}'
 }
 
+// A saved name, for where it has a box to itself.
+pub fn alone(name: Str) -> Text {
+  claim not result.chars.any(is_control)
+
+  var shown = ""
+  for c in name.chars {
+    if not is_control(c) {
+      shown.push_char(c)
+    } else if not overrides_direction(c) {
+      shown.push(' ')
+    }
+  }
+
+  shown
+}
+
+// A saved name, for among other words. One that runs from right to left would take the commas,
+// figures and names beside it along, so it's isolated.
+pub fn in_line(name: Str) -> Text {
+  if name.chars.any(may_run_leftward) { "\u{2068}{alone(name)}\u{2069}" } else { alone(name) }
+}
+
+// The blocks that Unicode keeps for scripts that run from right to left, and its mark for that.
+fn may_run_leftward(c: Char) -> Bool {
+  c is '\u{590}'..='\u{8ff}' | '\u{200f}' | '\u{fb1d}'..='\u{fdff}' | '\u{fe70}'..='\u{fefe}'
+    | '\u{10800}'..='\u{10fff}' | '\u{1e800}'..='\u{1efff}'
+}
+
 // A judge, as one of a case's votes names them. It isn't a text, so that no screen can give one of
 // these names without the other. `seated_as` is the name that they had when the case's first vote
 // opened, and is only there if this vote ended with another.
 pub data JudgeName { called: Text, seated_as: Text? = none }
 
 pub fn JudgeName.text(self) -> Text {
-  if @seated_as is some(seated) { "{@called} (seated as {seated})" } else { @called }
+  seated = @seated_as else return in_line(@called)
+  "{in_line(@called)} (seated as {in_line(seated)})"
 }

@@ -11,6 +11,24 @@ test "a name is refused for just the characters that Unicode lists as controls o
   }
 }
 
+expect alone("C\ny\u{202e}") == "C y"
+expect in_line("علی\u{200c}رضا") == "\u{2068}علی\u{200c}رضا\u{2069}"
+
+test "each script that runs from right to left is isolated, and others are left as they are" {
+  for script in [
+    "Hebrew", "Arabic", "Syriac", "Thaana", "Nko", "Mandaic", "Hanifi_Rohingya", "Adlam",
+  ] {
+    for range in (unicode.property_ranges(script) else panic("it's a script")).chunks(2) {
+      for code in range[0]..=range[1] {
+        c = Char.of(code) else panic("it's a character")
+        expect in_line("{c}") == "\u{2068}{c}\u{2069}"
+      }
+    }
+  }
+
+  for name in ["Bo Åberg", "O'Neil-Roy, Jr.", "李明"] { expect in_line(name) == name }
+}
+
 const blanks: List<Str> = [
   " ", "\u{a0}", "\u{ad}", "\u{34f}", "\u{115f}", "\u{1160}", "\u{200b}", "\u{200c}", "\u{200e}",
   "\u{2800}", "\u{3164}", "\u{fe0f}", "\u{feff}", "\u{ffa0}", "\u{13441}", "\u{13442}", "\u{e0041}",

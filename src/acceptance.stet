@@ -2,6 +2,7 @@
 // fair name are taken. Nothing calls them.
 import calls { Edit }
 import server/backend { Tx, User }
+import ../share/names
 import ../share/vote { Round }
 import ./account { UserName }
 import ./ballots { Sheet }
@@ -37,7 +38,7 @@ pub fn saves_a_fair_vote(
 // Someone sends a new name from the form that their account's screen gives them.
 pub fn saves_a_fair_name(edit db: State, edit tx: Tx, user: User, name: UserName) -> ProofOnly<Bool>
     fails nothing {
-  proved require user.id == tx.user_id
+  proved require user.id == tx.user_id and names.fault(name) is none
   claim result
 
   shown = account.my_name(user, db) catch _ { return proof_only(false) }

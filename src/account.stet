@@ -2,6 +2,7 @@
 import calls { Edit }
 import server/backend { Password, Session, Tx, User }
 import ../share/joining { anyone_may_join }
+import ../share/names { Fault }
 import ./access
 import ./account_mail
 import ./former_names
@@ -14,6 +15,16 @@ pub fn name_of(db: State, user_id: Str) -> Text { db.names.get(user_id) else "" 
 
 fn own_name(db: State, user_id: Str) -> UserName {
   db.names.get(user_id) else panic("every account has a name")
+}
+
+// Call this on any name that's about to be given. A form shows the reason at its field "name".
+pub fn check_name(name: Str) {
+  if names.fault(name) is some(fault) { fail calls.invalid(reason(fault), field: "name") }
+}
+
+table reason(fault: Fault) -> Str {
+  :no_letter         => "Enter a name that has a letter or a digit."
+  :control_character => "A name can't have a line break, another control character, or a character that overrides the direction of text."
 }
 
 export query my_name(user: User, db: State) -> UserName { own_name(db, user.id) }
@@ -41,6 +52,7 @@ export mutation change_name(
 
   former = own_name(db, tx.user_id)
   name = change.over(former)
+  check_name(name)
   former_names.keep(edit db.former_names, db.cases, tx.user_id, former)
   former_names.keep_seated(edit db.seated_names, db.cases, tx.user_id, former)
   db.names.put(tx.user_id, name)
@@ -64,6 +76,7 @@ export mutation join(
   safe to repeat
 
   if not anyone_may_join { fail calls.forbidden("You need an invitation to join.") }
+  check_name(name)
   account_mail.check_can_send()
   backend.sign_up_with_code(edit session, email, password, code, database, (draft, user) => {
     draft.state.names.insert(user.id, name)

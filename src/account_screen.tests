@@ -88,7 +88,7 @@ test "a name that's blank or too long is refused beside its field" {
     for name in ["", "   ", "b".repeat(101)] {
       enter_name(tab, name)
       expect tab.has_text(
-        css("form > div:has([autocomplete=name])"),
+        css("form > :has([autocomplete=name])"),
         "Enter a name of up to 100 characters.",
       )
       expect bo.send(Server.account.my_name()) == "Bo" and header_name(tab) == ["Bo"]

@@ -1,6 +1,7 @@
 // A clerk's work on a case before its voting opens.
 import calls { Edit, Seen }
 import server/backend { Tx, User }
+import ../share/names
 import ../share/setup { Setup, has_distinct_ids, min_judges }
 import ./access
 import ./case { Case }
@@ -93,7 +94,7 @@ fn check_panel(db: State, tx: Tx, setup: Setup) {
 
   for judge_id in setup.panel {
     if tx.members.get(judge_id)?.disabled == false { continue }
-    name = db.names.get(judge_id) else "One of the judges"
+    name = names.in_line(db.names.get(judge_id) else "One of the judges")
     fail calls.invalid("{name} can't sign in any more. Take them off the panel.", field: "panel")
   }
 }

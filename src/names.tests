@@ -65,7 +65,7 @@ fn check_says_why(tab: BrowserTab, field: Str, button: Str) {
   for (name, why) in refused[..6] {
     tab.type(field, name)
     tab.click(button)
-    expect tab.texts(css("form > div:has(.field-error)")) == ["{field} {why}"]
+    expect tab.texts(css("form > :has(.field-error)")) == ["{field} {why}"]
   }
 }
 

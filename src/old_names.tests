@@ -2,13 +2,14 @@
 import io
 import test_tabs { BrowserTab, css }
 import server/members
+import server/password_reset
 import server/private_rows { Private }
 import server/rules
 import server/saved_state
-import server/scenarios { kill, main_host, start }
+import server/scenarios { anonymous, checkpoint, kill, main_host, start }
 import server/store
 import ../share/vote { Round, Vote }
-import ./account { rename, signed_in }
+import ./account { mailed_code, rename, signed_in }
 import ./ballots { Sheet }
 import ./case { Ballot, Case, Cases, SeatKey, Stage }
 import ./court { Court, ferry_case, sheet, split }
@@ -18,6 +19,7 @@ import ./roles { Role }
 import ./state
 import ./cases
 import ./people
+import ./reset
 
 with scenarios, test_tabs
 
@@ -50,7 +52,8 @@ const old_database = saved_state.Database<OldState>.new()
 
 // Restarts the server on four cases, where Bo, Cy, Di and Ann now have these names. Di was called
 // "Bo" as the first vote ended in "disguised", which gave judgment, and in "divided", which didn't.
-// Cy changed her mind in the second vote of "twice". Nobody has voted in "open".
+// Cy changed her mind in the second vote of "twice". Nobody has voted in "open". Ed has only been
+// invited, under the same name as Cy.
 fn upgraded_court(names: [Str]) -> Court {
   kill()
   main_host().run_function(() => {
@@ -90,6 +93,8 @@ fn add_people(
     ids.push(id)
   }
 
+  ed = password_reset.invite(edit tx, "ed@example.com", members.allowed_by_app(), old_database)
+  db.names.insert(ed.id, names[1])
   members.set_role(edit tx, ids[3], Role.clerk.rank(), members.allowed_by_app(), old_database)
   ids
 }
@@ -167,6 +172,23 @@ test "a saved name that overrides the direction of text leaves its line alone, a
     expect here.judges[1].send(Server.account.my_name()) == "Cy"
     tab.visit("/cases/twice")
     expect tab.texts(css(".changes p"))[0] == line
+  })
+}
+
+test "someone who was invited under a name that's now refused can be sent a new link" {
+  (saved, typed) = each(("Cy\u{202e}", "Cy"), ("\u{200e}", "Ed"))
+  play(() => {
+    here = upgraded_court(["Bo", saved, "Di", "Ann"])
+    scenarios.wait(1m)
+    if typed == "Cy" {
+      expect here.clerk.send(Server.people.invite("Rex", "ed@example.com", :judge)) fails e
+        and e.message.starts_with("They've already been invited, as Cy. ")
+    }
+
+    since = checkpoint()
+    here.clerk.send(Server.people.invite(typed, "ed@example.com", :judge))
+    anonymous().send(Server.reset.set_password(mailed_code("ed", since), "a-password"))
+    expect signed_in("ed").send(Server.account.my_name()) == saved
   })
 }
 

@@ -143,6 +143,18 @@ pub fn hides_other_cases_from_mutations(
   prove if call is :cast(_, _, _) { look_alike(first_left, second_left, user.id) }
   prove if call is :take_back(_, _, _) { look_alike(first_left, second_left, user.id) }
   prove if call is :change_name(_) { identical(before, after) }
+  prove if call is :change_name(_) {
+    identical(first_left.names, second_left.names)
+      and identical(first_left.cases, first.cases)
+      and identical(second_left.cases, second.cases)
+  }
+
+  prove if call is :change_name(_) {
+    every id: Text {
+      if agree_on(first, second, id) { agree_on(first_left, second_left, id) }
+    }
+  }
+
   prove if call is :change_name(_) { look_alike(first_left, second_left, user.id) }
   prove identical(before, after) by { cases call }
   prove call is :create(_) or look_alike(first_left, second_left, user.id) by { cases call }

@@ -10,6 +10,7 @@ import unicode
 import server/backend { After, Staff, Tx }
 import server/members
 import server/password_reset
+import ../share/names
 import ./account
 import ./account { UserName }
 import ./account_mail
@@ -84,22 +85,24 @@ Invitation is backend.Change {
     claim if succeeds { @role is :judge or staff.role >= Role.admin.rank() }
 
     if @role is not :judge { roles.check_at_least(staff.role, :admin) }
+    account.check_name(@name)
     member = password_reset.invite(edit tx, @email, members.as_staff(staff), database)
     members.set_role(edit tx, member.id, @role.rank(), members.as_staff(staff), database)
 
     // Their name may be on a case. Refusing only when it is would tell this clerk of that case.
     given = db.names.get(member.id) else return db.names.insert(member.id, @name)
-    if as_shown(given) != as_shown(@name) {
+    can_be_matched = names.fault(as_shown(given)) is none
+    if can_be_matched and as_shown(given) != as_shown(@name) {
       fail calls.invalid(
-        "They've already been invited, as {as_shown(given)}. Use that name to send a new link.",
+        "They've already been invited, as {names.in_line(as_shown(given))}. Use that name to send a new link.",
         field: "name",
       )
     }
   }
 }
 
-// A page doesn't show a name's extra spaces, or how its accents were typed.
-fn as_shown(name: Str) -> Text { unicode.words(unicode.nfc(name)).join(" ") }
+// A page doesn't show a name's extra spaces or control characters, or how its accents were typed.
+fn as_shown(name: Str) -> Text { unicode.words(unicode.nfc(names.alone(name))).join(" ") }
 
 // Removes someone who hasn't accepted, which ends their link and frees their address. Their name
 // stays, since it may be on a panel.

@@ -53,7 +53,10 @@ view NameForm(name: account.UserName) {
       toasts.show("Your name has been changed.", kind: :success)
     }
   >
-    <Field label="Your name" autocomplete="name" value={edit @draft}/>
+    // A field that's tied to a draft isn't found by its name, so this gets the server's refusals.
+    <fieldset name="name">
+      <Field label="Your name" autocomplete="name" value={edit @draft}/>
+    </fieldset>
     <p class="muted">
       "A vote that has already ended keeps the name that you had then. If you sit on a case that's under way, its result will also give the name that you were seated under."
     </p>

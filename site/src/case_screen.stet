@@ -3,6 +3,7 @@ import icons { Icon }
 import locale
 import ../../share/counted_vote { CountedVote }
 import ../../share/judgment { Decision }
+import ../../share/names
 import ../../share/setup { Setup, quorum }
 import ../../src/case { Stage }
 import ../../src/cases { CaseFile, FirstVote }
@@ -24,7 +25,7 @@ view CaseScreen(id: Text) at "/cases/{id}" in Shell {
       <h1>{@file.setup.title}</h1>
       <p class="row byline">
         <StageLine file={@file}/>
-        <span>"Clerk: {@file.clerk}"</span>
+        <span>"Clerk: {names.in_line(@file.clerk)}"</span>
         if not @file.has_old_rules {
           <span>"Governing count: {words.count(@file.setup.governs)}"</span>
         }

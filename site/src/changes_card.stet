@@ -48,7 +48,7 @@ fn change_by(earlier: Opinion, second: CountedVote, seats: [Seat], setup: Setup)
 
 fn across_votes(first: Str, second: JudgeName) -> Text {
   if first == second.called or second.seated_as == first { return second.text() }
-  "{second.text()} ({first} in the first vote)"
+  "{second.text()} ({names.in_line(first)} in the first vote)"
 }
 
 fn amount_in(vote: Vote, setup: Setup) -> Text {

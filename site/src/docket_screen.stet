@@ -3,6 +3,7 @@ import icons { Icon }
 import locale
 import extra/data_table { FilterOption }
 import widgets/relative_time { RelativeTime }
+import ../../share/names
 import ../../src/account
 import ../../src/docket { Entry, Status }
 import ./layout { Shell }
@@ -105,6 +106,7 @@ view CaseTable(entries: List<Entry>) {
         "votes" => if entry.status is not :draft {
           <span class="votes">"{entry.voted} of {entry.sitting}"</span>
         }
+        "clerk" => "{names.alone(entry.clerk)}"
         "date" => <span class="date">
           "{date_meaning(entry.status)} {locale.date_time(entry.date)}"
         </span>

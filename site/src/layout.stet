@@ -5,6 +5,7 @@ import icons { Icon }
 import router
 import widgets/dialog
 import widgets/toasts
+import ../../share/names
 import ../../src/account
 import ./sign_in { SignInAgain }
 
@@ -51,8 +52,8 @@ pub view Shell(children: view()) in Layout {
       </nav>
       <div class="row">
         <a class="account" href="/account" aria-label="Your account">
-          <Avatar name={@name}/>
-          <span class="wide-only">{@name}</span>
+          <Avatar name={names.alone(@name)}/>
+          <span class="wide-only">{names.alone(@name)}</span>
         </a>
         <button class="ghost small" on.click={Server.sign_out("/")}>"Sign out"</button>
       </div>

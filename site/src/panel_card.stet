@@ -1,6 +1,7 @@
 // Who sits in one of a case's votes, and who has voted.
 import avatar { Avatar }
 import icons { Icon }
+import ../../share/names
 import ../../share/setup { quorum }
 import ../../share/vote { Round }
 import ../../src/case { Stage }
@@ -27,7 +28,7 @@ pub view PanelCard(round: Round, stage: Stage, seats: List<Seat>, locked_out: Li
     <ul class="seats">
       for seat in seats {
         <li>
-          <Avatar name={seat.name.called}/>
+          <Avatar name={names.alone(seat.name.called)}/>
           <span class="name">
             {seat.name.text()}
             if seat.is_mine { <span class="muted">" (you)"</span> }

@@ -3,6 +3,7 @@ import icons { Icon }
 import extra/data_table
 import widgets/menus { Menu, MenuItem }
 import widgets/toasts
+import ../../share/names
 import ../../src/account
 import ../../src/people { Person }
 import ../../src/roles { Role }
@@ -45,6 +46,7 @@ view PeopleTable(everyone: List<Person>) {
     <data_table.Table table={@table} label="People">
       view cell(person, field) {
         match field {
+          "name" => "{names.alone(person.name)}"
           "role" => <RoleBadges person={person}/>
           "actions" => if person.may_change { <PersonMenu person={person}/> }
           else => "{@table.cell_text(person, field)}"

@@ -1,6 +1,7 @@
 // A vote that has been counted.
 import avatar { Avatar }
 import ../../share/judgment { Decision }
+import ../../share/names
 import ../../share/setup { Setup }
 import ../../share/counted_vote { CountedVote, Opinion }
 import ../../share/vote { Round }
@@ -37,7 +38,7 @@ view Notes(opinions: List<Opinion>) {
     <h2>"In their own words"</h2>
     for opinion in opinions {
       <div class="note">
-        <Avatar name={opinion.judge.called}/>
+        <Avatar name={names.alone(opinion.judge.called)}/>
         <div><strong>{opinion.judge.text()}</strong><p class="prose">{opinion.note}</p></div>
       </div>
     }

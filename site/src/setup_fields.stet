@@ -5,6 +5,7 @@ import text_search
 import extra/sortable { Sortable }
 import widgets/combobox { MultiSelect, Option }
 import widgets/toasts
+import ../../share/names
 import ../../share/setup {
   Count, Currency, Needs, Panel, Question, Setup, max_judges, max_questions,
 }
@@ -160,7 +161,8 @@ view GovernsField(edit governs: Draft<Count>) {
 
 view PanelField(edit setup: Draft<Setup>, candidates: List<Candidate>) {
   var typed = ""
-  live options = candidates.map(person => Option { value: person.id, label: person.name })
+  live options =
+    candidates.map(person => Option { value: person.id, label: names.alone(person.name) })
   live chosen = (@setup.panel.value() else []).map(id => {
     @options.first_where(option => option.value == id)
       else Option { value: id, label: "Can't sign in" }
@@ -192,7 +194,9 @@ view PanelField(edit setup: Draft<Setup>, candidates: List<Candidate>) {
       on.change={seat(value)}
     >
       view row(option) {
-        <span>"{option.label} " <small class="muted">{email_of(option)}</small></span>
+        <span>
+          "{names.in_line(option.label)} " <small class="muted">{email_of(option)}</small>
+        </span>
       }
     </MultiSelect>
   </div>
