@@ -40,12 +40,19 @@ test "a judge who is watching sees the votes unsealed, and the clash flagged" {
     expect tab.texts(css(".head-count")) == ["1", "2"]
     expect tab.texts(css(".by-judge .holding")) == ["Bo", "Cy and Di"]
     expect tab.has_text(css(".decision"), "nothing is awarded yet")
-      and tab.texts(css(".award hgroup p")) == ["1 of 3 named an amount."]
+      and tab.texts(css(".award hgroup p")) == ["1 of 3 named an amount above zero."]
     expect tab.texts(css("tbody .mark"))
       == ["Yes", "Yes", "No", "Yes", "No", "Yes", "Allow", "Dismiss", "Dismiss"]
     expect tab.texts(css(".majority")) == ["Yes 2–1", "Yes 2–1"]
     expect tab.texts(css(".outcomes > span")) == ["Allowed by question", "Dismissed by judge"]
     expect tab.texts(css(".note strong")) == ["Cy"] and tab.is_visible("Fog excused it.")
+  })
+}
+
+test "a judge who names 0 isn't said to have named nothing" {
+  play(() => {
+    tab = result_of(:all_of, ["Bo", "Cy", "Di"], [sheet("yy", 0), sheet("yn"), sheet("ny")])
+    expect tab.texts(css(".award hgroup p")) == ["0 of 3 named an amount above zero."]
   })
 }
 
