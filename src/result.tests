@@ -56,6 +56,24 @@ test "a judge who names 0 isn't said to have named nothing" {
   })
 }
 
+test "wherever the amounts are counted, it's those above zero, and the sentence says so" {
+  set_time_limit(2m)
+  (amount, above_zero): (Amount?, Int) = each((none, 0), (0, 0), (0.01, 1))
+  is_allowed = each(false, true)
+  play(() => {
+    others = if is_allowed { [sheet("yy", 0), sheet("yy")] } else { [sheet("yn"), sheet("nn")] }
+    tab = result_of(:all_of, ["Bo", "Cy", "Di"], [sheet("yy", amount)] + others)
+    start = if is_allowed {
+      "An award needs more than half of the sitting judges, and "
+    } else {
+      ""
+    }
+
+    expect tab.texts(css(".award hgroup p"))
+      == ["{start}{above_zero} of 3 named an amount above zero."]
+  })
+}
+
 test "the award is the highest amount that a majority of all those sitting would meet" {
   play(() => {
     votes = [
