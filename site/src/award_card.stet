@@ -81,7 +81,7 @@ fn explanation(totals: Tally, bars: [Bar], has_old_rules: Bool) -> Text {
 }
 
 fn turnout(bars: [Bar]) -> Text {
-  "{bars.count(bar => bar.amount > 0)} of {bars.size} named an amount"
+  "{bars.count(bar => bar.amount > 0)} of {bars.size} named an amount above zero"
 }
 
 fn percent(amount: Amount, whole: Amount) -> Int {
