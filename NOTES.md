@@ -4,6 +4,9 @@
 - **Should a corrected name reach a vote that has already ended?** It doesn't, since such a vote never
   changes, whatever happens to an account. Otherwise two judges could swap names, and with them their
   places in a judgment. So a misspelling, or "Admin", stays on a case that finished with it.
+- **Should a name be set apart from the words round it, as by quotes?** It isn't, since the owner gave
+  the wording. So a judge who takes the name "Bo and Di" is given as "Bo and Di (seated as Di)", which
+  can read as two judges in a sentence, though the panel and "Every vote" show that it's one.
 
 ## Rules that always hold
 

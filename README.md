@@ -23,7 +23,8 @@ Then open http://127.0.0.1:8081 and sign in. It needs Node 22.15 or later, and p
 - **Closing.** No vote closes before its closing time unless every sitting judge has voted, and that time never moves earlier. Once they all have, its clerk can close it from a screen that's up to date.
 - **The quorum.** A vote that closes is counted if two or more judges are sitting, and otherwise ends with no quorum. A judge who stepped aside from the first vote doesn't sit in the second. A sitting judge can step aside at any time during the voting, but the one who would break the quorum is refused unless their screen says that it has warned them.
 - **Lockouts.** Disabling an account or withdrawing an invitation marks that person on just the votes that are open and in which they're sitting. Opening a second vote marks just the sitting judges who are still locked out in one of those two ways. A mark is never removed, or added to a vote that has ended. A case's screen is sent each vote with just its own marks. An admin who locks someone out learns nothing of their cases from the reply.
-- **Names.** Only a clerk can give someone else their name, and from then on only its owner can change it, not even an admin. A new name that's within the limits, from a screen that's up to date, is saved just as it was given. That touches no case, seat or ballot, and nobody else's name, so it moves no ballot and unseals none. The judges' names on an ended vote never change, and nor does a clerk's on a case once no vote can follow. For a draft or an open vote, the screen is sent the names that people have now.
+- **Names.** Only a clerk can give someone else their name, and from then on only its owner can change it, not even an admin. No name is saved unless it passes the check for a letter or a digit and for control characters. Which characters that check accepts is only tested. A new name that passes and is within the length, from a screen that's up to date, is saved just as it was given. That touches no case, seat or ballot, and nobody else's name, so it moves no ballot and unseals none. The judges' names on an ended vote never change, and nor does a clerk's on a case once no vote can follow. For a draft or an open vote, the screen is sent just the names that people have now.
+- **Seated names.** Once a case has opened, no change alters the name that a judge counts as seated under, in either vote. A vote that has ended is sent that name with each seat, ballot and dissent, exactly when it differs from the name that the vote ended with. That a judge starts out seated under the name that they had as the case opened is only tested.
 - **Roles.** Only an admin can change someone's role on the People screen, disable or enable an account, withdraw an invitation, or invite someone as a clerk or an admin. A judge ranks below a clerk, and a clerk below an admin.
 
 ### Where the proofs stop
@@ -31,6 +32,7 @@ Then open http://127.0.0.1:8081 and sign in. It needs Node 22.15 or later, and p
 - They trust Stet's store and its accounts. Those say who is calling, start a newcomer as a judge, and stop a clerk from demoting someone by inviting them again.
 - The rules about how votes, cases, lockouts and names may change cover every route and job, including any that's added later. They don't go back over rows that an earlier release saved, so a case that it closed with one judge sitting keeps its result.
 - A judgment isn't saved, but worked out from the ballots each time. So a release that changed how they're counted would change past judgments too.
+- The proof about seated names takes it that no ended vote's name has been saved for a vote that's yet to end. Another proved rule stops any change from saving one.
 - Lockouts are proved of the two calls that lock someone out today. A new way to do that has to call `lockouts.note` too. A judge whose invitation has expired can't sign in either, and isn't marked. That a first vote can't open with a disabled judge is only tested.
 - The proofs about what a reply gives away cover just the calls that are listed in src/secrecy.stet, src/outsiders.stet and src/every_call.stet. Those are all the calls that use cases or votes today, and not the rest of those for accounts. A new export could show a sealed vote with every proof still passing, and only the tests would notice.
 - Who has voted isn't sealed. Nor is the fact that something on the server has changed, which tells open screens to refresh.
@@ -43,7 +45,9 @@ Nobody has two seats or sits on a case that they clerk, and the limits on names,
 - Every figure, name, sentence and bar as the page draws it, and the docket's dates and reminders. That covers who is awaited, the warnings about a quorum, and a lockout beside a name. It also covers the judgment's sentences, who changed what between two votes, and that no other figure is called an award.
 - That a second vote begins with no ballots, on a blank form.
 - That a vote ends with the names that its people had at that moment. That a new name reaches the header, the list of people and screens that are already open, and leaves its owner signed in, with the same address and role.
-- That what the last release saved still opens, with its cases under the old rules and their ballots in the first vote.
+- That each part of a result says "(seated as …)", and that the list of changes gives no earlier name twice.
+- Which names are refused, and that each form says why beside its field. That no screen lets a saved name steer the text round it, whether it has control characters or runs from right to left. A name that's a tall stack of accents isn't refused, and some fonts may draw that over the next line.
+- That what earlier releases saved still opens. A case from before there were judgments has the old rules, and its ballots are in the first vote. A vote that ended before there were seated names reads as it did, and a name that would now be refused still signs in.
 - That a printout fits its sheet. That the table of every vote fits nine judges in a window 1280 wide, and says so whenever there's more than fits. It measures itself, so the tests that show it need Chromium.
 - That a start marks the judges whom an earlier release left locked out of a case that's still open.
 - That a judge's form seals just what it shows, and asks before an unsealed vote is left. That a clerk's unsaved case comes back.
@@ -57,8 +61,8 @@ Nobody has two seats or sits on a case that they clerk, and the limits on names,
 Votes are sealed from the app's users, and not from whoever can read the server's disk, where they aren't encrypted. The Guide tells judges so. Any admin can demote or disable another.
 
 ## The code
-- share/ has the count and the judgment, which the page runs too. Start at share/tally.stet, and then share/judgment.stet.
-- src/ is the server. state.stet has the data and its rules, and access.stet says who may see and do what. voting.stet opens a second vote and ends either, counting.stet unseals one, lockouts.stet marks one, and former_names.stet keeps the names on one that has ended. record.stet says what the saved rows mean, for claims to compare with. secrecy.stet, outsiders.stet, acceptance.stet and every_call.stet are only proofs. The .tests files there include the page's tests.
+- share/ has the count and the judgment, which the page runs too. Start at share/tally.stet, and then share/judgment.stet. share/names.stet says which names may be given, and how one is drawn.
+- src/ is the server. state.stet has the data and its rules, and access.stet says who may see and do what. voting.stet opens a second vote and ends either, counting.stet unseals one, lockouts.stet marks one, and former_names.stet keeps the names that one was seated and ended with. record.stet says what the saved rows mean, for claims to compare with. secrecy.stet, outsiders.stet, acceptance.stet and every_call.stet are only proofs. The .tests files there include the page's tests.
 - site/ is the page, which starts in site/src/app.stet.
 
 The page uses Stet's look, data table, sortable list, multi-select, dialogs, menus, tabs, toasts and icons. The award's bars are drawn by hand, since there's no part for charts. Tooltips were left out, since nothing that a judge needs should be hidden behind a hover. After changing a saved type, run `stet accept`.
@@ -66,7 +70,7 @@ The page uses Stet's look, data table, sortable list, multi-select, dialogs, men
 ## Putting it online
 Stet's pages are experimental, and `stet doc KNOWN.pages` lists their known bugs.
 
-For a hosting service, run `stet release --verify --target x86_64-linux-gnu` and then `stet deploy docker`, which adds a Dockerfile and out/backup. Ship everything in out/, and give it these settings. `stet doc DEPLOY BACKUPS` has the rest. If you're upgrading from a release in which names couldn't be changed, back up first, since that release may not start on the data afterward.
+For a hosting service, run `stet release --verify --target x86_64-linux-gnu` and then `stet deploy docker`, which adds a Dockerfile and out/backup. Ship everything in out/, and give it these settings. `stet doc DEPLOY BACKUPS` has the rest. If you're upgrading from a release that had no seated names, back up first, since that release may not start on the data afterward.
 - HOST=0.0.0.0 serves other machines, and PORT is 8080 by default. HOSTS lists the names that people call it by, separated by commas, such as notes.example.com or a router's nas.lan or nas.fritz.box. The server refuses any other, apart from an address or a local name such as localhost.
 - STET_BEHIND_PROXY=https says that a proxy in front of it handles TLS. With no proxy, as on a local network, set it to `none`. Passwords and cookies then travel unencrypted.
 - DATA is the folder that it saves in, which has to be on a disk that lasts. After the first start, set DATA_THERE=1, so that it won't start empty if that disk is missing. Back it up with `out/backup --from FOLDER --to NEW_FOLDER`, and never with cp.

@@ -1,5 +1,7 @@
 # Reviews
 
+Bugs 1 to 4 below have since been fixed, and so has the dissent under a colleague's name. The other points for the owner stand.
+
 ## 2027-01-09, at 89c9642
 Three bugs, all in how the page takes or shows something. None was found in the count, the award, the seal or who may do what.
 

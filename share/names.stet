@@ -51,11 +51,11 @@ fn may_run_leftward(c: Char) -> Bool {
     | '\u{10800}'..='\u{10fff}' | '\u{1e800}'..='\u{1efff}'
 }
 
-// A judge, as one of a case's votes names them. It isn't a text, so that no screen can give one of
-// these names without the other. `seated_as` is the name that they had when the case's first vote
-// opened, and is only there if this vote ended with another.
+// A judge, as one of a case's votes names them. `seated_as` is the name that they had when the
+// case's first vote opened, and is only there if this vote ended with another.
 pub data JudgeName { called: Text, seated_as: Text? = none }
 
+// What a screen says wherever it names them.
 pub fn JudgeName.text(self) -> Text {
   seated = @seated_as else return in_line(@called)
   "{in_line(@called)} (seated as {in_line(seated)})"

@@ -91,6 +91,8 @@ Invitation is backend.Change {
 
     // Their name may be on a case. Refusing only when it is would tell this clerk of that case.
     given = db.names.get(member.id) else return db.names.insert(member.id, @name)
+
+    // An older name with no letter or digit can't be given again, so any other will do.
     can_be_matched = names.fault(as_shown(given)) is none
     if can_be_matched and as_shown(given) != as_shown(@name) {
       fail calls.invalid(
