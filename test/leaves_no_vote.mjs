@@ -14,6 +14,9 @@ const folder = fs.mkdtempSync(path.resolve("leaves-no-vote-"));
 const children = [];
 
 process.on("exit", () => children.forEach(child => child.kill()));
+setTimeout(() => {
+  throw new Error("it hasn't finished in five minutes, so Chromium may not have started");
+}, 300_000);
 
 async function until(what, find) {
   for (let tries = 0; tries < 600; tries++) {
