@@ -2,7 +2,7 @@
 
 An appeals panel votes privately on each question in a case. At closing, the app counts the votes twice, question by question and judge by judge, and flags any clash between the two. If both counts allow the appeal, or both dismiss it, that's the judgment. If not, the clerk opens a second vote, which is decided by the count that they chose beforehand. The judgment gives the outcome, its reasons, the judges against it and any award. A clerk can't close early on a judge who has yet to vote, a vote needs a quorum of two, and it shows any judge who was locked out of it. A case that opened before there were judgments keeps its old rules. Anyone can correct their own name on "Your account", though a vote that has ended keeps the names that it had. If a judge's name changed after the case opened, it gives both, as in "Bo (seated as Di)". NOTES.md has the rules.
 
-**The limit is a name that's taken before the case opens.** Names may be shared, so if Di is already called "Bo" then, she's seated as "Bo", and the result can't tell the two apart. The clerk should check the panel's names before opening the voting.
+**The limit is a name that's taken before the case opens.** Names may be shared, so if Di is already called "Bo" then, she's seated as "Bo", and the result can't tell the two apart. The clerk should check the panel's names before opening the voting. A name gets no quotes either, so "Bo and Di (seated as Di)" can read as two judges in a sentence.
 
     ADMIN_EMAIL=you@example.com ADMIN_PASSWORD=a-long-password stet run --watch
 
