@@ -7,6 +7,7 @@ import ./court { casting, court, sheet }
 import ./main { play }
 import ./ballots
 import ./cases
+import ./voting
 
 with scenarios, test_tabs
 
@@ -125,5 +126,33 @@ test "a clerk deletes a draft and withdraws an open case, and a judge has neithe
     tab.click("Withdraw case")
     tab.click("Withdraw")
     expect becomes_true(5s, () => judge.has_text(css("main"), "The clerk withdrew this case."))
+  })
+}
+
+test "each stage has its own date on the docket, and its own buttons at the head of the case" {
+  set_time_limit(2m)
+  play(() => {
+    here = court()
+    (draft, open, withdrawn) = (here.draft(), here.open(), here.open())
+    (divided, ended, second) = (here.divided(), here.divided(), here.divided())
+    here.clerk.send(Server.voting.withdraw(withdrawn))
+    for id in [ended, second] { here.open_second(id) }
+    here.clerk.send(Server.voting.withdraw(ended, round: 2))
+    stages: List<(Text, Text, List<Text>)> = [
+      (draft, "Set out", []),
+      (open, "Closes", []),
+      (withdrawn, "Withdrawn", ["Set out again"]),
+      (divided, "Closed", ["Set out again", "Print"]),
+      (ended, "Ended", ["Set out again", "Print"]),
+      (second, "Closes", []),
+    ]
+
+    tab = here.clerk.open_tab("/")
+    for (id, date, buttons) in stages {
+      tab.visit("/")
+      expect tab.texts(css("tr:has([href='/cases/{id}']) .date"))[0].starts_with("{date} Mar ")
+      tab.visit("/cases/{id}")
+      expect tab.texts(css("main > header :is(a, button)")) == buttons
+    }
   })
 }

@@ -88,6 +88,9 @@ pub fn Court.vote(self, id: Str, votes: [Sheet], round: Round = 1) {
   for at, vote in votes { _ = @judges[at].send(casting(id, vote, round)) }
 }
 
+// If the appeal needs both questions, both counts allow it, Di dissents and the award is 500.
+pub fn usual_votes() -> List<Sheet> { [sheet("yy", 900), sheet("yy", 500), sheet("yn")] }
+
 // If the appeal needs both questions, each of them carries, and most judges would dismiss it.
 pub fn split() -> List<Sheet> { [sheet("yy", 900), sheet("yn"), sheet("ny")] }
 

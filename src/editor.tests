@@ -230,6 +230,27 @@ fn any_form(here: Court) -> BrowserTab {
   here.clerk.open_tab(each("/new", "/cases/{here.draft()}/edit", "/cases/{ended}/copy"))
 }
 
+test "each of the three forms has its own heading, examples and way out" {
+  play(() => {
+    here = court()
+    (draft, ended) = (here.draft(), here.divided())
+    forms: List<(Text, Text, Bool, Text)> = [
+      ("/new", "Set out a case", true, "/"),
+      ("/cases/{ended}/copy", "Set out a case", false, "/"),
+      ("/cases/{draft}/edit", "Edit the draft", false, "/cases/{draft}"),
+    ]
+
+    for (address, heading, has_examples, way_out) in forms {
+      tab = here.clerk.open_tab(address)
+      expect tab.texts(css("h1")) == [heading] and tab.title() == heading
+      expect tab.is_visible("Start from an example:") == has_examples
+      expect tab.is_visible("Quill v. Borough of Ashby") == has_examples
+      tab.click("Cancel")
+      expect tab.address() == way_out
+    }
+  })
+}
+
 test "however a clerk leaves a case half written, all of it is there to save when they return" {
   set_time_limit(2m)
   play(() => {

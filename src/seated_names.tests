@@ -2,11 +2,12 @@
 import test_tabs { BrowserTab, css }
 import server/scenarios { becomes_true, kill, start }
 import ../share/names { JudgeName }
-import ./account { rename }
-import ./court { Court, court, sheet, split }
+import ./account { rename, signed_in }
+import ./court { Court, court, sheet, split, usual_votes }
 import ./judgment { decision_on }
 import ./main { play }
 import ./ballots
+import ./people
 import ./voting
 
 with scenarios, test_tabs
@@ -81,6 +82,54 @@ test "a name that's taken between the votes is given with the first, once the se
     second: List<Text> = ["Bo", "Cy", "Di Roy (seated as Di)"]
     expect names_in(tab, ".first-vote") == (first, first)
     expect names_in(tab, ".second-vote") == (second, second)
+  })
+}
+
+test "each case seats a judge under the name that she had as it opened" {
+  play(() => {
+    here = court()
+    earlier = here.open()
+    rename(here.judges[2], "Di Roy")
+    later = here.open()
+    rename(here.judges[2], "Di Lund")
+    for (id, seated) in [(earlier, "Di"), (later, "Di Roy")] {
+      here.vote(id, usual_votes())
+      here.close(id)
+      expect decision_on(here.clerk.open_tab("/cases/{id}"))[4..]
+        == ["Di Lund (seated as {seated}) would have dismissed the appeal.", "The award is $500."]
+    }
+  })
+}
+
+test "a lockout comes after both of a judge's names, and isn't in the judgment" {
+  play(() => {
+    here = court()
+    id = here.open()
+    here.vote(id, usual_votes())
+    rename(here.judges[2], "Di Roy")
+    signed_in("admin").send(Server.people.set_disabled(here.judge_ids[2], true))
+    here.close(id)
+    tab = here.clerk.open_tab("/cases/{id}")
+    expect tab.texts(css(".by-judge .holding"))
+      == ["Bo and Cy", "Di Roy (seated as Di) (locked out during the voting)"]
+    expect decision_on(tab)[4] == "Di Roy (seated as Di) would have dismissed the appeal."
+  })
+}
+
+test "a judge who steps aside and then changes her name is on the panel under both" {
+  play(() => {
+    here = court()
+    id = here.open()
+    here.judges[2].send(Server.ballots.step_aside(id))
+    rename(here.judges[2], "Di Roy")
+    here.vote(id, usual_votes()[..2])
+    here.close(id)
+    tab = here.clerk.open_tab("/cases/{id}")
+    expect tab.texts(css(".seats :is(.name, .standing)"))
+      == ["Bo", "Cy", "Di Roy (seated as Di)", "Stepped aside"]
+    expect tab.is_visible("2 sitting, so a majority is 2.")
+    expect decision_on(tab)[4..]
+      == ["No judge would have dismissed the appeal.", "The award is $500."]
   })
 }
 

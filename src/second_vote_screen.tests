@@ -1,14 +1,15 @@
 // A second vote, through the page. Each figure here was worked out by hand.
 import test_tabs { BrowserTab, css }
 import server/scenarios { becomes_true, wait }
-import ../share/setup { Count, Needs }
+import ../share/setup { Count, Needs, Setup }
 import ../share/vote { Round }
 import ./account { rename, signed_in }
 import ./ballots { Sheet }
-import ./court { Court, casting, court, sheet, split }
+import ./court { Court, casting, court, ferry_case, sheet, split }
 import ./judgment { decision_on, yes_reasons }
 import ./main { play }
-import ./people
+import ./drafts
+import ./people { id_of }
 
 with scenarios, test_tabs
 
@@ -264,6 +265,30 @@ test "each kind of change between the votes is put down to the judge who made it
   })
 }
 
+test "a change of amount is in the case's currency, and a 0 reads as nothing" {
+  play(() => {
+    here = court()
+    id = here.clerk.send(Server.drafts.create(Setup {
+      ..ferry_case(here.judge_ids),
+      currency: :eur,
+    }))
+
+    here.open_draft(id)
+    here.vote(id, [sheet("yy", 0), sheet("yn"), sheet("ny")])
+    here.close(id)
+    here.open_second(id)
+    here.vote(id, [sheet("yy", 1_250.50), sheet("yy", 2_000), sheet("ny")], 2)
+    here.close(id)
+    tab = here.clerk.open_tab("/cases/{id}")
+    expect decision_on(tab).last() == "The award is €1,250.50."
+    expect tab.texts(css(".changes p")) == [
+      "Bo changed the amount from nothing to €1,250.50.",
+      "Cy changed question 2 from No to Yes and the amount from nothing to €2,000.",
+      "Nobody else changed an answer or an amount.",
+    ]
+  })
+}
+
 test "a judge whose name changed between the votes is listed under both, and the first result stays" {
   play(() => {
     here = court()
@@ -321,5 +346,24 @@ test "what a judge began in the first vote doesn't carry into the second" {
     if bo.is_visible("Step aside for good") { bo.click("Step aside for good") }
     expect here.file(id).seats[0].standing is :awaited
     expect bo.count(css("input:checked")) == 0 and bo.value("Your reasons") == ""
+  })
+}
+
+test "a clerk who is made a judge can read and print her case, and can't go on until she's a clerk" {
+  play(() => {
+    (here, admin) = (court(), signed_in("admin"))
+    (id, ann_id) = (here.divided(), id_of(admin, "Ann"))
+    admin.send(Server.people.set_role(ann_id, :judge))
+    tab = here.clerk.open_tab("/cases/{id}")
+    expect decision_on(tab)[0] == "Needs a second vote" and tab.is_visible("The two counts clash")
+    expect tab.is_visible("Print")
+    expect not tab.is_visible("Open a second vote") and not tab.is_visible("Set out again")
+    expect here.open_second(id) fails e and e.message == "Only this case's clerk can do that."
+
+    admin.send(Server.people.set_role(ann_id, :clerk))
+    tab.reload()
+    expect tab.is_visible("Set out again")
+    tab.click("Open a second vote")
+    expect tab.is_visible("Second vote open")
   })
 }
