@@ -62,7 +62,7 @@ Votes are sealed from the app's users, and not from whoever can read the server'
 
 ## The code
 - share/ has the count and the judgment, which the page runs too. Start at share/tally.stet, and then share/judgment.stet. share/names.stet says which names may be given, and how one is drawn.
-- src/ is the server. state.stet has the data and its rules, and access.stet says who may see and do what. voting.stet opens a second vote and ends either, counting.stet unseals one, lockouts.stet marks one, and former_names.stet keeps the names that one was seated and ended with. record.stet says what the saved rows mean, for claims to compare with. secrecy.stet, outsiders.stet, acceptance.stet and every_call.stet are only proofs. The .tests files there include the page's tests.
+- src/ is the server. state.stet has the data and its rules, and access.stet says who may see and do what. voting.stet opens a second vote and ends either, counting.stet unseals one, lockouts.stet marks one, and kept_names.stet keeps the names that one was seated and ended with. record.stet says what the saved rows mean, for claims to compare with. secrecy.stet, outsiders.stet, acceptance.stet and every_call.stet are only proofs. The .tests files there include the page's tests.
 - site/ is the page, which starts in site/src/app.stet.
 
 The page uses Stet's look, data table, sortable list, multi-select, dialogs, menus, tabs, toasts and icons. The award's bars are drawn by hand, since there's no part for charts. Tooltips were left out, since nothing that a judge needs should be hidden behind a hover. After changing a saved type, run `stet accept`.

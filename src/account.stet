@@ -5,7 +5,7 @@ import ../share/joining { anyone_may_join }
 import ../share/names { Fault }
 import ./access
 import ./account_mail
-import ./former_names
+import ./kept_names
 import ./roles { Role }
 import ./state { database, State }
 
@@ -53,8 +53,8 @@ export mutation change_name(
   former = own_name(db, tx.user_id)
   name = change.over(former)
   check_name(name)
-  former_names.keep(edit db.former_names, db.cases, tx.user_id, former)
-  former_names.keep_seated(edit db.seated_names, db.cases, tx.user_id, former)
+  kept_names.keep(:former, edit db.former_names, db.cases, tx.user_id, former)
+  kept_names.keep(:seated, edit db.seated_names, db.cases, tx.user_id, former)
   db.names.put(tx.user_id, name)
   name
 }

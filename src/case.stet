@@ -38,14 +38,12 @@ pub fn Case.has_ended(self, round: Round) -> Bool {
   if round == @round() { @stage is :closed(_) | :withdrawn(_) | :no_quorum(_) } else { round == 1 }
 }
 
-// Whether this judge has been seated, and this vote hasn't ended. A second vote may never be held.
-pub fn Case.has_yet_to_name(self, round: Round, judge_id: Str) -> Bool {
-  @stage is not :draft and @setup.panel.has(judge_id) and not @has_ended(round)
+// A judge on a draft's panel isn't seated until it opens.
+pub fn Case.has_seated(self, judge_id: Str) -> Bool {
+  @stage is not :draft and @setup.panel.has(judge_id)
 }
 
-pub fn Case.is_shown_to(self, user_id: Str) -> Bool {
-  @clerk_id == user_id or (@stage is not :draft and @setup.panel.has(user_id))
-}
+pub fn Case.is_shown_to(self, user_id: Str) -> Bool { @clerk_id == user_id or @has_seated(user_id) }
 
 // The job that closes a case may run late, so this goes by the clock as well as by the stage.
 pub fn Case.takes_votes(self, now: Moment) -> Bool {

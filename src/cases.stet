@@ -9,7 +9,7 @@ import ./access
 import ./ballots { Sheet }
 import ./case { Case, Stage }
 import ./counting
-import ./former_names
+import ./kept_names
 import ./lockouts
 import ./record
 import ./state { State }
@@ -118,7 +118,7 @@ export query file(user: User, db: State, id: Text) -> CaseFile {
     has_old_rules: saved.stage is not :draft and not saved.gives_judgment,
     round,
     stage: saved.stage,
-    clerk: former_names.of_clerk(db, id, saved, decision == :needs_second_vote),
+    clerk: kept_names.of_clerk(db, id, saved, decision == :needs_second_vote),
     seats: panel,
     locked_out: lockouts.on_vote(db, id, round, saved),
     may_run: access.may_run(user, saved),
@@ -149,7 +149,7 @@ spec fn is_faithful(seat: Seat, db: State, id: Str, round: Round) -> Bool {
 pub fn seats(db: State, user: User, id: Str, round: Round, saved: Case) -> List<Seat> {
   saved.setup.panel.map(judge_id => Seat {
     id: judge_id,
-    name: former_names.of_judge(db, id, round, saved, judge_id),
+    name: kept_names.of_judge(db, id, round, saved, judge_id),
     standing: standing(db, id, round, judge_id),
     is_mine: judge_id == user.id,
   })

@@ -6,7 +6,7 @@ import ../share/tally { Outcome, tally }
 import ../share/vote { Round }
 import ./access
 import ./case { Case }
-import ./former_names
+import ./kept_names
 import ./record
 import ./state { State }
 
@@ -82,7 +82,7 @@ fn opinion(db: State, user: User, id: Str, round: Round, saved: Case, judge_id: 
   ballot = access.ballot(db, user, id, round, judge_id)
   Opinion {
     id: judge_id,
-    judge: former_names.of_judge(db, id, round, saved, judge_id),
+    judge: kept_names.of_judge(db, id, round, saved, judge_id),
     vote: ballot?.vote,
     note: ballot?.note else "",
   }
@@ -98,8 +98,8 @@ pub proof fn counts_alike(
 ) {
   require every judge_id: Text {
     first.is_aside(id, round, judge_id) == second.is_aside(id, round, judge_id)
-      and former_names.of_judge(first, id, round, saved, judge_id)
-        == former_names.of_judge(second, id, round, saved, judge_id)
+      and kept_names.of_judge(first, id, round, saved, judge_id)
+        == kept_names.of_judge(second, id, round, saved, judge_id)
       and identical(
         access.ballot(first, user, id, round, judge_id),
         access.ballot(second, user, id, round, judge_id),

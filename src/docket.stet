@@ -7,7 +7,7 @@ import ./access
 import ./case { Case }
 import ./cases
 import ./counting
-import ./former_names
+import ./kept_names
 import ./record
 import ./state { State }
 
@@ -101,7 +101,7 @@ pub fn entry(db: State, user: User, id: Str, saved: Case) -> Entry {
   Entry {
     id,
     title: saved.setup.title,
-    clerk: former_names.of_clerk(db, id, saved, shown is :needs_second_vote),
+    clerk: kept_names.of_clerk(db, id, saved, shown is :needs_second_vote),
     status: shown,
     voted: seats.count(seat => seat.standing is :voted),
     sitting: seats.count(seat => seat.standing is not :aside),

@@ -12,6 +12,7 @@ import ../share/setup { has_distinct_ids, quorum }
 import ../share/tally { tally }
 import ../share/vote { Round, Vote }
 import ./case { Ballot, Case, Cases, SeatKey }
+import ./kept_names { Kind }
 import ./record
 import ./roles { Role }
 

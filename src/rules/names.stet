@@ -33,59 +33,64 @@ fn guard_names(before: State, after: State, edit tx: saved_state.Tx) {
 fn guard_kept_names(before: State, after: State, edit tx: saved_state.Tx) {
   leaves_former_name = tx.keeps_rule(
     "a new name leaves the old one on each vote that has ended",
-    after.names.all_changes(before.names, (member_id, old_name, _) => {
-      old_name is none
-        or after.cases
-          .all_with_key(it => it.person, member_id)
-          .keys()
-          .all(
-            id => not after.lacks_former_name(id, 1, member_id)
-              and not after.lacks_former_name(id, 2, member_id)
-          )
-    }),
+    leaves_old_names(before, after, :former),
   )
   proved require leaves_former_name
 
   is_as_it_ended = tx.keeps_rule(
     "a former name is the one that a vote ended with, for good",
-    after.former_names.all_changes(before.former_names, ((id, round, person_id), _, name) => {
-      before.lacks_former_name(id, round, person_id) and name == before.names.get(person_id)
-    }),
+    only_adds_old_names(before, after, :former),
   )
   proved require is_as_it_ended
 
   leaves_seated_name = tx.keeps_rule(
     "a new name leaves the seated one on each vote to come",
-    after.names.all_changes(before.names, (member_id, old_name, _) => {
-      old_name is none
-        or after.cases
-          .all_with_key(it => it.person, member_id)
-          .keys()
-          .all(
-            id => not after.lacks_seated_name(id, 1, member_id)
-              and not after.lacks_seated_name(id, 2, member_id)
-          )
-    }),
+    leaves_old_names(before, after, :seated),
   )
   proved require leaves_seated_name
 
   is_as_seated = tx.keeps_rule(
     "a seated name is the one that a case opened with, for good",
-    after.seated_names.all_changes(before.seated_names, ((id, round, judge_id), _, name) => {
-      before.lacks_seated_name(id, round, judge_id) and name == before.names.get(judge_id)
-    }),
+    only_adds_old_names(before, after, :seated),
   )
   proved require is_as_seated
 }
 
-// Whether this vote has ended, and would still show any new name that this person took.
-fn State.lacks_former_name(self, id: Str, round: Round, person_id: Str) -> Bool {
-  not @former_names.has((id, round, person_id)) and @cases.get(id)?.has_ended(round) == true
+// Whether everyone who changed their name has left one of this kind wherever it's needed.
+fn leaves_old_names(before: State, after: State, kind: Kind) -> Bool {
+  after.names.all_changes(before.names, (member_id, old_name, _) => {
+    old_name is none
+      or after.cases
+        .all_with_key(it => it.person, member_id)
+        .keys()
+        .all(
+          id => not after.lacks_name(kind, id, 1, member_id)
+            and not after.lacks_name(kind, id, 2, member_id)
+        )
+  })
 }
 
-// Whether this vote has yet to end, and would take any new name for the one that this judge was
-// seated under.
-fn State.lacks_seated_name(self, id: Str, round: Round, judge_id: Str) -> Bool {
-  not @seated_names.has((id, round, judge_id))
-    and @cases.get(id)?.has_yet_to_name(round, judge_id) == true
+// Whether each name of this kind that changed was lacking, and is the one that its person had.
+fn only_adds_old_names(before: State, after: State, kind: Kind) -> Bool {
+  after.kept(kind).all_changes(before.kept(kind), ((id, round, person_id), _, name) => {
+    before.lacks_name(kind, id, round, person_id) and name == before.names.get(person_id)
+  })
+}
+
+// Whether this vote would take any new name of this person's for the one that it ended with, or
+// that they were seated under. This checks kept_names.keep, so don't merge them.
+fn State.lacks_name(self, kind: Kind, id: Str, round: Round, person_id: Str) -> Bool {
+  if @kept(kind).has((id, round, person_id)) { return false }
+  case = @cases.get(id) else return false
+  match kind {
+    :former => case.has_ended(round)
+    :seated => case.has_seated(person_id) and not case.has_ended(round)
+  }
+}
+
+fn State.kept(self, kind: Kind) -> read store.Table<SeatKey, UserName> {
+  match kind {
+    :former => @former_names
+    :seated => @seated_names
+  }
 }
