@@ -1,5 +1,5 @@
 // The amount that a panel awards.
-import ./vote { Amount }
+import ./findings { Amount }
 
 // Takes the amount that each sitting judge finds owed.
 pub fn award(amounts: [Amount]) -> Amount {

@@ -1,10 +1,10 @@
 // A vote that has closed, as its clerk and its panel are shown it.
+import ./findings { Findings }
 import ./names { JudgeName }
 import ./tally { Tally }
-import ./vote { Vote }
 
-// `vote` is none for a judge who didn't cast one.
-pub data Opinion { key id: Text, judge: JudgeName, vote: Vote?, note: Text = "" }
+// `findings` is none for a judge who cast no ballot.
+pub data Opinion { key id: Text, judge: JudgeName, findings: Findings?, note: Text = "" }
 
 // There's an opinion for each sitting judge.
 pub data CountedVote { opinions: List<Opinion>, tally: Tally }

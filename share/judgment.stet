@@ -1,9 +1,10 @@
 // What a counted vote decides. The page runs this too, to explain the rules.
 import ./counted_vote { CountedVote }
+import ./findings { Amount, Answer }
 import ./names { JudgeName }
 import ./setup { Count, Setup }
 import ./tally { Outcome, Tally, conclusion }
-import ./vote { Amount, Answer, Round }
+import ./vote { Round }
 
 // `governed_by` is none if the two counts agreed. `reasons` has questions' positions, and
 // `dissenters` has the names of the judges whose own conclusion was the opposite.
@@ -70,7 +71,7 @@ pub spec fn Judgment.follows(self, setup: Setup, counted: CountedVote) -> Bool {
     })
     and @dissenters
       == counted.opinions
-        .filter(it => conclusion(setup.needs, it.vote) == opposite)
+        .filter(it => conclusion(setup.needs, it.findings) == opposite)
         .map(it => it.judge)
     and @award == (if @is_allowed { totals.award } else { 0 })
 }
@@ -89,7 +90,7 @@ fn by_governing_count(setup: Setup, counted: CountedVote) -> Judgment? {
     if division.majority == its_way { reasons.push(at) }
   }
 
-  against = counted.opinions.filter(it => conclusion(setup.needs, it.vote) == opposite)
+  against = counted.opinions.filter(it => conclusion(setup.needs, it.findings) == opposite)
   Judgment {
     is_allowed: its_way is :yes,
     governed_by: if totals.by_judge != totals.by_question { setup.governs } else { none },

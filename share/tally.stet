@@ -1,7 +1,7 @@
 // The two counts. The server runs them at closing, and the page runs them to explain the rules.
 import ./award { award }
+import ./findings { Amount, Answer, Findings, allows, may_name_amount }
 import ./setup { Count, Needs, Setup }
-import ./vote { Amount, Answer, Vote, allows, may_name_amount }
 
 pub type Outcome = allowed | dismissed | undecided
 
@@ -24,7 +24,7 @@ pub data Tally {
 pub fn tally(
   needs: Needs,
   question_count: Size,
-  bench: [Vote?],
+  bench: [Findings?],
   governs: Count = :by_judge,
 ) -> Tally {
   claim result.sitting == bench.size and result.questions.size == question_count
@@ -33,39 +33,39 @@ pub fn tally(
   claim every at in 0..question_count {
     every answer: Answer {
       (result.questions[at].majority == answer)
-        == (2 * bench.count(vote => answer_to(at, vote) == answer) > bench.size)
+        == (2 * bench.count(it => answer_to(at, it) == answer) > bench.size)
     }
   }
 
   // The totals for and against are how many of the sitting judges gave each answer.
   claim every at in 0..question_count {
-    result.questions[at].yes == bench.count(vote => answer_to(at, vote) == :yes)
-      and result.questions[at].no == bench.count(vote => answer_to(at, vote) == :no)
+    result.questions[at].yes == bench.count(it => answer_to(at, it) == :yes)
+      and result.questions[at].no == bench.count(it => answer_to(at, it) == :no)
   }
 
-  claim result.conclusions.yes == bench.count(vote => conclusion(needs, vote) == :yes)
-  claim result.conclusions.no == bench.count(vote => conclusion(needs, vote) == :no)
+  claim result.conclusions.yes == bench.count(it => conclusion(needs, it) == :yes)
+  claim result.conclusions.no == bench.count(it => conclusion(needs, it) == :no)
   claim (result.conclusions.majority == :yes) == (result.by_judge is :allowed)
   claim (result.conclusions.majority == :no) == (result.by_judge is :dismissed)
 
-  // No vote is lost from the conclusions, or counted on both sides.
-  claim result.conclusions.yes + result.conclusions.no == bench.count(vote => vote is not none)
+  // No ballot is lost from the conclusions, or counted on both sides.
+  claim result.conclusions.yes + result.conclusions.no == bench.count(it => it is not none)
 
   // An outcome is the judges' exactly when more than half of them reached it by their own answers.
   claim (result.by_judge is :allowed)
-    == (2 * bench.count(vote => conclusion(needs, vote) == :yes) > bench.size)
+    == (2 * bench.count(it => conclusion(needs, it) == :yes) > bench.size)
   claim (result.by_judge is :dismissed)
-    == (2 * bench.count(vote => conclusion(needs, vote) == :no) > bench.size)
+    == (2 * bench.count(it => conclusion(needs, it) == :no) > bench.size)
 
   claim result.by_question == outcome_of(needs, result.questions)
   claim result.has_clash == (result.by_question != result.by_judge)
-  claim result.award == award(bench.map(vote => owed(needs, governs, vote)))
+  claim result.award == award(bench.map(it => owed(needs, governs, it)))
 
   // Without amounts in the alternative, nothing is owed unless most judges would allow the appeal.
   claim if result.award > 0 and governs is :by_judge { result.by_judge is :allowed }
 
-  questions = List.filled_by(question_count, at => divide(bench.map(vote => answer_to(at, vote))))
-  conclusions = divide(bench.map(vote => conclusion(needs, vote)))
+  questions = List.filled_by(question_count, at => divide(bench.map(it => answer_to(at, it))))
+  conclusions = divide(bench.map(it => conclusion(needs, it)))
   by_question = outcome_of(needs, questions)
   by_judge = as_outcome(conclusions.majority)
   Tally {
@@ -75,7 +75,7 @@ pub fn tally(
     by_question,
     by_judge,
     has_clash: by_question != by_judge,
-    award: award(bench.map(vote => owed(needs, governs, vote))),
+    award: award(bench.map(it => owed(needs, governs, it))),
   }
 }
 
@@ -117,37 +117,37 @@ pub table as_outcome(should_allow: Answer?) -> Outcome {
   none       => :undecided
 }
 
-pub fn answer_to(at: Size, vote: Vote?) -> Answer? {
-  claim if vote is some(cast) and at < cast.answers.size {
+pub fn answer_to(at: Size, findings: Findings?) -> Answer? {
+  claim if findings is some(cast) and at < cast.answers.size {
     result == cast.answers[at]
   } else {
     result is none
   }
 
-  (try vote).answers.get(at)
+  (try findings).answers.get(at)
 }
 
 // Whether this judge would allow the appeal.
-pub fn conclusion(needs: Needs, vote: Vote?) -> Answer? {
-  claim (result == :yes) == (vote is some(cast) and allows(needs, cast.answers))
-  claim (result is none) == (vote is none)
+pub fn conclusion(needs: Needs, findings: Findings?) -> Answer? {
+  claim (result == :yes) == (findings is some(cast) and allows(needs, cast.answers))
+  claim (result is none) == (findings is none)
 
-  if allows(needs, (try vote).answers) { :yes } else { :no }
+  if allows(needs, (try findings).answers) { :yes } else { :no }
 }
 
 // A judge who didn't vote finds nothing owed. Nor does one who would dismiss the appeal, except in
 // the alternative.
-pub fn owed(needs: Needs, governs: Count, vote: Vote?) -> Amount {
-  claim if vote is some(cast) and (allows(needs, cast.answers) or governs is :by_question) {
+pub fn owed(needs: Needs, governs: Count, findings: Findings?) -> Amount {
+  claim if findings is some(cast) and (allows(needs, cast.answers) or governs is :by_question) {
     result == cast.amount
   } else {
     result == 0
   }
 
-  cast = vote else return 0
+  cast = findings else return 0
   if may_name_amount(needs, governs, cast.answers) { cast.amount } else { 0 }
 }
 
-pub fn is_in_the_alternative(setup: Setup, vote: Vote?) -> Bool {
-  owed(setup.needs, setup.governs, vote) > 0 and conclusion(setup.needs, vote) == :no
+pub fn is_in_the_alternative(setup: Setup, findings: Findings?) -> Bool {
+  owed(setup.needs, setup.governs, findings) > 0 and conclusion(setup.needs, findings) == :no
 }

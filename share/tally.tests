@@ -1,6 +1,8 @@
+import ./findings { Amount, Answer, Findings }
+
 // Reads a vote such as "yn", which is yes to the first question and no to the second.
-fn voted(letters: Str, amount: Amount = 0) -> Vote? {
-  Vote {
+fn voted(letters: Str, amount: Amount = 0) -> Findings? {
+  Findings {
     answers: letters.bytes.map(letter => if letter == 'y' { Answer.yes } else { Answer.no }),
     amount,
   }
@@ -51,8 +53,8 @@ test "a bench with nobody on it decides nothing" {
   expect counted.award == 0
 }
 
-fn bench_of(drawn: [(Answer, Answer, Answer)?]) -> List<Vote?> {
-  drawn.map(judge => judge.map(((a, b, c)) => Vote { answers: [a, b, c] }))
+fn bench_of(drawn: [(Answer, Answer, Answer)?]) -> List<Findings?> {
+  drawn.map(judge => judge.map(((a, b, c)) => Findings { answers: [a, b, c] }))
 }
 
 test "judges who all vote alike never clash" (needs: Needs, answers: (Answer, Answer, Answer)) {

@@ -1,4 +1,4 @@
-// A server that refused everything would keep every rule, so these prove that a fair vote and a
+// A server that refused everything would keep every rule, so these prove that a fair ballot and a
 // fair name are taken. Nothing calls them.
 import calls { Edit }
 import server/backend { Tx, User }
@@ -11,9 +11,9 @@ import ./cases
 import ./record
 import ./state { State }
 
-// A sitting judge fills in the form that the case's screen gives them, in time. Their vote is then
-// saved, with just the answers, the amount and the note that they gave.
-pub fn saves_a_fair_vote(
+// A sitting judge fills in the form that the case's screen gives them, in time. Their ballot is
+// then saved, with just the answers, the amount and the note that they gave.
+pub fn saves_a_fair_ballot(
   edit db: State,
   edit tx: Tx,
   user: User,
@@ -23,7 +23,7 @@ pub fn saves_a_fair_vote(
   meant: Ballot,
 ) -> ProofOnly<Bool> fails nothing {
   proved require user.id == tx.user_id and record.may_vote(db, id, round, user.id, tx.now)
-  proved require given.shows(meant) and db.cases.row(id)?.accepts(meant.vote) == true
+  proved require given.shows(meant) and db.cases.row(id)?.accepts(meant.findings) == true
   claim result
 
   file = cases.file(user, db, id) catch _ { return proof_only(false) }

@@ -56,9 +56,9 @@ pub fn case_to_judge(db: State, user: User, id: Str) -> Case {
   found
 }
 
-// This is the only way into a ballot. It returns none if there's no such vote, or if it's sealed.
+// This is the only way into a ballot. It returns none if there's no such ballot, or if it's sealed.
 pub fn ballot(db: State, user: User, id: Str, round: Round, judge_id: Str) -> Ballot? {
-  // Someone else's vote is only ever shown once that vote has closed, and to those on the case.
+  // Someone else's ballot is only ever shown once its vote has closed, and to those on the case.
   claim if result is not none and judge_id != user.id {
     db.cases.row(id) is some(saved)
       and record.has_closed(db, id, round)

@@ -38,7 +38,7 @@ export mutation change_name(
   claim if succeeds { db.names.row(tx.user_id) == result }
   claim db.names.differs_only_at(old db.names, tx.user_id)
 
-  // Seats, votes and seals all go by ids, in the tables that this leaves alone.
+  // Seats, ballots and seals all go by ids, in the tables that this leaves alone.
   claim if fails {
     identical(db, old db)
   } else {

@@ -2,11 +2,11 @@
 import calls { Edit, Seen }
 import test_tabs { BrowserTab, css }
 import server/scenarios { becomes_true, wait }
-import ../share/vote { Amount, Money }
 import ./ballots { Sheet }
 import ./court { Court, court, sheet }
 import ./main { play }
 import ./cases
+import ../share/findings { Amount, Money }
 
 with scenarios, test_tabs
 
@@ -203,6 +203,7 @@ fn shown_sheet(tab: BrowserTab) -> Sheet {
 
   typed = if tab.is_visible("Amount owed") { tab.value("Amount owed") } else { "" }
   amount: Amount? = if Money.read(typed) is some(money) { Amount.of(money) } else { none }
+
   sheet(letters.join(""), amount, tab.value("Your reasons"))
 }
 

@@ -1,10 +1,11 @@
-// A judge's own vote. Each call names the round that its screen showed, so that one which is late
+// A judge's own ballot. Each call names the round that its screen showed, so that one which is late
 // for the first vote can't land in the second.
 import calls { Edit, Seen }
 import server/backend { Tx, User }
 import server/private_rows { Private }
+import ../share/findings { Amount, Answer, Findings, Note, may_name_amount }
 import ../share/setup { Setup, quorum }
-import ../share/vote { Amount, Answer, Note, Round, Vote, may_name_amount }
+import ../share/vote { Round }
 import ./access
 import ./case { Ballot, Case }
 import ./record
@@ -16,9 +17,9 @@ pub data Sheet { answers: List<Answer?>, amount: Amount? = none, note: Note = ""
 
 // Whether this sheet has just what's in that ballot.
 pub spec fn Sheet.shows(self, ballot: Ballot) -> Bool {
-  @answers.size == ballot.vote.answers.size
-    and (every at in 0..@answers.size { @answers[at] == ballot.vote.answers[at] })
-    and (@amount else 0) == ballot.vote.amount
+  @answers.size == ballot.findings.answers.size
+    and (every at in 0..@answers.size { @answers[at] == ballot.findings.answers[at] })
+    and (@amount else 0) == ballot.findings.amount
     and @note == ballot.note
 }
 
@@ -28,7 +29,7 @@ pub fn own_sheet(db: State, user: User, id: Str, round: Round, setup: Setup) -> 
   as_sheet(ballot)
 }
 
-// Casts a vote, or changes one.
+// Casts a ballot, or changes one.
 export mutation cast(
   user: User,
   edit db: State,
@@ -90,12 +91,12 @@ export mutation step_aside(
 
 fn case_to_vote_on(db: State, user: User, id: Str, round: Round, now: Moment) -> Case {
   saved = access.case_to_judge(db, user, id)
-  voting.check_takes_votes(saved, round, now)
+  voting.check_takes_ballots(saved, round, now)
   saved
 }
 
 fn read_sheet(sheet: Sheet, setup: Setup) -> Ballot {
-  // A vote is saved just as the judge gave it.
+  // A ballot is saved just as the judge gave it.
   claim if succeeds { sheet.shows(result) }
 
   if sheet.answers.size != setup.questions.size {
@@ -114,11 +115,11 @@ fn read_sheet(sheet: Sheet, setup: Setup) -> Ballot {
     fail calls.invalid("Your answers dismiss the appeal, so nothing can be owed.")
   }
 
-  Ballot { vote: Vote { answers, amount }, note: sheet.note }
+  Ballot { findings: Findings { answers, amount }, note: sheet.note }
 }
 
 fn as_sheet(ballot: Ballot) -> Sheet {
-  Vote { answers, amount } = ballot.vote
+  Findings { answers, amount } = ballot.findings
   Sheet {
     answers: answers.map(answer => some(answer)),
     amount: if amount > 0 { amount } else { none },

@@ -1,7 +1,8 @@
 // A case and its ballots, as they're saved.
 import server/store
+import ../share/findings { Findings, Note, may_name_amount }
 import ../share/setup { Setup, min_judges }
-import ../share/vote { Note, Round, Vote, may_name_amount }
+import ../share/vote { Round }
 
 // Only a closed vote is counted and unsealed. Whether it had a quorum is settled as it ends, so one
 // that an earlier release closed without a quorum keeps its result.
@@ -45,8 +46,8 @@ pub fn Case.has_seated(self, judge_id: Str) -> Bool {
 
 pub fn Case.is_shown_to(self, user_id: Str) -> Bool { @clerk_id == user_id or @has_seated(user_id) }
 
-// The job that closes a case may run late, so this goes by the clock as well as by the stage.
-pub fn Case.takes_votes(self, now: Moment) -> Bool {
+// The job that closes a vote may run late, so this goes by the clock as well as by the stage.
+pub fn Case.takes_ballots(self, now: Moment) -> Bool {
   claim result == (@stage is :open(closes_at) and now < closes_at)
 
   match @stage {
@@ -58,11 +59,13 @@ pub fn Case.takes_votes(self, now: Moment) -> Bool {
 // A case's id, one of its votes and the id of one of its people.
 pub type SeatKey = (Text, Round, Text)
 
-pub data Ballot { vote: Vote, note: Note }
+pub data Ballot { findings: Findings, note: Note }
 
-pub fn Case.accepts(self, vote: Vote) -> Bool {
-  vote.answers.size == @setup.questions.size
-    and (vote.amount == 0 or may_name_amount(@setup.needs, @setup.governs, vote.answers))
+pub Ballot is store.Row { findings as "vote" }  // as earlier releases saved it
+
+pub fn Case.accepts(self, findings: Findings) -> Bool {
+  findings.answers.size == @setup.questions.size
+    and (findings.amount == 0 or may_name_amount(@setup.needs, @setup.governs, findings.answers))
 }
 
 pub type Cases = store.Table<Text, Case, store.InMemory, CaseIndexes>

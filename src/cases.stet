@@ -27,8 +27,8 @@ pub data FirstVote {
 }
 
 // From `round` to `counted`, the fields are about the latest vote.
-// `sheet` is the user's own vote, which is there while they may cast or change it. `locked_out` has
-// the ids of the judges who were locked out during the voting. A case that has the old rules
+// `sheet` is the user's own ballot, which is there while they may cast or change it. `locked_out`
+// has the ids of the judges who were locked out during the voting. A case that has the old rules
 // has no governing count, whatever its setup says.
 pub data CaseFile {
   id: Text,
@@ -72,7 +72,7 @@ export query file(user: User, db: State, id: Text) -> CaseFile {
     (result.sheet is none) == record.is_aside(db, id, result.round, user.id)
   }
 
-  // A judge's form holds the vote that they've saved, and is blank if there's none.
+  // A judge's form holds the ballot that they've saved, and is blank if there's none.
   claim if succeeds and result.sheet is some(sheet) {
     match record.ballot(db, id, result.round, user.id) {
       some(own) => sheet.shows(own)
@@ -81,7 +81,7 @@ export query file(user: User, db: State, id: Text) -> CaseFile {
     }
   }
 
-  // There's a result exactly when the latest vote has closed, and it's that of the saved votes.
+  // There's a result exactly when the latest vote has closed, and it's that of the saved ballots.
   claim if succeeds {
     (result.counted is not none) == record.has_closed(db, id, result.round)
   }

@@ -10,7 +10,7 @@ import ./kept_names
 import ./record
 import ./state { State }
 
-// Whether this shows the saved vote of each sitting judge under their own name, and counts just
+// Whether this shows the saved ballot of each sitting judge under their own name, and counts just
 // those.
 pub spec fn is_faithful(
   counted: CountedVote,
@@ -22,7 +22,7 @@ pub spec fn is_faithful(
   counted.opinions.map(it => it.id) == record.sitting(db, id, round, saved)
     and (every shown in counted.opinions {
       shown.judge == record.judge_name(db, id, round, shown.id)
-        and shown.vote == record.ballot(db, id, round, shown.id)?.vote
+        and shown.findings == record.ballot(db, id, round, shown.id)?.findings
         and shown.note == (record.ballot(db, id, round, shown.id)?.note else "")
     })
     and counted.tally == record.count(db, id, round, saved)
@@ -39,12 +39,12 @@ pub fn of(db: State, user: User, id: Str, round: Round, saved: Case) -> CountedV
   if not saved.has_counted(round) { return none }
   sitting = saved.setup.panel.filter(judge_id => not db.is_aside(id, round, judge_id))
   opinions = sitting.map(judge_id => opinion(db, user, id, round, saved, judge_id))
-  bench = opinions.map(it => it.vote)
+  bench = opinions.map(it => it.findings)
   setup = saved.setup
   CountedVote { opinions, tally: tally(setup.needs, setup.questions.size, bench, setup.governs) }
 }
 
-// Whether this is what the saved votes decide, and any judgment follows from the vote that's shown.
+// Whether this is what the ballots decide, and any judgment follows from the vote that's shown.
 pub spec fn is_due(
   shown: Decision?,
   counted: CountedVote?,
@@ -83,7 +83,7 @@ fn opinion(db: State, user: User, id: Str, round: Round, saved: Case, judge_id: 
   Opinion {
     id: judge_id,
     judge: kept_names.of_judge(db, id, round, saved, judge_id),
-    vote: ballot?.vote,
+    findings: ballot?.findings,
     note: ballot?.note else "",
   }
 }

@@ -1,6 +1,6 @@
 import server/scenarios
+import ../share/findings { Findings }
 import ../share/tally { Division }
-import ../share/vote { Vote }
 import ./account { signed_in }
 import ./court { court, sheet }
 import ./main { play }
@@ -20,7 +20,7 @@ test "closing shows the same votes and the same count to the clerk and the panel
 
     counted = here.file(id).counted else panic("it has closed")
     expect counted.opinions.map(it => it.judge.text()) == ["Bo", "Cy", "Di"]
-    expect counted.opinions[0].vote == Vote { answers: [:yes, :yes], amount: 900 }
+    expect counted.opinions[0].findings == Findings { answers: [:yes, :yes], amount: 900 }
     expect counted.opinions[0].note == "A plain breach."
     expect counted.tally.by_question is :allowed and counted.tally.by_judge is :dismissed
     for judge in here.judges { expect judge.send(Server.cases.file(id)).counted == counted }

@@ -1,9 +1,10 @@
 // The people and the case that most scenes start from.
 import calls { Edit, ExportCall, Seen }
 import server/scenarios { TestClient, wait }
+import ../share/findings { Amount, Answer }
 import ../share/setup { Count, Needs, Question, Setup }
 import ./people { invited }
-import ../share/vote { Amount, Answer, Round }
+import ../share/vote { Round }
 import ./ballots { Sheet }
 import ./cases { CaseFile }
 import ./drafts

@@ -23,7 +23,7 @@ import ./state { database }
 
 // Only access.ballot can show what's in a saved ballot. The rules look too, but return nothing.
 claim never uses private_rows.read_as except [access.ballot, state.State.rules]
-claim never uses private_rows.Private.read_for_index  // An index could show a vote too.
+claim never uses private_rows.Private.read_for_index  // An index could show a ballot too.
 
 fn main() {
   system.private_file_modes()  // so that this machine's other users can't read what it saves

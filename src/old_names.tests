@@ -8,7 +8,8 @@ import server/rules
 import server/saved_state
 import server/scenarios { anonymous, checkpoint, kill, main_host, start }
 import server/store
-import ../share/vote { Round, Vote }
+import ../share/findings { Findings }
+import ../share/vote { Round }
 import ./account { mailed_code, rename, signed_in }
 import ./ballots { Sheet }
 import ./case { Ballot, Case, Cases, SeatKey, Stage }
@@ -118,9 +119,8 @@ fn add_cases(edit db: OldState, panel: [Text], clerk_id: Str, now: Moment) {
 
   for (id, round, sheets) in votes {
     for at, given in sheets {
-      vote = Vote { answers: given.answers.filter_map(it => it), amount: given.amount else 0 }
       db.ballots.insert((id, round, panel[at]), Private(panel[at], Ballot {
-        vote,
+        findings: Findings { answers: given.answers.filter_map(it => it), amount: given.amount else 0 },
         note: given.note,
       }))
     }

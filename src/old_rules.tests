@@ -7,8 +7,8 @@ import server/rules
 import server/saved_state
 import server/scenarios { kill, main_host, start }
 import server/store
+import ../share/findings { Findings }
 import ../share/setup { Currency, Needs, Question }
-import ../share/vote { Amount, Answer, Vote }
 import ./account { rename, signed_in }
 import ./case { Ballot, Stage }
 import ./court { Court, ferry_case, sheet, split }
@@ -99,11 +99,14 @@ fn add_old_rows(edit db: OldState, edit tx: saved_state.Tx, password: members.Pa
 
   db.lockouts.insert(("closed", panel[1]), tx.now)
   for at, vote in [
-    Vote { answers: [:yes, :no], amount: 900 },
-    Vote { answers: [:no, :yes], amount: 500 },
-    Vote { answers: [:no, :no] },
+    Findings { answers: [:yes, :no], amount: 900 },
+    Findings { answers: [:no, :yes], amount: 500 },
+    Findings { answers: [:no, :no] },
   ] {
-    db.ballots.insert(("closed", panel[at]), Private(panel[at], Ballot { vote, note: "" }))
+    db.ballots.insert(("closed", panel[at]), Private(panel[at], Ballot {
+      findings: vote,
+      note: "",
+    }))
   }
 }
 

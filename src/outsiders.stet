@@ -16,7 +16,7 @@ import ./secrecy { reply }
 import ./state { State }
 
 // The two have the same names, and agree on each case that this person has a part in. Any other
-// case, with its votes, recusals and lockouts, may be anything in each, or not be there at all.
+// case, with its ballots, recusals and lockouts, may be anything in each, or not be there at all.
 spec fn look_alike(first: State, second: State, user_id: Str) -> Bool {
   identical(first.names, second.names) and every id: Text {
     if record.has_part_in(first, id, user_id) or record.has_part_in(second, id, user_id) {
@@ -102,7 +102,7 @@ pub fn hides_other_cases_on_the_docket(first: State, second: State, user: User) 
 }
 
 // The two still look alike afterward, so it copies nothing to where a later call could show it.
-// That leaves out `create`, since these states may have stray votes under the id that it picks.
+// That leaves out `create`, since these states may have stray ballots under the id that it picks.
 pub fn hides_other_cases_from_mutations(
   first: State,
   second: State,

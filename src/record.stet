@@ -126,13 +126,13 @@ pub spec fn sitting(db: State, id: Str, round: Round, saved: Case) -> List<Text>
   saved.setup.panel.filter(judge_id => not is_aside(db, id, round, judge_id))
 }
 
-pub spec fn has_every_vote(db: State, id: Str, round: Round, saved: Case) -> Bool {
+pub spec fn has_every_ballot(db: State, id: Str, round: Round, saved: Case) -> Bool {
   every judge_id in sitting(db, id, round, saved) {
     db.ballots.row((id, round, judge_id)) is not none
   }
 }
 
-// The stage in which closing at this time leaves a case.
+// The stage in which closing at this time leaves a case's latest vote.
 pub spec fn ending(db: State, id: Str, at: Moment) -> Stage? {
   saved = try db.cases.row(id)
   if sitting(db, id, latest(saved), saved).size >= 2 {
@@ -142,9 +142,9 @@ pub spec fn ending(db: State, id: Str, at: Moment) -> Stage? {
   }
 }
 
-// The count of each sitting judge's saved vote, under the case's own rule.
+// The count of each sitting judge's saved ballot, under the case's own rule.
 pub spec fn count(db: State, id: Str, round: Round, saved: Case) -> Tally {
-  bench = sitting(db, id, round, saved).map(judge_id => ballot(db, id, round, judge_id)?.vote)
+  bench = sitting(db, id, round, saved).map(judge_id => ballot(db, id, round, judge_id)?.findings)
   tally(saved.setup.needs, saved.setup.questions.size, bench, saved.setup.governs)
 }
 

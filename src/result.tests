@@ -2,8 +2,8 @@
 import calls { Edit, Seen }
 import test_tabs { BrowserTab, css }
 import server/scenarios { becomes_true }
+import ../share/findings { Amount, Money }
 import ../share/setup { Needs, Question, Setup, max_judges, max_questions }
-import ../share/vote { Amount, Money }
 import ./ballots { Sheet }
 import ./court { court, ferry_case, sheet }
 import ./main { play }

@@ -1,4 +1,4 @@
-// Proofs that a sealed vote makes no difference to what anyone else is shown. Nothing calls these.
+// Proofs that a sealed ballot makes no difference to what others are shown. Nothing calls these.
 import server/backend { Tx, User }
 import server/private_rows { Private }
 import ../share/vote { Round }
@@ -11,8 +11,8 @@ import ./counting
 import ./lockouts
 import ./state { State }
 
-// Swaps any sealed vote but the user's own for any other, and asks for any case before and after.
-pub fn hides_votes_on_a_case(
+// Swaps any sealed ballot but the user's own for any other, and asks for any case before and after.
+pub fn hides_ballots_on_a_case(
   edit db: State,
   user: User,
   asked_id: Text,
@@ -39,7 +39,7 @@ pub fn hides_votes_on_a_case(
 }
 
 // The same for the user's docket.
-pub fn hides_votes_on_the_docket(
+pub fn hides_ballots_on_the_docket(
   edit db: State,
   user: User,
   key: SeatKey,
@@ -69,8 +69,8 @@ pub fn hides_votes_on_the_docket(
 }
 
 // The same for any mutation. Its reply or refusal is the same, and so is everything else that it
-// leaves saved, so it can't copy the vote to somewhere that's shown.
-pub fn hides_votes_from_mutations(
+// leaves saved, so it can't copy the ballot to somewhere that's shown.
+pub fn hides_ballots_from_mutations(
   db: State,
   tx: Tx,
   user: User,
@@ -82,7 +82,7 @@ pub fn hides_votes_from_mutations(
 
   if not is_sealed_from(user, db, key) { return proof_only(true) }
   if call is :open_second(id, closes_at) {
-    return hides_votes_from_open_second(db, tx, user, id, closes_at, key, other)
+    return hides_ballots_from_open_second(db, tx, user, id, closes_at, key, other)
   }
 
   var swapped = copy db
@@ -100,7 +100,7 @@ pub fn hides_votes_from_mutations(
 }
 
 // This call has a proof of its own, since it's the only one that counts a vote.
-fn hides_votes_from_open_second(
+fn hides_ballots_from_open_second(
   db: State,
   tx: Tx,
   user: User,
@@ -128,9 +128,9 @@ fn hides_votes_from_open_second(
 }
 
 // The proofs above only swap a ballot, so they'd miss a copy that its own judge had left elsewhere,
-// such as a running total. Here a judge makes the same call twice, with any two votes sent and any
-// two saved before. If both work, they leave nothing different but what's inside that ballot.
-pub fn keeps_a_vote_in_its_ballot(
+// such as a running total. Here a judge makes the same call twice, with any two ballots sent and
+// any two saved before. If both work, they leave nothing different but what's inside that ballot.
+pub fn keeps_a_ballot_in_its_row(
   db: State,
   tx: Tx,
   user: User,
@@ -140,7 +140,7 @@ pub fn keeps_a_vote_in_its_ballot(
   round: Round,
   other: Ballot,
 ) -> ProofOnly<Bool> fails nothing {
-  proved require user.id == tx.user_id and differ_only_in_vote(call, other_call, id, round)
+  proved require user.id == tx.user_id and differ_only_in_sheet(call, other_call, id, round)
   claim result
 
   key = (id, round, tx.user_id)
@@ -168,7 +168,7 @@ pub fn keeps_a_vote_in_its_ballot(
   )
 }
 
-spec fn differ_only_in_vote(call: Mutation, other_call: Mutation, id: Str, round: Round) -> Bool {
+spec fn differ_only_in_sheet(call: Mutation, other_call: Mutation, id: Str, round: Round) -> Bool {
   match (call, other_call) {
     (:cast(one_id, _, one_round), :cast(other_id, _, other_round))
       | (:take_back(one_id, _, one_round), :take_back(other_id, _, other_round)) =>
@@ -194,7 +194,7 @@ fn is_sealed_from(user: User, db: State, key: SeatKey) -> Bool {
   db.ballots.has(key) and judge_id != user.id and db.cases.get(id)?.has_counted(round) != true
 }
 
-// A refusal could give a vote away too.
+// A refusal could give a ballot away too.
 pub type Reply<T, E> = shown(T) | refused(E)
 
 pub fn reply<T, E>(ask: fn() -> T fails E) -> Reply<T, E> {

@@ -6,11 +6,12 @@ import server/members
 import server/private_rows { Private }
 import server/saved_state
 import server/store
+import ../share/findings { Findings }
 import ../share/judgment
 import ../share/names { fault }
 import ../share/setup { has_distinct_ids, quorum }
 import ../share/tally { tally }
-import ../share/vote { Round, Vote }
+import ../share/vote { Round }
 import ./case { Ballot, Case, Cases, SeatKey }
 import ./kept_names { Kind }
 import ./record
@@ -113,7 +114,7 @@ pub fn State.count_sitting(self, id: Str, case: Case) -> Size {
 pub fn State.may_vote(self, id: Str, round: Round, judge_id: Str, now: Moment) -> Bool {
   case = @cases.get(id) else return false
   case.round() == round
-    and case.takes_votes(now)
+    and case.takes_ballots(now)
     and case.setup.panel.has(judge_id)
     and not @is_aside(id, round, judge_id)
 }

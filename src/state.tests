@@ -1,7 +1,7 @@
 // These tests break each rule in `State.rules` on purpose. The mutations never do, so nothing else
 // would notice if a rule were weakened or removed.
 
-import ../share/vote { Amount, Answer, Vote }
+import ../share/findings { Amount, Answer }
 import ./case { Stage, draft_by }
 
 const start = Moment.epoch()
@@ -74,7 +74,7 @@ fn put_vote(
   amount: Amount = 0,
   round: Round = 1,
 ) {
-  ballot = Ballot { vote: Vote { answers, amount }, note: "" }
+  ballot = Ballot { findings: Findings { answers, amount }, note: "" }
   current.ballots.put((id, round, judge_id), Private(judge_id, ballot))
 }
 
@@ -311,7 +311,7 @@ test "a vote answers every question, and names an amount only if it may" {
 }
 
 test "a ballot belongs to the judge that it's saved under" {
-  ballot = Ballot { vote: Vote { answers: [:yes, :no] }, note: "" }
+  ballot = Ballot { findings: Findings { answers: [:yes, :no] }, note: "" }
   expect is_allowed("bo", current => current.ballots.put(("open", 1, "bo"), Private("bo", ballot)))
   expect not is_allowed(
     "bo",

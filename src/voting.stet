@@ -75,7 +75,7 @@ export mutation move_closing(
   }
 
   saved = own_open_case(db, user, id, round, tx.now)
-  :open(current) = saved.stage else panic("only an open case takes votes")
+  :open(current) = saved.stage else panic("only an open vote takes ballots")
   closes_at = change.over(current)
   check_closing_time(closes_at, tx.now)
   if closes_at < current {
@@ -86,7 +86,7 @@ export mutation move_closing(
   closes_at
 }
 
-// Closes a case early. The clerk has to have seen the seats as they stand, with every vote in.
+// Closes a vote early. The clerk has to have seen the seats as they stand, with every ballot in.
 // A judge's new name makes no difference to that.
 export mutation close(
   user: User,
@@ -100,7 +100,7 @@ export mutation close(
     == (record.may_run(old db, id, user)
       and record.is_open_at(old db, id, round, tx.now)
       and (old db).cases.row(id) is some(stored)
-      and record.has_every_vote(old db, id, round, stored)
+      and record.has_every_ballot(old db, id, round, stored)
       and seen.value.map(seat => (seat.id, seat.standing))
         == cases.seats(old db, user, id, round, stored).map(seat => (seat.id, seat.standing)))
   claim if succeeds { db.cases.row(id)?.stage == record.ending(old db, id, tx.now) }
@@ -123,7 +123,7 @@ fn standings(seats: [Seat]) -> List<(Text, Standing)> {
   seats.map(seat => (seat.id, seat.standing))
 }
 
-// Ends a case without counting it.
+// Ends a vote without counting it.
 export mutation withdraw(user: User, edit db: State, edit tx: Tx, id: Text, round: Round = 1) {
   claim succeeds
     == (record.may_run(old db, id, user) and record.is_open_at(old db, id, round, tx.now))
@@ -134,12 +134,12 @@ export mutation withdraw(user: User, edit db: State, edit tx: Tx, id: Text, roun
   db.cases.put(id, Case { ..saved, stage: :withdrawn(tx.now) })
 }
 
-// Closes each case at its closing time, until the server stops.
+// Closes each vote at its closing time, until the server stops.
 pub fn close_when_due() {
-  jobs.when_due(database, db => db.cases.times(it => it.closing), close_due_case)
+  jobs.when_due(database, db => db.cases.times(it => it.closing), close_due_vote)
 }
 
-fn close_due_case(edit db: State, edit tx: Tx, id: Str) {
+fn close_due_vote(edit db: State, edit tx: Tx, id: Str) {
   claim if (old db).cases.row(id)?.stage is some(:open(due)) and due <= tx.now {
     db.cases.row(id)?.stage == record.ending(old db, id, due)
   }
@@ -157,11 +157,11 @@ fn close_at(edit db: State, id: Str, saved: Case, at: Moment) {
 
 fn own_open_case(db: State, user: User, id: Str, round: Round, now: Moment) -> Case {
   saved = access.case_to_run(db, user, id)
-  check_takes_votes(saved, round, now)
+  check_takes_ballots(saved, round, now)
   saved
 }
 
-pub fn check_takes_votes(saved: Case, round: Round, now: Moment) {
+pub fn check_takes_ballots(saved: Case, round: Round, now: Moment) {
   if round != saved.round() {
     fail calls.invalid(match round {
       1 => "The first vote has closed, and the case has gone to a second."
@@ -169,7 +169,7 @@ pub fn check_takes_votes(saved: Case, round: Round, now: Moment) {
     })
   }
 
-  if saved.takes_votes(now) { return }
+  if saved.takes_ballots(now) { return }
   fail calls.invalid(match saved.stage {
     :draft => "Voting hasn't opened on this case yet."
     :open(_) | :closed(_) | :no_quorum(_) => "Voting on this case has closed."

@@ -1,8 +1,8 @@
 // What each judge finds owed, drawn against the award if this vote makes one.
+import ../../share/findings { Amount }
 import ../../share/judgment { Decision }
 import ../../share/setup { Setup }
 import ../../share/tally { Tally, is_in_the_alternative, owed }
-import ../../share/vote { Amount }
 import ../../share/counted_vote { CountedVote }
 import ./words { money }
 
@@ -58,9 +58,9 @@ fn bars_of(setup: Setup, counted: CountedVote) -> List<Bar> {
   bars = counted.opinions.map(it => Bar {
     id: it.id,
     judge: it.judge.text(),
-    amount: owed(setup.needs, setup.governs, it.vote),
-    has_voted: it.vote is not none,
-    is_alternative: is_in_the_alternative(setup, it.vote),
+    amount: owed(setup.needs, setup.governs, it.findings),
+    has_voted: it.findings is not none,
+    is_alternative: is_in_the_alternative(setup, it.findings),
   })
 
   bars.sorted_by(bar => -bar.amount.units)

@@ -1,16 +1,17 @@
-// A judge's own vote, while voting is open.
+// A judge's own ballot, while voting is open.
 import calls
 import editing { Draft }
 import icons { Icon }
 import router
 import widgets/dialog
 import widgets/toasts
+import ../../share/findings { Answer, allows }
 import ../../share/setup { Setup, quorum }
-import ../../share/vote { Answer, Round, allows }
+import ../../share/vote { Round }
 import ../../src/ballots { Sheet }
 import ./words
 
-// A vote is secret, so what's typed here is never kept on the device. Leaving would lose it.
+// A ballot is secret, so what's typed here is never kept on the device. Leaving would lose it.
 // `data-never-store` tells that to the page, and `autocomplete` to the browser, which would save
 // each field in its session file.
 pub view BallotForm(id: Text, round: Round, setup: Setup, sheet: Sheet) {
@@ -22,7 +23,7 @@ pub view BallotForm(id: Text, round: Round, setup: Setup, sheet: Sheet) {
   live takes_amount = @conclusion == :yes or @is_alternative
 
   // The amount goes with a conclusion that takes one, however that came about. One that was typed
-  // comes back if the answers take one again. A vote from another device can change either.
+  // comes back if the answers take one again. A ballot from another device can change either.
   task amount_follows_answers {
     restart on @draft
 
@@ -138,7 +139,7 @@ view Conclusion(conclusion: Answer?, is_alternative: Bool) {
   </p>
 }
 
-// The two ways for a judge to have no vote counted.
+// The two ways for a judge to have no ballot counted.
 pub view JudgeDesk(id: Text, round: Round, sheet: Sheet, sitting: Int) {
   live decision = calls.deciding_on(sheet)
 

@@ -1,10 +1,10 @@
 // Who changed which answer or amount between two counted votes.
 import locale
 import ../../share/counted_vote { CountedVote, Opinion }
+import ../../share/findings { Findings }
 import ../../share/names { JudgeName }
 import ../../share/setup { Setup }
 import ../../share/tally { is_in_the_alternative }
-import ../../share/vote { Vote }
 import ../../src/cases { Seat }
 import ./words
 
@@ -28,9 +28,9 @@ fn change_by(earlier: Opinion, second: CountedVote, seats: [Seat], setup: Setup)
   judge = across_votes(earlier.judge.called, seat.name)
   later = second.opinions.first_where(it => it.id == earlier.id)
     else return "{judge} stepped aside from the second vote."
-  if earlier.vote == later.vote { return none }
-  was = earlier.vote else return "{judge} voted only the second time."
-  now = later.vote else return "{judge} voted only the first time."
+  if earlier.findings == later.findings { return none }
+  was = earlier.findings else return "{judge} voted only the second time."
+  now = later.findings else return "{judge} voted only the first time."
 
   var parts = List<Text>()
   for at, answer in now.answers {
@@ -51,8 +51,8 @@ fn across_votes(first: Str, second: JudgeName) -> Text {
   "{second.text()} ({names.in_line(first)} in the first vote)"
 }
 
-fn amount_in(vote: Vote, setup: Setup) -> Text {
-  if vote.amount == 0 { return "nothing" }
-  amount = words.money(vote.amount, setup.currency)
-  if is_in_the_alternative(setup, copy vote) { "{amount} in the alternative" } else { amount }
+fn amount_in(findings: Findings, setup: Setup) -> Text {
+  if findings.amount == 0 { return "nothing" }
+  amount = words.money(findings.amount, setup.currency)
+  if is_in_the_alternative(setup, copy findings) { "{amount} in the alternative" } else { amount }
 }

@@ -75,7 +75,7 @@ pub view VotingDesk(file: CaseFile, closes_at: Moment) {
 
     (detail, accept) = closing_words(seats.count(seat => seat.standing is not :aside) >= quorum)
     if await dialog.confirm("Close the voting?", detail: detail, accept: accept) {
-      // allow(unchecked-edit): votes are meant to keep arriving while the clerk watches.
+      // allow(unchecked-edit): ballots are meant to keep arriving while the clerk watches.
       await Server.voting.close(file.id, Seen.of(seats), round: file.round)
     }
   }

@@ -1,9 +1,10 @@
 // The two counts side by side, and whether they clash.
 import icons { Icon }
 import locale
+import ../../share/findings { Answer }
 import ../../share/setup { Needs, Setup }
 import ../../share/tally { Division, Outcome, Tally, answer_to, conclusion }
-import ../../share/vote { Answer, Round }
+import ../../share/vote { Round }
 import ../../share/counted_vote { CountedVote, Opinion }
 import ./words
 
@@ -64,7 +65,7 @@ view Finding(at: Size, division: Division, opinions: List<Opinion>) {
   <p class="holding tone-{division.majority?.name else "none"}">
     <strong>{words.answer(division.majority)}</strong>
     if division.majority is some(answer) {
-      behind = opinions.filter(it => answer_to(at, it.vote) == answer)
+      behind = opinions.filter(it => answer_to(at, it.findings) == answer)
       " by {behind.size} of {opinions.size}: {names(behind)}"
     } else {
       " with {division.yes} for and {division.no} against, of {opinions.size}"
@@ -80,7 +81,7 @@ view ByJudge(needs: Needs, counted: CountedVote, round: Round, locked_out: List<
     <p class="muted">"Each judge's conclusion follows from their own answers."</p>
     <ul class="questions">
       for at, side in @sides key at {
-        judges = counted.opinions.filter(it => conclusion(needs, it.vote) == side)
+        judges = counted.opinions.filter(it => conclusion(needs, it.findings) == side)
         if side is none and judges.is_empty() { continue }
         <li class="tone-{side?.name else "none"}">
           <span class="head-count">{judges.size}</span>

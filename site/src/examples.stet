@@ -1,9 +1,9 @@
 // Invented cases, for trying out the count and for a clerk to start from.
+import ../../share/findings { Findings }
 import ../../share/setup { Question, Setup }
-import ../../share/vote { Vote }
 
-// The votes are chosen to clash.
-pub data Example { setup: Setup, votes: List<Vote> }
+// `bench` has each judge's findings, which are chosen so that the two counts clash.
+pub data Example { setup: Setup, bench: List<Findings> }
 
 pub const ferry = Example {
   setup: Setup {
@@ -15,10 +15,10 @@ pub const ferry = Example {
     ],
     needs: :all_of,
   },
-  votes: [
-    Vote { answers: [:yes, :yes], amount: 9_000 },
-    Vote { answers: [:yes, :no], amount: 4_000 },
-    Vote { answers: [:no, :yes], amount: 6_500 },
+  bench: [
+    Findings { answers: [:yes, :yes], amount: 9_000 },
+    Findings { answers: [:yes, :no], amount: 4_000 },
+    Findings { answers: [:no, :yes], amount: 6_500 },
   ],
 }
 
@@ -33,12 +33,12 @@ pub const clock = Example {
     ],
     needs: :any_of,
   },
-  votes: [
-    Vote { answers: [:yes, :no, :no], amount: 2_400 },
-    Vote { answers: [:no, :yes, :no], amount: 1_800 },
-    Vote { answers: [:no, :no, :yes], amount: 600 },
-    Vote { answers: [:no, :yes, :no], amount: 1_200 },
-    Vote { answers: [:no, :no, :no], amount: 900 },
+  bench: [
+    Findings { answers: [:yes, :no, :no], amount: 2_400 },
+    Findings { answers: [:no, :yes, :no], amount: 1_800 },
+    Findings { answers: [:no, :no, :yes], amount: 600 },
+    Findings { answers: [:no, :yes, :no], amount: 1_200 },
+    Findings { answers: [:no, :no, :no], amount: 900 },
   ],
 }
 

@@ -19,15 +19,15 @@ pub view Sandbox(example: Example, is_brief: Bool = false) {
   live setup = Setup { ..example.setup, governs: @governs }
   live counted = CountedVote {
     opinions: @opinions,
-    tally: tally(@setup.needs, @setup.questions.size, @opinions.map(it => it.vote), @governs),
+    tally: tally(@setup.needs, @setup.questions.size, @opinions.map(it => it.findings), @governs),
   }
 
   live decision = judgment.decide(@setup, 2, @counted)
 
   fn flip(judge_id: Str, at: Size) {
     if edit @opinions.first_where(it => it.id == judge_id) is some(opinion)
-        and edit opinion.vote is some(vote) {
-      vote.answers[at] = if vote.answers[at] is :yes { :no } else { :yes }
+        and edit opinion.findings is some(findings) {
+      findings.answers[at] = if findings.answers[at] is :yes { :no } else { :yes }
     }
   }
 
@@ -60,9 +60,9 @@ pub view Sandbox(example: Example, is_brief: Bool = false) {
 }
 
 fn opinions_in(example: Example) -> List<Opinion> {
-  List.filled_by(example.votes.size, at => Opinion {
+  List.filled_by(example.bench.size, at => Opinion {
     id: judges[at],
     judge: JudgeName { called: judges[at] },
-    vote: example.votes[at],
+    findings: example.bench[at],
   })
 }

@@ -4,9 +4,9 @@ import browser
 import fields
 import icons { Icon }
 import extra/data_table { Column }
+import ../../share/findings { Answer }
 import ../../share/setup { Setup }
 import ../../share/tally { Division, Tally, answer_to, conclusion }
-import ../../share/vote { Answer }
 import ../../share/counted_vote { CountedVote, Opinion }
 import ./words
 
@@ -54,8 +54,8 @@ pub view VoteGrid(
             at={at}
             on.flip={on.flip((opinion.id, at))}
           />
-          some(at) => <Mark given={answer_to(at, opinion.vote)}/>
-          none => <Mark given={conclusion(setup.needs, opinion.vote)} yes="Allow" no="Dismiss"/>
+          some(at) => <Mark given={answer_to(at, opinion.findings)}/>
+          none => <Mark given={conclusion(setup.needs, opinion.findings)} yes="Allow" no="Dismiss"/>
         }
       } else if field == "label" {
         <Label line={line}/>
@@ -100,7 +100,7 @@ view FlipButton(opinion: Opinion, at: Size, on.flip) {
     title="Change {opinion.judge.text()}'s answer to question {at + 1}"
     on.click={on.flip()}
   >
-    <Mark given={answer_to(at, opinion.vote)}/>
+    <Mark given={answer_to(at, opinion.findings)}/>
   </button>
 }
 

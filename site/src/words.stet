@@ -1,8 +1,9 @@
 // The wording that several screens share.
 import locale
+import ../../share/findings { Amount, Answer }
 import ../../share/setup { Count, Currency, Needs }
 import ../../share/tally { Outcome }
-import ../../share/vote { Amount, Answer, Round }
+import ../../share/vote { Round }
 
 pub table rule(needs: Needs) -> Str {
   :all_of => "The appeal needs a “yes” to every question."

@@ -15,7 +15,7 @@ fn guard_ballots(before: State, after: State, edit tx: saved_state.Tx) {
     after.ballots.all_changes(before.ballots, ((id, _, judge_id), _, new_row) => {
       stored = new_row else return true
       ballot = stored.read(private_rows.read_as(judge_id)) else return false
-      after.cases.get(id) is some(case) and case.accepts(ballot.vote)
+      after.cases.get(id) is some(case) and case.accepts(ballot.findings)
     }),
   )
   proved require is_whole

@@ -43,14 +43,14 @@ fn is_divided(db: State, id: Str, case: Case) -> Bool {
   claim result == not judgment.is_agreed(record.count(db, id, 1, case))
 
   sitting = case.setup.panel.filter(judge_id => not db.is_aside(id, 1, judge_id))
-  bench = sitting.map(judge_id => first_ballot(db, id, judge_id)?.vote)
+  bench = sitting.map(judge_id => first_findings(db, id, judge_id))
   totals = tally(case.setup.needs, case.setup.questions.size, bench, case.setup.governs)
   totals.by_judge != totals.by_question or totals.by_judge is :undecided
 }
 
-fn first_ballot(db: State, id: Str, judge_id: Str) -> Ballot? {
+fn first_findings(db: State, id: Str, judge_id: Str) -> Findings? {
   stored = try db.ballots.get((id, 1, judge_id))
-  stored.read(private_rows.read_as(judge_id))
+  stored.read(private_rows.read_as(judge_id))?.findings
 }
 
 fn guard_closing(before: State, after: State, edit tx: saved_state.Tx) {
@@ -69,7 +69,7 @@ fn guard_closing(before: State, after: State, edit tx: saved_state.Tx) {
     "no case closes early unless every sitting judge has voted",
     after.cases.all_changes(before.cases, (id, old_case, new_case) => {
       case = old_case else return true
-      is_early = case.takes_votes(tx.now) and new_case?.stage is some(:closed(_) | :no_quorum(_))
+      is_early = case.takes_ballots(tx.now) and new_case?.stage is some(:closed(_) | :no_quorum(_))
       not is_early
         or case.setup.panel.all(
           judge_id => after.ballots.has((id, case.round(), judge_id))
