@@ -1,5 +1,6 @@
 import tasks
 import server/scenarios { kill, start, wait }
+import ../share/vote { Seat }
 import ./court { casting, court, sheet }
 import ./main { play }
 import ./people { invited }
@@ -105,7 +106,7 @@ test "when votes race with the closing, it cuts none of them off" {
   play(() => {
     here = court()
     id = here.open()
-    all_in = here.file(id).seats.map(seat => cases.Seat { ..seat, standing: :voted })
+    all_in = here.file(id).seats.map(seat => Seat { ..seat, standing: :voted })
     closing = Server.voting.close(id, Seen.of(all_in))
     simulate(only: [], () => {
       replies = tasks.map_index(4, at => match at {

@@ -2,9 +2,8 @@
 import server/backend { User }
 import ../share/counted_vote { CountedVote }
 import ../share/judgment { Decision }
-import ../share/names { JudgeName }
 import ../share/setup { Setup }
-import ../share/vote { Round }
+import ../share/vote { Round, Seat, Standing }
 import ./access
 import ./ballots { Sheet }
 import ./case { Case, Stage }
@@ -13,10 +12,6 @@ import ./kept_names
 import ./lockouts
 import ./record
 import ./state { State }
-
-pub type Standing = awaited | voted | aside
-
-pub data Seat { key id: Text, name: JudgeName, standing: Standing, is_mine: Bool }
 
 // A first vote as it stood when it closed, for a case that has gone to a second.
 pub data FirstVote {

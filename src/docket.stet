@@ -3,6 +3,7 @@ import fields
 import server/backend { User }
 import ../share/judgment { Decision }
 import ../share/tally { Outcome }
+import ../share/vote { count_sitting, count_voted }
 import ./access
 import ./case { Case }
 import ./cases
@@ -103,8 +104,8 @@ pub fn entry(db: State, user: User, id: Str, saved: Case) -> Entry {
     title: saved.setup.title,
     clerk: kept_names.of_clerk(db, id, saved, shown is :needs_second_vote),
     status: shown,
-    voted: seats.count(seat => seat.standing is :voted),
-    sitting: seats.count(seat => seat.standing is not :aside),
+    voted: count_voted(seats),
+    sitting: count_sitting(seats),
     date: match saved.stage {
       :draft => saved.created_at
       :open(at) | :closed(at) | :withdrawn(at) | :no_quorum(at) => at

@@ -4,10 +4,9 @@ import calls { CallError, Edit, Seen }
 import error
 import server/backend { Tx, User }
 import ../share/setup { Setup }
-import ../share/vote { Round }
+import ../share/vote { Round, Seat }
 import ./account { UserName }
 import ./ballots { Sheet }
-import ./cases { Seat }
 import ./drafts
 import ./state { State }
 import ./voting

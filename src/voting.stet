@@ -4,10 +4,10 @@ import calls { Edit, Seen }
 import server/backend { Tx, User }
 import server/jobs
 import ../share/setup { quorum }
-import ../share/vote { Round }
+import ../share/vote { Round, Seat, Standing }
 import ./access
 import ./case { Case, Stage }
-import ./cases { Seat, Standing }
+import ./cases
 import ./counting
 import ./lockouts
 import ./record

@@ -5,6 +5,7 @@ import ../../share/counted_vote { CountedVote }
 import ../../share/judgment { Decision }
 import ../../share/names
 import ../../share/setup { Setup, quorum }
+import ../../share/vote { count_sitting }
 import ../../src/case { Stage }
 import ../../src/cases { CaseFile, FirstVote }
 import ./ballot_form { BallotForm, JudgeDesk }
@@ -132,7 +133,7 @@ view LatestPanel(file: CaseFile) {
 
 // A draft, or a vote that hasn't been unsealed. The case's decision says how a second one ended.
 view Hearing(file: CaseFile) {
-  live sitting = file.seats.count(seat => seat.standing is not :aside)
+  live sitting = count_sitting(file.seats)
 
   if file.stage is :open(_) and @sitting < quorum {
     <p class="alert warning" role="status">

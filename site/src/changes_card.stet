@@ -5,7 +5,7 @@ import ../../share/findings { Findings }
 import ../../share/names { JudgeName }
 import ../../share/setup { Setup }
 import ../../share/tally { is_in_the_alternative }
-import ../../src/cases { Seat }
+import ../../share/vote { Seat }
 import ./words
 
 // `seats` are the second vote's.

@@ -6,8 +6,8 @@ import router
 import widgets/dialog
 import widgets/toasts
 import ../../share/setup { quorum }
-import ../../share/vote { Round }
-import ../../src/cases { CaseFile, Seat }
+import ../../share/vote { Round, Seat, count_sitting }
+import ../../src/cases { CaseFile }
 import ../../src/drafts
 import ../../src/voting
 import ./layout { Field }
@@ -73,7 +73,7 @@ pub view VotingDesk(file: CaseFile, closes_at: Moment) {
   action close(take seats: List<Seat>) {
     skip if running
 
-    (detail, accept) = closing_words(seats.count(seat => seat.standing is not :aside) >= quorum)
+    (detail, accept) = closing_words(count_sitting(seats) >= quorum)
     if await dialog.confirm("Close the voting?", detail: detail, accept: accept) {
       // allow(unchecked-edit): ballots are meant to keep arriving while the clerk watches.
       await Server.voting.close(file.id, Seen.of(seats), round: file.round)

@@ -3,15 +3,14 @@ import avatar { Avatar }
 import icons { Icon }
 import ../../share/names
 import ../../share/setup { quorum }
-import ../../share/vote { Round }
+import ../../share/vote { Round, Seat, count_sitting, count_voted }
 import ../../src/case { Stage }
-import ../../src/cases { Seat }
 import ./words
 
 pub view PanelCard(round: Round, stage: Stage, seats: List<Seat>, locked_out: List<Text>) {
   live is_open = stage is :open(_)
-  live voted = seats.count(seat => seat.standing is :voted)
-  live sitting = seats.count(seat => seat.standing is not :aside)
+  live voted = count_voted(seats)
+  live sitting = count_sitting(seats)
   live lacks_quorum = stage is :open(_) | :no_quorum(_) and @sitting < quorum
 
   <section class="card stack panel">
