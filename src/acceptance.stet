@@ -28,7 +28,7 @@ pub fn saves_a_fair_ballot(
 
   file = cases.file(user, db, id) catch _ { return proof_only(false) }
   shown = file.sheet else return proof_only(false)
-  _ = ballots.cast(user, edit db, edit tx, id, Edit.of(shown, given), file.round) catch _ {
+  _ = ballots.cast(user, edit db, edit tx, id, Edit.of(shown, given), file.latest.round) catch _ {
     return proof_only(false)
   }
 

@@ -133,7 +133,7 @@ fn set_out_cases(
     }
 
     if is_closed {
-      clerk.send(Server.voting.close(id, Seen.of(clerk.send(Server.cases.file(id)).seats)))
+      clerk.send(Server.voting.close(id, Seen.of(clerk.send(Server.cases.file(id)).latest.seats)))
       clerk.send(reopening(id))
       _ = judge.send(casting(id, vote, 2))
       rename(judge, "{judge.send(Server.account.my_name())} Jr")

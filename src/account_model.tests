@@ -121,8 +121,8 @@ test "an account agrees with a plain model, and never changes a closed case" (st
         locked_out = [here.judge_ids[1]]
       }
 
-      expect here.file(open_id).locked_out == locked_out
-      expect here.file(open_id).seats[1].name.text() == seated_name.name
+      expect here.file(open_id).latest.locked_out == locked_out
+      expect here.file(open_id).latest.seats[1].name.text() == seated_name.name
     }
 
     for password in Password.all {

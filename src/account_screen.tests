@@ -65,7 +65,7 @@ test "a sealed vote stays sealed and its judge's, and is counted under the new n
     enter_name(here.judges[0].open_tab("/account"), "Bo Åberg")
     expect becomes_true(5s, () => ann.texts(css(".seats .name")) == ["Bo Åberg", "Cy", "Di"])
     expect ann.texts(css(".standing")) == ["Sealed", "Not yet", "Not yet"]
-    expect here.file(id).counted is none and here.file(id).sheet is none
+    expect here.file(id).latest.counted is none and here.file(id).sheet is none
     expect becomes_true(5s, () => header_name(bo) == ["Bo Åberg"])
     expect bo.is_checked("Yes to question 1") and bo.is_checked("Yes to question 2")
     expect bo.value("Amount owed") == "900.00"
@@ -110,9 +110,10 @@ test "two judges who share a name each have their own seat and their own sealed 
     here.vote(id, votes)
     for at, judge in here.judges {
       file = judge.send(Server.cases.file(id))
-      expect file.seats.map(seat => seat.name.text()) == ["Bo", "Di", "Di"]
-      expect file.seats.filter(seat => seat.is_mine).map(seat => seat.id) == [here.judge_ids[at]]
-      expect file.sheet == votes[at] and file.counted is none
+      expect file.latest.seats.map(seat => seat.name.text()) == ["Bo", "Di", "Di"]
+      expect file.latest.seats.filter(seat => seat.is_mine).map(seat => seat.id)
+        == [here.judge_ids[at]]
+      expect file.sheet == votes[at] and file.latest.counted is none
     }
 
     here.close(id)

@@ -29,7 +29,7 @@ test "an arrow changes the answer that a judge is on, in either vote" {
       here.open_second(id)
     }
 
-    here.vote(id, [sheet("yy"), sheet("nn")], here.file(id).round)
+    here.vote(id, [sheet("yy"), sheet("nn")], here.file(id).latest.round)
     tab = here.judges[1].open_tab("/cases/{id}")
     press_arrow(tab, "No to question 1", "right")
     tab.click("Seal my changes")

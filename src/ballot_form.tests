@@ -124,7 +124,7 @@ test "a judge whose vote is overtaken by the closing is told so" {
     tab.set_network(:late_request(2s))
     tab.click("Seal my vote")
     expect becomes_true(10s, () => tab.has_text(css("body"), "Voting on this case has closed."))
-    expect here.file(id).seats[0].standing is :awaited
+    expect here.file(id).latest.seats[0].standing is :awaited
   })
 }
 

@@ -16,7 +16,7 @@ test "a judge casts a vote, changes it and takes it back" {
     kill()
     start([])
     expect bo.send(Server.cases.file(id)).sheet == sheet("yy", 12.50, "Plainly.")
-    expect here.file(id).seats.map(seat => seat.standing) == [:voted, :awaited, :awaited]
+    expect here.file(id).latest.seats.map(seat => seat.standing) == [:voted, :awaited, :awaited]
     expect here.file(id).sheet is none
 
     second = bo.send(Server.ballots.cast(id, Edit.of(first, sheet("ny"))))
@@ -24,7 +24,7 @@ test "a judge casts a vote, changes it and takes it back" {
     expect bo.send(Server.ballots.take_back(id, Seen.of(first))) fails e
       and e.code == "changed_elsewhere"
     bo.send(Server.ballots.take_back(id, Seen.of(second)))
-    expect here.file(id).seats.all(seat => seat.standing is :awaited)
+    expect here.file(id).latest.seats.all(seat => seat.standing is :awaited)
   })
 }
 
@@ -76,7 +76,7 @@ test "a judge who steps aside loses their vote, and can't cast another" {
     (id, bo) = (here.open(), copy here.judges[0])
     here.vote(id, [sheet("yy")])
     bo.send(Server.ballots.step_aside(id))
-    expect here.file(id).seats.map(seat => seat.standing) == [:aside, :awaited, :awaited]
+    expect here.file(id).latest.seats.map(seat => seat.standing) == [:aside, :awaited, :awaited]
     expect bo.send(Server.cases.file(id)).sheet is none
     expect here.vote(id, [sheet("yy")]) fails e
       and e.message == "You've stepped aside from this case."
@@ -98,7 +98,7 @@ test "a clerk who saw every vote in can't close on one that has been taken back"
     expect here.close(id) fails e and e.message.starts_with("You can't close early")
 
     here.clerk.send(Server.voting.withdraw(id))
-    expect here.file(id).stage is :withdrawn(_) and here.file(id).counted is none
+    expect here.file(id).latest.stage is :withdrawn(_) and here.file(id).latest.counted is none
   })
 }
 
@@ -106,7 +106,7 @@ test "when votes race with the closing, it cuts none of them off" {
   play(() => {
     here = court()
     id = here.open()
-    all_in = here.file(id).seats.map(seat => Seat { ..seat, standing: :voted })
+    all_in = here.file(id).latest.seats.map(seat => Seat { ..seat, standing: :voted })
     closing = Server.voting.close(id, Seen.of(all_in))
     simulate(only: [], () => {
       replies = tasks.map_index(4, at => match at {
@@ -116,8 +116,8 @@ test "when votes race with the closing, it cuts none of them off" {
 
       accepted = replies.map(reply => reply.status() == 200)
       file = here.file(id)
-      expect not accepted[..3].has(false) and file.seats == all_in
-      expect (file.stage is :closed(_)) == accepted[3]
+      expect not accepted[..3].has(false) and file.latest.seats == all_in
+      expect (file.latest.stage is :closed(_)) == accepted[3]
     })
   })
 }
@@ -136,8 +136,8 @@ test "when votes are taken back as the clerk closes, it closes only with all of 
 
       accepted = replies.map(reply => reply.status() == 200)
       file = here.file(id)
-      expect file.seats.map(seat => seat.standing is :awaited) == accepted[..3]
-      expect (file.stage is :closed(_)) == not accepted[..3].has(true)
+      expect file.latest.seats.map(seat => seat.standing is :awaited) == accepted[..3]
+      expect (file.latest.stage is :closed(_)) == not accepted[..3].has(true)
     })
   })
 }
@@ -150,6 +150,6 @@ test "a vote is saved once, even if the server crashes or its disk fails" {
     _ = simulate(() => same_call.post_call(casting(id, sheet("yy", 70))))
     expect same_call.send(casting(id, sheet("yy", 70))) == sheet("yy", 70)
     here.wait_out(id)
-    expect here.file(id).counted?.tally.conclusions.yes == 1
+    expect here.file(id).latest.counted?.tally.conclusions.yes == 1
   })
 }

@@ -13,31 +13,28 @@ import ./lockouts
 import ./record
 import ./state { State }
 
-// A first vote as it stood when it closed, for a case that has gone to a second.
-pub data FirstVote {
-  closed_at: Moment,
+// A case's first vote or its second. `locked_out` has the ids of the judges who were locked out
+// during it, and `counted` is there once it has closed.
+pub data Vote {
+  round: Round,
+  stage: Stage,
   seats: List<Seat>,
   locked_out: List<Text>,
-  counted: CountedVote,
+  counted: CountedVote?,
 }
 
-// From `round` to `counted`, the fields are about the latest vote.
-// `sheet` is the user's own ballot, which is there while they may cast or change it. `locked_out`
-// has the ids of the judges who were locked out during the voting. A case that has the old rules
-// has no governing count, whatever its setup says.
+// `first` is only there once `latest` is the second vote. `sheet` is the user's own ballot, which
+// is there while they may cast or change it. A case that has the old rules has no governing count,
+// whatever its setup says.
 pub data CaseFile {
   id: Text,
   setup: Setup,
   has_old_rules: Bool,
   clerk: Text,
   may_run: Bool,
-  round: Round,
-  stage: Stage,
-  seats: List<Seat>,
-  locked_out: List<Text>,
+  latest: Vote,
+  first: Vote?,
   sheet: Sheet?,
-  counted: CountedVote?,
-  first_vote: FirstVote?,
   decision: Decision?,
 }
 
@@ -46,94 +43,82 @@ export query file(user: User, db: State, id: Text) -> CaseFile {
   claim if succeeds and db.cases.row(id) is some(stored) {
     result.setup == stored.setup
       and result.has_old_rules == (stored.stage is not :draft and not stored.gives_judgment)
-      and result.round == record.latest(stored)
-      and result.stage == stored.stage
       and result.clerk == record.clerk_name(db, id, stored)
-      and result.seats.map(seat => seat.id) == stored.setup.panel
-      and (every seat in result.seats { is_faithful(seat, db, id, result.round) })
   }
 
   claim if succeeds and db.cases.row(id) is some(stored) {
-    result.locked_out == stored.setup.panel.filter(
-      judge_id => record.was_locked_out(db, id, result.round, judge_id)
-    )
+    is_faithful(result.latest, db, id, record.latest(stored), stored)
+  }
+
+  // Once there's a second vote, the first is sent too, from its own rows.
+  claim if succeeds { (result.first is not none) == (result.latest.round == 2) }
+  claim if succeeds and result.first is some(first) and db.cases.row(id) is some(stored) {
+    is_faithful(first, db, id, 1, stored) and first.counted is not none
   }
 
   claim if succeeds and result.sheet is some(sheet) {
-    identical(sheet, ballots.own_sheet(db, user, id, result.round, result.setup))
+    identical(sheet, ballots.own_sheet(db, user, id, result.latest.round, result.setup))
   }
 
-  claim if succeeds and result.stage is :open(_) and result.setup.panel.has(user.id) {
-    (result.sheet is none) == record.is_aside(db, id, result.round, user.id)
+  claim if succeeds and result.latest.stage is :open(_) and result.setup.panel.has(user.id) {
+    (result.sheet is none) == record.is_aside(db, id, result.latest.round, user.id)
   }
 
   // A judge's form holds the ballot that they've saved, and is blank if there's none.
   claim if succeeds and result.sheet is some(sheet) {
-    match record.ballot(db, id, result.round, user.id) {
+    match record.ballot(db, id, result.latest.round, user.id) {
       some(own) => sheet.shows(own)
       none =>
         sheet.answers.all(answer => answer is none) and sheet.amount is none and sheet.note == ""
     }
   }
 
-  // There's a result exactly when the latest vote has closed, and it's that of the saved ballots.
-  claim if succeeds {
-    (result.counted is not none) == record.has_closed(db, id, result.round)
-  }
-
-  claim if succeeds and result.counted is some(counted) and db.cases.row(id) is some(stored) {
-    counting.is_faithful(counted, db, id, result.round, stored)
-  }
-
-  // Once there's a second vote, the first is sent too, from its own rows.
-  claim if succeeds { (result.first_vote is not none) == (result.round == 2) }
-  claim if succeeds and result.first_vote is some(first) and db.cases.row(id) is some(stored) {
-    record.stage(db, id, 1) == :closed(first.closed_at)
-      and counting.is_faithful(first.counted, db, id, 1, stored)
-      and first.seats.map(seat => seat.id) == stored.setup.panel
-      and (every seat in first.seats { is_faithful(seat, db, id, 1) })
-      and first.locked_out
-        == stored.setup.panel.filter(judge_id => record.was_locked_out(db, id, 1, judge_id))
-  }
-
   claim if succeeds and db.cases.row(id) is some(stored) {
-    counting.is_due(result.decision, result.counted, db, id, stored)
+    counting.is_due(result.decision, result.latest.counted, db, id, stored)
   }
 
   saved = access.case(db, user, id)
   round = saved.round()
-  panel = seats(db, user, id, round, saved)
-  may_vote =
-    saved.stage is :open(_) and panel.any(seat => seat.is_mine and seat.standing is not :aside)
-  counted = counting.of(db, user, id, round, saved)
-  decision = counting.decision(saved, counted)
+  latest = vote(db, user, id, round, saved)
+  may_vote = latest.stage is :open(_)
+    and latest.seats.any(seat => seat.is_mine and seat.standing is not :aside)
+  decision = counting.decision(saved, latest.counted)
   CaseFile {
     id,
     setup: saved.setup,
     has_old_rules: saved.stage is not :draft and not saved.gives_judgment,
-    round,
-    stage: saved.stage,
     clerk: kept_names.of_clerk(db, id, saved, decision == :needs_second_vote),
-    seats: panel,
-    locked_out: lockouts.on_vote(db, id, round, saved),
     may_run: access.may_run(user, saved),
+    latest,
+    first: if round == 2 { vote(db, user, id, 1, saved) } else { none },
     sheet: if may_vote { ballots.own_sheet(db, user, id, round, saved.setup) } else { none },
-    counted,
-    first_vote: first_vote(db, user, id, saved),
     decision,
   }
 }
 
-pub fn first_vote(db: State, user: User, id: Str, saved: Case) -> FirstVote? {
-  FirstVote {
-    closed_at: try saved.first_closed_at,
-    seats: seats(db, user, id, 1, saved),
-    locked_out: lockouts.on_vote(db, id, 1, saved),
-    counted: try counting.of(db, user, id, 1, saved),
+pub fn vote(db: State, user: User, id: Str, round: Round, saved: Case) -> Vote {
+  Vote {
+    round,
+    stage: if round == 1 and saved.first_closed_at is some(at) { :closed(at) } else { saved.stage },
+    seats: seats(db, user, id, round, saved),
+    locked_out: lockouts.on_vote(db, id, round, saved),
+    counted: counting.of(db, user, id, round, saved),
   }
 }
 
-spec fn is_faithful(seat: Seat, db: State, id: Str, round: Round) -> Bool {
+// Whether this is that vote, as its own rows have it. It has a result exactly when it has closed.
+spec fn is_faithful(shown: Vote, db: State, id: Str, round: Round, saved: Case) -> Bool {
+  shown.round == round
+    and record.stage(db, id, round) == shown.stage
+    and shown.seats.map(seat => seat.id) == saved.setup.panel
+    and (every seat in shown.seats { is_true_seat(seat, db, id, round) })
+    and shown.locked_out
+      == saved.setup.panel.filter(judge_id => record.was_locked_out(db, id, round, judge_id))
+    and (shown.counted is not none) == record.has_closed(db, id, round)
+    and (if shown.counted is some(counted) { counting.is_faithful(counted, db, id, round, saved) })
+}
+
+spec fn is_true_seat(seat: Seat, db: State, id: Str, round: Round) -> Bool {
   is_aside = record.is_aside(db, id, round, seat.id)
   seat.name == record.judge_name(db, id, round, seat.id)
     and (seat.standing is :aside) == is_aside

@@ -33,7 +33,7 @@ test "a clerk reads a draft over, opens its voting and moves the closing time" {
     expect tab.is_visible("That time has already passed.")
     tab.type("Voting closes", "2027-03-04T12:30")
     tab.click("Save")
-    expect here.file(id).stage is :open(at) and at == time.parse("2027-03-04T12:30:00Z")
+    expect here.file(id).latest.stage is :open(at) and at == time.parse("2027-03-04T12:30:00Z")
     expect tab.has_text(css(".byline"), "Closes Mar 4, 2027, 12:30")
   })
 }
@@ -55,13 +55,13 @@ test "a closing time only moves later, and the case then closes without a missin
       tab.type("Voting closes", "2027-03-02T{asked}")
       tab.click("Save")
       expect tab.is_visible("The closing time can only be moved later.") == (asked != kept)
-      expect here.file(id).stage is :open(at) and at == time.parse("2027-03-02T{kept}:00Z")
+      expect here.file(id).latest.stage is :open(at) and at == time.parse("2027-03-02T{kept}:00Z")
       if asked != kept { tab.click("Cancel") }
     }
 
     tab.close()
     wait(28h)
-    expect here.file(id).stage is :closed(at) and at == time.parse("2027-03-02T13:00:00Z")
+    expect here.file(id).latest.stage is :closed(at) and at == time.parse("2027-03-02T13:00:00Z")
     ended = here.clerk.open_tab("/cases/{id}")
     expect ended.is_visible("Appeal allowed on both counts") and ended.is_visible("Award: $100")
     expect ended.texts(css(".by-judge .holding")) == ["Bo and Di", "Nobody", "Cy"]
@@ -84,7 +84,7 @@ test "a clerk watches the votes come in, and can't close until the last one has"
     expect here.close(id) fails e
       and e.message == "You can't close early until every sitting judge has voted."
     for person in [copy here.clerk] + here.judges {
-      expect person.send(Server.cases.file(id)).counted is none
+      expect person.send(Server.cases.file(id)).latest.counted is none
     }
 
     _ = here.judges[2].send(casting(id, sheet("yy", 500)))
@@ -92,7 +92,7 @@ test "a clerk watches the votes come in, and can't close until the last one has"
     expect tab.count(css(".awaited")) == 0
     tab.click("Close voting now")
     tab.click("Close and unseal")
-    expect tab.is_visible("Closed") and here.file(id).stage is :closed(_)
+    expect tab.is_visible("Closed") and here.file(id).latest.stage is :closed(_)
     expect tab.is_visible("Appeal allowed on both counts") and tab.is_visible("Award: $500")
   })
 }

@@ -54,13 +54,13 @@ pub fn Court.file(self, id: Str) -> CaseFile { @clerk.send(Server.cases.file(id)
 
 pub fn Court.closing(self, id: Str) -> ExportCall<()> {
   file = @file(id)
-  Server.voting.close(id, Seen.of(file.seats), round: file.round)
+  Server.voting.close(id, Seen.of(file.latest.seats), round: file.latest.round)
 }
 
 pub fn Court.close(self, id: Str) { @clerk.send(@closing(id)) }
 
 pub fn Court.closing_time(self, id: Str) -> Moment {
-  :open(closes_at) = @file(id).stage else panic("it's open")
+  :open(closes_at) = @file(id).latest.stage else panic("it's open")
   closes_at
 }
 

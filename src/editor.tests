@@ -80,7 +80,7 @@ test "a clerk reorders a draft's questions, and takes a judge off its panel" {
     tab.click("Save draft")
     expect here.file(id).setup.questions.map(question => question.text)
       == ["A breach?", "A contract?"]
-    expect here.file(id).seats.map(seat => seat.name.text()) == ["Bo", "Di"]
+    expect here.file(id).latest.seats.map(seat => seat.name.text()) == ["Bo", "Di"]
   })
 }
 
@@ -111,8 +111,8 @@ test "a closed case is set out again as a new draft, with none of its votes" {
     tab.click("Save draft")
 
     again = here.file(tab.address().strip_prefix("/cases/") else panic("it's saved"))
-    expect again.id != id and again.stage is :draft and again.setup == here.file(id).setup
-    expect again.seats.all(it => it.standing is :awaited)
+    expect again.id != id and again.latest.stage is :draft and again.setup == here.file(id).setup
+    expect again.latest.seats.all(it => it.standing is :awaited)
   })
 }
 

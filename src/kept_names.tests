@@ -17,7 +17,7 @@ fn finished(here: Court, ending: Ending) -> Text {
   is_second = ending is :second_judgment | :second_withdrawn
   id = if is_second { here.divided() } else { here.open() }
   if is_second { here.open_second(id) }
-  round = here.file(id).round
+  round = here.file(id).latest.round
   here.vote(id, [sheet("yy", 900), sheet("yy", 500), sheet("yn")], round)
   if ending is :no_quorum {
     for judge in here.judges[1..] { judge.send(Server.ballots.step_aside(id, is_warned: true)) }
@@ -60,12 +60,12 @@ test "each vote keeps the names that it ended with, and the clerk's follows her 
     here.close(id)
     rename(here.judges[0], "Bo 2")
     rename(here.clerk, "Ann 2")
-    expect here.file(id).seats[0].name.text() == "Bo 1 (seated as Bo)"
+    expect here.file(id).latest.seats[0].name.text() == "Bo 1 (seated as Bo)"
       and here.file(id).clerk == "Ann 2"
     expect here.judges[1].send(Server.docket.list())[0].clerk == "Ann 2"
 
     here.open_second(id)
-    expect here.file(id).seats[0].name.text() == "Bo 2" and here.file(id).clerk == "Ann 2"
+    expect here.file(id).latest.seats[0].name.text() == "Bo 2" and here.file(id).clerk == "Ann 2"
     here.vote(id, split(), 2)
     rename(here.judges[0], "Bo 3")
     rename(here.clerk, "Ann 3")
@@ -74,10 +74,10 @@ test "each vote keeps the names that it ended with, and the clerk's follows her 
     rename(here.clerk, "Ann 4")
 
     file = here.file(id)
-    expect file.first_vote?.seats.map(it => it.name.text()) == ["Bo 1 (seated as Bo)", "Cy", "Di"]
-    expect file.first_vote?.counted.opinions.map(it => it.judge.text())
+    expect file.first?.seats.map(it => it.name.text()) == ["Bo 1 (seated as Bo)", "Cy", "Di"]
+    expect file.first?.counted?.opinions.map(it => it.judge.text())
       == ["Bo 1 (seated as Bo)", "Cy", "Di"]
-    expect file.seats.map(it => it.name.text()) == ["Bo 3 (seated as Bo)", "Cy", "Di"]
+    expect file.latest.seats.map(it => it.name.text()) == ["Bo 3 (seated as Bo)", "Cy", "Di"]
       and file.clerk == "Ann 3"
     expect file.decision is some(:judgment(given))
       and given.dissenters.map(it => it.text()) == ["Bo 3 (seated as Bo)"]
@@ -97,9 +97,9 @@ test "when names change as the clerk closes, it closes, and the result that's fi
       })
 
       last = here.file(id)
-      expect last.stage is :closed(_)
+      expect last.latest.stage is :closed(_)
       for file in seen {
-        if file.stage is :closed(_) { expect file == last }
+        if file.latest.stage is :closed(_) { expect file == last }
       }
     })
   })

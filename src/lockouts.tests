@@ -13,7 +13,9 @@ with scenarios, test_tabs
 
 fn locked_out(here: Court, id: Str) -> List<Text> {
   file = here.file(id)
-  file.seats.filter(seat => file.locked_out.has(seat.id)).map(seat => seat.name.text())
+  file.latest.seats
+    .filter(seat => file.latest.locked_out.has(seat.id))
+    .map(seat => seat.name.text())
 }
 
 test "a lockout shows at once and for good, on just the cases that were taking votes" {

@@ -120,7 +120,10 @@ fn add_cases(edit db: OldState, panel: [Text], clerk_id: Str, now: Moment) {
   for (id, round, sheets) in votes {
     for at, given in sheets {
       db.ballots.insert((id, round, panel[at]), Private(panel[at], Ballot {
-        findings: Findings { answers: given.answers.filter_map(it => it), amount: given.amount else 0 },
+        findings: Findings {
+          answers: given.answers.filter_map(it => it),
+          amount: given.amount else 0,
+        },
         note: given.note,
       }))
     }
@@ -145,7 +148,7 @@ test "in a case that was under way, a judge is seated under the name that they h
     rename(here.judges[2], "Di Roy")
     here.open_second("divided")
     for id in ["open", "divided"] {
-      here.vote(id, [sheet("yy"), sheet("yy"), sheet("yn")], here.file(id).round)
+      here.vote(id, [sheet("yy"), sheet("yy"), sheet("yn")], here.file(id).latest.round)
       here.close(id)
       expect decision_on(here.clerk.open_tab("/cases/{id}"))[4]
         == "Di Roy (seated as Di) would have dismissed the appeal."

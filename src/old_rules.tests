@@ -136,7 +136,7 @@ test "a case that had closed keeps its names, and one that was open takes the ne
     rename(here.judges[0], "Bo Åberg")
     expect here.file("closed") == closed
     expect here.file("open").clerk == "Ann Lund"
-      and here.file("open").seats[0].name.text() == "Bo Åberg"
+      and here.file("open").latest.seats[0].name.text() == "Bo Åberg"
   })
 }
 

@@ -75,7 +75,7 @@ test "no invitation changes a name on a case that has closed" with scenarios {
     id = here.open()
     here.wait_out(id)
     closed = here.file(id)
-    expect closed.counted?.opinions.map(it => it.judge.text()) == ["Bo", "Quinn"]
+    expect closed.latest.counted?.opinions.map(it => it.judge.text()) == ["Bo", "Quinn"]
 
     (other, _) = invited("Ed", :clerk)
     renaming = Server.people.invite("Rex", "quinn@example.com", :judge)

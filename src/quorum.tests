@@ -36,13 +36,15 @@ test "a case with one judge sitting warns of it, and ends with no quorum and the
 
     for person in [copy here.clerk] + here.judges {
       file = person.send(Server.cases.file(id))
-      expect file.stage is :no_quorum(_) and file.counted is none and file.sheet is none
+      expect file.latest.stage is :no_quorum(_)
+        and file.latest.counted is none
+        and file.sheet is none
       tab = person.open_tab("/cases/{id}")
       expect tab.is_visible("No quorum") and tab.count(css(".result")) == 0
       expect tab.has_text(css(".alert"), "Nothing was counted or awarded")
       tab.click("Docket")
       expect tab.texts(css("tbody .badge")) == ["No quorum"]
-      is_bo = file.seats[0].is_mine
+      is_bo = file.latest.seats[0].is_mine
       expect is_bo or not tab.received_text().contains("A plain breach.")
     }
   })
@@ -56,7 +58,7 @@ test "a clerk waits for a lone judge's vote too, but not once nobody is sitting"
     expect here.close(id) fails e and e.message.starts_with("You can't close early")
     here.judges[1].send(Server.ballots.step_aside(id))
     here.close(id)
-    expect here.file(id).stage is :no_quorum(_)
+    expect here.file(id).latest.stage is :no_quorum(_)
   })
 }
 
@@ -72,8 +74,8 @@ test "a case that ended with no quorum takes no more votes, and can be set out a
     tab.click("Set out again")
     tab.click("Save draft")
     again = here.file(tab.address().strip_prefix("/cases/") else panic("it's saved"))
-    expect again.id != id and again.stage is :draft and again.setup == here.file(id).setup
-    expect again.seats.all(it => it.standing is :awaited)
+    expect again.id != id and again.latest.stage is :draft and again.setup == here.file(id).setup
+    expect again.latest.seats.all(it => it.standing is :awaited)
   })
 }
 
@@ -86,7 +88,7 @@ test "just the judge who would leave no quorum is told so, and may still step as
       tab.click("Step aside")
       expect tab.has_text(css("dialog"), "That will leave no quorum") == (at == 1)
       tab.click("Step aside for good")
-      expect here.file(id).seats[at].standing is :aside
+      expect here.file(id).latest.seats[at].standing is :aside
     }
   })
 }
@@ -101,13 +103,13 @@ test "a judge is told first even if another steps aside while they're being aske
     wait(3s)
     di.click("Step aside for good")
     expect di.has_text(css("body"), "Stepping aside would now leave no quorum.")
-    expect here.file(id).seats[2].standing is :awaited
+    expect here.file(id).latest.seats[2].standing is :awaited
 
     wait(1s)
     di.click("Step aside")
     expect di.has_text(css("dialog"), "That will leave no quorum")
     di.click("Step aside for good")
-    expect here.file(id).seats[2].standing is :aside
+    expect here.file(id).latest.seats[2].standing is :aside
   })
 }
 
@@ -118,7 +120,7 @@ test "judges who step aside at once, with no warning, leave a quorum" {
     simulate(only: [], () => {
       replies = tasks.map_index(3, at => here.judges[at].post_call(Server.ballots.step_aside(id)))
       expect replies.count(reply => reply.status() == 200) == 1
-      expect here.file(id).seats.count(seat => seat.standing is :aside) == 1
+      expect here.file(id).latest.seats.count(seat => seat.standing is :aside) == 1
     })
   })
 }

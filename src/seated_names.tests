@@ -169,7 +169,7 @@ fn rename_all(here: Court, edit present: List<Text>, renames: Renames) {
 }
 
 fn end_vote(here: Court, id: Str, ending: Ending) {
-  round = here.file(id).round
+  round = here.file(id).latest.round
   here.vote(id, split(), round)
   if ending is :no_quorum {
     for judge in here.judges[1..] {
@@ -205,7 +205,8 @@ test "whenever names change, and however a vote ends, it says who was seated" (
       }
 
       rename_all(here, edit present, course.during)
-      expect here.file(id).seats.map(it => it.name) == present.map(called => JudgeName { called })
+      expect here.file(id).latest.seats.map(it => it.name)
+        == present.map(called => JudgeName { called })
       end_vote(here, id, course.ending)
       ended.push(List.filled_by(3, at => JudgeName {
         called: present[at],
@@ -217,11 +218,14 @@ test "whenever names change, and however a vote ends, it says who was seated" (
 
     rename_all(here, edit present, afterward)
     file = here.file(id)
-    expect file.seats.map(it => it.name) == ended.last()
-    if file.counted is some(counted) { expect counted.opinions.map(it => it.judge) == ended.last() }
-    if file.first_vote is some(vote) {
+    expect file.latest.seats.map(it => it.name) == ended.last()
+    if file.latest.counted is some(counted) {
+      expect counted.opinions.map(it => it.judge) == ended.last()
+    }
+
+    if file.first is some(vote) {
       expect vote.seats.map(it => it.name) == ended[0]
-      expect vote.counted.opinions.map(it => it.judge) == ended[0]
+      expect vote.counted?.opinions.map(it => it.judge) == ended[0]
     }
   })
 }

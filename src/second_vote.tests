@@ -101,7 +101,7 @@ test "a second vote closes by itself, on its own ballots, even after a restart" 
     expect file.decision is some(:judgment(given))
       and given.award == 400
       and given.dissenters.is_empty()
-    expect file.first_vote?.counted == first.counted and file.first_vote?.seats == first.seats
+    expect file.first?.counted == first.latest.counted and file.first?.seats == first.latest.seats
   })
 }
 
@@ -122,10 +122,10 @@ test "a lockout shows on just the votes that it touched" {
     for judge_id in [bo, di] { admin.send(Server.people.set_disabled(judge_id, false)) }
     admin.send(Server.people.withdraw(quinn))
     here.open_second(id)
-    expect here.file(id).locked_out == [cy, quinn]
+    expect here.file(id).latest.locked_out == [cy, quinn]
     admin.send(Server.people.set_disabled(ed, true))
-    expect here.file(id).locked_out == [cy, ed, quinn]
-      and here.file(id).first_vote?.locked_out == [bo, cy]
+    expect here.file(id).latest.locked_out == [cy, ed, quinn]
+      and here.file(id).first?.locked_out == [bo, cy]
   })
 }
 
@@ -133,7 +133,7 @@ test "when a clerk opens it twice as judges vote, there's one second vote with j
   play(() => {
     here = court(["Bo", "Cy", "Di"])
     id = here.divided()
-    first = here.file(id).counted
+    first = here.file(id).latest.counted
     simulate(only: [], () => {
       replies = tasks.map_index(4, at => match at {
         0 | 1 => here.judges[at].post_call(casting(id, sheet("nn"), 2))
@@ -142,8 +142,9 @@ test "when a clerk opens it twice as judges vote, there's one second vote with j
 
       accepted = replies.map(reply => reply.status() == 200)
       file = here.file(id)
-      expect accepted[2] != accepted[3] and file.first_vote?.counted == first
-      expect file.seats.map(seat => seat.standing is :voted) == [accepted[0], accepted[1], false]
+      expect accepted[2] != accepted[3] and file.first?.counted == first
+      expect file.latest.seats.map(seat => seat.standing is :voted)
+        == [accepted[0], accepted[1], false]
     })
   })
 }

@@ -344,7 +344,7 @@ test "what a judge began in the first vote doesn't carry into the second" {
     bo.set_network(:ok)
     expect becomes_true(1m, () => bo.screen().contains("Your second vote"))
     if bo.is_visible("Step aside for good") { bo.click("Step aside for good") }
-    expect here.file(id).seats[0].standing is :awaited
+    expect here.file(id).latest.seats[0].standing is :awaited
     expect bo.count(css("input:checked")) == 0 and bo.value("Your reasons") == ""
   })
 }

@@ -29,8 +29,8 @@ pub fn hides_ballots_on_a_case(
     proof counting.counts_alike(first, db, user, asked_id, 1, saved)
     proof counting.counts_alike(first, db, user, asked_id, saved.round(), saved)
     prove identical(
-      cases.first_vote(first, user, asked_id, saved),
-      cases.first_vote(db, user, asked_id, saved),
+      cases.vote(first, user, asked_id, 1, saved),
+      cases.vote(db, user, asked_id, 1, saved),
     )
   }
 

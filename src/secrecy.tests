@@ -81,7 +81,7 @@ test "withdrawing a case unseals nothing, even once its closing time has gone by
     here.clerk.send(Server.voting.withdraw(id))
     wait(25h)
     for person in [copy here.clerk, copy here.judges[0]] {
-      expect person.send(Server.cases.file(id)).counted is none
+      expect person.send(Server.cases.file(id)).latest.counted is none
       expect person.send(Server.docket.list())[0].status is :withdrawn
     }
   })

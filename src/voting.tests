@@ -14,7 +14,7 @@ test "opening a case shows it to its judges alone, and fixes it" {
   play(() => {
     here = court()
     (id, setup) = (here.open(), ferry_case(here.judge_ids))
-    expect here.judges[0].send(Server.cases.file(id)).seats.map(seat => seat.name.text())
+    expect here.judges[0].send(Server.cases.file(id)).latest.seats.map(seat => seat.name.text())
       == ["Bo", "Cy", "Di"]
     for outsider in [invited("Ed").0, signed_in("admin")] {
       expect outsider.send(Server.cases.file(id)) fails e and e.kind is :not_found
@@ -54,14 +54,14 @@ test "a case closes by itself at the time that it was moved to, even after a res
   play(() => {
     here = court()
     id = here.open()
-    :open(first) = here.file(id).stage else panic("it's open")
+    :open(first) = here.file(id).latest.stage else panic("it's open")
     later = here.clerk.send(Server.voting.move_closing(id, Edit.of(first, first + 2h)))
     wait(25h)
-    expect here.file(id).stage == :open(later)
+    expect here.file(id).latest.stage == :open(later)
     kill()
     wait(2h)
     start([])
-    expect becomes_true(5s, () => here.file(id).stage == :closed(later))
+    expect becomes_true(5s, () => here.file(id).latest.stage == :closed(later))
     expect here.clerk.send(Server.voting.move_closing(id, Edit.of(later, later + 9h))) fails e
       and e.message == "Voting on this case has closed."
   })
@@ -88,6 +88,6 @@ test "a withdrawn case is never closed" {
     here.clerk.send(Server.voting.withdraw(id))
     expect here.close(id) fails e and e.message == "The clerk has withdrawn this case."
     wait(25h)
-    expect here.file(id).stage is :withdrawn(_)
+    expect here.file(id).latest.stage is :withdrawn(_)
   })
 }

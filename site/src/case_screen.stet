@@ -1,13 +1,12 @@
 // One case, as its clerk or one of its judges sees it.
 import icons { Icon }
 import locale
-import ../../share/counted_vote { CountedVote }
 import ../../share/judgment { Decision }
 import ../../share/names
 import ../../share/setup { Setup, quorum }
 import ../../share/vote { count_sitting }
 import ../../src/case { Stage }
-import ../../src/cases { CaseFile, FirstVote }
+import ../../src/cases { CaseFile, Vote }
 import ./ballot_form { BallotForm, JudgeDesk }
 import ./changes_card { ChangesCard }
 import ./clerk_desk { DraftDesk, SecondVoteDesk, VotingDesk }
@@ -33,38 +32,36 @@ view CaseScreen(id: Text) at "/cases/{id}" in Shell {
       </p>
     </hgroup>
     <div class="row screen-only">
-      if @file.may_run and @file.stage is :closed(_) | :withdrawn(_) | :no_quorum(_) {
+      if @file.may_run and @file.latest.stage is :closed(_) | :withdrawn(_) | :no_quorum(_) {
         <a class="button ghost" href="/cases/{id}/copy">
           <Icon name={icons.files}/>"Set out again"
         </a>
       }
-      if @file.counted is not none or @file.decision is not none {
+      if @file.latest.counted is not none or @file.decision is not none {
         <button class="ghost" on.click={Window.print()}><Icon name={icons.printer}/>"Print"</button>
       }
     </div>
   </header>
   if @file.decision is some(decision) { <DecisionCard setup={@file.setup} decision={decision}/> }
   if @file.may_run and @file.decision == :needs_second_vote { <SecondVoteDesk id={id}/> }
-  if @file.first_vote is some(first) {
-    <TwoVotes file={@file} first={first}/>
-  } else if @file.counted is some(counted) {
-    <LatestResult file={@file} counted={counted}/>
+  if @file.first is some(first) {
+    <TwoVotes file={@file} first={first} second={@file.latest}/>
   } else {
-    <Hearing file={@file}/>
+    <OneVote file={@file} vote={@file.latest}/>
   }
 }
 
 view StageLine(file: CaseFile) {
-  match file.stage {
+  match file.latest.stage {
     :draft => <span class="badge">"Draft"</span>
     :open(at) => {
       <span class="badge primary">
-        if file.round == 1 { "Voting open" } else { "Second vote open" }
+        if file.latest.round == 1 { "Voting open" } else { "Second vote open" }
       </span>
       <span>"Closes {locale.date_time(at)}"</span>
     }
     :closed(at) | :no_quorum(at) | :withdrawn(at) => {
-      <span class="badge">{ending(file.decision, file.stage)}</span>
+      <span class="badge">{ending(file.decision, file.latest.stage)}</span>
       <span>{locale.date_time(at)}</span>
     }
   }
@@ -78,76 +75,75 @@ table ending(decision: Decision?, stage: Stage) -> Str {
   _                        | _             => "Closed"
 }
 
-view TwoVotes(file: CaseFile, first: FirstVote) {
-  if file.counted is some(second) {
-    <ChangesCard setup={file.setup} first={first.counted} second={second} seats={file.seats}/>
+view TwoVotes(file: CaseFile, first: Vote, second: Vote) {
+  if first.counted is some(earlier) and second.counted is some(later) {
+    <ChangesCard setup={file.setup} first={earlier} second={later} seats={second.seats}/>
   }
   <section class="stack second-vote">
     <hgroup>
       <h2 class="round">"The second vote"</h2>
-      if file.stage is :open(_) {
+      if second.stage is :open(_) {
         <p>
           "The first gave no judgment, so everyone votes afresh, and {words.count(file.setup.governs)} governs. The first result is below."
         </p>
       }
     </hgroup>
-    if file.counted is some(counted) {
-      <LatestResult file={file} counted={counted}/>
-    } else {
-      <Hearing file={file}/>
-    }
+    <OneVote file={file} vote={second}/>
   </section>
   <section class="stack first-vote">
     <hgroup>
       <h2 class="round">"The first vote"</h2>
-      <p>"It closed on {locale.date_time(first.closed_at)}, and gave no judgment."</p>
+      if first.stage is :closed(at) {
+        <p>"It closed on {locale.date_time(at)}, and gave no judgment."</p>
+      }
     </hgroup>
-    <Result setup={file.setup} round={1} counted={first.counted} locked_out={first.locked_out}/>
-    <PanelCard
-      round={1}
-      stage={:closed(first.closed_at)}
-      seats={first.seats}
-      locked_out={first.locked_out}
-    />
+    <OneVote file={file} vote={first}/>
   </section>
 }
 
-view LatestResult(file: CaseFile, counted: CountedVote) {
-  <Result
-    setup={file.setup}
-    round={file.round}
-    counted={counted}
-    locked_out={file.locked_out}
-    decision={file.decision}
-    has_old_rules={file.has_old_rules}
-  />
-  <div class="with-aside">
-    <FactsCard setup={file.setup}/>
-    <LatestPanel file={file}/>
-  </div>
-}
+// Only a case's latest vote has its decision and its facts.
+view OneVote(file: CaseFile, vote: Vote) {
+  live is_latest = vote.round == file.latest.round
 
-view LatestPanel(file: CaseFile) {
-  <PanelCard round={file.round} stage={file.stage} seats={file.seats} locked_out={file.locked_out}/>
+  if vote.counted is some(counted) {
+    <Result
+      setup={file.setup}
+      round={vote.round}
+      counted={counted}
+      locked_out={vote.locked_out}
+      decision={if @is_latest { file.decision } else { none }}
+      has_old_rules={file.has_old_rules}
+    />
+    if @is_latest {
+      <div class="with-aside">
+        <FactsCard setup={file.setup}/>
+        <PanelCard vote={vote}/>
+      </div>
+    } else {
+      <PanelCard vote={vote}/>
+    }
+  } else {
+    <Hearing file={file} vote={vote}/>
+  }
 }
 
 // A draft, or a vote that hasn't been unsealed. The case's decision says how a second one ended.
-view Hearing(file: CaseFile) {
-  live sitting = count_sitting(file.seats)
+view Hearing(file: CaseFile, vote: Vote) {
+  live sitting = count_sitting(vote.seats)
 
-  if file.stage is :open(_) and @sitting < quorum {
+  if vote.stage is :open(_) and @sitting < quorum {
     <p class="alert warning" role="status">
       <Icon name={icons.triangle_alert}/>
-      "Fewer than two judges are sitting, so this case can't be decided. When it closes, it will end with no {if file.round == 1 { "quorum" } else { "judgment" }}."
+      "Fewer than two judges are sitting, so this case can't be decided. When it closes, it will end with no {if vote.round == 1 { "quorum" } else { "judgment" }}."
     </p>
   }
-  if file.round == 1 and file.stage is :no_quorum(_) {
+  if vote.round == 1 and vote.stage is :no_quorum(_) {
     <p class="alert">
       <Icon name={icons.lock}/>
       "This case closed with fewer than two judges sitting. Nothing was counted or awarded, and any vote stays sealed."
     </p>
   }
-  if file.round == 1 and file.stage is :withdrawn(_) {
+  if vote.round == 1 and vote.stage is :withdrawn(_) {
     <p class="alert">
       <Icon name={icons.lock}/>
       "The clerk withdrew this case. Its votes were never counted, and they stay sealed."
@@ -157,19 +153,19 @@ view Hearing(file: CaseFile) {
     <div class="stack">
       <FactsCard setup={file.setup}/>
       if file.sheet is some(sheet) {
-        <BallotForm id={file.id} round={file.round} setup={file.setup} sheet={sheet}/>
+        <BallotForm id={file.id} round={vote.round} setup={file.setup} sheet={sheet}/>
       } else {
         <QuestionsCard setup={file.setup}/>
       }
     </div>
     <aside class="stack">
-      if file.may_run and file.stage is :draft { <DraftDesk file={file}/> }
-      if file.may_run and file.stage is :open(closes_at) {
-        <VotingDesk file={file} closes_at={closes_at}/>
+      if file.may_run and vote.stage is :draft { <DraftDesk file={file}/> }
+      if file.may_run and vote.stage is :open(closes_at) {
+        <VotingDesk id={file.id} vote={vote} closes_at={closes_at}/>
       }
-      <LatestPanel file={file}/>
+      <PanelCard vote={vote}/>
       if file.sheet is some(sheet) {
-        <JudgeDesk id={file.id} round={file.round} sheet={sheet} sitting={@sitting}/>
+        <JudgeDesk id={file.id} round={vote.round} sheet={sheet} sitting={@sitting}/>
       }
     </aside>
   </div>

@@ -7,7 +7,7 @@ import widgets/dialog
 import widgets/toasts
 import ../../share/setup { quorum }
 import ../../share/vote { Round, Seat, count_sitting }
-import ../../src/cases { CaseFile }
+import ../../src/cases { CaseFile, Vote }
 import ../../src/drafts
 import ../../src/voting
 import ./layout { Field }
@@ -65,9 +65,9 @@ view ClosingField() {
 
 fn on_the_hour(moment: Moment) -> Moment { moment - Duration.from_ms(moment.ms() % 1h.ms()) }
 
-pub view VotingDesk(file: CaseFile, closes_at: Moment) {
+pub view VotingDesk(id: Text, vote: Vote, closes_at: Moment) {
   var is_moving = false
-  live awaited = file.seats.filter(seat => seat.standing is :awaited).map(seat => seat.name.text())
+  live awaited = vote.seats.filter(seat => seat.standing is :awaited).map(seat => seat.name.text())
 
   // The server is sent the seats as the question described them, and refuses if they've changed.
   action close(take seats: List<Seat>) {
@@ -76,16 +76,16 @@ pub view VotingDesk(file: CaseFile, closes_at: Moment) {
     (detail, accept) = closing_words(count_sitting(seats) >= quorum)
     if await dialog.confirm("Close the voting?", detail: detail, accept: accept) {
       // allow(unchecked-edit): ballots are meant to keep arriving while the clerk watches.
-      await Server.voting.close(file.id, Seen.of(seats), round: file.round)
+      await Server.voting.close(id, Seen.of(seats), round: vote.round)
     }
   }
 
   action withdraw() {
     skip if running
 
-    (question, detail) = withdrawing_words(file.round)
+    (question, detail) = withdrawing_words(vote.round)
     if await dialog.confirm(question, detail: detail, accept: "Withdraw", is_destructive: true) {
-      await Server.voting.withdraw(file.id, round: file.round)
+      await Server.voting.withdraw(id, round: vote.round)
     }
   }
 
@@ -103,21 +103,21 @@ pub view VotingDesk(file: CaseFile, closes_at: Moment) {
       class="full-width"
       class.primary={@awaited.is_empty()}
       disabled={not @awaited.is_empty()}
-      on.click={close(file.seats)}
+      on.click={close(vote.seats)}
     >
       "Close voting now"
     </button>
     <div class="row">
       <button class="link" on.click={@is_moving = true}>"Change the time"</button>
       <button class="link end" on.click={withdraw()}>
-        if file.round == 1 { "Withdraw case" } else { "Withdraw this vote" }
+        if vote.round == 1 { "Withdraw case" } else { "Withdraw this vote" }
       </button>
     </div>
   </section>
   if @is_moving {
     <ClosingTimeDialog
-      id={file.id}
-      round={file.round}
+      id={id}
+      round={vote.round}
       closes_at={closes_at}
       on.close={@is_moving = false}
     />

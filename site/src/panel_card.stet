@@ -3,15 +3,15 @@ import avatar { Avatar }
 import icons { Icon }
 import ../../share/names
 import ../../share/setup { quorum }
-import ../../share/vote { Round, Seat, count_sitting, count_voted }
-import ../../src/case { Stage }
+import ../../share/vote { Seat, count_sitting, count_voted }
+import ../../src/cases { Vote }
 import ./words
 
-pub view PanelCard(round: Round, stage: Stage, seats: List<Seat>, locked_out: List<Text>) {
-  live is_open = stage is :open(_)
-  live voted = count_voted(seats)
-  live sitting = count_sitting(seats)
-  live lacks_quorum = stage is :open(_) | :no_quorum(_) and @sitting < quorum
+pub view PanelCard(vote: Vote) {
+  live is_open = vote.stage is :open(_)
+  live voted = count_voted(vote.seats)
+  live sitting = count_sitting(vote.seats)
+  live lacks_quorum = vote.stage is :open(_) | :no_quorum(_) and @sitting < quorum
 
   <section class="card stack panel">
     <hgroup>
@@ -25,14 +25,14 @@ pub view PanelCard(round: Round, stage: Stage, seats: List<Seat>, locked_out: Li
       }
     </hgroup>
     <ul class="seats">
-      for seat in seats {
+      for seat in vote.seats {
         <li>
           <Avatar name={names.alone(seat.name.called)}/>
           <span class="name">
             {seat.name.text()}
             if seat.is_mine { <span class="muted">" (you)"</span> }
-            if locked_out.has(seat.id) {
-              <small class="warning lockout">"Locked out during {words.voting(round)}"</small>
+            if vote.locked_out.has(seat.id) {
+              <small class="warning lockout">"Locked out during {words.voting(vote.round)}"</small>
             }
           </span>
           if @is_open or seat.standing is :aside { <Standing seat={seat}/> }
