@@ -28,6 +28,9 @@ pub fn saves_a_fair_ballot(
 
   file = cases.file(user, db, id) catch _ { return proof_only(false) }
   shown = file.sheet else return proof_only(false)
+
+  // The form is for this vote. Saying so keeps the search short.
+  prove file.latest.round == round
   _ = ballots.cast(user, edit db, edit tx, id, Edit.of(shown, given), file.latest.round) catch _ {
     return proof_only(false)
   }

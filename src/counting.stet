@@ -88,6 +88,7 @@ fn opinion(db: State, user: User, id: Str, round: Round, saved: Case, judge_id: 
   }
 }
 
+// For the proofs about leaks: two states give the same count if they show this user the same bench.
 pub proof fn counts_alike(
   first: State,
   second: State,

@@ -58,6 +58,7 @@ pub fn kept_from_second_vote(db: State, tx: Tx, id: Str, panel: [Text]) -> List<
   panel.filter(judge_id => is_locked_out(tx, judge_id) and not db.is_aside(id, 2, judge_id))
 }
 
+// For the proofs about leaks: two states mark the same judges if the same ones have stepped aside.
 pub proof fn keeps_out_alike(first: State, second: State, tx: Tx, id: Str, panel: [Text]) {
   require every judge_id: Text {
     first.is_aside(id, 2, judge_id) == second.is_aside(id, 2, judge_id)

@@ -1,5 +1,7 @@
 // Proofs that a case makes no difference to anyone who has no part in it, and that includes the
 // judges of a draft. Each makes one call in two states that look alike. Nothing calls these.
+//
+// The `prove` and `proof` lines only guide the prover, and don't change what's claimed.
 import server/backend { Staff, Tx, User }
 import ../share/vote { Round }
 import ./access
@@ -25,26 +27,18 @@ spec fn look_alike(first: State, second: State, user_id: Str) -> Bool {
   }
 }
 
+// Whether the two have the same rows for this case, in every table.
 spec fn agree_on(first: State, second: State, id: Str) -> Bool {
-  identical(first.cases.row(id), second.cases.row(id)) and every round: Round {
-    every judge_id: Text {
-      identical(first.ballots.row((id, round, judge_id)), second.ballots.row((id, round, judge_id)))
-        and identical(
-          first.recusals.row((id, round, judge_id)),
-          second.recusals.row((id, round, judge_id)),
-        )
-        and identical(
-          first.lockouts.row((id, round, judge_id)),
-          second.lockouts.row((id, round, judge_id)),
-        )
-        and identical(
-          first.former_names.row((id, round, judge_id)),
-          second.former_names.row((id, round, judge_id)),
-        )
-        and identical(
-          first.seated_names.row((id, round, judge_id)),
-          second.seated_names.row((id, round, judge_id)),
-        )
+  // A new table won't compile until it's here. Names belong to no case, so look_alike has those.
+  State { names: _, cases, ballots, recusals, lockouts, former_names, seated_names } = first
+  identical(cases.row(id), second.cases.row(id)) and every round: Round {
+    every person_id: Text {
+      key = (id, round, person_id)
+      identical(ballots.row(key), second.ballots.row(key))
+        and identical(recusals.row(key), second.recusals.row(key))
+        and identical(lockouts.row(key), second.lockouts.row(key))
+        and identical(former_names.row(key), second.former_names.row(key))
+        and identical(seated_names.row(key), second.seated_names.row(key))
     }
   }
 }
@@ -58,6 +52,7 @@ pub fn hides_other_cases_on_a_case(
   proved require look_alike(first, second, user.id)
   claim result
 
+  // The screen has the first vote and the latest.
   if first.cases.get(id) is some(saved) and saved.is_shown_to(user.id) {
     proof reads_alike(first, second, user, id, 1, saved)
     proof reads_alike(first, second, user, id, saved.round(), saved)
@@ -113,6 +108,8 @@ pub fn hides_other_cases_from_mutations(
   proved require look_alike(first, second, user.id)
   claim result
 
+  // These calls count or filter a panel by its rows, and so need the lemmas. List any new one that
+  // does.
   if call is :open_second(id, _) | :close(id, _, _) | :step_aside(id, _, _)
       and first.cases.get(id) is some(saved)
       and saved.is_shown_to(user.id) {
@@ -122,42 +119,41 @@ pub fn hides_other_cases_from_mutations(
 
   (before, first_left) = every_call.outcome(call, user, copy first, copy tx)
   (after, second_left) = every_call.outcome(call, user, copy second, copy tx)
-  prove if call is :open(_, _, _) { identical(before, after) }
-  prove if call is :update(_, _) { identical(before, after) }
-  prove if call is :open_second(_, _) { identical(before, after) }
-  prove if call is :close(_, _, _) { identical(before, after) }
-  prove if call is :step_aside(_, _, _) { identical(before, after) }
-  prove if call is :open_second(_, _) {
-    every id: Text {
-      if agree_on(first, second, id) { agree_on(first_left, second_left, id) }
-    }
+
+  // All the calls at once are too much for one search, so the steps below take a few at a time.
+  // Add a new call to its file's step in each half, or give it its own if the search runs out.
+
+  // First, the replies are the same. There's a step each for drafts, voting, ballots and account.
+  prove if call is :create(_) | :update(_, _) | :delete(_, _) | :open(_, _, _) {
+    identical(before, after)
   }
 
-  prove if call is :open_second(_, _) { look_alike(first_left, second_left, user.id) }
-  prove if call is :close(_, _, _) { look_alike(first_left, second_left, user.id) }
-  prove if call is :step_aside(_, _, _) { look_alike(first_left, second_left, user.id) }
-  prove if call is :create(_) | :delete(_, _) { identical(before, after) }
-  prove if call is :move_closing(_, _, _) | :withdraw(_, _) { identical(before, after) }
-  prove if call is :cast(_, _, _) { identical(before, after) }
-  prove if call is :take_back(_, _, _) { identical(before, after) }
-  prove if call is :cast(_, _, _) { look_alike(first_left, second_left, user.id) }
-  prove if call is :take_back(_, _, _) { look_alike(first_left, second_left, user.id) }
+  prove if call is :open_second(_, _) | :move_closing(_, _, _) | :close(_, _, _) | :withdraw(_, _) {
+    identical(before, after)
+  }
+
+  prove if call is :cast(_, _, _) | :take_back(_, _, _) | :step_aside(_, _, _) {
+    identical(before, after)
+  }
+
   prove if call is :change_name(_) { identical(before, after) }
+
+  // Second, the states that are left look alike. The calls are in the same order.
+  spec still_alike = look_alike(first_left, second_left, user.id)
+  prove if call is :update(_, _) | :delete(_, _) | :open(_, _, _) { still_alike }
+  prove if call is :open_second(_, _) { still_alike }  // Its loop of lockouts takes a whole search.
+  prove if call is :move_closing(_, _, _) | :close(_, _, _) | :withdraw(_, _) { still_alike }
+  prove if call is :cast(_, _, _) | :take_back(_, _, _) | :step_aside(_, _, _) { still_alike }
+
+  // A new name is left on many cases at once, so the last step needs to know that they're the same
+  // cases as before, and that the names still match.
   prove if call is :change_name(_) {
     identical(first_left.names, second_left.names)
       and identical(first_left.cases, first.cases)
       and identical(second_left.cases, second.cases)
   }
 
-  prove if call is :change_name(_) {
-    every id: Text {
-      if agree_on(first, second, id) { agree_on(first_left, second_left, id) }
-    }
-  }
-
-  prove if call is :change_name(_) { look_alike(first_left, second_left, user.id) }
-  prove identical(before, after) by { cases call }
-  prove call is :create(_) or look_alike(first_left, second_left, user.id) by { cases call }
+  prove if call is :change_name(_) { still_alike }
   proof_only(
     identical(before, after)
       and (call is :create(_) or look_alike(first_left, second_left, user.id))
@@ -189,6 +185,9 @@ fn change_account(call: AccountCall, staff: Staff, take db: State, take tx: Tx) 
   }
 }
 
+// Whatever is worked out from one case's rows is the same in two states that agree on that case.
+// The prover can't see by itself that a `filter` keeps the same judges in both, so `filter_same`
+// tells it.
 proof fn reads_alike(first: State, second: State, user: User, id: Str, round: Round, saved: Case) {
   require identical(first.names, second.names), agree_on(first, second, id)
   claim identical(

@@ -1,4 +1,8 @@
 // Proofs that a sealed ballot makes no difference to what others are shown. Nothing calls these.
+//
+// The `prove` and `proof` lines only guide the prover, and don't change what's claimed. It can't
+// see by itself that a `filter` over a panel keeps the same judges in two states. So a call that
+// counts a vote needs `counts_alike`, and one that marks lockouts needs `keeps_out_alike`.
 import server/backend { Tx, User }
 import server/private_rows { Private }
 import ../share/vote { Round }
@@ -25,6 +29,8 @@ pub fn hides_ballots_on_a_case(
   before = reply(() => cases.file(user, db, asked_id))
   spec first = db
   db.ballots.put(key, Private(key.2, other))
+
+  // The screen has the first vote and the latest.
   if db.cases.get(asked_id) is some(saved) {
     proof counting.counts_alike(first, db, user, asked_id, 1, saved)
     proof counting.counts_alike(first, db, user, asked_id, saved.round(), saved)
@@ -51,13 +57,11 @@ pub fn hides_ballots_on_the_docket(
   before = reply(() => docket.list(user, db))
   spec first = db
   db.ballots.put(key, Private(key.2, other))
+
+  // Each entry is the same, since all that it takes from inside a ballot is the latest count.
   prove every (id, saved) in access.cases(db.cases, user) {
     identical(docket.entry(first, user, id, saved), docket.entry(db, user, id, saved))
   } by {
-    prove identical(
-      cases.seats(first, user, id, saved.round(), saved),
-      cases.seats(db, user, id, saved.round(), saved),
-    )
     prove identical(
       counting.of(first, user, id, saved.round(), saved),
       counting.of(db, user, id, saved.round(), saved),
@@ -89,12 +93,15 @@ pub fn hides_ballots_from_mutations(
   swapped.ballots.put(key, Private(key.2, other))
   (before, first) = every_call.outcome(call, user, copy db, copy tx)
   (after, second) = every_call.outcome(call, user, take swapped, copy tx)
+
+  // First, the replies are the same. `cases call` goes through every call, so a new one needs no
+  // step unless that search runs out. Then give it one of its own, as change_name has.
   prove if call is :change_name(_) { identical(before, after) }
   prove identical(before, after) by { cases call }
+
+  // Second, so is what's saved. Ballots and cases, which most calls edit, get a search each.
   prove first.ballots.differs_only_at(second.ballots, key) by { cases call }
-  prove if call is :update(_, _) { differ_only_in_ballot(first, second, key) }
   prove identical(first.cases.contents(), second.cases.contents()) by { cases call }
-  prove if call is :change_name(_) { differ_only_in_ballot(first, second, key) }
   prove differ_only_in_ballot(first, second, key) by { cases call }
   proof_only(identical(before, after) and differ_only_in_ballot(first, second, key))
 }
@@ -121,6 +128,8 @@ fn hides_ballots_from_open_second(
 
   (before, first) = every_call.outcome(:open_second(id, closes_at), user, copy db, copy tx)
   (after, second) = every_call.outcome(:open_second(id, closes_at), user, take swapped, copy tx)
+
+  // The reply, and each of the two tables that it edits, get a search of their own.
   prove identical(before, after)
   prove identical(first.cases.contents(), second.cases.contents())
   prove identical(first.lockouts.contents(), second.lockouts.contents())
@@ -156,18 +165,17 @@ pub fn keeps_a_ballot_in_its_row(
     return proof_only(true)
   }
 
-  prove first.ballots.has(key) == second.ballots.has(key) by { cases call }
-  prove if call is :cast(_, _, _) { first.ballots.differs_only_at(second.ballots, key) }
-  prove if call is :take_back(_, _, _) { first.ballots.differs_only_at(second.ballots, key) }
-  prove first.ballots.differs_only_at(second.ballots, key) by { cases call }
-  prove if call is :open_second(_, _) { differ_only_in_ballot(first, second, key) }
-  prove if call is :change_name(_) { differ_only_in_ballot(first, second, key) }
-  prove differ_only_in_ballot(first, second, key) by { cases call }
+  // These take what's claimed a part at a time, and hold for any call.
+  prove first.ballots.has(key) == second.ballots.has(key)
+  prove first.ballots.differs_only_at(second.ballots, key)
+  prove differ_only_in_ballot(first, second, key)
   proof_only(
     first.ballots.has(key) == second.ballots.has(key) and differ_only_in_ballot(first, second, key)
   )
 }
 
+// Whether these are the same call, but for any ballot that they're sent for this vote. List each
+// call that's sent one.
 spec fn differ_only_in_sheet(call: Mutation, other_call: Mutation, id: Str, round: Round) -> Bool {
   match (call, other_call) {
     (:cast(one_id, _, one_round), :cast(other_id, _, other_round))
