@@ -71,19 +71,7 @@ view NewCaseForm(original: Setup? = none, candidates: List<Candidate>) {
         }
       </div>
     }
-    <SetupFields setup={edit @draft} candidates={candidates}/>
-    <footer>
-      <button class="primary">"Save draft"</button>
-      <button
-        type="button"
-        on.click={
-          form.reset()
-          router.push("/")
-        }
-      >
-        "Cancel"
-      </button>
-    </footer>
+    <FormBody draft={edit @draft} candidates={candidates} cancel_to="/"/>
   </form>
 }
 
@@ -110,18 +98,24 @@ view EditCase(id: Text) at "/cases/{id}/edit" in Shell {
   >
     <h1>"Edit the draft"</h1>
     <unsaved.Autosave name="draft"/>
-    <SetupFields setup={edit @draft} candidates={@candidates}/>
-    <footer>
-      <button class="primary">"Save draft"</button>
-      <button
-        type="button"
-        on.click={
-          form.reset()
-          router.push("/cases/{id}")
-        }
-      >
-        "Cancel"
-      </button>
-    </footer>
+    <FormBody draft={edit @draft} candidates={@candidates} cancel_to="/cases/{id}"/>
   </form>
+}
+
+// All that's below either form's heading. Stet needs a <form> and its Autosave to be in the view
+// that declares its draft, and one draft starts blank while the other follows what's saved.
+view FormBody(edit draft: Draft<Setup>, candidates: List<Candidate>, cancel_to: Href) {
+  <SetupFields setup={edit @draft} candidates={candidates}/>
+  <footer>
+    <button class="primary">"Save draft"</button>
+    <button
+      type="button"
+      on.click={
+        form.reset()
+        router.push(cancel_to)
+      }
+    >
+      "Cancel"
+    </button>
+  </footer>
 }

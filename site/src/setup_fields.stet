@@ -106,57 +106,40 @@ view QuestionFields(edit setup: Draft<Setup>) {
 }
 
 view NeedsField(edit needs: Draft<Needs>) {
-  <fieldset>
-    <legend>"To be allowed, the appeal needs"</legend>
-    <div class="choices">
-      <label class="choice">
-        <input
-          type="radio"
-          name="needs"
-          aria-label="All of them"
-          value="all_of"
-          checked={edit @needs}
-        />
-        <span>
-          "All of them" <small>"Like the elements of a claim. One “no” defeats it."</small>
-        </span>
-      </label>
-      <label class="choice">
-        <input type="radio" name="needs" aria-label="Any one" value="any_of" checked={edit @needs}/>
-        <span>"Any one" <small>"Like separate grounds. One “yes” is enough."</small></span>
-      </label>
-    </div>
-  </fieldset>
+  <Choices legend="To be allowed, the appeal needs">
+    <Choice label="All of them" name="needs" value="all_of" checked={edit @needs}>
+      "Like the elements of a claim. One “no” defeats it."
+    </Choice>
+    <Choice label="Any one" name="needs" value="any_of" checked={edit @needs}>
+      "Like separate grounds. One “yes” is enough."
+    </Choice>
+  </Choices>
 }
 
 view GovernsField(edit governs: Draft<Count>) {
+  <Choices legend="The governing count, which decides a second vote">
+    <Choice label="Judge by judge" name="governs" value="by_judge" checked={edit @governs}>
+      "The outcome that most judges reach prevails."
+    </Choice>
+    <Choice label="Question by question" name="governs" value="by_question" checked={edit @governs}>
+      "The majority's answers to the questions prevail."
+    </Choice>
+  </Choices>
+}
+
+view Choices(legend: Str, children: view()) {
   <fieldset>
-    <legend>"The governing count, which decides a second vote"</legend>
-    <div class="choices">
-      <label class="choice">
-        <input
-          type="radio"
-          name="governs"
-          aria-label="Judge by judge"
-          value="by_judge"
-          checked={edit @governs}
-        />
-        <span>"Judge by judge" <small>"The outcome that most judges reach prevails."</small></span>
-      </label>
-      <label class="choice">
-        <input
-          type="radio"
-          name="governs"
-          aria-label="Question by question"
-          value="by_question"
-          checked={edit @governs}
-        />
-        <span>
-          "Question by question" <small>"The majority's answers to the questions prevail."</small>
-        </span>
-      </label>
-    </div>
+    <legend>{legend}</legend>
+    <div class="choices">children()</div>
   </fieldset>
+}
+
+// A radio button, with its children as a hint. The arrow keys go round those that share a name.
+view Choice(label: Str, name: HtmlName, children: view(), ...input) {
+  <label class="choice">
+    <input type="radio" name={name} aria-label={label} .../>
+    <span>{label} <small>children()</small></span>
+  </label>
 }
 
 view PanelField(edit setup: Draft<Setup>, candidates: List<Candidate>) {
