@@ -4,10 +4,11 @@ import server/request_search
 import server/scenarios { TestClient, anonymous }
 import server/two_worlds
 import ../share/setup { Setup }
-import ./account { joined, rename, signed_in }
-import ./court { casting, ferry_case, reopening, sheet }
+import ./account
+import ./helpers/court { casting, ferry_case, reopening, sheet, try_to_open }
+import ./helpers/users { id_of, invited, joined, rename, signed_in }
 import ./main { play }
-import ./people { id_of, invited }
+import ./people
 import ./drafts
 import ./voting
 import ./ballots
@@ -138,14 +139,5 @@ fn set_out_cases(
       _ = judge.send(casting(id, vote, 2))
       rename(judge, "{judge.send(Server.account.my_name())} Jr")
     }
-  }
-}
-
-// two_worlds can't make up these calls by itself.
-pub fn try_to_open(id: Str, outsiders: [TestClient]) {
-  opening = Server.drafts.open(id, Seen.of(ferry_case([])), Clock.now() + 24h)
-  for outsider in outsiders {
-    expect outsider.send(opening) fails _
-    expect outsider.send(reopening(id)) fails _
   }
 }

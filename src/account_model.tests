@@ -1,10 +1,11 @@
 // Generated runs of everything that can happen to one judge's account, against a plain model.
 // Unlike the search in access.tests, this reads the mail, so it gets passwords to save.
 import server/scenarios { anonymous, as_user, checkpoint, wait }
-import ./account { mailed_code, rename, signed_in }
-import ./court { court }
+import ./account
+import ./helpers/court { court }
+import ./helpers/users { id_of, mailed_code, rename, signed_in }
 import ./main { play }
-import ./people { id_of }
+import ./people
 import ./reset
 import ./roles { Role }
 

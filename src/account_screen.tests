@@ -2,10 +2,11 @@
 import calls { Edit }
 import test_tabs { BrowserTab, css }
 import server/scenarios { anonymous, becomes_true, checkpoint, kill, start }
-import ./account { mailed_code, signed_in }
-import ./court { Court, casting, court, sheet }
+import ./account
+import ./helpers/court { Court, casting, court, sheet }
+import ./helpers/users { id_of, invited, mailed_code, signed_in }
 import ./main { play }
-import ./people { id_of, invited }
+import ./people
 import ./cases
 import ./reset
 

@@ -3,7 +3,7 @@ import calls { Seen }
 import test_tabs { BrowserTab, css }
 import server/scenarios
 import ../share/setup { Question, Setup, max_questions }
-import ./court { court, ferry_case, sheet }
+import ./helpers/court { court, ferry_case, sheet }
 import ./main { play }
 import ./cases
 import ./drafts

@@ -3,7 +3,7 @@ import calls { Edit, Seen }
 import test_tabs { BrowserTab, css }
 import server/scenarios { becomes_true, wait }
 import ./ballots { Sheet }
-import ./court { Court, court, sheet }
+import ./helpers/court { Court, court, sheet }
 import ./main { play }
 import ./cases
 import ../share/findings { Amount, Money }

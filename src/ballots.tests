@@ -1,9 +1,9 @@
 import tasks
 import server/scenarios { kill, start, wait }
 import ../share/vote { Seat }
-import ./court { casting, court, sheet }
+import ./helpers/court { casting, court, sheet }
+import ./helpers/users { invited }
 import ./main { play }
-import ./people { invited }
 import ./cases
 
 with scenarios

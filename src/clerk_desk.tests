@@ -2,8 +2,8 @@
 import test_tabs { css }
 import time
 import server/scenarios { becomes_true, wait }
-import ./account { rename }
-import ./court { casting, court, sheet }
+import ./helpers/court { casting, court, sheet }
+import ./helpers/users { rename }
 import ./main { play }
 import ./ballots
 import ./cases

@@ -1,8 +1,8 @@
 import server/scenarios
 import ../share/findings { Findings }
 import ../share/tally { Division }
-import ./account { signed_in }
-import ./court { court, sheet }
+import ./helpers/court { court, sheet }
+import ./helpers/users { signed_in }
 import ./main { play }
 import ./cases
 import ./ballots

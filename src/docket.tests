@@ -1,8 +1,8 @@
 import test_tabs { css, open_tab }
 import server/scenarios { anonymous, wait }
-import ./account { join_by_form }
 import ./ballots { Sheet }
-import ./court { court, sheet }
+import ./helpers/court { court, sheet }
+import ./helpers/users { join_by_form }
 import ./main { play }
 import ./ballots
 

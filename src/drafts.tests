@@ -1,9 +1,9 @@
 import server/scenarios { kill, start }
 import ../share/setup { Question }
-import ./account { signed_in }
-import ./court { Court, court, ferry_case }
+import ./helpers/court { Court, court, ferry_case }
+import ./helpers/users { id_of, invited, signed_in }
 import ./main { play }
-import ./people { id_of, invited }
+import ./people
 import ./docket
 
 with scenarios

@@ -2,10 +2,10 @@
 import test_tabs { BrowserTab, css }
 import server/scenarios
 import ../share/setup { max_judges, max_questions }
-import ./account { signed_in }
-import ./court { Court, court, sheet }
+import ./helpers/court { Court, court, sheet }
+import ./helpers/users { invited, signed_in }
 import ./main { play }
-import ./people { invited }
+import ./people
 
 with scenarios, test_tabs
 

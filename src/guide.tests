@@ -1,7 +1,7 @@
 // The made-up panels that explain the count.
 import test_tabs { css, open_tab }
 import server/scenarios
-import ./account { joined }
+import ./helpers/users { joined }
 import ./main { play }
 
 with scenarios, test_tabs

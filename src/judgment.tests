@@ -1,16 +1,11 @@
 // The judgment, as the page gives it. Each was worked out by hand.
-import test_tabs { BrowserTab, css }
+import test_tabs { css }
 import server/scenarios
-import ./court { court, sheet }
+import ./helpers/court { court, sheet }
+import ./helpers/screens { decision_on, yes_reasons }
 import ./main { play }
 
 with scenarios, test_tabs
-
-// The heading, the sentences and the reasons at the head of a result.
-pub fn decision_on(tab: BrowserTab) -> List<Text> { tab.texts(css(".decision :is(h2, p)")) }
-
-pub const yes_reasons =
-  "Its reasons are that more than half of the sitting judges answered “yes” to:"
 
 test "a first vote gives judgment if both counts allow the appeal, and that heads the printout" {
   play(() => {

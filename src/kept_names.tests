@@ -1,8 +1,9 @@
 // What a change of name does to a vote that has ended, which is nothing.
 import tasks
 import server/scenarios { kill, start }
-import ./account { rename }
-import ./court { Court, court, sheet, split }
+import ./account
+import ./helpers/court { Court, court, sheet, split }
+import ./helpers/users { rename }
 import ./main { play }
 import ./ballots
 import ./docket

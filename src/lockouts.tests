@@ -2,11 +2,11 @@ import test_tabs { css }
 import server/members
 import server/saved_state
 import server/scenarios { becomes_true, kill, main_host, start, wait }
-import ./account { signed_in }
 import ./ballots
-import ./court { Court, casting, court, sheet }
+import ./helpers/court { Court, casting, court, sheet }
+import ./helpers/users { id_of, signed_in }
 import ./main { play }
-import ./people { id_of }
+import ./people
 import ./voting
 
 with scenarios, test_tabs

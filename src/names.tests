@@ -2,9 +2,10 @@
 import calls { Edit }
 import test_tabs { BrowserTab, css, open_tab }
 import server/scenarios { anonymous, as_user, checkpoint }
-import ./account { mailed_code, rename, signed_in }
+import ./account
+import ./helpers/users { invited, mailed_code, rename, signed_in }
 import ./main { play }
-import ./people { invited }
+import ./people
 
 with scenarios, test_tabs
 

@@ -10,11 +10,12 @@ import server/scenarios { anonymous, checkpoint, kill, main_host, start }
 import server/store
 import ../share/findings { Findings }
 import ../share/vote { Round }
-import ./account { mailed_code, rename, signed_in }
+import ./account
 import ./ballots { Sheet }
 import ./case { Ballot, Case, Cases, SeatKey, Stage }
-import ./court { Court, ferry_case, sheet, split }
-import ./judgment { decision_on }
+import ./helpers/court { Court, ferry_case, sheet, split }
+import ./helpers/screens { decision_on }
+import ./helpers/users { mailed_code, rename, signed_in }
 import ./main { play }
 import ./roles { Role }
 import ./state

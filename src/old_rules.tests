@@ -9,9 +9,9 @@ import server/scenarios { kill, main_host, start }
 import server/store
 import ../share/findings { Findings }
 import ../share/setup { Currency, Needs, Question }
-import ./account { rename, signed_in }
 import ./case { Ballot, Stage }
-import ./court { Court, ferry_case, sheet, split }
+import ./helpers/court { Court, ferry_case, sheet, split }
+import ./helpers/users { rename, signed_in }
 import ./main { play }
 import ./roles { Role }
 import ./state

@@ -1,11 +1,10 @@
 import calls { Seen }
 import server/scenarios { TestClient, anonymous }
 import server/two_worlds
-import ./access { try_to_open }
-import ./account { signed_in }
-import ./court { casting, court, ferry_case, sheet }
+import ./helpers/court { casting, court, ferry_case, sheet, try_to_open }
+import ./helpers/users { id_of, invited, signed_in }
 import ./main { play }
-import ./people { id_of, invited }
+import ./people
 import ./ballots
 
 with scenarios

@@ -4,7 +4,7 @@ import test_tabs { css }
 import server/scenarios { wait }
 import ./ballots
 import ./cases
-import ./court { court, sheet }
+import ./helpers/court { court, sheet }
 import ./main { play }
 
 with scenarios, test_tabs

@@ -5,7 +5,7 @@ import server/scenarios { becomes_true }
 import ../share/findings { Amount, Money }
 import ../share/setup { Needs, Question, Setup, max_judges, max_questions }
 import ./ballots { Sheet }
-import ./court { court, ferry_case, sheet }
+import ./helpers/court { court, ferry_case, sheet }
 import ./main { play }
 import ./drafts
 

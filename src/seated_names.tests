@@ -2,9 +2,9 @@
 import test_tabs { BrowserTab, css }
 import server/scenarios { becomes_true, kill, start }
 import ../share/names { JudgeName }
-import ./account { rename, signed_in }
-import ./court { Court, court, sheet, split, usual_votes }
-import ./judgment { decision_on }
+import ./helpers/court { Court, court, sheet, split, usual_votes }
+import ./helpers/screens { decision_on }
+import ./helpers/users { rename, signed_in }
 import ./main { play }
 import ./ballots
 import ./people

@@ -2,10 +2,10 @@
 import calls { Edit, Seen }
 import tasks
 import server/scenarios { kill, start, wait }
-import ./account { signed_in }
-import ./court { casting, court, reopening, sheet, split }
+import ./helpers/court { casting, court, reopening, sheet, split }
+import ./helpers/users { id_of, invited, signed_in }
 import ./main { play }
-import ./people { id_of, invited }
+import ./people
 import ./voting
 import ./ballots
 import ./cases

@@ -3,13 +3,13 @@ import test_tabs { BrowserTab, css }
 import server/scenarios { becomes_true, wait }
 import ../share/setup { Count, Needs, Setup }
 import ../share/vote { Round }
-import ./account { rename, signed_in }
 import ./ballots { Sheet }
-import ./court { Court, casting, court, ferry_case, sheet, split }
-import ./judgment { decision_on, yes_reasons }
+import ./helpers/court { Court, casting, court, ferry_case, sheet, split }
+import ./helpers/screens { decision_on, yes_reasons }
+import ./helpers/users { id_of, rename, signed_in }
 import ./main { play }
 import ./drafts
-import ./people { id_of }
+import ./people
 
 with scenarios, test_tabs
 

@@ -3,10 +3,9 @@ import server/scenarios { anonymous, wait }
 import server/two_worlds
 import ../share/setup { Needs }
 import ../share/vote { Round }
-import ./access { try_to_open }
-import ./account { signed_in }
 import ./ballots { Sheet }
-import ./court { Court, casting, court, sheet, split }
+import ./helpers/court { Court, casting, court, sheet, split, try_to_open }
+import ./helpers/users { signed_in }
 import ./main { play }
 import ./voting
 

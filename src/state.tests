@@ -2,10 +2,22 @@
 // would notice if a rule were weakened or removed.
 
 import ../share/findings { Amount, Answer }
-import ./case { Stage, draft_by }
+import ../share/setup { Question, Setup }
+import ./case { Stage }
 
 const start = Moment.epoch()
 const tomorrow = start + 24h
+
+// A case of two questions, with Bo, Cy and Di on its panel.
+fn draft_by(clerk_id: Str) -> Case {
+  setup = Setup {
+    title: "Marsh v. Tern Ferries",
+    questions: [Question { id: 1, text: "A contract?" }, Question { id: 2, text: "A breach?" }],
+    panel: ["bo", "cy", "di"].filter(id => id != clerk_id).map(id => Text(id)),
+  }
+
+  Case { clerk_id, setup, created_at: Moment.epoch() }
+}
 
 // Ann clerks a case at each stage. Each has Bo, Cy and Di on its panel, and Bo has voted. Di has
 // stepped aside from the open one and the ready one, in which Cy has voted too. Only Bo still sits

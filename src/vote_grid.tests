@@ -2,8 +2,8 @@
 import test_tabs { BrowserTab, css, open_tab }
 import server/scenarios { wait }
 import ../share/setup { max_judges }
-import ./account { joined }
-import ./court { court, sheet }
+import ./helpers/court { court, sheet }
+import ./helpers/users { joined }
 import ./main { play }
 
 with scenarios, test_tabs

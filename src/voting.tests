@@ -1,9 +1,9 @@
 import server/scenarios { becomes_true, kill, start, wait }
 import ../share/setup { Setup }
-import ./account { signed_in }
-import ./court { court, ferry_case }
+import ./helpers/court { court, ferry_case }
+import ./helpers/users { id_of, invited, signed_in }
 import ./main { play }
-import ./people { id_of, invited }
+import ./people
 import ./cases
 import ./docket
 import ./drafts

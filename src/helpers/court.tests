@@ -1,14 +1,14 @@
 // The people and the case that most scenes start from.
 import calls { Edit, ExportCall, Seen }
 import server/scenarios { TestClient, wait }
-import ../share/findings { Amount, Answer }
-import ../share/setup { Count, Needs, Question, Setup }
-import ./people { invited }
-import ../share/vote { Round }
-import ./ballots { Sheet }
-import ./cases { CaseFile }
-import ./drafts
-import ./voting
+import ../../share/findings { Amount, Answer }
+import ../../share/setup { Count, Needs, Question, Setup }
+import ../../share/vote { Round }
+import ../ballots { Sheet }
+import ../cases { CaseFile }
+import ../drafts
+import ../voting
+import ./users { invited }
 
 pub type Court { pub clerk: TestClient, pub judges: List<TestClient>, pub judge_ids: List<Text> }
 
@@ -106,3 +106,12 @@ pub fn Court.divided(self) -> Text {
 pub fn reopening(id: Str) -> ExportCall<()> { Server.voting.open_second(id, Clock.now() + 24h) }
 
 pub fn Court.open_second(self, id: Str) { @clerk.send(reopening(id)) }
+
+// For a scene in two_worlds, which can't make up these calls by itself.
+pub fn try_to_open(id: Str, outsiders: [TestClient]) {
+  opening = Server.drafts.open(id, Seen.of(ferry_case([])), Clock.now() + 24h)
+  for outsider in outsiders {
+    expect outsider.send(opening) fails _
+    expect outsider.send(reopening(id)) fails _
+  }
+}
