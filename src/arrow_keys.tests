@@ -1,12 +1,10 @@
 // What the arrow keys do among radio buttons.
-import calls { Seen }
 import test_tabs { BrowserTab, css }
 import server/scenarios
 import ../share/setup { Question, Setup, max_questions }
 import ./helpers/court { court, ferry_case, sheet }
 import ./main { play }
 import ./cases
-import ./drafts
 
 with scenarios, test_tabs
 
@@ -89,9 +87,7 @@ test "on a ballot of any length, no click or arrow reaches another question, tho
   play(() => {
     here = court(["Bo", "Cy"])
     questions = List.filled_by(size, id => Question { id, text: "A breach?" })
-    setup = Setup { ..ferry_case(here.judge_ids), questions }
-    id = here.clerk.send(Server.drafts.create(setup))
-    here.clerk.send(Server.drafts.open(id, Seen.of(setup), Clock.now() + 24h))
+    id = here.open_case(Setup { ..ferry_case(here.judge_ids), questions })
     check_keeps_to_its_question(
       here.judges[0].open_tab("/cases/{id}"),
       List.filled_by(size, at => ("Yes to question {at + 1}", "No to question {at + 1}")),

@@ -38,7 +38,8 @@ test "a vote that doesn't fit the case is refused, with the reason" {
       (sheet("yyy"), "Give one answer to each of the case's questions."),
       (sheet("yn", 0.01), "Your answers dismiss the appeal, so nothing can be owed."),
     ] {
-      expect here.vote(id, [vote]) fails e and e.message == reason
+      sending = Server.ballots.cast(id, Edit.of(sheet("--"), vote))
+      expect here.judges[0].send(sending) fails e and e.message == reason
     }
 
     here.vote(here.open(:any_of), [sheet("yn", 0.01)])

@@ -1,7 +1,7 @@
 // The judgment, as the page gives it. Each was worked out by hand.
 import test_tabs { css }
 import server/scenarios
-import ./helpers/court { court, sheet }
+import ./helpers/court { court, sheet, usual_votes }
 import ./helpers/screens { decision_on, yes_reasons }
 import ./main { play }
 
@@ -11,7 +11,7 @@ test "a first vote gives judgment if both counts allow the appeal, and that head
   play(() => {
     here = court()
     id = here.open()
-    here.vote(id, [sheet("yy", 900), sheet("yy", 500), sheet("yn")])
+    here.vote(id, usual_votes())
     here.close(id)
     tab = here.judges[2].open_tab("/cases/{id}")
     for is_printing in [true, false] {

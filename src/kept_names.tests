@@ -2,43 +2,22 @@
 import tasks
 import server/scenarios { kill, start }
 import ./account
-import ./helpers/court { Court, court, sheet, split }
+import ./helpers/court { Ending, court, sheet, split, usual_votes }
 import ./helpers/users { rename }
 import ./main { play }
-import ./ballots
 import ./docket
-import ./voting
 
 with scenarios
 
-type Ending = judgment | on_time | withdrawn | no_quorum | second_judgment | second_withdrawn
-
-// Returns the id of a case that no vote can follow.
-fn finished(here: Court, ending: Ending) -> Text {
-  is_second = ending is :second_judgment | :second_withdrawn
-  id = if is_second { here.divided() } else { here.open() }
-  if is_second { here.open_second(id) }
-  round = here.file(id).latest.round
-  here.vote(id, [sheet("yy", 900), sheet("yy", 500), sheet("yn")], round)
-  if ending is :no_quorum {
-    for judge in here.judges[1..] { judge.send(Server.ballots.step_aside(id, is_warned: true)) }
-  }
-
-  match ending {
-    :on_time => here.wait_out(id)
-    :withdrawn | :second_withdrawn => here.clerk.send(Server.voting.withdraw(id, round: round))
-    else => here.close(id)
-  }
-
-  id
-}
-
 test "however a case finished, it stays as it was when its people take each other's names" {
   set_time_limit(2m)
-  ending = Ending.all[each(0..Ending.all.size)]
+  (ending, is_second) = (each(Ending.all), each(false, true))
   play(() => {
     here = court()
-    id = finished(here, ending)
+    id = if is_second { here.divided() } else { here.open() }
+    if is_second { here.open_second(id) }
+    here.vote(id, usual_votes(), here.file(id).latest.round)
+    here.end(id, ending)
     (file, listed) = (here.file(id), here.clerk.send(Server.docket.list()))
     names: [Str] = ["Ann", "Bo", "Cy", "Di"]
     for turn in 1..=2 {

@@ -13,7 +13,7 @@ import ../share/vote { Round }
 import ./account
 import ./ballots { Sheet }
 import ./case { Ballot, Case, Cases, SeatKey, Stage }
-import ./helpers/court { Court, ferry_case, sheet, split }
+import ./helpers/court { Court, ferry_case, sheet, split, usual_votes }
 import ./helpers/screens { decision_on }
 import ./helpers/users { mailed_code, rename, signed_in }
 import ./main { play }
@@ -112,7 +112,7 @@ fn add_cases(edit db: OldState, panel: [Text], clerk_id: Str, now: Moment) {
   }
 
   votes: List<(Text, Round, List<Sheet>)> = [
-    ("disguised", 1, [sheet("yy", 900), sheet("yy", 500), sheet("yn")]),
+    ("disguised", 1, usual_votes()),
     ("divided", 1, split()),
     ("twice", 1, split()),
     ("twice", 2, [sheet("yy", 900), sheet("yy", 1250, "On reflection."), sheet("ny")]),

@@ -1,5 +1,4 @@
 // What a closed case shows. Each figure here was worked out by hand.
-import calls { Edit, Seen }
 import test_tabs { BrowserTab, css }
 import server/scenarios { becomes_true }
 import ../share/findings { Amount, Money }
@@ -7,7 +6,6 @@ import ../share/setup { Needs, Question, Setup, max_judges, max_questions }
 import ./ballots { Sheet }
 import ./helpers/court { court, ferry_case, sheet }
 import ./main { play }
-import ./drafts
 
 with scenarios, test_tabs
 
@@ -148,15 +146,9 @@ test "however a bench divides, the table gives each answer its own number" {
   play(() => {
     here = court(["Bo", "Cy", "Di", "Ed", "Flo", "Gus"][..sitting + 1])
     questions = List.filled_by(voters + 1, at => Question { id: at, text: "Q{at}?" })
-    setup = Setup { ..ferry_case(here.judge_ids), questions }
-    id = here.clerk.send(Server.drafts.create(setup))
-    here.clerk.send(Server.drafts.open(id, Seen.of(setup), Clock.now() + 1h))
+    id = here.open_case(Setup { ..ferry_case(here.judge_ids), questions })
     here.judges[sitting].send(Server.ballots.step_aside(id))
-    for at, judge in here.judges[..voters] {
-      vote = sheet("n".repeat(at + 1).pad_end(questions.size, 'y'))
-      _ = judge.send(Server.ballots.cast(id, Edit.of(sheet("-".repeat(questions.size)), vote)))
-    }
-
+    here.vote(id, List.filled_by(voters, at => sheet("n".repeat(at + 1).pad_end(voters + 1, 'y'))))
     here.wait_out(id)
     shown = here.clerk.open_tab("/cases/{id}").texts(css(".majority"))
     for yes in 0..=voters {
@@ -189,10 +181,8 @@ test "the largest panel decides the longest case" {
     names = List.filled_by(max_judges, at => "J{at + 1}")
     here = court(names.map(name => name[..]))
     questions = List.filled_by(max_questions, at => Question { id: at, text: "Q{at}?" })
-    setup = Setup { ..ferry_case(here.judge_ids), questions, currency: :gbp }
-    id = here.clerk.send(Server.drafts.create(setup))
-    here.clerk.send(Server.drafts.open(id, Seen.of(setup), Clock.now() + 24h))
-    for at, judge in here.judges {
+    id = here.open_case(Setup { ..ferry_case(here.judge_ids), questions, currency: :gbp })
+    ballots = List.filled_by(max_judges, at => {
       letters = "y".repeat(min(at + 1, 8)).pad_end(8, 'n')
       amount = if at >= 7 {
         Amount.of(Money.units(100 * (1_000_000_000_000 - at - 1)))
@@ -200,9 +190,10 @@ test "the largest panel decides the longest case" {
         none
       }
 
-      _ = judge.send(Server.ballots.cast(id, Edit.of(sheet("--------"), sheet(letters, amount))))
-    }
+      sheet(letters, amount)
+    })
 
+    here.vote(id, ballots)
     here.close(id)
     tab = here.clerk.open_tab("/cases/{id}")
     expect tab.texts(css(".head-count")) == ["23", "7"]
@@ -253,13 +244,8 @@ test "nothing in a result runs off the sheet, however many judges it has or long
       panel: here.judge_ids,
     }
 
-    id = here.clerk.send(Server.drafts.create(setup))
-    here.clerk.send(Server.drafts.open(id, Seen.of(setup), Clock.now() + 24h))
-    vote = sheet("yyyyyyyy", 999_999_999_999.99, "W".repeat(2_000))
-    for judge in here.judges {
-      _ = judge.send(Server.ballots.cast(id, Edit.of(sheet("--------"), vote)))
-    }
-
+    id = here.open_case(setup)
+    here.vote(id, List.filled(size, sheet("yyyyyyyy", 999_999_999_999.99, "W".repeat(2_000))))
     here.close(id)
     tab = here.clerk.open_tab("/cases/{id}")
     tab.resize(720, 1000)
@@ -280,17 +266,15 @@ test "nor does anything in two results, a judgment and what changed, on paper or
     names = List.filled_by(max_judges, at => "{at}".pad_start(60, 'W'))
     here = court(names.map(name => name[..]))
     questions = List.filled_by(max_questions, at => Question { id: at, text: "W".repeat(240) })
-    setup = Setup { ..ferry_case(here.judge_ids, :all_of, :by_question), questions }
-    id = here.clerk.send(Server.drafts.create(setup))
-    here.clerk.send(Server.drafts.open(id, Seen.of(setup), Clock.now() + 24h))
+    id = here.open_case(Setup { ..ferry_case(here.judge_ids, :all_of, :by_question), questions })
     for round in 1..=2 {
       if round == 2 { here.open_second(id) }
-      for at, judge in here.judges {
+      ballots = List.filled_by(max_judges, at => {
         letters = if at < 24 { "n".pad_start((at + round) % 8 + 1, 'y') } else { "" }
-        vote = sheet(letters.pad_end(8, 'y'), if round == 1 { 1 } else { 999_999_999_999.99 })
-        _ = judge.send(Server.ballots.cast(id, Edit.of(sheet("--------"), vote), round: round))
-      }
+        sheet(letters.pad_end(8, 'y'), if round == 1 { 1 } else { 999_999_999_999.99 })
+      })
 
+      here.vote(id, ballots, round)
       here.close(id)
     }
 

@@ -2,13 +2,12 @@
 import test_tabs { BrowserTab, css }
 import server/scenarios { becomes_true, kill, start }
 import ../share/names { JudgeName }
-import ./helpers/court { Court, court, sheet, split, usual_votes }
+import ./helpers/court { Court, Ending, court, sheet, split, usual_votes }
 import ./helpers/screens { decision_on }
 import ./helpers/users { rename, signed_in }
 import ./main { play }
 import ./ballots
 import ./people
-import ./voting
 
 with scenarios, test_tabs
 
@@ -54,7 +53,7 @@ test "one who has changed back by the closing has just her own name" {
   play(() => {
     here = court()
     id = here.open()
-    here.vote(id, [sheet("yy", 900), sheet("yy", 500), sheet("yn")])
+    here.vote(id, usual_votes())
     for name in ["Bo", "Di"] { rename(here.judges[2], name) }
     here.close(id)
     tab = here.clerk.open_tab("/cases/{id}")
@@ -155,7 +154,6 @@ test "the list of what changed gives each of a judge's earlier names once" {
 // Either of the first two judges takes one of three names, so they often share one or change back.
 type Name = bo | cy | rex
 type Renames = List<(Bool, Name)> where it.size <= 3
-type Ending = by_clerk | on_time | withdrawn | no_quorum
 
 // The changes of name before a vote opens and while it's open, and how it ends.
 data Course { before: Renames, during: Renames, ending: Ending }
@@ -165,22 +163,6 @@ fn rename_all(here: Court, edit present: List<Text>, renames: Renames) {
     at = if is_second { 1 } else { 0 }
     rename(here.judges[at], name.name)
     present[at] = name.name
-  }
-}
-
-fn end_vote(here: Court, id: Str, ending: Ending) {
-  round = here.file(id).latest.round
-  here.vote(id, split(), round)
-  if ending is :no_quorum {
-    for judge in here.judges[1..] {
-      judge.send(Server.ballots.step_aside(id, is_warned: true, round: round))
-    }
-  }
-
-  match ending {
-    :on_time => here.wait_out(id)
-    :withdrawn => here.clerk.send(Server.voting.withdraw(id, round: round))
-    else => here.close(id)
   }
 }
 
@@ -207,7 +189,8 @@ test "whenever names change, and however a vote ends, it says who was seated" (
       rename_all(here, edit present, course.during)
       expect here.file(id).latest.seats.map(it => it.name)
         == present.map(called => JudgeName { called })
-      end_vote(here, id, course.ending)
+      here.vote(id, split(), here.file(id).latest.round)
+      here.end(id, course.ending)
       ended.push(List.filled_by(3, at => JudgeName {
         called: present[at],
         seated_as: if present[at] != seated[at] { seated[at] } else { none },

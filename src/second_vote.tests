@@ -2,7 +2,7 @@
 import calls { Edit, Seen }
 import tasks
 import server/scenarios { kill, start, wait }
-import ./helpers/court { casting, court, reopening, sheet, split }
+import ./helpers/court { casting, court, reopening, sheet, split, usual_votes }
 import ./helpers/users { id_of, invited, signed_in }
 import ./main { play }
 import ./people
@@ -25,7 +25,7 @@ test "there's no second vote unless the first was counted and gave no judgment" 
     }
 
     expect here.open_second(here.draft()) fails e and e.kind is :invalid
-    here.vote(judged, [sheet("yy", 900), sheet("yy", 500), sheet("yn")])
+    here.vote(judged, usual_votes())
     here.close(judged)
     expect here.open_second(judged) fails e
       and e.message == "The first vote gave judgment, so there's no second."

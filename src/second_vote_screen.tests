@@ -8,7 +8,6 @@ import ./helpers/court { Court, casting, court, ferry_case, sheet, split }
 import ./helpers/screens { decision_on, yes_reasons }
 import ./helpers/users { id_of, rename, signed_in }
 import ./main { play }
-import ./drafts
 import ./people
 
 with scenarios, test_tabs
@@ -268,12 +267,7 @@ test "each kind of change between the votes is put down to the judge who made it
 test "a change of amount is in the case's currency, and a 0 reads as nothing" {
   play(() => {
     here = court()
-    id = here.clerk.send(Server.drafts.create(Setup {
-      ..ferry_case(here.judge_ids),
-      currency: :eur,
-    }))
-
-    here.open_draft(id)
+    id = here.open_case(Setup { ..ferry_case(here.judge_ids), currency: :eur })
     here.vote(id, [sheet("yy", 0), sheet("yn"), sheet("ny")])
     here.close(id)
     here.open_second(id)

@@ -38,9 +38,14 @@ pub fn Court.draft(self, needs: Needs = :all_of, governs: Count = :by_judge) -> 
   @clerk.send(Server.drafts.create(ferry_case(@judge_ids, needs, governs)))
 }
 
-// Returns the id of a case that takes votes for a day.
+// Returns the id of a case that takes ballots for a day.
 pub fn Court.open(self, needs: Needs = :all_of, governs: Count = :by_judge) -> Text {
-  id = @draft(needs, governs)
+  @open_case(ferry_case(@judge_ids, needs, governs))
+}
+
+// The same for a case with any questions.
+pub fn Court.open_case(self, setup: Setup) -> Text {
+  id = @clerk.send(Server.drafts.create(setup))
   @open_draft(id)
   id
 }
@@ -64,10 +69,28 @@ pub fn Court.closing_time(self, id: Str) -> Moment {
   closes_at
 }
 
-// Lets a case close by itself, which is the only way that it closes with a vote missing.
+// Lets a vote close by itself, which is the only way that it closes with a ballot missing.
 pub fn Court.wait_out(self, id: Str) { wait(@closing_time(id) - Clock.now() + 5s) }
 
-// Reads a vote such as "yn", which is yes to the first question and no to the second. Any other
+pub type Ending = by_clerk | on_time | withdrawn | no_quorum
+
+// Ends the vote that's open. For no quorum, all but the first judge step aside.
+pub fn Court.end(self, id: Str, ending: Ending) {
+  round = @file(id).latest.round
+  if ending is :no_quorum {
+    for judge in @judges[1..] {
+      judge.send(Server.ballots.step_aside(id, is_warned: true, round: round))
+    }
+  }
+
+  match ending {
+    :by_clerk | :no_quorum => @close(id)
+    :on_time => @wait_out(id)
+    :withdrawn => @clerk.send(Server.voting.withdraw(id, round: round))
+  }
+}
+
+// Reads a ballot such as "yn", which is yes to the first question and no to the second. Any other
 // letter leaves its question blank.
 pub fn sheet(letters: Str, amount: Amount? = none, note: Str = "") -> Sheet {
   answers: List<Answer?> = letters.bytes.map(letter => match letter {
@@ -79,14 +102,15 @@ pub fn sheet(letters: Str, amount: Amount? = none, note: Str = "") -> Sheet {
   Sheet { answers, amount, note }
 }
 
-// A vote from a blank form.
-pub fn casting(id: Str, vote: Sheet, round: Round = 1) -> ExportCall<Sheet> {
-  Server.ballots.cast(id, Edit.of(sheet("--"), vote), round: round)
+// A ballot from a blank form, which has a place for each of its answers.
+pub fn casting(id: Str, ballot: Sheet, round: Round = 1) -> ExportCall<Sheet> {
+  blank = Sheet { answers: ballot.answers.map(_ => none) }
+  Server.ballots.cast(id, Edit.of(blank, ballot), round: round)
 }
 
-// Each of the first judges casts one of these votes.
-pub fn Court.vote(self, id: Str, votes: [Sheet], round: Round = 1) {
-  for at, vote in votes { _ = @judges[at].send(casting(id, vote, round)) }
+// Each of the first judges casts one of these ballots.
+pub fn Court.vote(self, id: Str, ballots: [Sheet], round: Round = 1) {
+  for at, ballot in ballots { _ = @judges[at].send(casting(id, ballot, round)) }
 }
 
 // If the appeal needs both questions, both counts allow it, Di dissents and the award is 500.
