@@ -17,19 +17,6 @@ test "signing in takes the right password, which its owner can change" with scen
   })
 }
 
-test "the server itself refuses a name that's blank or too long" with scenarios {
-  play(() => {
-    ann = joined("ann")
-    for name in ["", "   ", "a".repeat(101)] {
-      change = `{"change":{"was":"ann","now":"NAME"}}`.replace("NAME", name)
-      reply = ann.post("/_calls/account/change_name", change)
-      expect reply.status() == 400 and reply.contains("Enter a name of up to 100 characters.")
-    }
-
-    expect ann.send(Server.account.my_name()) == "ann"
-  })
-}
-
 test "nobody joins without the code that was mailed to their address" with scenarios {
   play(() => {
     since = checkpoint()

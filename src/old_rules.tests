@@ -3,7 +3,6 @@ import test_tabs { css }
 import server/scenarios
 import ./helpers/before_judgments { court_from_before_judgments }
 import ./helpers/court { sheet, split }
-import ./helpers/users { rename }
 import ./main { play }
 
 with scenarios, test_tabs
@@ -23,18 +22,6 @@ test "a case that had closed shows just what it did" {
 
     tab.click("Docket")
     expect tab.texts(css("tbody .badge")) == ["Voting open", "Counts clash"]
-  })
-}
-
-test "a case that had closed keeps its names, and one that was open takes the new ones" {
-  play(() => {
-    here = court_from_before_judgments()
-    closed = here.file("closed")
-    rename(here.clerk, "Ann Lund")
-    rename(here.judges[0], "Bo Åberg")
-    expect here.file("closed") == closed
-    expect here.file("open").clerk == "Ann Lund"
-      and here.file("open").latest.seats[0].name.text() == "Bo Åberg"
   })
 }
 

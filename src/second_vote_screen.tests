@@ -6,7 +6,7 @@ import ../share/vote { Round }
 import ./ballots { Sheet }
 import ./helpers/court { Court, casting, court, ferry_case, sheet, split }
 import ./helpers/screens { decision_on, yes_reasons }
-import ./helpers/users { id_of, rename, signed_in }
+import ./helpers/users { id_of, signed_in }
 import ./main { play }
 import ./people
 
@@ -280,29 +280,6 @@ test "a change of amount is in the case's currency, and a 0 reads as nothing" {
       "Cy changed question 2 from No to Yes and the amount from nothing to €2,000.",
       "Nobody else changed an answer or an amount.",
     ]
-  })
-}
-
-test "a judge whose name changed between the votes is listed under both, and the first result stays" {
-  play(() => {
-    here = court()
-    id = here.divided()
-    tab = here.clerk.open_tab("/cases/{id}")
-    first = tab.texts(css(".result"))
-    for at, name in ["Bo Åberg", "Di", "Cy"] { rename(here.judges[at], name) }
-    here.open_second(id)
-    here.vote(id, [sheet("yy", 900), sheet("yy")], 2)
-    here.judges[2].send(Server.ballots.step_aside(id, round: 2))
-    here.close(id)
-    expect becomes_true(5s, () => tab.is_visible("What changed between the votes"))
-    expect tab.texts(css(".changes p")) == [
-      "Di (seated as Cy) changed question 2 from No to Yes.",
-      "Cy (seated as Di) stepped aside from the second vote.",
-      "Nobody else changed an answer or an amount.",
-    ]
-    expect tab.texts(css(".second-vote .seats .name"))
-      == ["Bo Åberg (seated as Bo)", "Di (seated as Cy)", "Cy (seated as Di)"]
-    expect first_result(tab) == first
   })
 }
 

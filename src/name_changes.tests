@@ -1,23 +1,18 @@
-// Changing your own name, through the page.
+// Who may change a name, and where the new one shows. name_limits.tests has which may be given, and
+// kept_names.tests has the names on ended votes. Inviting someone again is in people.tests.
 import calls { Edit }
-import test_tabs { BrowserTab, css }
+import test_tabs { css }
 import server/scenarios { anonymous, becomes_true, checkpoint, kill, start }
 import ./account
 import ./helpers/court { Court, casting, court, sheet }
-import ./helpers/users { id_of, invited, mailed_code, signed_in }
+import ./helpers/screens { enter_name, header_name }
+import ./helpers/users { mailed_code, signed_in }
 import ./main { play }
 import ./people
 import ./cases
 import ./reset
 
 with scenarios, test_tabs
-
-fn enter_name(tab: BrowserTab, name: Str) {
-  tab.type("Your name", name)
-  tab.click("Change name")
-}
-
-fn header_name(tab: BrowserTab) -> List<Text> { tab.texts(css(".account .wide-only")) }
 
 test "the first admin takes her own name, and keeps it and her role through a restart" {
   play(() => {
@@ -79,27 +74,6 @@ test "a sealed vote stays sealed and its judge's, and is counted under the new n
     expect ann.texts(css(".bars :is(.judge, .number)"))
       == ["Bo Åberg (seated as Bo)", "$900", "Cy", "$500", "Di", "$0"]
     expect ann.is_visible("Award: $500")
-  })
-}
-
-test "a name that's blank or too long is refused beside its field" {
-  play(() => {
-    (bo, _) = invited("Bo")
-    tab = bo.open_tab("/account")
-    for name in ["", "   ", "b".repeat(101)] {
-      enter_name(tab, name)
-      expect tab.has_text(
-        css("form > :has([autocomplete=name])"),
-        "Enter a name of up to 100 characters.",
-      )
-      expect bo.send(Server.account.my_name()) == "Bo" and header_name(tab) == ["Bo"]
-    }
-
-    for name in ["b".repeat(100), "å".repeat(100), "Bo"] {
-      enter_name(tab, name)
-      expect bo.send(Server.account.my_name()) == name and header_name(tab) == [name]
-      expect not tab.screen().contains("Enter a name")
-    }
   })
 }
 
