@@ -33,20 +33,29 @@ pub fn keep(kind: Kind, edit kept: KeptNames, cases: Cases, person_id: Str, name
     }
 
     saved = cases.get(id) else panic("a case that's indexed is there")
-    keep_on(kind, edit kept, saved, (id, 1, person_id), name)
-    keep_on(kind, edit kept, saved, (id, 2, person_id), name)
+    keep_on(kind, edit kept, saved, id, 1, person_id, name)
+    keep_on(kind, edit kept, saved, id, 2, person_id, name)
   }
 }
 
-fn keep_on(kind: Kind, edit kept: KeptNames, saved: Case, key: SeatKey, name: UserName) {
-  (_, round, person_id) = key
+fn keep_on(
+  kind: Kind,
+  edit kept: KeptNames,
+  saved: Case,
+  id: Str,
+  round: Round,
+  person_id: Str,
+  name: UserName,
+) {
   belongs_here = match kind {
     :former => saved.has_ended(round)
     // That includes a second vote which may never be held.
     :seated => saved.has_seated(person_id) and not saved.has_ended(round)
   }
 
-  if belongs_here and not kept.has(key) { kept.insert(key, name) }
+  if belongs_here and not kept.has((id, round, person_id)) {
+    kept.insert((id, round, person_id), name)
+  }
 }
 
 // Whether this vote should keep such a name for this person, and has none yet.
