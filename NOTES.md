@@ -13,7 +13,8 @@ A *vote* is a case's first or second round, and a *ballot* is what one judge cas
   no more cases or ballots than a clerk, and locking a judge out doesn't tell them where that judge sits.
 
 ### The case
-- Nobody sits on a case that they clerk, nobody has two seats, and no two questions share an id.
+- Nobody sits on a case that they clerk, and nobody has two seats.
+- No case is set out, or edited, so that two of its questions share an id.
 - Once voting opens, the facts, the questions, what the appeal needs, the governing count and the
   panel never change. Only a draft can be deleted.
 - A case goes from a draft to a first vote, and to a second only if the first was counted and gave no
@@ -100,7 +101,7 @@ A *vote* is a case's first or second round, and a *ballot* is what one judge cas
   with the reason, and can then still do it.
 - A tie doesn't dismiss the appeal. It's reported as "No majority".
 - A judge who would dismiss the appeal finds nothing owed, unless they name an amount in the
-  alternative. So a judgment can allow the appeal and award nothing.
+  alternative. So a judgment can allow the appeal and award nothing. A blank amount is the same as 0.
 - A case that needs a second vote waits with no time limit, even if its clerk has been demoted or
   disabled. Once the second is open, whatever is sent from a screen that still shows the first is refused.
 - The list of what changed between two counted votes also names a judge who voted in only one of
@@ -113,7 +114,7 @@ A *vote* is a case's first or second round, and a *ballot* is what one judge cas
 - A clerk can sit as a judge on another clerk's case. One who is made a judge can still read their own
   cases, but can't run them.
 - Anyone who's signed in can change their own name on "Your account", with no password and as often
-  as they like. Two people may have the same name, and only clerks see addresses.
+  as they like. Only clerks see addresses.
 - Inviting an address again sends a new link, and is refused under a name that looks different, unless
   the saved one has no letter or digit. Either way they keep their name. Until it's accepted, an admin
   can withdraw the invitation and send another, which makes a new account with none of the old one's seats.
@@ -121,4 +122,3 @@ A *vote* is a case's first or second round, and a *ballot* is what one judge cas
   and any ballot that they've cast. If they haven't voted, they're still awaited.
 - In a case that an earlier release left under way, a judge is seated under the name that they had at
   the upgrade, and is marked as locked out if they still are when the server starts.
-- Ballots aren't encrypted on the server's disk. The Guide says that whoever runs it could read them.
