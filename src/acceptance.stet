@@ -27,14 +27,20 @@ pub fn saves_a_fair_ballot(
   claim result
 
   file = cases.file(user, db, id) catch _ { return proof_only(false) }
+
+  // The screen has a form, and it's for this vote.
+  prove file.latest.round == round and file.sheet is not none
   shown = file.sheet else return proof_only(false)
 
-  // The form is for this vote. Saying so keeps the search short.
-  prove file.latest.round == round
+  // The form holds what `cast` will compare it with, so it isn't refused as out of date.
+  prove db.cases.row(id)?.setup == file.setup
+    and identical(shown, ballots.own_sheet(db, user, id, round, file.setup))
   _ = ballots.cast(user, edit db, edit tx, id, Edit.of(shown, given), file.latest.round) catch _ {
     return proof_only(false)
   }
 
+  // What's saved matches the same sheet as `meant` does.
+  prove record.ballot(db, id, round, user.id) is some(saved) and given.shows(saved)
   proof_only(record.ballot(db, id, round, user.id) == meant)
 }
 
