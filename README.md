@@ -123,3 +123,4 @@ AGENTS.md says what to keep in mind as you change it.
 - src/ is the server. state.stet has the data, rules/ has the rules that every change must pass, and access.stet says who may see and do what. record.stet says what the saved rows mean, for claims to compare with. secrecy.stet, outsiders.stet, acceptance.stet and every_call.stet are only proofs.
 - The tests of both the server and the page are in src/, and the helpers that they share are in src/helpers/.
 - site/ is the page, which starts in site/src/app.stet. It uses Stet's look, data table, sortable list, multi-select, dialogs, menus, tabs, toasts and icons. The award's bars are drawn by hand, since there's no part for charts. Tooltips were left out, since nothing that a judge needs should be hidden behind a hover.
+- test/ has the two scripts that try the built server in Chromium. play.sh starts it by scripts/start_chromium.sh, which says why.
